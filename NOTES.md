@@ -20,3 +20,7 @@
    clears the patches that it names.
 6. Only counsel changes contracts, permissions and terms, and nobody outside a matter sees or changes
    any of it.
+
+## Other rules
+- Dismissing someone ends all of the matter's open invitations. To change a role, dismiss and invite again.
+- A matter always keeps one counsel.

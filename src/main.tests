@@ -1,7 +1,9 @@
 // These tests run the real server on a simulated network, disk and clock.
+import json
+import tasks
 import server/access_test { Customer }
 import server/request_search
-import server/scenarios { TestClient, anonymous, as_user }
+import server/scenarios { TestClient, anonymous, as_user, day, wait }
 
 fn with_server(scenario: fn()) { scenarios.run(main, scenario) }
 
@@ -14,6 +16,26 @@ fn log_in(name: Str) -> TestClient {
     .with_login(anonymous().post("/login", "name={name}&password={name}+password", :form))
 }
 
+// A matter's two people, and its path.
+data Team { counsel: TestClient, engineer: TestClient, path: Text }
+
+fn open_matter(name: Str) -> Team {
+  (counsel, engineer) = (sign_up(name), sign_up("{name}-engineer"))
+  project = json.object().put("project", "{name}'s project").finish()
+  path = "/matters/{counsel.post("/matters", project).text_at("id")}"
+  team = Team { counsel, engineer, path }
+  expect engineer.post("{path}/team", team.invite("engineer")).status() == 201
+  team
+}
+
+// Returns the body that joins the team.
+fn Team.invite(self, role: Str) -> Text {
+  @counsel.post("{@path}/invitations", json.object().put("role", role).finish()).body
+}
+
+// Returns the path of the nth person to have joined.
+fn Team.seat(self, n: Int) -> Text { "{@path}/team/{@counsel.get(@path).text_at("team.{n}.id")}" }
+
 test "whoever opens a matter is its counsel" with scenarios {
   with_server(() => {
     cora = sign_up("cora")
@@ -23,15 +45,61 @@ test "whoever opens a matter is its counsel" with scenarios {
   })
 }
 
+test "counsel chooses the team, and whoever is dismissed can't get back in" with scenarios {
+  with_server(() => {
+    team = open_matter("cora")
+    Team { counsel, engineer, path } = team
+    expect engineer.get("/matters").text_at("matters.0.role") == "engineer"
+    expect engineer.get(path).text_at("team.0.name") == "cora"
+    expect engineer.post("{path}/invitations", `{"role":"counsel"}`).status() == 403
+    expect counsel.delete(team.seat(0)).status() == 409
+
+    spare = team.invite("engineer")
+    expect counsel.delete(team.seat(1)).status() == 204
+    expect engineer.get(path).status() == 404
+    expect engineer.post("{path}/team", spare).status() == 404
+    expect engineer.get("/matters").int_at("matters.size") == 0
+  })
+}
+
+test "an invitation works for one person, within a week" with scenarios {
+  with_server(() => {
+    team = open_matter("cora")
+    people = [sign_up("flo"), sign_up("gus")]
+    (first, second) = (team.invite("engineer"), team.invite("engineer"))
+    statuses = simulate(only: [], () => {
+      tasks.map_index(2, i => people[i].post("{team.path}/team", first).status())
+    })
+
+    expect statuses.sorted() == [201, 404]
+
+    wait(7 * day)
+    expect sign_up("hal").post("{team.path}/team", second).status() == 404
+  })
+}
+
 // Creates one customer for the tests below, which find each route by themselves.
 fn set_up_customer(name: Str) -> Customer {
-  (owner, spare) = (sign_up(name), log_in(name))
-  Customer { people: [owner], leavers: [(spare, spare.new_request("POST", "/logout", ""))] }
+  team = open_matter(name)
+  Team { counsel, engineer, path } = team
+  (spare, leaver) = (log_in(name), sign_up("{name}-leaver"))
+  _ = leaver.post("{path}/team", team.invite("counsel"))
+  Customer {
+    people: [counsel, engineer],
+    leavers: [
+      (spare, spare.new_request("POST", "/logout", "")),
+      (leaver, counsel.new_request("DELETE", team.seat(2), "")),
+    ],
+  }
 }
 
 test "each route keeps customers apart" with scenarios {
   set_time_limit(5m)
-  access_test.run(with_server, set_up_customer)
+
+  // An invitation works for whoever has its code.
+  access_test.run(with_server, set_up_customer, [
+    :shared_input("POST /matters/:matter/team", "code"),
+  ])
 }
 
 test "no sequence of requests breaks a rule" (seed: request_search.Seed) with scenarios {

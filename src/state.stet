@@ -8,13 +8,21 @@ pub type Title = Text where 1 <= it.size <= 200 and not unicode.trim(it).is_empt
 
 pub type Role = counsel | engineer
 
-// One team's effort to give patches to one public project. The team is keyed by member id.
-pub data Matter { project: Title, team: Map<Text, Role> }
+pub data Invitation { role: Role, expires: Moment }
 
-pub data MatterIndexes { member: store.Index<Text> }
+// One team's effort to give patches to one public project.
+pub data Matter {
+  project: Title,
+  opened_by: Text,
+  team: Map<Text, Role>,                       // by member id
+  invitations: Map<Text, Invitation> = Map(),  // by the hash of their code
+}
+
+pub data MatterIndexes { member: store.Index<Text>, opened_by: store.Index<Text> }
 
 pub MatterIndexes is store.Indexes<Text, Matter> {
   fn add_keys(edit self, _id: Text, matter: Matter) {
+    @opened_by.add(matter.opened_by)
     for member, _ in matter.team { @member.add(member) }
   }
 }
@@ -30,11 +38,67 @@ pub fn State.role(self, matter_id: Str, member: Str) -> Role? {
   matter.team.get(member)
 }
 
+// Returns none unless the member is on the matter's team.
+pub fn State.matter_for(self, matter_id: Str, member: Str) -> Matter? {
+  matter = try @matters.get(matter_id)
+  if matter.team.has(member) { matter } else { none }
+}
+
+// Returns a page of the member's matters, each as its id, its project and their role in it.
+pub fn State.matters_of(self, member: Str, cursor: Str) -> store.Page<(Text, Text, Role)> {
+  @matters
+    .all_with_key(it => it.member, member).page<(Text, Text, Role)>(cursor, 100, (id, matter) => {
+      (id, matter.project, try matter.team.get(member))
+    })
+}
+
 // Adds a matter whose counsel is the member who opens it, and returns its id.
 pub fn State.open_matter(edit self, edit tx: Tx, project: Title) -> Text {
   id = tx.new_id()
-  @matters.insert(id, Matter { project, team: Map.of_pairs([(tx.user_id, Role.counsel)]) })
+  team = Map.of_pairs([(tx.user_id, Role.counsel)])
+  @matters.insert(id, Matter { project, opened_by: tx.user_id, team })
   id
+}
+
+pub fn State.invite(
+  edit self,
+  matter_id: Str,
+  code_hash: Str,
+  invitation: Invitation,
+  now: Moment,
+) {
+  _ = @matters.update(matter_id, matter => {
+    matter.invitations.retain((_, open) => now < open.expires)
+    matter.invitations[code_hash] = invitation
+  })
+}
+
+// Uses up an invitation, and returns the role that it gave. Returns none if it isn't open.
+pub fn State.join(edit self, matter_id: Str, code_hash: Str, tx: Tx) -> Role? {
+  var matter = try @matters.get(matter_id)
+  invitation = try matter.invitations.swap_remove(code_hash)
+  if tx.now >= invitation.expires { return none }
+  matter.team[tx.user_id] = invitation.role
+  @matters.put(matter_id, matter)
+  invitation.role
+}
+
+// This also ends every open invitation, since the member may have kept a code to get back in with.
+pub fn State.dismiss(edit self, matter_id: Str, member: Str) {
+  _ = @matters.update(matter_id, matter => {
+    matter.team.retain((id, _) => id != member)
+    matter.invitations.clear()
+  })
+}
+
+// Whether all that changed is that the member used up an invitation to join.
+fn is_joining(before: Matter, after: Matter, member: Str) -> Bool {
+  before.invitations.any((code_hash, invitation) => {
+    var joined = copy before
+    _ = joined.invitations.swap_remove(code_hash)
+    joined.team[member] = invitation.role
+    joined == after
+  })
 }
 
 pub State is saved_state.Stored {
@@ -45,8 +109,33 @@ pub State is saved_state.Stored {
     // A new table won't compile until it's listed here.
     State { matters } = after
 
-    by_counsel =
-      matters.all_old_rows(before.matters, matter => { matter.team.get(tx.user_id) == :counsel })
-    tx.guard_rule("only counsel changes a matter", by_counsel)
+    by_counsel = matters.all_changes(before.matters, (_, was, now) => {
+      old_matter = was else return true
+      old_matter.team.get(tx.user_id) == :counsel
+        or (now is some(new_matter) and is_joining(old_matter, new_matter, tx.user_id))
+    })
+
+    tx.guard_rule("only counsel changes a matter, apart from those who join it", by_counsel)
+
+    has_counsel = matters.all_new_values(
+      before.matters,
+      matter => matter.team,
+      team => { team.any((_, role) => role is :counsel) },
+    )
+    tx.guard_rule("a matter has counsel", has_counsel, message: "A matter has to keep one counsel.")
+
+    teams_fit = matters.all_new_values(
+      before.matters,
+      matter => matter.team.size + matter.invitations.size,
+      n => n <= 200,
+    )
+    tx.guard_rule(
+      "team quota",
+      teams_fit,
+      message: "A team has at most 200 people, with those invited.",
+    )
+
+    matters_fit = matters.count_by(it => it.opened_by, tx.user_id) <= 100
+    tx.guard_rule("matter quota", matters_fit, message: "You can have opened at most 100 matters.")
   }
 }

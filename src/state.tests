@@ -2,18 +2,61 @@
 // would notice if a rule were weakened or removed.
 
 // Returns whether the rules let `user_id` make this edit, starting from a State with one matter,
-// "m", in which Cora is counsel and Ed is an engineer.
+// "m", in which Cora is counsel, Ed is an engineer and one invitation is open.
 fn is_allowed(user_id: Str, make_edit: fn(edit State)) -> Bool {
   var before = State {}
   team = Map<Text, Role>.of_pairs([("cora", :counsel), ("ed", :engineer)])
-  before.matters.insert("m", Matter { project: "curl", team })
+  before.matters.insert("m", Matter { project: "curl", opened_by: "cora", team })
+  invite(edit before, "code")
   var after = copy before, tx = saved_state.fake_tx(user_id, Moment.epoch())
   make_edit(edit after)
   saved_state.run_rules(before, after, edit tx)
   tx.broken_rule is none
 }
 
+fn invite(edit state: State, code_hash: Str) {
+  now = Moment.epoch()
+  state.invite("m", code_hash, Invitation { role: :engineer, expires: now + 1h }, now)
+}
+
+fn seat(edit state: State, member: Str, role: Role) {
+  _ = state.matters.update("m", matter => { matter.team[member] = role })
+}
+
+test "someone can join only by using up an invitation, in its role" {
+  tx = saved_state.fake_tx("flo", Moment.epoch())
+  expect is_allowed("flo", state => { _ = state.join("m", "code", tx) })
+  expect not is_allowed("flo", state => seat(edit state, "flo", :engineer))
+  expect not is_allowed("flo", state => {
+    _ = state.join("m", "code", tx)
+    seat(edit state, "flo", :counsel)
+  })
+}
+
 test "only counsel changes a matter" {
   user = each("cora", "ed", "stranger")
   expect is_allowed(user, state => state.matters.remove("m")) == (user == "cora")
+}
+
+test "a matter keeps one counsel" {
+  expect not is_allowed("cora", state => state.dismiss("m", "cora"))
+  expect not is_allowed("cora", state => seat(edit state, "cora", :engineer))
+  expect is_allowed("cora", state => {
+    seat(edit state, "ed", :counsel)
+    state.dismiss("m", "cora")
+  })
+}
+
+test "a team has at most 200 people" {
+  size = each(200, 201)
+  allowed = is_allowed("cora", state => for i in 3..size { invite(edit state, "{i}") })
+  expect allowed == (size == 200)
+}
+
+test "a member has opened at most 100 matters" {
+  count = each(100, 101)
+  team = Map<Text, Role>.of_pairs([("cora", :counsel)])
+  matter = Matter { project: "git", opened_by: "cora", team }
+  allowed = is_allowed("cora", state => for i in 1..count { state.matters.insert("{i}", matter) })
+  expect allowed == (count == 100)
 }

@@ -1,0 +1,46 @@
+// Who may do what. Handlers reach a matter only through a Viewer, and don't test the caller
+// themselves.
+import error
+import server/http
+import server/private_rows { Reader }
+import server/saved_state { Tx }
+import ./state { Role, State }
+
+pub type Action = see | manage_matter
+
+table may(role: Role, action: Action) -> Bool {
+  _         | :see           => true
+  :counsel  | :manage_matter => true
+  :engineer | :manage_matter => false
+}
+
+// Someone who is on a matter's team, and so may read all of its rows.
+pub check Viewer { reader: Reader }
+
+// An outsider gets 404, as if the matter didn't exist.
+fn admit(state: State, matter: Str, member: Str, action: Action) -> Viewer {
+  claim succeeds == (state.role(matter, member) is some(role) and may(role, action))
+  claim if succeeds { result.reader.owner == matter }
+
+  role = error.found(state.role(matter, member))
+  if not may(role, action) {
+    fail error.forbidden("your role can't do that", code: "wrong_role")
+  }
+
+  Viewer { reader: private_rows.read_as(matter) }
+}
+
+pub fn viewer_for(state: State, caller: http.SignedIn<Text>, matter: Str) -> Viewer {
+  claim if succeeds { state.role(result.matter(), caller.id) is not none }
+
+  admit(state, matter, caller.id, :see)
+}
+
+// The same inside a change, for the member whom the change is made for.
+pub fn writer_for(state: State, tx: Tx, matter: Str, action: Action) -> Viewer {
+  claim if succeeds { state.role(result.matter(), tx.user_id) is not none }
+
+  admit(state, matter, tx.user_id, action)
+}
+
+pub fn Viewer.matter(self) -> Str { @reader.owner }
