@@ -1,0 +1,139 @@
+// Reads a patch in the unified format, as written by git or by diff -u.
+//
+// The reader is strict, since a line that it misread would be published without a question.
+
+// A header is any line outside a hunk's body, such as a file name or the commit message.
+pub type LineKind = added | removed | context | header
+
+// `text` leaves out the mark that starts a hunk's line, and the ranges in a hunk's header. `number`
+// counts the patch's own lines, from 1.
+pub data Line { kind: LineKind, text: Str, file: Str, number: Int }
+
+pub table Fault | problem: Literal {
+  no_changes    | "there is no unified diff"
+  binary        | "a binary change can't be reviewed"
+  bad_hunk      | "this isn't the header of a hunk in a file"
+  wrong_count   | "the lines don't match the counts in the hunk's header"
+}
+
+pub data Malformed { fault: Fault, line: Int }
+
+// How many more lines a hunk has of the old file, and of the new one.
+data Remaining { old_lines: u32 = 0, new_lines: u32 = 0 }
+
+fn Remaining.is_done(self) -> Bool { @old_lines == 0 and @new_lines == 0 }
+
+// Counts off one line of the hunk's body. Returns none if the hunk has no room for it.
+fn Remaining.count_off(edit self, raw: Str) -> (LineKind, Str)? {
+  if raw.strip_prefix("+") is some(text) and @new_lines > 0 {
+    @new_lines -= 1
+    return (:added, text)
+  }
+
+  if raw.strip_prefix("-") is some(text) and @old_lines > 0 {
+    @old_lines -= 1
+    return (:removed, text)
+  }
+
+  // Mail programs strip the space from an empty line of context.
+  if (raw.starts_with(" ") or raw.is_empty()) and @old_lines > 0 and @new_lines > 0 {
+    @old_lines -= 1
+    @new_lines -= 1
+    return (:context, raw.trim_prefix(" "))
+  }
+
+  if raw.starts_with("\\") { (:header, raw) } else { none }  // "\ No newline at end of file"
+}
+
+// Reads "12,3" as 3, and "12" as 1.
+fn range_size(range: Str) -> u32? {
+  (start, size) = range.cut(',')
+  _ = try start.to_u64()
+  u32.of(try (size else "1").to_u64())
+}
+
+// Reads "@@ -1,3 +1,4 @@ heading" as its counts and its heading.
+fn read_hunk_header(raw: Str) -> (Remaining, Str)? {
+  (ranges, heading) = (try raw.strip_prefix("@@ -")).cut_text(" @@")
+  (old_range, new_range) = ranges.cut_text(" +")
+  counts = Remaining {
+    old_lines: try range_size(old_range),
+    new_lines: try range_size(try new_range),
+  }
+
+  (counts, (try heading).trim_prefix(" "))
+}
+
+// Reads the lines "--- a/x" and "+++ b/x" as x.
+fn read_file_name(previous: Str, raw: Str) -> Str? {
+  old_name = (try previous.strip_prefix("--- ")).cut('\t').0
+  new_name = (try raw.strip_prefix("+++ ")).cut('\t').0
+  if new_name == "/dev/null" { old_name.trim_prefix("a/") } else { new_name.trim_prefix("b/") }
+}
+
+fn is_binary(raw: Str) -> Bool {
+  raw == "GIT binary patch" or (raw.starts_with("Binary files ") and raw.ends_with(" differ"))
+}
+
+// Returns one Line for each line of the text.
+pub fn parse(text: Str) -> List<Line> {
+  var lines = List<Line>(), remaining = Remaining {}, has_changes = false
+  var file: Str = "", previous_header: Str = ""
+  for index, raw in text.lines() {
+    number = index + 1
+    if not remaining.is_done() {
+      (kind, body) = remaining.count_off(raw)
+        else fail Malformed { fault: :wrong_count, line: number }
+      lines.push(Line { kind, text: body, file, number })
+      continue
+    }
+
+    var shown = raw
+    if is_binary(raw) {
+      fail Malformed { fault: :binary, line: number }
+    } else if raw.starts_with("@@") {
+      (counts, heading) = read_hunk_header(raw)
+        else fail Malformed { fault: :bad_hunk, line: number }
+      if file.is_empty() { fail Malformed { fault: :bad_hunk, line: number } }
+      remaining = copy counts
+      shown = heading
+      has_changes = true
+    } else if raw.starts_with("diff --git ") {
+      file = ""
+      has_changes = true  // A rename or a change of mode has no hunk.
+    } else if read_file_name(previous_header, raw) is some(name) {
+      file = name
+    } else if raw.starts_with("+") and (has_changes or not file.is_empty()) {
+      fail Malformed { fault: :wrong_count, line: number }
+    }
+
+    lines.push(Line { kind: :header, text: shown, file: "", number })
+    previous_header = raw
+  }
+
+  if not remaining.is_done() { fail Malformed { fault: :wrong_count, line: lines.size } }
+  if not has_changes { fail Malformed { fault: :no_changes, line: 1 } }
+  lines
+}
+
+pub fn Line.is_added_text(self) -> Bool { @kind is :added and not @text.is_blank() }
+
+// A run of added lines with no blank line in it. `line` is the number of its first.
+pub data Passage { text: Text, file: Str, line: Int }
+
+pub fn passages(lines: [Line]) -> List<Passage> {
+  var found = List<Passage>(), is_open = false
+  for line in lines {
+    if line.is_added_text() {
+      if is_open {
+        found[found.size - 1].text.add("\n{line.text}")
+      } else {
+        found.push(Passage { text: line.text, file: line.file, line: line.number })
+      }
+    }
+
+    is_open = line.is_added_text()
+  }
+
+  found
+}
