@@ -4,14 +4,16 @@ import error
 import server/http
 import server/private_rows { Reader }
 import server/saved_state { Tx }
-import ./state { Role, State }
+import server/store
+import ./state { Role, Rows, State }
 
-pub type Action = see | manage_matter
+pub type Action = see | manage_matter | submit
 
 table may(role: Role, action: Action) -> Bool {
   _         | :see           => true
   :counsel  | :manage_matter => true
-  :engineer | :manage_matter => false
+  :engineer | :submit        => true
+  _         | _              => false
 }
 
 // Someone who is on a matter's team, and so may read all of its rows.
@@ -44,3 +46,19 @@ pub fn writer_for(state: State, tx: Tx, matter: Str, action: Action) -> Viewer {
 }
 
 pub fn Viewer.matter(self) -> Str { @reader.owner }
+
+pub fn Viewer.key(self, name: Str) -> (Text, Text) { (@matter(), name) }
+
+pub fn Viewer.get<T: Copy + Owned + store.Row>(self, rows: Rows<T>, name: Str) -> T? {
+  (try rows.get(@key(name))).read(@reader)
+}
+
+// Returns the matter's rows, in the order of their names.
+pub fn Viewer.all<T: Copy + Owned + store.Row>(self, rows: Rows<T>) -> Map<Text, T> {
+  var found = Map<Text, T>()
+  for row in rows.all().under(@matter()) {
+    found[row.key().1] = row.value().read(@reader) else panic("a row belongs to its key's matter")
+  }
+
+  found
+}

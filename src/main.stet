@@ -13,6 +13,7 @@ import server/saved_state
 import ./access
 import ./accounts
 import ./matters
+import ./patches
 import ./state { database }
 
 // A matter's rows can only be read for someone who is on its team.
@@ -21,6 +22,7 @@ claim never uses private_rows.read_as except [access.viewer_for, access.writer_f
 fn add_routes(edit router: http.Router<Text>) {
   accounts.add_routes(edit router)
   matters.add_routes(edit router)
+  patches.add_routes(edit router)
   router.health("/healthz", () => true)
 }
 

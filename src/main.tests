@@ -3,7 +3,9 @@ import json
 import tasks
 import server/access_test { Customer }
 import server/request_search
-import server/scenarios { TestClient, anonymous, as_user, day, wait }
+import server/scenarios { Reply, TestClient, anonymous, as_user, day, wait }
+import ./facts { Period }
+import ./samples { diff, march }
 
 fn with_server(scenario: fn()) { scenarios.run(main, scenario) }
 
@@ -78,12 +80,81 @@ test "an invitation works for one person, within a week" with scenarios {
   })
 }
 
+fn Team.submit(
+  self,
+  name: Str,
+  text: Str,
+  depends_on: [Text] = [],
+  written: Period = march(),
+) -> Reply {
+  body = json.object().put("text", text).put("written", written).put("depends_on", depends_on)
+  @engineer.put("{@path}/patches/{name}", body.finish())
+}
+
+test "an engineer submits, revises and withdraws a patch" with scenarios {
+  with_server(() => {
+    team = open_matter("cora")
+    path = "{team.path}/patches/fix"
+    expect team.submit("fix", diff(["a"])).status() == 201
+    expect team.submit("fix", diff(["b"])).status() == 200
+    expect team.counsel.get(path).text_at("text") == diff(["b"])
+    expect team.counsel.get("{team.path}/patches").text_at("patches.0.written.to") == "2026-03-31"
+
+    expect team.counsel.delete(path).status() == 403
+    expect team.engineer.delete(path).status() == 204
+    expect team.engineer.get(path).status() == 404
+  })
+}
+
+test "a patch with a bad name, text or dates is refused" with scenarios {
+  with_server(() => {
+    team = open_matter("cora")
+    expect team.submit("a%20b", diff(["a"])).status() == 400
+    expect team.submit("fix", diff(["a"]) + "+b").text_at("message").starts_with("line 5 of")
+    expect team.submit("fix", diff(["\n".repeat(9_997)])).text_at("error") == "bad_patch"
+
+    backward = json.object().put("from", "2026-03-02").put("to", "2026-03-01")
+    body = json.object()
+      .put("text", diff(["a"]))
+      .object("written", backward)
+      .put("depends_on", List<Text>())
+    expect team.engineer.put("{team.path}/patches/fix", body.finish()).text_at("field") == "written"
+  })
+}
+
+test "dependencies have to exist, and can't form a cycle even in a race" with scenarios {
+  with_server(() => {
+    team = open_matter("cora")
+    expect team.submit("a", diff(["a"]), ["b"]).text_at("error") == "unknown_dependency"
+    expect team.submit("a", diff(["a"]), ["a"]).text_at("error") == "dependency_cycle"
+    names: List<Text> = ["a", "b"]
+    for name in names { expect team.submit(name, diff([name])).status() == 201 }
+
+    statuses = simulate(only: [], () => {
+      tasks.map_index(2, i => team.submit(names[i], diff(["x"]), [names[1 - i]]).status())
+    })
+
+    expect statuses.sorted() == [200, 409]
+
+    needed = if statuses[0] == 200 { "b" } else { "a" }
+    expect team.engineer.delete("{team.path}/patches/{needed}").text_at("error") == "depended_on"
+  })
+}
+
 // Creates one customer for the tests below, which find each route by themselves.
 fn set_up_customer(name: Str) -> Customer {
   team = open_matter(name)
   Team { counsel, engineer, path } = team
   (spare, leaver) = (log_in(name), sign_up("{name}-leaver"))
   _ = leaver.post("{path}/team", team.invite("counsel"))
+
+  // The access test copies this dismissal. Without it, it would try one on the leaver.
+  _ = sign_up("{name}-temp").post("{path}/team", team.invite("engineer"))
+  _ = counsel.delete(team.seat(3))
+
+  _ = team.submit("{name}-base", diff(["{name} base"]))
+  _ = team.submit("{name}-tests", diff(["{name} tests"]))
+  _ = team.submit("{name}-fix", diff(["{name} fix"]), ["{name}-base", "{name}-tests"])
   Customer {
     people: [counsel, engineer],
     leavers: [

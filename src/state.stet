@@ -1,8 +1,10 @@
 // The stored data, and the rules that it follows. Rows are kept in memory, and each change is
 // synced to a log on disk before its response is sent.
 import unicode
+import server/private_rows { Private }
 import server/saved_state { Tx }
 import server/store
+import ./facts { Patch }
 
 pub type Title = Text where 1 <= it.size <= 200 and not unicode.trim(it).is_empty()
 
@@ -27,7 +29,15 @@ pub MatterIndexes is store.Indexes<Text, Matter> {
   }
 }
 
-pub type State { matters: store.Table<Text, Matter, store.InMemory, MatterIndexes> = store.Table() }
+// Rows that belong to a matter, keyed by its id and their own name. Only access.stet can look
+// inside them.
+pub type Rows<T: Copy + Owned + store.Row> = store.Table<(Text, Text), Private<T>>
+
+pub type State {
+  matters: store.Table<Text, Matter, store.InMemory, MatterIndexes> = store.Table(),
+  pub patches: Rows<Patch> = store.Table(),
+}
+
 pub State is store.Tables
 
 pub const database = saved_state.Database<State>.new()
@@ -101,13 +111,27 @@ fn is_joining(before: Matter, after: Matter, member: Str) -> Bool {
   })
 }
 
+// Whether each row that changed is in a matter where the member has this role, and stays private
+// to that matter.
+fn is_changed_by<T: Copy + Owned + Equal + store.Row>(
+  role: Role,
+  rows: Rows<T>,
+  rows_before: Rows<T>,
+  before: State,
+  member: Str,
+) -> Bool {
+  rows.all_changes(rows_before, ((matter_id, _), _, row) => {
+    before.role(matter_id, member) == role and (row is none or row?.owner == matter_id)
+  })
+}
+
 pub State is saved_state.Stored {
   keeps_members = true
 
   // This runs after every change, whichever route made it. If a rule is broken, nothing is saved.
   fn rules(before: State, after: State, edit tx: Tx) {
     // A new table won't compile until it's listed here.
-    State { matters } = after
+    State { matters, patches } = after
 
     by_counsel = matters.all_changes(before.matters, (_, was, now) => {
       old_matter = was else return true
@@ -134,6 +158,9 @@ pub State is saved_state.Stored {
       teams_fit,
       message: "A team has at most 200 people, with those invited.",
     )
+
+    by_engineer = is_changed_by(:engineer, patches, before.patches, before, tx.user_id)
+    tx.guard_rule("only a matter's engineers change its patches", by_engineer)
 
     matters_fit = matters.count_by(it => it.opened_by, tx.user_id) <= 100
     tx.guard_rule("matter quota", matters_fit, message: "You can have opened at most 100 matters.")

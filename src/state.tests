@@ -1,5 +1,6 @@
 // These tests break each rule in `State.rules` on purpose. The routes never do, so nothing else
 // would notice if a rule were weakened or removed.
+import ./samples { march }
 
 // Returns whether the rules let `user_id` make this edit, starting from a State with one matter,
 // "m", in which Cora is counsel, Ed is an engineer and one invitation is open.
@@ -59,4 +60,15 @@ test "a member has opened at most 100 matters" {
   matter = Matter { project: "git", opened_by: "cora", team }
   allowed = is_allowed("cora", state => for i in 1..count { state.matters.insert("{i}", matter) })
   expect allowed == (count == 100)
+}
+
+fn add_patch(edit state: State, owner: Str) {
+  patch = Patch { text: "", version: "", line_count: 0, written: march(), depends_on: [] }
+  state.patches.put(("m", "fix"), Private(owner, patch))
+}
+
+test "only a matter's engineers change its patches" {
+  user = each("cora", "ed", "stranger")
+  expect is_allowed(user, state => add_patch(edit state, "m")) == (user == "ed")
+  expect not is_allowed(user, state => add_patch(edit state, "another matter"))
 }

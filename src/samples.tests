@@ -1,0 +1,21 @@
+// Values that several test files use.
+import time { Date }
+import ./facts { Period }
+
+// A patch with one hunk for each passage.
+pub fn diff(passages: [Str], file: Str = "main.c") -> Text {
+  var text = "--- a/{file}\n+++ b/{file}\n"
+  for index, passage in passages {
+    lines = passage.split('\n').list()
+    text.add("@@ -{index * 10},0 +{index * 10 + 1},{lines.size} @@\n")
+    for line in lines { text.add("+{line}\n") }
+  }
+
+  text
+}
+
+pub fn date(text: Str) -> Date { Date.parse(text) else panic("a test has a bad date") }
+
+pub fn period(from: Str, to: Str) -> Period { Period { from: date(from), to: date(to) } }
+
+pub fn march() -> Period { period("2026-03-01", "2026-03-31") }
