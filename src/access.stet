@@ -62,3 +62,9 @@ pub fn Viewer.all<T: Copy + Owned + store.Row>(self, rows: Rows<T>) -> Map<Text,
 
   found
 }
+
+// Fails with 404 if there's no such row.
+pub fn Viewer.remove<T: Copy + Owned + store.Row>(self, edit rows: Rows<T>, name: Str) {
+  if not rows.has(@key(name)) { fail error.not_found() }
+  rows.remove(@key(name))
+}

@@ -2,6 +2,7 @@
 // nothing can go stale.
 import json { Json }
 import time { Date }
+import unicode
 
 // Both days are included.
 pub data Period { from: Date, to: Date } where from <= to, "can't end before it starts"
@@ -23,3 +24,48 @@ pub data Patch {
   written: Period,
   depends_on: List<Text>,
 }
+
+fn is_short_line(text: Str) -> Bool {
+  text.size <= 100 and not unicode.trim(text).is_empty() and text.bytes.all(byte => byte >= ' ')
+}
+
+// A person or an organization. Two are the same if their keys are.
+pub type Party { pub readonly name: Text, pub readonly key: Text }
+
+pub Party is Shown {
+  fn text(self) -> Text { @name }
+}
+
+pub Party is FromText {
+  misfit = "must be a name of 1 to 100 bytes"
+
+  fn read(text: Str) -> Party? {
+    if not is_short_line(text) { return none }
+    name = unicode.words(text).join(" ")
+    Party { name, key: unicode.name_key(name) }
+  }
+}
+
+// Both days are included. A contract with no `to` is still running.
+pub data Contract { client: Party, from: Date, to: Date? = none }
+  where from <= (to else from), "can't end before it starts"
+
+pub Contract is Json
+
+pub type Contracts = List<Contract> where it.size <= 100, "must have at most 100 contracts"
+
+// Someone whose contracts counsel has listed, even if there are none.
+pub data Consultant { name: Party, contracts: Contracts }
+
+pub type Note = Text where it.size <= 1_000, "must be at most 1,000 bytes"
+pub type Versions = List<Text> where 1 <= it.size <= 500, "must have 1 to 500 versions"
+
+// A permission for some patches names their versions, so it can't cover text that's added later.
+pub type Scope = everything | versions(Versions)
+pub Scope is Json
+
+// `by` is the id of the member who recorded it.
+pub data Permission { party: Party, covers: Scope, note: Note, by: Text, at: Moment }
+
+pub type Term = Text where is_short_line(it), "must be one line of 1 to 100 bytes"
+pub data ListedTerm { term: Term }

@@ -12,6 +12,7 @@ import server/private_rows
 import server/saved_state
 import ./access
 import ./accounts
+import ./counsel
 import ./matters
 import ./patches
 import ./state { database }
@@ -22,6 +23,7 @@ claim never uses private_rows.read_as except [access.viewer_for, access.writer_f
 fn add_routes(edit router: http.Router<Text>) {
   accounts.add_routes(edit router)
   matters.add_routes(edit router)
+  counsel.add_routes(edit router)
   patches.add_routes(edit router)
   router.health("/healthz", () => true)
 }

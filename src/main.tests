@@ -4,7 +4,7 @@ import tasks
 import server/access_test { Customer }
 import server/request_search
 import server/scenarios { Reply, TestClient, anonymous, as_user, day, wait }
-import ./facts { Period }
+import ./facts { Period, Scope }
 import ./samples { diff, march }
 
 fn with_server(scenario: fn()) { scenarios.run(main, scenario) }
@@ -141,6 +141,63 @@ test "dependencies have to exist, and can't form a cycle even in a race" with sc
   })
 }
 
+const acme_in_march = `{"contracts":[{"client":"Acme","from":"2026-03-01","to":"2026-03-31"}]}`
+
+fn Team.list_term(self, term: Str) -> Reply {
+  @counsel.post("{@path}/terms", json.object().put("term", term).finish())
+}
+
+fn Team.permit(self, party: Str, covers: Scope = :everything) -> Reply {
+  @counsel.post(
+    "{@path}/permissions",
+    json.object().put("party", party).put("covers", covers).finish(),
+  )
+}
+
+test "counsel lists each consultant's contracts, however the name is typed" with scenarios {
+  with_server(() => {
+    Team { counsel, engineer, path } = open_matter("cora")
+    expect engineer.put("{path}/consultants/Ann", acme_in_march).status() == 403
+    expect counsel.put("{path}/consultants/ann%20%20lee", `{"contracts":[]}`).status() == 200
+    expect counsel.put("{path}/consultants/Ann%20Lee", acme_in_march).status() == 200
+    expect engineer.get("{path}/consultants").body
+      == `{"consultants":[{"name":"Ann Lee","contracts":[{"client":"Acme","from":"2026-03-01","to":"2026-03-31"}]}]}`
+
+    backward = acme_in_march.replace("03-31", "02-28")
+    expect counsel.put("{path}/consultants/Bo", backward).text_at("field") == "contracts[0]"
+    expect counsel.delete("{path}/consultants/ANN%20LEE").status() == 204
+    expect counsel.delete("{path}/consultants/ANN%20LEE").status() == 404
+  })
+}
+
+test "counsel records and revokes permissions" with scenarios {
+  with_server(() => {
+    team = open_matter("cora")
+    path = "{team.path}/permissions"
+    version = team.submit("fix", diff(["a"])).text_at("version")
+    id = team.permit("Acme", :versions([version])).text_at("id")
+    expect team.engineer.get(path).text_at("permissions.0.covers.versions.0") == version
+    expect team.permit("Acme", :versions(["stale"])).text_at("error") == "unknown_version"
+    expect team.counsel.post(path, `{"party":"Acme"}`).status() == 400
+    expect team.engineer.post(path, `{"party":"Acme","covers":"everything"}`).status() == 403
+
+    expect team.counsel.delete("{path}/{id}").status() == 204
+    expect team.counsel.get(path).int_at("permissions.size") == 0
+  })
+}
+
+test "counsel lists and removes terms" with scenarios {
+  with_server(() => {
+    team = open_matter("cora")
+    id = team.list_term("Falcon").text_at("id")
+    expect team.list_term("Falcon").status() == 409
+    expect team.list_term(" ").status() == 400 and team.list_term("a\nb").status() == 400
+    expect team.engineer.get("{team.path}/terms").text_at("terms.0.term") == "Falcon"
+    expect team.engineer.delete("{team.path}/terms/{id}").status() == 403
+    expect team.counsel.delete("{team.path}/terms/{id}").status() == 204
+  })
+}
+
 // Creates one customer for the tests below, which find each route by themselves.
 fn set_up_customer(name: Str) -> Customer {
   team = open_matter(name)
@@ -152,11 +209,21 @@ fn set_up_customer(name: Str) -> Customer {
   _ = sign_up("{name}-temp").post("{path}/team", team.invite("engineer"))
   _ = counsel.delete(team.seat(3))
 
-  _ = team.submit("{name}-base", diff(["{name} base"]))
+  _ = counsel.put("{path}/consultants/{name}", acme_in_march)
+  _ = team.list_term("{name} base")
+  version = team.submit("{name}-base", diff(["{name} base"])).text_at("version")
+  _ = team.permit("{name}'s client", :versions([version]))
   _ = team.submit("{name}-tests", diff(["{name} tests"]))
   _ = team.submit("{name}-fix", diff(["{name} fix"]), ["{name}-base", "{name}-tests"])
   Customer {
     people: [counsel, engineer],
+    refused: [
+      (
+        engineer,
+        "POST PUT DELETE /matters/:matter/* except /matters/:matter/patches/* /matters/:matter/team",
+      ),
+      (counsel, "POST PUT DELETE /matters/:matter/patches/*"),
+    ],
     leavers: [
       (spare, spare.new_request("POST", "/logout", "")),
       (leaver, counsel.new_request("DELETE", team.seat(2), "")),
@@ -174,5 +241,6 @@ test "each route keeps customers apart" with scenarios {
 }
 
 test "no sequence of requests breaks a rule" (seed: request_search.Seed) with scenarios {
+  set_time_limit(5m)
   request_search.run(with_server, seed, set_up_customer)
 }

@@ -1,6 +1,6 @@
 // Values that several test files use.
 import time { Date }
-import ./facts { Period }
+import ./facts { Party, Period }
 
 // A patch with one hunk for each passage.
 pub fn diff(passages: [Str], file: Str = "main.c") -> Text {
@@ -19,3 +19,5 @@ pub fn date(text: Str) -> Date { Date.parse(text) else panic("a test has a bad d
 pub fn period(from: Str, to: Str) -> Period { Period { from: date(from), to: date(to) } }
 
 pub fn march() -> Period { period("2026-03-01", "2026-03-31") }
+
+pub fn party(name: Str) -> Party { Party.read(name) else panic("a test has a bad name") }

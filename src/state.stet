@@ -4,7 +4,7 @@ import unicode
 import server/private_rows { Private }
 import server/saved_state { Tx }
 import server/store
-import ./facts { Patch }
+import ./facts { Consultant, ListedTerm, Patch, Permission }
 
 pub type Title = Text where 1 <= it.size <= 200 and not unicode.trim(it).is_empty()
 
@@ -36,6 +36,9 @@ pub type Rows<T: Copy + Owned + store.Row> = store.Table<(Text, Text), Private<T
 pub type State {
   matters: store.Table<Text, Matter, store.InMemory, MatterIndexes> = store.Table(),
   pub patches: Rows<Patch> = store.Table(),
+  pub consultants: Rows<Consultant> = store.Table(),  // by the key of their name
+  pub permissions: Rows<Permission> = store.Table(),
+  pub terms: Rows<ListedTerm> = store.Table(),
 }
 
 pub State is store.Tables
@@ -125,13 +128,24 @@ fn is_changed_by<T: Copy + Owned + Equal + store.Row>(
   })
 }
 
+// Whether each matter that gained a row has at most `quota` of them.
+fn fits<T: Copy + Owned + Equal + store.Row>(
+  rows: Rows<T>,
+  rows_before: Rows<T>,
+  quota: Int,
+) -> Bool {
+  rows.all_changes(rows_before, ((matter_id, _), old_row, _) => {
+    old_row is not none or rows.count_under(matter_id) <= quota
+  })
+}
+
 pub State is saved_state.Stored {
   keeps_members = true
 
   // This runs after every change, whichever route made it. If a rule is broken, nothing is saved.
   fn rules(before: State, after: State, edit tx: Tx) {
     // A new table won't compile until it's listed here.
-    State { matters, patches } = after
+    State { matters, patches, consultants, permissions, terms } = after
 
     by_counsel = matters.all_changes(before.matters, (_, was, now) => {
       old_matter = was else return true
@@ -161,6 +175,25 @@ pub State is saved_state.Stored {
 
     by_engineer = is_changed_by(:engineer, patches, before.patches, before, tx.user_id)
     tx.guard_rule("only a matter's engineers change its patches", by_engineer)
+
+    records_by_counsel = is_changed_by(
+      :counsel, consultants, before.consultants, before, tx.user_id,
+    )
+      and is_changed_by(:counsel, permissions, before.permissions, before, tx.user_id)
+      and is_changed_by(:counsel, terms, before.terms, before, tx.user_id)
+    tx.guard_rule(
+      "only a matter's counsel changes its contracts, permissions and terms",
+      records_by_counsel,
+    )
+
+    records_fit = fits(consultants, before.consultants, 500)
+      and fits(permissions, before.permissions, 500)
+      and fits(terms, before.terms, 500)
+    tx.guard_rule(
+      "record quota",
+      records_fit,
+      message: "A matter has at most 500 each of consultants, permissions and terms.",
+    )
 
     matters_fit = matters.count_by(it => it.opened_by, tx.user_id) <= 100
     tx.guard_rule("matter quota", matters_fit, message: "You can have opened at most 100 matters.")

@@ -1,6 +1,6 @@
 // These tests break each rule in `State.rules` on purpose. The routes never do, so nothing else
 // would notice if a rule were weakened or removed.
-import ./samples { march }
+import ./samples { march, party }
 
 // Returns whether the rules let `user_id` make this edit, starting from a State with one matter,
 // "m", in which Cora is counsel, Ed is an engineer and one invitation is open.
@@ -71,4 +71,40 @@ test "only a matter's engineers change its patches" {
   user = each("cora", "ed", "stranger")
   expect is_allowed(user, state => add_patch(edit state, "m")) == (user == "ed")
   expect not is_allowed(user, state => add_patch(edit state, "another matter"))
+}
+
+type Record = consultant | permission | term
+
+fn add_record(edit state: State, record: Record, name: Str) {
+  match record {
+    :consultant => {
+      state.consultants.put(("m", name), Private("m", Consultant {
+        name: party("Ann"),
+        contracts: [],
+      }))
+    }
+    :permission => {
+      permission = Permission {
+        party: party("Acme"),
+        covers: :everything,
+        note: "",
+        by: "",
+        at: Moment.epoch(),
+      }
+
+      state.permissions.put(("m", name), Private("m", permission))
+    }
+    :term => state.terms.put(("m", name), Private("m", ListedTerm { term: "falcon" }))
+  }
+}
+
+test "only a matter's counsel changes its contracts, permissions and terms" {
+  (user, record) = (each("cora", "ed", "stranger"), each(Record.all))
+  expect is_allowed(user, state => add_record(edit state, record, "x")) == (user == "cora")
+}
+
+test "a matter has at most 500 of each record" {
+  (count, record) = (each(500, 501), each(Record.all))
+  allowed = is_allowed("cora", state => for i in 0..count { add_record(edit state, record, "{i}") })
+  expect allowed == (count == 500)
 }
