@@ -1,0 +1,100 @@
+// The questions that a patch raises.
+//
+// A question's id is a hash of what it asks, and not of where the text is. So an answer serves
+// every identical passage, follows text that moves, and doesn't follow text that changes.
+import codec
+import json { Json }
+import sha256
+import ./patch_text { Line }
+import ./terms { Pattern }
+
+// `origin` and `copying` are asked of each passage, and `change` of a patch that has none.
+pub table Kind | prompt: Literal {
+  origin       | "Who wrote this passage, and was it for a client?"
+  copying      | "Was any of this passage copied or adapted from someone else's material?"
+  term         | "This line has a confidential term. Would publishing it reveal anything confidential?"
+  change       | "Who made this change, and was it for a client?"
+}
+
+pub Kind is Json
+
+// `line` is where the text starts in the patch.
+pub data Question { id: Text, kind: Kind, text: Text, file: Text, line: Int }
+
+// `subject` is all that an answer depends on.
+fn question_id(kind: Kind, subject: Str) -> Text {
+  codec.hex(sha256.sha256("{kind.name}\n{subject}")[..16])
+}
+
+// Thousands of questions may each hold a copy, so a very long name keeps only its end.
+fn shown_name(file: Str) -> Str { file.last_bytes(200) }
+
+fn about_passages(lines: [Line]) -> List<Question> {
+  var questions = List<Question>()
+  for passage in patch_text.passages(lines) {
+    for kind in [Kind.origin, Kind.copying] {
+      id = question_id(kind, passage.text)
+      questions.push(Question {
+        id,
+        kind,
+        text: passage.text,
+        file: shown_name(passage.file),
+        line: passage.line,
+      })
+    }
+  }
+
+  questions
+}
+
+// A patch that only deletes or renames is still someone's work.
+fn about_change(lines: [Line]) -> Question {
+  removed = lines.filter(line => line.kind is :removed)
+  texts = (if removed.is_empty() { lines } else { removed[..] }).map(line => line.text)
+  id = question_id(:change, texts.sorted().join("\n"))
+  Question { id, kind: :change, text: texts.join("\n"), file: "", line: 1 }
+}
+
+// The id covers the terms too, so a line is asked about again if it has a newly listed one.
+fn about_terms(lines: [Line], patterns: [Pattern]) -> List<Question> {
+  claim asks_about_terms(result, lines, patterns)
+
+  var questions = List<Question>()
+  for at, line in lines {
+    invariant asks_about_terms(questions, lines[..at], patterns)
+
+    found = terms.found_in(line.text, patterns)
+    if not found.is_empty() {
+      id = question_id(:term, "{found.sorted().join("\n")}\n\n{line.text}")
+      questions.push(Question {
+        id,
+        kind: :term,
+        text: line.text,
+        file: shown_name(line.file),
+        line: line.number,
+      })
+    }
+  }
+
+  questions
+}
+
+pub spec fn asks_about_terms(questions: [Question], lines: [Line], patterns: [Pattern]) -> Bool {
+  every line in lines {
+    every pattern in patterns {
+      if line.text.contains(pattern.term) {
+        any question in questions { question.kind is :term and question.text == line.text }
+      }
+    }
+  }
+}
+
+// Text that's in the patch twice raises the same question twice.
+pub fn raised_by(lines: [Line], patterns: [Pattern]) -> List<Question> {
+  claim asks_about_terms(result, lines, patterns)
+  claim any question in result { question.kind is :origin | :change }
+
+  var questions = about_passages(lines)
+  if not questions.any(question => question.kind is :origin) { questions.push(about_change(lines)) }
+  questions + about_terms(lines, patterns)
+}
