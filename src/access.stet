@@ -5,15 +5,18 @@ import server/http
 import server/private_rows { Reader }
 import server/saved_state { Tx }
 import server/store
+import ./dossier { Dossier }
 import ./state { Role, Rows, State }
+import ./terms { Pattern }
+import ./facts
 
-pub type Action = see | manage_matter | submit
+pub type Action = see | manage_matter | submit | withdraw_answer
 
 table may(role: Role, action: Action) -> Bool {
-  _         | :see           => true
-  :counsel  | :manage_matter => true
-  :engineer | :submit        => true
-  _         | _              => false
+  _         | :see or :withdraw_answer => true
+  :counsel  | :manage_matter           => true
+  :engineer | :submit                  => true
+  _         | _                        => false
 }
 
 // Someone who is on a matter's team, and so may read all of its rows.
@@ -67,4 +70,28 @@ pub fn Viewer.all<T: Copy + Owned + store.Row>(self, rows: Rows<T>) -> Map<Text,
 pub fn Viewer.remove<T: Copy + Owned + store.Row>(self, edit rows: Rows<T>, name: Str) {
   if not rows.has(@key(name)) { fail error.not_found() }
   rows.remove(@key(name))
+}
+
+pub fn Viewer.patterns(self, state: State) -> List<Pattern> {
+  @all(state.terms).map((_, row) => Pattern(row.term))
+}
+
+// Gathers the matter's facts, with its patches in the order of their names.
+pub fn Viewer.dossier(self, state: State) -> Dossier {
+  patterns = @patterns(state)
+  entries = @all(state.patches).map((name, patch) => dossier.examine(name, patch, patterns))
+  var answers = Map<Text, facts.Answered>()
+  for entry in entries {
+    for question in entry.questions {
+      if @get(state.answers, question.id) is some(answered) { answers[question.id] = answered }
+    }
+  }
+
+  Dossier {
+    entries,
+    patterns,
+    answers,
+    consultants: @all(state.consultants),
+    permissions: @all(state.permissions).values(),
+  }
 }

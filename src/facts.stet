@@ -69,3 +69,24 @@ pub data Permission { party: Party, covers: Scope, note: Note, by: Text, at: Mom
 
 pub type Term = Text where is_short_line(it), "must be one line of 1 to 100 bytes"
 pub data ListedTerm { term: Term }
+
+pub type Authors = List<Party> where 1 <= it.size <= 10, "must name 1 to 10 authors"
+
+pub data OwnWork { authors: Authors }
+pub data ClientWork { authors: Authors, client: Party }
+pub data Source { owner: Party }
+
+pub type Answer =
+  | own_time(OwnWork)
+  | for_client(ClientWork)
+  | original
+  | copied(Source)
+  | unknown
+  | harmless
+  | confidential
+
+pub Answer is Json { tag = :member("type") }
+
+// `written` is the dates of the patch in which the question was answered. They stay with the
+// answer, so resubmitting the same text under later dates doesn't take it out of a contract.
+pub data Answered { answer: Answer, note: Note, written: Period, by: Text, at: Moment }

@@ -13,6 +13,7 @@ import server/saved_state
 import ./access
 import ./accounts
 import ./counsel
+import ./interview
 import ./matters
 import ./patches
 import ./state { database }
@@ -25,6 +26,7 @@ fn add_routes(edit router: http.Router<Text>) {
   matters.add_routes(edit router)
   counsel.add_routes(edit router)
   patches.add_routes(edit router)
+  interview.add_routes(edit router)
   router.health("/healthz", () => true)
 }
 

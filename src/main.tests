@@ -198,6 +198,81 @@ test "counsel lists and removes terms" with scenarios {
   })
 }
 
+const by_ann = `{"type":"own_time","authors":["Ann"]}`
+
+fn Team.questions(self, query: Str = "") -> Reply { @engineer.get("{@path}/questions?{query}") }
+
+fn Team.answer(self, patch: Str, question: Str, answer: Str) -> Reply {
+  body = "\{\"answers\":[\{\"question\":\"{question}\",\"answer\":{answer}}]}"
+  @engineer.post("{@path}/patches/{patch}/answers", body)
+}
+
+// Answers each of the patch's open questions, by its kind.
+fn Team.answer_all(self, patch: Str, origin: Str = by_ann, term: Str = `{"type":"harmless"}`) {
+  page = @questions("patch={patch}")
+  for index in 0..page.int_at("questions.size") {
+    answer = match page.text_at("questions.{index}.kind") {
+      "copying" => `{"type":"original"}`
+      "term" => term
+      else => origin
+    }
+
+    expect @answer(patch, page.text_at("questions.{index}.id"), answer).status() == 200
+  }
+}
+
+test "the interview starts with dependencies, and asks about identical passages once"
+    with scenarios {
+  with_server(() => {
+    team = open_matter("cora")
+    _ = team.list_term("Falcon")
+    _ = team.submit("z-base", diff(["shared"]))
+    _ = team.submit("fix", diff(["shared", "falcon()"]), ["z-base"])
+    page = team.questions()
+    expect page.int_at("total") == 5
+    expect page.text_at("questions.0.patch") == "z-base" and page.int_at("questions.0.line") == 4
+    expect page.text_at("questions.4.terms.0") == "Falcon"
+    expect team.questions("from=3&limit=1").json_at("questions")
+      == "[{page.json_at("questions.3")}]"
+    expect team.questions("patch=nothing").status() == 404
+
+    team.answer_all("z-base")
+    expect team.questions("patch=fix").int_at("total") == 3
+    expect team.questions("patch=fix&answered=true").json_at("questions.0.given.answer") == by_ann
+  })
+}
+
+test "an answer has to suit a question that's asked now, and counsel can withdraw it"
+    with scenarios {
+  with_server(() => {
+    team = open_matter("cora")
+    _ = team.submit("fix", diff(["a"]))
+    id = team.questions().text_at("questions.0.id")
+    expect team.answer("fix", id, `{"type":"harmless"}`).text_at("error") == "wrong_choice"
+    expect team.answer("fix", id, `{"type":"own_time","authors":[]}`).status() == 400
+    expect team.answer("fix", id, by_ann).int_at("open_questions") == 1
+    expect team.counsel.delete("{team.path}/answers/{id}").status() == 204
+    expect team.questions().int_at("total") == 2
+
+    _ = team.submit("fix", diff(["b"]))
+    expect team.answer("fix", id, by_ann).text_at("error") == "stale_question"
+  })
+}
+
+test "a revision reopens changed text, and keeps answers about moved text" with scenarios {
+  with_server(() => {
+    team = open_matter("cora")
+    _ = team.list_term("Falcon")
+    _ = team.submit("fix", diff(["moves\nfalcon()", "changes"]))
+    team.answer_all("fix")
+    _ = team.submit("fix", diff(["changed", "moves\nfalcon()"], "other.c"))
+    page = team.questions()
+    expect page.int_at("total") == 2
+    expect page.text_at("questions.0.text") == "changed"
+      and page.text_at("questions.1.text") == "changed"
+  })
+}
+
 // Creates one customer for the tests below, which find each route by themselves.
 fn set_up_customer(name: Str) -> Customer {
   team = open_matter(name)
@@ -215,12 +290,18 @@ fn set_up_customer(name: Str) -> Customer {
   _ = team.permit("{name}'s client", :versions([version]))
   _ = team.submit("{name}-tests", diff(["{name} tests"]))
   _ = team.submit("{name}-fix", diff(["{name} fix"]), ["{name}-base", "{name}-tests"])
+  team.answer_all("{name}-base")
+  origin = team.questions("patch={name}-fix").text_at("questions.0.id")
+  _ = team.answer("{name}-fix", origin, `{"type":"for_client","authors":["Ann"],"client":"Acme"}`)
+  _ = counsel.delete("{path}/answers/{origin}")
+  copying = team.questions("patch={name}-fix").text_at("questions.1.id")
+  _ = team.answer("{name}-fix", copying, `{"type":"copied","owner":"Initech"}`)
   Customer {
     people: [counsel, engineer],
     refused: [
       (
         engineer,
-        "POST PUT DELETE /matters/:matter/* except /matters/:matter/patches/* /matters/:matter/team",
+        "POST PUT DELETE /matters/:matter/* except /matters/:matter/patches/* /matters/:matter/answers/* /matters/:matter/team",
       ),
       (counsel, "POST PUT DELETE /matters/:matter/patches/*"),
     ],

@@ -4,7 +4,7 @@ import unicode
 import server/private_rows { Private }
 import server/saved_state { Tx }
 import server/store
-import ./facts { Consultant, ListedTerm, Patch, Permission }
+import ./facts { Answered, Consultant, ListedTerm, Patch, Permission }
 
 pub type Title = Text where 1 <= it.size <= 200 and not unicode.trim(it).is_empty()
 
@@ -39,6 +39,9 @@ pub type State {
   pub consultants: Rows<Consultant> = store.Table(),  // by the key of their name
   pub permissions: Rows<Permission> = store.Table(),
   pub terms: Rows<ListedTerm> = store.Table(),
+
+  // By question id. An answer outlives its patch, since the text may turn up in another.
+  pub answers: Rows<Answered> = store.Table(),
 }
 
 pub State is store.Tables
@@ -145,7 +148,7 @@ pub State is saved_state.Stored {
   // This runs after every change, whichever route made it. If a rule is broken, nothing is saved.
   fn rules(before: State, after: State, edit tx: Tx) {
     // A new table won't compile until it's listed here.
-    State { matters, patches, consultants, permissions, terms } = after
+    State { matters, patches, consultants, permissions, terms, answers } = after
 
     by_counsel = matters.all_changes(before.matters, (_, was, now) => {
       old_matter = was else return true
@@ -194,6 +197,22 @@ pub State is saved_state.Stored {
       records_fit,
       message: "A matter has at most 500 each of consultants, permissions and terms.",
     )
+
+    answered_by_engineer = answers.all_changes(before.answers, ((matter_id, _), _, row) => {
+      match (before.role(matter_id, tx.user_id), row) {
+        (none, _) => false
+        (some(_), none) => true
+        (some(role), some(saved)) => role is :engineer and saved.owner == matter_id
+      }
+    })
+
+    tx.guard_rule(
+      "only a matter's engineers answer, and only its team withdraws an answer",
+      answered_by_engineer,
+    )
+
+    answers_fit = fits(answers, before.answers, 200_000)
+    tx.guard_rule("answer quota", answers_fit, message: "A matter has at most 200,000 answers.")
 
     matters_fit = matters.count_by(it => it.opened_by, tx.user_id) <= 100
     tx.guard_rule("matter quota", matters_fit, message: "You can have opened at most 100 matters.")

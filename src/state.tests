@@ -9,6 +9,7 @@ fn is_allowed(user_id: Str, make_edit: fn(edit State)) -> Bool {
   team = Map<Text, Role>.of_pairs([("cora", :counsel), ("ed", :engineer)])
   before.matters.insert("m", Matter { project: "curl", opened_by: "cora", team })
   invite(edit before, "code")
+  add_answer(edit before, "old")
   var after = copy before, tx = saved_state.fake_tx(user_id, Moment.epoch())
   make_edit(edit after)
   saved_state.run_rules(before, after, edit tx)
@@ -18,6 +19,18 @@ fn is_allowed(user_id: Str, make_edit: fn(edit State)) -> Bool {
 fn invite(edit state: State, code_hash: Str) {
   now = Moment.epoch()
   state.invite("m", code_hash, Invitation { role: :engineer, expires: now + 1h }, now)
+}
+
+fn add_answer(edit state: State, question: Str) {
+  answered = Answered {
+    answer: :original,
+    note: "",
+    written: march(),
+    by: "ed",
+    at: Moment.epoch(),
+  }
+
+  state.answers.put(("m", question), Private("m", answered))
 }
 
 fn seat(edit state: State, member: Str, role: Role) {
@@ -107,4 +120,10 @@ test "a matter has at most 500 of each record" {
   (count, record) = (each(500, 501), each(Record.all))
   allowed = is_allowed("cora", state => for i in 0..count { add_record(edit state, record, "{i}") })
   expect allowed == (count == 500)
+}
+
+test "only a matter's engineers answer, and only its team withdraws an answer" {
+  user = each("cora", "ed", "stranger")
+  expect is_allowed(user, state => add_answer(edit state, "new")) == (user == "ed")
+  expect is_allowed(user, state => state.answers.remove(("m", "old"))) == (user != "stranger")
 }

@@ -1,0 +1,55 @@
+// All that's known about a matter at one moment, as plain values for the rules to work on.
+import ./facts { Answer, Answered, Consultant, Patch, Period, Permission }
+import ./ordering { Node }
+import ./patch_text { Line }
+import ./questions { Kind, Question }
+import ./terms { Pattern }
+
+// A patch, with the questions that it raises under the terms that are listed now.
+pub data Entry {
+  name: Text,
+  version: Text,
+  written: Period,
+  depends_on: List<Text>,
+  questions: List<Question>,
+}
+
+pub data Dossier {
+  entries: List<Entry>,
+  patterns: List<Pattern> = [],
+  answers: Map<Text, Answered> = Map(),        // by question id
+  consultants: Map<Text, Consultant> = Map(),  // by the key of their name
+  permissions: List<Permission> = [],
+}
+
+pub fn lines_of(patch: Patch) -> List<Line> {
+  patch_text.parse(patch.text) catch _ { panic("a patch is parsed before it's stored") }
+}
+
+pub fn examine(name: Str, patch: Patch, patterns: [Pattern]) -> Entry {
+  claim questions.asks_about_terms(result.questions, lines_of(patch), patterns)
+
+  Entry {
+    name,
+    version: patch.version,
+    written: patch.written,
+    depends_on: patch.depends_on,
+    questions: questions.raised_by(lines_of(patch), patterns),
+  }
+}
+
+pub table suits(kind: Kind, answer: Answer) -> Bool {
+  :origin or :change | :own_time(_) or :for_client(_) or :unknown => true
+  :copying           | :original or :copied(_) or :unknown => true
+  :term              | :harmless or :confidential          => true
+  _                  | _                                   => false
+}
+
+// Returns the entries with each after those that it depends on.
+pub fn Dossier.in_order(self) -> List<read Entry> {
+  nodes =
+    @entries.map(entry => Node { name: entry.name, depends_on: entry.depends_on, is_ready: true })
+  ordering.release_order(nodes).map(name => {
+    @entries.first_where(entry => entry.name == name) else panic("the order has only these names")
+  })
+}

@@ -1,0 +1,159 @@
+// The routes that ask questions and take answers.
+import error
+import json { Json }
+import server/http { Request, Response, SignedIn }
+import server/private_rows { Private }
+import server/verbs { Verbs }
+import ./access
+import ./dossier { Dossier, Entry }
+import ./facts { Answer, Answered, Note, Period }
+import ./questions { Kind, Question }
+import ./state { database }
+import ./terms
+
+pub fn add_routes(edit router: http.Router<Text>) {
+  router.read("GET /matters/:matter/questions", ask)
+  router.write("DELETE /matters/:matter/answers/:id", withdraw)
+  router.with(http.Options { max_body: 2 << 20 }, group => {
+    group.write("POST /matters/:matter/patches/:name/answers", answer)
+  })
+}
+
+type Offset = Int where it >= 0
+type PageSize = Int where 1 <= it <= 200
+
+data Wanted is http.Query {
+  patch: Text? = none,
+  answered: Bool = false,  // Lists the answered questions in place of the open ones.
+  from: Offset = 0,
+  limit: PageSize = 20,
+}
+
+data AnswerView is Json { answer: Answer, note: Text, written: Period, by: Text, at: Moment }
+
+data QuestionView is Json {
+  id: Text,
+  kind: Kind,
+  prompt: Text,
+  choices: List<Text>,
+  patch: Text,
+  written: Period,
+  file: Text,
+  line: Int,
+  text: Text,
+  terms: List<Text>,
+  given: AnswerView?,
+}
+
+data QuestionPage is Json { total: Int, questions: List<QuestionView> }
+
+fn choices(kind: Kind) -> List<Text> {
+  match kind {
+    :origin | :change => ["own_time", "for_client", "unknown"]
+    :copying => ["original", "copied", "unknown"]
+    :term => ["harmless", "confidential"]
+  }
+}
+
+fn view(known: Dossier, entry: Entry, question: Question) -> QuestionView {
+  Question { id, kind, text, file, line } = question
+  QuestionView {
+    id,
+    kind,
+    prompt: "{kind.prompt}",
+    choices: choices(kind),
+    patch: entry.name,
+    written: entry.written,
+    file,
+    line,
+    text,
+    terms: if kind is :term { terms.found_in(text, known.patterns) } else { [] },
+    given: known.answers.get(id).map(Answered { answer, note, written, by, at } => AnswerView {
+      answer,
+      note,
+      written,
+      by,
+      at,
+    }),
+  }
+}
+
+// Lists each question once, starting with the patches that others depend on.
+fn ask(caller: SignedIn<Text>, request: Request, matter: Str, wanted: Wanted) -> QuestionPage {
+  database.read(request, state => {
+    known = access.viewer_for(state, caller, matter).dossier(state)
+    var entries = known.in_order()
+    if wanted.patch is some(name) {
+      entries.retain(entry => entry.name == name)
+      if entries.is_empty() { fail error.not_found() }
+    }
+
+    var seen = Set<Text>(), page = List<QuestionView>()
+    for entry in entries {
+      for question in entry.questions {
+        if known.answers.has(question.id) != wanted.answered or not seen.add(question.id) {
+          continue
+        }
+
+        if seen.size > wanted.from and page.size < wanted.limit {
+          page.push(view(known, entry, question))
+        }
+      }
+    }
+
+    QuestionPage { total: seen.size, questions: page }
+  })
+}
+
+data Given { question: Text, answer: Answer, note: Note = "" }
+type Batch = List<Given> where it.size <= 1_000, "must have at most 1,000 answers"
+data Answers is Json { answers: Batch }
+data Progress is Json { open_questions: Int }
+
+// Saves all of the answers, or none. Each replaces any earlier answer to its question.
+fn answer(
+  caller: SignedIn<Text>,
+  request: Request,
+  matter: Str,
+  name: Str,
+  batch: Answers,
+) -> Response {
+  database.write(request, caller, (state, tx) => {
+    viewer = access.writer_for(state, tx, matter, :submit)
+    patch = error.found(viewer.get(state.patches, name))
+    asked = dossier.examine(name, patch, viewer.patterns(state)).questions
+    kinds = Map.of(asked, question => (question.id, question.kind))
+    for index, given in batch.answers {
+      kind = kinds.get(given.question) else fail error.conflict(
+        "answers[{index}]: the patch doesn't raise that question now",
+        code: "stale_question",
+      )
+      if not dossier.suits(kind, given.answer) {
+        fail error.bad_request(
+          "answers[{index}]: that isn't one of the question's choices",
+          code: "wrong_choice",
+        )
+      }
+
+      answered = Answered {
+        answer: given.answer,
+        note: given.note,
+        written: patch.written,
+        by: tx.user_id,
+        at: tx.now,
+      }
+
+      state.answers.put(viewer.key(given.question), Private(matter, answered))
+    }
+
+    open_questions = kinds.count((id, _) => not state.answers.has(viewer.key(id)))
+    http.json_of(200, Progress { open_questions })
+  })
+}
+
+fn withdraw(caller: SignedIn<Text>, request: Request, matter: Str, id: Str) -> Response {
+  database.write(request, caller, (state, tx) => {
+    access.writer_for(state, tx, matter, :withdraw_answer).remove(edit state.answers, id)
+    http.empty(204)
+  })
+}
