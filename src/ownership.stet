@@ -1,0 +1,148 @@
+// Who may own a piece of work, and whether they've let it go.
+import json { Json }
+import time
+import ./facts { Answer, Consultant, Contract, Party, Period, Permission }
+
+// Why a party has a say.
+// - `contract`: an author was under contract to them when the work was written.
+// - `unlisted_author`: they wrote it, and counsel hasn't listed their contracts.
+pub type Basis = for_client | copied | contract | unlisted_author
+pub Basis is Json
+
+pub data Stake { party: read Party, basis: Basis }
+
+pub fn runs_during(contract: Contract, period: Period) -> Bool {
+  // If they have a day in common, then one of them starts on such a day.
+  claim result == (covers(contract, period.from) or period.from <= contract.from <= period.to)
+
+  contract.from <= period.to
+    and (contract.to is none or (contract.to is some(end) and period.from <= end))
+}
+
+spec fn covers(contract: Contract, day: time.Date) -> Bool {
+  contract.from <= day and match contract.to {
+    some(end) => day <= end
+    none => true
+  }
+}
+
+// Whether the party with this key has a say in what the author wrote in any of the periods.
+pub spec fn binds(
+  key: Text,
+  author: Party,
+  periods: [Period],
+  consultants: Map<Text, Consultant>,
+) -> Bool {
+  match consultants.get(author.key) {
+    none => author.key == key
+    some(consultant) => any contract in consultant.contracts {
+      contract.client.key == key and any period in periods { runs_during(contract, period) }
+    }
+  }
+}
+
+// Whether the party with this key has a say in the work that the answer describes.
+pub spec fn has_say(
+  key: Text,
+  answer: Answer,
+  periods: [Period],
+  consultants: Map<Text, Consultant>,
+) -> Bool {
+  match answer {
+    :own_time(work) => any author in work.authors { binds(key, author, periods, consultants) }
+    :for_client(work) => work.client.key == key
+      or any author in work.authors { binds(key, author, periods, consultants) }
+    :copied(source) => source.owner.key == key
+    :original | :unknown | :harmless | :confidential => false
+  }
+}
+
+pub spec fn names(stakes: [Stake], key: Text) -> Bool {
+  any stake in stakes { stake.party.key == key }
+}
+
+fn stakes_of_author(
+  author: Party,
+  periods: [Period],
+  consultants: Map<Text, Consultant>,
+) -> List<Stake> {
+  claim every key: Text {
+    names(result, key) == binds(key, author, periods, consultants)
+  }
+
+  consultant =
+    consultants.get(author.key) else return [Stake { party: author, basis: :unlisted_author }]
+  var stakes = List<Stake>()
+  for contract in consultant.contracts {
+    if periods.any(period => runs_during(contract, period)) {
+      stakes.push(Stake { party: contract.client, basis: :contract })
+    }
+  }
+
+  stakes
+}
+
+fn stakes_of_authors(
+  authors: [Party],
+  periods: [Period],
+  consultants: Map<Text, Consultant>,
+) -> List<Stake> {
+  claim every key: Text {
+    names(result, key) == any author in authors { binds(key, author, periods, consultants) }
+  }
+
+  var stakes = List<Stake>()
+  for author in authors {
+    stakes.append(stakes_of_author(author, periods, consultants))
+  }
+
+  stakes
+}
+
+// Returns everyone who has a say in the work. `periods` are the times when it may have been
+// written.
+pub fn stakes(
+  answer: Answer,
+  periods: [Period],
+  consultants: Map<Text, Consultant>,
+) -> List<Stake> {
+  claim every key: Text {
+    names(result, key) == has_say(key, answer, periods, consultants)
+  }
+
+  match answer {
+    :own_time(work) => stakes_of_authors(work.authors, periods, consultants)
+    :for_client(work) => {
+      var found: List<Stake> = [Stake { party: work.client, basis: :for_client }]
+      found.append(stakes_of_authors(work.authors, periods, consultants))
+      found
+    }
+    :copied(source) => [Stake { party: source.owner, basis: :copied }]
+    :original | :unknown | :harmless | :confidential => []
+  }
+}
+
+pub spec fn permits(key: Text, version: Text, permissions: [Permission]) -> Bool {
+  any permission in permissions {
+    permission.party.key == key
+      and (permission.covers is :everything
+        or (permission.covers is :versions(versions) and versions.has(version)))
+  }
+}
+
+// Returns the keys of the parties who have permitted this version of a patch.
+pub fn permitting(version: Text, permissions: [Permission]) -> Set<Text> {
+  claim every key: Text { result.has(key) == permits(key, version, permissions) }
+
+  var keys = Set<Text>()
+  for permission in permissions {
+    applies = match permission.covers {
+      :everything => true
+      :versions(versions) => versions.has(version)
+    }
+
+    if applies { keys.add(permission.party.key) }
+  }
+
+  keys
+}
