@@ -45,11 +45,13 @@ pub table suits(kind: Kind, answer: Answer) -> Bool {
   _                  | _                                   => false
 }
 
+pub fn Dossier.entry(self, name: Str) -> read Entry {
+  @entries.first_where(entry => entry.name == name) else panic("the name came from an entry")
+}
+
 // Returns the entries with each after those that it depends on.
 pub fn Dossier.in_order(self) -> List<read Entry> {
   nodes =
     @entries.map(entry => Node { name: entry.name, depends_on: entry.depends_on, is_ready: true })
-  ordering.release_order(nodes).map(name => {
-    @entries.first_where(entry => entry.name == name) else panic("the order has only these names")
-  })
+  ordering.release_order(nodes).map(name => @entry(name))
 }

@@ -16,6 +16,7 @@ import ./counsel
 import ./interview
 import ./matters
 import ./patches
+import ./report
 import ./state { database }
 
 // A matter's rows can only be read for someone who is on its team.
@@ -27,6 +28,7 @@ fn add_routes(edit router: http.Router<Text>) {
   counsel.add_routes(edit router)
   patches.add_routes(edit router)
   interview.add_routes(edit router)
+  report.add_routes(edit router)
   router.health("/healthz", () => true)
 }
 

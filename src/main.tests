@@ -5,7 +5,7 @@ import server/access_test { Customer }
 import server/request_search
 import server/scenarios { Reply, TestClient, anonymous, as_user, day, wait }
 import ./facts { Period, Scope }
-import ./samples { diff, march }
+import ./samples { diff, march, period }
 
 fn with_server(scenario: fn()) { scenarios.run(main, scenario) }
 
@@ -270,6 +270,96 @@ test "a revision reopens changed text, and keeps answers about moved text" with 
     expect page.int_at("total") == 2
     expect page.text_at("questions.0.text") == "changed"
       and page.text_at("questions.1.text") == "changed"
+  })
+}
+
+fn Team.report(self) -> Reply { @engineer.get("{@path}/report") }
+
+fn Team.releasable(self) -> List<Text> {
+  reply = @report()
+  List.filled_by(reply.int_at("releasable.size"), at => reply.text_at("releasable.{at}.name"))
+}
+
+// A matter in which Ann was under contract to Acme in March.
+fn matter_with_ann() -> Team {
+  team = open_matter("cora")
+  expect team.counsel.put("{team.path}/consultants/Ann", acme_in_march).status() == 200
+  team
+}
+
+fn april() -> Period { period("2026-04-01", "2026-04-30") }
+
+test "a client's patch holds what depends on it, for as long as there's no permission"
+    with scenarios {
+  with_server(() => {
+    team = matter_with_ann()
+    _ = team.submit("z-base", diff(["base"]))
+    _ = team.submit("fix", diff(["fix"]), ["z-base"], april())
+    expect team.report().int_at("held.0.open_questions") == 2
+    for name in ["z-base", "fix"] { team.answer_all(name) }
+    expect team.releasable().is_empty()
+    expect team.report().json_at("held.0.waits_for") == `["z-base"]`
+    expect team.report().json_at("held.1.needs_permission")
+      == `[{"party":"Acme","basis":"contract","line":4}]`
+
+    id = team.permit("ACME").text_at("id")
+    expect team.releasable() == ["z-base", "fix"]
+    _ = team.counsel.delete("{team.path}/permissions/{id}")
+    expect team.releasable().is_empty()
+  })
+}
+
+test "a term that's listed late takes back a patch's clearance" with scenarios {
+  with_server(() => {
+    team = matter_with_ann()
+    _ = team.submit("fix", diff(["call(PROJECT_FALCON)"]), [], april())
+    team.answer_all("fix")
+    expect team.releasable() == ["fix"]
+    _ = team.list_term("Project Falcon")
+    expect team.releasable().is_empty()
+
+    team.answer_all("fix", term: `{"type":"confidential"}`)
+    expect team.report().json_at("held.0.needs_rewrite")
+      == `[{"flaw":"confidential","file":"main.c","line":4}]`
+    _ = team.submit("fix", diff(["call(target)"]), [], april())
+    team.answer_all("fix")
+    expect team.releasable() == ["fix"]
+  })
+}
+
+test "neither later dates nor an old permission clears a client's text" with scenarios {
+  with_server(() => {
+    team = matter_with_ann()
+    version = team.submit("fix", diff(["a"])).text_at("version")
+    team.answer_all("fix")
+    _ = team.submit("fix", diff(["a"]), [], april())
+    expect team.releasable().is_empty()
+
+    _ = team.permit("Acme", :versions([version]))
+    expect team.releasable() == ["fix"]
+    _ = team.submit("fix", diff(["a", "more"]))
+    team.answer_all("fix")
+    expect team.releasable().is_empty()
+  })
+}
+
+test "whatever fails, an acknowledged answer is kept and no patch is cleared without it"
+    with scenarios {
+  with_server(() => {
+    team = matter_with_ann()
+    _ = team.submit("fix", diff(["a"]), [], april())
+    page = team.questions()
+    answers = [by_ann, `{"type":"original"}`]
+    replies = simulate(() => {
+      tasks.map_index(2, i => team.answer("fix", page.text_at("questions.{i}.id"), answers[i]))
+    })
+
+    open = team.questions()
+    for i, reply in replies {
+      if reply.end is :status(200) { expect not open.contains(page.text_at("questions.{i}.id")) }
+    }
+
+    expect team.releasable().is_empty() == (open.int_at("total") > 0)
   })
 }
 

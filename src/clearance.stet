@@ -1,0 +1,113 @@
+// Decides which patches are cleared, and what holds each of the others.
+import json { Json }
+import ./dossier { Dossier, Entry }
+import ./facts { Answered, Party, Period }
+import ./ordering { Node }
+import ./ownership { Basis }
+import ./questions { Question }
+
+// A patch lists only this many of each kind of hold. The rest appear as those are dealt with.
+const max_listed = 100
+
+pub type Flaw = confidential | unknown_origin
+pub data Rewrite is Json { flaw: Flaw, file: Text, line: Int }
+
+// `line` is the first place where the party has a say.
+pub data Owed is Json { party: Party, basis: Basis, line: Int }
+
+// What holds a patch back, apart from its dependencies.
+pub data Holds {
+  open_questions: Set<Text> = Set(),
+  rewrites: List<Rewrite> = [],
+  permissions: Map<Text, Owed> = Map(),  // by the party's key
+}
+
+pub fn Holds.is_empty(self) -> Bool {
+  @open_questions.is_empty() and @rewrites.is_empty() and @permissions.is_empty()
+}
+
+// The dates to check against contracts.
+fn periods(entry: Entry, answered: Answered) -> [Period; 2] { [entry.written, answered.written] }
+
+// Whether the question has an answer, which leaves nothing to rewrite and nobody to ask.
+spec fn is_settled(known: Dossier, entry: Entry, question: Question) -> Bool {
+  known.answers.get(question.id) is some(answered)
+    and dossier.suits(question.kind, answered.answer)
+    and answered.answer is not :unknown | :confidential
+    and every key: Text {
+      if ownership.has_say(key, answered.answer, periods(entry, answered), known.consultants) {
+        ownership.permits(key, entry.version, known.permissions)
+      }
+    }
+}
+
+fn Holds.add_rewrite(edit self, flaw: Flaw, question: Question) {
+  if @rewrites.size < max_listed {
+    @rewrites.push(Rewrite { flaw, file: question.file, line: question.line })
+  }
+}
+
+fn Holds.add_unpermitted(edit self, stakes: [ownership.Stake], permitting: Set<Text>, line: Int) {
+  claim @is_empty()
+    == ((old self).is_empty() and every stake in stakes { permitting.has(stake.party.key) })
+
+  for stake in stakes {
+    key = stake.party.key
+    if not permitting.has(key) and @permissions.size < max_listed and not @permissions.has(key) {
+      @permissions[key] = Owed { party: stake.party, basis: stake.basis, line }
+    }
+  }
+}
+
+fn holds_on(known: Dossier, entry: Entry) -> Holds {
+  claim result.is_empty()
+    == every question in entry.questions { is_settled(known, entry, question) }
+
+  permitting = ownership.permitting(entry.version, known.permissions)
+  var holds = Holds {}
+  for question in entry.questions {
+    match known.answers.get(question.id) {
+      some(answered) if dossier.suits(question.kind, answered.answer) => {
+        if answered.answer is :confidential { holds.add_rewrite(:confidential, question) }
+        if answered.answer is :unknown { holds.add_rewrite(:unknown_origin, question) }
+        stakes = ownership.stakes(answered.answer, periods(entry, answered), known.consultants)
+        holds.add_unpermitted(stakes, permitting, question.line)
+      }
+      else => { holds.open_questions.add(question.id) }
+    }
+  }
+
+  holds
+}
+
+// `holds` has an item for each of the dossier's entries, and `cleared` is in the order to apply.
+pub data Decision { holds: List<Holds>, cleared: List<Text> }
+
+spec fn can_follow(known: Dossier, entry: Entry, done: [Text]) -> Bool {
+  (every needed in entry.depends_on { done.has(needed) })
+    and every question in entry.questions { is_settled(known, entry, question) }
+}
+
+pub fn decide(known: Dossier) -> Decision {
+  claim result.holds.size == known.entries.size
+
+  // A cleared patch has every question settled, and comes after all that it depends on.
+  claim every at, name in result.cleared {
+    any entry in known.entries {
+      entry.name == name and can_follow(known, entry, result.cleared[..at])
+    }
+  }
+
+  // Every patch that could be cleared is.
+  claim every entry in known.entries {
+    if can_follow(known, entry, result.cleared) { result.cleared.has(entry.name) }
+  }
+
+  holds = known.entries.map(entry => holds_on(known, entry))
+  nodes = List.filled_by(holds.size, at => {
+    entry = known.entries[at]
+    Node { name: entry.name, depends_on: entry.depends_on, is_ready: holds[at].is_empty() }
+  })
+
+  Decision { holds, cleared: ordering.release_order(nodes) }
+}
