@@ -302,6 +302,9 @@ test "a client's patch holds what depends on it, for as long as there's no permi
     expect team.report().json_at("held.1.needs_permission")
       == `[{"party":"Acme","basis":"contract","line":4}]`
 
+    expect team.report().json_at("advice.0")
+      == `{"remedy":{"permission":"Acme"},"unblocks":["z-base","fix"],"unblocks_once_answered":[]}`
+
     id = team.permit("ACME").text_at("id")
     expect team.releasable() == ["z-base", "fix"]
     _ = team.counsel.delete("{team.path}/permissions/{id}")

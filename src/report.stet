@@ -1,8 +1,9 @@
-// The route that says what can be released.
+// The route that says what can be released, and what would unblock the rest.
 import json { Json }
 import server/http { Request, SignedIn }
 import server/verbs { Verbs }
 import ./access
+import ./advice { Advice }
 import ./clearance { Owed, Rewrite }
 import ./dossier { Dossier }
 import ./state { database }
@@ -23,7 +24,7 @@ data Held {
   waits_for: List<Text>,
 }
 
-data Report is Json { releasable: List<Releasable>, held: List<Held> }
+data Report is Json { releasable: List<Releasable>, held: List<Held>, advice: List<Advice> }
 
 fn report_on(known: Dossier) -> Report {
   decision = clearance.decide(known)
@@ -43,7 +44,7 @@ fn report_on(known: Dossier) -> Report {
   }
 
   releasable = decision.cleared.map(name => Releasable { name, version: known.entry(name).version })
-  Report { releasable, held }
+  Report { releasable, held, advice: advice.advise(known, decision) }
 }
 
 fn show(caller: SignedIn<Text>, request: Request, matter: Str) -> Report {
