@@ -8,7 +8,8 @@ import server/store
 import ./dossier { Dossier }
 import ./state { Role, Rows, State }
 import ./terms { Pattern }
-import ./facts
+import ./facts { Answered }
+import ./questions { Question }
 
 pub type Action = see | manage_matter | submit | withdraw_answer
 
@@ -76,16 +77,24 @@ pub fn Viewer.patterns(self, state: State) -> List<Pattern> {
   @all(state.terms).map((_, row) => Pattern(row.term))
 }
 
+// Adds the saved answer to each of the questions that has one.
+pub fn Viewer.gather_answers(
+  self,
+  state: State,
+  asked: [Question],
+  edit answers: Map<Text, Answered>,
+) {
+  for question in asked {
+    if @get(state.answers, question.id) is some(answered) { answers[question.id] = answered }
+  }
+}
+
 // Gathers the matter's facts, with its patches in the order of their names.
 pub fn Viewer.dossier(self, state: State) -> Dossier {
   patterns = @patterns(state)
   entries = @all(state.patches).map((name, patch) => dossier.examine(name, patch, patterns))
-  var answers = Map<Text, facts.Answered>()
-  for entry in entries {
-    for question in entry.questions {
-      if @get(state.answers, question.id) is some(answered) { answers[question.id] = answered }
-    }
-  }
+  var answers = Map<Text, Answered>()
+  for entry in entries { @gather_answers(state, entry.questions, edit answers) }
 
   Dossier {
     entries,

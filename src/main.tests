@@ -273,6 +273,16 @@ test "a revision reopens changed text, and keeps answers about moved text" with 
   })
 }
 
+test "a revision that only splits a passage asks nothing new" with scenarios {
+  with_server(() => {
+    team = open_matter("cora")
+    _ = team.submit("fix", diff(["a\nb\nc"]))
+    team.answer_all("fix")
+    _ = team.submit("fix", diff(["c", "a\nb"]))
+    expect team.questions().int_at("total") == 0
+  })
+}
+
 fn Team.report(self) -> Reply { @engineer.get("{@path}/report") }
 
 fn Team.releasable(self) -> List<Text> {

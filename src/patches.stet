@@ -7,10 +7,13 @@ import server/http { Request, Response, SignedIn }
 import server/private_rows { Private }
 import server/verbs { Verbs }
 import ./access
-import ./facts { Patch, PatchName, Period }
+import ./facts { Answered, Patch, PatchName, Period }
 import ./ordering { Node }
 import ./patch_text
-import ./state { database }
+import ./state { database, State }
+import ./questions
+import ./dossier
+import ./regrouping
 
 const max_patch_bytes = 512 << 10
 const max_patch_lines = 10_000
@@ -101,14 +104,25 @@ fn submit(
   database.write(request, caller, (state, tx) => {
     viewer = access.writer_for(state, tx, matter, :submit)
     var patches = viewer.all(state.patches)
-    is_new = not patches.has(name)
+    previous = patches.swap_remove(name)
     patches[name] = patch
     check_dependencies(patches, patch)
     check_quota(patches)
 
+    if previous is some(revised) { keep_answers(edit state, viewer, revised, patch) }
     state.patches.put(viewer.key(name), Private(matter, patch))
-    http.json_of(if is_new { 201 } else { 200 }, summary(name, patch))
+    http.json_of(if previous is none { 201 } else { 200 }, summary(name, patch))
   })
+}
+
+fn keep_answers(edit state: State, viewer: access.Viewer, previous: Patch, patch: Patch) {
+  before = questions.raised_by(dossier.lines_of(previous), [])
+  after = questions.raised_by(dossier.lines_of(patch), [])
+  var answers = Map<Text, Answered>()
+  viewer.gather_answers(state, before + after, edit answers)
+  for (id, answered) in regrouping.carried_answers(before, after, answers) {
+    state.answers.put(viewer.key(id), Private(viewer.matter(), answered))
+  }
 }
 
 fn check_dependencies(patches: Map<Text, Patch>, submitted: Patch) {

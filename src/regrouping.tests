@@ -1,0 +1,90 @@
+import random
+import ./facts { Answer, OwnWork }
+import ./patch_text
+import ./samples { diff, march, party }
+
+fn origins(passages: [Str]) -> List<Question> {
+  questions.raised_by(patch_text.parse(diff(passages)), []).filter(it => it.kind is :origin)
+}
+
+fn by(author: Str) -> Answered {
+  answer: Answer = :own_time(OwnWork { authors: [party(author)] })
+  Answered { answer, note: "", written: march(), by: "", at: Moment.epoch() }
+}
+
+// Revises a patch whose passages have these authors, and returns the authors of the new passages.
+// "?" stands for an open question.
+fn revise(passages: [Str], authors: [Str], revised: [Str]) -> List<Text> {
+  (before, after) = (origins(passages), origins(revised))
+  var answers = Map<Text, Answered>()
+  for at, author in authors {
+    if author != "?" { answers[before[at].id] = by(author) }
+  }
+
+  for (id, answered) in carried_answers(before, after, answers) { answers[id] = answered }
+  after.map(question => match answers.get(question.id)?.answer {
+    some(:own_time(work)) => work.authors[0].name
+    else => "?"
+  })
+}
+
+test "splitting, joining and reordering keep the answer" {
+  expect revise(["a\nb\nc"], ["ann"], ["c", "a\nb"]) == ["ann", "ann"]
+  expect revise(["a", "b"], ["ann", "ann"], ["b\na"]) == ["ann"]
+  expect revise(["a\nb"], ["ann"], ["b\na"]) == ["ann"]
+  expect revise(["c", "c", "c"], ["ann"], ["c\nc", "c"]) == ["ann", "ann"]
+  expect revise(["a\nb", "c\nd"], ["ann", "bo"], ["d", "a", "c", "b"]) == ["bo", "ann", "bo", "ann"]
+}
+
+test "a change elsewhere doesn't disturb a split, even if they share a line" {
+  expect revise(["a\nb\nend", "c\nend"], ["ann", "bo"], ["a", "b\nend", "C\nend"])
+    == ["ann", "ann", "?"]
+}
+
+test "a passage that gains, loses or changes a line is reopened" {
+  revised = each("a\nb\nc", "a", "a\nB", "a\nb\nb")
+  expect revise(["a\nb"], ["ann"], [revised]) == ["?"]
+}
+
+test "joining passages whose answers differ reopens the question" {
+  expect revise(["a", "b"], ["ann", each("bo", "?")], ["a\nb"]) == ["?"]
+}
+
+test "joining passages from different dates reopens the question" {
+  before = origins(["a", "b"])
+  earlier = Answered { ..by("ann"), written: samples.period("2020-01-01", "2020-01-01") }
+  answers = Map.of_pairs([(before[0].id, by("ann")), (before[1].id, earlier)])
+  expect carried_answers(before, origins(["a\nb"]), answers).is_empty()
+}
+
+type Word = a | b | c | d | e
+type Words = List<Word> where 1 <= it.size <= 3
+type Draft = List<Words> where 1 <= it.size <= 4
+
+fn texts(draft: Draft) -> List<Text> { draft.map(words => words.map(word => word.name).join("\n")) }
+
+test "nobody is said to have written a line that they didn't" (draft: Draft, revised: Draft) {
+  (before, after) = (Set.of(texts(draft)).keys(), texts(revised))
+  authors = List.filled_by(before.size, at => "author{at % 2}")
+  for at, author in revise(
+    before.map(it => it[..]),
+    authors.map(it => it[..]),
+    after.map(it => it[..]),
+  ) {
+    if author == "?" { continue }
+    for line in after[at].split('\n') {
+      expect List
+        .filled_by(before.size, i => i)
+        .any(i => authors[i] == author and before[i].contains(line))
+    }
+  }
+}
+
+test "any way of regrouping one author's lines keeps the answer" (draft: Draft, seed: u64) {
+  before = texts(draft)
+  var lines = before.join("\n").split('\n').map(line => "{line}"), rng = random.new(seed)
+  rng.shuffle(edit lines)
+  after = lines.chunks(1 + rng.below(3)).map(chunk => chunk.join("\n"))
+  authors = revise(before.map(it => it[..]), before.map(_ => "ann"), after.map(it => it[..]))
+  expect authors.all(author => author == "ann")
+}
