@@ -26,16 +26,41 @@ pub fn Holds.is_empty(self) -> Bool {
   @open_questions.is_empty() and @rewrites.is_empty() and @permissions.is_empty()
 }
 
-// The dates to check against contracts.
-fn periods(entry: Entry, answered: Answered) -> [Period; 2] { [entry.written, answered.written] }
+// For each question, the dates of the earliest patch that raises it, which is when its text must
+// have been written by.
+type FirstDates = Map<Text, Period>
+
+fn first_dates(entries: [Entry]) -> FirstDates {
+  var dates = FirstDates()
+  for entry in entries {
+    written = entry.written
+    for question in entry.questions {
+      edit first = dates.get_or_insert(question.id, written)
+      if (written.to, written.from) < (first.to, first.from) { first = written }
+    }
+  }
+
+  dates
+}
+
+// The dates to check against contracts. Putting a client's text in a later patch doesn't free it,
+// whichever patch its question was answered in.
+fn periods(entry: Entry, answered: Answered, first: Period?) -> [Period; 3] {
+  [entry.written, answered.written, first else entry.written]
+}
 
 // Whether the question has an answer, which leaves nothing to rewrite and nobody to ask.
-spec fn is_settled(known: Dossier, entry: Entry, question: Question) -> Bool {
+spec fn is_settled(known: Dossier, firsts: FirstDates, entry: Entry, question: Question) -> Bool {
   known.answers.get(question.id) is some(answered)
     and dossier.suits(question.kind, answered.answer)
     and answered.answer is not :unknown | :confidential
     and every key: Text {
-      if ownership.has_say(key, answered.answer, periods(entry, answered), known.consultants) {
+      if ownership.has_say(
+        key,
+        answered.answer,
+        periods(entry, answered, firsts.get(question.id)),
+        known.consultants,
+      ) {
         ownership.permits(key, entry.version, known.permissions)
       }
     }
@@ -59,9 +84,9 @@ fn Holds.add_unpermitted(edit self, stakes: [ownership.Stake], permitting: Set<T
   }
 }
 
-fn holds_on(known: Dossier, entry: Entry) -> Holds {
+fn holds_on(known: Dossier, firsts: FirstDates, entry: Entry) -> Holds {
   claim result.is_empty()
-    == every question in entry.questions { is_settled(known, entry, question) }
+    == every question in entry.questions { is_settled(known, firsts, entry, question) }
 
   permitting = ownership.permitting(entry.version, known.permissions)
   var holds = Holds {}
@@ -70,7 +95,11 @@ fn holds_on(known: Dossier, entry: Entry) -> Holds {
       some(answered) if dossier.suits(question.kind, answered.answer) => {
         if answered.answer is :confidential { holds.add_rewrite(:confidential, question) }
         if answered.answer is :unknown { holds.add_rewrite(:unknown_origin, question) }
-        stakes = ownership.stakes(answered.answer, periods(entry, answered), known.consultants)
+        stakes = ownership.stakes(
+          answered.answer,
+          periods(entry, answered, firsts.get(question.id)),
+          known.consultants,
+        )
         holds.add_unpermitted(stakes, permitting, question.line)
       }
       else => { holds.open_questions.add(question.id) }
@@ -83,9 +112,9 @@ fn holds_on(known: Dossier, entry: Entry) -> Holds {
 // `holds` has an item for each of the dossier's entries, and `cleared` is in the order to apply.
 pub data Decision { holds: List<Holds>, cleared: List<Text> }
 
-spec fn can_follow(known: Dossier, entry: Entry, done: [Text]) -> Bool {
+spec fn can_follow(known: Dossier, firsts: FirstDates, entry: Entry, done: [Text]) -> Bool {
   (every needed in entry.depends_on { done.has(needed) })
-    and every question in entry.questions { is_settled(known, entry, question) }
+    and every question in entry.questions { is_settled(known, firsts, entry, question) }
 }
 
 pub fn decide(known: Dossier) -> Decision {
@@ -94,16 +123,20 @@ pub fn decide(known: Dossier) -> Decision {
   // A cleared patch has every question settled, and comes after all that it depends on.
   claim every at, name in result.cleared {
     any entry in known.entries {
-      entry.name == name and can_follow(known, entry, result.cleared[..at])
+      entry.name == name
+        and can_follow(known, first_dates(known.entries), entry, result.cleared[..at])
     }
   }
 
   // Every patch that could be cleared is.
   claim every entry in known.entries {
-    if can_follow(known, entry, result.cleared) { result.cleared.has(entry.name) }
+    if can_follow(known, first_dates(known.entries), entry, result.cleared) {
+      result.cleared.has(entry.name)
+    }
   }
 
-  holds = known.entries.map(entry => holds_on(known, entry))
+  firsts = first_dates(known.entries)
+  holds = known.entries.map(entry => holds_on(known, firsts, entry))
   nodes = List.filled_by(holds.size, at => {
     entry = known.entries[at]
     Node { name: entry.name, depends_on: entry.depends_on, is_ready: holds[at].is_empty() }

@@ -356,6 +356,19 @@ test "neither later dates nor an old permission clears a client's text" with sce
   })
 }
 
+test "identical text belongs to whoever owned it first" with scenarios {
+  with_server(() => {
+    team = matter_with_ann()
+    _ = team.submit("later", diff(["shared"]), [], april())
+    team.answer_all("later")
+    _ = team.submit("under-contract", diff(["shared"]))
+    expect team.releasable().is_empty()
+
+    _ = team.submit("first", diff(["shared"]), [], period("2026-01-01", "2026-01-31"))
+    expect team.releasable() == ["first", "later"]
+  })
+}
+
 test "whatever fails, an acknowledged answer is kept and no patch is cleared without it"
     with scenarios {
   with_server(() => {
