@@ -5,7 +5,7 @@ import server/http
 import server/private_rows { Reader }
 import server/saved_state { Tx }
 import server/store
-import ./dossier { Dossier }
+import ./dossier { Dossier, Entry }
 import ./state { Role, Rows, State }
 import ./terms { Pattern }
 import ./facts { Answered }
@@ -73,10 +73,6 @@ pub fn Viewer.remove<T: Copy + Owned + store.Row>(self, edit rows: Rows<T>, name
   rows.remove(@key(name))
 }
 
-pub fn Viewer.patterns(self, state: State) -> List<Pattern> {
-  @all(state.terms).map((_, row) => Pattern(row.term))
-}
-
 // Adds the saved answer to each of the questions that has one.
 pub fn Viewer.gather_answers(
   self,
@@ -89,10 +85,15 @@ pub fn Viewer.gather_answers(
   }
 }
 
-// Gathers the matter's facts, with its patches in the order of their names.
-pub fn Viewer.dossier(self, state: State) -> Dossier {
-  patterns = @patterns(state)
-  entries = @all(state.patches).map((name, patch) => dossier.examine(name, patch, patterns))
+// Gathers the matter's facts, with its patches in the order of their names. With `only`, it has
+// just that patch, which is much quicker.
+pub fn Viewer.dossier(self, state: State, only: Str? = none) -> Dossier {
+  patterns = @all(state.terms).map((_, row) => Pattern(row.term))
+  entries: List<Entry> = match only {
+    some(name) => [dossier.examine(name, error.found(@get(state.patches, name)), patterns)]
+    none => @all(state.patches).map((name, patch) => dossier.examine(name, patch, patterns))
+  }
+
   var answers = Map<Text, Answered>()
   for entry in entries { @gather_answers(state, entry.questions, edit answers) }
 

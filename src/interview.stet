@@ -12,15 +12,15 @@ import ./state { database }
 import ./terms
 
 pub fn add_routes(edit router: http.Router<Text>) {
-  router.read("GET /matters/:matter/questions", ask)
   router.write("DELETE /matters/:matter/answers/:id", withdraw)
-  router.with(http.Options { max_body: 2 << 20 }, group => {
+  router.with(http.Options { max_body: 2 << 20, cpu: 10s }, group => {
+    group.read("GET /matters/:matter/questions", ask)
     group.write("POST /matters/:matter/patches/:name/answers", answer)
   })
 }
 
 type Offset = Int where it >= 0
-type PageSize = Int where 1 <= it <= 200
+type PageSize = Int where 1 <= it <= 1_000
 
 data Wanted is http.Query {
   patch: Text? = none,
@@ -81,11 +81,12 @@ fn view(known: Dossier, entry: Entry, question: Question) -> QuestionView {
 // Lists each question once, starting with the patches that others depend on.
 fn ask(caller: SignedIn<Text>, request: Request, matter: Str, wanted: Wanted) -> QuestionPage {
   database.read(request, state => {
-    known = access.viewer_for(state, caller, matter).dossier(state)
-    var entries = known.in_order()
-    if wanted.patch is some(name) {
-      entries.retain(entry => entry.name == name)
-      if entries.is_empty() { fail error.not_found() }
+    viewer = access.viewer_for(state, caller, matter)
+    known = viewer.dossier(state, wanted.patch)
+    entries = if wanted.patch is none {
+      known.in_order()
+    } else {
+      known.entries.map<read Entry>(it => it)
     }
 
     var seen = Set<Text>(), page = List<QuestionView>()
@@ -118,11 +119,20 @@ fn answer(
   name: Str,
   batch: Answers,
 ) -> Response {
+  // Searching a large patch for terms takes too long to do while other writers wait. A term that's
+  // listed meanwhile does no harm, since it gives its lines new questions.
+  (version, kinds) = database.read(request, state => {
+    entry = access.viewer_for(state, caller, matter).dossier(state, name).entries[0]
+    (entry.version, Map.of(entry.questions, question => (question.id, question.kind)))
+  })
+
   database.write(request, caller, (state, tx) => {
     viewer = access.writer_for(state, tx, matter, :submit)
     patch = error.found(viewer.get(state.patches, name))
-    asked = dossier.examine(name, patch, viewer.patterns(state)).questions
-    kinds = Map.of(asked, question => (question.id, question.kind))
+    if patch.version != version {
+      fail error.conflict("the patch has just been revised", code: "stale_question")
+    }
+
     for index, given in batch.answers {
       kind = kinds.get(given.question) else fail error.conflict(
         "answers[{index}]: the patch doesn't raise that question now",

@@ -369,6 +369,30 @@ test "identical text belongs to whoever owned it first" with scenarios {
   })
 }
 
+test "an answer that races a revision and a new term never clears the new text" with scenarios {
+  with_server(() => {
+    team = matter_with_ann()
+    _ = team.submit("fix", diff(["falcon"]), [], april())
+    page = team.questions()
+    _ = team.answer("fix", page.text_at("questions.0.id"), by_ann)
+    is_revised = each(true, false)
+    _ = simulate(only: [], () => tasks.map_index(2, i => {
+      if i == 0 {
+        return team.answer("fix", page.text_at("questions.1.id"), `{"type":"original"}`)
+      }
+
+      if is_revised {
+        team.submit("fix", diff(["new"]), [], april())
+      } else {
+        team.list_term("falcon")
+      }
+    }))
+
+    expect team.releasable().is_empty()
+    expect team.questions().int_at("total") == if is_revised { 2 } else { 1 }
+  })
+}
+
 test "whatever fails, an acknowledged answer is kept and no patch is cleared without it"
     with scenarios {
   with_server(() => {

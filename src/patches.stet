@@ -29,7 +29,7 @@ pub fn add_routes(edit router: http.Router<Text>) {
   router.write("DELETE /matters/:matter/patches/:name", withdraw)
 
   // JSON may take six bytes to escape one.
-  router.with(http.Options { max_body: 7 * max_patch_bytes }, group => {
+  router.with(http.Options { max_body: 7 * max_patch_bytes, cpu: 10s }, group => {
     group.write("PUT /matters/:matter/patches/:name", submit)
   })
 }

@@ -9,7 +9,7 @@ import ./dossier { Dossier }
 import ./state { database }
 
 pub fn add_routes(edit router: http.Router<Text>) {
-  router.read("GET /matters/:matter/report", show)
+  router.with(http.Options { cpu: 10s }, group => group.read("GET /matters/:matter/report", show))
 }
 
 // The version says which text was cleared, in case the patch is revised afterward.

@@ -1,0 +1,123 @@
+#!/usr/bin/env python3
+"""Fills one matter to its quotas on the built server, and checks the report before and after a kill."""
+import http.client
+import json
+import os
+import subprocess
+import time
+
+slowest = {}
+tokens = {}
+
+
+def start():
+    server = subprocess.Popen([os.environ["PROGRAM"]], stdout=subprocess.PIPE, stderr=open("log", "a"))
+    assert server.stdout.readline(), "the server didn't start"
+    return server
+
+
+def call(who, method, path, body=None, status=(200, 201, 204)):
+    connection = http.client.HTTPConnection("127.0.0.1", int(os.environ["PORT"]), timeout=60)
+    headers = {"content-type": "application/json"}
+    if who:
+        headers["authorization"] = "Bearer " + tokens[who]
+    began = time.monotonic()
+    connection.request(method, path, None if body is None else json.dumps(body), headers)
+    response = connection.getresponse()
+    text = response.read()
+    connection.close()
+    route = " ".join([method] + path.split("?")[0].split("/")[3::2])
+    slowest[route] = max(slowest.get(route, 0), time.monotonic() - began)
+    assert response.status in status, (method, path, response.status, text[:300])
+    return json.loads(text) if text else None
+
+
+def open_matter():
+    """Returns the path of a matter with as many terms, consultants and contracts as it can have."""
+    path = "/matters/" + call("cora", "POST", "/matters", {"project": "curl"})["id"]
+    call("ed", "POST", path + "/team", call("cora", "POST", path + "/invitations", {"role": "engineer"}))
+    contracts = [{"client": f"client {n}", "from": f"{1927 + n}-01-01", "to": f"{1927 + n}-12-31"} for n in range(100)]
+    for n in range(500):
+        call("cora", "POST", path + "/terms", {"term": f"secret {n} project"})
+        call("cora", "PUT", f"{path}/consultants/author{n}", {"contracts": contracts})
+    return path
+
+
+def submit(path, name, lines, depends_on=(), **options):
+    text = f"--- a/f\n+++ b/f\n@@ -0,0 +1,{len(lines)} @@\n" + "".join(f"+{line}\n" for line in lines)
+    written = {"from": "1900-01-01", "to": "2026-12-31"}
+    body = {"text": text, "written": written, "depends_on": list(depends_on)}
+    return call("ed", "PUT", f"{path}/patches/{name}", body, **options)
+
+
+def passages(name, count, width):
+    """Returns one-line passages that each have a term, and so raise three questions."""
+    return [line for n in range(count) for line in (f"secret_{n % 500}_project({name}, {n})".ljust(width, "x"), "")]
+
+
+def answer_all(path, name):
+    answers = {
+        "origin": {"type": "own_time", "authors": [f"author{n}" for n in range(10)]},
+        "copying": {"type": "original"},
+        "term": {"type": "harmless"},
+    }
+    asked, total = [], 1
+    while len(asked) < total:
+        page = call("ed", "GET", f"{path}/questions?patch={name}&limit=1000&from={len(asked)}")
+        asked, total = asked + page["questions"], page["total"]
+    given = [{"question": it["id"], "answer": answers[it["kind"]], "note": "n" * 1000} for it in asked]
+    for at in range(0, total, 1000):
+        progress = call("ed", "POST", f"{path}/patches/{name}/answers", {"answers": given[at:at + 1000]})
+    assert progress["open_questions"] == 0
+
+
+def check_largest_patch(path):
+    lines = passages("big", 4998, 100) + [""]
+    submit(path, "big", lines + [""], status=[400])
+    submit(path, "big", lines)
+    answer_all(path, "big")
+
+    # Joining the passages in pairs only moves text.
+    submit(path, "big", [lines[n + k] for n in range(0, 9996, 4) for k in (0, 2, 1)])
+    assert call("ed", "GET", path + "/questions")["total"] == 0
+    call("ed", "DELETE", path + "/patches/big")
+
+
+def fill(path):
+    """Returns 500 patches' names and versions. Each depends on the hundred before it."""
+    names = [f"p{999 - n}" for n in range(500)]
+    versions = []
+    for n, name in enumerate(names):
+        versions.append(submit(path, name, passages(name, 48, 165) + [""], names[max(n - 100, 0):n])["version"])
+        answer_all(path, name)
+    submit(path, "extra", ["x"], status=[409])
+    return names, versions
+
+
+server = start()
+try:
+    for person in ("cora", "ed"):
+        tokens[person] = call(None, "POST", "/join", {"name": person, "password": "a long password"})["token"]
+    matter = open_matter()
+    check_largest_patch(matter)
+    names, versions = fill(matter)
+    assert len(call("ed", "GET", matter + "/report")["held"][0]["needs_permission"]) == 100
+
+    # Every client but one gives permission.
+    for n in range(499):
+        call("cora", "POST", matter + "/permissions", {"party": f"client {n + 1}", "covers": {"versions": versions}})
+    best = call("ed", "GET", matter + "/report")["advice"][0]
+    assert best["remedy"] == {"permission": "client 0"} and best["unblocks"] == names
+    call("cora", "POST", matter + "/permissions", {"party": "client 0", "covers": "everything"})
+    for listing in ("patches", "consultants", "permissions", "terms", "questions?answered=true&limit=1000"):
+        call("ed", "GET", f"{matter}/{listing}")
+
+    server.kill()
+    server.wait()
+    server = start()
+    assert [it["name"] for it in call("ed", "GET", matter + "/report")["releasable"]] == names
+    for route, seconds in slowest.items():
+        print(f"{seconds:6.2f} s  {route}")
+finally:
+    server.kill()
+    server.wait()
