@@ -46,6 +46,8 @@ fn first_dates(entries: [Entry]) -> FirstDates {
 // The dates to check against contracts. Putting a client's text in a later patch doesn't free it,
 // whichever patch its question was answered in.
 fn periods(entry: Entry, answered: Answered, first: Period?) -> [Period; 3] {
+  claim result[0] == entry.written and result[1] == answered.written
+
   [entry.written, answered.written, first else entry.written]
 }
 
@@ -90,7 +92,10 @@ fn holds_on(known: Dossier, firsts: FirstDates, entry: Entry) -> Holds {
 
   permitting = ownership.permitting(entry.version, known.permissions)
   var holds = Holds {}
-  for question in entry.questions {
+  for at, question in entry.questions {
+    invariant holds.is_empty()
+      == every earlier in entry.questions[..at] { is_settled(known, firsts, entry, earlier) }
+
     match known.answers.get(question.id) {
       some(answered) if dossier.suits(question.kind, answered.answer) => {
         if answered.answer is :confidential { holds.add_rewrite(:confidential, question) }
@@ -117,6 +122,16 @@ spec fn can_follow(known: Dossier, firsts: FirstDates, entry: Entry, done: [Text
     and every question in entry.questions { is_settled(known, firsts, entry, question) }
 }
 
+// The harms to rule out, put without the rules above: a line with a term goes out that nobody
+// called harmless, or work goes out whose authors or sources nobody gave.
+spec fn is_vouched_for(question: Question, answers: Map<Text, Answered>) -> Bool {
+  answers.get(question.id) is some(answered) and match question.kind {
+    :term => answered.answer is :harmless
+    :origin | :change => answered.answer is :own_time(_) | :for_client(_)
+    :copying => answered.answer is :original | :copied(_)
+  }
+}
+
 pub fn decide(known: Dossier) -> Decision {
   claim result.holds.size == known.entries.size
 
@@ -125,6 +140,13 @@ pub fn decide(known: Dossier) -> Decision {
     any entry in known.entries {
       entry.name == name
         and can_follow(known, first_dates(known.entries), entry, result.cleared[..at])
+    }
+  }
+
+  claim every name in result.cleared {
+    any entry in known.entries {
+      entry.name == name
+        and every question in entry.questions { is_vouched_for(question, known.answers) }
     }
   }
 
