@@ -413,6 +413,21 @@ test "whatever fails, an acknowledged answer is kept and no patch is cleared wit
   })
 }
 
+// The access test can't replay an answer as another customer, so this does.
+test "an outsider can't answer, and answers don't cross from one matter to another" with scenarios {
+  with_server(() => {
+    (ours, theirs) = (open_matter("cora"), open_matter("dana"))
+    _ = ours.submit("fix", diff(["a"]))
+    _ = theirs.submit("fix", diff(["a"]))
+    id = ours.questions().text_at("questions.0.id")
+    expect Team { ..ours, engineer: theirs.engineer }.answer("fix", id, by_ann).status() == 404
+    expect Team { ..ours, engineer: ours.counsel }.answer("fix", id, by_ann).status() == 403
+
+    theirs.answer_all("fix")
+    expect ours.questions().int_at("total") == 2
+  })
+}
+
 // Creates one customer for the tests below, which find each route by themselves.
 fn set_up_customer(name: Str) -> Customer {
   team = open_matter(name)
@@ -429,13 +444,16 @@ fn set_up_customer(name: Str) -> Customer {
   version = team.submit("{name}-base", diff(["{name} base"])).text_at("version")
   _ = team.permit("{name}'s client", :versions([version]))
   _ = team.submit("{name}-tests", diff(["{name} tests"]))
-  _ = team.submit("{name}-fix", diff(["{name} fix"]), ["{name}-base", "{name}-tests"])
+  _ = team.submit("{name}-fix", diff(["{name} base fix"]), ["{name}-base", "{name}-tests"])
   team.answer_all("{name}-base")
-  origin = team.questions("patch={name}-fix").text_at("questions.0.id")
-  _ = team.answer("{name}-fix", origin, `{"type":"for_client","authors":["Ann"],"client":"Acme"}`)
+  page = team.questions("patch={name}-fix")
+  (origin, copying, term) =
+    (page.text_at("questions.0.id"), page.text_at("questions.1.id"), page.text_at("questions.2.id"))
+  _ = team.answer("{name}-fix", origin, `{"type":"unknown"}`)
   _ = counsel.delete("{path}/answers/{origin}")
-  copying = team.questions("patch={name}-fix").text_at("questions.1.id")
+  _ = team.answer("{name}-fix", origin, `{"type":"for_client","authors":["Ann"],"client":"Acme"}`)
   _ = team.answer("{name}-fix", copying, `{"type":"copied","owner":"Initech"}`)
+  _ = team.answer("{name}-fix", term, `{"type":"confidential"}`)
   Customer {
     people: [counsel, engineer],
     refused: [
