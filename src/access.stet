@@ -6,10 +6,10 @@ import server/private_rows { Reader }
 import server/saved_state { Tx }
 import server/store
 import ./dossier { Dossier, Entry }
-import ./state { Role, Rows, State }
-import ./terms { Pattern }
 import ./facts { Answered }
 import ./questions { Question }
+import ./state { Role, Rows, State }
+import ./terms { Pattern }
 
 pub type Action = see | manage_matter | submit | withdraw_answer
 

@@ -132,6 +132,13 @@ spec fn is_vouched_for(question: Question, answers: Map<Text, Answered>) -> Bool
   }
 }
 
+// Without this, a `suits` that refused good answers would meet the claims below.
+pub proof fn good_answers_suit(question: Question, answers: Map<Text, Answered>) {
+  require is_vouched_for(question, answers)
+
+  claim answers.get(question.id) is some(answered) and dossier.suits(question.kind, answered.answer)
+}
+
 pub fn decide(known: Dossier) -> Decision {
   claim result.holds.size == known.entries.size
 
