@@ -22,5 +22,25 @@
    any of it.
 
 ## Other rules
+- A term matches inside longer words, in any case, and with its words joined by spaces, dashes,
+  underscores or nothing. "Project Falcon" matches `PROJECT_FALCON` and `ProjectFalconClient`.
+- A line is asked about again when the set of listed terms in it changes.
+- Names of people and clients ignore case and spacing. Any other difference makes another party.
+- Passages are identical only if their bytes are, apart from line endings. Reindenting one reopens it.
+- One answer serves every identical passage in a matter, so changing it changes them all. It's kept
+  when its patch is withdrawn, and applies again if the text comes back.
+- Splitting, joining or reordering passages keeps their answers, if those agree and no line was lost.
+  A passage that gains, loses or changes a line is reopened as a whole.
+- A passage is checked against contracts on three sets of dates: its patch's, those that it was
+  answered under, and those of the earliest patch that has it. To correct a wrong date, revise the
+  patch and then answer its origin questions again.
+- The advice for a rewrite doesn't count its effect on those earliest dates in other patches.
+- Among remedies that unblock as much, a permission comes before a rewrite.
+- A held patch lists at most 100 permissions and 100 rewrites at a time.
+- Releasable patches are in the order of their names, as far as dependencies allow.
+- A patch is refused if it's binary, if its hunks' counts are wrong, or if a dependency is missing or
+  circular. One that another depends on can't be withdrawn.
 - Dismissing someone ends all of the matter's open invitations. To change a role, dismiss and invite again.
-- A matter always keeps one counsel.
+- A matter always keeps one counsel. Matters and accounts can't be deleted.
+- Further quotas: 100 matters opened by one person, 200 people on a team, 100 contracts for a
+  consultant, 10 authors for a passage, 1,000 answers in a request and 200,000 in a matter.

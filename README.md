@@ -2,3 +2,103 @@
 
 An HTTP service that interviews consultants about who wrote and owns each code change, and works out
 which changes can be offered to a public project.
+
+A *matter* is one team's effort for one project. Its counsel enters contracts, permissions and
+confidential terms, and its engineers submit patches and answer questions. The report lists the
+releasable patches in order, what holds the rest, and which permission or rewrite would unblock the most.
+
+## Running it
+
+    stet build
+    tmp/main
+
+It listens on 127.0.0.1:8080 (`HOST`, `PORT`) and keeps its data in data/ (`DATA`), unencrypted.
+
+```sh
+call() { curl -s -X "$2" "127.0.0.1:${PORT:-8080}$3" -H "Authorization: Bearer $1" ${4:+--json "$4"}; echo; }
+get() { python3 -c "import json, sys; print(json.load(sys.stdin)$1)"; }
+join() { curl -s "127.0.0.1:${PORT:-8080}/join" --json "{\"name\": \"$1\", \"password\": \"a long password\"}" | get '["token"]'; }
+cora=$(join cora); ann=$(join ann)
+
+# Counsel opens a matter, invites an engineer, and enters a contract and a term.
+m=/matters/$(call $cora POST /matters '{"project": "curl"}' | get '["id"]')
+call $ann POST $m/team "$(call $cora POST $m/invitations '{"role": "engineer"}')"
+call $cora PUT $m/consultants/Ann '{"contracts": [{"client": "Acme", "from": "2026-01-01", "to": "2026-06-30"}]}'
+call $cora POST $m/terms '{"term": "Project Falcon"}'
+
+# The engineer submits a patch, and answers its two questions.
+call $ann PUT $m/patches/retry '{"text": "--- a/net.c\n+++ b/net.c\n@@ -1 +1 @@\n-once();\n+retry();\n",
+  "written": {"from": "2026-03-02", "to": "2026-03-04"}, "depends_on": []}'
+question() { call $ann GET $m/questions | get "['questions'][$1]['id']"; }
+call $ann POST $m/patches/retry/answers '{"answers": [
+  {"question": "'$(question 0)'", "answer": {"type": "own_time", "authors": ["Ann"]}},
+  {"question": "'$(question 1)'", "answer": {"type": "original"}}]}'
+
+call $ann GET $m/report    # It's held, and the advice is to get Acme's permission.
+call $cora POST $m/permissions '{"party": "Acme", "covers": "everything", "note": "Letter of 5 January"}'
+call $ann GET $m/report    # It's releasable.
+```
+
+## The API
+`POST /join` and `POST /login` take `{name, password}` and return a bearer token, which `POST /logout`
+ends. `POST /matters` takes `{project}` and makes you counsel, and `GET /matters` lists yours, with a
+`next` to pass as `?from=`. These are under `/matters/:matter`, where the whole team may `GET`:
+
+| Route | Who writes | Body |
+|-|-|-|
+| `GET` (the matter itself) | | |
+| `POST /invitations` | counsel | `{role}`, `counsel` or `engineer`. Returns a `{code}` that works once, within a week |
+| `POST /team` | the invited | `{code}` |
+| `DELETE /team/:member` | counsel | |
+| `GET /consultants`, `PUT` `DELETE /consultants/:name` | counsel | `{contracts: [{client, from, to?}]}`, which may be empty |
+| `GET` `POST /permissions`, `DELETE /permissions/:id` | counsel | `{party, covers, note?}`. `covers` is `"everything"` or `{versions: […]}` |
+| `GET` `POST /terms`, `DELETE /terms/:id` | counsel | `{term}` |
+| `GET /patches`, `GET` `PUT` `DELETE /patches/:name` | engineer | `{text, written: {from, to}, depends_on}`. A second `PUT` revises it |
+| `GET /questions?patch=&answered=&from=&limit=` | | Lists the open questions, or with `answered=true` the others |
+| `POST /patches/:name/answers` | engineer | `{answers: [{question, answer, note?}]}`. It replaces earlier answers |
+| `DELETE /answers/:question` | either | |
+| `GET /report` | | |
+
+A patch's `text` is a unified diff, and `written` has to span the writing of all of it. Its `version`
+is a hash of the text, so a permission for a version doesn't cover a revision. A *passage* is a run of
+added lines with no blank one. A `line` in a reply counts the lines of the patch's text.
+
+| Question | Asked of | `answer.type` | What it then needs |
+|-|-|-|-|
+| `origin`, `change` | each passage, or a patch with none | `own_time`, with `authors` | Permission from each client whose contract with an author touches the dates, and from any author whom counsel hasn't listed |
+| | | `for_client`, with `authors` and `client` | The same, and that client's permission |
+| | | `unknown` | A rewrite |
+| `copying` | each passage | `original` | Nothing |
+| | | `copied`, with `owner` | The owner's permission. Counsel can record an open license as one |
+| | | `unknown` | A rewrite |
+| `term` | each line with a listed term | `harmless` | Nothing |
+| | | `confidential` | A rewrite |
+
+The report has `releasable`, `held` and `advice`, best first. A remedy is a party's permission for
+everything, or the rewrite of one patch so that nothing holds it. It would clear the patches in
+`unblocks` by itself, and those in `unblocks_once_answered` if their open questions turn up nothing more.
+
+A patch may have 512 KiB, 10,000 lines and 100 dependencies. A matter may have 500 patches, of 4 MiB
+and 50,000 lines in all, and 500 each of consultants, permissions and terms. A report on a matter
+that's at those limits takes about 3 seconds.
+
+## What's proved, and what's only tested
+Proved, for any facts that the decision is given:
+- A cleared patch comes after every patch that it depends on, so none of those is uncleared.
+- Every line that contains a listed term, exactly as it's listed, raises a question, and a cleared
+  patch has each such question answered `harmless`.
+- Every patch raises a question about who wrote it. A cleared patch has no question open or answered
+  `unknown`, and has permission from everyone whom the table above names.
+- A patch that meets those conditions is cleared.
+- A matter's patches, answers and counsel's records can be read only for someone on its team.
+
+Checked on every write: only counsel changes contracts, permissions and terms, and only engineers
+submit patches and answers.
+
+Only tested:
+- Reading a diff into lines, and asking both questions of each passage.
+- Loading the facts for the decision, and writing its report.
+- Finding a term in another spelling, and treating two spellings of a name as one party.
+- Which answers a revision keeps, and finding the earliest patch that has a passage.
+- The advice, which is compared with the result of taking each remedy.
+- That acknowledged answers survive crashes, and that requests which race do no harm.
