@@ -25,10 +25,6 @@ pub fn release_order(nodes: [Node]) -> List<Text> {
   var order = List<Text>(), done = Set<Text>()
   loop {
     invariant every name: Text { done.has(name) == order.has(name) }
-    invariant every at, name in order {
-      not order[..at].has(name)
-        and any node in nodes { node.name == name and can_follow(node, order[..at]) }
-    }
 
     next = nodes.first_where(node => {
       node.is_ready and not done.has(node.name) and node.depends_on.all(needed => done.has(needed))

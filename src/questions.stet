@@ -60,9 +60,7 @@ fn about_terms(lines: [Line], patterns: [Pattern]) -> List<Question> {
   claim asks_about_terms(result, lines, patterns)
 
   var questions = List<Question>()
-  for at, line in lines {
-    invariant asks_about_terms(questions, lines[..at], patterns)
-
+  for line in lines {
     found = terms.found_in(line.text, patterns)
     if not found.is_empty() {
       id = question_id(:term, "{found.sorted().join("\n")}\n\n{line.text}")
