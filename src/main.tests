@@ -3,7 +3,7 @@ import json
 import tasks
 import server/access_test { Customer }
 import server/request_search
-import server/scenarios { Reply, TestClient, anonymous, as_user, day, wait }
+import server/scenarios { Reply, TestClient, anonymous, as_user, day, kill, start, wait }
 import ./facts { Period, Scope }
 import ./samples { diff, march, period }
 
@@ -337,6 +337,101 @@ test "a term that's listed late takes back a patch's clearance" with scenarios {
     _ = team.submit("fix", diff(["call(target)"]), [], april())
     team.answer_all("fix")
     expect team.releasable() == ["fix"]
+  })
+}
+
+// A matter with one term, in which Ann has no contracts.
+fn matter_with_term(term: Str) -> Team {
+  team = open_matter("cora")
+  expect team.counsel.put("{team.path}/consultants/Ann", `{"contracts":[]}`).status() == 200
+  expect team.list_term(term).status() == 201
+  team
+}
+
+// Submits a patch that adds one line, and answers that it's Ann's own and original.
+fn Team.add_own_line(self, name: Str, line: Str, depends_on: [Text] = []) {
+  expect @submit(name, diff([line]), depends_on).status() == 201
+  page = @questions("patch={name}")
+  for index, answer in [by_ann, `{"type":"original"}`] {
+    expect @answer(name, page.text_at("questions.{index}.id"), answer).status() == 200
+  }
+}
+
+test "a line is held until it's answered, however a term's words are joined" with scenarios {
+  (term, line) = each(
+    ("Blue Sky Labs", "#define BLUESKY_LABS_URL 1"),
+    ("Blue Sky Labs", "// for BlueSky Labs"),
+    ("Blue Sky Labs", "blue-skylabs"),
+    ("Blue Sky Labs", "blue  sky__labs"),
+    ("AcmeCorp", "ACME_CORP_KEY = 1;"),
+    ("AcmeCorp", "// Acme Corp"),
+    ("AcmeCorp", "acme-corp"),
+    ("AcmeCorp", "myacmecorp2"),
+    ("Acme", "ACME"),
+    ("north_star BillingEngine", "NorthStar_billing-engine"),
+    ("north_star BillingEngine", "north star billingengine"),
+  )
+  with_server(() => {
+    team = matter_with_term(term)
+    team.add_own_line("a", line)
+    page = team.questions()
+    expect page.int_at("total") == 1
+    expect page.json_at("questions.0.terms") == json.encode([term])
+    expect team.releasable().is_empty() and team.report().int_at("held.0.open_questions") == 1
+
+    _ = team.answer("a", page.text_at("questions.0.id"), `{"type":"harmless"}`)
+    expect team.releasable() == ["a"]
+  })
+}
+
+test "a line isn't held for words that are missing, out of order or broken" with scenarios {
+  (term, line) = each(
+    ("Blue Sky Labs", "blue sky"),
+    ("Blue Sky Labs", "labs_blue_sky"),
+    ("Blue Sky Labs", "blue skies labs"),
+    ("AcmeCorp", "acme_core"),
+    ("AcmeCorp", "mac_me_corp"),
+    ("Acme", "mac menu"),
+    ("Acme", "a_c_m_e"),
+    ("north_star BillingEngine", "NorthStar_engine"),
+  )
+  with_server(() => {
+    team = matter_with_term(term)
+    team.add_own_line("a", line)
+    expect team.questions().int_at("total") == 0
+    expect team.releasable() == ["a"]
+  })
+}
+
+test "a confidential line holds what depends on it, until it's rewritten" with scenarios {
+  with_server(() => {
+    team = matter_with_term("Blue Sky Labs")
+    team.add_own_line("a", "BLUESKY_LABS")
+    team.add_own_line("b", "x();", ["a"])
+    team.answer_all("a", term: `{"type":"confidential"}`)
+    expect team.releasable().is_empty()
+    expect team.report().json_at("advice.0")
+      == `{"remedy":{"rewrite":"a"},"unblocks":["a","b"],"unblocks_once_answered":[]}`
+  })
+}
+
+test "saved answers keep their lines, and a saved line with no answer is held" with scenarios {
+  with_server(() => {
+    team = matter_with_term("Blue Sky Labs")
+    team.add_own_line("a", "Blue_Sky-Labs")
+    team.add_own_line("b", "BLUESKY_LABS")
+
+    // Answers are saved by id, so this has to stay the id that earlier builds gave a's line.
+    expect team.answer("a", "7dbf0013a567404828f735ace782226f", `{"type":"harmless"}`).status()
+      == 200
+    kill()
+    start([])
+
+    expect team.releasable() == ["a"]
+    page = team.questions()
+    expect page.int_at("total") == 1
+    expect page.text_at("questions.0.kind") == "term"
+      and page.text_at("questions.0.text") == "BLUESKY_LABS"
   })
 }
 
