@@ -23,3 +23,42 @@ expect not matches("project", "Project Falcon")
 
 // A term of punctuation matches only as it's written.
 expect matches("a --- b", "---") and not matches("a b", "---")
+
+// A slow model for ASCII, which follows the words of the rule.
+fn model_words(term: Str) -> List<Text> {
+  var words: List<Text> = [""]
+  for at, byte in term.bytes {
+    is_gap = byte is ' ' | '-' | '_'
+    if is_gap or (at > 0 and term[at - 1] is 'a'..='z' and byte is 'A'..='Z') { words.push("") }
+    if not is_gap { words[words.size - 1].push(byte.lower_ascii()) }
+  }
+
+  words.filter(word => not word.is_empty())
+}
+
+fn model_starts_with(text: [u8], words: [Text]) -> Bool {
+  first = words.first() else return true
+  rest = text.strip_prefix(first) else return false
+  model_starts_with(rest[rest.skip(0, ascii_set(" -_"))..], words[1..])
+}
+
+fn model_matches(line: Str, term: Str) -> Bool {
+  (lower, words) = (line.lower_ascii(), model_words(term))
+  if words.is_empty() { return line.contains(term) }
+  List.filled_by(lower.size, at => model_starts_with(lower.bytes[at..], words)).has(true)
+}
+
+// Returns every text of 1 to `max_size` of these letters.
+fn all_texts(letters: Str, max_size: Int) -> List<Text> {
+  if max_size == 0 { return [] }
+  rests: List<Text> = [""] + all_texts(letters, max_size - 1)
+  letters.char_list().flat_map(first => rests.map(rest => "{first}{rest}"))
+}
+
+test "every short line has just the terms that the model finds" {
+  terms = all_texts("abA ", 4)
+  patterns = terms.map(term => Pattern(term))
+  for line in all_texts("aB_", 6) {
+    expect (line, found_in(line, patterns)) == (line, terms.filter(it => model_matches(line, it)))
+  }
+}
