@@ -12,7 +12,7 @@
 1. A patch is never cleared while it depends on an uncleared one, and it's listed after all that it
    depends on.
 2. No patch is cleared until every added line with a listed confidential term has been answered as
-   harmless, however late the term was listed.
+   harmless, however late the term was listed and however its words are joined (see README.md).
 3. Work that someone else may own is never cleared without their permission, and nor is work whose
    origin nobody has given.
 4. When I revise a patch, I'm asked again about text that changed, and not about text that only moved.
@@ -22,9 +22,9 @@
    any of it.
 
 ## Other rules
-- A term matches inside longer words, in any case, and with its words joined by spaces, dashes,
-  underscores or nothing. "Project Falcon" matches `PROJECT_FALCON` and `ProjectFalconClient`.
-- A line is asked about again when the set of listed terms in it changes.
+- Finding a term ignores invisible characters, and forms such as full-width letters.
+- A term that has no words, such as `---`, is found only as it's written.
+- An answered line is asked about again only when its text or the set of listed terms in it changes.
 - Names of people and clients ignore case and spacing. Any other difference makes another party.
 - Passages are identical only if their bytes are, apart from line endings. Reindenting one reopens it.
 - One answer serves every identical passage in a matter, so changing it changes them all. It's kept

@@ -74,6 +74,16 @@ added lines with no blank one. A `line` in a reply counts the lines of the patch
 | `term` | each line with a listed term | `harmless` | Nothing |
 | | | `confidential` | A rewrite |
 
+A term's words are divided at spaces, dashes and underscores, and where a capital directly follows a
+lowercase letter. A line has the term if it has those words in order, in any case, even inside longer
+words. Each join may be nothing, or any run of spaces, dashes and underscores. So `Blue Sky Labs` is in
+`BLUESKY_LABS_URL`, and `AcmeCorp` is in `ACME_CORP_KEY`. **Counsel has to list other spellings too,**
+since these aren't found:
+- Other joins, such as dots and slashes. To catch `acme.corp` or `acme/corp`, list it.
+- A term that's wrapped over two lines. To catch that, list a part of it, such as `Acme`.
+- A gap inside a word. `Acme` isn't in `mac menu`, and nor is `ACMECORP` in `acme_corp`, so list a
+  name with its words divided.
+
 The report has `releasable`, `held` and `advice`, best first. A remedy is a party's permission for
 everything, or the rewrite of one patch so that nothing holds it. It would clear the patches in
 `unblocks` by itself, and those in `unblocks_once_answered` if their open questions turn up nothing more.

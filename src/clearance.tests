@@ -57,7 +57,7 @@ fn patch_with(line: Str, place: Place) -> Patch {
     :removed => "--- a/x\n+++ b/x\n@@ -1 +0,0 @@\n-{line}\n"
     :context => "--- a/x\n+++ b/x\n@@ -1 +1,2 @@\n {line}\n+x\n"
     :heading => "--- a/x\n+++ b/x\n@@ -0,0 +1 @@ {line}\n+x\n"
-    :file_name => diff(["x"], line)
+    :file_name => diff(["x"], "src/{line}")
     :message => "Subject: {line}\n{diff(["x"])}"
   }
 

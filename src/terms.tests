@@ -17,6 +17,14 @@ expect matches("STRASSE", "straße") and matches("Cafe\u{301}", "café")
 expect matches("cafe\u{301}", "cafe")
 expect matches("falcon", " Falcon ")
 
+test "a term is divided where a capital follows a lowercase letter" {
+  expect matches("CAFÉ_ÉTÉ", each("CaféÉté", "Cafe\u{301}Été", "Café\u{200b}Été", "ＣａｆéÉｔé"))
+  expect not matches("http_server", "HTTPServer") and not matches("s3_go", "S3Go")
+}
+
+// A broken spelling doesn't hide a whole one that overlaps it.
+expect matches("b_o_bo_bo", "Bo Bo")
+
 // Separate words aren't run together.
 expect not matches("is a pointer", "SAP")
 expect not matches("project", "Project Falcon")
