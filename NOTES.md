@@ -23,6 +23,7 @@
 
 ## Other rules
 - Finding a term ignores invisible characters, and forms such as full-width letters.
+- Any of Unicode's spaces and dashes is one in a term or a line, so `Smith–Jones` has two words.
 - A term that has no words, such as `---`, is found only as it's written.
 - An answered line is asked about again only when its text or the set of listed terms in it changes.
 - Names of people and clients ignore case and spacing. Any other difference makes another party.

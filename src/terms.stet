@@ -9,7 +9,7 @@ type Words { letters: Text, follows_gap: List<Bool> } where follows_gap.size == 
 fn Words.new(text: Str) -> Words {
   var letters = "", follows_gap = List<Bool>(), is_gap = false
   for c in unicode.fold_full(unicode.nfkc(text)).chars {
-    if c.is_space() or c is '-' | '_' {
+    if c.is_space() or c == '_' or unicode.category(c) is :dash_punctuation {
       is_gap = true
     } else if not unicode.is_default_ignorable(c) {
       letters.push_char(c)

@@ -22,6 +22,11 @@ test "a term is divided where a capital follows a lowercase letter" {
   expect not matches("http_server", "HTTPServer") and not matches("s3_go", "S3Go")
 }
 
+test "a typographic dash is a dash, in the term or in the line" {
+  dashed = "Smith{each("\u{2010}", "\u{2011}", "–", "—")}Jones"
+  expect matches(dashed, "Smith Jones") and matches("SMITH_JONES", dashed)
+}
+
 // A broken spelling doesn't hide a whole one that overlaps it.
 expect matches("b_o_bo_bo", "Bo Bo")
 
