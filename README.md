@@ -95,8 +95,8 @@ that's at those limits takes about 3 seconds.
 ## What's proved, and what's only tested
 Proved, for any facts that the decision is given:
 - A cleared patch comes after every patch that it depends on, so none of those is uncleared.
-- Every line that contains a listed term, exactly as it's listed, raises a question, and a cleared
-  patch has each such question answered `harmless`.
+- A line raises a question if it contains a term exactly as it's listed, or has the term's letters
+  with no gap except between its words. A cleared patch has each such question answered `harmless`.
 - Every patch raises a question about who wrote it. A cleared patch has no question open or answered
   `unknown`, and has permission from everyone whom the table above names.
 - A patch that meets those conditions is cleared.
@@ -108,7 +108,8 @@ submit patches and answers.
 Only tested:
 - Reading a diff into lines, and asking both questions of each passage.
 - Loading the facts for the decision, and writing its report.
-- Finding a term in another spelling, and treating two spellings of a name as one party.
+- Reading a term or a line as letters and gaps, which folds case and divides a term into its words.
+- Treating two spellings of a name as one party.
 - Which answers a revision keeps, and finding the earliest patch that has a passage.
 - The advice, which is compared with the result of taking each remedy.
 - That acknowledged answers survive crashes, and that requests which race do no harm.

@@ -80,7 +80,7 @@ fn about_terms(lines: [Line], patterns: [Pattern]) -> List<Question> {
 pub spec fn asks_about_terms(questions: [Question], lines: [Line], patterns: [Pattern]) -> Bool {
   every line in lines {
     every pattern in patterns {
-      if line.text.contains(pattern.term) {
+      if pattern.is_in(line.text) {
         any question in questions { question.kind is :term and question.text == line.text }
       }
     }

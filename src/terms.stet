@@ -22,6 +22,13 @@ fn Words.new(text: Str) -> Words {
   Words { letters, follows_gap }
 }
 
+// Whether the term's letters start at `at`, with no gap except between its words.
+spec fn Words.spell_at(self, term: Words, at: Int) -> Bool {
+  appears_at(@letters.bytes, term.letters.bytes, at) and every offset in 1..term.letters.size {
+    if @follows_gap[at + offset] { term.follows_gap[offset] }
+  }
+}
+
 // With the term's letters laid over these from `at`, returns where a gap last breaks one of its
 // words, as an offset in the term.
 fn Words.last_break(self, term: Words, at: Int) -> Int? {
@@ -32,11 +39,16 @@ fn Words.last_break(self, term: Words, at: Int) -> Int? {
   none
 }
 
-// Whether the term's letters are here, with no gap except between its words.
 fn Words.spell(self, term: Words) -> Bool {
+  claim result
+    == (not term.letters.is_empty() and any at in 0..@letters.size { @spell_at(term, at) })
+
   if term.letters.is_empty() { return false }  // It would match every line.
   var from = 0
   loop {
+    invariant 0 <= from <= @letters.size
+    invariant every earlier in 0..from { not @spell_at(term, earlier) }
+
     at = from + (@letters.bytes[from..].find_bytes(term.letters) else return false)
     gap = @last_break(term, at) else return true
 
@@ -68,10 +80,22 @@ pub fn Pattern.new(term: Str) -> Pattern {
   Pattern { term, words: Words(divide_at_capitals(term)) }
 }
 
+// Whether the line has the term as it's listed, or with its words joined in any other way.
+pub spec fn Pattern.is_in(self, line: Str) -> Bool {
+  words = Words(line)
+  line.contains(@term)
+    or (not @words.letters.is_empty()
+      and any at in 0..words.letters.size { words.spell_at(@words, at) })
+}
+
 // Returns the terms that are in the line, even inside a longer word.
 pub fn found_in(line: Str, patterns: [Pattern]) -> List<Text> {
   claim every pattern in patterns {
-    if line.contains(pattern.term) { result.has(pattern.term) }
+    if pattern.is_in(line) { result.has(pattern.term) }
+  }
+
+  claim every term in result {
+    any pattern in patterns { pattern.term == term and pattern.is_in(line) }
   }
 
   if patterns.is_empty() { return [] }
