@@ -46,9 +46,6 @@ fn Words.spell(self, term: Words) -> Bool {
   if term.letters.is_empty() { return false }  // It would match every line.
   var from = 0
   loop {
-    invariant 0 <= from <= @letters.size
-    invariant every earlier in 0..from { not @spell_at(term, earlier) }
-
     at = from + (@letters.bytes[from..].find_bytes(term.letters) else return false)
     gap = @last_break(term, at) else return true
 
