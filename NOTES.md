@@ -1,18 +1,13 @@
 # Notes
 
 ## Open questions about the spec
-1. **Does a contract claim work that was done in a consultant's own time?** We assume that it does. If
-   the work's dates touch a contract period, even by a day, it needs that client's permission.
-2. **Is it only added lines that need an answer?** The whole patch gets published, so we also ask about
-   a listed term in a removed line, a context line, a file name or the commit message.
-3. **Does counsel have to approve an engineer's answers?** We assume not. Counsel sees each answer and
-   who gave it, and can withdraw it. Dates and answers are otherwise taken on trust.
+None.
 
 ## Rules that must always hold
 1. A patch is never cleared while it depends on an uncleared one, and it's listed after all that it
    depends on.
-2. No patch is cleared until every added line with a listed confidential term has been answered as
-   harmless, however late the term was listed and however its words are joined (see README.md).
+2. No patch is cleared until every line with a listed confidential term has been answered as
+   harmless, however late the term was listed, and in whichever of README.md's ways its words are joined.
 3. Work that someone else may own is never cleared without their permission, and nor is work whose
    origin nobody has given.
 4. When I revise a patch, I'm asked again about text that changed, and not about text that only moved.
@@ -20,12 +15,18 @@
    clears the patches that it names.
 6. Only counsel changes contracts, permissions and terms, and nobody outside a matter sees or changes
    any of it.
+7. I'm not asked again about a line whose text and terms haven't changed, even by a new build.
 
 ## Other rules
+- A contract claims work done in a consultant's own time if the work's dates touch it, even by a day.
+- Terms are asked about in the whole text of a patch, including removed lines, context, file names and
+  the commit message.
+- Counsel sees each answer and who gave it, and may withdraw it, but needn't approve it. Dates and
+  answers are otherwise taken on trust.
 - Finding a term ignores invisible characters, and forms such as full-width letters.
 - Any of Unicode's spaces and dashes is one in a term or a line, so `Smith–Jones` has two words.
 - A term that has no words, such as `---`, is found only as it's written.
-- An answered line is asked about again only when its text or the set of listed terms in it changes.
+- A line is asked about again when the set of listed terms in it changes.
 - Names of people and clients ignore case and spacing. Any other difference makes another party.
 - Passages are identical only if their bytes are, apart from line endings. Reindenting one reopens it.
 - One answer serves every identical passage in a matter, so changing it changes them all. It's kept
