@@ -52,7 +52,9 @@ def submit(path, name, lines, depends_on=(), **options):
 
 def passages(name, count, width):
     """Returns one-line passages that each have a term, and so raise three questions."""
-    return [line for n in range(count) for line in (f"secret_{n % 500}_project({name}, {n})".ljust(width, "x"), "")]
+    spellings = ["secret_{}_project", "SECRET{}_PROJECT", "se_cret_{0}_project Secret-{0}Project"]
+    calls = [f"{spellings[n % 3].format(n % 500)}({name}, {n})" for n in range(count)]
+    return [line for text in calls for line in (text.ljust(width, "x"), "")]
 
 
 def answer_all(path, name):
@@ -65,6 +67,7 @@ def answer_all(path, name):
     while len(asked) < total:
         page = call("ed", "GET", f"{path}/questions?patch={name}&limit=1000&from={len(asked)}")
         asked, total = asked + page["questions"], page["total"]
+    assert 3 * sum(it["kind"] == "term" for it in asked) == total
     given = [{"question": it["id"], "answer": answers[it["kind"]], "note": "n" * 1000} for it in asked]
     for at in range(0, total, 1000):
         progress = call("ed", "POST", f"{path}/patches/{name}/answers", {"answers": given[at:at + 1000]})
