@@ -47,13 +47,26 @@ fn Remaining.count_off(edit self, raw: Str) -> (LineKind, Str)? {
 
 // Reads "12,3" as 3, and "12" as 1.
 fn range_size(range: Str) -> u32? {
+  claim if result is not none {
+    every byte in range.bytes { byte is '0'..='9' | ',' }
+  }
+
   (start, size) = range.cut(',')
   _ = try start.to_u64()
   u32.of(try (size else "1").to_u64())
 }
 
+spec fn is_heading_of(raw: Str, heading: Str) -> Bool {
+  raw.starts_with("@@ -") and raw.ends_with(heading) and every at in 0..raw.size - heading.size {
+    raw[at] is '0'..='9' | '@' | '-' | '+' | ',' | ' '
+  }
+}
+
 // Reads "@@ -1,3 +1,4 @@ heading" as its counts and its heading.
 fn read_hunk_header(raw: Str) -> (Remaining, Str)? {
+  claim never panics
+  claim if result is some((_, heading)) { is_heading_of(raw, heading) }
+
   (ranges, heading) = (try raw.strip_prefix("@@ -")).cut_text(" @@")
   (old_range, new_range) = ranges.cut_text(" +")
   counts = Remaining {
@@ -75,11 +88,85 @@ fn is_binary(raw: Str) -> Bool {
   raw == "GIT binary patch" or (raw.starts_with("Binary files ") and raw.ends_with(" differ"))
 }
 
+// Whether the line has all of the raw line's text, and is of the kind that its mark says.
+pub spec fn Line.is_read_from(self, raw: Str) -> Bool {
+  match @kind {
+    :added => raw == "+" + @text
+    :removed => raw == "-" + @text
+    :context => raw == " " + @text or (raw.is_empty() and @text.is_empty())
+    :header => raw == @text or is_heading_of(raw, @text)
+  }
+}
+
+// The counts in a hunk's header, and zeros for any other line.
+spec fn promised(raw: Str) -> Remaining {
+  if read_hunk_header(raw) is some((counts, _)) { counts } else { Remaining {} }
+}
+
+// How many more lines of the old file, and of the new one, the hunks' headers count than were read.
+spec fn old_lines_owed(raws: [Str], lines: [Line]) -> Int {
+  raws.sum(raw => Int(promised(raw).old_lines))
+    - lines.count(line => line.kind is :removed | :context)
+}
+
+spec fn new_lines_owed(raws: [Str], lines: [Line]) -> Int {
+  raws.sum(raw => Int(promised(raw).new_lines))
+    - lines.count(line => line.kind is :added | :context)
+}
+
+spec fn ends_outside_hunk(raws: [Str], lines: [Line]) -> Bool {
+  old_lines_owed(raws, lines) == 0 and new_lines_owed(raws, lines) == 0
+}
+
 // Returns one Line for each line of the text.
 pub fn parse(text: Str) -> List<Line> {
+  spec raws = text.lines()
+  claim if succeeds {
+    result.size == raws.size
+      and every at, line in result { line.number == at + 1 and line.is_read_from(raws[at]) }
+  }
+
+  // Each hunk has just the lines that its header counts, so none of them is taken for a header.
+  claim if succeeds { ends_outside_hunk(raws, result) }
+  claim if succeeds {
+    every at, line in result {
+      if line.kind is :header and not raws[at].starts_with("\\") {
+        ends_outside_hunk(raws[..at], result[..at])
+      }
+    }
+  }
+
+  // The harm is an added line that passes for something else. After the first hunk begins, the only
+  // other line with a plus is the one that names a file.
+  claim if succeeds {
+    every at, line in result {
+      if raws[at].starts_with("+") and (any earlier in 0..at { raws[earlier].starts_with("@@") }) {
+        line.kind is :added or raws[at].starts_with("+++ ")
+      }
+    }
+  }
+
   var lines = List<Line>(), remaining = Remaining {}, has_changes = false
   var file: Str = "", previous_header: Str = ""
   for index, raw in text.lines() {
+    invariant lines.size == index
+    invariant every at, line in lines { line.number == at + 1 and line.is_read_from(raws[at]) }
+    invariant remaining.old_lines == old_lines_owed(raws[..index], lines)
+    invariant remaining.new_lines == new_lines_owed(raws[..index], lines)
+    invariant every at, line in lines {
+      if line.kind is :header and not raws[at].starts_with("\\") {
+        ends_outside_hunk(raws[..at], lines[..at])
+      }
+    }
+
+    invariant has_changes or every earlier in 0..index { not raws[earlier].starts_with("@@") }
+    invariant has_changes or remaining.is_done()
+    invariant every at, line in lines {
+      if raws[at].starts_with("+") and (any earlier in 0..at { raws[earlier].starts_with("@@") }) {
+        line.kind is :added or raws[at].starts_with("+++ ")
+      }
+    }
+
     number = index + 1
     if not remaining.is_done() {
       (kind, body) = remaining.count_off(raw)

@@ -92,3 +92,39 @@ test "any text is refused, or has every line kept" (text: Text) {
   lines = parse(patch) catch _ { return }
   expect lines.size == patch.lines().size
 }
+
+test "a hunk's header gives its counts, and 1 for one that's left out" (
+  old_lines: u32?,
+  new_lines: u32?,
+  start: u32,
+  heading: Text,
+) {
+  ranges = [old_lines, new_lines].map(size => size.map(n => "{start},{n}") else "{start}")
+  header = "@@ -{ranges[0]} +{ranges[1]} @@ {heading}"
+  counts = Remaining { old_lines: old_lines else 1, new_lines: new_lines else 1 }
+  expect read_hunk_header(header) == (counts, heading[..])
+}
+
+test "the lines of every hunk are read, each with its file" (files: List<List<List<Mark>>>) {
+  var patch = "diff --git a/x b/y\n", expected = List<(Text, Text)>()
+  for number, hunks in files {
+    patch.add("--- a/f{number}\n+++ b/f{number}\n")
+    for marks in hunks {
+      patch.add("@@ -1,{marks.count(it => it != :plus)} +1,{marks.count(it => it != :minus)} @@\n")
+
+      // Together, a removed and an added line look like the start of another file.
+      for mark in marks {
+        patch.add(match mark {
+          :plus => "+++ b/z\n"
+          :minus => "--- a/z\n"
+          :space => "\n"
+        })
+
+        if mark is :plus { expected.push(("f{number}", "++ b/z")) }
+      }
+    }
+  }
+
+  added = parse(patch).filter(line => line.kind is :added)
+  expect added.map(line => ("{line.file}", "{line.text}")) == expected
+}
