@@ -27,6 +27,7 @@ pub fn lines_of(patch: Patch) -> List<Line> {
 }
 
 pub fn examine(name: Str, patch: Patch, patterns: [Pattern]) -> Entry {
+  claim questions.asks_about_passages(result.questions, lines_of(patch))
   claim questions.asks_about_terms(result.questions, lines_of(patch), patterns)
   claim any question in result.questions { question.kind is :origin | :change }
 

@@ -208,9 +208,61 @@ pub fn Line.is_added_text(self) -> Bool { @kind is :added and not @text.is_blank
 // A run of added lines with no blank line in it. `line` is the number of its first.
 pub data Passage { text: Text, file: Str, line: Int }
 
+pub spec fn adds_text(lines: [Line], at: Int) -> Bool {
+  0 <= at < lines.size and lines[at].kind is :added and not lines[at].text.is_blank()
+}
+
+// The text of the passage that has this line, from its start to the end of the line.
+pub spec fn passage_through(lines: [Line], at: Int) -> [u8] {
+  decreases at
+
+  if not adds_text(lines, at) { return [] }
+  if not adds_text(lines, at - 1) { return lines[at].text }
+  passage_through(lines, at - 1) + "\n" + lines[at].text
+}
+
+// The whole text of the passage that has this line.
+pub spec fn passage_around(lines: [Line], at: Int) -> [u8] {
+  decreases lines.size - at
+
+  if adds_text(lines, at + 1) { passage_around(lines, at + 1) } else { passage_through(lines, at) }
+}
+
 pub fn passages(lines: [Line]) -> List<Passage> {
+  claim every at in 0..lines.size {
+    if adds_text(lines, at) {
+      any passage in result { passage.text == passage_around(lines, at) }
+    }
+  }
+
+  claim every passage in result {
+    any at in 0..lines.size {
+      adds_text(lines, at) and passage.text == passage_around(lines, at)
+    }
+  }
+
   var found = List<Passage>(), is_open = false
-  for line in lines {
+  for index, line in lines {
+    invariant is_open == adds_text(lines, index - 1)
+    invariant if is_open {
+      found.size > 0 and found[found.size - 1].text == passage_through(lines, index - 1)
+    }
+
+    spec closed = found.size - Int(is_open)
+
+    invariant every at in 0..index {
+      if adds_text(lines, at) {
+        (is_open and passage_around(lines, at) == passage_around(lines, index - 1))
+          or any n in 0..closed { found[n].text == passage_around(lines, at) }
+      }
+    }
+
+    invariant every n in 0..closed {
+      any at in 0..index {
+        adds_text(lines, at) and found[n].text == passage_around(lines, at)
+      }
+    }
+
     if line.is_added_text() {
       if is_open {
         found[found.size - 1].text.add("\n{line.text}")

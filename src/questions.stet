@@ -29,7 +29,29 @@ fn question_id(kind: Kind, subject: Str) -> Text {
 // Thousands of questions may each hold a copy, so a very long name keeps only its end.
 fn shown_name(file: Str) -> Str { file.last_bytes(200) }
 
+// Whether one of the questions shows this text, under an id that's made from its kind and that
+// text.
+pub spec fn asks(questions: [Question], kind: Kind, text: [u8]) -> Bool {
+  any question in questions {
+    question.kind == kind
+      and question.text == text
+      and question.id == question_id(kind, question.text)
+  }
+}
+
+// Whether each added line that isn't blank has both questions asked of its whole passage.
+pub spec fn asks_about_passages(questions: [Question], lines: [Line]) -> Bool {
+  every at in 0..lines.size {
+    if patch_text.adds_text(lines, at) {
+      asks(questions, :origin, patch_text.passage_around(lines, at))
+        and asks(questions, :copying, patch_text.passage_around(lines, at))
+    }
+  }
+}
+
 fn about_passages(lines: [Line]) -> List<Question> {
+  claim asks_about_passages(result, lines)
+
   var questions = List<Question>()
   for passage in patch_text.passages(lines) {
     for kind in [Kind.origin, Kind.copying] {
@@ -56,6 +78,10 @@ fn about_change(lines: [Line]) -> Question {
 }
 
 // The id covers the terms too, so a line is asked about again if it has a newly listed one.
+fn term_question_id(line: Str, found: [Text]) -> Text {
+  question_id(:term, "{found.sorted().join("\n")}\n\n{line}")
+}
+
 fn about_terms(lines: [Line], patterns: [Pattern]) -> List<Question> {
   claim asks_about_terms(result, lines, patterns)
 
@@ -63,7 +89,7 @@ fn about_terms(lines: [Line], patterns: [Pattern]) -> List<Question> {
   for line in lines {
     found = terms.found_in(line.text, patterns)
     if not found.is_empty() {
-      id = question_id(:term, "{found.sorted().join("\n")}\n\n{line.text}")
+      id = term_question_id(line.text, found)
       questions.push(Question {
         id,
         kind: :term,
@@ -81,7 +107,11 @@ pub spec fn asks_about_terms(questions: [Question], lines: [Line], patterns: [Pa
   every line in lines {
     every pattern in patterns {
       if pattern.is_in(line.text) {
-        any question in questions { question.kind is :term and question.text == line.text }
+        any question in questions {
+          question.kind is :term
+            and question.text == line.text
+            and question.id == term_question_id(line.text, terms.found_in(line.text, patterns))
+        }
       }
     }
   }
@@ -89,6 +119,7 @@ pub spec fn asks_about_terms(questions: [Question], lines: [Line], patterns: [Pa
 
 // Text that's in the patch twice raises the same question twice.
 pub fn raised_by(lines: [Line], patterns: [Pattern]) -> List<Question> {
+  claim asks_about_passages(result, lines)
   claim asks_about_terms(result, lines, patterns)
   claim any question in result { question.kind is :origin | :change }
 

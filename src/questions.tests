@@ -46,3 +46,15 @@ test "a new term reopens just the lines that have it" {
   expect ids(text, ["falcon", "acme"]).difference(ids(text, ["falcon"])).size == 1
   expect ids(text, ["falcon", "acme"]) == ids(text, ["acme", "falcon", "unused"])
 }
+
+// Answers are saved by id, so a build that changed one would ask again about text that's the same.
+test "each kind of question has the id that earlier builds gave it" {
+  expect ids(diff(["a\nacme falcon"]), ["falcon", "Acme"]).keys() == [
+    "333b22dd7ce0407df62d8c55a5da30cb",
+    "5cb67221f464881b3931abca98193906",
+    "50b8739ed761b986b920979fcc9000f8",
+  ]
+  expect ids("--- a/x\n+++ b/x\n@@ -1,2 +0,0 @@\n-b\n-a\n").keys()
+    == ["7edc55f06ce7ed4a9818bb929335cdf5"]
+  expect ids("diff --git a/x b/y").keys() == ["16a018fd989b3cf1a8ca027b4c47bc28"]
+}
