@@ -1,7 +1,7 @@
 // Decides which patches are cleared, and what holds each of the others.
 import json { Json }
 import ./dossier { Dossier, Entry }
-import ./facts { Answered, Party, Period }
+import ./facts { Answer, Answered, Party, Period }
 import ./ordering { Node }
 import ./ownership { Basis }
 import ./questions { Question }
@@ -30,11 +30,40 @@ pub fn Holds.is_empty(self) -> Bool {
 // have been written by.
 type FirstDates = Map<Text, Period>
 
+spec fn raises(entry: Entry, id: Text) -> Bool {
+  any question in entry.questions { question.id == id }
+}
+
+// Of two patches, the earlier is the one that was finished first, or else begun first.
+spec fn is_no_later(one: Period, other: Period) -> Bool {
+  one.to < other.to or (one.to == other.to and one.from <= other.from)
+}
+
+spec fn are_dated_by(dates: FirstDates, questions: [Question], written: Period) -> Bool {
+  every question in questions {
+    dates.get(question.id) is some(first) and is_no_later(first, written)
+  }
+}
+
+spec fn are_first_dates(dates: FirstDates, entries: [Entry]) -> Bool {
+  (every entry in entries { are_dated_by(dates, entry.questions, entry.written) })
+    and every id, first in dates {
+      any entry in entries { raises(entry, id) and entry.written == first }
+    }
+}
+
 fn first_dates(entries: [Entry]) -> FirstDates {
+  claim are_first_dates(result, entries)
+
   var dates = FirstDates()
-  for entry in entries {
+  for at, entry in entries {
+    invariant every done in entries[..at] { are_dated_by(dates, done.questions, done.written) }
+
     written = entry.written
-    for question in entry.questions {
+    for n, question in entry.questions {
+      invariant every done in entries[..at] { are_dated_by(dates, done.questions, done.written) }
+      invariant are_dated_by(dates, entry.questions[..n], written)
+
       edit first = dates.get_or_insert(question.id, written)
       if (written.to, written.from) < (first.to, first.from) { first = written }
     }
@@ -47,6 +76,7 @@ fn first_dates(entries: [Entry]) -> FirstDates {
 // whichever patch its question was answered in.
 fn periods(entry: Entry, answered: Answered, first: Period?) -> [Period; 3] {
   claim result[0] == entry.written and result[1] == answered.written
+  claim result[2] == (first else entry.written)
 
   [entry.written, answered.written, first else entry.written]
 }
@@ -132,6 +162,48 @@ spec fn is_vouched_for(question: Question, answers: Map<Text, Answered>) -> Bool
   }
 }
 
+// Whether everyone who has a say in the work, if it was written then, has let this version go.
+spec fn is_permitted(known: Dossier, answer: Answer, written: Period, version: Text) -> Bool {
+  every key: Text {
+    if ownership.has_say(key, answer, [written], known.consultants) {
+      ownership.permits(key, version, known.permissions)
+    }
+  }
+}
+
+spec fn is_earliest(entry: Entry, id: Text, entries: [Entry]) -> Bool {
+  raises(entry, id) and every other in entries {
+    if raises(other, id) { is_no_later(entry.written, other.written) }
+  }
+}
+
+// Another harm, put without `periods` or `first_dates`: a client's text goes out because it was
+// submitted again under other dates.
+spec fn is_let_go(known: Dossier, entry: Entry, question: Question) -> Bool {
+  known.answers.get(question.id) is some(answered)
+    and is_permitted(known, answered.answer, entry.written, entry.version)
+    and is_permitted(known, answered.answer, answered.written, entry.version)
+    and every other in known.entries {
+      if is_earliest(other, question.id, known.entries) {
+        is_permitted(known, answered.answer, other.written, entry.version)
+      }
+    }
+}
+
+pub spec fn does_no_harm(known: Dossier, entry: Entry) -> Bool {
+  opaque
+  every question in entry.questions {
+    is_vouched_for(question, known.answers) and is_let_go(known, entry, question)
+  }
+}
+
+proof fn settled_does_no_harm(known: Dossier, firsts: FirstDates, entry: Entry) {
+  require are_first_dates(firsts, known.entries)
+  require every question in entry.questions { is_settled(known, firsts, entry, question) }
+
+  claim does_no_harm(known, entry)
+}
+
 // Without this, a `suits` that refused good answers would meet the claims below.
 pub proof fn good_answers_suit(question: Question, answers: Map<Text, Answered>) {
   require is_vouched_for(question, answers)
@@ -151,10 +223,7 @@ pub fn decide(known: Dossier) -> Decision {
   }
 
   claim every name in result.cleared {
-    any entry in known.entries {
-      entry.name == name
-        and every question in entry.questions { is_vouched_for(question, known.answers) }
-    }
+    any entry in known.entries { entry.name == name and does_no_harm(known, entry) }
   }
 
   // Every patch that could be cleared is.
@@ -166,6 +235,12 @@ pub fn decide(known: Dossier) -> Decision {
 
   firsts = first_dates(known.entries)
   holds = known.entries.map(entry => holds_on(known, firsts, entry))
+  prove every at, entry in known.entries {
+    if holds[at].is_empty() { does_no_harm(known, entry) }
+  } by {
+    settled_does_no_harm(known, firsts, entry)
+  }
+
   nodes = List.filled_by(holds.size, at => {
     entry = known.entries[at]
     Node { name: entry.name, depends_on: entry.depends_on, is_ready: holds[at].is_empty() }

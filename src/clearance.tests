@@ -1,6 +1,6 @@
 import unicode
 import ./facts { Answer, Patch }
-import ./samples { diff, march, party }
+import ./samples { diff, march, party, period }
 import ./terms { Pattern }
 
 // Few, so that words repeat and overlap. Each is lowercase.
@@ -98,4 +98,16 @@ test "a patch that spells a term in any way is cleared only once that's called h
   expect not is_cleared(patch, as_listed(parts), none)
   expect not is_cleared(patch, as_listed(parts), :confidential)
   expect is_cleared(patch, as_listed(parts), :harmless)
+}
+
+test "the earliest patch is the one that was finished first, or else begun first" {
+  (earlier, later) = each(
+    (period("2026-03-01", "2026-03-02"), period("2026-01-01", "2026-03-03")),
+    (period("2026-01-01", "2026-03-02"), period("2026-03-01", "2026-03-02")),
+  )
+  entry = dossier.examine("fix", patch_with("x", :added), [])
+  entries = [Entry { ..entry, written: earlier }, Entry { ..entry, written: later }]
+  for listed in [entries[..], entries.reversed()[..]] {
+    expect first_dates(listed).values() == [earlier, earlier]
+  }
 }
