@@ -1,7 +1,9 @@
 # Notes
 
 ## Open questions about the spec
-None.
+- When moved lines form a passage that already has a different answer, which answer is right? Either
+  could be the one that names a client, so for now the question is reopened. That also holds any other
+  patch with the passage until it's answered. The alternative is for the later answer to win.
 
 ## Rules that must always hold
 1. A patch is never cleared while it depends on an uncleared one, and it's listed after all that it
@@ -32,7 +34,10 @@ None.
 - One answer serves every identical passage in a matter, so changing it changes them all. It's kept
   when its patch is withdrawn, and applies again if the text comes back.
 - Splitting, joining or reordering passages keeps their answers, if those agree and no line was lost.
-  A passage that gains, loses or changes a line is reopened as a whole.
+  A passage that gains, loses or changes a line is reopened as a whole, unless its new text has been
+  answered before.
+- If moved lines form a passage that's new to the patch but was answered before, that answer stands
+  unless one of the lines was answered differently, or for other dates. Then it's withdrawn.
 - A passage is checked against contracts on three sets of dates: its patch's, those that it was
   answered under, and those of the earliest patch that has it. To correct a wrong date, revise the
   patch and then answer its origin questions again.

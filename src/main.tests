@@ -451,6 +451,37 @@ test "neither later dates nor an old permission clears a client's text" with sce
   })
 }
 
+const for_acme = `{"type":"for_client","authors":["Ann"],"client":"Acme"}`
+
+test "joining passages again doesn't bring back an answer that was corrected since" with scenarios {
+  with_server(() => {
+    team = matter_with_ann()
+    _ = team.submit("fix", diff(["a\nb"]), [], april())
+    team.answer_all("fix")
+    _ = team.submit("fix", diff(["a", "b"]), [], april())
+    id = team.questions("answered=true").text_at("questions.0.id")
+    expect team.answer("fix", id, for_acme).status() == 200
+    expect team.releasable().is_empty()
+
+    expect team.submit("fix", diff(["a\nb"]), [], april()).status() == 200
+    expect team.releasable().is_empty()
+    page = team.questions()
+    expect page.int_at("total") == 1 and page.text_at("questions.0.kind") == "origin"
+  })
+}
+
+test "joining passages doesn't free a client's identical text in another patch" with scenarios {
+  with_server(() => {
+    team = matter_with_ann()
+    _ = team.submit("theirs", diff(["a\nb"]), [], april())
+    team.answer_all("theirs", origin: for_acme)
+    _ = team.submit("ours", diff(["a", "b"]), [], april())
+    team.answer_all("ours")
+    expect team.submit("ours", diff(["a\nb"]), [], april()).status() == 200
+    expect team.releasable().is_empty()
+  })
+}
+
 test "identical text belongs to whoever owned it first" with scenarios {
   with_server(() => {
     team = matter_with_ann()

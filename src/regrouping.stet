@@ -37,46 +37,71 @@ fn agree(first_id: Str, second_id: Str, answers: Map<Text, Answered>) -> Bool {
   first.answer == second.answer and first.written == second.written
 }
 
-fn carry(
-  gone: [Question],
-  came: [Question],
-  answers: Map<Text, Answered>,
-) -> List<(Text, Answered)> {
-  // A passage that lost a line has changed, so it passes nothing on.
-  arrived = count_lines(came)
-  sources = gone.filter(passage => is_made_of(passage, arrived))
+// What some passages' answers say of each of their lines. A line is in doubt unless all the
+// passages that hold it agree, and otherwise the first of them speaks for the rest.
+type Testimony { first_ids: Map<Str, Str>, in_doubt: Set<Str> }
 
-  // A line is in doubt unless all the sources that hold it agree.
-  var source_ids = Map<Str, Str>(), in_doubt = Set<Str>()
+fn Testimony.new(sources: [Question], answers: Map<Text, Answered>) -> Testimony {
+  var first_ids = Map<Str, Str>(), in_doubt = Set<Str>()
   for source in sources {
     for line in source.text.split('\n') {
-      if not agree(source_ids.get_or_insert(line, source.id), source.id, answers) {
+      if not agree(first_ids.get_or_insert(line, source.id), source.id, answers) {
         in_doubt.add(line)
       }
     }
   }
 
+  Testimony { first_ids, in_doubt }
+}
+
+// Whether all that's said of the passage's lines agrees with the answer to the question `id`.
+fn Testimony.supports(self, passage: Question, id: Str, answers: Map<Text, Answered>) -> Bool {
+  passage.text.split('\n').all(line => {
+    first_id = @first_ids.get(line) else return true
+    not @in_doubt.has(line) and agree(id, first_id, answers)
+  })
+}
+
+// `carried` has the answers to save, by question id, and `reopened` the ids of those to withdraw.
+pub data Changes { carried: List<(Text, Answered)> = [], reopened: List<Text> = [] }
+
+fn regroup(gone: [Question], came: [Question], answers: Map<Text, Answered>) -> Changes {
+  // A passage that lost a line has changed, so it passes nothing on.
+  arrived = count_lines(came)
+  sources = gone.filter(passage => is_made_of(passage, arrived))
   available = count_lines(sources)
-  var carried = List<(Text, Answered)>()
+
+  // A source with no answer has none to pass on, but it doesn't contradict one either.
+  answered_sources = sources.filter(source => answers.has(source.id))
+  (of_all, of_answered) = (Testimony(sources, answers), Testimony(answered_sources, answers))
+
+  var found = Changes {}
   for passage in came {
-    if answers.has(passage.id) or not is_made_of(passage, available) { continue }
-    lines = passage.text.split('\n').list()
-    source_id = source_ids[lines[0]]
-    if lines.all(line => not in_doubt.has(line) and agree(source_id, source_ids[line], answers)) {
-      carried.push((passage.id, answers[source_id]))
+    if not is_made_of(passage, available) { continue }
+    if answers.has(passage.id) {
+      // Its lines may have been answered differently since. Either answer could be the one that
+      // names a client, so neither replaces the other.
+      if not of_answered.supports(passage, passage.id, answers) { found.reopened.push(passage.id) }
+    } else {
+      source_id = of_all.first_ids[passage.text.cut('\n').0]
+      if of_all.supports(passage, source_id, answers) {
+        found.carried.push((passage.id, answers[source_id]))
+      }
     }
   }
 
-  carried
+  found
 }
 
-// Returns the answers to save, by question id. It never replaces one.
-pub fn carried_answers(
-  before: [Question],
-  after: [Question],
-  answers: Map<Text, Answered>,
-) -> List<(Text, Answered)> {
-  [Kind.origin, Kind.copying].flat_map(kind => {
-    carry(only_in(before, after, kind), only_in(after, before, kind), answers)
-  })
+// Returns what a revision does to the saved answers.
+pub fn changes(before: [Question], after: [Question], answers: Map<Text, Answered>) -> Changes {
+  origin = regroup(only_in(before, after, :origin), only_in(after, before, :origin), answers)
+  copying = regroup(only_in(before, after, :copying), only_in(after, before, :copying), answers)
+
+  // Another copy of a passage that was there all along is no reason to ask about it again.
+  asked_before = Set.of(before.map(question => question.id[..]))
+  Changes {
+    carried: origin.carried + copying.carried,
+    reopened: (origin.reopened + copying.reopened).filter(id => not asked_before.has(id)),
+  }
 }

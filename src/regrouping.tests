@@ -13,15 +13,19 @@ fn by(author: Str) -> Answered {
 }
 
 // Revises a patch whose passages have these authors, and returns the authors of the new passages.
-// "?" stands for an open question.
-fn revise(passages: [Str], authors: [Str], revised: [Str]) -> List<Text> {
+// "?" stands for an open question. `older` has other passages that were answered, with their
+// authors.
+fn revise(passages: [Str], authors: [Str], revised: [Str], older: [(Str, Str)] = []) -> List<Text> {
   (before, after) = (origins(passages), origins(revised))
   var answers = Map<Text, Answered>()
+  for (passage, author) in older { answers[origins([passage])[0].id] = by(author) }
   for at, author in authors {
     if author != "?" { answers[before[at].id] = by(author) }
   }
 
-  for (id, answered) in carried_answers(before, after, answers) { answers[id] = answered }
+  Changes { carried, reopened } = changes(before, after, answers)
+  for id in reopened { _ = answers.swap_remove(id) }
+  for (id, answered) in carried { answers[id] = answered }
   after.map(question => match answers.get(question.id)?.answer {
     some(:own_time(work)) => work.authors[0].name
     else => "?"
@@ -54,7 +58,28 @@ test "joining passages from different dates reopens the question" {
   before = origins(["a", "b"])
   earlier = Answered { ..by("ann"), written: samples.period("2020-01-01", "2020-01-01") }
   answers = Map.of_pairs([(before[0].id, by("ann")), (before[1].id, earlier)])
-  expect carried_answers(before, origins(["a\nb"]), answers).is_empty()
+  expect changes(before, origins(["a\nb"]), answers) == Changes {}
+}
+
+test "an older answer stands unless a line that moved was answered differently" {
+  older = [("a\nb", "ann")]
+  expect revise(["a", "b"], ["ann", each("ann", "?")], ["a\nb"], older) == ["ann"]
+  expect revise(["a", "b"], [each("ann", "bo", "?"), "bo"], ["a\nb"], older) == ["?"]
+}
+
+test "an older answer for other dates doesn't stand" {
+  (before, after) = (origins(["a\nb"]), origins(["b\na"]))
+  later = Answered { ..by("ann"), written: samples.period("2027-01-01", "2027-01-01") }
+  answers = Map.of_pairs([(before[0].id, by("ann")), (after[0].id, later)])
+  expect changes(before, after, answers) == Changes { reopened: [after[0].id] }
+}
+
+test "changed text that comes back has its older answer again" {
+  expect revise([each("a", "a\nb\nc")], ["bo"], ["a\nb"], [("a\nb", "ann")]) == ["ann"]
+}
+
+test "a passage that was there all along keeps its answer" {
+  expect revise(["end", "a\nend"], ["ann", "bo"], ["end", "a", "end"]) == ["ann", "bo", "ann"]
 }
 
 type Word = a | b | c | d | e
