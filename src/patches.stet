@@ -120,10 +120,12 @@ fn keep_answers(edit state: State, viewer: access.Viewer, previous: Patch, patch
   after = questions.raised_by(dossier.lines_of(patch), [])
   var answers = Map<Text, Answered>()
   viewer.gather_answers(state, before + after, edit answers)
-  changes = regrouping.changes(before, after, answers)
-  for id in changes.reopened { state.answers.remove(viewer.key(id)) }
-  for (id, answered) in changes.carried {
-    state.answers.put(viewer.key(id), Private(viewer.matter(), answered))
+  for kind in [questions.Kind.origin, :copying] {
+    changes = regrouping.changes(before, after, kind, answers)
+    for id in changes.reopened { state.answers.remove(viewer.key(id)) }
+    for (id, answered) in changes.carried {
+      state.answers.put(viewer.key(id), Private(viewer.matter(), answered))
+    }
   }
 }
 

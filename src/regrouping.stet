@@ -4,34 +4,103 @@
 import ./facts { Answered }
 import ./questions { Kind, Question }
 
+pub spec fn is_asked(questions: [Question], id: Text) -> Bool {
+  any question in questions { question.id == id }
+}
+
+spec fn times_asked(questions: [Question], id: Text) -> Int { questions.count(it => it.id == id) }
+
 // Returns the questions of this kind that are left of `these`, once each of `those` has canceled
 // one copy.
 fn only_in(these: [Question], those: [Question], kind: Kind) -> List<Question> {
-  var copies = Map<Str, Int>(), left = List<Question>()
-  for question in those { copies.increment(question.id) }
-  for question in these {
+  claim every question in result { question.kind == kind and these.has(question) }
+  claim every id: Text {
+    times_asked(result, id)
+      == max(times_asked(these.filter(it => it.kind == kind), id) - times_asked(those, id), 0)
+  }
+
+  var copies = Map<Str, Size>(), left = List<Question>()
+  for at, question in those {
+    invariant every id: Text { (copies.get(id) else 0) == times_asked(those[..at], id) }
+
+    copies.get_or_insert(question.id, 0) += 1
+  }
+
+  for at, question in these {
+    invariant every id: Text {
+      times_asked(left, id) - (copies.get(id) else 0)
+          == times_asked(these[..at].filter(it => it.kind == kind), id) - times_asked(those, id)
+        and (times_asked(left, id) == 0 or (copies.get(id) else 0) == 0)
+    }
+
+    if question.kind != kind { continue }
     edit count = copies.get_or_insert(question.id, 0)
-    if count > 0 { count -= 1 } else if question.kind == kind { left.push(question) }
+    if count > 0 { count -= 1 } else { left.push(question) }
   }
 
   left
 }
 
-fn count_lines(passages: [Question]) -> Map<Str, Int> {
-  var counts = Map<Str, Int>()
-  for passage in passages {
-    for line in passage.text.split('\n') { counts.increment(line) }
+type LineCounts = Map<Str, Size>
+
+spec fn lines_in(passage: Question) -> [List<u8>] { passage.text.parts('\n') }
+
+spec fn copies_of(line: [u8], passages: [Question]) -> Int {
+  passages.sum(passage => lines_in(passage).count_of(line))
+}
+
+spec fn counts_lines(counts: LineCounts, passages: [Question]) -> Bool {
+  every line: Text { (counts.get(line) else 0) == copies_of(line, passages) }
+}
+
+fn count_lines(passages: [Question]) -> LineCounts {
+  claim counts_lines(result, passages)
+
+  var counts = LineCounts()
+  for at, passage in passages {
+    invariant counts_lines(counts, passages[..at])
+
+    lines = passage.text.split('\n').list()
+    for n, line in lines {
+      invariant every other: Text {
+        (counts.get(other) else 0)
+          == copies_of(other, passages[..at]) + lines_in(passage)[..n].count_of(other)
+      }
+
+      counts.get_or_insert(line, 0) += 1
+    }
   }
 
   counts
 }
 
-fn is_made_of(passage: Question, available: Map<Str, Int>) -> Bool {
-  count_lines([passage]).all((line, count) => count <= (available.get(line) else 0))
+// Whether the pool has each of the passage's lines, at least as often as the passage does.
+spec fn fits_in(passage: Question, pool: [Question]) -> Bool {
+  every line: Text { lines_in(passage).count_of(line) <= copies_of(line, pool) }
 }
 
-// Whether both questions have the same answer, for the same dates.
+fn is_made_of(passage: Question, available: LineCounts) -> Bool {
+  claim result == every line: Text {
+    lines_in(passage).count_of(line) <= (available.get(line) else 0)
+  }
+
+  needed = count_lines([passage])
+  prove every line: Text {
+    (needed.get(line) else 0) == lines_in(passage).count_of(line)
+  }
+
+  prove every line, count in needed { count == lines_in(passage).count_of(line) }
+  needed.all((line, count) => count <= (available.get(line) else 0))
+}
+
+// Whether both are given, and say the same for the same dates.
+pub spec fn are_alike(one: Answered?, other: Answered?) -> Bool {
+  one is some(a) and other is some(b) and a.answer == b.answer and a.written == b.written
+}
+
 fn agree(first_id: Str, second_id: Str, answers: Map<Text, Answered>) -> Bool {
+  claim result == are_alike(answers.get(first_id), answers.get(second_id))
+
   first = answers.get(first_id) else return false
   second = answers.get(second_id) else return false
   first.answer == second.answer and first.written == second.written
@@ -41,31 +110,203 @@ fn agree(first_id: Str, second_id: Str, answers: Map<Text, Answered>) -> Bool {
 // passages that hold it agree, and otherwise the first of them speaks for the rest.
 type Testimony { first_ids: Map<Str, Str>, in_doubt: Set<Str> }
 
-fn Testimony.new(sources: [Question], answers: Map<Text, Answered>) -> Testimony {
-  var first_ids = Map<Str, Str>(), in_doubt = Set<Str>()
-  for source in sources {
-    for line in source.text.split('\n') {
-      if not agree(first_ids.get_or_insert(line, source.id), source.id, answers) {
-        in_doubt.add(line)
-      }
+spec fn holds(passage: Question, line: [u8]) -> Bool { lines_in(passage).has(line) }
+
+// Whether each source that holds the line has an answer like this one.
+spec fn all_say(
+  sources: [Question],
+  line: [u8],
+  answered: Answered?,
+  answers: Map<Text, Answered>,
+) -> Bool {
+  every source in sources {
+    if holds(source, line) { are_alike(answered, answers.get(source.id)) }
+  }
+}
+
+spec fn Testimony.is_of(self, sources: [Question], answers: Map<Text, Answered>) -> Bool {
+  every line: Text {
+    match @first_ids.get(line) {
+      none => not @in_doubt.has(line) and not any source in sources { holds(source, line) }
+      some(id) => (any source in sources { holds(source, line) and source.id == id })
+        and @in_doubt.has(line) != all_say(sources, line, answers.get(id), answers)
     }
   }
+}
 
-  Testimony { first_ids, in_doubt }
+fn Testimony.new(sources: [Question], answers: Map<Text, Answered>) -> Testimony {
+  claim result.is_of(sources, answers)
+
+  var testimony = Testimony { first_ids: Map(), in_doubt: Set() }
+  for at, source in sources {
+    invariant testimony.is_of(sources[..at], answers)
+
+    testimony.hear(source, answers)
+  }
+
+  testimony
+}
+
+fn Testimony.hear(edit self, source: Question, answers: Map<Text, Answered>) {
+  from source
+  claim every line: Text {
+    @first_ids.get(line)
+      == if holds(source, line) {
+        some((old @first_ids).get(line) else source.id)
+      } else {
+        (old @first_ids).get(line)
+      }
+  }
+
+  claim every line: Text {
+    @in_doubt.has(line)
+      == ((old @in_doubt).has(line)
+        or (holds(source, line)
+          and not are_alike(
+            answers.get((old @first_ids).get(line) else source.id),
+            answers.get(source.id),
+          )))
+  }
+
+  lines = source.text.split('\n').list()
+  for n, line in lines {
+    invariant every other: Text {
+      @first_ids.get(other)
+        == if lines_in(source)[..n].has(other) {
+          some((old @first_ids).get(other) else source.id)
+        } else {
+          (old @first_ids).get(other)
+        }
+    }
+
+    invariant every other: Text {
+      @in_doubt.has(other)
+        == ((old @in_doubt).has(other)
+          or (lines_in(source)[..n].has(other)
+            and not are_alike(
+              answers.get((old @first_ids).get(other) else source.id),
+              answers.get(source.id),
+            )))
+    }
+
+    if not agree(@first_ids.get_or_insert(line, source.id), source.id, answers) {
+      @in_doubt.add(line)
+    }
+  }
 }
 
 // Whether all that's said of the passage's lines agrees with the answer to the question `id`.
 fn Testimony.supports(self, passage: Question, id: Str, answers: Map<Text, Answered>) -> Bool {
-  passage.text.split('\n').all(line => {
+  claim result == @backs(passage, answers.get(id), answers)
+
+  passage.text.split('\n').list().all(line => {
     first_id = @first_ids.get(line) else return true
     not @in_doubt.has(line) and agree(id, first_id, answers)
   })
 }
 
+spec fn Testimony.backs(
+  self,
+  passage: Question,
+  answered: Answered?,
+  answers: Map<Text, Answered>,
+) -> Bool {
+  every line: Text {
+    if holds(passage, line) and @first_ids.get(line) is some(id) {
+      not @in_doubt.has(line) and are_alike(answered, answers.get(id))
+    }
+  }
+}
+
+// Whether each source that shares a line with the passage has an answer like this one.
+spec fn is_backed(
+  passage: Question,
+  answered: Answered?,
+  sources: [Question],
+  answers: Map<Text, Answered>,
+) -> Bool {
+  every line: Text {
+    if holds(passage, line) { all_say(sources, line, answered, answers) }
+  }
+}
+
+proof fn testimony_is_enough(
+  testimony: Testimony,
+  sources: [Question],
+  passage: Question,
+  answered: Answered?,
+  answers: Map<Text, Answered>,
+) {
+  require testimony.is_of(sources, answers)
+
+  claim testimony.backs(passage, answered, answers)
+    == is_backed(passage, answered, sources, answers)
+}
+
 // `carried` has the answers to save, by question id, and `reopened` the ids of those to withdraw.
 pub data Changes { carried: List<(Text, Answered)> = [], reopened: List<Text> = [] }
 
+// The passages that went away, but whose lines are all still there.
+spec fn sources_in(gone: [Question], came: [Question]) -> [Question] {
+  gone.filter(passage => fits_in(passage, came))
+}
+
+// Whether the passage is only moved lines, which all had an answer like this one.
+spec fn inherits(
+  passage: Question,
+  answered: Answered?,
+  sources: [Question],
+  answers: Map<Text, Answered>,
+) -> Bool {
+  fits_in(passage, sources) and is_backed(passage, answered, sources, answers)
+}
+
+// Whether the passage is only moved lines, and has an answer that one of theirs differs from.
+spec fn is_contradicted(
+  passage: Question,
+  sources: [Question],
+  answers: Map<Text, Answered>,
+) -> Bool {
+  answers.has(passage.id)
+    and fits_in(passage, sources)
+    and not is_backed(
+      passage,
+      answers.get(passage.id),
+      sources.filter(source => answers.has(source.id)),
+      answers,
+    )
+}
+
+spec fn is_carried_if_due(
+  passage: Question,
+  carried: [(Text, Answered)],
+  sources: [Question],
+  answers: Map<Text, Answered>,
+) -> Bool {
+  answers.has(passage.id)
+    or (any (id, _) in carried { id == passage.id })
+    or every answered: Answered { not inherits(passage, answered, sources, answers) }
+}
+
 fn regroup(gone: [Question], came: [Question], answers: Map<Text, Answered>) -> Changes {
+  spec moved = sources_in(gone, came)
+  claim every (id, answered) in result.carried {
+    not answers.has(id) and any passage in came {
+      passage.id == id and inherits(passage, answered, moved, answers)
+    }
+  }
+
+  claim every passage in came { is_carried_if_due(passage, result.carried, moved, answers) }
+  claim every id in result.reopened {
+    any passage in came {
+      passage.id == id and is_contradicted(passage, moved, answers)
+    }
+  }
+
+  claim every passage in came {
+    if is_contradicted(passage, moved, answers) { result.reopened.has(passage.id) }
+  }
+
   // A passage that lost a line has changed, so it passes nothing on.
   arrived = count_lines(came)
   sources = gone.filter(passage => is_made_of(passage, arrived))
@@ -75,15 +316,50 @@ fn regroup(gone: [Question], came: [Question], answers: Map<Text, Answered>) -> 
   answered_sources = sources.filter(source => answers.has(source.id))
   (of_all, of_answered) = (Testimony(sources, answers), Testimony(answered_sources, answers))
 
+  prove identical(sources, moved)
+
   var found = Changes {}
-  for passage in came {
+  for at, passage in came {
+    invariant every (id, answered) in found.carried {
+      not answers.has(id)
+        and any done in came { done.id == id and inherits(done, answered, moved, answers) }
+    }
+
+    invariant every done in came[..at] { is_carried_if_due(done, found.carried, moved, answers) }
+    invariant every id in found.reopened {
+      any done in came { done.id == id and is_contradicted(done, moved, answers) }
+    }
+
+    invariant every done in came[..at] {
+      if is_contradicted(done, moved, answers) { found.reopened.has(done.id) }
+    }
+
     if not is_made_of(passage, available) { continue }
+    prove fits_in(passage, moved)
     if answers.has(passage.id) {
+      proof testimony_is_enough(
+        of_answered,
+        answered_sources,
+        passage,
+        answers.get(passage.id),
+        answers,
+      )
+
       // Its lines may have been answered differently since. Either answer could be the one that
       // names a client, so neither replaces the other.
       if not of_answered.supports(passage, passage.id, answers) { found.reopened.push(passage.id) }
     } else {
-      source_id = of_all.first_ids[passage.text.cut('\n').0]
+      first_line = passage.text.split('\n').list()[0]
+      source_id = of_all.first_ids[first_line]
+      proof testimony_is_enough(of_all, sources, passage, answers.get(source_id), answers)
+      prove holds(passage, first_line)
+      prove every answered: Answered {
+        if is_backed(passage, answered, sources, answers) {
+          are_alike(answered, answers.get(source_id))
+            and is_backed(passage, answers.get(source_id), sources, answers)
+        }
+      }
+
       if of_all.supports(passage, source_id, answers) {
         found.carried.push((passage.id, answers[source_id]))
       }
@@ -93,15 +369,103 @@ fn regroup(gone: [Question], came: [Question], answers: Map<Text, Answered>) -> 
   found
 }
 
-// Returns what a revision does to the saved answers.
-pub fn changes(before: [Question], after: [Question], answers: Map<Text, Answered>) -> Changes {
-  origin = regroup(only_in(before, after, :origin), only_in(after, before, :origin), answers)
-  copying = regroup(only_in(before, after, :copying), only_in(after, before, :copying), answers)
+// Whether the id is that of a new passage, each of whose lines had an answer like this one.
+pub spec fn only_moved(
+  id: Text,
+  answered: Answered,
+  before: [Question],
+  after: [Question],
+  answers: Map<Text, Answered>,
+) -> Bool {
+  opaque
+  any passage in after {
+    passage.id == id and passage.kind is :origin | :copying and every line: Text {
+      if holds(passage, line) {
+        any source in before {
+          source.kind == passage.kind
+            and holds(source, line)
+            and are_alike(answered, answers.get(source.id))
+        }
+      }
+    }
+  }
+}
+
+proof fn inherited_only_moved(
+  passage: Question,
+  answered: Answered,
+  sources: [Question],
+  before: [Question],
+  after: [Question],
+  answers: Map<Text, Answered>,
+) {
+  require after.has(passage), passage.kind is :origin | :copying
+  require every source in sources { source.kind == passage.kind and before.has(source) }
+  require inherits(passage, answered, sources, answers)
+
+  claim only_moved(passage.id, answered, before, after, answers)
+
+  prove every line: Text {
+    if holds(passage, line) {
+      copies_of(line, sources) > 0 and any source in sources { holds(source, line) }
+    }
+  }
+}
+
+// Whether moved lines keep an answer that they agree on, and never get one that they contradict.
+spec fn follows_moves(
+  found: Changes,
+  gone: [Question],
+  came: [Question],
+  before: [Question],
+  answers: Map<Text, Answered>,
+) -> Bool {
+  opaque
+  every passage in came {
+    is_carried_if_due(passage, found.carried, sources_in(gone, came), answers)
+      and if is_contradicted(passage, sources_in(gone, came), answers) {
+        is_asked(before, passage.id) or found.reopened.has(passage.id)
+      }
+  }
+}
+
+// Returns what a revision does to the saved answers to one kind of question about passages.
+pub fn changes(
+  before: [Question],
+  after: [Question],
+  kind: Kind,
+  answers: Map<Text, Answered>,
+) -> Changes {
+  require kind is :origin | :copying
+
+  claim follows_moves(
+    result,
+    only_in(before, after, kind),
+    only_in(after, before, kind),
+    before,
+    answers,
+  )
+
+  // The harms: an answer is overwritten, a new or changed line gets an answer that nobody gave for
+  // it, or a question that's in both versions is asked again.
+  claim every (id, answered) in result.carried {
+    not answers.has(id) and only_moved(id, answered, before, after, answers)
+  }
+
+  claim every id in result.reopened { is_asked(after, id) and not is_asked(before, id) }
+
+  (gone, came) = (only_in(before, after, kind), only_in(after, before, kind))
+  Changes { carried, reopened } = regroup(gone, came, answers)
+  spec sources = sources_in(gone, came)
+  prove every (id, answered) in carried { only_moved(id, answered, before, after, answers) } by {
+    if came.first_where(it => it.id == id and inherits(it, answered, sources, answers))
+        is some(passage) {
+      inherited_only_moved(passage, answered, sources, before, after, answers)
+    }
+  }
 
   // Another copy of a passage that was there all along is no reason to ask about it again.
-  asked_before = Set.of(before.map(question => question.id[..]))
-  Changes {
-    carried: origin.carried + copying.carried,
-    reopened: (origin.reopened + copying.reopened).filter(id => not asked_before.has(id)),
-  }
+  asked_before = Set.of(before.map(question => question.id))
+  prove every id: Text { asked_before.has(id) == is_asked(before, id) }
+  Changes { carried, reopened: reopened.filter(id => not asked_before.has(id)) }
 }

@@ -23,7 +23,7 @@ fn revise(passages: [Str], authors: [Str], revised: [Str], older: [(Str, Str)] =
     if author != "?" { answers[before[at].id] = by(author) }
   }
 
-  Changes { carried, reopened } = changes(before, after, answers)
+  Changes { carried, reopened } = changes(before, after, :origin, answers)
   for id in reopened { _ = answers.swap_remove(id) }
   for (id, answered) in carried { answers[id] = answered }
   after.map(question => match answers.get(question.id)?.answer {
@@ -58,7 +58,7 @@ test "joining passages from different dates reopens the question" {
   before = origins(["a", "b"])
   earlier = Answered { ..by("ann"), written: samples.period("2020-01-01", "2020-01-01") }
   answers = Map.of_pairs([(before[0].id, by("ann")), (before[1].id, earlier)])
-  expect changes(before, origins(["a\nb"]), answers) == Changes {}
+  expect changes(before, origins(["a\nb"]), :origin, answers) == Changes {}
 }
 
 test "an older answer stands unless a line that moved was answered differently" {
@@ -71,7 +71,7 @@ test "an older answer for other dates doesn't stand" {
   (before, after) = (origins(["a\nb"]), origins(["b\na"]))
   later = Answered { ..by("ann"), written: samples.period("2027-01-01", "2027-01-01") }
   answers = Map.of_pairs([(before[0].id, by("ann")), (after[0].id, later)])
-  expect changes(before, after, answers) == Changes { reopened: [after[0].id] }
+  expect changes(before, after, :origin, answers) == Changes { reopened: [after[0].id] }
 }
 
 test "changed text that comes back has its older answer again" {
