@@ -6,7 +6,7 @@ import server/private_rows { Reader }
 import server/saved_state { Tx }
 import server/store
 import ./dossier { Dossier, Entry }
-import ./facts { Answered }
+import ./facts { Answered, Permission }
 import ./questions { Question }
 import ./state { Role, Rows, State }
 import ./terms { Pattern }
@@ -53,14 +53,30 @@ pub fn Viewer.matter(self) -> Str { @reader.owner }
 
 pub fn Viewer.key(self, name: Str) -> (Text, Text) { (@matter(), name) }
 
+// What the matter has stored under this name, for claims.
+pub spec fn Viewer.stored<T: Copy + Owned + store.Row>(self, rows: Rows<T>, name: Text) -> T? {
+  (try rows.row((@reader.owner, name))).read(@reader)
+}
+
 pub fn Viewer.get<T: Copy + Owned + store.Row>(self, rows: Rows<T>, name: Str) -> T? {
+  claim identical(result, @stored(rows, name))
+
   (try rows.get(@key(name))).read(@reader)
 }
 
 // Returns the matter's rows, in the order of their names.
 pub fn Viewer.all<T: Copy + Owned + store.Row>(self, rows: Rows<T>) -> Map<Text, T> {
+  claim every name: Text { identical(result.get(name), @stored(rows, name)) }
+
   var found = Map<Text, T>()
   for row in rows.all().under(@matter()) {
+    invariant every name: Text {
+      identical(
+        found.get(name),
+        if _rest.rows_left().has((@reader.owner, name)) { none } else { @stored(rows, name) },
+      )
+    }
+
     found[row.key().1] = row.value().read(@reader) else panic("a row belongs to its key's matter")
   }
 
@@ -80,28 +96,130 @@ pub fn Viewer.gather_answers(
   asked: [Question],
   edit answers: Map<Text, Answered>,
 ) {
+  claim every id: Text {
+    identical(
+      answers.get(id),
+      if questions.is_asked(asked, id) {
+        @stored(state.answers, id) else (old answers).get(id)
+      } else {
+        (old answers).get(id)
+      },
+    )
+  }
+
   for question in asked {
     if @get(state.answers, question.id) is some(answered) { answers[question.id] = answered }
   }
 }
 
+spec fn Viewer.has_each_term(self, state: State, patterns: [Pattern]) -> Bool {
+  (every id: Text {
+    if @stored(state.terms, id) is some(row) { patterns.has(Pattern(row.term)) }
+  })
+    and every pattern in patterns {
+      any id: Text {
+        @stored(state.terms, id) is some(row) and pattern == Pattern(row.term)
+      }
+    }
+}
+
+fn Viewer.patterns(self, state: State) -> List<Pattern> {
+  claim @has_each_term(state, result)
+
+  @all(state.terms).map((_, row) => Pattern(row.term))
+}
+
+spec fn Viewer.has_each_patch(self, state: State, entries: [Entry], patterns: [Pattern]) -> Bool {
+  entries.all_distinct(entry => entry.name)
+    and (every name: Text {
+      if @stored(state.patches, name) is not none {
+        any entry in entries { entry.name == name }
+      }
+    })
+    and every entry in entries {
+      @stored(state.patches, entry.name) is some(patch)
+        and identical(entry, dossier.examine(entry.name, patch, patterns))
+    }
+}
+
+fn Viewer.entries(self, state: State, patterns: [Pattern]) -> List<Entry> {
+  claim @has_each_patch(state, result, patterns)
+
+  @all(state.patches).map((name, patch) => dossier.examine(name, patch, patterns))
+}
+
+spec fn Viewer.has_each_answer(
+  self,
+  state: State,
+  entries: [Entry],
+  answers: Map<Text, Answered>,
+) -> Bool {
+  every entry in entries {
+    every question in entry.questions {
+      identical(answers.get(question.id), @stored(state.answers, question.id))
+    }
+  }
+}
+
+fn Viewer.answers(self, state: State, entries: [Entry]) -> Map<Text, Answered> {
+  claim @has_each_answer(state, entries, result)
+
+  var answers = Map<Text, Answered>()
+  for at, entry in entries {
+    invariant @has_each_answer(state, entries[..at], answers)
+    invariant every id, answered in answers {
+      identical(some(answered), @stored(state.answers, id))
+    }
+
+    @gather_answers(state, entry.questions, edit answers)
+  }
+
+  answers
+}
+
+spec fn Viewer.has_each_permission(self, state: State, permissions: [Permission]) -> Bool {
+  (every id: Text {
+    if @stored(state.permissions, id) is some(row) { permissions.has(row) }
+  })
+    and every permission in permissions {
+      any id: Text { @stored(state.permissions, id) == permission }
+    }
+}
+
+fn Viewer.permissions(self, state: State) -> List<Permission> {
+  claim @has_each_permission(state, result)
+
+  @all(state.permissions).values()
+}
+
+// Whether the dossier has all that the matter has stored, and nothing else.
+pub spec fn Viewer.has_gathered(self, state: State, known: Dossier) -> Bool {
+  @has_each_term(state, known.patterns)
+    and @has_each_patch(state, known.entries, known.patterns)
+    and @has_each_answer(state, known.entries, known.answers)
+    and @has_each_permission(state, known.permissions)
+    and every key: Text {
+      identical(known.consultants.get(key), @stored(state.consultants, key))
+    }
+}
+
 // Gathers the matter's facts, with its patches in the order of their names. With `only`, it has
 // just that patch, which is much quicker.
 pub fn Viewer.dossier(self, state: State, only: Str? = none) -> Dossier {
-  patterns = @all(state.terms).map((_, row) => Pattern(row.term))
+  claim if only is none { succeeds and @has_gathered(state, result) }
+
+  patterns = @patterns(state)
   entries: List<Entry> = match only {
     some(name) => [dossier.examine(name, error.found(@get(state.patches, name)), patterns)]
-    none => @all(state.patches).map((name, patch) => dossier.examine(name, patch, patterns))
+    none => @entries(state, patterns)
   }
 
-  var answers = Map<Text, Answered>()
-  for entry in entries { @gather_answers(state, entry.questions, edit answers) }
-
+  answers = @answers(state, entries)
   Dossier {
     entries,
     patterns,
     answers,
     consultants: @all(state.consultants),
-    permissions: @all(state.permissions).values(),
+    permissions: @permissions(state),
   }
 }

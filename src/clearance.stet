@@ -4,7 +4,7 @@ import ./dossier { Dossier, Entry }
 import ./facts { Answer, Answered, Party, Period }
 import ./ordering { Node }
 import ./ownership { Basis }
-import ./questions { Question }
+import ./questions { Question, is_asked }
 
 // A patch lists only this many of each kind of hold. The rest appear as those are dealt with.
 const max_listed = 100
@@ -30,10 +30,6 @@ pub fn Holds.is_empty(self) -> Bool {
 // have been written by.
 type FirstDates = Map<Text, Period>
 
-spec fn raises(entry: Entry, id: Text) -> Bool {
-  any question in entry.questions { question.id == id }
-}
-
 // Of two patches, the earlier is the one that was finished first, or else begun first.
 spec fn is_no_later(one: Period, other: Period) -> Bool {
   one.to < other.to or (one.to == other.to and one.from <= other.from)
@@ -48,7 +44,7 @@ spec fn are_dated_by(dates: FirstDates, questions: [Question], written: Period) 
 spec fn are_first_dates(dates: FirstDates, entries: [Entry]) -> Bool {
   (every entry in entries { are_dated_by(dates, entry.questions, entry.written) })
     and every id, first in dates {
-      any entry in entries { raises(entry, id) and entry.written == first }
+      any entry in entries { is_asked(entry.questions, id) and entry.written == first }
     }
 }
 
@@ -172,8 +168,8 @@ spec fn is_permitted(known: Dossier, answer: Answer, written: Period, version: T
 }
 
 spec fn is_earliest(entry: Entry, id: Text, entries: [Entry]) -> Bool {
-  raises(entry, id) and every other in entries {
-    if raises(other, id) { is_no_later(entry.written, other.written) }
+  is_asked(entry.questions, id) and every other in entries {
+    if is_asked(other.questions, id) { is_no_later(entry.written, other.written) }
   }
 }
 

@@ -27,6 +27,8 @@ pub fn lines_of(patch: Patch) -> List<Line> {
 }
 
 pub fn examine(name: Str, patch: Patch, patterns: [Pattern]) -> Entry {
+  claim result.name == name and result.version == patch.version
+  claim result.written == patch.written and result.depends_on == patch.depends_on
   claim questions.asks_about_passages(result.questions, lines_of(patch))
   claim questions.asks_about_terms(result.questions, lines_of(patch), patterns)
   claim any question in result.questions { question.kind is :origin | :change }

@@ -21,6 +21,10 @@ pub Kind is Json
 // `line` is where the text starts in the patch.
 pub data Question { id: Text, kind: Kind, text: Text, file: Text, line: Int }
 
+pub spec fn is_asked(questions: [Question], id: Text) -> Bool {
+  any question in questions { question.id == id }
+}
+
 // `subject` is all that an answer depends on.
 fn question_id(kind: Kind, subject: Str) -> Text {
   codec.hex(sha256.sha256("{kind.name}\n{subject}")[..16])

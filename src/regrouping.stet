@@ -2,11 +2,7 @@
 // passage, joins two or reorders one. A passage that moves whole needs none of this, since its
 // questions keep their ids.
 import ./facts { Answered }
-import ./questions { Kind, Question }
-
-pub spec fn is_asked(questions: [Question], id: Text) -> Bool {
-  any question in questions { question.id == id }
-}
+import ./questions { Kind, Question, is_asked }
 
 spec fn times_asked(questions: [Question], id: Text) -> Int { questions.count(it => it.id == id) }
 
