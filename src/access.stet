@@ -138,6 +138,7 @@ spec fn Viewer.has_each_patch(self, state: State, entries: [Entry], patterns: [P
     })
     and every entry in entries {
       @stored(state.patches, entry.name) is some(patch)
+        and dossier.examine(entry.name, patch, patterns) returns _
         and identical(entry, dossier.examine(entry.name, patch, patterns))
     }
 }
@@ -145,7 +146,9 @@ spec fn Viewer.has_each_patch(self, state: State, entries: [Entry], patterns: [P
 fn Viewer.entries(self, state: State, patterns: [Pattern]) -> List<Entry> {
   claim @has_each_patch(state, result, patterns)
 
-  @all(state.patches).map((name, patch) => dossier.examine(name, patch, patterns))
+  var entries = List<Entry>()
+  for name, patch in @all(state.patches) { entries.push(dossier.examine(name, patch, patterns)) }
+  entries
 }
 
 spec fn Viewer.has_each_answer(

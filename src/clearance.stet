@@ -209,6 +209,7 @@ pub proof fn good_answers_suit(question: Question, answers: Map<Text, Answered>)
 
 pub fn decide(known: Dossier) -> Decision {
   claim result.holds.size == known.entries.size
+  claim every at, name in result.cleared { not result.cleared[..at].has(name) }
 
   // A cleared patch has every question settled, and comes after all that it depends on.
   claim every at, name in result.cleared {
@@ -218,8 +219,12 @@ pub fn decide(known: Dossier) -> Decision {
     }
   }
 
-  claim every name in result.cleared {
-    any entry in known.entries { entry.name == name and does_no_harm(known, entry) }
+  claim every at, name in result.cleared {
+    any entry in known.entries {
+      entry.name == name
+        and does_no_harm(known, entry)
+        and every needed in entry.depends_on { result.cleared[..at].has(needed) }
+    }
   }
 
   // Every patch that could be cleared is.

@@ -50,6 +50,8 @@ pub table suits(kind: Kind, answer: Answer) -> Bool {
 }
 
 pub fn Dossier.entry(self, name: Str) -> read Entry {
+  claim result.name == name and any entry in @entries { identical(entry, result) }
+
   @entries.first_where(entry => entry.name == name) else panic("the name came from an entry")
 }
 

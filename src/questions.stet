@@ -26,7 +26,7 @@ pub spec fn is_asked(questions: [Question], id: Text) -> Bool {
 }
 
 // `subject` is all that an answer depends on.
-fn question_id(kind: Kind, subject: Str) -> Text {
+pub fn question_id(kind: Kind, subject: Str) -> Text {
   codec.hex(sha256.sha256("{kind.name}\n{subject}")[..16])
 }
 
@@ -82,7 +82,7 @@ fn about_change(lines: [Line]) -> Question {
 }
 
 // The id covers the terms too, so a line is asked about again if it has a newly listed one.
-fn term_question_id(line: Str, found: [Text]) -> Text {
+pub fn term_question_id(line: Str, found: [Text]) -> Text {
   question_id(:term, "{found.sorted().join("\n")}\n\n{line}")
 }
 
