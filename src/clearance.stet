@@ -94,6 +94,61 @@ spec fn is_settled(known: Dossier, firsts: FirstDates, entry: Entry, question: Q
     }
 }
 
+spec fn is_open(known: Dossier, question: Question) -> Bool {
+  not (known.answers.get(question.id) is some(answered)
+    and dossier.suits(question.kind, answered.answer))
+}
+
+spec fn is_flawed(known: Dossier, question: Question) -> Bool {
+  not is_open(known, question)
+    and known.answers.get(question.id)?.answer is some(:unknown | :confidential)
+}
+
+// Whether the answer gives the party with this key a say, and they haven't permitted this version.
+spec fn is_owed(
+  key: Text,
+  known: Dossier,
+  firsts: FirstDates,
+  entry: Entry,
+  question: Question,
+) -> Bool {
+  not is_open(known, question)
+    and known.answers.get(question.id) is some(answered)
+    and ownership.has_say(
+      key,
+      answered.answer,
+      periods(entry, answered, firsts.get(question.id)),
+      known.consultants,
+    )
+    and not ownership.permits(key, entry.version, known.permissions)
+}
+
+// Whether these are just what holds the patch in these of its questions, as far as there's room.
+spec fn Holds.are_of(
+  self,
+  asked: [Question],
+  known: Dossier,
+  firsts: FirstDates,
+  entry: Entry,
+) -> Bool {
+  (every id: Text {
+    @open_questions.has(id)
+      == any question in asked { question.id == id and is_open(known, question) }
+  })
+    and @rewrites.is_empty() == (every question in asked { not is_flawed(known, question) })
+    and (every key, owed in @permissions {
+      owed.party.key == key
+        and any question in asked { is_owed(key, known, firsts, entry, question) }
+    })
+    and every question in asked {
+      every key: Text {
+        if is_owed(key, known, firsts, entry, question) {
+          @permissions.has(key) or @permissions.size >= max_listed
+        }
+      }
+    }
+}
+
 fn Holds.add_rewrite(edit self, flaw: Flaw, question: Question) {
   if @rewrites.size < max_listed {
     @rewrites.push(Rewrite { flaw, file: question.file, line: question.line })
@@ -103,6 +158,19 @@ fn Holds.add_rewrite(edit self, flaw: Flaw, question: Question) {
 fn Holds.add_unpermitted(edit self, stakes: [ownership.Stake], permitting: Set<Text>, line: Int) {
   claim @is_empty()
     == ((old self).is_empty() and every stake in stakes { permitting.has(stake.party.key) })
+  claim identical(self, Holds { ..old self, permissions: @permissions })
+  claim @permissions.size >= (old @permissions).size
+  claim every key, _ in old @permissions { @permissions.has(key) }
+  claim every key, owed in @permissions {
+    (old @permissions).get(key) == owed
+      or (owed.party.key == key and ownership.names(stakes, key) and not permitting.has(key))
+  }
+
+  claim every stake in stakes {
+    permitting.has(stake.party.key)
+      or @permissions.has(stake.party.key)
+      or @permissions.size >= max_listed
+  }
 
   for stake in stakes {
     key = stake.party.key
@@ -115,12 +183,14 @@ fn Holds.add_unpermitted(edit self, stakes: [ownership.Stake], permitting: Set<T
 fn holds_on(known: Dossier, firsts: FirstDates, entry: Entry) -> Holds {
   claim result.is_empty()
     == every question in entry.questions { is_settled(known, firsts, entry, question) }
+  claim result.are_of(entry.questions, known, firsts, entry)
 
   permitting = ownership.permitting(entry.version, known.permissions)
   var holds = Holds {}
   for at, question in entry.questions {
     invariant holds.is_empty()
       == every earlier in entry.questions[..at] { is_settled(known, firsts, entry, earlier) }
+    invariant holds.are_of(entry.questions[..at], known, firsts, entry)
 
     match known.answers.get(question.id) {
       some(answered) if dossier.suits(question.kind, answered.answer) => {
@@ -142,6 +212,24 @@ fn holds_on(known: Dossier, firsts: FirstDates, entry: Entry) -> Holds {
 
 // `holds` has an item for each of the dossier's entries, and `cleared` is in the order to apply.
 pub data Decision { holds: List<Holds>, cleared: List<Text> }
+
+// Whether a patch is cleared just if nothing holds it and all that it depends on were cleared
+// first.
+pub spec fn Decision.follows_holds(self, entries: [Entry]) -> Bool {
+  @holds.size == entries.size
+    and (every n, name in @cleared {
+      any at, entry in entries {
+        entry.name == name
+          and @holds[at].is_empty()
+          and every needed in entry.depends_on { @cleared[..n].has(needed) }
+      }
+    })
+    and every at, entry in entries {
+      if @holds[at].is_empty() and every needed in entry.depends_on { @cleared.has(needed) } {
+        @cleared.has(entry.name)
+      }
+    }
+}
 
 spec fn can_follow(known: Dossier, firsts: FirstDates, entry: Entry, done: [Text]) -> Bool {
   (every needed in entry.depends_on { done.has(needed) })
@@ -209,6 +297,11 @@ pub proof fn good_answers_suit(question: Question, answers: Map<Text, Answered>)
 
 pub fn decide(known: Dossier) -> Decision {
   claim result.holds.size == known.entries.size
+  claim every at, entry in known.entries {
+    result.holds[at].are_of(entry.questions, known, first_dates(known.entries), entry)
+  }
+
+  claim result.follows_holds(known.entries)
   claim every at, name in result.cleared { not result.cleared[..at].has(name) }
 
   // A cleared patch has every question settled, and comes after all that it depends on.
