@@ -1,7 +1,7 @@
 // Finds the permissions and rewrites that would unblock the most patches.
 import json { Json }
 import ./clearance { Decision, Holds }
-import ./dossier { Dossier }
+import ./dossier { Dossier, Entry }
 import ./facts { Party }
 
 // A permission covers all of the party's work. A rewrite replaces a patch with a version that
@@ -27,7 +27,33 @@ pub data Advice is Json {
 // that would be enough by itself.
 data Outlook { remedies: List<Remedy>?, needs_answers: Bool }
 
+// Whether the remedy would leave nothing in this patch itself to hold it.
+pub spec fn is_enough(remedy: Remedy, name: Text, holds: Holds) -> Bool {
+  holds.open_questions.is_empty() and match remedy {
+    :rewrite(rewritten) => rewritten == name or holds.is_empty()
+    :permission(party) => holds.rewrites.is_empty()
+      and holds.permissions.size <= 1
+      and every _, owed in holds.permissions { owed.party.key == party.key }
+  }
+}
+
+spec fn Outlook.is_clear(self) -> Bool { not @needs_answers and @remedies is none }
+
+spec fn Outlook.is_freed_by(self, remedy: Remedy) -> Bool {
+  not @needs_answers and match @remedies {
+    none => true
+    some(remedies) => any listed in remedies { listed.key() == remedy.key() }
+  }
+}
+
+spec fn Outlook.has_no_repeats(self) -> Bool {
+  if @remedies is some(remedies) { remedies.all_distinct(remedy => remedy.key()) }
+}
+
 fn own_outlook(name: Str, holds: Holds) -> Outlook {
+  claim result.is_clear() == holds.is_empty() and result.has_no_repeats()
+  claim every remedy: Remedy { result.is_freed_by(remedy) == is_enough(remedy, name, holds) }
+
   remedies: List<Remedy>? = match (holds.permissions.values()[..], holds.rewrites.is_empty()) {
     ([], true) => none
     ([owed], true) => [:permission(owed.party), :rewrite(name)]
@@ -39,39 +65,235 @@ fn own_outlook(name: Str, holds: Holds) -> Outlook {
 
 // A remedy frees a patch only if it also frees each dependency that needs one.
 fn Outlook.depend_on(edit self, dependency: Outlook) {
+  claim @is_clear() == ((old self).is_clear() and dependency.is_clear())
+  claim every remedy: Remedy {
+    @is_freed_by(remedy) == ((old self).is_freed_by(remedy) and dependency.is_freed_by(remedy))
+  }
+
+  claim if (old self).has_no_repeats() and dependency.has_no_repeats() { @has_no_repeats() }
+
   @needs_answers = @needs_answers or dependency.needs_answers
   theirs = dependency.remedies else return
   @remedies =
     (@remedies else theirs).filter(ours => theirs.any(remedy => remedy.key() == ours.key()))
 }
 
+type Outlooks = Map<Text, Outlook>  // by the patch's name
+
+spec fn frees(remedy: Remedy, name: Text, outlooks: Outlooks) -> Bool {
+  outlooks.get(name) is some(outlook) and outlook.is_freed_by(remedy)
+}
+
+spec fn is_clear(name: Text, outlooks: Outlooks) -> Bool {
+  outlooks.get(name) is some(outlook) and outlook.is_clear()
+}
+
+// Whether this follows from what holds the patch, and from the outlooks of those in `needs`.
+spec fn Outlook.is_of(self, name: Text, holds: Holds, needs: [Text], outlooks: Outlooks) -> Bool {
+  opaque
+  @has_no_repeats()
+    and (every needed in needs { outlooks.has(needed) })
+    and @is_clear() == (holds.is_empty() and every needed in needs { is_clear(needed, outlooks) })
+    and every remedy: Remedy {
+      @is_freed_by(remedy)
+        == (is_enough(remedy, name, holds)
+          and every needed in needs { frees(remedy, needed, outlooks) })
+    }
+}
+
+fn outlook_of(entry: Entry, holds: Holds, outlooks: Outlooks) -> Outlook {
+  proved require every _, other in outlooks { other.has_no_repeats() }
+
+  claim result.is_of(entry.name, holds, entry.depends_on, outlooks) and result.has_no_repeats()
+
+  var outlook = own_outlook(entry.name, holds)
+  for at, needed in entry.depends_on {
+    invariant outlook.is_of(entry.name, holds, entry.depends_on[..at], outlooks)
+
+    outlook.depend_on(outlooks[needed])
+  }
+
+  outlook
+}
+
+spec fn are_outlooks_of(
+  outlooks: Outlooks,
+  order: [Text],
+  entries: [Entry],
+  holds: [Holds],
+) -> Bool {
+  holds.size == entries.size
+    and (every name: Text { outlooks.has(name) == order.has(name) })
+    and (every _, outlook in outlooks { outlook.has_no_repeats() })
+    and every at, entry in entries {
+      if outlooks.get(entry.name) is some(outlook) {
+        outlook.is_of(entry.name, holds[at], entry.depends_on, outlooks)
+      }
+    }
+}
+
+fn find_outlooks(known: Dossier, decision: Decision) -> Outlooks {
+  require decision.holds.size == known.entries.size
+  proved require known.entries.all_distinct(entry => entry.name)
+
+  claim are_outlooks_of(result, known.order(), known.entries, decision.holds)
+
+  positions = Map.of_pairs(List.filled_by(known.entries.size, at => (known.entries[at].name, at)))
+  order = known.order()
+  var outlooks = Outlooks()
+  for done, name in order {
+    invariant are_outlooks_of(outlooks, order[..done], known.entries, decision.holds)
+
+    at = positions[name]
+    prove 0 <= at < known.entries.size and known.entries[at].name == name
+    prove not outlooks.has(name)
+    spec before = outlooks
+    outlook = outlook_of(known.entries[at], decision.holds[at], outlooks)
+    outlooks[name] = outlook
+    prove every n, entry in known.entries {
+      if outlooks.get(entry.name) is some(found) {
+        found.is_of(entry.name, decision.holds[n], entry.depends_on, outlooks)
+      }
+    } by {
+      if outlooks.get(entry.name) is some(found) {
+        outlook_lasts(found, entry.name, decision.holds[n], entry.depends_on, before, outlooks)
+      }
+    }
+  }
+
+  outlooks
+}
+
+proof fn outlook_lasts(
+  outlook: Outlook,
+  name: Text,
+  holds: Holds,
+  needs: [Text],
+  before: Outlooks,
+  after: Outlooks,
+) {
+  require outlook.is_of(name, holds, needs, before)
+  require every other, found in before { identical(after.get(other), some(found)) }
+
+  claim outlook.is_of(name, holds, needs, after)
+}
+
+// Whether the advice says that the remedy would unblock the patch by itself.
+pub spec fn promises(advice: [Advice], remedy: Remedy, name: Text) -> Bool {
+  any item in advice {
+    item.remedy.key() == remedy.key() and item.unblocks.has(name)
+  }
+}
+
+type AdviceByKey = Map<(Int, Text), Advice>
+
+spec fn lists(found: AdviceByKey, key: (Int, Text), name: Text) -> Bool {
+  found.get(key) is some(advice) and advice.unblocks.has(name)
+}
+
+spec fn is_tidy(found: AdviceByKey) -> Bool {
+  every key, advice in found {
+    advice.remedy.key() == key and advice.unblocks.all_distinct(name => name)
+  }
+}
+
+// Adds the patch to the advice for each of its remedies.
+fn credit(edit found: AdviceByKey, name: Text, outlook: Outlook) {
+  proved require outlook.has_no_repeats(),
+    is_tidy(found),
+    every _, advice in found { not advice.unblocks.has(name) }
+
+  claim is_tidy(found)
+  claim every key: (Int, Text) {
+    every other: Text {
+      lists(found, key, other)
+        == (lists(old found, key, other) or (other == name and outlook.names(key)))
+    }
+  }
+
+  remedies = outlook.remedies else return
+  for at, remedy in remedies {
+    invariant is_tidy(found)
+    invariant every key: (Int, Text) {
+      every other: Text {
+        lists(found, key, other)
+          == (lists(old found, key, other)
+            or (other == name
+              and not outlook.needs_answers
+              and any listed in remedies[..at] { listed.key() == key }))
+      }
+    }
+
+    prove not lists(found, remedy.key(), name)
+    edit advice = found.get_or_insert(remedy.key(), Advice { remedy })
+    if outlook.needs_answers {
+      advice.unblocks_once_answered.push(name)
+    } else {
+      advice.unblocks.push(name)
+    }
+  }
+}
+
+spec fn Outlook.names(self, key: (Int, Text)) -> Bool {
+  not @needs_answers
+    and @remedies is some(remedies)
+    and any listed in remedies { listed.key() == key }
+}
+
+fn by_remedy(outlooks: Outlooks) -> AdviceByKey {
+  proved require every _, outlook in outlooks { outlook.has_no_repeats() }
+
+  claim is_tidy(result)
+  claim every key: (Int, Text) {
+    every name: Text {
+      lists(result, key, name) == (outlooks.get(name) is some(outlook) and outlook.names(key))
+    }
+  }
+
+  var found = AdviceByKey()
+  for name, outlook in outlooks {
+    invariant is_tidy(found)
+    invariant every key: (Int, Text) {
+      every done: Text {
+        lists(found, key, done)
+          == (not _rest.has(done) and outlooks.get(done) is some(seen) and seen.names(key))
+      }
+    }
+
+    prove every key, _ in found { not lists(found, key, name) }
+    credit(edit found, name, outlook)
+  }
+
+  found
+}
+
 // Returns each remedy that would unblock a patch, with the best first.
 pub fn advise(known: Dossier, decision: Decision) -> List<Advice> {
   require decision.holds.size == known.entries.size
+  proved require known.entries.all_distinct(entry => entry.name)
 
   claim every advice in result { advice.unblocks.size <= result[0].unblocks.size }
-
-  positions = Map.of_pairs(List.filled_by(known.entries.size, at => (known.entries[at].name, at)))
-  var outlooks = Map<Text, Outlook>(), found = Map<(Int, Text), Advice>()
-  for entry in known.in_order() {
-    var outlook = own_outlook(entry.name, decision.holds[positions[entry.name]])
-    for needed in entry.depends_on { outlook.depend_on(outlooks[needed]) }
-
-    for remedy in outlook.remedies else [] {
-      edit advice = found.get_or_insert(remedy.key(), Advice { remedy })
-      edit names = if outlook.needs_answers {
-        advice.unblocks_once_answered
-      } else {
-        advice.unblocks
-      }
-
-      names.push(entry.name)
+  claim every advice in result { advice.unblocks.all_distinct(name => name) }
+  claim result.all_distinct(advice => advice.remedy.key())
+  claim every remedy: Remedy {
+    every name: Text {
+      promises(result, remedy, name)
+        == (frees(remedy, name, find_outlooks(known, decision))
+          and not is_clear(name, find_outlooks(known, decision)))
     }
-
-    outlooks[entry.name] = outlook
   }
 
-  found.values().sorted_by(advice => {
+  outlooks = find_outlooks(known, decision)
+  found = by_remedy(outlooks)
+  ranked = found.values().sorted_by(advice => {
     (-advice.unblocks.size, -advice.unblocks_once_answered.size, advice.remedy.key())
   })
+
+  prove every remedy: Remedy {
+    every name: Text {
+      promises(ranked, remedy, name) == lists(found, remedy.key(), name)
+    }
+  }
+
+  ranked
 }

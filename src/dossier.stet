@@ -55,9 +55,26 @@ pub fn Dossier.entry(self, name: Str) -> read Entry {
   @entries.first_where(entry => entry.name == name) else panic("the name came from an entry")
 }
 
-// Returns the entries with each after those that it depends on.
-pub fn Dossier.in_order(self) -> List<read Entry> {
+// Whether each name comes once, after all that its entry depends on, and no entry that could follow
+// is left out.
+pub spec fn is_order_of(order: [Text], entries: [Entry]) -> Bool {
+  (every at, name in order {
+    not order[..at].has(name) and any entry in entries {
+      entry.name == name and every needed in entry.depends_on { order[..at].has(needed) }
+    }
+  })
+    and every entry in entries {
+      if every needed in entry.depends_on { order.has(needed) } { order.has(entry.name) }
+    }
+}
+
+// Returns the entries' names, with each after those that it depends on.
+pub fn Dossier.order(self) -> List<Text> {
+  claim is_order_of(result, @entries)
+
   nodes =
     @entries.map(entry => Node { name: entry.name, depends_on: entry.depends_on, is_ready: true })
-  ordering.release_order(nodes).map(name => @entry(name))
+  ordering.release_order(nodes)
 }
+
+pub fn Dossier.in_order(self) -> List<read Entry> { @order().map(name => @entry(name)) }
