@@ -1,8 +1,10 @@
 // Finds the permissions and rewrites that would unblock the most patches.
+part proofs/advice
+
 import json { Json }
 import ./clearance { Decision, Holds }
 import ./dossier { Dossier, Entry }
-import ./facts { Party }
+import ./facts { Party, Permission }
 
 // A permission covers all of the party's work. A rewrite replaces a patch with a version that
 // nothing holds.
@@ -31,9 +33,7 @@ data Outlook { remedies: List<Remedy>?, needs_answers: Bool }
 pub spec fn is_enough(remedy: Remedy, name: Text, holds: Holds) -> Bool {
   holds.open_questions.is_empty() and match remedy {
     :rewrite(rewritten) => rewritten == name or holds.is_empty()
-    :permission(party) => holds.rewrites.is_empty()
-      and holds.permissions.size <= 1
-      and every _, owed in holds.permissions { owed.party.key == party.key }
+    :permission(party) => holds.wait_only_for(party.key)
   }
 }
 
@@ -132,14 +132,14 @@ spec fn are_outlooks_of(
     }
 }
 
-fn find_outlooks(known: Dossier, decision: Decision) -> Outlooks {
+fn find_outlooks(known: Dossier, order: [Text], decision: Decision) -> Outlooks {
   require decision.holds.size == known.entries.size
-  proved require known.entries.all_distinct(entry => entry.name)
+  proved require known.entries.all_distinct(entry => entry.name),
+    dossier.is_order_of(order, known.entries)
 
-  claim are_outlooks_of(result, known.order(), known.entries, decision.holds)
+  claim are_outlooks_of(result, order, known.entries, decision.holds)
 
   positions = Map.of_pairs(List.filled_by(known.entries.size, at => (known.entries[at].name, at)))
-  order = known.order()
   var outlooks = Outlooks()
   for done, name in order {
     invariant are_outlooks_of(outlooks, order[..done], known.entries, decision.holds)
@@ -267,6 +267,13 @@ fn by_remedy(outlooks: Outlooks) -> AdviceByKey {
   found
 }
 
+// Whether `redone` is the decision that's made once the remedy has lifted its holds, and no others.
+pub spec fn takes(remedy: Remedy, entries: [Entry], decision: Decision, redone: Decision) -> Bool {
+  decision.follows_holds(entries) and redone.follows_holds(entries) and every at, entry in entries {
+    redone.holds[at].is_empty() == is_enough(remedy, entry.name, decision.holds[at])
+  }
+}
+
 // Returns each remedy that would unblock a patch, with the best first.
 pub fn advise(known: Dossier, decision: Decision) -> List<Advice> {
   require decision.holds.size == known.entries.size
@@ -275,15 +282,35 @@ pub fn advise(known: Dossier, decision: Decision) -> List<Advice> {
   claim every advice in result { advice.unblocks.size <= result[0].unblocks.size }
   claim every advice in result { advice.unblocks.all_distinct(name => name) }
   claim result.all_distinct(advice => advice.remedy.key())
+
+  // Taking a remedy clears just the patches that it's promised to, so one that's left out clears
+  // none.
   claim every remedy: Remedy {
-    every name: Text {
-      promises(result, remedy, name)
-        == (frees(remedy, name, find_outlooks(known, decision))
-          and not is_clear(name, find_outlooks(known, decision)))
+    every redone: Decision {
+      if takes(remedy, known.entries, decision, redone) {
+        every name: Text {
+          promises(result, remedy, name)
+            == (redone.cleared.has(name) and not decision.cleared.has(name))
+        }
+      }
     }
   }
 
-  outlooks = find_outlooks(known, decision)
+  order = known.order()
+  outlooks = find_outlooks(known, order, decision)
+  prove every remedy: Remedy {
+    every redone: Decision {
+      if takes(remedy, known.entries, decision, redone) {
+        every name: Text {
+          is_clear(name, outlooks) == decision.cleared.has(name)
+            and frees(remedy, name, outlooks) == redone.cleared.has(name)
+        }
+      }
+    }
+  } by {
+    outlooks_foretell(outlooks, order, known.entries, decision, remedy, redone)
+  }
+
   found = by_remedy(outlooks)
   ranked = found.values().sorted_by(advice => {
     (-advice.unblocks.size, -advice.unblocks_once_answered.size, advice.remedy.key())

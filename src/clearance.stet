@@ -1,7 +1,7 @@
 // Decides which patches are cleared, and what holds each of the others.
 import json { Json }
 import ./dossier { Dossier, Entry }
-import ./facts { Answer, Answered, Party, Period }
+import ./facts { Answer, Answered, Party, Period, Permission }
 import ./ordering { Node }
 import ./ownership { Basis }
 import ./questions { Question, is_asked }
@@ -24,6 +24,14 @@ pub data Holds {
 
 pub fn Holds.is_empty(self) -> Bool {
   @open_questions.is_empty() and @rewrites.is_empty() and @permissions.is_empty()
+}
+
+// Whether this party's permission would leave nothing.
+pub spec fn Holds.wait_only_for(self, key: Text) -> Bool {
+  @open_questions.is_empty()
+    and @rewrites.is_empty()
+    and @permissions.size <= 1
+    and every _, owed in @permissions { owed.party.key == key }
 }
 
 // For each question, the dates of the earliest patch that raises it, which is when its text must
@@ -341,4 +349,66 @@ pub fn decide(known: Dossier) -> Decision {
   })
 
   Decision { holds, cleared: ordering.release_order(nodes) }
+}
+
+// Whether all that's new in `after` is a permission for everything.
+pub spec fn grants(granted: Permission, known: Dossier, after: Dossier) -> Bool {
+  granted.covers is :everything
+    and identical(after, Dossier { ..known, permissions: after.permissions })
+    and every permission: Permission {
+      after.permissions.has(permission)
+        == (known.permissions.has(permission) or permission == granted)
+    }
+}
+
+proof fn holds_are_lifted(
+  known: Dossier,
+  granted: Permission,
+  after: Dossier,
+  firsts: FirstDates,
+  entry: Entry,
+  holds: Holds,
+  left: Holds,
+) {
+  require grants(granted, known, after)
+  require holds.are_of(entry.questions, known, firsts, entry),
+    left.are_of(entry.questions, after, firsts, entry)
+
+  claim left.is_empty() == holds.wait_only_for(granted.party.key)
+
+  prove every key: Text {
+    ownership.permits(key, entry.version, after.permissions)
+      == (ownership.permits(key, entry.version, known.permissions) or key == granted.party.key)
+  }
+
+  prove every question in entry.questions {
+    every key: Text {
+      is_owed(key, after, firsts, entry, question)
+        == (is_owed(key, known, firsts, entry, question) and key != granted.party.key)
+    }
+  }
+
+  prove left.open_questions.is_empty() == holds.open_questions.is_empty()
+  prove left.rewrites.is_empty() == holds.rewrites.is_empty()
+  prove if left.permissions.is_empty() {
+    every key, _ in holds.permissions { key == granted.party.key }
+  }
+}
+
+pub proof fn permission_lifts_its_holds(known: Dossier, granted: Permission, after: Dossier) {
+  require grants(granted, known, after)
+
+  claim every at in 0..known.entries.size {
+    decide(after).holds[at].is_empty() == decide(known).holds[at].wait_only_for(granted.party.key)
+  } by {
+    holds_are_lifted(
+      known,
+      granted,
+      after,
+      first_dates(known.entries),
+      known.entries[at],
+      decide(known).holds[at],
+      decide(after).holds[at],
+    )
+  }
 }
