@@ -45,6 +45,8 @@ pub fn viewer_for(state: State, caller: http.SignedIn<Text>, matter: Str) -> Vie
 // The same inside a change, for the member whom the change is made for.
 pub fn writer_for(state: State, tx: Tx, matter: Str, action: Action) -> Viewer {
   claim if succeeds { state.role(result.matter(), tx.user_id) is not none }
+  claim succeeds == (state.role(matter, tx.user_id) is some(role) and may(role, action))
+  claim if succeeds { result.matter() == matter }
 
   admit(state, matter, tx.user_id, action)
 }

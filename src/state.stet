@@ -91,10 +91,20 @@ pub fn State.invite(
 
 // Uses up an invitation, and returns the role that it gave. Returns none if it isn't open.
 pub fn State.join(edit self, matter_id: Str, code_hash: Str, tx: Tx) -> Role? {
+  claim identical(self, State { ..old self, matters: @matters })
+  claim @matters.differs_only_at(old @matters, matter_id)
+  claim if result is not none {
+    (old @matters).row(matter_id) is some(was)
+      and @matters.row(matter_id) is some(now)
+      and is_joining(was, now, tx.user_id)
+  }
+
   var matter = try @matters.get(matter_id)
   invitation = try matter.invitations.swap_remove(code_hash)
   if tx.now >= invitation.expires { return none }
   matter.team[tx.user_id] = invitation.role
+  prove @matters.row(matter_id) is some(was) and was.invitations.has(code_hash)
+  prove @matters.row(matter_id) is some(was) and is_joining(was, matter, tx.user_id)
   @matters.put(matter_id, matter)
   invitation.role
 }
@@ -107,14 +117,16 @@ pub fn State.dismiss(edit self, matter_id: Str, member: Str) {
   })
 }
 
+fn uses_invitation(before: Matter, after: Matter, code_hash: Str, member: Str) -> Bool {
+  var joined = copy before
+  invitation = joined.invitations.swap_remove(code_hash) else return false
+  joined.team[member] = invitation.role
+  joined == after
+}
+
 // Whether all that changed is that the member used up an invitation to join.
 fn is_joining(before: Matter, after: Matter, member: Str) -> Bool {
-  before.invitations.any((code_hash, invitation) => {
-    var joined = copy before
-    _ = joined.invitations.swap_remove(code_hash)
-    joined.team[member] = invitation.role
-    joined == after
-  })
+  before.invitations.any((code_hash, _) => uses_invitation(before, after, code_hash, member))
 }
 
 // Whether each row that changed is in a matter where the member has this role, and stays private
@@ -156,7 +168,9 @@ pub State is saved_state.Stored {
         or (now is some(new_matter) and is_joining(old_matter, new_matter, tx.user_id))
     })
 
-    tx.guard_rule("only counsel changes a matter, apart from those who join it", by_counsel)
+    kept_by_counsel =
+      tx.keeps_rule("only counsel changes a matter, apart from those who join it", by_counsel)
+    proved require kept_by_counsel
 
     has_counsel = matters.all_new_values(
       before.matters,
@@ -177,17 +191,19 @@ pub State is saved_state.Stored {
     )
 
     by_engineer = is_changed_by(:engineer, patches, before.patches, before, tx.user_id)
-    tx.guard_rule("only a matter's engineers change its patches", by_engineer)
+    kept_by_engineer = tx.keeps_rule("only a matter's engineers change its patches", by_engineer)
+    proved require kept_by_engineer
 
     records_by_counsel = is_changed_by(
       :counsel, consultants, before.consultants, before, tx.user_id,
     )
       and is_changed_by(:counsel, permissions, before.permissions, before, tx.user_id)
       and is_changed_by(:counsel, terms, before.terms, before, tx.user_id)
-    tx.guard_rule(
+    kept_records_by_counsel = tx.keeps_rule(
       "only a matter's counsel changes its contracts, permissions and terms",
       records_by_counsel,
     )
+    proved require kept_records_by_counsel
 
     records_fit = fits(consultants, before.consultants, 500)
       and fits(permissions, before.permissions, 500)
@@ -206,10 +222,11 @@ pub State is saved_state.Stored {
       }
     })
 
-    tx.guard_rule(
+    kept_answered_by_engineer = tx.keeps_rule(
       "only a matter's engineers answer, and only its team withdraws an answer",
       answered_by_engineer,
     )
+    proved require kept_answered_by_engineer
 
     answers_fit = fits(answers, before.answers, 200_000)
     tx.guard_rule("answer quota", answers_fit, message: "A matter has at most 200,000 answers.")
