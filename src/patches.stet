@@ -6,14 +6,14 @@ import sha256
 import server/http { Request, Response, SignedIn }
 import server/private_rows { Private }
 import server/verbs { Verbs }
-import ./access
+import ./access { Viewer }
 import ./facts { Answered, Patch, PatchName, Period }
 import ./ordering { Node }
 import ./patch_text
-import ./state { database, State }
-import ./questions
+import ./state { database, Rows, State }
+import ./questions { is_asked }
 import ./dossier
-import ./regrouping
+import ./regrouping { Changes }
 
 const max_patch_bytes = 512 << 10
 const max_patch_lines = 10_000
@@ -115,18 +115,70 @@ fn submit(
   })
 }
 
-fn keep_answers(edit state: State, viewer: access.Viewer, previous: Patch, patch: Patch) {
+// Whether the saved answers are the earlier ones, with just these changes.
+spec fn shows_changes(
+  now: Rows<Answered>,
+  earlier: Rows<Answered>,
+  viewer: Viewer,
+  reopened: [Text],
+  carried: [(Text, Answered)],
+) -> Bool {
+  every id: Text {
+    if any pair in carried { pair.0 == id } {
+      any pair in carried {
+        pair.0 == id and identical(viewer.stored(now, id), some(pair.1))
+      }
+    } else {
+      identical(
+        viewer.stored(now, id),
+        if reopened.has(id) { none } else { viewer.stored(earlier, id) },
+      )
+    }
+  }
+}
+
+fn save_changes(edit answers: Rows<Answered>, viewer: Viewer, changes: Changes) {
+  claim shows_changes(answers, old answers, viewer, changes.reopened, changes.carried)
+  claim every key: (Text, Text) {
+    if key.0 != viewer.matter() { identical(answers.row(key), (old answers).row(key)) }
+  }
+
+  for at, id in changes.reopened {
+    invariant shows_changes(answers, old answers, viewer, changes.reopened[..at], [])
+
+    answers.remove(viewer.key(id))
+  }
+
+  for at, (id, answered) in changes.carried {
+    invariant shows_changes(answers, old answers, viewer, changes.reopened, changes.carried[..at])
+
+    answers.put(viewer.key(id), Private(viewer.matter(), answered))
+    prove identical(viewer.stored(answers, id), some(answered))
+  }
+}
+
+fn keep_answers(edit state: State, viewer: Viewer, previous: Patch, patch: Patch) {
+  // A saved answer is never replaced, and is withdrawn only if its question is new to the patch.
+  claim every id: Text {
+    if viewer.stored((old state).answers, id) is some(saved) {
+      identical(viewer.stored(state.answers, id), some(saved))
+        or (viewer.stored(state.answers, id) is none and is_new(id, previous, patch))
+    }
+  }
+
   before = questions.raised_by(dossier.lines_of(previous), [])
   after = questions.raised_by(dossier.lines_of(patch), [])
   var answers = Map<Text, Answered>()
   viewer.gather_answers(state, before + after, edit answers)
-  for kind in [questions.Kind.origin, :copying] {
-    changes = regrouping.changes(before, after, kind, answers)
-    for id in changes.reopened { state.answers.remove(viewer.key(id)) }
-    for (id, answered) in changes.carried {
-      state.answers.put(viewer.key(id), Private(viewer.matter(), answered))
-    }
-  }
+  origin = regrouping.changes(before, after, :origin, answers)
+  copying = regrouping.changes(before, after, :copying, answers)
+  save_changes(edit state.answers, viewer, origin)
+  save_changes(edit state.answers, viewer, copying)
+}
+
+spec fn is_new(id: Text, previous: Patch, patch: Patch) -> Bool {
+  is_asked(questions.raised_by(dossier.lines_of(patch), []), id)
+    and not is_asked(questions.raised_by(dossier.lines_of(previous), []), id)
 }
 
 fn check_dependencies(patches: Map<Text, Patch>, submitted: Patch) {
