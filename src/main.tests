@@ -470,6 +470,21 @@ test "joining passages again doesn't bring back an answer that was corrected sin
   })
 }
 
+test "nor does reordering a passage bring back its old answer about copying" with scenarios {
+  with_server(() => {
+    team = matter_with_ann()
+    _ = team.submit("fix", diff(["a\nb"]), [], april())
+    team.answer_all("fix")
+    _ = team.submit("fix", diff(["b\na"]), [], april())
+    id = team.questions("answered=true").text_at("questions.1.id")
+    expect team.answer("fix", id, `{"type":"copied","owner":"Initech"}`).status() == 200
+
+    _ = team.submit("fix", diff(["a\nb"]), [], april())
+    page = team.questions()
+    expect page.int_at("total") == 1 and page.text_at("questions.0.kind") == "copying"
+  })
+}
+
 test "joining passages doesn't free a client's identical text in another patch" with scenarios {
   with_server(() => {
     team = matter_with_ann()
@@ -536,6 +551,116 @@ test "whatever fails, an acknowledged answer is kept and no patch is cleared wit
     }
 
     expect team.releasable().is_empty() == (open.int_at("total") > 0)
+  })
+}
+
+// A plain model of a matter with two patches, where `fix` depends on `base`. Each passage is one
+// line, Ann wrote all of them, and she was under contract to Acme in March.
+type Name = base | fix
+type Passage = one | two | falcon
+type Month = february | march | april
+type Origin = own_time | for_acme | unknown
+data Version { passage: Passage, other: Passage, month: Month }
+
+type Step =
+  | revise(Name, Version)
+  | answer(Name, Origin)
+  | list_term
+  | permit_acme
+  | revoke_acme
+  | crash
+
+type Steps = List<Step> where it.size <= 8
+
+data Model {
+  patches: Map<Name, Version> = Map(),
+  origins: Map<Passage, (Origin, Month)> = Map(),
+  is_term_listed: Bool = false,
+  is_term_answered: Bool = false,
+  permission: Text? = none,
+}
+
+fn Version.passages(self) -> List<Passage> { Set.of([@passage, @other]).keys() }
+
+fn Model.open_questions(self, version: Version) -> Int {
+  asks_term = version.passages().has(:falcon) and @is_term_listed and not @is_term_answered
+  2 * version.passages().count(passage => not @origins.has(passage)) + Int(asks_term)
+}
+
+fn Model.is_held(self, version: Version, is_permitted: Bool) -> Bool {
+  @open_questions(version) > 0 or version.passages().any(passage => {
+    (origin, answered_in) = @origins[passage]
+    holders = @patches.values().filter(it => it.passages().has(passage))
+    first = holders.min_by(it => Int(it.month))?.month else version.month
+    is_acmes = origin is :for_acme or [version.month, answered_in, first].has(:march)
+    origin is :unknown or (is_acmes and not is_permitted)
+  })
+}
+
+fn Model.releasable(self, is_permitted: Bool) -> List<Text> {
+  if @is_held(@patches[:base], is_permitted) { return [] }
+  if @is_held(@patches[:fix], is_permitted) { ["base"] } else { ["base", "fix"] }
+}
+
+fn Model.take_step(edit self, team: Team, step: Step) {
+  match step {
+    :revise(name, version) => {
+      date = "2026-0{Int(version.month) + 2}-15"
+      text = diff(version.passages().map(passage => passage.name))
+      depends_on: List<Text> = if name is :fix { ["base"] } else { [] }
+      status = team.submit(name.name, text, depends_on, period(date, date)).status()
+      expect status == if @patches.has(name) { 200 } else { 201 }
+      @patches[name] = version
+    }
+    :answer(name, origin) => {
+      given = [by_ann, for_acme, `{"type":"unknown"}`][Int(origin)]
+      team.answer_all(name.name, given)
+      version = @patches[name]
+      for passage in version.passages() {
+        _ = @origins.get_or_insert(passage, (origin, version.month))
+        if passage is :falcon and @is_term_listed { @is_term_answered = true }
+      }
+    }
+    :list_term => {
+      expect team.list_term("Falcon").status() == if @is_term_listed { 409 } else { 201 }
+      @is_term_listed = true
+    }
+    :permit_acme => if @permission is none { @permission = team.permit("acme").text_at("id") }
+    :revoke_acme => if @permission.take() is some(id) {
+      expect team.counsel.delete("{team.path}/permissions/{id}").status() == 204
+    }
+    :crash => {
+      kill()
+      start([])
+    }
+  }
+}
+
+test "the questions, the report and its advice agree with a plain model" (
+  base: Version,
+  fix: Version,
+  origin: Origin,
+  steps: Steps,
+) with scenarios {
+  set_time_limit(2m)
+  with_server(() => {
+    team = matter_with_ann()
+    var model = Model {}
+    model.take_step(team, :revise(:base, base))
+    model.take_step(team, :revise(:fix, fix))
+    opening: List<Step> = [:answer(:base, :own_time), :answer(:fix, origin)]
+    for step in opening + steps {
+      model.take_step(team, step)
+      releasable = model.releasable(model.permission is not none)
+      expect team.releasable() == releasable
+      for name, version in model.patches {
+        expect team.questions("patch={name.name}").int_at("total") == model.open_questions(version)
+      }
+
+      gained = model.releasable(true).filter(name => not releasable.has(name))
+      advice = `{"remedy":{"permission":"Acme"},"unblocks":` + json.encode(gained)
+      if not gained.is_empty() { expect team.report().json_at("advice.0").starts_with(advice) }
+    }
   })
 }
 
