@@ -4,6 +4,7 @@ import tasks
 import server/access_test { Customer }
 import server/request_search
 import server/scenarios { Reply, TestClient, anonymous, as_user, day, kill, start, wait }
+import server/two_worlds
 import ./facts { Period, Scope }
 import ./samples { diff, march, period }
 
@@ -676,6 +677,37 @@ test "an outsider can't answer, and answers don't cross from one matter to anoth
 
     theirs.answer_all("fix")
     expect ours.questions().int_at("total") == 2
+  })
+}
+
+// The outsiders have a matter of their own with the same names and text, so nothing that's shared
+// between matters, such as an answer or a refused duplicate, goes unnoticed.
+test "nothing that an outsider is sent depends on what a matter holds" with scenarios {
+  set_time_limit(5m)
+  two_worlds.run(with_server, worlds => {
+    (ours, theirs) = (open_matter("cora"), open_matter("dana"))
+    _ = theirs.submit("fix", diff(["falcon"]))
+    id = theirs.questions().text_at("questions.0.id")
+    permission = ours.permit("Acme").text_at("id")
+    outsiders = [theirs.counsel, theirs.engineer, anonymous()]
+    _ = worlds.secretly(owner: ours.engineer, outsiders: outsiders, () => {
+      _ = ours.counsel.put("{ours.path}/consultants/Ann", acme_in_march)
+      _ = ours.list_term("Falcon")
+      _ = ours.counsel.delete("{ours.path}/permissions/{permission}")
+      _ = ours.submit("base", diff(["base"]))
+      _ = ours.submit("fix", diff(["falcon"]), ["base"])
+      ours.answer("fix", id, for_acme)
+    })
+
+    _ = theirs.list_term("Falcon")
+    _ = theirs.submit("next", diff(["next"]), ["base"])
+    _ = Team { ..ours, engineer: theirs.engineer }.answer("fix", id, by_ann)
+    _ = theirs.answer("fix", id, by_ann)
+    _ = theirs.counsel.put("{theirs.path}/consultants/Bo", acme_in_march)
+    for path in [ours.path, theirs.path] {
+      for name in ["Ann", "Bo"] { _ = theirs.counsel.delete("{path}/consultants/{name}") }
+      _ = theirs.counsel.delete("{path}/permissions/{permission}")
+    }
   })
 }
 
