@@ -37,19 +37,6 @@ pub spec fn is_enough(remedy: Remedy, name: Text, holds: Holds) -> Bool {
   }
 }
 
-spec fn Outlook.is_clear(self) -> Bool { not @needs_answers and @remedies is none }
-
-spec fn Outlook.is_freed_by(self, remedy: Remedy) -> Bool {
-  not @needs_answers and match @remedies {
-    none => true
-    some(remedies) => any listed in remedies { listed.key() == remedy.key() }
-  }
-}
-
-spec fn Outlook.has_no_repeats(self) -> Bool {
-  if @remedies is some(remedies) { remedies.all_distinct(remedy => remedy.key()) }
-}
-
 fn own_outlook(name: Str, holds: Holds) -> Outlook {
   claim result.is_clear() == holds.is_empty() and result.has_no_repeats()
   claim every remedy: Remedy { result.is_freed_by(remedy) == is_enough(remedy, name, holds) }
@@ -80,27 +67,6 @@ fn Outlook.depend_on(edit self, dependency: Outlook) {
 
 type Outlooks = Map<Text, Outlook>  // by the patch's name
 
-spec fn frees(remedy: Remedy, name: Text, outlooks: Outlooks) -> Bool {
-  outlooks.get(name) is some(outlook) and outlook.is_freed_by(remedy)
-}
-
-spec fn is_clear(name: Text, outlooks: Outlooks) -> Bool {
-  outlooks.get(name) is some(outlook) and outlook.is_clear()
-}
-
-// Whether this follows from what holds the patch, and from the outlooks of those in `needs`.
-spec fn Outlook.is_of(self, name: Text, holds: Holds, needs: [Text], outlooks: Outlooks) -> Bool {
-  opaque
-  @has_no_repeats()
-    and (every needed in needs { outlooks.has(needed) })
-    and @is_clear() == (holds.is_empty() and every needed in needs { is_clear(needed, outlooks) })
-    and every remedy: Remedy {
-      @is_freed_by(remedy)
-        == (is_enough(remedy, name, holds)
-          and every needed in needs { frees(remedy, needed, outlooks) })
-    }
-}
-
 fn outlook_of(entry: Entry, holds: Holds, outlooks: Outlooks) -> Outlook {
   proved require every _, other in outlooks { other.has_no_repeats() }
 
@@ -114,22 +80,6 @@ fn outlook_of(entry: Entry, holds: Holds, outlooks: Outlooks) -> Outlook {
   }
 
   outlook
-}
-
-spec fn are_outlooks_of(
-  outlooks: Outlooks,
-  order: [Text],
-  entries: [Entry],
-  holds: [Holds],
-) -> Bool {
-  holds.size == entries.size
-    and (every name: Text { outlooks.has(name) == order.has(name) })
-    and (every _, outlook in outlooks { outlook.has_no_repeats() })
-    and every at, entry in entries {
-      if outlooks.get(entry.name) is some(outlook) {
-        outlook.is_of(entry.name, holds[at], entry.depends_on, outlooks)
-      }
-    }
 }
 
 fn find_outlooks(known: Dossier, order: [Text], decision: Decision) -> Outlooks {
@@ -164,20 +114,6 @@ fn find_outlooks(known: Dossier, order: [Text], decision: Decision) -> Outlooks 
   outlooks
 }
 
-proof fn outlook_lasts(
-  outlook: Outlook,
-  name: Text,
-  holds: Holds,
-  needs: [Text],
-  before: Outlooks,
-  after: Outlooks,
-) {
-  require outlook.is_of(name, holds, needs, before)
-  require every other, found in before { identical(after.get(other), some(found)) }
-
-  claim outlook.is_of(name, holds, needs, after)
-}
-
 // Whether the advice says that the remedy would unblock the patch by itself.
 pub spec fn promises(advice: [Advice], remedy: Remedy, name: Text) -> Bool {
   any item in advice {
@@ -186,16 +122,6 @@ pub spec fn promises(advice: [Advice], remedy: Remedy, name: Text) -> Bool {
 }
 
 type AdviceByKey = Map<(Int, Text), Advice>
-
-spec fn lists(found: AdviceByKey, key: (Int, Text), name: Text) -> Bool {
-  found.get(key) is some(advice) and advice.unblocks.has(name)
-}
-
-spec fn is_tidy(found: AdviceByKey) -> Bool {
-  every key, advice in found {
-    advice.remedy.key() == key and advice.unblocks.all_distinct(name => name)
-  }
-}
 
 // Adds the patch to the advice for each of its remedies.
 fn credit(edit found: AdviceByKey, name: Text, outlook: Outlook) {
@@ -232,12 +158,6 @@ fn credit(edit found: AdviceByKey, name: Text, outlook: Outlook) {
       advice.unblocks.push(name)
     }
   }
-}
-
-spec fn Outlook.names(self, key: (Int, Text)) -> Bool {
-  not @needs_answers
-    and @remedies is some(remedies)
-    and any listed in remedies { listed.key() == key }
 }
 
 fn by_remedy(outlooks: Outlooks) -> AdviceByKey {

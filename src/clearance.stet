@@ -1,4 +1,6 @@
 // Decides which patches are cleared, and what holds each of the others.
+part proofs/clearance
+
 import json { Json }
 import ./dossier { Dossier, Entry }
 import ./facts { Answer, Answered, Party, Period, Permission }
@@ -289,13 +291,6 @@ pub spec fn does_no_harm(known: Dossier, entry: Entry) -> Bool {
   }
 }
 
-proof fn settled_does_no_harm(known: Dossier, firsts: FirstDates, entry: Entry) {
-  require are_first_dates(firsts, known.entries)
-  require every question in entry.questions { is_settled(known, firsts, entry, question) }
-
-  claim does_no_harm(known, entry)
-}
-
 // Without this, a `suits` that refused good answers would meet the claims below.
 pub proof fn good_answers_suit(question: Question, answers: Map<Text, Answered>) {
   require is_vouched_for(question, answers)
@@ -359,56 +354,4 @@ pub spec fn grants(granted: Permission, known: Dossier, after: Dossier) -> Bool 
       after.permissions.has(permission)
         == (known.permissions.has(permission) or permission == granted)
     }
-}
-
-proof fn holds_are_lifted(
-  known: Dossier,
-  granted: Permission,
-  after: Dossier,
-  firsts: FirstDates,
-  entry: Entry,
-  holds: Holds,
-  left: Holds,
-) {
-  require grants(granted, known, after)
-  require holds.are_of(entry.questions, known, firsts, entry),
-    left.are_of(entry.questions, after, firsts, entry)
-
-  claim left.is_empty() == holds.wait_only_for(granted.party.key)
-
-  prove every key: Text {
-    ownership.permits(key, entry.version, after.permissions)
-      == (ownership.permits(key, entry.version, known.permissions) or key == granted.party.key)
-  }
-
-  prove every question in entry.questions {
-    every key: Text {
-      is_owed(key, after, firsts, entry, question)
-        == (is_owed(key, known, firsts, entry, question) and key != granted.party.key)
-    }
-  }
-
-  prove left.open_questions.is_empty() == holds.open_questions.is_empty()
-  prove left.rewrites.is_empty() == holds.rewrites.is_empty()
-  prove if left.permissions.is_empty() {
-    every key, _ in holds.permissions { key == granted.party.key }
-  }
-}
-
-pub proof fn permission_lifts_its_holds(known: Dossier, granted: Permission, after: Dossier) {
-  require grants(granted, known, after)
-
-  claim every at in 0..known.entries.size {
-    decide(after).holds[at].is_empty() == decide(known).holds[at].wait_only_for(granted.party.key)
-  } by {
-    holds_are_lifted(
-      known,
-      granted,
-      after,
-      first_dates(known.entries),
-      known.entries[at],
-      decide(known).holds[at],
-      decide(after).holds[at],
-    )
-  }
 }

@@ -1,6 +1,8 @@
 // Carries answers over to passages that a revision made only by moving lines, as when it splits a
 // passage, joins two or reorders one. A passage that moves whole needs none of this, since its
 // questions keep their ids.
+part proofs/regrouping
+
 import ./facts { Answered }
 import ./questions { Kind, Question, is_asked }
 
@@ -43,10 +45,6 @@ spec fn lines_in(passage: Question) -> [List<u8>] { passage.text.parts('\n') }
 
 spec fn copies_of(line: [u8], passages: [Question]) -> Int {
   passages.sum(passage => lines_in(passage).count_of(line))
-}
-
-spec fn counts_lines(counts: LineCounts, passages: [Question]) -> Bool {
-  every line: Text { (counts.get(line) else 0) == copies_of(line, passages) }
 }
 
 fn count_lines(passages: [Question]) -> LineCounts {
@@ -117,16 +115,6 @@ spec fn all_say(
 ) -> Bool {
   every source in sources {
     if holds(source, line) { are_alike(answered, answers.get(source.id)) }
-  }
-}
-
-spec fn Testimony.is_of(self, sources: [Question], answers: Map<Text, Answered>) -> Bool {
-  every line: Text {
-    match @first_ids.get(line) {
-      none => not @in_doubt.has(line) and not any source in sources { holds(source, line) }
-      some(id) => (any source in sources { holds(source, line) and source.id == id })
-        and @in_doubt.has(line) != all_say(sources, line, answers.get(id), answers)
-    }
   }
 }
 
@@ -201,19 +189,6 @@ fn Testimony.supports(self, passage: Question, id: Str, answers: Map<Text, Answe
   })
 }
 
-spec fn Testimony.backs(
-  self,
-  passage: Question,
-  answered: Answered?,
-  answers: Map<Text, Answered>,
-) -> Bool {
-  every line: Text {
-    if holds(passage, line) and @first_ids.get(line) is some(id) {
-      not @in_doubt.has(line) and are_alike(answered, answers.get(id))
-    }
-  }
-}
-
 // Whether each source that shares a line with the passage has an answer like this one.
 spec fn is_backed(
   passage: Question,
@@ -224,19 +199,6 @@ spec fn is_backed(
   every line: Text {
     if holds(passage, line) { all_say(sources, line, answered, answers) }
   }
-}
-
-proof fn testimony_is_enough(
-  testimony: Testimony,
-  sources: [Question],
-  passage: Question,
-  answered: Answered?,
-  answers: Map<Text, Answered>,
-) {
-  require testimony.is_of(sources, answers)
-
-  claim testimony.backs(passage, answered, answers)
-    == is_backed(passage, answered, sources, answers)
 }
 
 // `carried` has the answers to save, by question id, and `reopened` the ids of those to withdraw.
@@ -383,27 +345,6 @@ pub spec fn only_moved(
             and are_alike(answered, answers.get(source.id))
         }
       }
-    }
-  }
-}
-
-proof fn inherited_only_moved(
-  passage: Question,
-  answered: Answered,
-  sources: [Question],
-  before: [Question],
-  after: [Question],
-  answers: Map<Text, Answered>,
-) {
-  require after.has(passage), passage.kind is :origin | :copying
-  require every source in sources { source.kind == passage.kind and before.has(source) }
-  require inherits(passage, answered, sources, answers)
-
-  claim only_moved(passage.id, answered, before, after, answers)
-
-  prove every line: Text {
-    if holds(passage, line) {
-      copies_of(line, sources) > 0 and any source in sources { holds(source, line) }
     }
   }
 }

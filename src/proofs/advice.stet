@@ -1,6 +1,86 @@
 // Proves that taking a remedy clears just the patches that the advice names.
 part of advice
 
+spec fn Outlook.is_clear(self) -> Bool { not @needs_answers and @remedies is none }
+
+spec fn Outlook.is_freed_by(self, remedy: Remedy) -> Bool {
+  not @needs_answers and match @remedies {
+    none => true
+    some(remedies) => any listed in remedies { listed.key() == remedy.key() }
+  }
+}
+
+spec fn Outlook.has_no_repeats(self) -> Bool {
+  if @remedies is some(remedies) { remedies.all_distinct(remedy => remedy.key()) }
+}
+
+spec fn Outlook.names(self, key: (Int, Text)) -> Bool {
+  not @needs_answers
+    and @remedies is some(remedies)
+    and any listed in remedies { listed.key() == key }
+}
+
+spec fn frees(remedy: Remedy, name: Text, outlooks: Outlooks) -> Bool {
+  outlooks.get(name) is some(outlook) and outlook.is_freed_by(remedy)
+}
+
+spec fn is_clear(name: Text, outlooks: Outlooks) -> Bool {
+  outlooks.get(name) is some(outlook) and outlook.is_clear()
+}
+
+// Whether this follows from what holds the patch, and from the outlooks of those in `needs`.
+spec fn Outlook.is_of(self, name: Text, holds: Holds, needs: [Text], outlooks: Outlooks) -> Bool {
+  opaque
+  @has_no_repeats()
+    and (every needed in needs { outlooks.has(needed) })
+    and @is_clear() == (holds.is_empty() and every needed in needs { is_clear(needed, outlooks) })
+    and every remedy: Remedy {
+      @is_freed_by(remedy)
+        == (is_enough(remedy, name, holds)
+          and every needed in needs { frees(remedy, needed, outlooks) })
+    }
+}
+
+spec fn are_outlooks_of(
+  outlooks: Outlooks,
+  order: [Text],
+  entries: [Entry],
+  holds: [Holds],
+) -> Bool {
+  holds.size == entries.size
+    and (every name: Text { outlooks.has(name) == order.has(name) })
+    and (every _, outlook in outlooks { outlook.has_no_repeats() })
+    and every at, entry in entries {
+      if outlooks.get(entry.name) is some(outlook) {
+        outlook.is_of(entry.name, holds[at], entry.depends_on, outlooks)
+      }
+    }
+}
+
+spec fn lists(found: AdviceByKey, key: (Int, Text), name: Text) -> Bool {
+  found.get(key) is some(advice) and advice.unblocks.has(name)
+}
+
+spec fn is_tidy(found: AdviceByKey) -> Bool {
+  every key, advice in found {
+    advice.remedy.key() == key and advice.unblocks.all_distinct(name => name)
+  }
+}
+
+proof fn outlook_lasts(
+  outlook: Outlook,
+  name: Text,
+  holds: Holds,
+  needs: [Text],
+  before: Outlooks,
+  after: Outlooks,
+) {
+  require outlook.is_of(name, holds, needs, before)
+  require every other, found in before { identical(after.get(other), some(found)) }
+
+  claim outlook.is_of(name, holds, needs, after)
+}
+
 // Whether a patch is free just if nothing holds it and all that it depends on are free.
 spec fn obeys_holds(is_free: fn(Text) -> Bool, entries: [Entry], holds: [Holds]) -> Bool {
   holds.size == entries.size and every at, entry in entries {
