@@ -57,7 +57,12 @@ fn about_passages(lines: [Line]) -> List<Question> {
   claim asks_about_passages(result, lines)
 
   var questions = List<Question>()
-  for passage in patch_text.passages(lines) {
+  passages = patch_text.passages(lines)
+  for at, passage in passages {
+    invariant every done in passages[..at] {
+      asks(questions, :origin, done.text) and asks(questions, :copying, done.text)
+    }
+
     for kind in [Kind.origin, Kind.copying] {
       id = question_id(kind, passage.text)
       questions.push(Question {
@@ -90,7 +95,9 @@ fn about_terms(lines: [Line], patterns: [Pattern]) -> List<Question> {
   claim asks_about_terms(result, lines, patterns)
 
   var questions = List<Question>()
-  for line in lines {
+  for at, line in lines {
+    invariant asks_about_terms(questions, lines[..at], patterns)
+
     found = terms.found_in(line.text, patterns)
     if not found.is_empty() {
       id = term_question_id(line.text, found)
