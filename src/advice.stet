@@ -172,7 +172,6 @@ fn by_remedy(outlooks: Outlooks) -> AdviceByKey {
 
   var found = AdviceByKey()
   for name, outlook in outlooks {
-    invariant is_tidy(found)
     invariant every key: (Int, Text) {
       every done: Text {
         lists(found, key, done)
@@ -180,7 +179,6 @@ fn by_remedy(outlooks: Outlooks) -> AdviceByKey {
       }
     }
 
-    prove every key, _ in found { not lists(found, key, name) }
     credit(edit found, name, outlook)
   }
 

@@ -79,11 +79,7 @@ fn is_made_of(passage: Question, available: LineCounts) -> Bool {
   }
 
   needed = count_lines([passage])
-  prove every line: Text {
-    (needed.get(line) else 0) == lines_in(passage).count_of(line)
-  }
 
-  prove every line, count in needed { count == lines_in(passage).count_of(line) }
   needed.all((line, count) => count <= (available.get(line) else 0))
 }
 

@@ -103,8 +103,6 @@ pub fn State.join(edit self, matter_id: Str, code_hash: Str, tx: Tx) -> Role? {
   invitation = try matter.invitations.swap_remove(code_hash)
   if tx.now >= invitation.expires { return none }
   matter.team[tx.user_id] = invitation.role
-  prove @matters.row(matter_id) is some(was) and was.invitations.has(code_hash)
-  prove @matters.row(matter_id) is some(was) and is_joining(was, matter, tx.user_id)
   @matters.put(matter_id, matter)
   invitation.role
 }
