@@ -93,23 +93,26 @@ and 50,000 lines in all, and 500 each of consultants, permissions and terms. A r
 that's at those limits takes about 3 seconds.
 
 ## What's proved, and what's only tested
-Proved, for any facts that the decision is given:
-- A cleared patch comes after every patch that it depends on, so none of those is uncleared.
-- A line raises a question if it contains a term exactly as it's listed, or has the term's letters
-  with no gap except between its words. A cleared patch has each such question answered `harmless`.
-- Every patch raises a question about who wrote it. A cleared patch has no question open or answered
-  `unknown`, and has permission from everyone whom the table above names.
-- A patch that meets those conditions is cleared.
-- A matter's patches, answers and counsel's records can be read only for someone on its team.
+The proofs take the store's word for its rows, and say nothing of a request that panics. A question's
+id is a hash, and we assume that no two questions share one.
 
-Checked on every write: only counsel changes contracts, permissions and terms, and only engineers
-submit patches and answers.
+| Job | Proved | Only tested |
+|-|-|-|
+| Reading a diff | If a patch is accepted, each of its lines is read whole, apart from its mark or a hunk's ranges. Each hunk has just the lines that its header counts, and no `+` line in it passes for another kind | Reading those counts and the files' names, and that a good patch is accepted |
+| Passages | Each added line that isn't blank raises both questions about its whole passage. Every patch raises a question about who wrote it | What the `change` question shows, and that ids stay the same from one build to the next |
+| Terms | A line raises a question if it contains a term exactly as it's listed, or has the term's letters with no gap except between its words | Reading a term or a line as letters and gaps, which folds case and divides a term into its words |
+| Loading | The decision is given each of the matter's patches, terms, consultants and permissions, and the answers to its questions, just as they're stored | That the routes store what they're sent, and refuse a missing or circular dependency |
+| Clearing | A cleared patch comes after all that it depends on. None of its questions is open, `unknown` or `confidential`. It has permission from everyone whom the table of answers names, on its own dates, its answers' dates and those of the earliest patch that has each passage. A patch that meets those conditions is cleared | Treating two spellings of a name as one party |
+| The report | It lists just the cleared patches as releasable, in order and with their stored versions. Every other patch is held, with its number of open questions, the parties that it needs (up to 100), whether it needs a rewrite, and the patches that it waits for | The line and the reason that are given for each hold, and that the route sends this report |
+| Revising | A question that's in both versions keeps its answer, and no answer is replaced. An answer is carried to a new passage only if each of its lines had that answer. Lines that only moved keep an answer that they agree on, and a passage that they newly form loses an older answer that one of them contradicts | That the route applies this to both of a passage's questions, on every revision |
+| Advice | Recording a permission for everything clears just the patches in its `unblocks`. So does a rewrite, if it leaves the patch's dependencies and open questions, and what holds other patches, as they were. No such remedy clears more than the first | `unblocks_once_answered`, and the order of ties |
+| Access | A matter's patches, answers and counsel's records can be read only for someone on its team. Whatever the route, only counsel changes contracts, permissions, terms and the team, apart from those who join by invitation. Only engineers change patches and give answers | Signing in, who sees a matter's name and team, and that no reply to an outsider depends on what a matter holds |
 
-Only tested:
-- Reading a diff into lines, and asking both questions of each passage.
-- Loading the facts for the decision, and writing its report.
-- Reading a term or a line as letters and gaps, which folds case and divides a term into its words.
-- Treating two spellings of a name as one party.
-- Which answers a revision keeps, and finding the earliest patch that has a passage.
-- The advice, which is compared with the result of taking each remedy.
-- That acknowledged answers survive crashes, and that requests which race do no harm.
+A rewrite that drops a passage can change that passage's earliest dates, and so what holds another
+patch. The advice doesn't foresee that. Text outside a unified diff's hunks, such as a commit message,
+is searched for terms, but nobody is asked who wrote it.
+
+Checked on every write, and not proved: a matter keeps one counsel, and stays within its quotas.
+
+Also only tested: the list of questions, that acknowledged answers survive crashes, and that requests
+which race do no harm.
