@@ -2,8 +2,9 @@
 
 ## Open questions about the spec
 - When moved lines form a passage that already has a different answer, which answer is right? Either
-  could be the one that names a client, so for now the question is reopened. That also holds any other
-  patch with the passage until it's answered. The alternative is for the later answer to win.
+  could be the one that names a client, so for now rule 3 comes before rules 4 and 7, and the question
+  is reopened. That also holds any other patch with the passage until it's answered. The alternative is
+  for the later answer to win, which could clear that other patch without anyone being asked.
 
 ## Rules that must always hold
 1. A patch is never cleared while it depends on an uncleared one, and it's listed after all that it
