@@ -498,6 +498,34 @@ test "joining passages doesn't free a client's identical text in another patch" 
   })
 }
 
+// Returns the kinds of question that are open once two passages, answered one at a time, are
+// joined.
+fn asked_after_joining(first: Str, second: Str, second_written: Period) -> List<Text> {
+  team = matter_with_ann()
+  _ = team.submit("fix", diff(["a"]))
+  team.answer_all("fix", origin: first)
+  _ = team.submit("fix", diff(["a", "b"]), [], second_written)
+  team.answer_all("fix", origin: second)
+  _ = team.submit("fix", diff(["a\nb"]), [], second_written)
+  page = team.questions()
+  List.filled_by(page.int_at("total"), at => page.text_at("questions.{at}.kind"))
+}
+
+test "joining passages asks nothing if their authors were only typed differently" with scenarios {
+  authors = each(`["ann  LEE","Bo"]`, `["Bo","Ann Lee"]`)
+  with_server(() => {
+    first = `{"type":"own_time","authors":["Ann Lee","Bo"]}`
+    second = first.replace(`["Ann Lee","Bo"]`, authors)
+    expect asked_after_joining(first, second, march()).is_empty()
+  })
+}
+
+test "joining passages from different dates doesn't ask again about copying" with scenarios {
+  with_server(() => {
+    expect asked_after_joining(by_ann, by_ann, april()) == ["origin"]
+  })
+}
+
 test "identical text belongs to whoever owned it first" with scenarios {
   with_server(() => {
     team = matter_with_ann()
