@@ -1,5 +1,5 @@
 import random
-import ./facts { Answer, OwnWork }
+import ./facts { Answer, ClientWork, OwnWork, Source }
 import ./patch_text
 import ./samples { diff, march, party }
 
@@ -80,6 +80,61 @@ test "changed text that comes back has its older answer again" {
 
 test "a passage that was there all along keeps its answer" {
   expect revise(["end", "a\nend"], ["ann", "bo"], ["end", "a", "end"]) == ["ann", "bo", "ann"]
+}
+
+// Each list has answers that say the same, and no two lists do.
+fn answers_by_meaning(kind: Kind) -> List<List<Answered>> {
+  dates = [march(), samples.period("2026-03-01", "2026-04-30")]
+  (acme, globex) = (["Acme Corp", "ACME  corp"], ["Globex", " globex"])
+  var undated: List<List<Answer>> = [[:unknown]], dated = List<List<Answer>>()
+  if kind is :copying {
+    undated.push([:original])
+    for owner in [acme, globex] {
+      undated.push(owner.map(it => :copied(Source { owner: party(it) })))
+    }
+  } else {
+    for team in [["Ann", "ann,ANN"], ["Bo", "bo"], ["Ann,Bo", "bo,ann"]] {
+      spellings = team.map(names => names.split(',').map(name => party(name)))
+      dated.push(spellings.map(authors => :own_time(OwnWork { authors })))
+      for client in [acme, globex] {
+        dated.push(List.filled_by(2, n => {
+          :for_client(ClientWork { authors: spellings[n], client: party(client[n]) })
+        }))
+      }
+    }
+  }
+
+  var lists = undated.map(answers => dates.flat_map(written => given_for(answers, written)))
+  for answers in dated {
+    for written in dates { lists.push(given_for(answers, written)) }
+  }
+
+  lists
+}
+
+fn given_for(answers: [Answer], written: facts.Period) -> List<Answered> {
+  answers.map(answer => Answered { ..by("ann"), answer, written })
+}
+
+test "two answers agree just if they say the same, however they're put" {
+  kind = each(Kind.origin, Kind.copying)
+  before = questions.raised_by(patch_text.parse(diff(["a", "b"])), []).filter(it => it.kind == kind)
+  after = questions.raised_by(patch_text.parse(diff(["a\nb"])), []).filter(it => it.kind == kind)
+  var given = List<(Int, Answered)>()
+  for meaning, answers in answers_by_meaning(kind) {
+    for answered in answers { given.push((meaning, answered)) }
+  }
+
+  for (meaning, one) in given {
+    for (other_meaning, other) in given {
+      halves = Map.of_pairs([(before[0].id, one), (before[1].id, other)])
+      expect changes(before, after, kind, halves).carried.is_empty() == (meaning != other_meaning)
+
+      with_older = Map.of_pairs([(before[0].id, one), (after[0].id, other)])
+      expect changes(before, after, kind, with_older).reopened.is_empty()
+        == (meaning == other_meaning)
+    }
+  }
 }
 
 type Word = a | b | c | d | e
