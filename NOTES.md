@@ -38,7 +38,9 @@
   A passage that gains, loses or changes a line is reopened as a whole, unless its new text has been
   answered before.
 - If moved lines form a passage that's new to the patch but was answered before, that answer stands
-  unless one of the lines was answered differently, or for other dates. Then it's withdrawn.
+  unless one of the lines has an answer that disagrees. Then it's withdrawn.
+- Two answers agree if they make the same choice and name the same parties, in any order. If they name
+  authors, they also have to be for the same dates.
 - A passage is checked against contracts on three sets of dates: its patch's, those that it was
   answered under, and those of the earliest patch that has it. To correct a wrong date, revise the
   patch and then answer its origin questions again.

@@ -90,3 +90,34 @@ pub Answer is Json { tag = :member("type") }
 // `written` is the dates of the patch in which the question was answered. They stay with the
 // answer, so resubmitting the same text under later dates doesn't take it out of a contract.
 pub data Answered { answer: Answer, note: Note, written: Period, by: Text, at: Moment }
+
+// What an answer says, however its names were typed or ordered. Parties are given by their keys,
+// and dates only count for work that has authors.
+pub type Gist =
+  | work(authors: List<Text>, client: Text?, written: Period)
+  | original
+  | copied(owner: Text)
+  | unknown
+  | harmless
+  | confidential
+
+fn keys_of(authors: [Party]) -> List<Text> {
+  claim every key: Text {
+    result.has(key) == any author in authors { author.key == key }
+  }
+
+  Set.of(authors.map(author => author.key)).keys().sorted()
+}
+
+pub fn Answered.gist(self) -> Gist {
+  match @answer {
+    :own_time(work) => :work(authors: keys_of(work.authors), client: none, written: @written)
+    :for_client(work) =>
+      :work(authors: keys_of(work.authors), client: work.client.key, written: @written)
+    :original => :original
+    :copied(source) => :copied(source.owner.key)
+    :unknown => :unknown
+    :harmless => :harmless
+    :confidential => :confidential
+  }
+}

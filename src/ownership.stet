@@ -1,7 +1,7 @@
 // Who may own a piece of work, and whether they've let it go.
 import json { Json }
 import time
-import ./facts { Answer, Consultant, Contract, Party, Period, Permission }
+import ./facts { Answer, Answered, Consultant, Contract, Party, Period, Permission }
 
 // Why a party has a say.
 // - `contract`: an author was under contract to them when the work was written.
@@ -145,4 +145,18 @@ pub fn permitting(version: Text, permissions: [Permission]) -> Set<Text> {
   }
 
   keys
+}
+
+// The harm in taking one answer for another is that someone who has a say is left out.
+pub proof fn same_gist_gives_same_say(
+  one: Answered,
+  other: Answered,
+  consultants: Map<Text, Consultant>,
+) {
+  require one.gist() == other.gist()
+
+  claim every key: Text {
+    has_say(key, one.answer, [one.written], consultants)
+      == has_say(key, other.answer, [other.written], consultants)
+  }
 }

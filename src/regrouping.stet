@@ -83,9 +83,9 @@ fn is_made_of(passage: Question, available: LineCounts) -> Bool {
   needed.all((line, count) => count <= (available.get(line) else 0))
 }
 
-// Whether both are given, and say the same for the same dates.
+// Whether both are given, and say the same.
 pub spec fn are_alike(one: Answered?, other: Answered?) -> Bool {
-  one is some(a) and other is some(b) and a.answer == b.answer and a.written == b.written
+  one is some(a) and other is some(b) and a.gist() == b.gist()
 }
 
 fn agree(first_id: Str, second_id: Str, answers: Map<Text, Answered>) -> Bool {
@@ -93,7 +93,7 @@ fn agree(first_id: Str, second_id: Str, answers: Map<Text, Answered>) -> Bool {
 
   first = answers.get(first_id) else return false
   second = answers.get(second_id) else return false
-  first.answer == second.answer and first.written == second.written
+  first.gist() == second.gist()
 }
 
 // What some passages' answers say of each of their lines. A line is in doubt unless all the
