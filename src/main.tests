@@ -471,6 +471,44 @@ test "joining passages again doesn't bring back an answer that was corrected sin
   })
 }
 
+// Answers a passage as Ann's own and splits it. Returns the id of the first half's origin question.
+fn Team.answer_and_split(self) -> Text {
+  _ = @submit("fix", diff(["a\nb"]), [], april())
+  @answer_all("fix")
+  _ = @submit("fix", diff(["a", "b"]), [], april())
+  @questions("patch=fix&answered=true").text_at("questions.0.id")
+}
+
+test "nor does withdrawing the patch, and submitting its old text" with scenarios {
+  with_server(() => {
+    team = matter_with_ann()
+    expect team.answer("fix", team.answer_and_split(), for_acme).status() == 200
+    expect team.engineer.delete("{team.path}/patches/fix").status() == 204
+    expect team.submit("fix", diff(["a\nb"]), [], april()).status() == 201
+    expect team.releasable().is_empty() and team.questions().int_at("total") == 1
+  })
+}
+
+test "joining passages again doesn't bring back an answer that counsel withdrew" with scenarios {
+  with_server(() => {
+    team = matter_with_ann()
+    expect team.counsel.delete("{team.path}/answers/{team.answer_and_split()}").status() == 204
+    expect team.submit("fix", diff(["a\nb"]), [], april()).status() == 200
+    expect team.releasable().is_empty() and team.questions().int_at("total") == 1
+  })
+}
+
+test "a correction reaches a patch that had the same passage, and has split it" with scenarios {
+  with_server(() => {
+    team = matter_with_ann()
+    _ = team.submit("backport", diff(["a\nb"]), [], april())
+    id = team.questions().text_at("questions.0.id")
+    _ = team.answer_and_split()
+    expect team.answer("backport", id, for_acme).status() == 200
+    expect team.releasable().is_empty() and team.questions().int_at("total") == 2
+  })
+}
+
 test "nor does reordering a passage bring back its old answer about copying" with scenarios {
   with_server(() => {
     team = matter_with_ann()
