@@ -1,5 +1,6 @@
 // These tests run the real server on a simulated network, disk and clock.
 import json
+import random
 import tasks
 import server/access_test { Customer }
 import server/request_search
@@ -728,6 +729,79 @@ test "the questions, the report and its advice agree with a plain model" (
       advice = `{"remedy":{"permission":"Acme"},"unblocks":` + json.encode(gained)
       if not gained.is_empty() { expect team.report().json_at("advice.0").starts_with(advice) }
     }
+  })
+}
+
+// Returns the same four lines, in any order and divided into passages in any way.
+fn grouping(seed: u8) -> List<Text> {
+  var lines: List<Text> = ["a", "b", "c", "d"], rng = random.new(u64(seed))
+  rng.shuffle(edit lines)
+  var text = copy lines[0]
+  for line in lines[1..] { text.add(["\n", "\n\n"][rng.below(2)] + line) }
+  text.split_text("\n\n").map(passage => "{passage}")
+}
+
+// `resubmit` withdraws the patch, and submits one of the groupings that either patch has had.
+type Shuffle = regroup(Name, u8) | resubmit(Name, u8)
+type Shuffles = List<Shuffle> where it.size <= 6
+data Correction { patch: Name, question: u8, is_withdrawal: Bool }
+
+test "however lines have moved, changing their answer reopens just the other passages that have them" (
+  first: u8,
+  shuffles: Shuffles,
+  correction: Correction,
+) with scenarios {
+  set_time_limit(2m)
+  with_server(() => {
+    team = matter_with_ann()
+    var groupings: List<List<Text>> = [grouping(first)]
+    for name in Name.all { _ = team.submit(name.name, diff(groupings[0]), [], april()) }
+    team.answer_all("base")
+    for shuffle in shuffles {
+      match shuffle {
+        :regroup(name, seed) => {
+          groupings.push(grouping(seed))
+          _ = team.submit(name.name, diff(grouping(seed)), [], april())
+        }
+        :resubmit(name, n) => {
+          _ = team.engineer.delete("{team.path}/patches/{name.name}")
+          _ = team.submit(name.name, diff(groupings[n % groupings.size]), [], april())
+        }
+      }
+
+      expect team.releasable() == ["base", "fix"]
+    }
+
+    answered = team.questions("patch={correction.patch.name}&answered=true")
+    chosen = "questions.{correction.question % answered.int_at("total")}"
+    (id, kind, text) = (
+      answered.text_at("{chosen}.id"),
+      answered.text_at("{chosen}.kind"),
+      answered.text_at("{chosen}.text"),
+    )
+    if correction.is_withdrawal {
+      expect team.counsel.delete("{team.path}/answers/{id}").status() == 204
+    } else {
+      answer = if kind == "origin" { for_acme } else { `{"type":"copied","owner":"Acme"}` }
+      expect team.answer(correction.patch.name, id, answer).status() == 200
+    }
+
+    for n, passages in groupings {
+      _ = team.submit("again{n}", diff(passages), [], april())
+      page = team.questions("patch=again{n}")
+      asked = List.filled_by(page.int_at("total"), at => {
+        (page.text_at("questions.{at}.kind"), page.text_at("questions.{at}.text"))
+      })
+
+      in_doubt = passages.filter(passage => {
+        passage.split('\n').any(line => text.contains(line))
+          and (passage != text or correction.is_withdrawal)
+      })
+
+      expect asked == in_doubt.map(passage => (kind, passage))
+    }
+
+    expect team.releasable().is_empty()
   })
 }
 
