@@ -41,6 +41,8 @@
   unless one of the lines has an answer that disagrees. Then it's withdrawn.
 - Two answers agree if they make the same choice and name the same parties, in any order. If they name
   authors, they also have to be for the same dates.
+- Correcting or withdrawing an answer also withdraws those that regrouping copied to or from it, in any
+  patch, if they share a line with it. Answers that were given separately don't affect each other.
 - A passage is checked against contracts on three sets of dates: its patch's, those that it was
   answered under, and those of the earliest patch that has it. To correct a wrong date, revise the
   patch and then answer its origin questions again.
@@ -54,3 +56,4 @@
 - A matter always keeps one counsel. Matters and accounts can't be deleted.
 - Further quotas: 100 matters opened by one person, 200 people on a team, 100 contracts for a
   consultant, 10 authors for a passage, 1,000 answers in a request and 200,000 in a matter.
+  Revisions may regroup about 125,000 lines in a matter's life.

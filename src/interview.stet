@@ -4,11 +4,12 @@ import json { Json }
 import server/http { Request, Response, SignedIn }
 import server/private_rows { Private }
 import server/verbs { Verbs }
-import ./access
+import ./access { Viewer }
+import ./copies
 import ./dossier { Dossier, Entry }
 import ./facts { Answer, Answered, Note, Period }
 import ./questions { Kind, Question }
-import ./state { database }
+import ./state { database, State }
 import ./terms
 
 pub fn add_routes(edit router: http.Router<Text>) {
@@ -133,6 +134,7 @@ fn answer(
       fail error.conflict("the patch has just been revised", code: "stale_question")
     }
 
+    var corrected = Set<Text>()
     for index, given in batch.answers {
       kind = kinds.get(given.question) else fail error.conflict(
         "answers[{index}]: the patch doesn't raise that question now",
@@ -153,8 +155,16 @@ fn answer(
         at: tx.now,
       }
 
+      if viewer.get(state.answers, given.question) is some(saved)
+          and saved.gist() != answered.gist() {
+        corrected.add(given.question)
+      }
+
       state.answers.put(viewer.key(given.question), Private(matter, answered))
     }
+
+    just_given = Set.of(batch.answers.map(given => given.question))
+    withdraw_copies(edit state, viewer, corrected, just_given)
 
     open_questions = kinds.count((id, _) => not state.answers.has(viewer.key(id)))
     http.json_of(200, Progress { open_questions })
@@ -163,7 +173,22 @@ fn answer(
 
 fn withdraw(caller: SignedIn<Text>, request: Request, matter: Str, id: Str) -> Response {
   database.write(request, caller, (state, tx) => {
-    access.writer_for(state, tx, matter, :withdraw_answer).remove(edit state.answers, id)
+    viewer = access.writer_for(state, tx, matter, :withdraw_answer)
+    viewer.remove(edit state.answers, id)
+    withdraw_copies(edit state, viewer, Set<Text>.of([id]))
     http.empty(204)
   })
+}
+
+// A copy of an answer that has changed would otherwise go on clearing the same lines.
+fn withdraw_copies(
+  edit state: State,
+  viewer: Viewer,
+  changed: Set<Text>,
+  spared: Set<Text> = Set(),
+) {
+  if changed.is_empty() { return }
+  for id in copies.reached_from(changed, viewer.all(state.carries).values()) {
+    if not spared.has(id) { state.answers.remove(viewer.key(id)) }
+  }
 }

@@ -490,6 +490,21 @@ test "nor does withdrawing the patch, and submitting its old text" with scenario
   })
 }
 
+test "nor does reordering a passage bring back its old answer about copying" with scenarios {
+  with_server(() => {
+    team = matter_with_ann()
+    _ = team.submit("fix", diff(["a\nb"]), [], april())
+    team.answer_all("fix")
+    _ = team.submit("fix", diff(["b\na"]), [], april())
+    id = team.questions("answered=true").text_at("questions.1.id")
+    expect team.answer("fix", id, `{"type":"copied","owner":"Initech"}`).status() == 200
+
+    _ = team.submit("fix", diff(["a\nb"]), [], april())
+    expect team.questions().int_at("total") == 0
+    expect team.report().text_at("held.0.needs_permission.0.party") == "Initech"
+  })
+}
+
 test "joining passages again doesn't bring back an answer that counsel withdrew" with scenarios {
   with_server(() => {
     team = matter_with_ann()
@@ -510,13 +525,57 @@ test "a correction reaches a patch that had the same passage, and has split it" 
   })
 }
 
-test "nor does reordering a passage bring back its old answer about copying" with scenarios {
+test "a correction spares the other half of a split, even if they have a line in common"
+    with scenarios {
   with_server(() => {
     team = matter_with_ann()
-    _ = team.submit("fix", diff(["a\nb"]), [], april())
+    _ = team.submit("fix", diff(["a\nend\nb\nend"]), [], april())
     team.answer_all("fix")
+    _ = team.submit("fix", diff(["a\nend", "b\nend"]), [], april())
+    id = team.questions("answered=true").text_at("questions.0.id")
+    expect team.answer("fix", id, for_acme).int_at("open_questions") == 0
+  })
+}
+
+test "giving the same answer again is no correction, and a later one still reaches the copies"
+    with scenarios {
+  with_server(() => {
+    team = matter_with_ann()
+    id = team.answer_and_split()
+    _ = team.submit("backport", diff(["a\nb"]), [], april())
+    _ = team.answer("fix", id, by_ann.replace("Ann", "ANN"))
+    expect team.releasable() == ["backport", "fix"]
+
+    kill()
+    start([])
+    _ = team.answer("fix", id, for_acme)
+    expect team.releasable().is_empty()
+  })
+}
+
+test "a correction that races a split never leaves the halves cleared" with scenarios {
+  with_server(() => {
+    team = matter_with_ann()
+    for name in ["backport", "fix"] { _ = team.submit(name, diff(["a\nb"]), [], april()) }
+    id = team.questions().text_at("questions.0.id")
+    team.answer_all("fix")
+    statuses = simulate(only: [], () => tasks.map_index(2, i => {
+      if i == 0 { return team.answer("backport", id, for_acme).status() }
+      team.submit("fix", diff(["a", "b"]), [], april()).status()
+    }))
+
+    expect statuses == [200, 200] and team.releasable().is_empty()
+  })
+}
+
+test "reordering a passage reopens an older answer about copying that was given separately"
+    with scenarios {
+  with_server(() => {
+    team = matter_with_ann()
+    _ = team.submit("other", diff(["a\nb"]), [], april())
+    team.answer_all("other")
     _ = team.submit("fix", diff(["b\na"]), [], april())
-    id = team.questions("answered=true").text_at("questions.1.id")
+    id = team.questions().text_at("questions.1.id")
     expect team.answer("fix", id, `{"type":"copied","owner":"Initech"}`).status() == 200
 
     _ = team.submit("fix", diff(["a\nb"]), [], april())

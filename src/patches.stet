@@ -5,8 +5,10 @@ import json { Json }
 import sha256
 import server/http { Request, Response, SignedIn }
 import server/private_rows { Private }
+import server/saved_state { Tx }
 import server/verbs { Verbs }
 import ./access { Viewer }
+import ./copies { Carry }
 import ./facts { Answered, Patch, PatchName, Period }
 import ./ordering { Node }
 import ./patch_text
@@ -22,6 +24,10 @@ const max_patch_lines = 10_000
 const max_matter_patches = 500
 const max_matter_bytes = 4 << 20
 const max_matter_lines = 50_000
+
+// Correcting an answer reads every carry. A line that's regrouped counts four times: where it was
+// and where it went, for each of its two questions.
+const max_carried_lines = 500_000
 
 pub fn add_routes(edit router: http.Router<Text>) {
   router.read("GET /matters/:matter/patches", list)
@@ -109,7 +115,11 @@ fn submit(
     check_dependencies(patches, patch)
     check_quota(patches)
 
-    if previous is some(revised) { keep_answers(edit state, viewer, revised, patch) }
+    if previous is some(revised) {
+      carries = keep_answers(edit state, viewer, revised, patch)
+      save_carries(edit state.carries, edit tx, viewer, carries)
+    }
+
     state.patches.put(viewer.key(name), Private(matter, patch))
     http.json_of(if previous is none { 201 } else { 200 }, summary(name, patch))
   })
@@ -157,7 +167,7 @@ fn save_changes(edit answers: Rows<Answered>, viewer: Viewer, changes: Changes) 
   }
 }
 
-fn keep_answers(edit state: State, viewer: Viewer, previous: Patch, patch: Patch) {
+fn keep_answers(edit state: State, viewer: Viewer, previous: Patch, patch: Patch) -> List<Carry> {
   // A saved answer is never replaced, and is withdrawn only if its question is new to the patch.
   claim every id: Text {
     if viewer.stored((old state).answers, id) is some(saved) {
@@ -174,6 +184,18 @@ fn keep_answers(edit state: State, viewer: Viewer, previous: Patch, patch: Patch
   copying = regrouping.changes(before, after, :copying, answers)
   save_changes(edit state.answers, viewer, origin)
   save_changes(edit state.answers, viewer, copying)
+  [origin.carry, copying.carry].filter_map(carry => carry)
+}
+
+fn save_carries(edit saved: Rows<Carry>, edit tx: Tx, viewer: Viewer, carries: [Carry]) {
+  if carries.is_empty() { return }
+  for carry in carries {
+    saved.insert(viewer.key(tx.new_id()), Private(viewer.matter(), carry))
+  }
+
+  if viewer.all(saved).map((_, carry) => carry.line_count()).sum() > max_carried_lines {
+    fail error.conflict("this matter has regrouped as many lines as it can", code: "over_quota")
+  }
 }
 
 spec fn is_new(id: Text, previous: Patch, patch: Patch) -> Bool {

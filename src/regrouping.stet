@@ -3,6 +3,7 @@
 // questions keep their ids.
 part proofs/regrouping
 
+import ./copies { Carry }
 import ./facts { Answered }
 import ./questions { Kind, Question, is_asked }
 
@@ -198,7 +199,12 @@ spec fn is_backed(
 }
 
 // `carried` has the answers to save, by question id, and `reopened` the ids of those to withdraw.
-pub data Changes { carried: List<(Text, Answered)> = [], reopened: List<Text> = [] }
+// `carry` records the copying, if there was any.
+pub data Changes {
+  carried: List<(Text, Answered)> = [],
+  reopened: List<Text> = [],
+  carry: Carry? = none,
+}
 
 // The passages that went away, but whose lines are all still there.
 spec fn sources_in(gone: [Question], came: [Question]) -> [Question] {
@@ -320,6 +326,11 @@ fn regroup(gone: [Question], came: [Question], answers: Map<Text, Answered>) -> 
     }
   }
 
+  if not found.carried.is_empty() {
+    targets = Set.of(found.carried.map(((id, _)) => id))
+    found.carry = Carry(sources, came.filter(passage => targets.has(passage.id)))
+  }
+
   found
 }
 
@@ -388,7 +399,7 @@ pub fn changes(
   claim every id in result.reopened { is_asked(after, id) and not is_asked(before, id) }
 
   (gone, came) = (only_in(before, after, kind), only_in(after, before, kind))
-  Changes { carried, reopened } = regroup(gone, came, answers)
+  Changes { carried, reopened, carry } = regroup(gone, came, answers)
   spec sources = sources_in(gone, came)
   prove every (id, answered) in carried { only_moved(id, answered, before, after, answers) } by {
     if came.first_where(it => it.id == id and inherits(it, answered, sources, answers))
@@ -400,5 +411,5 @@ pub fn changes(
   // Another copy of a passage that was there all along is no reason to ask about it again.
   asked_before = Set.of(before.map(question => question.id))
   prove every id: Text { asked_before.has(id) == is_asked(before, id) }
-  Changes { carried, reopened: reopened.filter(id => not asked_before.has(id)) }
+  Changes { carried, reopened: reopened.filter(id => not asked_before.has(id)), carry }
 }

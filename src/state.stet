@@ -4,6 +4,7 @@ import unicode
 import server/private_rows { Private }
 import server/saved_state { Tx }
 import server/store
+import ./copies { Carry }
 import ./facts { Answered, Consultant, ListedTerm, Patch, Permission }
 
 pub type Title = Text where 1 <= it.size <= 200 and not unicode.trim(it).is_empty()
@@ -42,6 +43,7 @@ pub type State {
 
   // By question id. An answer outlives its patch, since the text may turn up in another.
   pub answers: Rows<Answered> = store.Table(),
+  pub carries: Rows<Carry> = store.Table(),
 }
 
 pub State is store.Tables
@@ -158,7 +160,7 @@ pub State is saved_state.Stored {
   // This runs after every change, whichever route made it. If a rule is broken, nothing is saved.
   fn rules(before: State, after: State, edit tx: Tx) {
     // A new table won't compile until it's listed here.
-    State { matters, patches, consultants, permissions, terms, answers } = after
+    State { matters, patches, consultants, permissions, terms, answers, carries } = after
 
     by_counsel = matters.all_changes(before.matters, (_, was, now) => {
       old_matter = was else return true
@@ -189,6 +191,7 @@ pub State is saved_state.Stored {
     )
 
     by_engineer = is_changed_by(:engineer, patches, before.patches, before, tx.user_id)
+      and is_changed_by(:engineer, carries, before.carries, before, tx.user_id)
     kept_by_engineer = tx.keeps_rule("only a matter's engineers change its patches", by_engineer)
     proved require kept_by_engineer
 

@@ -86,6 +86,12 @@ test "only a matter's engineers change its patches" {
   expect not is_allowed(user, state => add_patch(edit state, "another matter"))
 }
 
+test "or what's remembered of their revisions" {
+  user = each("cora", "ed", "stranger")
+  carry = Private("m", Carry([], []))
+  expect is_allowed(user, state => state.carries.put(("m", "id"), carry)) == (user == "ed")
+}
+
 type Record = consultant | permission | term
 
 fn add_record(edit state: State, record: Record, name: Str) {

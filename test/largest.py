@@ -86,6 +86,31 @@ def check_largest_patch(path):
     call("ed", "DELETE", path + "/patches/big")
 
 
+def check_most_regrouping():
+    """Regroups the largest patches until the quota stops it, and corrects an answer that all of one's came from."""
+    path = "/matters/" + call("cora", "POST", "/matters", {"project": "git"})["id"]
+    call("ed", "POST", path + "/team", call("cora", "POST", path + "/invitations", {"role": "engineer"}))
+    own = {"type": "own_time", "authors": ["Ann"]}
+
+    def answer(question, given):
+        call("ed", "POST", path + "/patches/big/answers", {"answers": [{"question": question["id"], "answer": given}]})
+
+    for turn in range(25):
+        lines = [f"{turn}.{n}" for n in range(4998)]
+        submit(path, "big", lines)
+        origin, copying = call("ed", "GET", path + "/questions")["questions"]
+        answer(origin, own)
+        answer(copying, {"type": "original"})
+        submit(path, "big", lines[::-1] if turn < 10 else [it for line in lines for it in (line, "")])
+        assert call("ed", "GET", path + "/questions")["total"] == 0
+    submit(path, "big", lines[::-1], status=[409])
+
+    submit(path, "halves", [it for line in lines for it in (line, "")])
+    submit(path, "big", lines)
+    answer(origin, {"type": "unknown"})
+    assert call("ed", "GET", path + "/questions")["total"] == 4998
+
+
 def fill(path):
     """Returns 500 patches' names and versions. Each depends on the hundred before it."""
     names = [f"p{999 - n}" for n in range(500)]
@@ -101,6 +126,7 @@ server = start()
 try:
     for person in ("cora", "ed"):
         tokens[person] = call(None, "POST", "/join", {"name": person, "password": "a long password"})["token"]
+    check_most_regrouping()
     matter = open_matter()
     check_largest_patch(matter)
     names, versions = fill(matter)
