@@ -285,6 +285,33 @@ test "a revision that only splits a passage asks nothing new" with scenarios {
   })
 }
 
+// As written by diff -c.
+const context_diff = """
+  *** a/g.c
+  --- b/g.c
+  ***************
+  *** 1 ****
+  ! one();
+  --- 1 ----
+  ! theirs();
+  """
+
+test "a change that's pasted in as another kind of diff is asked about" with scenarios {
+  with_server(() => {
+    team = matter_with_ann()
+    _ = team.submit("fix", diff(["a"]), [], april())
+    team.answer_all("fix")
+    expect team.submit("fix", diff(["a"]) + context_diff, [], april()).status() == 200
+    expect team.releasable().is_empty()
+    expect team.questions().text_at("questions.0.text").contains("theirs();")
+
+    team.answer_all("fix", origin: for_acme)
+    expect team.releasable().is_empty()
+    _ = team.permit("Acme")
+    expect team.releasable() == ["fix"]
+  })
+}
+
 fn Team.report(self) -> Reply { @engineer.get("{@path}/report") }
 
 fn Team.releasable(self) -> List<Text> {
