@@ -29,6 +29,57 @@ test "a patch that adds no text is asked about as a whole" {
   expect asked("diff --git a/x b/y") == [(:change, "diff --git a/x b/y")]
 }
 
+// The formats that GNU patch applies. It also skips any indent of spaces, tabs and X's.
+type Format = unified | context | normal | ed
+type Edit = append | replace | replace_several
+
+table Indent | text: Str {
+  space      | " "
+  tab        | "\t"
+  x          | "X"
+}
+
+// The lines of a diff that puts `added` at or after line `at`.
+fn written_as(format: Format, action: Edit, at: u16, added: Str) -> List<Text> {
+  range = if action is :replace_several { "{at},{Int(at) + 1}" } else { "{at}" }
+  command = range + if action is :append { "a" } else { "c" }
+  match format {
+    :unified => ["--- a/g", "+++ b/g", "@@ -{at},0 +{at} @@", "+{added}"]
+    :context => [
+      "*** a/g",
+      "--- b/g",
+      "*".repeat(15),
+      "*** {range} ****",
+      "--- {at} ----",
+      (if action is :append { "+ " } else { "! " }) + added,
+    ]
+    :normal => ["Index: g", "{command}{at}", "> {added}"]
+    :ed => ["Index: g", command, added, "."]
+  }
+}
+
+test "both questions are asked about added code, in any format and wherever it is" (
+  format: Format,
+  action: Edit,
+  at: u16,
+  indent: List<Indent>,
+  before: Bool,
+  after: Bool,
+) {
+  margin = indent.map(it => it.text).join("")
+  pasted = written_as(format, action, at, "theirs();").map(line => "{margin}{line}\n").join("")
+  ours = diff(["ours();"])
+  text = (if before { ours } else { "" }) + pasted + (if after { ours } else { "" })
+  lines = patch_text.parse(text) catch _ { return }  // A patch that's refused does no harm.
+  kinds = raised_by(lines, []).filter(it => it.text.contains("theirs();")).map(it => it.kind)
+  expect kinds == [:origin, :copying]
+}
+
+test "an ordinary commit message isn't taken for code" {
+  message = "Subject: 3d fixes\n\n*** Note ***\n2026\n\n1,2\n4a, 4c\n---\n f | 1 +\n\n"
+  expect ids(message + diff(["a"]) + "-- \n2.39.5\n") == ids(diff(["a"]))
+}
+
 test "text that moves keeps its questions" {
   before = ids(diff(["a\nfalcon", "b"]), ["falcon"])
   expect ids(diff(["b", "a\nfalcon"], "other.c"), ["falcon"]) == before
