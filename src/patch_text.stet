@@ -276,3 +276,25 @@ pub fn passages(lines: [Line]) -> List<Passage> {
 
   found
 }
+
+// What GNU patch skips at the start of a line, and what mail quotes a line with.
+const indent = ascii_set(" \tX>")
+const range_bytes = ascii_set("0123456789,")
+
+// Whether this header starts a hunk that `parse` doesn't read: an indented one, or one of a context
+// diff ("*** 1,2 ****"), a normal diff ("1,2c3") or an ed script ("1a").
+fn starts_foreign_hunk(header: Str) -> Bool {
+  text = header.trim_chars(indent)
+  if text.starts_with("@@ -") { return true }
+  if text.strip_prefix("*** ") is some(range) { return range.get(0) is some('0'..='9') }
+  text.get(0) is some('0'..='9') and text.trim_chars(range_bytes) is "a" | "c" | "d"
+}
+
+// Returns the text outside the hunks, from where it starts to look like another kind of diff. Git
+// ignores such a change, but patch applies it. Where it ends isn't worked out, to be safe.
+pub fn foreign_change(lines: [Line]) -> Passage? {
+  headers = lines.filter(line => line.kind is :header)
+  start = try headers.find_where(line => starts_foreign_hunk(line.text))
+  text = headers[start..].map(line => line.text).join("\n")
+  Passage { text, file: "", line: headers[start].number }
+}

@@ -5,7 +5,7 @@
 import codec
 import json { Json }
 import sha256
-import ./patch_text { Line }
+import ./patch_text { Line, Passage }
 import ./terms { Pattern }
 
 // `origin` and `copying` are asked of each passage, and `change` of a patch that has none.
@@ -53,6 +53,15 @@ pub spec fn asks_about_passages(questions: [Question], lines: [Line]) -> Bool {
   }
 }
 
+fn about_passage(passage: Passage) -> List<Question> {
+  claim asks(result, :origin, passage.text) and asks(result, :copying, passage.text)
+
+  Passage { text, file, line } = passage
+  [Kind.origin, Kind.copying].map(kind => {
+    Question { id: question_id(kind, text), kind, text, file: shown_name(file), line }
+  })
+}
+
 fn about_passages(lines: [Line]) -> List<Question> {
   claim asks_about_passages(result, lines)
 
@@ -63,16 +72,7 @@ fn about_passages(lines: [Line]) -> List<Question> {
       asks(questions, :origin, done.text) and asks(questions, :copying, done.text)
     }
 
-    for kind in [Kind.origin, Kind.copying] {
-      id = question_id(kind, passage.text)
-      questions.push(Question {
-        id,
-        kind,
-        text: passage.text,
-        file: shown_name(passage.file),
-        line: passage.line,
-      })
-    }
+    questions.append(about_passage(passage))
   }
 
   questions
@@ -136,5 +136,6 @@ pub fn raised_by(lines: [Line], patterns: [Pattern]) -> List<Question> {
 
   var questions = about_passages(lines)
   if not questions.any(question => question.kind is :origin) { questions.push(about_change(lines)) }
+  if patch_text.foreign_change(lines) is some(passage) { questions.append(about_passage(passage)) }
   questions + about_terms(lines, patterns)
 }
