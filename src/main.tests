@@ -432,6 +432,37 @@ test "a line isn't held for words that are missing, out of order or broken" with
   })
 }
 
+// As written by git format-patch, for a file named Müller.c and a subject with accents.
+const escaped_by_git = """
+  From: Ann <ann@example.com>
+  Subject: [PATCH] =?UTF-8?q?Retry=20when=20the=20caf=C3=A9=E2=80=99s=20link?=
+   =?UTF-8?q?=20to=20Project=20Falcon=20drops?=
+  MIME-Version: 1.0
+  Content-Type: text/plain; charset=UTF-8
+  Content-Transfer-Encoding: 8bit
+
+  diff --git "a/M\\303\\274ller.c" "b/M\\303\\274ller.c"
+  new file mode 100644
+  index 0000000..a4c8098
+  --- /dev/null
+  +++ "b/M\\303\\274ller.c"
+  @@ -0,0 +1 @@
+  +x();
+  """
+
+test "a term is found in a file name or a subject that git has escaped" with scenarios {
+  (term, line) = each(("Müller", 8), ("Project Falcon", 2))
+  with_server(() => {
+    team = matter_with_term(term)
+    expect team.submit("a", escaped_by_git).status() == 201
+    page = team.questions()
+    expect page.int_at("total") > 2
+    expect page.json_at("questions.2.terms") == json.encode([term])
+    expect page.int_at("questions.2.line") == line
+      and page.text_at("questions.2.text").contains(term)
+  })
+}
+
 test "a confidential line holds what depends on it, until it's rewritten" with scenarios {
   with_server(() => {
     team = matter_with_term("Blue Sky Labs")
