@@ -49,7 +49,38 @@ fn as_spelled(parts: [Part]) -> Text {
   parts.map(part => gap_text(part.join) + part.word.in_case(part.case)).join("")
 }
 
-type Place = added | removed | context | heading | file_name | message
+type Place =
+  | added
+  | removed
+  | context
+  | heading
+  | file_name
+  | message
+  | quoted_file_name
+  | encoded_subject
+
+// Git writes each byte of a file's name that isn't ASCII in octal.
+fn quoted(name: Str) -> Text {
+  name.bytes
+    .map(byte => if byte < 128 { "{Char(byte)}" } else { "\\{Int(byte).to_radix(8, 3)}" })
+    .join("")
+}
+
+// It folds an encoded subject without regard to words. These lines are shorter than its own.
+fn encoded(subject: Str) -> Text {
+  words = subject.char_list().chunks(7).map(chars => {
+    bytes = chars.map(c => "{c}").join("").into_bytes()
+    bytes
+      .map(byte => if byte.is_letter() {
+        "{Char(byte)}"
+      } else {
+        "={Int(byte).hex(2).upper_ascii()}"
+      })
+      .join("")
+  })
+
+  words.map(word => "=?UTF-8?q?{word}?=").join("\n ")
+}
 
 fn patch_with(line: Str, place: Place) -> Patch {
   text = match place {
@@ -59,6 +90,8 @@ fn patch_with(line: Str, place: Place) -> Patch {
     :heading => "--- a/x\n+++ b/x\n@@ -0,0 +1 @@ {line}\n+x\n"
     :file_name => diff(["x"], "src/{line}")
     :message => "Subject: {line}\n{diff(["x"])}"
+    :quoted_file_name => diff(["x"], "src/{quoted(line)}")
+    :encoded_subject => "Subject: [PATCH] {encoded(line)}\n{diff(["x"])}"
   }
 
   Patch { text, version: "1", line_count: text.lines().size, written: march(), depends_on: [] }
