@@ -23,7 +23,7 @@
 ## Other rules
 - A contract claims work done in a consultant's own time if the work's dates touch it, even by a day.
 - Terms are asked about in the whole text of a patch, including removed lines, context, file names and
-  the commit message.
+  the commit message. Git's escapes in a file name or a mail header are undone for that.
 - If text outside the hunks looks like a context diff, a normal diff, an ed script or an indented hunk,
   then all such text from there to the patch's end is asked about as one more passage.
 - Counsel sees each answer and who gave it, and may withdraw it, but needn't approve it. Dates and

@@ -5,6 +5,7 @@
 import codec
 import json { Json }
 import sha256
+import ./escapes
 import ./patch_text { Line, Passage }
 import ./terms { Pattern }
 
@@ -114,6 +115,19 @@ fn about_terms(lines: [Line], patterns: [Pattern]) -> List<Question> {
   questions
 }
 
+// A header is asked about a second time only for a term that its escapes hide.
+fn about_escaped_terms(lines: [Line], patterns: [Pattern]) -> List<Question> {
+  hiding = escapes.unescaped_headers(lines).filter(header => {
+    in_sight = Set.of(terms.found_in(header.raw, patterns))
+    terms.found_in(header.text, patterns).any(term => not in_sight.has(term))
+  })
+
+  about_terms(
+    hiding.map(it => Line { kind: :header, text: it.text, file: "", number: it.line }),
+    patterns,
+  )
+}
+
 pub spec fn asks_about_terms(questions: [Question], lines: [Line], patterns: [Pattern]) -> Bool {
   every line in lines {
     every pattern in patterns {
@@ -137,5 +151,5 @@ pub fn raised_by(lines: [Line], patterns: [Pattern]) -> List<Question> {
   var questions = about_passages(lines)
   if not questions.any(question => question.kind is :origin) { questions.push(about_change(lines)) }
   if patch_text.foreign_change(lines) is some(passage) { questions.append(about_passage(passage)) }
-  questions + about_terms(lines, patterns)
+  questions + about_terms(lines, patterns) + about_escaped_terms(lines, patterns)
 }

@@ -24,6 +24,10 @@ test "a term is asked about wherever the patch would publish it" {
     == ["Subject: falcon", "+++ b/falcon.c", "falcon(", "falcon 1", "falcon 2"]
 }
 
+test "escapes add no question about a term that's in plain sight" {
+  expect asked(diff(["a"], `falcon/M\303\274ller.c`), ["falcon"]).count(it => it.0 is :term) == 2
+}
+
 test "a patch that adds no text is asked about as a whole" {
   expect asked("--- a/x\n+++ b/x\n@@ -1,2 +0,0 @@\n-a\n-b\n") == [(:change, "a\nb")]
   expect asked("diff --git a/x b/y") == [(:change, "diff --git a/x b/y")]
