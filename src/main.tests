@@ -397,6 +397,8 @@ test "a line is held until it's answered, however a term's words are joined" wit
     ("AcmeCorp", "acme-corp"),
     ("AcmeCorp", "myacmecorp2"),
     ("Acme", "ACME"),
+    ("Yıldız", "YILDIZ_API_KEY"),
+    ("İpek", "ipek_client()"),
     ("north_star BillingEngine", "NorthStar_billing-engine"),
     ("north_star BillingEngine", "north star billingengine"),
   )
