@@ -17,6 +17,27 @@ expect matches("STRASSE", "straße") and matches("Cafe\u{301}", "café")
 expect matches("cafe\u{301}", "cafe")
 expect matches("falcon", " Falcon ")
 
+test "every letter is found in either case" {
+  var missed = List<Char>()
+  for code in u32(0)..0x2_0000 {
+    letter = Char.of(code) else continue
+    if not unicode.is_letter(letter) { continue }
+    name = "{letter}x"
+    for other in [
+      unicode.upper(name),
+      unicode.lower(name),
+      "{unicode.upper_char(letter)}x",
+      "{unicode.lower_char(letter)}x",
+    ] {
+      if other != name and not (matches(other, name) and matches(name, other)) {
+        missed.push_unique(letter)
+      }
+    }
+  }
+
+  expect missed == []
+}
+
 test "a term is divided where a capital follows a lowercase letter" {
   expect matches("CAFÉ_ÉTÉ", each("CaféÉté", "Cafe\u{301}Été", "Café\u{200b}Été", "ＣａｆéÉｔé"))
   expect not matches("http_server", "HTTPServer") and not matches("s3_go", "S3Go")
