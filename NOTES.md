@@ -28,7 +28,8 @@
   then all such text from there to the patch's end is asked about as one more passage.
 - Counsel sees each answer and who gave it, and may withdraw it, but needn't approve it. Dates and
   answers are otherwise taken on trust.
-- Finding a term ignores invisible characters, and forms such as full-width letters.
+- Finding a term ignores invisible characters, and forms such as full-width letters. It takes the
+  Turkish `ı` and `İ` for `i`.
 - Any of Unicode's spaces and dashes is one in a term or a line, so `Smith–Jones` has two words.
 - A term that has no words, such as `---`, is found only as it's written.
 - A line is asked about again when the set of listed terms in it changes.

@@ -5,10 +5,16 @@ import unicode
 // says for each byte of `letters` whether there was one just before it.
 type Words { letters: Text, follows_gap: List<Bool> } where follows_gap.size == letters.size
 
+// Turkish pairs I with ı and İ with i, so all four are one letter here. Folding can leave an accent
+// apart from its letter, so they're composed again.
+fn fold(text: Str) -> Text {
+  unicode.nfc(unicode.fold_full(unicode.nfkc(text)).replace("ı", "i").replace("i\u{307}", "i"))
+}
+
 // Also folds case and compatible forms, and drops invisible characters.
 fn Words.new(text: Str) -> Words {
   var letters = "", follows_gap = List<Bool>(), is_gap = false
-  for c in unicode.fold_full(unicode.nfkc(text)).chars {
+  for c in fold(text).chars {
     if c.is_space() or c == '_' or unicode.category(c) is :dash_punctuation {
       is_gap = true
     } else if not unicode.is_default_ignorable(c) {
