@@ -697,6 +697,18 @@ test "identical text belongs to whoever owned it first" with scenarios {
   })
 }
 
+test "splitting a passage doesn't free it from the dates of an earlier patch" with scenarios {
+  (name, written) = each(("later", april()), ("under-contract", march()))
+  with_server(() => {
+    team = matter_with_ann()
+    _ = team.submit("later", diff(["a\nb"]), [], april())
+    team.answer_all("later")
+    _ = team.submit("under-contract", diff(["a\nb"]))
+    expect team.submit(name, diff(["a", "b"]), [], written).status() == 200
+    expect team.releasable().is_empty() and team.questions().int_at("total") == 0
+  })
+}
+
 test "an answer that races a revision and a new term never clears the new text" with scenarios {
   with_server(() => {
     team = matter_with_ann()
