@@ -779,6 +779,11 @@ data Model {
   permission: Text? = none,
 }
 
+fn Month.written(self) -> Period {
+  date = "2026-0{Int(self) + 2}-15"
+  period(date, date)
+}
+
 fn Version.passages(self) -> List<Passage> { Set.of([@passage, @other]).keys() }
 
 fn Model.open_questions(self, version: Version) -> Int {
@@ -804,10 +809,9 @@ fn Model.releasable(self, is_permitted: Bool) -> List<Text> {
 fn Model.take_step(edit self, team: Team, step: Step) {
   match step {
     :revise(name, version) => {
-      date = "2026-0{Int(version.month) + 2}-15"
       text = diff(version.passages().map(passage => passage.name))
       depends_on: List<Text> = if name is :fix { ["base"] } else { [] }
-      status = team.submit(name.name, text, depends_on, period(date, date)).status()
+      status = team.submit(name.name, text, depends_on, version.month.written()).status()
       expect status == if @patches.has(name) { 200 } else { 201 }
       @patches[name] = version
     }
@@ -933,6 +937,31 @@ test "however lines have moved, changing their answer reopens just the other pas
     }
 
     expect team.releasable().is_empty()
+  })
+}
+
+type Regroupings = List<(Name, u8)> where it.size <= 4
+
+test "only moving lines changes neither what's asked nor what's releasable" (
+  first: u8,
+  months: [Month; 2],
+  answered_in: Name,
+  regroupings: Regroupings,
+) with scenarios {
+  set_time_limit(2m)
+  with_server(() => {
+    team = matter_with_ann()
+    dates = months.map(month => month.written())
+    for name in Name.all {
+      _ = team.submit(name.name, diff(grouping(first)), [], dates[Int(name)])
+    }
+
+    team.answer_all(answered_in.name)
+    releasable = team.releasable()
+    for (name, seed) in regroupings {
+      expect team.submit(name.name, diff(grouping(seed)), [], dates[Int(name)]).status() == 200
+      expect team.releasable() == releasable and team.questions().int_at("total") == 0
+    }
   })
 }
 
