@@ -43,12 +43,13 @@
 - If moved lines form a passage that's new to the patch but was answered before, that answer stands
   unless one of the lines has an answer that disagrees. Then it's withdrawn.
 - Two answers agree if they make the same choice and name the same parties, in any order. If they name
-  authors, they also have to be for the same dates.
+  authors, they also have to be for the same dates, including any `earliest`.
 - Correcting or withdrawing an answer also withdraws those that regrouping copied to or from it, in any
   patch, if they share a line with it. Answers that were given separately don't affect each other.
-- A passage is checked against contracts on three sets of dates: its patch's, those that it was
-  answered under, and those of the earliest patch that has it. To correct a wrong date, revise the
-  patch and then answer its origin questions again.
+- A passage is checked against contracts on its patch's dates, those that it was answered under, and
+  those of the earliest patch that has it. If it's regrouped while another patch has it, its answer keeps
+  those last dates, as `earliest`. To correct a wrong date, revise the patch and then answer its origin
+  questions again.
 - The advice for a rewrite doesn't count its effect on those earliest dates in other patches.
 - Among remedies that unblock as much, a permission comes before a rewrite.
 - A held patch lists at most 100 permissions and 100 rewrites at a time.

@@ -38,7 +38,7 @@ pub spec fn Holds.wait_only_for(self, key: Text) -> Bool {
 
 // For each question, the dates of the earliest patch that raises it, which is when its text must
 // have been written by.
-type FirstDates = Map<Text, Period>
+pub type FirstDates = Map<Text, Period>
 
 // Of two patches, the earlier is the one that was finished first, or else begun first.
 spec fn is_no_later(one: Period, other: Period) -> Bool {
@@ -58,7 +58,7 @@ spec fn are_first_dates(dates: FirstDates, entries: [Entry]) -> Bool {
     }
 }
 
-fn first_dates(entries: [Entry]) -> FirstDates {
+pub fn first_dates(entries: [Entry]) -> FirstDates {
   claim are_first_dates(result, entries)
 
   var dates = FirstDates()
@@ -71,7 +71,7 @@ fn first_dates(entries: [Entry]) -> FirstDates {
       invariant are_dated_by(dates, entry.questions[..n], written)
 
       edit first = dates.get_or_insert(question.id, written)
-      if (written.to, written.from) < (first.to, first.from) { first = written }
+      first = first.or_earlier(written)
     }
   }
 
@@ -80,11 +80,12 @@ fn first_dates(entries: [Entry]) -> FirstDates {
 
 // The dates to check against contracts. Putting a client's text in a later patch doesn't free it,
 // whichever patch its question was answered in.
-fn periods(entry: Entry, answered: Answered, first: Period?) -> [Period; 3] {
+fn periods(entry: Entry, answered: Answered, first: Period?) -> [Period; 4] {
   claim result[0] == entry.written and result[1] == answered.written
   claim result[2] == (first else entry.written)
+  claim result[3] == (answered.earliest else entry.written)
 
-  [entry.written, answered.written, first else entry.written]
+  [entry.written, answered.written, first else entry.written, answered.earliest else entry.written]
 }
 
 // Whether the question has an answer, which leaves nothing to rewrite and nobody to ask.
@@ -277,6 +278,9 @@ spec fn is_let_go(known: Dossier, entry: Entry, question: Question) -> Bool {
   known.answers.get(question.id) is some(answered)
     and is_permitted(known, answered.answer, entry.written, entry.version)
     and is_permitted(known, answered.answer, answered.written, entry.version)
+    and (if answered.earliest is some(earliest) {
+      is_permitted(known, answered.answer, earliest, entry.version)
+    })
     and every other in known.entries {
       if is_earliest(other, question.id, known.entries) {
         is_permitted(known, answered.answer, other.written, entry.version)

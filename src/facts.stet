@@ -8,6 +8,11 @@ import unicode
 pub data Period { from: Date, to: Date } where from <= to, "can't end before it starts"
 pub Period is Json
 
+// Of two periods, the earlier is the one that ended first, or else began first.
+pub fn Period.or_earlier(self, other: Period) -> Period {
+  if (other.to, other.from) < (@to, @from) { other } else { self }
+}
+
 const name_bytes = ascii_set_where(c => c is 'a'..='z' | 'A'..='Z' | '0'..='9' | '.' | '_' | '-')
 
 pub type PatchName = Text
@@ -89,12 +94,20 @@ pub Answer is Json { tag = :member("type") }
 
 // `written` is the dates of the patch in which the question was answered. They stay with the
 // answer, so resubmitting the same text under later dates doesn't take it out of a contract.
-pub data Answered { answer: Answer, note: Note, written: Period, by: Text, at: Moment }
+// `earliest` is the dates of the earliest patch that had these lines before they were regrouped.
+pub data Answered {
+  answer: Answer,
+  note: Note,
+  written: Period,
+  by: Text,
+  at: Moment,
+  earliest: Period? = none,
+}
 
 // What an answer says, however its names were typed or ordered. Parties are given by their keys,
 // and dates only count for work that has authors.
 pub type Gist =
-  | work(authors: List<Text>, client: Text?, written: Period)
+  | work(authors: List<Text>, client: Text?, dates: (Period, Period?))
   | original
   | copied(owner: Text)
   | unknown
@@ -110,10 +123,10 @@ fn keys_of(authors: [Party]) -> List<Text> {
 }
 
 pub fn Answered.gist(self) -> Gist {
+  dates = (@written, @earliest)
   match @answer {
-    :own_time(work) => :work(authors: keys_of(work.authors), client: none, written: @written)
-    :for_client(work) =>
-      :work(authors: keys_of(work.authors), client: work.client.key, written: @written)
+    :own_time(work) => :work(authors: keys_of(work.authors), client: none, dates)
+    :for_client(work) => :work(authors: keys_of(work.authors), client: work.client.key, dates)
     :original => :original
     :copied(source) => :copied(source.owner.key)
     :unknown => :unknown

@@ -30,7 +30,14 @@ data Wanted is http.Query {
   limit: PageSize = 20,
 }
 
-data AnswerView is Json { answer: Answer, note: Text, written: Period, by: Text, at: Moment }
+data AnswerView is Json {
+  answer: Answer,
+  note: Text,
+  written: Period,
+  earliest: Period?,
+  by: Text,
+  at: Moment,
+}
 
 data QuestionView is Json {
   id: Text,
@@ -69,13 +76,15 @@ fn view(known: Dossier, entry: Entry, question: Question) -> QuestionView {
     line,
     text,
     terms: if kind is :term { terms.found_in(text, known.patterns) } else { [] },
-    given: known.answers.get(id).map(Answered { answer, note, written, by, at } => AnswerView {
-      answer,
-      note,
-      written,
-      by,
-      at,
-    }),
+    given: known.answers.get(id)
+      .map(Answered { answer, note, written, earliest, by, at } => AnswerView {
+        answer,
+        note,
+        written,
+        earliest,
+        by,
+        at,
+      }),
   }
 }
 

@@ -709,6 +709,23 @@ test "splitting a passage doesn't free it from the dates of an earlier patch" wi
   })
 }
 
+test "the dates that a split keeps are shown, and answering again drops them" with scenarios {
+  with_server(() => {
+    team = matter_with_ann()
+    _ = team.submit("fix", diff(["a\nb"]), [], april())
+    team.answer_all("fix")
+    _ = team.submit("misdated", diff(["a\nb"]))
+    _ = team.submit("fix", diff(["b\na"]), [], april())
+    _ = team.engineer.delete("{team.path}/patches/misdated")
+    page = team.questions("answered=true")
+    expect page.text_at("questions.0.given.earliest.to") == "2026-03-31"
+    expect team.releasable().is_empty()
+
+    _ = team.answer("fix", page.text_at("questions.0.id"), by_ann)
+    expect team.releasable() == ["fix"]
+  })
+}
+
 test "an answer that races a revision and a new term never clears the new text" with scenarios {
   with_server(() => {
     team = matter_with_ann()

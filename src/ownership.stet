@@ -156,7 +156,7 @@ pub proof fn same_gist_gives_same_say(
   require one.gist() == other.gist()
 
   claim every key: Text {
-    has_say(key, one.answer, [one.written], consultants)
-      == has_say(key, other.answer, [other.written], consultants)
+    has_say(key, one.answer, [one.written, one.earliest else one.written], consultants)
+      == has_say(key, other.answer, [other.written, other.earliest else other.written], consultants)
   }
 }

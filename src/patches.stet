@@ -8,6 +8,7 @@ import server/private_rows { Private }
 import server/saved_state { Tx }
 import server/verbs { Verbs }
 import ./access { Viewer }
+import ./clearance
 import ./copies { Carry }
 import ./facts { Answered, Patch, PatchName, Period }
 import ./ordering { Node }
@@ -116,6 +117,7 @@ fn submit(
     check_quota(patches)
 
     if previous is some(revised) {
+      keep_dates(edit state, viewer, name, revised, patch)
       carries = keep_answers(edit state, viewer, revised, patch)
       save_carries(edit state.carries, edit tx, viewer, carries)
     }
@@ -123,6 +125,24 @@ fn submit(
     state.patches.put(viewer.key(name), Private(matter, patch))
     http.json_of(if previous is none { 201 } else { 200 }, summary(name, patch))
   })
+}
+
+// A passage that two patches have is checked on the earlier one's dates. Once it's regrouped they
+// no longer share it, so its answer has to keep those dates.
+fn keep_dates(edit state: State, viewer: Viewer, name: Str, previous: Patch, patch: Patch) {
+  (before, after) = (dossier.examine(name, previous, []), dossier.examine(name, patch, []))
+  passages = regrouping.regrouped(before.questions, after.questions, :origin)
+  if passages.is_empty() { return }
+  entries = viewer.all(state.patches).map((other, stored) => dossier.examine(other, stored, []))
+  elsewhere = clearance.first_dates(entries.filter(entry => entry.name != name))
+  for passage in passages {
+    shared_since = elsewhere.get(passage.id) else continue
+    answered = viewer.get(state.answers, passage.id) else continue
+    first = shared_since.or_earlier(previous.written)
+    if first == answered.written { continue }
+    dated = Answered { ..answered, earliest: first.or_earlier(answered.earliest else first) }
+    state.answers.put(viewer.key(passage.id), Private(viewer.matter(), dated))
+  }
 }
 
 // Whether the saved answers are the earlier ones, with just these changes.

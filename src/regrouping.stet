@@ -211,6 +211,19 @@ spec fn sources_in(gone: [Question], came: [Question]) -> [Question] {
   gone.filter(passage => fits_in(passage, came))
 }
 
+fn find_sources(gone: [Question], came: [Question]) -> List<Question> {
+  claim identical(result, sources_in(gone, came))
+
+  // A passage that lost a line has changed, so it passes nothing on.
+  arrived = count_lines(came)
+  gone.filter(passage => is_made_of(passage, arrived))
+}
+
+// Returns the questions of this kind about the passages that a revision regroups.
+pub fn regrouped(before: [Question], after: [Question], kind: Kind) -> List<Question> {
+  find_sources(only_in(before, after, kind), only_in(after, before, kind))
+}
+
 // Whether the passage is only moved lines, which all had an answer like this one.
 spec fn inherits(
   passage: Question,
@@ -267,16 +280,12 @@ fn regroup(gone: [Question], came: [Question], answers: Map<Text, Answered>) -> 
     if is_contradicted(passage, moved, answers) { result.reopened.has(passage.id) }
   }
 
-  // A passage that lost a line has changed, so it passes nothing on.
-  arrived = count_lines(came)
-  sources = gone.filter(passage => is_made_of(passage, arrived))
+  sources = find_sources(gone, came)
   available = count_lines(sources)
 
   // A source with no answer has none to pass on, but it doesn't contradict one either.
   answered_sources = sources.filter(source => answers.has(source.id))
   (of_all, of_answered) = (Testimony(sources, answers), Testimony(answered_sources, answers))
-
-  prove identical(sources, moved)
 
   var found = Changes {}
   for at, passage in came {

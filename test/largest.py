@@ -119,6 +119,11 @@ def fill(path):
         versions.append(submit(path, name, passages(name, 48, 165) + [""], names[max(n - 100, 0):n])["version"])
         answer_all(path, name)
     submit(path, "extra", ["x"], status=[409])
+
+    # Joining two passages and splitting them again looks for them in every other patch.
+    lines = passages(names[-1], 48, 165) + [""]
+    for revised in (lines[:1] + lines[2:], lines):
+        submit(path, names[-1], revised, names[-101:-1])
     return names, versions
 
 
