@@ -127,15 +127,32 @@ fn submit(
   })
 }
 
+// Whether the same questions have answers, and each is as it was apart from gaining `earliest` or a
+// sooner one.
+spec fn only_adds_dates(now: Rows<Answered>, earlier: Rows<Answered>, viewer: Viewer) -> Bool {
+  every id: Text {
+    match (viewer.stored(earlier, id), viewer.stored(now, id)) {
+      (none, none) => true
+      (some(was), some(saved)) => identical(saved, Answered { ..was, earliest: saved.earliest })
+        and if was.earliest is some(first) { saved.earliest is some(kept) and kept.to <= first.to }
+      else => false
+    }
+  }
+}
+
 // A passage that two patches have is checked on the earlier one's dates. Once it's regrouped they
 // no longer share it, so its answer has to keep those dates.
 fn keep_dates(edit state: State, viewer: Viewer, name: Str, previous: Patch, patch: Patch) {
+  claim only_adds_dates(state.answers, (old state).answers, viewer)
+
   (before, after) = (dossier.examine(name, previous, []), dossier.examine(name, patch, []))
   passages = regrouping.regrouped(before.questions, after.questions, :origin)
   if passages.is_empty() { return }
   entries = viewer.all(state.patches).map((other, stored) => dossier.examine(other, stored, []))
   elsewhere = clearance.first_dates(entries.filter(entry => entry.name != name))
   for passage in passages {
+    invariant only_adds_dates(state.answers, (old state).answers, viewer)
+
     shared_since = elsewhere.get(passage.id) else continue
     answered = viewer.get(state.answers, passage.id) else continue
     first = shared_since.or_earlier(previous.written)
