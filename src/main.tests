@@ -997,6 +997,20 @@ test "an outsider can't answer, and answers don't cross from one matter to anoth
   })
 }
 
+// Nor can it replay joining a team.
+test "an invitation is only for its own matter, and whoever is dismissed can't answer"
+    with scenarios {
+  with_server(() => {
+    (ours, theirs) = (open_matter("cora"), open_matter("dana"))
+    expect theirs.engineer.post("{ours.path}/team", theirs.invite("counsel")).status() == 404
+
+    _ = ours.submit("fix", diff(["a"]))
+    id = ours.questions().text_at("questions.0.id")
+    expect ours.counsel.delete(ours.seat(1)).status() == 204
+    expect ours.answer("fix", id, by_ann).status() == 404
+  })
+}
+
 // The outsiders have a matter of their own with the same names and text, so nothing that's shared
 // between matters, such as an answer or a refused duplicate, goes unnoticed.
 test "nothing that an outsider is sent depends on what a matter holds" with scenarios {
