@@ -5,6 +5,20 @@
   could be the one that names a client, so for now rule 3 comes before rules 4 and 7, and the question
   is reopened. That also holds any other patch with the passage until it's answered. The alternative is
   for the later answer to win, which could clear that other patch without anyone being asked.
+- Should a passage keep an earlier patch's dates once that patch is withdrawn, or rewritten without it?
+  Today it doesn't. So withdrawing a patch that was written under contract clears a later one with the
+  same text, and a rewrite can clear more or fewer patches than the advice said, against rule 5. Keeping
+  the dates is safer, but a patch that was submitted by mistake would hold others until they're
+  answered again.
+- Should removals and renames be asked about by themselves? Today that's only done for a patch that adds
+  no text, and if it removes lines, then only about those. So adding a deletion to a patch with a passage,
+  or a rename to one that deletes, asks nothing. Asking would reopen most stored patches.
+- Should an answer about a line hold other passages that have it? Today answers that were given
+  separately are independent, so a line can be a client's in one passage and cleared in another. The
+  alternative would let a line such as `}` hold almost everything.
+- Who may sign up? Today anyone who can reach the server may, and the quotas let one account store more
+  than a server's memory: 100 matters, each of 200,000 answers. The alternatives are to let in only
+  people who are invited, or to have a quota of bytes.
 
 ## Rules that must always hold
 1. A patch is never cleared while it depends on an uncleared one, and it's listed after all that it
@@ -32,7 +46,8 @@
   Turkish `ı` and `İ` for `i`.
 - Any of Unicode's spaces and dashes is one in a term or a line, so `Smith–Jones` has two words.
 - A term that has no words, such as `---`, is found only as it's written.
-- A line is asked about again when the set of listed terms in it changes.
+- A line is asked about again when the set of listed terms in it changes, unless it has been answered for
+  that set before. So removing a term can bring back an older `harmless`.
 - Names of people and clients ignore case and spacing. Any other difference makes another party.
 - Passages are identical only if their bytes are, apart from line endings. Reindenting one reopens it.
 - One answer serves every identical passage in a matter, so changing it changes them all. It's kept
@@ -50,12 +65,11 @@
   those of the earliest patch that has it. If it's regrouped while another patch has it, its answer keeps
   those last dates, as `earliest`. To correct a wrong date, revise the patch and then answer its origin
   questions again.
-- The advice for a rewrite doesn't count its effect on those earliest dates in other patches.
 - Among remedies that unblock as much, a permission comes before a rewrite.
 - A held patch lists at most 100 permissions and 100 rewrites at a time.
 - Releasable patches are in the order of their names, as far as dependencies allow.
-- A patch is refused if it's binary, if its hunks' counts are wrong, or if a dependency is missing or
-  circular. One that another depends on can't be withdrawn.
+- A patch is refused if it's binary, if a hunk is shorter than its counts or has added lines beyond them,
+  or if a dependency is missing or circular. One that another depends on can't be withdrawn.
 - Dismissing someone ends all of the matter's open invitations. To change a role, dismiss and invite again.
 - A matter always keeps one counsel. Matters and accounts can't be deleted.
 - Further quotas: 100 matters opened by one person, 200 people on a team, 100 contracts for a
