@@ -68,8 +68,8 @@
 - Among remedies that unblock as much, a permission comes before a rewrite.
 - A held patch lists at most 100 permissions and 100 rewrites at a time.
 - Releasable patches are in the order of their names, as far as dependencies allow.
-- A patch is refused if it's binary, if a hunk is shorter than its counts or has added lines beyond them,
-  or if a dependency is missing or circular. One that another depends on can't be withdrawn.
+- A patch is refused if it's binary, if a hunk is shorter than its counts or has added lines beyond
+  them, or if a dependency is missing or circular. One that another depends on can't be withdrawn.
 - Dismissing someone ends all of the matter's open invitations. To change a role, dismiss and invite again.
 - A matter always keeps one counsel. Matters and accounts can't be deleted.
 - Further quotas: 100 matters opened by one person, 200 people on a team, 100 contracts for a
