@@ -726,6 +726,101 @@ test "the dates that a split keeps are shown, and answering again drops them" wi
   })
 }
 
+// A matter in which Ann was under contract to Acme for the first half of 2026, and Bo never was.
+fn matter_with_ann_and_bo() -> Team {
+  team = open_matter("cora")
+  half_year = `{"contracts":[{"client":"Acme","from":"2026-01-01","to":"2026-06-30"}]}`
+  expect team.counsel.put("{team.path}/consultants/Ann", half_year).status() == 200
+  expect team.counsel.put("{team.path}/consultants/Bo", `{"contracts":[]}`).status() == 200
+  team
+}
+
+fn on(date: Str) -> Period { period(date, date) }
+
+fn march_1() -> Period { on("2026-03-01") }
+
+fn august_1() -> Period { on("2026-08-01") }
+
+fn Team.withdraw(self, name: Str) {
+  expect @engineer.delete("{@path}/patches/{name}").status() == 204
+}
+
+// Returns the patches that need Acme's permission, and have no open question.
+fn Team.held_for_acme(self) -> List<Text> {
+  reply = @report()
+  List
+    .filled_by(reply.int_at("held.size"), at => "held.{at}")
+    .filter(held => reply.int_at("{held}.open_questions") == 0)
+    .filter(held => reply.json_at("{held}.needs_permission").contains(`"party":"Acme"`))
+    .map(held => reply.text_at("{held}.name"))
+}
+
+data ShownDates is json.Json { earliest: Period? = none }
+
+// Returns what the answer to the patch's nth question shows as `earliest`.
+fn Team.earliest(self, patch: Str, n: Int = 0) -> Period? {
+  given = @questions("patch={patch}&answered=true").json_at("questions.{n}.given")
+  json.decode<ShownDates>(given).earliest
+}
+
+// Answers the patch's first question again, as Ann's.
+fn Team.answer_again(self, patch: Str) {
+  id = @questions("patch={patch}&answered=true").text_at("questions.0.id")
+  expect @answer(patch, id, by_ann).status() == 200
+}
+
+// A passage is answered in `later`, of August, and then turns up in `early`, of March.
+fn matter_with_shared_passage() -> Team {
+  team = matter_with_ann_and_bo()
+  _ = team.submit("later", diff(["retry();"]), [], august_1())
+  team.answer_all("later")
+  _ = team.submit("early", diff(["retry();"], "other.c"), [], march_1())
+  expect team.held_for_acme() == ["early", "later"] and team.earliest("later") is none
+  team
+}
+
+test "a withdrawn patch's dates hold its passage, until that's answered again" with scenarios {
+  with_server(() => {
+    team = matter_with_shared_passage()
+    team.withdraw("early")
+    kill()
+    start([])
+    expect team.held_for_acme() == ["later"]
+    expect team.earliest("later") == march_1()
+
+    team.answer_again("later")
+    expect team.releasable() == ["later"] and team.earliest("later") is none
+  })
+}
+
+test "rewriting the earliest patch clears only that patch, as advised" with scenarios {
+  with_server(() => {
+    team = matter_with_shared_passage()
+    expect team.report().body.contains(`{"remedy":{"rewrite":"early"},"unblocks":["early"],`)
+    _ = team.submit("early", diff(["again();"], "other.c"), [], on("2026-09-01"))
+    team.answer_all("early")
+    expect team.releasable() == ["early"] and team.held_for_acme() == ["later"]
+  })
+}
+
+test "extending the earliest patch's dates clears nothing" with scenarios {
+  with_server(() => {
+    team = matter_with_shared_passage()
+    _ = team.submit("early", diff(["retry();"], "other.c"), [], period("2026-03-01", "2026-09-05"))
+    expect team.held_for_acme() == ["early", "later"]
+  })
+}
+
+test "a passage keeps its earliest dates while no patch has it" with scenarios {
+  names = each(["early", "later"], ["later", "early"])
+  with_server(() => {
+    team = matter_with_shared_passage()
+    for name in names { team.withdraw(name) }
+    _ = team.submit("later", diff(["retry();"]), [], august_1())
+    expect team.held_for_acme() == ["later"]
+  })
+}
+
 test "an answer that races a revision and a new term never clears the new text" with scenarios {
   with_server(() => {
     team = matter_with_ann()
