@@ -886,6 +886,7 @@ type Steps = List<Step> where it.size <= 8
 data Model {
   patches: Map<Name, Version> = Map(),
   origins: Map<Passage, (Origin, Month)> = Map(),
+  earliest: Map<Passage, Month> = Map(),  // of the patches that have had it since it was answered
   is_term_listed: Bool = false,
   is_term_answered: Bool = false,
   permission: Text? = none,
@@ -894,6 +895,10 @@ data Model {
 fn Month.written(self) -> Period {
   date = "2026-0{Int(self) + 2}-15"
   period(date, date)
+}
+
+fn Month.or_earlier(self, other: Month) -> Month {
+  if Int(other) < Int(self) { other } else { self }
 }
 
 fn Version.passages(self) -> List<Passage> { Set.of([@passage, @other]).keys() }
@@ -908,7 +913,8 @@ fn Model.is_held(self, version: Version, is_permitted: Bool) -> Bool {
     (origin, answered_in) = @origins[passage]
     holders = @patches.values().filter(it => it.passages().has(passage))
     first = holders.min_by(it => Int(it.month))?.month else version.month
-    is_acmes = origin is :for_acme or [version.month, answered_in, first].has(:march)
+    is_acmes =
+      origin is :for_acme or [version.month, answered_in, first, @earliest[passage]].has(:march)
     origin is :unknown or (is_acmes and not is_permitted)
   })
 }
@@ -947,6 +953,12 @@ fn Model.take_step(edit self, team: Team, step: Step) {
     :crash => {
       kill()
       start([])
+    }
+  }
+
+  for version in @patches.values() {
+    for passage in version.passages().filter(it => @origins.has(it)) {
+      @earliest[passage] = version.month.or_earlier(@earliest.get(passage) else version.month)
     }
   }
 }
@@ -1073,6 +1085,92 @@ test "only moving lines changes neither what's asked nor what's releasable" (
     for (name, seed) in regroupings {
       expect team.submit(name.name, diff(grouping(seed)), [], dates[Int(name)]).status() == 200
       expect team.releasable() == releasable and team.questions().int_at("total") == 0
+    }
+  })
+}
+
+type Event = submit(Name, Month) | rewrite(Name, Month) | withdraw(Name) | answer_again(Name)
+type Events = List<Event> where it.size <= 8
+
+// A plain model of one answered text: the patches that have it, and all the dates that it has had.
+data Timeline { holders: Map<Name, Month>, answered_in: Month, since_answered: List<Month> }
+
+fn first_of(months: [Month]) -> Month { months.min_by(it => Int(it)) else panic("it has dates") }
+
+fn Timeline.follow(edit self, team: Team, text: Str, event: Event) {
+  match event {
+    :submit(name, month) => {
+      _ = team.submit(name.name, text, [], month.written())
+      @holders[name] = month
+      @since_answered.push(month)
+    }
+    :rewrite(name, month) => {
+      _ = team.submit(name.name, diff(["other"]), [], month.written())
+      _ = @holders.swap_remove(name)
+    }
+    :withdraw(name) => if @holders.swap_remove(name) is not none { team.withdraw(name.name) }
+    :answer_again(name) => if @holders.get(name) is some(month) {
+      team.answer_again(name.name)
+      @answered_in = month
+      @since_answered = @holders.values()
+    }
+  }
+}
+
+test "whatever becomes of its patches, text is checked on the earliest dates since its answer" (
+  is_removal: Bool,
+  months: [Month; 2],
+  events: Events,
+) with scenarios {
+  set_time_limit(2m)
+  with_server(() => {
+    team = matter_with_ann()
+    text: Text = if is_removal { "--- a/x\n+++ b/x\n@@ -1 +0,0 @@\n-a\n" } else { diff(["a\nb"]) }
+    var model = Timeline { holders: Map(), answered_in: months[0], since_answered: [] }
+    model.follow(team, text, :submit(:fix, months[0]))
+    team.answer_all("fix")
+    opening: List<Event> = [:submit(:base, months[1])]
+    for event in opening + events {
+      model.follow(team, text, event)
+      for name, month in model.holders {
+        (first, earliest) = (first_of(model.holders.values()), first_of(model.since_answered))
+        is_acmes = [month, model.answered_in, first, earliest].has(:march)
+        expect team.held_for_acme().has(name.name) == is_acmes
+        expect team.releasable().has(name.name) != is_acmes
+
+        is_shown = earliest != first and earliest != model.answered_in
+        expect team.earliest(name.name) == if is_shown { some(earliest.written()) } else { none }
+      }
+    }
+  })
+}
+
+// Another patch has one of the passages for a while, and then the lines are regrouped.
+data Round { passage: u8, month: Month, seed: u8 }
+type Rounds = List<Round> where it.size <= 4
+
+test "each line takes a withdrawn patch's dates wherever it moves, and nothing is asked" (
+  first: u8,
+  rounds: Rounds,
+) with scenarios {
+  set_time_limit(2m)
+  with_server(() => {
+    team = matter_with_ann()
+    var passages = grouping(first), earliest = Map<Text, Month>()
+    _ = team.submit("fix", diff(passages), [], april())
+    team.answer_all("fix")
+    for round in rounds {
+      shared = passages[round.passage % passages.size]
+      _ = team.submit("other", diff([shared]), [], round.month.written())
+      team.withdraw("other")
+      for line in shared.split('\n') {
+        earliest[line] = round.month.or_earlier(earliest.get(line) else round.month)
+      }
+
+      passages = grouping(round.seed)
+      expect team.submit("fix", diff(passages), [], april()).status() == 200
+      expect team.questions().int_at("total") == 0
+      expect team.releasable().is_empty() == earliest.values().has(:march)
     }
   })
 }
