@@ -5,11 +5,6 @@
   could be the one that names a client, so for now rule 3 comes before rules 4 and 7, and the question
   is reopened. That also holds any other patch with the passage until it's answered. The alternative is
   for the later answer to win, which could clear that other patch without anyone being asked.
-- Should a passage keep an earlier patch's dates once that patch is withdrawn, or rewritten without it?
-  Today it doesn't. So withdrawing a patch that was written under contract clears a later one with the
-  same text, and a rewrite can clear more or fewer patches than the advice said, against rule 5. Keeping
-  the dates is safer, but a patch that was submitted by mistake would hold others until they're
-  answered again.
 - Should removals and renames be asked about by themselves? Today that's only done for a patch that adds
   no text, and if it removes lines, then only about those. So adding a deletion to a patch with a passage,
   or a rename to one that deletes, asks nothing. Asking would reopen most stored patches.
@@ -33,6 +28,8 @@
 6. Only counsel changes contracts, permissions and terms, and nobody outside a matter sees or changes
    any of it.
 7. I'm not asked again about a line whose text and terms haven't changed, even by a new build.
+8. Text that was first written under a client's contract isn't cleared just because the patch that first
+   had it is withdrawn, rewritten or redated.
 
 ## Other rules
 - A contract claims work done in a consultant's own time if the work's dates touch it, even by a day.
@@ -58,13 +55,14 @@
 - If moved lines form a passage that's new to the patch but was answered before, that answer stands
   unless one of the lines has an answer that disagrees. Then it's withdrawn.
 - Two answers agree if they make the same choice and name the same parties, in any order. If they name
-  authors, they also have to be for the same dates, including any `earliest`.
+  authors, they also have to be for the same dates, including any that regrouping kept. Dates that a
+  withdrawn or revised patch left behind make no difference.
 - Correcting or withdrawing an answer also withdraws those that regrouping copied to or from it, in any
   patch, if they share a line with it. Answers that were given separately don't affect each other.
-- A passage is checked against contracts on its patch's dates, those that it was answered under, and
-  those of the earliest patch that has it. If it's regrouped while another patch has it, its answer keeps
-  those last dates, as `earliest`. To correct a wrong date, revise the patch and then answer its origin
-  questions again.
+- If a passage is regrouped while another patch has it, its answer also keeps the dates of the earliest
+  patch that has it then, until it's given again. An answer with several kept dates shows the earliest.
+- Moved lines take their earliest dates to the passages that they form, and a joined passage is checked
+  on those of each of its lines. Answering again drops them from that answer, and not from its copies.
 - Among remedies that unblock as much, a permission comes before a rewrite.
 - A held patch lists at most 100 permissions and 100 rewrites at a time.
 - Releasable patches are in the order of their names, as far as dependencies allow.

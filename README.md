@@ -74,6 +74,13 @@ added lines with no blank one. A `line` in a reply counts the lines of the patch
 | `term` | each line with a listed term | `harmless` | Nothing |
 | | | `confidential` | A rewrite |
 
+A passage is checked against contracts on its patch's dates, those that it was answered under, those of
+the earliest patch that has it, and the earliest under which any patch has had it since its origin was
+last answered. The *earliest* dates are those that end first, or else begin first. They go on counting
+if that patch is withdrawn, rewritten or redated, and once no patch has the passage under them, its
+answer shows them as `earliest`, unless they're its `written`. **Answering again drops them.** So to put
+a mistaken submission right, withdraw or revise it, and then answer again. The same goes for a `change`.
+
 A term's words are divided at spaces, dashes and underscores, and where a capital directly follows a
 lowercase letter. A line has the term if it has those words in order, in any case, even inside longer
 words. Each join may be nothing, or any run of spaces, dashes and underscores. So `Blue Sky Labs` is in
@@ -103,15 +110,16 @@ id is a hash, and we assume that no two questions share one.
 | Passages | Each added line that isn't blank raises both questions about its whole passage. Every patch raises a question about who wrote it | What the `change` question shows, noticing a change in another diff format, and that ids stay the same from one build to the next |
 | Terms | A line raises a question if it contains a term exactly as it's listed, or has the term's letters with no gap except between its words | Reading a term or a line as letters and gaps, which folds case and divides a term into its words, and undoing git's escapes |
 | Loading | The decision is given each of the matter's patches, terms, consultants and permissions, and the answers to its questions, just as they're stored | That the routes store what they're sent, and refuse a missing or circular dependency |
-| Clearing | A cleared patch comes after all that it depends on. None of its questions is open, `unknown` or `confidential`. It has permission from everyone whom the table of answers names, on its own dates, its answers' dates and those of the earliest patch that has each passage. A patch that meets those conditions is cleared | Treating two spellings of a name as one party |
+| Clearing | A cleared patch comes after all that it depends on. None of its questions is open, `unknown` or `confidential`. It has permission from everyone whom the table of answers names, on its own dates, its answers' dates, those of the earliest patch that has each passage, and any that were saved for a line and are earlier still. A patch that meets those conditions is cleared | Treating two spellings of a name as one party |
 | The report | It lists just the cleared patches as releasable, in order and with their stored versions. Every other patch is held, with its number of open questions, the parties that it needs (up to 100), whether it needs a rewrite, and the patches that it waits for | The line and the reason that are given for each hold, and that the route sends this report |
 | Revising | A question that's in both versions keeps its answer, and no answer is replaced, though one may gain `earliest` dates. An answer is carried to a new passage only if each of its lines had that answer. Lines that only moved keep an answer that they agree on, and a passage that they newly form loses an older answer that one of them contradicts. Answers that agree give the same parties a say | That the route applies this to both of a passage's questions, on every revision. Which `earliest` dates an answer gains, and that correcting or withdrawing one withdraws its copies |
+| Earliest dates | Saving a line's dates never makes them later, and changes nothing else in any answer | That each withdrawal and revision saves its patch's dates, that they follow moved lines, what's shown as `earliest`, and that answering again drops them |
 | Advice | Recording a permission for everything clears just the patches in its `unblocks`. So does a rewrite, if it leaves the patch's dependencies and open questions, and what holds other patches, as they were. No such remedy clears more than the first | `unblocks_once_answered`, and the order of ties |
 | Access | A matter's patches, answers and counsel's records can be read only for someone on its team. Whatever the route, only counsel changes contracts, permissions, terms and the team, apart from those who join by invitation. Only engineers change patches and give answers | Signing in, who sees a matter's name and team, and that no reply to an outsider depends on what a matter holds |
 
-A rewrite that drops a passage or has new dates can change which patch is the earliest to have it, and
-so what holds another. The advice doesn't foresee that. Text outside a unified diff's hunks, such as a
-commit message, is searched for terms, but nobody is asked who wrote it unless it looks like a diff.
+A rewrite that drops a passage or has new dates can make another patch the earliest that has it, and so
+change what holds the rest. The advice doesn't foresee that. Text outside a unified diff's hunks, such as
+a commit message, is searched for terms, but nobody is asked who wrote it unless it looks like a diff.
 
 Checked on every write, and not proved: a matter keeps one counsel, and stays within its quotas.
 

@@ -145,7 +145,7 @@ spec fn Viewer.has_each_patch(self, state: State, entries: [Entry], patterns: [P
     }
 }
 
-fn Viewer.entries(self, state: State, patterns: [Pattern]) -> List<Entry> {
+pub fn Viewer.entries(self, state: State, patterns: [Pattern]) -> List<Entry> {
   claim @has_each_patch(state, result, patterns)
 
   var entries = List<Entry>()

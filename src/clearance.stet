@@ -80,12 +80,20 @@ pub fn first_dates(entries: [Entry]) -> FirstDates {
 
 // The dates to check against contracts. Putting a client's text in a later patch doesn't free it,
 // whichever patch its question was answered in.
-fn periods(entry: Entry, answered: Answered, first: Period?) -> [Period; 4] {
+fn periods(entry: Entry, answered: Answered, first: Period?) -> List<Period> {
+  claim result.size >= 4
   claim result[0] == entry.written and result[1] == answered.written
   claim result[2] == (first else entry.written)
   claim result[3] == (answered.earliest else entry.written)
+  claim result[4..] == answered.former_dates(first else entry.written)
 
-  [entry.written, answered.written, first else entry.written, answered.earliest else entry.written]
+  current: List<Period> = [
+    entry.written,
+    answered.written,
+    first else entry.written,
+    answered.earliest else entry.written,
+  ]
+  current + answered.former_dates(first else entry.written)
 }
 
 // Whether the question has an answer, which leaves nothing to rewrite and nobody to ask.
@@ -272,8 +280,17 @@ spec fn is_earliest(entry: Entry, id: Text, entries: [Entry]) -> Bool {
   }
 }
 
+// Whether the dates are before those of each patch that has the text, or had it when it was
+// regrouped.
+spec fn came_first(dates: Period, id: Text, answered: Answered, entries: [Entry]) -> Bool {
+  (if answered.earliest is some(earliest) { not is_no_later(earliest, dates) })
+    and every other in entries {
+      if is_asked(other.questions, id) { not is_no_later(other.written, dates) }
+    }
+}
+
 // Another harm, put without `periods` or `first_dates`: a client's text goes out because it was
-// submitted again under other dates.
+// submitted again under other dates, or the patch that first had it is gone.
 spec fn is_let_go(known: Dossier, entry: Entry, question: Question) -> Bool {
   known.answers.get(question.id) is some(answered)
     and is_permitted(known, answered.answer, entry.written, entry.version)
@@ -281,9 +298,14 @@ spec fn is_let_go(known: Dossier, entry: Entry, question: Question) -> Bool {
     and (if answered.earliest is some(earliest) {
       is_permitted(known, answered.answer, earliest, entry.version)
     })
-    and every other in known.entries {
+    and (every other in known.entries {
       if is_earliest(other, question.id, known.entries) {
         is_permitted(known, answered.answer, other.written, entry.version)
+      }
+    })
+    and every _, dates in answered.line_dates {
+      if came_first(dates, question.id, answered, known.entries) {
+        is_permitted(known, answered.answer, dates, entry.version)
       }
     }
 }

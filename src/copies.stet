@@ -9,7 +9,7 @@ pub data Footprint { id: Text, lines: List<u64> }
 // One revision's copying of answers, from the passages that lines left to those that they formed.
 pub data Carry { sources: List<Footprint>, targets: List<Footprint> }
 
-fn footprint(passage: Question) -> Footprint {
+pub fn footprint(passage: Question) -> Footprint {
   lines = passage.text.split('\n').map(line => {
     sha256.sha256("{passage.kind.name}\n{line}").be64(0) else panic("a hash has 32 bytes")
   })

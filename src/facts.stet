@@ -9,8 +9,10 @@ pub data Period { from: Date, to: Date } where from <= to, "can't end before it 
 pub Period is Json
 
 // Of two periods, the earlier is the one that ended first, or else began first.
+pub fn Period.is_before(self, other: Period) -> Bool { (@to, @from) < (other.to, other.from) }
+
 pub fn Period.or_earlier(self, other: Period) -> Period {
-  if (other.to, other.from) < (@to, @from) { other } else { self }
+  if other.is_before(self) { other } else { self }
 }
 
 const name_bytes = ascii_set_where(c => c is 'a'..='z' | 'A'..='Z' | '0'..='9' | '.' | '_' | '-')
@@ -92,9 +94,13 @@ pub type Answer =
 
 pub Answer is Json { tag = :member("type") }
 
+pub type LineDates = Map<u64, Period>  // by the line's hash
+
 // `written` is the dates of the patch in which the question was answered. They stay with the
 // answer, so resubmitting the same text under later dates doesn't take it out of a contract.
 // `earliest` is the dates of the earliest patch that had these lines before they were regrouped.
+// `line_dates` has each line's earliest dates in a patch that has since been revised or withdrawn,
+// if they're before `written`.
 pub data Answered {
   answer: Answer,
   note: Note,
@@ -102,6 +108,45 @@ pub data Answered {
   by: Text,
   at: Moment,
   earliest: Period? = none,
+  line_dates: LineDates = Map(),
+}
+
+pub fn Answered.dates_of(self, line: u64) -> Period { @line_dates.get(line) else @written }
+
+// Returns the answer with any earlier dates that these of its lines are given.
+pub fn Answered.backdated(self, lines: [u64], dates: LineDates) -> Answered {
+  claim identical(result, Answered { ..self, line_dates: result.line_dates })
+  claim every line: u64 {
+    result.dates_of(line)
+      == if lines.has(line) and dates.get(line) is some(had) {
+        @dates_of(line).or_earlier(had)
+      } else {
+        @dates_of(line)
+      }
+  }
+
+  var dated = copy self
+  for line in lines {
+    if dates.get(line) is some(had) and had.is_before(dated.dates_of(line)) {
+      dated.line_dates[line] = had
+    }
+  }
+
+  dated
+}
+
+// Returns the lines' dates that are still their earliest. `first` is the dates of the earliest
+// patch that has the text now.
+pub fn Answered.former_dates(self, first: Period) -> List<Period> {
+  claim every dates: Period {
+    result.has(dates)
+      == (dates.is_before(first)
+        and dates.is_before(@earliest else first)
+        and any _, had in @line_dates { had == dates })
+  }
+
+  known = first.or_earlier(@earliest else first)
+  @line_dates.values().filter(dates => dates.is_before(known))
 }
 
 // What an answer says, however its names were typed or ordered. Parties are given by their keys,

@@ -5,6 +5,7 @@ import server/http { Request, Response, SignedIn }
 import server/private_rows { Private }
 import server/verbs { Verbs }
 import ./access { Viewer }
+import ./clearance { FirstDates }
 import ./copies
 import ./dossier { Dossier, Entry }
 import ./facts { Answer, Answered, Note, Period }
@@ -63,7 +64,15 @@ fn choices(kind: Kind) -> List<Text> {
   }
 }
 
-fn view(known: Dossier, entry: Entry, question: Question) -> QuestionView {
+// `first` is the dates of the earliest patch that has the text now.
+fn view_answer(answered: Answered, first: Period) -> AnswerView {
+  var earliest = answered.earliest
+  for dates in answered.former_dates(first) { earliest = dates.or_earlier(earliest else dates) }
+  Answered { answer, note, written, by, at, .. } = answered
+  AnswerView { answer, note, written, earliest, by, at }
+}
+
+fn view(known: Dossier, firsts: FirstDates, entry: Entry, question: Question) -> QuestionView {
   Question { id, kind, text, file, line } = question
   QuestionView {
     id,
@@ -76,15 +85,7 @@ fn view(known: Dossier, entry: Entry, question: Question) -> QuestionView {
     line,
     text,
     terms: if kind is :term { terms.found_in(text, known.patterns) } else { [] },
-    given: known.answers.get(id)
-      .map(Answered { answer, note, written, earliest, by, at } => AnswerView {
-        answer,
-        note,
-        written,
-        earliest,
-        by,
-        at,
-      }),
+    given: known.answers.get(id).map(answered => view_answer(answered, firsts[id])),
   }
 }
 
@@ -99,6 +100,15 @@ fn ask(caller: SignedIn<Text>, request: Request, matter: Str, wanted: Wanted) ->
       known.entries.map<read Entry>(it => it)
     }
 
+    // The other patches are read only if they could change what an answer shows.
+    needs_all =
+      wanted.patch is not none and known.answers.any((_, it) => not it.line_dates.is_empty())
+    firsts = if needs_all {
+      clearance.first_dates(viewer.entries(state, []))
+    } else {
+      clearance.first_dates(known.entries)
+    }
+
     var seen = Set<Text>(), page = List<QuestionView>()
     for entry in entries {
       for question in entry.questions {
@@ -107,7 +117,7 @@ fn ask(caller: SignedIn<Text>, request: Request, matter: Str, wanted: Wanted) ->
         }
 
         if seen.size > wanted.from and page.size < wanted.limit {
-          page.push(view(known, entry, question))
+          page.push(view(known, firsts, entry, question))
         }
       }
     }

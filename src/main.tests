@@ -821,6 +821,47 @@ test "a passage keeps its earliest dates while no patch has it" with scenarios {
   })
 }
 
+test "a withdrawn patch's dates give way to those of a patch that's earlier still" with scenarios {
+  with_server(() => {
+    team = matter_with_shared_passage()
+    team.withdraw("early")
+    _ = team.submit("first", diff(["retry();"]), [], on("2025-12-01"))
+    expect team.releasable() == ["first", "later"] and team.earliest("later") is none
+  })
+}
+
+test "the dates that a split keeps aren't displaced by those of a withdrawn patch" with scenarios {
+  with_server(() => {
+    team = matter_with_ann_and_bo()
+    _ = team.submit("later", diff(["a\nb"]), [], august_1())
+    team.answer_all("later")
+    _ = team.submit("early", diff(["a\nb"]), [], march_1())
+    _ = team.submit("later", diff(["a", "b"]), [], august_1())
+    _ = team.submit("first", diff(["a", "b"]), [], on("2025-12-01"))
+    for name in ["early", "first"] { team.withdraw(name) }
+    expect team.held_for_acme() == ["later"]
+  })
+}
+
+test "a withdrawal that races a split with later dates clears nothing" with scenarios {
+  (split, withdrawn) = each(("early", "later"), ("later", "early"))
+  with_server(() => {
+    team = matter_with_ann_and_bo()
+    _ = team.submit("later", diff(["a\nb"]), [], august_1())
+    team.answer_all("later")
+    _ = team.submit("early", diff(["a\nb"]), [], march_1())
+    statuses = simulate(only: [], () => tasks.map_index(2, i => {
+      if i == 0 {
+        return team.engineer.delete("{team.path}/patches/{withdrawn}").status()
+      }
+
+      team.submit(split, diff(["a", "b"]), [], on("2026-09-01")).status()
+    }))
+
+    expect statuses == [204, 200] and team.held_for_acme() == [split]
+  })
+}
+
 test "an answer that races a revision and a new term never clears the new text" with scenarios {
   with_server(() => {
     team = matter_with_ann()

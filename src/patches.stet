@@ -11,6 +11,7 @@ import ./access { Viewer }
 import ./clearance
 import ./copies { Carry }
 import ./facts { Answered, Patch, PatchName, Period }
+import ./history
 import ./ordering { Node }
 import ./patch_text
 import ./state { database, Rows, State }
@@ -33,7 +34,9 @@ const max_carried_lines = 500_000
 pub fn add_routes(edit router: http.Router<Text>) {
   router.read("GET /matters/:matter/patches", list)
   router.read("GET /matters/:matter/patches/:name", show)
-  router.write("DELETE /matters/:matter/patches/:name", withdraw)
+  router.with(http.Options { cpu: 10s }, group => {
+    group.write("DELETE /matters/:matter/patches/:name", withdraw)
+  })
 
   // JSON may take six bytes to escape one.
   router.with(http.Options { max_body: 7 * max_patch_bytes, cpu: 10s }, group => {
@@ -117,8 +120,10 @@ fn submit(
     check_quota(patches)
 
     if previous is some(revised) {
+      history.remember(edit state.answers, viewer, revised)
       keep_dates(edit state, viewer, name, revised, patch)
       carries = keep_answers(edit state, viewer, revised, patch)
+      history.follow_moves(edit state.answers, viewer, revised, patch)
       save_carries(edit state.carries, edit tx, viewer, carries)
     }
 
@@ -266,11 +271,12 @@ fn withdraw(caller: SignedIn<Text>, request: Request, matter: Str, name: Str) ->
   database.write(request, caller, (state, tx) => {
     viewer = access.writer_for(state, tx, matter, :submit)
     patches = viewer.all(state.patches)
-    _ = error.found(patches.get(name))
+    withdrawn = error.found(patches.get(name))
     if patches.any((_, patch) => patch.depends_on.has(name)) {
       fail error.conflict("another patch depends on it", code: "depended_on")
     }
 
+    history.remember(edit state.answers, viewer, withdrawn)
     state.patches.remove(viewer.key(name))
     http.empty(204)
   })

@@ -224,6 +224,13 @@ pub fn regrouped(before: [Question], after: [Question], kind: Kind) -> List<Ques
   find_sources(only_in(before, after, kind), only_in(after, before, kind))
 }
 
+// Returns those about the passages that it forms from their lines.
+pub fn formed(before: [Question], after: [Question], kind: Kind) -> List<Question> {
+  sources = regrouped(before, after, kind)
+  available = count_lines(sources)
+  only_in(after, before, kind).filter(passage => is_made_of(passage, available))
+}
+
 // Whether the passage is only moved lines, which all had an answer like this one.
 spec fn inherits(
   passage: Question,
@@ -330,7 +337,8 @@ fn regroup(gone: [Question], came: [Question], answers: Map<Text, Answered>) -> 
       }
 
       if of_all.supports(passage, source_id, answers) {
-        found.carried.push((passage.id, answers[source_id]))
+        // The source may have other lines. `history.follow_moves` dates the passage's own.
+        found.carried.push((passage.id, Answered { ..answers[source_id], line_dates: Map() }))
       }
     }
   }

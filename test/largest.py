@@ -43,9 +43,9 @@ def open_matter():
     return path
 
 
-def submit(path, name, lines, depends_on=(), **options):
+def submit(path, name, lines, depends_on=(), to="2026-12-31", **options):
     text = f"--- a/f\n+++ b/f\n@@ -0,0 +1,{len(lines)} @@\n" + "".join(f"+{line}\n" for line in lines)
-    written = {"from": "1900-01-01", "to": "2026-12-31"}
+    written = {"from": "1900-01-01", "to": to}
     body = {"text": text, "written": written, "depends_on": list(depends_on)}
     return call("ed", "PUT", f"{path}/patches/{name}", body, **options)
 
@@ -80,9 +80,15 @@ def check_largest_patch(path):
     submit(path, "big", lines)
     answer_all(path, "big")
 
+    # Every passage takes the dates of an earlier patch that's withdrawn.
+    submit(path, "early", lines, to="2025-12-31")
+    call("ed", "DELETE", path + "/patches/early")
+
     # Joining the passages in pairs only moves text.
     submit(path, "big", [lines[n + k] for n in range(0, 9996, 4) for k in (0, 2, 1)])
     assert call("ed", "GET", path + "/questions")["total"] == 0
+    given = call("ed", "GET", path + "/questions?patch=big&answered=true")["questions"][0]["given"]
+    assert given["earliest"]["to"] == "2025-12-31"
     call("ed", "DELETE", path + "/patches/big")
 
 

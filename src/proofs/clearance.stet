@@ -1,11 +1,41 @@
 // Proves that a settled patch does no harm, and what a permission does to a patch's holds.
 part of clearance
 
+proof fn settled_is_let_go(known: Dossier, firsts: FirstDates, entry: Entry, question: Question) {
+  require are_first_dates(firsts, known.entries), firsts.has(question.id)
+  require is_settled(known, firsts, entry, question)
+
+  claim is_let_go(known, entry, question)
+
+  answered = known.answers[question.id]
+  first = firsts[question.id]
+  checked = periods(entry, answered, firsts.get(question.id))
+  prove every dates in checked { is_permitted(known, answered.answer, dates, entry.version) }
+  prove every dates in answered.former_dates(first) {
+    is_permitted(known, answered.answer, dates, entry.version)
+  }
+
+  prove every other in known.entries {
+    if is_earliest(other, question.id, known.entries) { other.written == first }
+  }
+
+  prove every _, dates in answered.line_dates {
+    if came_first(dates, question.id, answered, known.entries) {
+      answered.former_dates(first).has(dates)
+    }
+  }
+}
+
 proof fn settled_does_no_harm(known: Dossier, firsts: FirstDates, entry: Entry) {
-  require are_first_dates(firsts, known.entries)
+  require are_first_dates(firsts, known.entries),
+    are_dated_by(firsts, entry.questions, entry.written)
   require every question in entry.questions { is_settled(known, firsts, entry, question) }
 
   claim does_no_harm(known, entry)
+
+  prove every question in entry.questions { is_let_go(known, entry, question) } by {
+    settled_is_let_go(known, firsts, entry, question)
+  }
 }
 
 proof fn holds_are_lifted(
