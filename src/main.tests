@@ -7,7 +7,7 @@ import server/request_search
 import server/scenarios { Reply, TestClient, anonymous, as_user, day, kill, start, wait }
 import server/two_worlds
 import ./facts { Period, Scope }
-import ./samples { diff, march, period }
+import ./samples { diff, march, period, removal, rename }
 
 fn with_server(scenario: fn()) { scenarios.run(main, scenario) }
 
@@ -656,6 +656,11 @@ test "joining passages doesn't free a client's identical text in another patch" 
   })
 }
 
+fn Team.open_kinds(self) -> List<Text> {
+  page = @questions()
+  List.filled_by(page.int_at("total"), at => page.text_at("questions.{at}.kind"))
+}
+
 // Returns the kinds of question that are open once two passages, answered one at a time, are
 // joined.
 fn asked_after_joining(first: Str, second: Str, second_written: Period) -> List<Text> {
@@ -665,8 +670,7 @@ fn asked_after_joining(first: Str, second: Str, second_written: Period) -> List<
   _ = team.submit("fix", diff(["a", "b"]), [], second_written)
   team.answer_all("fix", origin: second)
   _ = team.submit("fix", diff(["a\nb"]), [], second_written)
-  page = team.questions()
-  List.filled_by(page.int_at("total"), at => page.text_at("questions.{at}.kind"))
+  team.open_kinds()
 }
 
 test "joining passages asks nothing if their authors were only typed differently" with scenarios {
@@ -859,6 +863,86 @@ test "a withdrawal that races a split with later dates clears nothing" with scen
     }))
 
     expect statuses == [204, 200] and team.held_for_acme() == [split]
+  })
+}
+
+const by_bo = `{"type":"own_time","authors":["Bo"]}`
+
+test "a patch's removals are asked about though its passage was answered, and so is a rewrite"
+    with scenarios {
+  with_server(() => {
+    team = matter_with_ann_and_bo()
+    _ = team.submit("a", diff(["return 0;"]), [], august_1())
+    team.answer_all("a", by_bo)
+    removed = removal(["lock();", "flush();", "unlock();"])
+    _ = team.submit("b", removed + diff(["return 0;"]), [], march_1())
+    expect team.open_kinds() == ["change"] and team.releasable() == ["a"]
+    expect team.questions().text_at("questions.0.text") == "lock();\nflush();\nunlock();"
+    team.answer_all("b")
+    expect team.held_for_acme() == ["b"] and team.releasable() == ["a"]
+
+    _ = team.submit("b", removed + diff(["return ok;"]), [], august_1())
+    expect team.open_kinds() == ["origin", "copying", "change"]
+    team.answer_all("b", by_bo)
+    expect team.releasable() == ["a", "b"]
+  })
+}
+
+test "a change is asked about again for a new removal or rename, and not for moved lines"
+    with scenarios {
+  with_server(() => {
+    team = matter_with_ann_and_bo()
+    _ = team.submit(
+      "fix",
+      "--- a/f\n+++ b/f\n@@ -1 +1,2 @@\n-old();\n+x();\n+y();\n",
+      [],
+      august_1(),
+    )
+    team.answer_all("fix")
+    var text = "--- a/f\n+++ b/f\n@@ -1,2 +1,4 @@\n start();\n-old();\n+x();\n+\n+y();\n"
+    expect team.submit("fix", text, [], august_1()).status() == 200
+    expect team.releasable() == ["fix"]
+
+    for more in [removal(["check_auth();"]), rename("old.c", "new.c")] {
+      text.add(more)
+      _ = team.submit("fix", text, [], august_1())
+      expect team.open_kinds() == ["change"] and team.releasable().is_empty()
+      team.answer_all("fix")
+      expect team.releasable() == ["fix"]
+    }
+  })
+}
+
+test "saved answers still clear a patch, unless it both removes and adds" with scenarios {
+  with_server(() => {
+    team = matter_with_ann_and_bo()
+
+    // Answers are saved by id, and these are the ids that earlier builds gave.
+    saved: List<(Text, Text, List<Text>)> = [
+      (
+        "adds",
+        diff(["a();"]),
+        ["42b52be4cfcaced2af763c602fd9b831", "6e241ddf86104232585ad925c7fe85c9"],
+      ),
+      ("removes", removal(["c();", "b();"]), ["4d2bfaabb5c8b51c5885913b53933379"]),
+      ("renames", rename("old.c", "new.c"), ["50b4bea4c9a474926d821cdf4cb1cac4"]),
+      (
+        "both",
+        removal(["d();"]) + diff(["e();"]),
+        ["a50415933730ee493478dad48ab7ccda", "b3e92a5295dea71d9ecb3e876d86cc54"],
+      ),
+    ]
+    for (name, text, ids) in saved {
+      _ = team.submit(name, text, [], august_1())
+      for n, id in ids {
+        expect team.answer(name, id, [by_ann, `{"type":"original"}`][n]).status() == 200
+      }
+    }
+
+    kill()
+    start([])
+    expect team.releasable() == ["adds", "removes", "renames"]
+    expect team.open_kinds() == ["change"]
   })
 }
 

@@ -14,6 +14,15 @@ pub fn diff(passages: [Str], file: Str = "main.c") -> Text {
   text
 }
 
+// A patch that removes these lines.
+pub fn removal(lines: [Str], file: Str = "main.c") -> Text {
+  "--- a/{file}\n+++ b/{file}\n@@ -1,{lines.size} +0,0 @@\n" + lines.map(it => "-{it}\n").join("")
+}
+
+pub fn rename(from: Str, to: Str) -> Text {
+  "diff --git a/{from} b/{to}\nsimilarity index 100%\nrename from {from}\nrename to {to}\n"
+}
+
 pub fn date(text: Str) -> Date { Date.parse(text) else panic("a test has a bad date") }
 
 pub fn period(from: Str, to: Str) -> Period { Period { from: date(from), to: date(to) } }
