@@ -1300,6 +1300,64 @@ test "each line takes a withdrawn patch's dates wherever it moves, and nothing i
   })
 }
 
+type Letter = a | b | c
+type Effect = remove(Letter) | remove_blank | rename(Letter, Letter) | add(Letter)
+type Effects = List<Effect> where 1 <= it.size <= 4
+type Alteration = keep | gain(Effect) | lose | replace(Effect)
+
+fn altered(effects: [Effect], alteration: Alteration) -> List<Effect> {
+  var result = copy effects
+  match alteration {
+    :keep => {}
+    :gain(effect) => result.push(effect)
+    :lose => if result.size > 1 { _ = result.pop() }
+    :replace(effect) => result[0] = effect
+  }
+
+  result
+}
+
+fn Effect.text(self, file: Str = "main.c") -> Text {
+  hunk = match self {
+    :rename(from, to) => return rename("{from.name}.c", "{to.name}.h")
+    :remove(line) => removal([line.name], file)
+    :remove_blank => removal([""], file)
+    :add(line) => diff([line.name], file)
+  }
+
+  "diff --git a/{file} b/{file}\n{hunk}"
+}
+
+// Returns a patch with these effects in any order, and with any message, file and blank lines.
+fn laid_out(effects: [Effect], seed: u8) -> Text {
+  var parts = effects.map(effect => effect.text("{seed}.c")), rng = random.new(u64(seed))
+  if rng.below(2) == 0 { parts.push("diff --git a/main.c b/main.c\n" + diff([" "])) }
+  rng.shuffle(edit parts)
+  "Subject: {seed}\n\n" + parts.join("")
+}
+
+test "removals and renames are asked about, and again just if the patch's effects are altered" (
+  effects: Effects,
+  alteration: Alteration,
+  seeds: [u8; 2],
+) with scenarios {
+  set_time_limit(2m)
+  with_server(() => {
+    team = matter_with_ann()
+    _ = team.submit("fix", laid_out(effects, seeds[0]), [], april())
+    expect team.open_kinds().count(it => it == "change")
+      == Int(effects.any(it => it is not :add(_)))
+    team.answer_all("fix")
+
+    revised = altered(effects, alteration)
+    differs = revised.map(it => it.text()).sorted() != effects.map(it => it.text()).sorted()
+    is_due = differs and revised.any(it => it is not :add(_))
+    expect team.submit("fix", laid_out(revised, seeds[1]), [], april()).status() == 200
+    expect team.open_kinds().count(it => it == "change") == Int(is_due)
+    expect team.releasable().is_empty() != team.open_kinds().is_empty()
+  })
+}
+
 // The access test can't replay an answer as another customer, so this does.
 test "an outsider can't answer, and answers don't cross from one matter to another" with scenarios {
   with_server(() => {

@@ -147,6 +147,9 @@ pub fn raised_by(lines: [Line], patterns: [Pattern]) -> List<Question> {
   claim asks_about_passages(result, lines)
   claim asks_about_terms(result, lines, patterns)
   claim any question in result { question.kind is :origin | :change }
+  claim if any line in lines { line.kind is :removed } {
+    any question in result { question.kind is :change }
+  }
 
   var questions = about_passages(lines)
   if not questions.any(question => question.kind is :origin) { questions.push(about_change(lines)) }
