@@ -5,9 +5,6 @@
   could be the one that names a client, so for now rule 3 comes before rules 4 and 7, and the question
   is reopened. That also holds any other patch with the passage until it's answered. The alternative is
   for the later answer to win, which could clear that other patch without anyone being asked.
-- Should removals and renames be asked about by themselves? Today that's only done for a patch that adds
-  no text, and if it removes lines, then only about those. So adding a deletion to a patch with a passage,
-  or a rename to one that deletes, asks nothing. Asking would reopen most stored patches.
 - Should an answer about a line hold other passages that have it? Today answers that were given
   separately are independent, so a line can be a client's in one passage and cleared in another. The
   alternative would let a line such as `}` hold almost everything.
@@ -30,6 +27,7 @@
 7. I'm not asked again about a line whose text and terms haven't changed, even by a new build.
 8. Text that was first written under a client's contract isn't cleared just because the patch that first
    had it is withdrawn, rewritten or redated.
+9. No patch is cleared until someone has said who made its removals and renames.
 
 ## Other rules
 - A contract claims work done in a consultant's own time if the work's dates touch it, even by a day.
@@ -37,6 +35,11 @@
   the commit message. Git's escapes in a file name or a mail header are undone for that.
 - If text outside the hunks looks like a context diff, a normal diff, an ed script or an indented hunk,
   then all such text from there to the patch's end is asked about as one more passage.
+- A file counts as renamed if its `diff --git` has rename headers, or has two different names and isn't a
+  copy, since git renames it then too. Other diffs never rename, whatever names they give.
+- For a `change`, removing a blank line counts, and text in another diff format counts as added.
+- Two patches that only rename share an answer only if their other text, such as the commit message, is the
+  same too. That's how stored answers keep working. A revision with the same renames keeps its answer.
 - Counsel sees each answer and who gave it, and may withdraw it, but needn't approve it. Dates and
   answers are otherwise taken on trust.
 - Finding a term ignores invisible characters, and forms such as full-width letters. It takes the

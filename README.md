@@ -26,13 +26,14 @@ call $ann POST $m/team "$(call $cora POST $m/invitations '{"role": "engineer"}')
 call $cora PUT $m/consultants/Ann '{"contracts": [{"client": "Acme", "from": "2026-01-01", "to": "2026-06-30"}]}'
 call $cora POST $m/terms '{"term": "Project Falcon"}'
 
-# The engineer submits a patch, and answers its two questions.
+# The engineer submits a patch, and answers its three questions.
 call $ann PUT $m/patches/retry '{"text": "--- a/net.c\n+++ b/net.c\n@@ -1 +1 @@\n-once();\n+retry();\n",
   "written": {"from": "2026-03-02", "to": "2026-03-04"}, "depends_on": []}'
 question() { call $ann GET $m/questions | get "['questions'][$1]['id']"; }
 call $ann POST $m/patches/retry/answers '{"answers": [
   {"question": "'$(question 0)'", "answer": {"type": "own_time", "authors": ["Ann"]}},
-  {"question": "'$(question 1)'", "answer": {"type": "original"}}]}'
+  {"question": "'$(question 1)'", "answer": {"type": "original"}},
+  {"question": "'$(question 2)'", "answer": {"type": "own_time", "authors": ["Ann"]}}]}'
 
 call $ann GET $m/report    # It's held, and the advice is to get Acme's permission.
 call $cora POST $m/permissions '{"party": "Acme", "covers": "everything", "note": "Letter of 5 January"}'
@@ -65,7 +66,7 @@ added lines with no blank one. A `line` in a reply counts the lines of the patch
 
 | Question | Asked of | `answer.type` | What it then needs |
 |-|-|-|-|
-| `origin`, `change` | each passage, or a patch with none | `own_time`, with `authors` | Permission from each client whose contract with an author touches the dates, and from any author whom counsel hasn't listed |
+| `origin`, `change` | each passage, and the patch's change as a whole | `own_time`, with `authors` | Permission from each client whose contract with an author touches the dates, and from any author whom counsel hasn't listed |
 | | | `for_client`, with `authors` and `client` | The same, and that client's permission |
 | | | `unknown` | A rewrite |
 | `copying` | each passage | `original` | Nothing |
@@ -73,6 +74,11 @@ added lines with no blank one. A `line` in a reply counts the lines of the patch
 | | | `unknown` | A rewrite |
 | `term` | each line with a listed term | `harmless` | Nothing |
 | | | `confidential` | A rewrite |
+
+A patch raises one `change` question if it removes a line, renames a file or has no passage. It shows the
+removed lines and the renames. It's asked again when a revision alters what the patch removes, renames or
+adds, blank added lines aside, and not when lines only move. Patches share its answer only if they agree
+in all three.
 
 A passage is checked against contracts on its patch's dates, those that it was answered under, those of
 the earliest patch that has it, and the earliest under which any patch has had it since its origin was
@@ -107,12 +113,12 @@ id is a hash, and we assume that no two questions share one.
 | Job | Proved | Only tested |
 |-|-|-|
 | Reading a diff | If a patch is accepted, each of its lines is read whole, apart from its mark or a hunk's ranges. Each hunk has just the lines that its header counts, and no `+` line in it passes for another kind | Reading those counts and the files' names, and that a good patch is accepted |
-| Passages | Each added line that isn't blank raises both questions about its whole passage. Every patch raises a question about who wrote it | What the `change` question shows, noticing a change in another diff format, and that ids stay the same from one build to the next |
+| Passages | Each added line that isn't blank raises both questions about its whole passage. Every patch raises a question about who wrote it. One that removes a line, or in which a rename is found, isn't releasable until its `change` is answered with authors | Finding renames, what the `change` question shows and when it's asked again, noticing a change in another diff format, and that ids stay the same from one build to the next |
 | Terms | A line raises a question if it contains a term exactly as it's listed, or has the term's letters with no gap except between its words | Reading a term or a line as letters and gaps, which folds case and divides a term into its words, and undoing git's escapes |
 | Loading | The decision is given each of the matter's patches, terms, consultants and permissions, and the answers to its questions, just as they're stored | That the routes store what they're sent, and refuse a missing or circular dependency |
 | Clearing | A cleared patch comes after all that it depends on. None of its questions is open, `unknown` or `confidential`. It has permission from everyone whom the table of answers names, on its own dates, its answers' dates, those of the earliest patch that has each passage, and any that were saved for a line and are earlier still. A patch that meets those conditions is cleared | Treating two spellings of a name as one party |
 | The report | It lists just the cleared patches as releasable, in order and with their stored versions. Every other patch is held, with its number of open questions, the parties that it needs (up to 100), whether it needs a rewrite, and the patches that it waits for | The line and the reason that are given for each hold, and that the route sends this report |
-| Revising | A question that's in both versions keeps its answer, and no answer is replaced, though one may gain `earliest` dates. An answer is carried to a new passage only if each of its lines had that answer. Lines that only moved keep an answer that they agree on, and a passage that they newly form loses an older answer that one of them contradicts. Answers that agree give the same parties a say | That the route applies this to both of a passage's questions, on every revision. Which `earliest` dates an answer gains, and that correcting or withdrawing one withdraws its copies |
+| Revising | A question that's in both versions keeps its answer, and no answer is replaced, though one may gain `earliest` dates. An answer is carried to a new passage only if each of its lines had that answer. Lines that only moved keep an answer that they agree on, and a passage that they newly form loses an older answer that one of them contradicts. Answers that agree give the same parties a say | That the route applies this to both of a passage's questions, and to a patch that only renames, on every revision. Which `earliest` dates an answer gains, and that correcting or withdrawing one withdraws its copies |
 | Earliest dates | Saving a line's dates never makes them later, and changes nothing else in any answer | That each withdrawal and revision saves its patch's dates, that they follow moved lines, what's shown as `earliest`, and that answering again drops them |
 | Advice | Recording a permission for everything clears just the patches in its `unblocks`. So does a rewrite, if it leaves the patch's dependencies and open questions, and what holds other patches, as they were. No such remedy clears more than the first | `unblocks_once_answered`, and the order of ties |
 | Access | A matter's patches, answers and counsel's records can be read only for someone on its team. Whatever the route, only counsel changes contracts, permissions, terms and the team, apart from those who join by invitation. Only engineers change patches and give answers | Signing in, who sees a matter's name and team, and that no reply to an outsider depends on what a matter holds |

@@ -31,6 +31,7 @@ pub fn examine(name: Str, patch: Patch, patterns: [Pattern]) -> Entry {
   claim result.written == patch.written and result.depends_on == patch.depends_on
   claim questions.asks_about_passages(result.questions, lines_of(patch))
   claim questions.asks_about_terms(result.questions, lines_of(patch), patterns)
+  claim questions.asks_about_change(result.questions, lines_of(patch))
   claim any question in result.questions { question.kind is :origin | :change }
 
   Entry {

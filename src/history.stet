@@ -6,7 +6,7 @@ import ./access { Viewer }
 import ./copies { Footprint }
 import ./dossier
 import ./facts { Answered, LineDates, Patch }
-import ./questions
+import ./questions { Kind }
 import ./regrouping
 import ./state { Rows }
 
@@ -86,19 +86,25 @@ pub fn remember(edit answers: Rows<Answered>, viewer: Viewer, patch: Patch) {
 }
 
 // Passes the saved dates of the lines that a revision regroups to the passages that they form.
-pub fn follow_moves(edit answers: Rows<Answered>, viewer: Viewer, previous: Patch, patch: Patch) {
+pub fn follow_moves(
+  edit answers: Rows<Answered>,
+  viewer: Viewer,
+  previous: Patch,
+  patch: Patch,
+  kind: Kind,
+) {
   claim only_backdates(answers, old answers, viewer)
   claim stays_in_matter(answers, old answers, viewer)
 
   before = questions.raised_by(dossier.lines_of(previous), [])
   after = questions.raised_by(dossier.lines_of(patch), [])
   var dates = LineDates()
-  for source in regrouping.regrouped(before, after, :origin) {
+  for source in regrouping.regrouped(before, after, kind) {
     answered = viewer.get(answers, source.id) else continue
     for line, had in answered.line_dates { dates[line] = had.or_earlier(dates.get(line) else had) }
   }
 
   if dates.is_empty() { return }
-  formed = regrouping.formed(before, after, :origin).map(question => copies.footprint(question))
+  formed = regrouping.formed(before, after, kind).map(question => copies.footprint(question))
   backdate_all(edit answers, viewer, formed, dates)
 }

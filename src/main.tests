@@ -913,6 +913,37 @@ test "a change is asked about again for a new removal or rename, and not for mov
   })
 }
 
+test "rewording a patch of renames keeps its answer and its earliest dates" with scenarios {
+  is_withdrawn = each(true, false)
+  with_server(() => {
+    team = matter_with_ann_and_bo()
+    text = rename("a.c", "x.c") + rename("b.c", "y.c")
+    _ = team.submit("later", text, [], august_1())
+    team.answer_all("later")
+    _ = team.submit("early", text, [], march_1())
+    if is_withdrawn { team.withdraw("early") }
+    expect team.submit("later", "Subject: Tidy up\n\n{text}", [], august_1()).status() == 200
+    expect team.held_for_acme().has("later") and team.earliest("later") == march_1()
+
+    _ = team.submit("later", rename("a.c", "y.c") + rename("b.c", "x.c"), [], august_1())
+    expect team.open_kinds() == ["change"]
+  })
+}
+
+test "going back to its old wording doesn't bring back an answer that was corrected"
+    with scenarios {
+  with_server(() => {
+    team = matter_with_ann_and_bo()
+    text = rename("old.c", "new.c")
+    _ = team.submit("fix", text)
+    team.answer_all("fix", by_bo)
+    _ = team.submit("fix", "Subject: Tidy up\n\n{text}")
+    team.answer_again("fix")
+    _ = team.submit("fix", text)
+    expect team.held_for_acme() == ["fix"]
+  })
+}
+
 test "saved answers still clear a patch, unless it both removes and adds" with scenarios {
   with_server(() => {
     team = matter_with_ann_and_bo()

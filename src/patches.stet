@@ -15,7 +15,7 @@ import ./history
 import ./ordering { Node }
 import ./patch_text
 import ./state { database, Rows, State }
-import ./questions { is_asked }
+import ./questions { Kind, is_asked }
 import ./dossier
 import ./regrouping { Changes }
 
@@ -120,10 +120,11 @@ fn submit(
     check_quota(patches)
 
     if previous is some(revised) {
+      kind = questions.kind_to_carry(dossier.lines_of(revised), dossier.lines_of(patch))
       history.remember(edit state.answers, viewer, revised)
-      keep_dates(edit state, viewer, name, revised, patch)
-      carries = keep_answers(edit state, viewer, revised, patch)
-      history.follow_moves(edit state.answers, viewer, revised, patch)
+      keep_dates(edit state, viewer, name, revised, patch, kind)
+      carries = keep_answers(edit state, viewer, revised, patch, kind)
+      history.follow_moves(edit state.answers, viewer, revised, patch, kind)
       save_carries(edit state.carries, edit tx, viewer, carries)
     }
 
@@ -147,11 +148,18 @@ spec fn only_adds_dates(now: Rows<Answered>, earlier: Rows<Answered>, viewer: Vi
 
 // A passage that two patches have is checked on the earlier one's dates. Once it's regrouped they
 // no longer share it, so its answer has to keep those dates.
-fn keep_dates(edit state: State, viewer: Viewer, name: Str, previous: Patch, patch: Patch) {
+fn keep_dates(
+  edit state: State,
+  viewer: Viewer,
+  name: Str,
+  previous: Patch,
+  patch: Patch,
+  kind: Kind,
+) {
   claim only_adds_dates(state.answers, (old state).answers, viewer)
 
   (before, after) = (dossier.examine(name, previous, []), dossier.examine(name, patch, []))
-  passages = regrouping.regrouped(before.questions, after.questions, :origin)
+  passages = regrouping.regrouped(before.questions, after.questions, kind)
   if passages.is_empty() { return }
   entries = viewer.all(state.patches).map((other, stored) => dossier.examine(other, stored, []))
   elsewhere = clearance.first_dates(entries.filter(entry => entry.name != name))
@@ -209,7 +217,13 @@ fn save_changes(edit answers: Rows<Answered>, viewer: Viewer, changes: Changes) 
   }
 }
 
-fn keep_answers(edit state: State, viewer: Viewer, previous: Patch, patch: Patch) -> List<Carry> {
+fn keep_answers(
+  edit state: State,
+  viewer: Viewer,
+  previous: Patch,
+  patch: Patch,
+  kind: Kind,
+) -> List<Carry> {
   // A saved answer is never replaced, and is withdrawn only if its question is new to the patch.
   claim every id: Text {
     if viewer.stored((old state).answers, id) is some(saved) {
@@ -222,11 +236,11 @@ fn keep_answers(edit state: State, viewer: Viewer, previous: Patch, patch: Patch
   after = questions.raised_by(dossier.lines_of(patch), [])
   var answers = Map<Text, Answered>()
   viewer.gather_answers(state, before + after, edit answers)
-  origin = regrouping.changes(before, after, :origin, answers)
+  authors = regrouping.changes(before, after, kind, answers)
   copying = regrouping.changes(before, after, :copying, answers)
-  save_changes(edit state.answers, viewer, origin)
+  save_changes(edit state.answers, viewer, authors)
   save_changes(edit state.answers, viewer, copying)
-  [origin.carry, copying.carry].filter_map(carry => carry)
+  [authors.carry, copying.carry].filter_map(carry => carry)
 }
 
 fn save_carries(edit saved: Rows<Carry>, edit tx: Tx, viewer: Viewer, carries: [Carry]) {

@@ -7,9 +7,11 @@ import json { Json }
 import sha256
 import ./escapes
 import ./patch_text { Line, Passage }
+import ./renames
 import ./terms { Pattern }
 
-// `origin` and `copying` are asked of each passage, and `change` of a patch that has none.
+// `origin` and `copying` are asked of each passage, and `change` of a patch that removes a line,
+// renames a file or has no passage.
 pub table Kind | prompt: Literal {
   origin       | "Who wrote this passage, and was it for a client?"
   copying      | "Was any of this passage copied or adapted from someone else's material?"
@@ -79,12 +81,69 @@ fn about_passages(lines: [Line]) -> List<Question> {
   questions
 }
 
-// A patch that only deletes or renames is still someone's work.
-fn about_change(lines: [Line]) -> Question {
-  removed = lines.filter(line => line.kind is :removed)
-  texts = (if removed.is_empty() { lines } else { removed[..] }).map(line => line.text)
-  id = question_id(:change, texts.sorted().join("\n"))
-  Question { id, kind: :change, text: texts.join("\n"), file: "", line: 1 }
+fn removed_lines(lines: [Line]) -> List<Text> {
+  lines.filter(line => line.kind is :removed).map(line => line.text)
+}
+
+// The id covers all that the patch removes, renames and adds, in any order. Earlier builds saved
+// answers under the first two forms, so those can't change.
+pub fn change_id(lines: [Line]) -> Text {
+  removed = removed_lines(lines)
+  var added = lines.filter(line => line.is_added_text()).map(line => "+{line.text}")
+  if removed.is_empty() and added.is_empty() {
+    return question_id(:change, lines.map(line => line.text).sorted().join("\n"))
+  }
+
+  if patch_text.foreign_change(lines) is some(passage) {
+    added.append(passage.text.split('\n').map(line => "+{line}"))
+  }
+
+  others = added + renames.found_in(lines)
+  if others.is_empty() { return question_id(:change, removed.sorted().join("\n")) }
+
+  // Its first two lines are out of order, so this subject can't equal one of those above.
+  effects = removed.map(line => "-{line}") + others
+  question_id(:change, "effects\n\n{effects.sorted().join("\n")}")
+}
+
+pub spec fn removes_or_renames(lines: [Line]) -> Bool {
+  (any line in lines { line.kind is :removed }) or not renames.found_in(lines).is_empty()
+}
+
+pub spec fn asks_about_change(questions: [Question], lines: [Line]) -> Bool {
+  if removes_or_renames(lines) {
+    any question in questions { question.kind is :change and question.id == change_id(lines) }
+  }
+}
+
+// Deleting and renaming are someone's work too, and so is any other patch that has no passage.
+fn about_change(lines: [Line], has_passages: Bool) -> Question? {
+  claim (result is none) == (has_passages and not removes_or_renames(lines))
+  claim if result is some(question) { question.kind is :change and question.id == change_id(lines) }
+
+  var shown = removed_lines(lines) + renames.found_in(lines)
+  if shown.is_empty() {
+    if has_passages { return none }
+    shown = lines.map(line => line.text)
+  }
+
+  Question { id: change_id(lines), kind: :change, text: shown.join("\n"), file: "", line: 1 }
+}
+
+// Returns the patch's renames in a fixed order, or none unless they're all that it does.
+fn only_renames(lines: [Line]) -> List<Text>? {
+  if lines.any(line => line.kind is :removed or line.is_added_text()) { return none }
+  found = renames.found_in(lines)
+  if found.is_empty() or patch_text.foreign_change(lines) is not none { return none }
+  found.sorted()
+}
+
+// Returns the kind of question about authors whose answers a revision may have to carry over.
+// That's `change` for a patch that only renames, and still renames the same, since its id covers
+// its headers.
+pub fn kind_to_carry(before: [Line], after: [Line]) -> Kind {
+  renamed = only_renames(before) else return :origin
+  if only_renames(after) == renamed { :change } else { :origin }
 }
 
 // The id covers the terms too, so a line is asked about again if it has a newly listed one.
@@ -147,12 +206,11 @@ pub fn raised_by(lines: [Line], patterns: [Pattern]) -> List<Question> {
   claim asks_about_passages(result, lines)
   claim asks_about_terms(result, lines, patterns)
   claim any question in result { question.kind is :origin | :change }
-  claim if any line in lines { line.kind is :removed } {
-    any question in result { question.kind is :change }
-  }
+  claim asks_about_change(result, lines)
 
   var questions = about_passages(lines)
-  if not questions.any(question => question.kind is :origin) { questions.push(about_change(lines)) }
+  has_passages = questions.any(question => question.kind is :origin)
+  if about_change(lines, has_passages) is some(question) { questions.push(question) }
   if patch_text.foreign_change(lines) is some(passage) { questions.append(about_passage(passage)) }
   questions + about_terms(lines, patterns) + about_escaped_terms(lines, patterns)
 }

@@ -1,4 +1,4 @@
-import ./samples { diff }
+import ./samples { diff, removal, rename }
 
 fn asked(text: Str, listed: [Str] = []) -> List<(Kind, Text)> {
   raised_by(patch_text.parse(text), listed.map(term => Pattern(term))).map(it => (it.kind, it.text))
@@ -30,7 +30,31 @@ test "escapes add no question about a term that's in plain sight" {
 
 test "a patch that adds no text is asked about as a whole" {
   expect asked("--- a/x\n+++ b/x\n@@ -1,2 +0,0 @@\n-a\n-b\n") == [(:change, "a\nb")]
-  expect asked("diff --git a/x b/y") == [(:change, "diff --git a/x b/y")]
+  expect asked("diff --git a/x b/y") == [(:change, "rename from x\nrename to y")]
+  mode = "diff --git a/x b/x\nold mode 100644\nnew mode 100755"
+  expect asked(mode) == [(:change, mode)]
+}
+
+test "a patch with passages is asked about its removals and renames, in one question" {
+  expect asked(removal(["b"]) + diff(["c"]) + removal(["a"]) + rename("x", "y"))
+    == [(:origin, "c"), (:copying, "c"), (:change, "b\na\nrename from x\nrename to y")]
+}
+
+test "changes that only look alike don't share a question" {
+  texts = [
+    removal(["a"]),
+    removal(["a"]) + "1a\nb\n.\n",
+    removal(["a", "b"]),
+    removal(["a"]) + diff(["b"]),
+    removal(["b"]) + diff(["a"]),
+    removal(["a"]) + diff(["b", "b"]),
+    removal(["effects", "", "+b", "-a"]),
+    removal(["a", "rename from x", "rename to y"]),
+    removal(["a"]) + rename("x", "y"),
+    removal(["a"]) + rename("x", "y") + rename("v", "w"),
+    removal(["a"]) + rename("x", "w") + rename("v", "y"),
+  ]
+  expect Set.of(texts.map(text => change_id(patch_text.parse(text)))).size == texts.size
 }
 
 // The formats that GNU patch applies. It also skips any indent of spaces, tabs and X's.
@@ -112,4 +136,6 @@ test "each kind of question has the id that earlier builds gave it" {
   expect ids("--- a/x\n+++ b/x\n@@ -1,2 +0,0 @@\n-b\n-a\n").keys()
     == ["7edc55f06ce7ed4a9818bb929335cdf5"]
   expect ids("diff --git a/x b/y").keys() == ["16a018fd989b3cf1a8ca027b4c47bc28"]
+  expect ids(removal(["a"]) + diff(["b"]) + rename("x", "y"))
+    .has("68df533490b6cbbea640ea8b18b87f1a")
 }

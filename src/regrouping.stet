@@ -1,6 +1,6 @@
 // Carries answers over to passages that a revision made only by moving lines, as when it splits a
 // passage, joins two or reorders one. A passage that moves whole needs none of this, since its
-// questions keep their ids.
+// questions keep their ids. The renames of a patch that does nothing else count as a passage here.
 part proofs/regrouping
 
 import ./copies { Carry }
@@ -357,11 +357,12 @@ pub spec fn only_moved(
   answered: Answered,
   before: [Question],
   after: [Question],
+  kind: Kind,
   answers: Map<Text, Answered>,
 ) -> Bool {
   opaque
   any passage in after {
-    passage.id == id and passage.kind is :origin | :copying and every line: Text {
+    passage.id == id and passage.kind == kind and every line: Text {
       if holds(passage, line) {
         any source in before {
           source.kind == passage.kind
@@ -397,7 +398,7 @@ pub fn changes(
   kind: Kind,
   answers: Map<Text, Answered>,
 ) -> Changes {
-  require kind is :origin | :copying
+  require kind is not :term
 
   claim follows_moves(
     result,
@@ -410,7 +411,7 @@ pub fn changes(
   // The harms: an answer is overwritten, a new or changed line gets an answer that nobody gave for
   // it, or a question that's in both versions is asked again.
   claim every (id, answered) in result.carried {
-    not answers.has(id) and only_moved(id, answered, before, after, answers)
+    not answers.has(id) and only_moved(id, answered, before, after, kind, answers)
   }
 
   claim every id in result.reopened { is_asked(after, id) and not is_asked(before, id) }
@@ -418,7 +419,9 @@ pub fn changes(
   (gone, came) = (only_in(before, after, kind), only_in(after, before, kind))
   Changes { carried, reopened, carry } = regroup(gone, came, answers)
   spec sources = sources_in(gone, came)
-  prove every (id, answered) in carried { only_moved(id, answered, before, after, answers) } by {
+  prove every (id, answered) in carried {
+    only_moved(id, answered, before, after, kind, answers)
+  } by {
     if came.first_where(it => it.id == id and inherits(it, answered, sources, answers))
         is some(passage) {
       inherited_only_moved(passage, answered, sources, before, after, answers)

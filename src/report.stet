@@ -143,6 +143,14 @@ spec fn has_passages_answered(viewer: Viewer, state: State, lines: [Line]) -> Bo
   }
 }
 
+// Whether someone has said who made the patch's removals and renames.
+spec fn has_change_answered(viewer: Viewer, state: State, lines: [Line]) -> Bool {
+  if questions.removes_or_renames(lines) {
+    viewer.stored(state.answers, questions.change_id(lines))?.answer
+      is some(:own_time(_) | :for_client(_))
+  }
+}
+
 // This runs from the stored rows to the report, so that no rule is lost between two claims.
 pub proof fn releasable_is_answered_for(
   viewer: Viewer,
@@ -164,6 +172,7 @@ pub proof fn releasable_is_answered_for(
 
   claim has_terms_answered(viewer, state, dossier.lines_of(patch), known.patterns)
   claim has_passages_answered(viewer, state, dossier.lines_of(patch))
+  claim has_change_answered(viewer, state, dossier.lines_of(patch))
 
   if known.entries.first_where(it => may_go_out(known, it, releasable[at], releasable[..at]))
       is some(entry) {

@@ -92,6 +92,27 @@ def check_largest_patch(path):
     call("ed", "DELETE", path + "/patches/big")
 
 
+def check_largest_changes(path):
+    """Rewords and redates the patches that have the most removals and the most renames."""
+    removals = "--- a/f\n+++ b/f\n@@ -1,9994 +0,0 @@\n" + "".join(f"-{n:050}\n" for n in range(9994))
+    renames = [f"diff --git a/{n:015}.c b/{n:015}.h\n" for n in range(9999)]
+    own = {"type": "own_time", "authors": [f"author{n}" for n in range(10)]}
+
+    def put(text, day):
+        body = {"text": text, "written": {"from": day, "to": day}, "depends_on": []}
+        call("ed", "PUT", path + "/patches/big", body)
+
+    for text in (removals + renames[0], "".join(renames)):
+        put(text, "2026-08-01")
+        [change] = call("ed", "GET", path + "/questions")["questions"]
+        call("ed", "POST", path + "/patches/big/answers", {"answers": [{"question": change["id"], "answer": own}]})
+        put(text, "2025-08-01")
+        put("Subject: Tidy up\n" + text, "2026-08-01")
+        [held] = call("ed", "GET", path + "/report")["held"]
+        assert [it["party"] for it in held["needs_permission"]] == ["client 98", "client 99"]
+        call("ed", "DELETE", path + "/patches/big")
+
+
 def check_most_regrouping():
     """Regroups the largest patches until the quota stops it, and corrects an answer that all of one's came from."""
     path = "/matters/" + call("cora", "POST", "/matters", {"project": "git"})["id"]
@@ -140,6 +161,7 @@ try:
     check_most_regrouping()
     matter = open_matter()
     check_largest_patch(matter)
+    check_largest_changes(matter)
     names, versions = fill(matter)
     assert len(call("ed", "GET", matter + "/report")["held"][0]["needs_permission"]) == 100
 

@@ -49,11 +49,11 @@ proof fn inherited_only_moved(
   after: [Question],
   answers: Map<Text, Answered>,
 ) {
-  require after.has(passage), passage.kind is :origin | :copying
+  require after.has(passage)
   require every source in sources { source.kind == passage.kind and before.has(source) }
   require inherits(passage, answered, sources, answers)
 
-  claim only_moved(passage.id, answered, before, after, answers)
+  claim only_moved(passage.id, answered, before, after, passage.kind, answers)
 
   prove every line: Text {
     if holds(passage, line) {
