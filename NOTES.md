@@ -1,16 +1,9 @@
 # Notes
 
 ## Open questions about the spec
-- When moved lines form a passage that already has a different answer, which answer is right? Either
-  could be the one that names a client, so for now rule 3 comes before rules 4 and 7, and the question
-  is reopened. That also holds any other patch with the passage until it's answered. The alternative is
-  for the later answer to win, which could clear that other patch without anyone being asked.
-- Should an answer about a line hold other passages that have it? Today answers that were given
-  separately are independent, so a line can be a client's in one passage and cleared in another. The
-  alternative would let a line such as `}` hold almost everything.
-- Who may sign up? Today anyone who can reach the server may, and the quotas let one account store more
-  than a server's memory: 100 matters, each of 200,000 answers. The alternatives are to let in only
-  people who are invited, or to have a quota of bytes.
+- Should redating the earliest patch to *before* a contract clear its text? Today it can, since those are
+  then the earliest dates under which any patch has had it, and dates are taken on trust. The alternative
+  is to check all the dates that it has had, which would also hold text that a client's patch only reused.
 
 ## Rules that must always hold
 1. A patch is never cleared while it depends on an uncleared one, and it's listed after all that it
@@ -56,12 +49,14 @@
   A passage that gains, loses or changes a line is reopened as a whole, unless its new text has been
   answered before.
 - If moved lines form a passage that's new to the patch but was answered before, that answer stands
-  unless one of the lines has an answer that disagrees. Then it's withdrawn.
+  unless one of the lines has an answer that disagrees. Then it's withdrawn, since either could name a client.
+  Here rule 3 comes before rules 4 and 7.
 - Two answers agree if they make the same choice and name the same parties, in any order. If they name
   authors, they also have to be for the same dates, including any that regrouping kept. Dates that a
   withdrawn or revised patch left behind make no difference.
 - Correcting or withdrawing an answer also withdraws those that regrouping copied to or from it, in any
-  patch, if they share a line with it. Answers that were given separately don't affect each other.
+  patch, if they share a line with it. Answers that were given separately are independent, even about the
+  same line.
 - If a passage is regrouped while another patch has it, its answer also keeps the dates of the earliest
   patch that has it then, until it's given again. An answer with several kept dates shows the earliest.
 - Moved lines take their earliest dates to the passages that they form, and a joined passage is checked

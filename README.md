@@ -13,6 +13,8 @@ releasable patches in order, what holds the rest, and which permission or rewrit
     tmp/main
 
 It listens on 127.0.0.1:8080 (`HOST`, `PORT`) and keeps its data in data/ (`DATA`), unencrypted.
+**It's meant for a firm's private network.** Anyone who can reach it may sign up, and one account's quotas
+can exceed a server's memory.
 
 ```sh
 call() { curl -s -X "$2" "127.0.0.1:${PORT:-8080}$3" -H "Authorization: Bearer $1" ${4:+--json "$4"}; echo; }
