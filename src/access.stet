@@ -60,6 +60,14 @@ pub spec fn Viewer.stored<T: Copy + Owned + store.Row>(self, rows: Rows<T>, name
   (try rows.row((@reader.owner, name))).read(@reader)
 }
 
+// Whether each answer that was saved or removed is the matter's own, which `State.rules` needs.
+pub spec fn Viewer.owns_changes(self, now: Rows<Answered>, earlier: Rows<Answered>) -> Bool {
+  every key: (Text, Text) {
+    identical(now.row(key), earlier.row(key))
+      or (key.0 == @matter() and (now.row(key) is none or now.row(key)?.owner == @matter()))
+  }
+}
+
 pub fn Viewer.get<T: Copy + Owned + store.Row>(self, rows: Rows<T>, name: Str) -> T? {
   claim identical(result, @stored(rows, name))
 

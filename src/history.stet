@@ -23,14 +23,6 @@ spec fn only_backdates(now: Rows<Answered>, earlier: Rows<Answered>, viewer: Vie
   }
 }
 
-// Whether each row that changed is the matter's own. `State.rules` needs that.
-spec fn stays_in_matter(now: Rows<Answered>, earlier: Rows<Answered>, viewer: Viewer) -> Bool {
-  every key: (Text, Text) {
-    identical(now.row(key), earlier.row(key))
-      or (key.0 == viewer.matter() and now.row(key)?.owner == viewer.matter())
-  }
-}
-
 spec fn has_dates(answered: Answered?, lines: [u64], dates: LineDates) -> Bool {
   every line in lines {
     if answered is some(saved) and dates.get(line) is some(had) {
@@ -41,7 +33,7 @@ spec fn has_dates(answered: Answered?, lines: [u64], dates: LineDates) -> Bool {
 
 fn backdate(edit answers: Rows<Answered>, viewer: Viewer, text: Footprint, dates: LineDates) {
   claim only_backdates(answers, old answers, viewer)
-  claim stays_in_matter(answers, old answers, viewer)
+  claim viewer.owns_changes(answers, old answers)
   claim has_dates(viewer.stored(answers, text.id), text.lines, dates)
 
   answered = viewer.get(answers, text.id) else return
@@ -58,7 +50,7 @@ fn backdate_all(
   dates: LineDates,
 ) {
   claim only_backdates(answers, old answers, viewer)
-  claim stays_in_matter(answers, old answers, viewer)
+  claim viewer.owns_changes(answers, old answers)
   claim every text in asked {
     has_dates(viewer.stored(answers, text.id), text.lines, dates)
   }
@@ -76,7 +68,7 @@ fn backdate_all(
 // Saves the dates of a patch that's being withdrawn or revised.
 pub fn remember(edit answers: Rows<Answered>, viewer: Viewer, patch: Patch) {
   claim only_backdates(answers, old answers, viewer)
-  claim stays_in_matter(answers, old answers, viewer)
+  claim viewer.owns_changes(answers, old answers)
 
   asked = questions.raised_by(dossier.lines_of(patch), [])
     .filter(question => question.kind is :origin | :change)
@@ -94,7 +86,7 @@ pub fn follow_moves(
   kind: Kind,
 ) {
   claim only_backdates(answers, old answers, viewer)
-  claim stays_in_matter(answers, old answers, viewer)
+  claim viewer.owns_changes(answers, old answers)
 
   before = questions.raised_by(dossier.lines_of(previous), [])
   after = questions.raised_by(dossier.lines_of(patch), [])

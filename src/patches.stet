@@ -156,6 +156,7 @@ fn keep_dates(
   patch: Patch,
   kind: Kind,
 ) {
+  claim viewer.owns_changes(state.answers, (old state).answers)
   claim only_adds_dates(state.answers, (old state).answers, viewer)
 
   (before, after) = (dossier.examine(name, previous, []), dossier.examine(name, patch, []))
@@ -199,6 +200,7 @@ spec fn shows_changes(
 
 fn save_changes(edit answers: Rows<Answered>, viewer: Viewer, changes: Changes) {
   claim shows_changes(answers, old answers, viewer, changes.reopened, changes.carried)
+  claim viewer.owns_changes(answers, old answers)
   claim every key: (Text, Text) {
     if key.0 != viewer.matter() { identical(answers.row(key), (old answers).row(key)) }
   }
@@ -224,6 +226,8 @@ fn keep_answers(
   patch: Patch,
   kind: Kind,
 ) -> List<Carry> {
+  claim viewer.owns_changes(state.answers, (old state).answers)
+
   // A saved answer is never replaced, and is withdrawn only if its question is new to the patch.
   claim every id: Text {
     if viewer.stored((old state).answers, id) is some(saved) {
