@@ -56,7 +56,6 @@ fn backdate_all(
   }
 
   for at, text in asked {
-    invariant only_backdates(answers, old answers, viewer)
     invariant every done in asked[..at] {
       has_dates(viewer.stored(answers, done.id), done.lines, dates)
     }

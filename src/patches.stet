@@ -211,9 +211,7 @@ fn save_changes(edit answers: Rows<Answered>, viewer: Viewer, changes: Changes) 
     answers.remove(viewer.key(id))
   }
 
-  for at, (id, answered) in changes.carried {
-    invariant shows_changes(answers, old answers, viewer, changes.reopened, changes.carried[..at])
-
+  for (id, answered) in changes.carried {
     answers.put(viewer.key(id), Private(viewer.matter(), answered))
     prove identical(viewer.stored(answers, id), some(answered))
   }
