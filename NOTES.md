@@ -1,9 +1,7 @@
 # Notes
 
 ## Open questions about the spec
-- Should redating the earliest patch to *before* a contract clear its text? Today it can, since those are
-  then the earliest dates under which any patch has had it, and dates are taken on trust. The alternative
-  is to check all the dates that it has had, which would also hold text that a client's patch only reused.
+None.
 
 ## Rules that must always hold
 1. A patch is never cleared while it depends on an uncleared one, and it's listed after all that it
@@ -19,8 +17,12 @@
    any of it.
 7. I'm not asked again about a line whose text and terms haven't changed, even by a new build.
 8. Text that was first written under a client's contract isn't cleared just because the patch that first
-   had it is withdrawn, rewritten or redated.
+   had it is withdrawn, rewritten or given later dates.
 9. No patch is cleared until someone has said who made its removals and renames.
+10. A statement never changes an answer that's already there, and never calls a line with a confidential
+    term harmless.
+11. No patch is cleared on a statement's general answer for a line that its exceptions set apart.
+12. Once a statement is withdrawn, nothing is cleared on its word.
 
 ## Other rules
 - A contract claims work done in a consultant's own time if the work's dates touch it, even by a day.
@@ -34,7 +36,8 @@
 - Two patches that only rename share an answer only if their other text, such as the commit message, is the
   same too. That's how stored answers keep working. A revision with the same renames keeps its answer.
 - Counsel sees each answer and who gave it, and may withdraw it, but needn't approve it. Dates and
-  answers are otherwise taken on trust.
+  answers are otherwise taken on trust. So redating a patch to before a contract can clear its text, as
+  submitting an older patch can.
 - Finding a term ignores invisible characters, and forms such as full-width letters. It takes the
   Turkish `ı` and `İ` for `i`.
 - Any of Unicode's spaces and dashes is one in a term or a line, so `Smith–Jones` has two words.
@@ -61,6 +64,13 @@
   patch that has it then, until it's given again. An answer with several kept dates shows the earliest.
 - Moved lines take their earliest dates to the passages that they form, and a joined passage is checked
   on those of each of its lines. Answering again drops them from that answer, and not from its copies.
+- An exception's `file` also matches a file's whole name if questions show only its end, and its plain name
+  if git has quoted it. Its `lines` start at 1, and may run past the patch's end.
+- A statement says nothing of text in another diff format, so it never disagrees with an answer about it.
+  Ids in `keep` that it doesn't disagree with are ignored.
+- A statement's answers have its note. Withdrawn statements count toward the 2,000.
+- An answer that regrouping made from several statements' shows one of them, and is withdrawn with any.
+  So is whatever is made from that answer later.
 - Among remedies that unblock as much, a permission comes before a rewrite.
 - A held patch lists at most 100 permissions and 100 rewrites at a time.
 - Releasable patches are in the order of their names, as far as dependencies allow.

@@ -85,7 +85,7 @@ in all three.
 A passage is checked against contracts on its patch's dates, those that it was answered under, those of
 the earliest patch that has it, and the earliest under which any patch has had it since its origin was
 last answered. The *earliest* dates are those that end first, or else begin first. They go on counting
-if that patch is withdrawn, rewritten or redated, and once no patch has the passage under them, its
+if that patch is withdrawn, rewritten or given later dates, and once no patch has the passage under them, its
 answer shows them as `earliest`, unless they're its `written`. **Answering again drops them.** So to put
 a mistaken submission right, withdraw or revise it, and then answer again. The same goes for a `change`.
 
