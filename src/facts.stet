@@ -94,6 +94,40 @@ pub type Answer =
 
 pub Answer is Json { tag = :member("type") }
 
+// What a statement says to one kind of question. In JSON it's an answer, or "ask" to say nothing.
+pub type Said = answer(Answer) | nothing(Ask)
+pub type Ask = ask
+pub Said is Json { tag = :untagged }
+
+// These count the lines of a patch's text, and both are included.
+pub data LineRange { from: Int, to: Int }
+  where 1 <= from <= to, "must start at line 1 or later, and can't end before it starts"
+
+pub data Exception {
+  file: Text? = none,
+  lines: LineRange? = none,
+  origin: Said? = none,
+  copying: Said? = none,
+}
+  where (file is none) != (lines is none) and (origin is not none or copying is not none),
+    "must have either a file or lines, and an origin, a copying or both"
+
+pub Exception is Json
+
+pub type Exceptions = List<Exception> where it.size <= 100, "must have at most 100 exceptions"
+
+// A statement, as it's sent. `keep` has the ids of answers that may disagree with it.
+pub data Wording {
+  version: Text,
+  origin: Said,
+  copying: Said,
+  except: Exceptions = [],
+  keep: List<Text> = [],
+  note: Note = "",
+}
+
+pub Wording is Json
+
 pub type LineDates = Map<u64, Period>  // by the line's hash
 
 // `written` is the dates of the patch in which the question was answered. They stay with the
@@ -152,7 +186,7 @@ pub fn Answered.former_dates(self, first: Period) -> List<Period> {
 // What an answer says, however its names were typed or ordered. Parties are given by their keys,
 // and dates only count for work that has authors.
 pub type Gist =
-  | work(authors: List<Text>, client: Text?, dates: (Period, Period?))
+  | work(authors: List<Text>, client: Text?, dates: (Period, Period?)?)
   | original
   | copied(owner: Text)
   | unknown
@@ -167,9 +201,11 @@ fn keys_of(authors: [Party]) -> List<Text> {
   Set.of(authors.map(author => author.key)).keys().sorted()
 }
 
-pub fn Answered.gist(self) -> Gist {
-  dates = (@written, @earliest)
-  match @answer {
+pub fn Answered.gist(self) -> Gist { @answer.gist((@written, @earliest)) }
+
+// Without dates, it's just the choice and the parties.
+pub fn Answer.gist(self, dates: (Period, Period?)? = none) -> Gist {
+  match self {
     :own_time(work) => :work(authors: keys_of(work.authors), client: none, dates)
     :for_client(work) => :work(authors: keys_of(work.authors), client: work.client.key, dates)
     :original => :original

@@ -34,7 +34,7 @@ pub fn question_id(kind: Kind, subject: Str) -> Text {
 }
 
 // Thousands of questions may each hold a copy, so a very long name keeps only its end.
-fn shown_name(file: Str) -> Str { file.last_bytes(200) }
+pub fn shown_name(file: Str) -> Str { file.last_bytes(200) }
 
 // Whether one of the questions shows this text, under an id that's made from its kind and that
 // text.

@@ -30,3 +30,19 @@ pub fn period(from: Str, to: Str) -> Period { Period { from: date(from), to: dat
 pub fn march() -> Period { period("2026-03-01", "2026-03-31") }
 
 pub fn party(name: Str) -> Party { Party.read(name) else panic("a test has a bad name") }
+
+// A patch that raises seven questions. Its passages are at lines 5 and 6, 8 and 12.
+pub const net_and_vendor = """
+  --- a/net.c
+  +++ b/net.c
+  @@ -1,1 +1,4 @@
+  -once();
+  +a();
+  +b();
+  +
+  +c();
+  --- a/vendor/z.c
+  +++ b/vendor/z.c
+  @@ -1,0 +1,1 @@
+  +inflate();
+  """

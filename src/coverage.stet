@@ -1,0 +1,123 @@
+// Works out what a statement says to each of a patch's questions, from what their lines take.
+import ./dossier
+import ./facts { Answer, Exception, Gist, Said, Wording }
+import ./patch_text { Line }
+import ./questions { Kind, Question }
+
+// Git quotes a name that has an unusual character, and it then keeps its a/ or b/.
+fn unquoted(file: Str) -> Str {
+  quoted = file.strip_prefix("\"") else return file
+  quoted.strip_prefix("b/") else quoted.trim_prefix("a/")
+}
+
+// A folder is looked for in the whole name, since questions only show the end of a long one.
+fn names(given: Str, file: Str) -> Bool {
+  if given.ends_with("/") { return unquoted(file).starts_with(unquoted(given)) }
+  given == file or given == questions.shown_name(file)
+}
+
+fn covers(exception: Exception, line: Line) -> Bool {
+  (exception.lines is some(range) and range.from <= line.number <= range.to)
+    or (exception.file is some(given) and names(given, line.file))
+}
+
+// Returns the position of the first exception that covers no added or removed line.
+pub fn idle_exception(wording: Wording, lines: [Line]) -> Int? {
+  wording.except.find_where(exception => {
+    not lines.any(line => line.kind is :added | :removed and covers(exception, line))
+  })
+}
+
+fn suits(kind: Kind, said: Said?) -> Bool {
+  if said is some(:answer(answer)) { dossier.suits(kind, answer) } else { true }
+}
+
+// Whether each answer in it is one of its question's choices.
+pub fn is_suitable(wording: Wording) -> Bool {
+  suits(:origin, wording.origin)
+    and suits(:copying, wording.copying)
+    and wording.except.all(it => suits(:origin, it.origin) and suits(:copying, it.copying))
+}
+
+// An answer with its gist, which may be compared for every line of the patch.
+type Word { answer: Answer, gist: Gist }
+
+fn word_for(said: Said) -> Word? {
+  :answer(answer) = said else return none
+  Word { answer, gist: answer.gist() }
+}
+
+// All that a question's lines take. It's divided if two of those answers disagree.
+pub type Tally { first: Word? = none, is_divided: Bool = false, has_ask: Bool = false }
+
+fn Tally.add(edit self, word: Word?) {
+  match (word, @first) {
+    (none, _) => @has_ask = true
+    (some(_), none) => @first = word
+    (some(next), some(first)) => if next.gist != first.gist { @is_divided = true }
+  }
+}
+
+// Returns the answer that all of the lines take, if there is one.
+pub fn Tally.agreed(self) -> Answer? {
+  if @is_divided or @has_ask { none } else { @first?.answer }
+}
+
+// Whether any of the lines takes another choice, or other parties.
+pub fn Tally.disagrees_with(self, saved: Answer) -> Bool {
+  @is_divided or (@first is some(first) and first.gist != saved.gist())
+}
+
+// What a statement says about origin, or about copying, with the exceptions that speak of that.
+type Topic { own: Word?, exceptions: List<(Exception, Word?)> }
+
+fn Topic.new(wording: Wording, kind: Kind) -> Topic {
+  Topic {
+    own: word_for(if kind is :copying { wording.copying } else { wording.origin }),
+    exceptions: wording.except.filter_map(it => {
+      (it, word_for(try if kind is :copying { it.copying } else { it.origin }))
+    }),
+  }
+}
+
+fn Topic.tally_line(self, line: Line, edit tally: Tally) {
+  var is_excepted = false
+  for (exception, word) in @exceptions {
+    if covers(exception, line) {
+      tally.add(word)
+      is_excepted = true
+    }
+  }
+
+  if not is_excepted { tally.add(@own) }
+}
+
+fn lines_in(passage: Question, lines: [Line]) -> [Line] {
+  from lines
+
+  lines[passage.line - 1..passage.line + passage.text.count("\n")]
+}
+
+fn Topic.tally_question(self, question: Question, lines: [Line], edit tally: Tally) {
+  if question.kind is :change {
+    tally.add(@own)
+    for (_, word) in @exceptions { tally.add(word) }
+  } else if question.kind is :term or lines[question.line - 1].kind is not :added {
+    tally.add(none)  // Text in another diff format is among the headers.
+  } else {
+    for line in lines_in(question, lines) { @tally_line(line, edit tally) }
+  }
+}
+
+// Returns a tally for the id of each question in `asked`, which are those that the lines raise.
+pub fn tally(wording: Wording, lines: [Line], asked: [Question]) -> Map<Text, Tally> {
+  (origin, copying) = (Topic(wording, :origin), Topic(wording, :copying))
+  var tallies = Map<Text, Tally>()
+  for question in asked {
+    topic = if question.kind is :copying { copying } else { origin }
+    edit so_far = tallies.get_or_insert(question.id, Tally {})
+    topic.tally_question(question, lines, edit so_far)
+  }
+
+  tallies
+}
