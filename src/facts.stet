@@ -128,13 +128,17 @@ pub data Wording {
 
 pub Wording is Json
 
+// `written` is the dates that the patch had when the statement was made.
+pub data Statement { wording: Wording, patch: Text, written: Period, by: Text, at: Moment }
+
 pub type LineDates = Map<u64, Period>  // by the line's hash
 
 // `written` is the dates of the patch in which the question was answered. They stay with the
 // answer, so resubmitting the same text under later dates doesn't take it out of a contract.
 // `earliest` is the dates of the earliest patch that had these lines before they were regrouped.
 // `line_dates` has each line's earliest dates in a patch that has since been revised or withdrawn,
-// if they're before `written`.
+// if they're before `written`. `statements` has the id of the statement that gave the answer, if
+// any.
 pub data Answered {
   answer: Answer,
   note: Note,
@@ -143,6 +147,7 @@ pub data Answered {
   at: Moment,
   earliest: Period? = none,
   line_dates: LineDates = Map(),
+  statements: List<Text> = [],
 }
 
 pub fn Answered.dates_of(self, line: u64) -> Period { @line_dates.get(line) else @written }

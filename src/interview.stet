@@ -38,6 +38,7 @@ data AnswerView is Json {
   earliest: Period?,
   by: Text,
   at: Moment,
+  statement: Text?,
 }
 
 data QuestionView is Json {
@@ -69,7 +70,7 @@ fn view_answer(answered: Answered, first: Period) -> AnswerView {
   var earliest = answered.earliest
   for dates in answered.former_dates(first) { earliest = dates.or_earlier(earliest else dates) }
   Answered { answer, note, written, by, at, .. } = answered
-  AnswerView { answer, note, written, earliest, by, at }
+  AnswerView { answer, note, written, earliest, by, at, statement: answered.statements.first() }
 }
 
 fn view(known: Dossier, firsts: FirstDates, entry: Entry, question: Question) -> QuestionView {

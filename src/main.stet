@@ -18,6 +18,7 @@ import ./matters
 import ./patches
 import ./report
 import ./state { database }
+import ./statements
 
 // A matter's rows can only be read for someone who is on its team.
 claim never uses private_rows.read_as except [access.viewer_for, access.writer_for]
@@ -28,6 +29,7 @@ fn add_routes(edit router: http.Router<Text>) {
   counsel.add_routes(edit router)
   patches.add_routes(edit router)
   interview.add_routes(edit router)
+  statements.add_routes(edit router)
   report.add_routes(edit router)
   router.health("/healthz", () => true)
 }

@@ -7,7 +7,7 @@ import server/request_search
 import server/scenarios { Reply, TestClient, anonymous, as_user, day, kill, start, wait }
 import server/two_worlds
 import ./facts { Period, Scope }
-import ./samples { diff, march, period, removal, rename }
+import ./samples { diff, march, net_and_vendor, period, removal, rename }
 
 fn with_server(scenario: fn()) { scenarios.run(main, scenario) }
 
@@ -1021,6 +1021,217 @@ test "whatever fails, an acknowledged answer is kept and no patch is cleared wit
   })
 }
 
+// A matter with the patch `p`, which raises seven questions.
+fn matter_with_p(written: Period = august_1()) -> Team {
+  team = matter_with_ann_and_bo()
+  expect team.submit("p", net_and_vendor, [], written).status() == 201
+  team
+}
+
+const original = `{"type":"original"}`
+
+fn Team.version(self, patch: Str) -> Text {
+  @counsel.get("{@path}/patches/{patch}").text_at("version")
+}
+
+// Returns a statement that the patch is original, with any `more` members.
+fn wording(version: Str, more: Str = "", origin: Str = by_ann) -> Text {
+  rest = if more.is_empty() { "" } else { ",{more}" }
+  "\{\"version\":\"{version}\",\"origin\":{origin},\"copying\":{original}{rest}}"
+}
+
+fn Team.send_statement(self, patch: Str, body: Str) -> Reply {
+  @engineer.post("{@path}/patches/{patch}/statements", body)
+}
+
+// Makes a statement on the patch's current version.
+fn Team.state(self, patch: Str, more: Str = "", origin: Str = by_ann) -> Reply {
+  @send_statement(patch, wording(@version(patch), more, origin))
+}
+
+// Returns how many questions a statement answered, and how many it left.
+fn counts(reply: Reply) -> (Int, Int) {
+  expect reply.status() == 201
+  (reply.int_at("answered"), reply.int_at("open_questions"))
+}
+
+fn Team.statements(self, query: Str = "") -> Reply { @counsel.get("{@path}/statements?{query}") }
+
+// Returns the patch's open questions, each as its kind and its line.
+fn Team.left_open(self, patch: Str) -> List<Text> {
+  page = @questions("patch={patch}")
+  List.filled_by(page.int_at("total"), at => {
+    "{page.text_at("questions.{at}.kind")} {page.int_at("questions.{at}.line")}"
+  })
+}
+
+data ShownStatement is json.Json { statement: Text? = none }
+
+// Returns the statement that each of the patch's answers shows, or "" if it shows none.
+fn Team.stated_by(self, patch: Str) -> List<Text> {
+  page = @questions("patch={patch}&answered=true")
+  List.filled_by(page.int_at("total"), at => {
+    json.decode<ShownStatement>(page.json_at("questions.{at}.given")).statement else ""
+  })
+}
+
+test "one statement answers a whole patch, and outlasts a kill" with scenarios {
+  with_server(() => {
+    team = matter_with_p()
+    reply = team.state("p")
+    expect counts(reply) == (7, 0) and team.releasable() == ["p"]
+
+    kill()
+    start([])
+    id = reply.text_at("id")
+    expect team.statements().text_at("statements.0.id") == id
+    expect team.stated_by("p") == List.filled(7, id)
+  })
+}
+
+test "a statement's answers are checked against contracts" with scenarios {
+  with_server(() => {
+    team = matter_with_p(march_1())
+    expect counts(team.state("p")) == (7, 0) and team.held_for_acme() == ["p"]
+  })
+}
+
+test "a statement leaves a line with a term to be answered" with scenarios {
+  with_server(() => {
+    team = matter_with_p()
+    _ = team.list_term("inflate")
+    expect counts(team.state("p")) == (7, 1)
+    expect team.left_open("p") == ["term 12"] and team.releasable().is_empty()
+    team.answer_all("p")
+    expect team.releasable() == ["p"]
+  })
+}
+
+const vendor_is_zeds = `"except":[{"file":"vendor/","copying":{"type":"copied","owner":"Zed"}}]`
+const ask_about_vendor = `"except":[{"file":"vendor/","copying":"ask"}]`
+
+test "an exception gives a folder another answer" with scenarios {
+  with_server(() => {
+    team = matter_with_p()
+    expect counts(team.state("p", vendor_is_zeds)) == (7, 0)
+    expect team.report().json_at("held.0.needs_permission")
+      == `[{"party":"Zed","basis":"copied","line":12}]`
+
+    _ = team.submit("twice", diff(["x();"], "net.c") + diff(["x();"], "vendor/z.c"), [], august_1())
+    expect counts(team.state("twice", vendor_is_zeds)) == (1, 1)
+    expect team.left_open("twice") == ["copying 4"]
+  })
+}
+
+test "or leaves it to be asked about" with scenarios {
+  with_server(() => {
+    team = matter_with_p()
+    expect counts(team.state("p", ask_about_vendor)) == (6, 1)
+    expect team.left_open("p") == ["copying 12"]
+  })
+}
+
+test "an exception for part of a passage leaves it open, and the change too" with scenarios {
+  with_server(() => {
+    team = matter_with_p()
+    for_bolt = for_acme.replace("Acme", "Bolt")
+    except = `"except":[{"lines":{"from":6,"to":8},"origin":` + for_bolt + "}]"
+    expect counts(team.state("p", except)) == (5, 2)
+    expect team.left_open("p") == ["origin 5", "change 1"]
+    expect team.report().json_at("held.0.needs_permission")
+      == `[{"party":"Bolt","basis":"for_client","line":8}]`
+  })
+}
+
+test "a statement that disagrees with an answer is refused, unless it keeps that answer"
+    with scenarios {
+  with_server(() => {
+    team = matter_with_p()
+    _ = team.submit("other", diff(["c();"]), [], august_1())
+    ids = json.encode([team.questions("patch=other").text_at("questions.0.id")])
+    team.answer_all("other", by_bo)
+    refusal = team.state("p")
+    expect refusal.status() == 409 and refusal.text_at("error") == "disagrees"
+    expect refusal.json_at("questions") == ids
+    expect team.statements().int_at("statements.size") == 0 and team.left_open("p").size == 5
+
+    reply = team.state("p", "\"keep\":{ids}")
+    expect counts(reply) == (5, 0)
+    expect team.questions("patch=other&answered=true").json_at("questions.0.given.answer") == by_bo
+  })
+}
+
+test "a second statement doesn't drop the dates of a withdrawn patch" with scenarios {
+  with_server(() => {
+    team = matter_with_ann_and_bo()
+    _ = team.submit("later", diff(["retry();"]), [], august_1())
+    expect counts(team.state("later")) == (2, 0)
+    _ = team.submit("early", diff(["retry();"]), [], march_1())
+    expect counts(team.state("early")) == (0, 0)
+    team.withdraw("early")
+    expect counts(team.state("later")) == (0, 0) and team.held_for_acme() == ["later"]
+  })
+}
+
+test "a statement that's refused saves nothing" with scenarios {
+  with_server(() => {
+    team = matter_with_p()
+    outsider = sign_up("olga")
+    expect Team { ..team, engineer: team.counsel }.state("p").status() == 403
+    expect Team { ..team, engineer: outsider }.state("p").status() == 404
+    expect outsider.get("{team.path}/statements").status() == 404
+    expect team.send_statement("nothing", wording(team.version("p"))).status() == 404
+    expect team.send_statement("p", wording("stale")).text_at("error") == "stale_question"
+    expect team.state("p", ask_about_vendor.replace("vendor", "vendr")).status() == 400
+    expect team.state("p", `"except":[{"lines":{"from":1,"to":3},"origin":"ask"}]`).status() == 400
+    expect team.state("p", origin: `{"type":"harmless"}`).status() == 400
+    expect team.statements().int_at("statements.size") == 0 and team.left_open("p").size == 7
+  })
+}
+
+test "statements are listed as they were sent, whatever becomes of their patches" with scenarios {
+  with_server(() => {
+    team = matter_with_p()
+    sent = wording(team.version("p"), vendor_is_zeds + `,"keep":["x"],"note":"Mine"`, `"ask"`)
+    id = team.send_statement("p", sent).text_at("id")
+    _ = team.submit("p", diff(["new"]))
+    _ = team.submit("other", diff(["other"]))
+    later = [team.state("other").text_at("id"), team.state("p").text_at("id")]
+    team.withdraw("p")
+
+    listed = team.engineer.get("{team.path}/statements")
+    expect List.filled_by(3, at => listed.text_at("statements.{at}.id")) == [id, later[0], later[1]]
+    expect listed.json_at("statements.0").contains(sent[1..sent.size - 1])
+    expect listed.text_at("statements.0.patch") == "p"
+    expect listed.json_at("statements.0.written") == json.encode(august_1())
+    expect listed.text_at("statements.0.by") == team.counsel.get(team.path).text_at("team.1.id")
+    expect team.statements("patch=p").json_at("statements")
+      == "[{listed.json_at("statements.0")},{listed.json_at("statements.2")}]"
+  })
+}
+
+test "of two statements that race and disagree, one is refused" with scenarios {
+  with_server(() => {
+    team = matter_with_p()
+    bodies = [by_ann, by_bo].map(origin => wording(team.version("p"), "", origin))
+    replies = simulate(only: [], () => tasks.map_index(2, i => team.send_statement("p", bodies[i])))
+    expect replies.map(reply => reply.status()).sorted() == [201, 409]
+    expect team.stated_by("p") == List.filled(7, team.statements().text_at("statements.0.id"))
+  })
+}
+
+test "a statement that races a revision never answers for the new text" with scenarios {
+  with_server(() => {
+    team = matter_with_p()
+    body = wording(team.version("p"))
+    _ = simulate(only: [], () => tasks.map_index(2, i => {
+      if i == 0 { team.send_statement("p", body) } else { team.submit("p", diff(["new"])) }
+    }))
+
+    expect team.left_open("p") == ["origin 4", "copying 4"]
+  })
+}
+
 // A plain model of a matter with two patches, where `fix` depends on `base`. Each passage is one
 // line, Ann wrote all of them, and she was under contract to Acme in March.
 type Name = base | fix
@@ -1424,7 +1635,7 @@ test "nothing that an outsider is sent depends on what a matter holds" with scen
   set_time_limit(5m)
   two_worlds.run(with_server, worlds => {
     (ours, theirs) = (open_matter("cora"), open_matter("dana"))
-    _ = theirs.submit("fix", diff(["falcon"]))
+    version = theirs.submit("fix", diff(["falcon"])).text_at("version")
     id = theirs.questions().text_at("questions.0.id")
     permission = ours.permit("Acme").text_at("id")
     outsiders = [theirs.counsel, theirs.engineer, anonymous()]
@@ -1434,12 +1645,15 @@ test "nothing that an outsider is sent depends on what a matter holds" with scen
       _ = ours.counsel.delete("{ours.path}/permissions/{permission}")
       _ = ours.submit("base", diff(["base"]))
       _ = ours.submit("fix", diff(["falcon"]), ["base"])
+      _ = ours.state("fix", origin: by_bo)
       ours.answer("fix", id, for_acme)
     })
 
     _ = theirs.list_term("Falcon")
     _ = theirs.submit("next", diff(["next"]), ["base"])
     _ = Team { ..ours, engineer: theirs.engineer }.answer("fix", id, by_ann)
+    _ = Team { ..ours, engineer: theirs.engineer }.send_statement("fix", wording(version))
+    _ = theirs.state("fix")
     _ = theirs.answer("fix", id, by_ann)
     _ = theirs.counsel.put("{theirs.path}/consultants/Bo", acme_in_march)
     for path in [ours.path, theirs.path] {
@@ -1475,6 +1689,9 @@ fn set_up_customer(name: Str) -> Customer {
   _ = team.answer("{name}-fix", origin, `{"type":"for_client","authors":["Ann"],"client":"Acme"}`)
   _ = team.answer("{name}-fix", copying, `{"type":"copied","owner":"Initech"}`)
   _ = team.answer("{name}-fix", term, `{"type":"confidential"}`)
+  more = `"except":[{"file":"main.c","copying":"ask"},{"lines":{"from":4,"to":4},"origin":"ask"}]`
+  _ = team.state("{name}-fix", "{more},\"keep\":[\"{origin}\"],\"note\":\"{name}'s note\"")
+  _ = team.state("{name}-tests")
   Customer {
     people: [counsel, engineer],
     refused: [

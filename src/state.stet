@@ -5,7 +5,7 @@ import server/private_rows { Private }
 import server/saved_state { Tx }
 import server/store
 import ./copies { Carry }
-import ./facts { Answered, Consultant, ListedTerm, Patch, Permission }
+import ./facts { Answered, Consultant, ListedTerm, Patch, Permission, Statement }
 
 pub type Title = Text where 1 <= it.size <= 200 and not unicode.trim(it).is_empty()
 
@@ -44,6 +44,7 @@ pub type State {
   // By question id. An answer outlives its patch, since the text may turn up in another.
   pub answers: Rows<Answered> = store.Table(),
   pub carries: Rows<Carry> = store.Table(),
+  pub statements: Rows<Statement> = store.Table(),  // by id, so the oldest is first
 }
 
 pub State is store.Tables
@@ -160,7 +161,8 @@ pub State is saved_state.Stored {
   // This runs after every change, whichever route made it. If a rule is broken, nothing is saved.
   fn rules(before: State, after: State, edit tx: Tx) {
     // A new table won't compile until it's listed here.
-    State { matters, patches, consultants, permissions, terms, answers, carries } = after
+    State { matters, patches, consultants, permissions, terms, answers, carries, statements } =
+      after
 
     by_counsel = matters.all_changes(before.matters, (_, was, now) => {
       old_matter = was else return true
@@ -231,6 +233,20 @@ pub State is saved_state.Stored {
 
     answers_fit = fits(answers, before.answers, 200_000)
     tx.guard_rule("answer quota", answers_fit, message: "A matter has at most 200,000 answers.")
+
+    stated_by_engineer = is_changed_by(:engineer, statements, before.statements, before, tx.user_id)
+      and statements.all_old_rows(before.statements, _ => false)
+    kept_stated_by_engineer = tx.keeps_rule(
+      "only a matter's engineers make a statement, and nobody alters one",
+      stated_by_engineer,
+    )
+    proved require kept_stated_by_engineer
+
+    tx.guard_rule(
+      "statement quota",
+      fits(statements, before.statements, 2_000),
+      message: "A matter has at most 2,000 statements.",
+    )
 
     matters_fit = matters.count_by(it => it.opened_by, tx.user_id) <= 100
     tx.guard_rule("matter quota", matters_fit, message: "You can have opened at most 100 matters.")

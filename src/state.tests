@@ -1,5 +1,6 @@
 // These tests break each rule in `State.rules` on purpose. The routes never do, so nothing else
 // would notice if a rule were weakened or removed.
+import ./facts { Wording }
 import ./samples { march, party }
 
 // Returns whether the rules let `user_id` make this edit, starting from a State with one matter,
@@ -10,6 +11,7 @@ fn is_allowed(user_id: Str, make_edit: fn(edit State)) -> Bool {
   before.matters.insert("m", Matter { project: "curl", opened_by: "cora", team })
   invite(edit before, "code")
   add_answer(edit before, "old")
+  add_statement(edit before, "old")
   var after = copy before, tx = saved_state.fake_tx(user_id, Moment.epoch())
   make_edit(edit after)
   saved_state.run_rules(before, after, edit tx)
@@ -132,4 +134,23 @@ test "only a matter's engineers answer, and only its team withdraws an answer" {
   user = each("cora", "ed", "stranger")
   expect is_allowed(user, state => add_answer(edit state, "new")) == (user == "ed")
   expect is_allowed(user, state => state.answers.remove(("m", "old"))) == (user != "stranger")
+}
+
+fn add_statement(edit state: State, id: Str, patch: Str = "fix") {
+  wording = Wording { version: "", origin: :nothing(:ask), copying: :nothing(:ask) }
+  statement = Statement { wording, patch, written: march(), by: "ed", at: Moment.epoch() }
+  state.statements.put(("m", id), Private("m", statement))
+}
+
+test "only a matter's engineers make a statement, and nobody alters one" {
+  user = each("cora", "ed", "stranger")
+  expect is_allowed(user, state => add_statement(edit state, "new")) == (user == "ed")
+  expect not is_allowed(user, state => add_statement(edit state, "old", "another patch"))
+  expect not is_allowed(user, state => state.statements.remove(("m", "old")))
+}
+
+test "a matter has at most 2,000 statements" {
+  count = each(2_000, 2_001)
+  allowed = is_allowed("ed", state => for i in 1..count { add_statement(edit state, "{i}") })
+  expect allowed == (count == 2_000)
 }

@@ -1,0 +1,153 @@
+// The routes by which an engineer answers for a whole patch at once, and the team sees who did.
+import error
+import format
+import json { Json }
+import server/http { Request, Response, SignedIn }
+import server/private_rows { Private }
+import server/verbs { Verbs }
+import ./access { Viewer }
+import ./coverage { Tally }
+import ./dossier
+import ./facts { Answered, Period, Statement, Wording }
+import ./state { database, Rows }
+
+pub fn add_routes(edit router: http.Router<Text>) {
+  router.with(http.Options { max_body: 2 << 20, cpu: 10s }, group => {
+    group.write("POST /matters/:matter/patches/:name/statements", make)
+    group.read("GET /matters/:matter/statements", list)
+  })
+}
+
+data Made is Json { id: Text, answered: Int, open_questions: Int }
+data Disagreement is Json { error: Text, message: Text, questions: List<Text> }
+
+fn make(
+  caller: SignedIn<Text>,
+  request: Request,
+  matter: Str,
+  name: Str,
+  wording: Wording,
+) -> Response {
+  // This takes too long to do while other writers wait. Terms only bear on the count of open
+  // questions, so all else is the same for as long as the version is.
+  (version, idle_exception, tallies) = database.read(request, state => {
+    viewer = access.viewer_for(state, caller, matter)
+    entry = viewer.dossier(state, name).entries[0]
+    patch = error.found(viewer.get(state.patches, name))
+    lines = dossier.lines_of(patch)
+    (
+      patch.version,
+      coverage.idle_exception(wording, lines),
+      coverage.tally(wording, lines, entry.questions),
+    )
+  })
+
+  database.write(request, caller, (state, tx) => {
+    viewer = access.writer_for(state, tx, matter, :submit)
+    patch = error.found(viewer.get(state.patches, name))
+    if wording.version != version or patch.version != version {
+      fail error.conflict("that isn't the patch's version now", code: "stale_question")
+    }
+
+    error.check(
+      coverage.is_suitable(wording),
+      "an answer isn't one of its question's choices",
+      code: "wrong_choice",
+    )
+    if idle_exception is some(index) {
+      fail error.bad_request(
+        "except[{index}]: that covers no added or removed line",
+        code: "covers_nothing",
+      )
+    }
+
+    questions = disagreements(state.answers, viewer, tallies, wording.keep)
+    if not questions.is_empty() {
+      message = "these questions have other answers, so correct those or list them in keep"
+      return http.json(409, json.encode(Disagreement { error: "disagrees", message, questions }))
+    }
+
+    id = tx.new_id()
+    statement = Statement {
+      wording,
+      patch: name,
+      written: patch.written,
+      by: tx.user_id,
+      at: tx.now,
+    }
+
+    answered = give_answers(edit state.answers, viewer, id, statement, tallies)
+    state.statements.insert(viewer.key(id), Private(matter, statement))
+    open_questions = tallies.count((question, _) => not state.answers.has(viewer.key(question)))
+    http.json_of(201, Made { id, answered, open_questions })
+  })
+}
+
+// Returns the ids of the answers that the statement disagrees with, and doesn't keep.
+fn disagreements(
+  answers: Rows<Answered>,
+  viewer: Viewer,
+  tallies: Map<Text, Tally>,
+  keep: [Text],
+) -> List<Text> {
+  kept = Set.of(keep)
+  tallies.keys().filter(question => {
+    not kept.has(question)
+      and viewer.get(answers, question) is some(saved)
+      and tallies[question].disagrees_with(saved.answer)
+  })
+}
+
+// Answers each open question whose lines agree, and returns how many there were.
+fn give_answers(
+  edit answers: Rows<Answered>,
+  viewer: Viewer,
+  id: Str,
+  statement: Statement,
+  tallies: Map<Text, Tally>,
+) -> Int {
+  Statement { wording, written, by, at, .. } = statement
+  var count = 0
+  for question, tally in tallies {
+    if answers.has(viewer.key(question)) { continue }
+    answer = tally.agreed() else continue
+    answered = Answered { answer, note: wording.note, written, by, at, statements: [id] }
+    answers.insert(viewer.key(question), Private(viewer.matter(), answered))
+    count += 1
+  }
+
+  count
+}
+
+data Wanted is http.Query { patch: Text? = none }
+
+data StatementView is Json {
+  id: Text,
+  patch: Text,
+  wording: format.Flat<Wording>,
+  written: Period,
+  by: Text,
+  at: Moment,
+}
+
+data StatementList is Json { statements: List<StatementView> }
+
+fn view(id: Str, statement: Statement) -> StatementView {
+  Statement { wording, patch, written, by, at } = statement
+  StatementView { id, patch, wording: format.Flat(wording), written, by, at }
+}
+
+fn list(caller: SignedIn<Text>, request: Request, matter: Str, wanted: Wanted) -> StatementList {
+  database.read(request, state => {
+    viewer = access.viewer_for(state, caller, matter)
+    StatementList {
+      statements: viewer.all(state.statements).filter_map((id, statement) => {
+        if wanted.patch is none or wanted.patch == statement.patch {
+          view(id, statement)
+        } else {
+          none
+        }
+      }),
+    }
+  })
+}
