@@ -93,6 +93,22 @@ pub fn Viewer.all<T: Copy + Owned + store.Row>(self, rows: Rows<T>) -> Map<Text,
   found
 }
 
+// Returns the names of the matter's rows that pass the test, without copying the rest.
+pub fn Viewer.names_where<T: Copy + Owned + store.Row>(
+  self,
+  rows: Rows<T>,
+  passes: fn(T) -> Bool,
+) -> List<Text> {
+  var names = List<Text>()
+  for row in rows.all().under(@matter()) {
+    if passes(row.value().read(@reader) else panic("a row belongs to its key's matter")) {
+      names.push(row.key().1)
+    }
+  }
+
+  names
+}
+
 // Fails with 404 if there's no such row.
 pub fn Viewer.remove<T: Copy + Owned + store.Row>(self, edit rows: Rows<T>, name: Str) {
   if not rows.has(@key(name)) { fail error.not_found() }

@@ -131,6 +131,10 @@ pub Wording is Json
 // `written` is the dates that the patch had when the statement was made.
 pub data Statement { wording: Wording, patch: Text, written: Period, by: Text, at: Moment }
 
+// Who withdrew a statement, and when.
+pub data Withdrawal { by: Text, at: Moment }
+pub Withdrawal is Json
+
 pub type LineDates = Map<u64, Period>  // by the line's hash
 
 // `written` is the dates of the patch in which the question was answered. They stay with the

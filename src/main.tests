@@ -1057,6 +1057,10 @@ fn counts(reply: Reply) -> (Int, Int) {
 
 fn Team.statements(self, query: Str = "") -> Reply { @counsel.get("{@path}/statements?{query}") }
 
+fn Team.strike_out(self, statement: Str) {
+  expect @counsel.delete("{@path}/statements/{statement}").status() == 204
+}
+
 // Returns the patch's open questions, each as its kind and its line.
 fn Team.left_open(self, patch: Str) -> List<Text> {
   page = @questions("patch={patch}")
@@ -1158,6 +1162,9 @@ test "a statement that disagrees with an answer is refused, unless it keeps that
     reply = team.state("p", "\"keep\":{ids}")
     expect counts(reply) == (5, 0)
     expect team.questions("patch=other&answered=true").json_at("questions.0.given.answer") == by_bo
+
+    team.strike_out(reply.text_at("id"))
+    expect team.left_open("p").size == 5 and team.releasable() == ["other"]
   })
 }
 
@@ -1207,6 +1214,83 @@ test "statements are listed as they were sent, whatever becomes of their patches
     expect listed.text_at("statements.0.by") == team.counsel.get(team.path).text_at("team.1.id")
     expect team.statements("patch=p").json_at("statements")
       == "[{listed.json_at("statements.0")},{listed.json_at("statements.2")}]"
+  })
+}
+
+test "withdrawing a statement spares answers that were given singly or by another" with scenarios {
+  with_server(() => {
+    team = matter_with_p()
+    (first, old_version) = (team.state("p").text_at("id"), team.version("p"))
+    revised = net_and_vendor
+      .replace("+1,4", "+1,6")
+      .replace("+a();", "+a();\n+")
+      .replace("+c();", "+c();\n+d();")
+    expect team.submit("p", revised, [], august_1()).status() == 200
+    expect team.left_open("p") == ["origin 9", "copying 9", "change 1"]
+    stale = team.send_statement("p", wording(old_version))
+    expect stale.status() == 409 and stale.text_at("error") == "stale_question"
+
+    reply = team.state("p")
+    second = reply.text_at("id")
+    expect counts(reply) == (3, 0)
+    team.answer_again("p")
+    expect team.stated_by("p") == ["", first, first, first, second, second, first, first, second]
+
+    team.strike_out(first)
+    expect team.left_open("p") == ["copying 5", "origin 7", "copying 7", "origin 14", "copying 14"]
+    listed = team.statements()
+    expect listed.int_at("statements.size") == 2
+    expect listed.text_at("statements.0.withdrawn.by")
+      == team.counsel.get(team.path).text_at("team.0.id")
+    expect not listed.json_at("statements.1").contains("withdrawn")
+  })
+}
+
+test "either role withdraws a statement, and doing it again changes nothing" with scenarios {
+  with_server(() => {
+    team = matter_with_p()
+    id = team.state("p").text_at("id")
+    path = "{team.path}/statements/{id}"
+    expect sign_up("olga").delete(path).status() == 404 and team.releasable() == ["p"]
+    expect team.engineer.delete("{team.path}/statements/nothing").status() == 404
+    expect team.engineer.delete(path).status() == 204 and team.left_open("p").size == 7
+
+    expect counts(team.state("p")) == (7, 0)
+    listed = team.statements().body
+    wait(1h)
+    team.strike_out(id)
+    expect team.statements().body == listed and team.releasable() == ["p"]
+  })
+}
+
+test "a withdrawn statement's answers don't come back with their text" with scenarios {
+  with_server(() => {
+    team = matter_with_p()
+    id = team.state("p").text_at("id")
+    team.withdraw("p")
+    team.strike_out(id)
+    _ = team.submit("again", net_and_vendor, [], august_1())
+    expect team.left_open("again").size == 7
+  })
+}
+
+test "whatever fails, a statement and its withdrawal are each saved whole or not at all"
+    with scenarios {
+  with_server(() => {
+    team = matter_with_p()
+    _ = team.submit("other", diff(["other"]), [], august_1())
+    (id, body) = (team.state("other").text_at("id"), wording(team.version("p")))
+    replies = simulate(() => tasks.map_index(2, i => {
+      if i == 0 { return team.send_statement("p", body) }
+      team.counsel.delete("{team.path}/statements/{id}")
+    }))
+
+    is_made = team.statements("patch=p").int_at("statements.size") > 0
+    is_withdrawn = team.statements("patch=other").contains("withdrawn")
+    if replies[0].end is :status(201) { expect is_made }
+    if replies[1].end is :status(204) { expect is_withdrawn }
+    expect team.left_open("p").size == if is_made { 0 } else { 7 }
+    expect team.left_open("other").size == if is_withdrawn { 2 } else { 0 }
   })
 }
 
@@ -1697,7 +1781,7 @@ fn set_up_customer(name: Str) -> Customer {
     refused: [
       (
         engineer,
-        "POST PUT DELETE /matters/:matter/* except /matters/:matter/patches/* /matters/:matter/answers/* /matters/:matter/team",
+        "POST PUT DELETE /matters/:matter/* except /matters/:matter/patches/* /matters/:matter/answers/* /matters/:matter/statements/* /matters/:matter/team",
       ),
       (counsel, "POST PUT DELETE /matters/:matter/patches/*"),
     ],

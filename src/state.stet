@@ -5,7 +5,7 @@ import server/private_rows { Private }
 import server/saved_state { Tx }
 import server/store
 import ./copies { Carry }
-import ./facts { Answered, Consultant, ListedTerm, Patch, Permission, Statement }
+import ./facts { Answered, Consultant, ListedTerm, Patch, Permission, Statement, Withdrawal }
 
 pub type Title = Text where 1 <= it.size <= 200 and not unicode.trim(it).is_empty()
 
@@ -44,7 +44,8 @@ pub type State {
   // By question id. An answer outlives its patch, since the text may turn up in another.
   pub answers: Rows<Answered> = store.Table(),
   pub carries: Rows<Carry> = store.Table(),
-  pub statements: Rows<Statement> = store.Table(),  // by id, so the oldest is first
+  pub statements: Rows<Statement> = store.Table(),    // by id, so the oldest is first
+  pub withdrawals: Rows<Withdrawal> = store.Table(),  // by the statement's id
 }
 
 pub State is store.Tables
@@ -161,8 +162,17 @@ pub State is saved_state.Stored {
   // This runs after every change, whichever route made it. If a rule is broken, nothing is saved.
   fn rules(before: State, after: State, edit tx: Tx) {
     // A new table won't compile until it's listed here.
-    State { matters, patches, consultants, permissions, terms, answers, carries, statements } =
-      after
+    State {
+      matters,
+      patches,
+      consultants,
+      permissions,
+      terms,
+      answers,
+      carries,
+      statements,
+      withdrawals,
+    } = after
 
     by_counsel = matters.all_changes(before.matters, (_, was, now) => {
       old_matter = was else return true
@@ -241,6 +251,16 @@ pub State is saved_state.Stored {
       stated_by_engineer,
     )
     proved require kept_stated_by_engineer
+
+    withdrawn_by_team = withdrawals.all_changes(before.withdrawals, ((matter_id, _), was, row) => {
+      before.role(matter_id, tx.user_id) is not none and was is none and row?.owner == matter_id
+    })
+
+    kept_withdrawn_by_team = tx.keeps_rule(
+      "only a matter's team withdraws a statement, and nobody undoes that",
+      withdrawn_by_team,
+    )
+    proved require kept_withdrawn_by_team
 
     tx.guard_rule(
       "statement quota",

@@ -12,6 +12,7 @@ fn is_allowed(user_id: Str, make_edit: fn(edit State)) -> Bool {
   invite(edit before, "code")
   add_answer(edit before, "old")
   add_statement(edit before, "old")
+  add_withdrawal(edit before, "old", "ed")
   var after = copy before, tx = saved_state.fake_tx(user_id, Moment.epoch())
   make_edit(edit after)
   saved_state.run_rules(before, after, edit tx)
@@ -153,4 +154,16 @@ test "a matter has at most 2,000 statements" {
   count = each(2_000, 2_001)
   allowed = is_allowed("ed", state => for i in 1..count { add_statement(edit state, "{i}") })
   expect allowed == (count == 2_000)
+}
+
+fn add_withdrawal(edit state: State, id: Str, by: Str, owner: Str = "m") {
+  state.withdrawals.put(("m", id), Private(owner, Withdrawal { by, at: Moment.epoch() }))
+}
+
+test "only a matter's team withdraws a statement, and nobody undoes that" {
+  user = each("cora", "ed", "stranger")
+  expect is_allowed(user, state => add_withdrawal(edit state, "new", user)) == (user != "stranger")
+  expect not is_allowed(user, state => add_withdrawal(edit state, "new", user, "another matter"))
+  expect not is_allowed(user, state => add_withdrawal(edit state, "old", "someone else"))
+  expect not is_allowed(user, state => state.withdrawals.remove(("m", "old")))
 }

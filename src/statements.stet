@@ -1,4 +1,5 @@
-// The routes by which an engineer answers for a whole patch at once, and the team sees who did.
+// The routes by which an engineer answers for a whole patch at once, and the team sees who did and
+// strikes it out.
 import error
 import format
 import json { Json }
@@ -8,13 +9,14 @@ import server/verbs { Verbs }
 import ./access { Viewer }
 import ./coverage { Tally }
 import ./dossier
-import ./facts { Answered, Period, Statement, Wording }
+import ./facts { Answered, Period, Statement, Withdrawal, Wording }
 import ./state { database, Rows }
 
 pub fn add_routes(edit router: http.Router<Text>) {
   router.with(http.Options { max_body: 2 << 20, cpu: 10s }, group => {
     group.write("POST /matters/:matter/patches/:name/statements", make)
     group.read("GET /matters/:matter/statements", list)
+    group.write("DELETE /matters/:matter/statements/:id", withdraw)
   })
 }
 
@@ -128,26 +130,49 @@ data StatementView is Json {
   written: Period,
   by: Text,
   at: Moment,
+  withdrawn: Withdrawal?,
 }
 
 data StatementList is Json { statements: List<StatementView> }
 
-fn view(id: Str, statement: Statement) -> StatementView {
+fn view(id: Str, statement: Statement, withdrawn: Withdrawal?) -> StatementView {
   Statement { wording, patch, written, by, at } = statement
-  StatementView { id, patch, wording: format.Flat(wording), written, by, at }
+  StatementView { id, patch, wording: format.Flat(wording), written, by, at, withdrawn }
 }
 
 fn list(caller: SignedIn<Text>, request: Request, matter: Str, wanted: Wanted) -> StatementList {
   database.read(request, state => {
     viewer = access.viewer_for(state, caller, matter)
+    ids = viewer.names_where(
+      state.statements,
+      it => wanted.patch is none or wanted.patch == it.patch,
+    )
     StatementList {
-      statements: viewer.all(state.statements).filter_map((id, statement) => {
-        if wanted.patch is none or wanted.patch == statement.patch {
-          view(id, statement)
-        } else {
-          none
-        }
+      statements: ids.map(id => {
+        statement = viewer.get(state.statements, id) else panic("its id was just found")
+        view(id, statement, viewer.get(state.withdrawals, id))
       }),
     }
   })
+}
+
+fn withdraw(caller: SignedIn<Text>, request: Request, matter: Str, id: Str) -> Response {
+  database.write(request, caller, (state, tx) => {
+    viewer = access.writer_for(state, tx, matter, :withdraw_answer)
+    if not state.statements.has(viewer.key(id)) { fail error.not_found() }
+    if not state.withdrawals.has(viewer.key(id)) {
+      withdrawal = Withdrawal { by: tx.user_id, at: tx.now }
+      state.withdrawals.insert(viewer.key(id), Private(matter, withdrawal))
+      withdraw_answers(edit state.answers, viewer, id)
+    }
+
+    http.empty(204)
+  })
+}
+
+// This looks at all of the matter's answers, since one outlives the patch that raised its question.
+fn withdraw_answers(edit answers: Rows<Answered>, viewer: Viewer, id: Text) {
+  for question in viewer.names_where(answers, answered => answered.statements.has(id)) {
+    answers.remove(viewer.key(question))
+  }
 }
