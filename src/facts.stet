@@ -141,8 +141,8 @@ pub type LineDates = Map<u64, Period>  // by the line's hash
 // answer, so resubmitting the same text under later dates doesn't take it out of a contract.
 // `earliest` is the dates of the earliest patch that had these lines before they were regrouped.
 // `line_dates` has each line's earliest dates in a patch that has since been revised or withdrawn,
-// if they're before `written`. `statements` has the id of the statement that gave the answer, if
-// any.
+// if they're before `written`. `statements` has the id of the statement that gave the answer, or
+// of each that gave one that regrouping made it from.
 pub data Answered {
   answer: Answer,
   note: Note,

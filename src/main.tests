@@ -1274,6 +1274,54 @@ test "a withdrawn statement's answers don't come back with their text" with scen
   })
 }
 
+test "a joined passage is withdrawn with a statement that answered any part of it" with scenarios {
+  (joined, is_other_stated) = (each("a\nb", "b\na"), each(true, false))
+  with_server(() => {
+    team = matter_with_ann_and_bo()
+    _ = team.submit("fix", diff(["a"]), [], august_1())
+    if is_other_stated { _ = team.state("fix") } else { team.answer_all("fix") }
+    _ = team.submit("fix", diff(["a", "b"]), [], august_1())
+    id = team.state("fix").text_at("id")
+    _ = team.submit("fix", diff([joined]), [], august_1())
+    expect team.releasable() == ["fix"]
+    if not is_other_stated { expect team.stated_by("fix") == [id, id] }
+
+    team.strike_out(id)
+    _ = team.submit("half", diff(["a"]), [], august_1())
+    expect team.left_open("fix") == ["origin 4", "copying 4"] and team.releasable() == ["half"]
+  })
+}
+
+test "a patch of renames is withdrawn with its statement, however it's been reworded"
+    with scenarios {
+  with_server(() => {
+    team = matter_with_ann_and_bo()
+    _ = team.submit("fix", rename("old.c", "new.c"), [], august_1())
+    id = team.state("fix").text_at("id")
+    _ = team.submit("fix", "Subject: Tidy up\n\n" + rename("old.c", "new.c"), [], august_1())
+    expect team.stated_by("fix") == [id]
+    team.strike_out(id)
+    expect team.open_kinds() == ["change"]
+  })
+}
+
+test "a withdrawal that races a split leaves neither half answered" with scenarios {
+  with_server(() => {
+    team = matter_with_ann_and_bo()
+    _ = team.submit("fix", diff(["a\nb"]), [], august_1())
+    id = team.state("fix").text_at("id")
+    statuses = simulate(only: [], () => tasks.map_index(2, i => {
+      if i == 0 {
+        return team.counsel.delete("{team.path}/statements/{id}").status()
+      }
+
+      team.submit("fix", diff(["a", "b"]), [], august_1()).status()
+    }))
+
+    expect statuses == [204, 200] and team.left_open("fix").size == 4
+  })
+}
+
 test "whatever fails, a statement and its withdrawal are each saved whole or not at all"
     with scenarios {
   with_server(() => {
@@ -1537,6 +1585,52 @@ test "only moving lines changes neither what's asked nor what's releasable" (
       expect team.submit(name.name, diff(grouping(seed)), [], dates[Int(name)]).status() == 200
       expect team.releasable() == releasable and team.questions().int_at("total") == 0
     }
+  })
+}
+
+// Each of the four lines is first answered by itself: singly, or by a statement of its own.
+test "however lines have moved, a statement's withdrawal reopens all that was made from its answers" (
+  is_stated: [Bool; 4],
+  regroupings: Regroupings,
+  chosen: u8,
+) with scenarios {
+  set_time_limit(2m)
+  with_server(() => {
+    team = matter_with_ann()
+    lines: List<Text> = ["a", "b", "c", "d"]
+    var behind = Map<Text, Set<Text>>(), ids = List<Text>()  // the statements behind each passage
+    for at, line in lines {
+      _ = team.submit("one", diff([line]), [], april())
+      if is_stated[at] or at == 3 {
+        ids.push(team.state("one").text_at("id"))
+        behind[line] = Set.of(ids.last_items(1))
+      } else {
+        team.answer_all("one")
+        behind[line] = Set()
+      }
+    }
+
+    var patches = [copy lines, copy lines]
+    for name in Name.all { _ = team.submit(name.name, diff(lines), [], april()) }
+    for (name, seed) in regroupings {
+      for passage in grouping(seed).filter(it => not behind.has(it)) {
+        sources =
+          patches[Int(name)].filter(it => it.split('\n').any(line => passage.contains(line)))
+        behind[passage] = Set.of(sources.flat_map(it => behind[it].keys()))
+      }
+
+      patches[Int(name)] = grouping(seed)
+      _ = team.submit(name.name, diff(grouping(seed)), [], april())
+      expect team.releasable() == ["base", "fix", "one"]
+    }
+
+    id = ids[chosen % ids.size]
+    team.strike_out(id)
+    _ = team.submit("all", diff(behind.keys()), [], april())
+    page = team.questions("patch=all&limit=100")
+    expect List.filled_by(page.int_at("total"), at => page.text_at("questions.{at}.text"))
+      == behind.keys().filter(it => behind[it].has(id)).flat_map(it => List.filled(2, it))
+    expect team.releasable().all(name => name == "one")
   })
 }
 

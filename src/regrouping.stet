@@ -198,6 +198,30 @@ spec fn is_backed(
   }
 }
 
+// For each line, the ids of the statements that the answers of its sources rest on.
+type Credits = Map<Str, Set<Str>>
+
+fn credit_lines(sources: [Question], answers: Map<Text, Answered>) -> Credits {
+  var credits = Credits()
+  for source in sources {
+    answered = answers.get(source.id) else continue
+    for id in answered.statements {
+      for line in source.text.split('\n').list() { credits.get_or_insert(line, Set()).add(id) }
+    }
+  }
+
+  credits
+}
+
+fn statements_behind(passage: Question, credits: Credits) -> List<Text> {
+  var ids = Set<Text>()
+  for line in passage.text.split('\n').list() {
+    for id in credits.get(line) else continue { ids.add(id) }
+  }
+
+  ids.into_list()
+}
+
 // `carried` has the answers to save, by question id, and `reopened` the ids of those to withdraw.
 // `carry` records the copying, if there was any.
 pub data Changes {
@@ -293,6 +317,7 @@ fn regroup(gone: [Question], came: [Question], answers: Map<Text, Answered>) -> 
   // A source with no answer has none to pass on, but it doesn't contradict one either.
   answered_sources = sources.filter(source => answers.has(source.id))
   (of_all, of_answered) = (Testimony(sources, answers), Testimony(answered_sources, answers))
+  credits = credit_lines(sources, answers)
 
   var found = Changes {}
   for at, passage in came {
@@ -338,7 +363,9 @@ fn regroup(gone: [Question], came: [Question], answers: Map<Text, Answered>) -> 
 
       if of_all.supports(passage, source_id, answers) {
         // The source may have other lines. `history.follow_moves` dates the passage's own.
-        found.carried.push((passage.id, Answered { ..answers[source_id], line_dates: Map() }))
+        statements = statements_behind(passage, credits)
+        carried = Answered { ..answers[source_id], line_dates: Map(), statements }
+        found.carried.push((passage.id, carried))
       }
     }
   }
