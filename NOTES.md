@@ -1,7 +1,10 @@
 # Notes
 
 ## Open questions about the spec
-None.
+- How far does rule 11 reach once a statement has acted? Today a revision that moves a set-apart line
+  under the general answer reopens the question (see below). But if the line leaves and a later submission
+  has it in a passage that's identical to one with the general answer, it shares that answer, as any
+  identical passage does. The alternative is to apply a statement's exceptions to every later version.
 
 ## Rules that must always hold
 1. A patch is never cleared while it depends on an uncleared one, and it's listed after all that it
@@ -71,6 +74,10 @@ None.
 - A statement's answers have its note. Withdrawn statements count toward the 2,000.
 - An answer that regrouping made from several statements' shows one of them, and is withdrawn with any.
   So is whatever is made from that answer later.
+- If a statement sets a line apart in one place and answers for the same text in another, a revision
+  withdraws its general answer from a passage that the first may have moved into, even one that the patch
+  had before. Nor is that answer copied to a passage with the line that a patch has open. Here rules 3
+  and 11 come before rules 4 and 7.
 - Among remedies that unblock as much, a permission comes before a rewrite.
 - A held patch lists at most 100 permissions and 100 rewrites at a time.
 - Releasable patches are in the order of their names, as far as dependencies allow.

@@ -1,7 +1,7 @@
 // Remembers which answers are copies of one another, so that correcting one doesn't leave the rest
 // to clear the same lines.
 import sha256
-import ./questions { Question }
+import ./questions { Kind, Question }
 
 // A question about a passage. Its lines are hashed, since this outlasts the patch.
 pub data Footprint { id: Text, lines: List<u64> }
@@ -9,11 +9,12 @@ pub data Footprint { id: Text, lines: List<u64> }
 // One revision's copying of answers, from the passages that lines left to those that they formed.
 pub data Carry { sources: List<Footprint>, targets: List<Footprint> }
 
-pub fn footprint(passage: Question) -> Footprint {
-  lines = passage.text.split('\n').map(line => {
-    sha256.sha256("{passage.kind.name}\n{line}").be64(0) else panic("a hash has 32 bytes")
-  })
+pub fn line_hash(kind: Kind, line: Str) -> u64 {
+  sha256.sha256("{kind.name}\n{line}").be64(0) else panic("a hash has 32 bytes")
+}
 
+pub fn footprint(passage: Question) -> Footprint {
+  lines = passage.text.split('\n').map(line => line_hash(passage.kind, line))
   Footprint { id: passage.id, lines }
 }
 

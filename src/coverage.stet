@@ -1,4 +1,5 @@
 // Works out what a statement says to each of a patch's questions, from what their lines take.
+import ./copies
 import ./dossier
 import ./facts { Answer, Exception, Gist, Said, Wording }
 import ./patch_text { Line }
@@ -120,4 +121,24 @@ pub fn tally(wording: Wording, lines: [Line], asked: [Question]) -> Map<Text, Ta
   }
 
   tallies
+}
+
+fn Topic.sets_apart(self, line: Line) -> Bool {
+  @exceptions.any(((exception, word)) => covers(exception, line) and word?.gist != @own?.gist)
+}
+
+// Returns the hashes of the lines that are set apart in one place and not in another.
+pub fn set_apart(wording: Wording, lines: [Line]) -> Set<u64> {
+  var apart = Set<u64>(), general = Set<u64>()
+  for kind in [Kind.origin, Kind.copying] {
+    topic = Topic(wording, kind)
+    if topic.own is none or topic.exceptions.is_empty() { continue }
+    for line in lines {
+      if not line.is_added_text() { continue }
+      edit hashes = if topic.sets_apart(line) { apart } else { general }
+      hashes.add(copies.line_hash(kind, line.text))
+    }
+  }
+
+  apart.intersection(general)
 }

@@ -128,8 +128,16 @@ pub data Wording {
 
 pub Wording is Json
 
-// `written` is the dates that the patch had when the statement was made.
-pub data Statement { wording: Wording, patch: Text, written: Period, by: Text, at: Moment }
+// `written` is the dates that the patch had when the statement was made. `set_apart` has the hashes
+// of the lines that its exceptions set apart in one place, and that it answers for in another.
+pub data Statement {
+  wording: Wording,
+  patch: Text,
+  written: Period,
+  by: Text,
+  at: Moment,
+  set_apart: Set<u64> = Set(),
+}
 
 // Who withdrew a statement, and when.
 pub data Withdrawal { by: Text, at: Moment }

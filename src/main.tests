@@ -1305,6 +1305,60 @@ test "a patch of renames is withdrawn with its statement, however it's been rewo
   })
 }
 
+fn net_then_vendor(net: [Text], vendor: [Text]) -> Text {
+  diff(net, "net.c") + diff(vendor, "vendor/z.c")
+}
+
+test "a revision doesn't bring a line that was set apart under the general answer" with scenarios {
+  drafts: List<(List<Text>, List<Text>, List<Text>, List<Text>)> = [
+    (["x\ny"], ["y"], ["x", "y"], ["y"]),
+    (["y"], ["y\nz"], ["y"], ["y", "z"]),
+    (["y"], ["y\nz"], ["y"], ["y"]),
+    (["x\ny"], ["y\nz"], ["x", "y"], ["y"]),
+    (["y", "y"], ["y\ny"], ["y\ny"], ["y", "y"]),
+  ]
+  (net, vendor, revised_net, revised_vendor) = drafts[each(0..5)]
+  except = each(ask_about_vendor, vendor_is_zeds)
+  with_server(() => {
+    team = matter_with_ann_and_bo()
+    _ = team.submit("p", net_then_vendor(net, vendor), [], august_1())
+    expect team.state("p", except).status() == 201
+    _ = team.submit("p", net_then_vendor(revised_net, revised_vendor), [], august_1())
+    expect team.releasable().is_empty()
+
+    // If the exception answered for just this passage, that answer stands.
+    page = team.questions()
+    is_open = any at in 0..page.int_at("total") {
+      page.text_at("questions.{at}.kind") == "copying"
+        and page.text_at("questions.{at}.text") == "y"
+    }
+
+    expect is_open == (vendor != ["y"] or except == ask_about_vendor)
+  })
+}
+
+test "nor does splitting the same text in another patch" with scenarios {
+  with_server(() => {
+    team = matter_with_ann_and_bo()
+    _ = team.submit("p", net_then_vendor(["x\ny"], ["y"]), [], august_1())
+    _ = team.submit("backport", diff(["x\ny"]), [], august_1())
+    expect counts(team.state("p", ask_about_vendor)) == (3, 1)
+    _ = team.submit("backport", diff(["x", "y"]), [], august_1())
+    expect team.left_open("p") == ["copying 9"]
+  })
+}
+
+test "a line in common with an exception doesn't disturb a split" with scenarios {
+  vendor = each("z\nend", "Z\nend")
+  with_server(() => {
+    team = matter_with_ann_and_bo()
+    _ = team.submit("p", net_then_vendor(["a\nb\nend"], ["z\nend"]), [], august_1())
+    expect counts(team.state("p", vendor_is_zeds)) == (4, 0)
+    _ = team.submit("p", net_then_vendor(["a", "b\nend"], [vendor]), [], august_1())
+    expect team.left_open("p").size == if vendor == "z\nend" { 0 } else { 2 }
+  })
+}
+
 test "a withdrawal that races a split leaves neither half answered" with scenarios {
   with_server(() => {
     team = matter_with_ann_and_bo()
@@ -1631,6 +1685,42 @@ test "however lines have moved, a statement's withdrawal reopens all that was ma
     expect List.filled_by(page.int_at("total"), at => page.text_at("questions.{at}.text"))
       == behind.keys().filter(it => behind[it].has(id)).flat_map(it => List.filled(2, it))
     expect team.releasable().all(name => name == "one")
+  })
+}
+
+// Returns the lines in any order, and divided into passages in any way.
+fn scattered(letters: [Letter], seed: u8) -> List<Text> {
+  var lines = letters.map(letter => "{letter.name}"), rng = random.new(u64(seed))
+  rng.shuffle(edit lines)
+  lines.chunks(1 + rng.below(3)).map(chunk => chunk.join("\n"))
+}
+
+type Letters = List<Letter> where 1 <= it.size <= 3
+type Layouts = List<(u8, u8)> where it.size <= 3
+
+test "however each file's lines are regrouped, none in an excepted file is called original" (
+  files: [Letters; 2],
+  first: (u8, u8),
+  layouts: Layouts,
+  is_asked: Bool,
+) with scenarios {
+  set_time_limit(2m)
+  with_server(() => {
+    team = matter_with_ann()
+    for turn, (net_seed, vendor_seed) in [first] + layouts {
+      vendor = scattered(files[1], vendor_seed)
+      _ = team.submit("p", net_then_vendor(scattered(files[0], net_seed), vendor), [], april())
+      if turn == 0 {
+        _ = team.state("p", if is_asked { ask_about_vendor } else { vendor_is_zeds })
+      }
+
+      page = team.questions("answered=true")
+      for at in 0..page.int_at("total") {
+        if vendor.has(page.text_at("questions.{at}.text")) {
+          expect page.json_at("questions.{at}.given.answer") != original
+        }
+      }
+    }
   })
 }
 

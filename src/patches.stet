@@ -14,6 +14,7 @@ import ./facts { Answered, Patch, PatchName, Period }
 import ./history
 import ./ordering { Node }
 import ./patch_text
+import ./set_apart
 import ./state { database, Rows, State }
 import ./questions { Kind, is_asked }
 import ./dossier
@@ -124,6 +125,8 @@ fn submit(
       history.remember(edit state.answers, viewer, revised)
       keep_dates(edit state, viewer, name, revised, patch, kind)
       carries = keep_answers(edit state, viewer, revised, patch, kind)
+      reopened = set_apart.overreaching(state, viewer, revised, patch, carries)
+      save_changes(edit state.answers, viewer, Changes { reopened })
       history.follow_moves(edit state.answers, viewer, revised, patch, kind)
       save_carries(edit state.carries, edit tx, viewer, carries)
     }

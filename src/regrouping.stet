@@ -11,7 +11,7 @@ spec fn times_asked(questions: [Question], id: Text) -> Int { questions.count(it
 
 // Returns the questions of this kind that are left of `these`, once each of `those` has canceled
 // one copy.
-fn only_in(these: [Question], those: [Question], kind: Kind) -> List<Question> {
+pub fn only_in(these: [Question], those: [Question], kind: Kind) -> List<Question> {
   claim every question in result { question.kind == kind and these.has(question) }
   claim every id: Text {
     times_asked(result, id)

@@ -32,7 +32,7 @@ fn make(
 ) -> Response {
   // This takes too long to do while other writers wait. Terms only bear on the count of open
   // questions, so all else is the same for as long as the version is.
-  (version, idle_exception, tallies) = database.read(request, state => {
+  (version, idle_exception, tallies, set_apart) = database.read(request, state => {
     viewer = access.viewer_for(state, caller, matter)
     entry = viewer.dossier(state, name).entries[0]
     patch = error.found(viewer.get(state.patches, name))
@@ -41,6 +41,7 @@ fn make(
       patch.version,
       coverage.idle_exception(wording, lines),
       coverage.tally(wording, lines, entry.questions),
+      coverage.set_apart(wording, lines),
     )
   })
 
@@ -76,6 +77,7 @@ fn make(
       written: patch.written,
       by: tx.user_id,
       at: tx.now,
+      set_apart,
     }
 
     answered = give_answers(edit state.answers, viewer, id, statement, tallies)
@@ -136,7 +138,7 @@ data StatementView is Json {
 data StatementList is Json { statements: List<StatementView> }
 
 fn view(id: Str, statement: Statement, withdrawn: Withdrawal?) -> StatementView {
-  Statement { wording, patch, written, by, at } = statement
+  Statement { wording, patch, written, by, at, .. } = statement
   StatementView { id, patch, wording: format.Flat(wording), written, by, at, withdrawn }
 }
 
