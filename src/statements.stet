@@ -15,7 +15,7 @@ import ./state { database, Rows }
 pub fn add_routes(edit router: http.Router<Text>) {
   router.with(http.Options { max_body: 2 << 20, cpu: 10s }, group => {
     group.write("POST /matters/:matter/patches/:name/statements", make)
-    group.read("GET /matters/:matter/statements", list)
+    group.stream("GET /matters/:matter/statements", list)
     group.write("DELETE /matters/:matter/statements/:id", withdraw)
   })
 }
@@ -135,26 +135,36 @@ data StatementView is Json {
   withdrawn: Withdrawal?,
 }
 
-data StatementList is Json { statements: List<StatementView> }
-
 fn view(id: Str, statement: Statement, withdrawn: Withdrawal?) -> StatementView {
   Statement { wording, patch, written, by, at, .. } = statement
   StatementView { id, patch, wording: format.Flat(wording), written, by, at, withdrawn }
 }
 
-fn list(caller: SignedIn<Text>, request: Request, matter: Str, wanted: Wanted) -> StatementList {
-  database.read(request, state => {
-    viewer = access.viewer_for(state, caller, matter)
-    ids = viewer.names_where(
-      state.statements,
-      it => wanted.patch is none or wanted.patch == it.patch,
-    )
-    StatementList {
-      statements: ids.map(id => {
-        statement = viewer.get(state.statements, id) else panic("its id was just found")
-        view(id, statement, viewer.get(state.withdrawals, id))
-      }),
+// A matter's statements may not fit in a request's memory, so they're sent one at a time.
+fn list(
+  caller: SignedIn<Text>,
+  edit out: http.Stream,
+  request: Request,
+  matter: Str,
+  wanted: Wanted,
+) {
+  ids = database.read(request, state => {
+    access.viewer_for(state, caller, matter)
+      .names_where(state.statements, it => wanted.patch is none or wanted.patch == it.patch)
+  })
+
+  out.send_with(http.json(200, ""), to => {
+    to.add(`{"statements":[`)
+    for at, id in ids {
+      if at > 0 { to.add(",") }
+      to.add(database.read(request, state => {
+        viewer = access.viewer_for(state, caller, matter)
+        statement = viewer.get(state.statements, id) else panic("a statement is never removed")
+        json.encode(view(id, statement, viewer.get(state.withdrawals, id)))
+      }))
     }
+
+    to.add("]}")
   })
 }
 
