@@ -3,6 +3,7 @@
 import http.client
 import json
 import os
+import random
 import subprocess
 import time
 
@@ -30,6 +31,16 @@ def call(who, method, path, body=None, status=(200, 201, 204)):
     slowest[route] = max(slowest.get(route, 0), time.monotonic() - began)
     assert response.status in status, (method, path, response.status, text[:300])
     return json.loads(text) if text else None
+
+
+def sign_up():
+    for person in ("cora", "ed"):
+        tokens[person] = call(None, "POST", "/join", {"name": person, "password": "a long password"})["token"]
+
+
+def print_times():
+    for route, seconds in slowest.items():
+        print(f"{seconds:6.2f} s  {route}")
 
 
 def open_matter():
@@ -115,8 +126,7 @@ def check_largest_changes(path):
 
 def check_most_regrouping():
     """Regroups the largest patches until the quota stops it, and corrects an answer that all of one's came from."""
-    path = "/matters/" + call("cora", "POST", "/matters", {"project": "git"})["id"]
-    call("ed", "POST", path + "/team", call("cora", "POST", path + "/invitations", {"role": "engineer"}))
+    path = open_small_matter()
     own = {"type": "own_time", "authors": ["Ann"]}
 
     def answer(question, given):
@@ -138,6 +148,80 @@ def check_most_regrouping():
     assert call("ed", "GET", path + "/questions")["total"] == 4998
 
 
+def open_small_matter():
+    path = "/matters/" + call("cora", "POST", "/matters", {"project": "git"})["id"]
+    call("ed", "POST", path + "/team", call("cora", "POST", path + "/invitations", {"role": "engineer"}))
+    return path
+
+
+def state(path, name, version, authors, status=(201,), **more):
+    body = {"version": version, "origin": {"type": "own_time", "authors": authors}, "copying": {"type": "original"}}
+    return call("ed", "POST", f"{path}/patches/{name}/statements", body | more, status)
+
+
+def submit_most_questions(path, turn=0):
+    return submit(path, "big", [it for n in range(4998) for it in (f"{turn}.{n}", "")])["version"]
+
+
+# Each of the largest statement's exceptions covers every line, and has these in another order.
+long_names = [f"{n}".ljust(100, "a") for n in range(10)]
+largest_wording = {
+    "note": "n" * 1000,
+    "except": [
+        {
+            "lines": {"from": 1, "to": 10_000},
+            "origin": {"type": "own_time", "authors": long_names[n % 10:] + long_names[:n % 10]},
+            "copying": {"type": "original"},
+        }
+        for n in range(100)
+    ],
+}
+
+
+def check_largest_statement():
+    path = open_small_matter()
+    call("cora", "PUT", path + "/consultants/Ann", {"contracts": []})
+    version = submit_most_questions(path)
+    made = state(path, "big", version, ["Ann"])
+    assert (made["answered"], made["open_questions"]) == (9996, 0)
+    assert [it["name"] for it in call("ed", "GET", path + "/report")["releasable"]] == ["big"]
+
+    ids = state(path, "big", version, ["Bo"], status=[409], copying={"type": "unknown"})["questions"]
+    assert len(ids) == 9996
+    assert state(path, "big", version, ["Bo"], copying={"type": "unknown"}, keep=ids)["answered"] == 0
+
+    call("cora", "DELETE", f"{path}/statements/{made['id']}")
+    assert call("ed", "GET", path + "/questions")["total"] == 9996
+    assert state(path, "big", version, long_names, **largest_wording)["answered"] == 9996
+    assert call("cora", "GET", path + "/statements")["statements"][1]["keep"] == ids
+
+
+def check_most_copies():
+    """Withdraws a statement whose answers were copied as often as the quota of regrouping allows."""
+    path = open_small_matter()
+    lines = [f"{n}" for n in range(4998)]
+    made = state(path, "big", submit(path, "big", lines)["version"], ["Ann"])
+    for turn in range(25):
+        random.Random(turn).shuffle(lines)
+        submit(path, "big", [it for n in range(0, 4998, 2) for it in (lines[n], lines[n + 1], "")])
+    assert call("ed", "GET", path + "/questions")["total"] == 0
+    call("cora", "DELETE", f"{path}/statements/{made['id']}")
+    assert call("ed", "GET", path + "/questions")["total"] == 4998
+
+
+def check_most_set_apart():
+    """Splits the largest passage, each of whose lines is set apart in another."""
+    path = open_small_matter()
+    lines = [f"{n}" for n in range(3332)]
+    version = submit(path, "big", lines + [""] + lines[::-1])["version"]
+    ask = {"lines": {"from": 3337, "to": 10_000}, "origin": "ask", "copying": "ask"}
+    assert state(path, "big", version, ["Ann"], **{"except": [ask]})["answered"] == 2
+    submit(path, "big", [it for line in lines for it in (line, "")] + lines[::-1])
+    assert call("ed", "GET", path + "/questions")["total"] == 2
+    submit(path, "big", [it for line in lines for it in (line, "")] + lines[:1666] + [""] + lines[1666:])
+    assert call("ed", "GET", path + "/questions")["total"] == 4
+
+
 def fill(path):
     """Returns 500 patches' names and versions. Each depends on the hundred before it."""
     names = [f"p{999 - n}" for n in range(500)]
@@ -154,32 +238,38 @@ def fill(path):
     return names, versions
 
 
-server = start()
-try:
-    for person in ("cora", "ed"):
-        tokens[person] = call(None, "POST", "/join", {"name": person, "password": "a long password"})["token"]
-    check_most_regrouping()
-    matter = open_matter()
-    check_largest_patch(matter)
-    check_largest_changes(matter)
-    names, versions = fill(matter)
-    assert len(call("ed", "GET", matter + "/report")["held"][0]["needs_permission"]) == 100
-
-    # Every client but one gives permission.
-    for n in range(499):
-        call("cora", "POST", matter + "/permissions", {"party": f"client {n + 1}", "covers": {"versions": versions}})
-    best = call("ed", "GET", matter + "/report")["advice"][0]
-    assert best["remedy"] == {"permission": "client 0"} and best["unblocks"] == names
-    call("cora", "POST", matter + "/permissions", {"party": "client 0", "covers": "everything"})
-    for listing in ("patches", "consultants", "permissions", "terms", "questions?answered=true&limit=1000"):
-        call("ed", "GET", f"{matter}/{listing}")
-
-    server.kill()
-    server.wait()
+def main():
     server = start()
-    assert [it["name"] for it in call("ed", "GET", matter + "/report")["releasable"]] == names
-    for route, seconds in slowest.items():
-        print(f"{seconds:6.2f} s  {route}")
-finally:
-    server.kill()
-    server.wait()
+    try:
+        sign_up()
+        check_most_regrouping()
+        check_largest_statement()
+        check_most_copies()
+        check_most_set_apart()
+        matter = open_matter()
+        check_largest_patch(matter)
+        check_largest_changes(matter)
+        names, versions = fill(matter)
+        assert len(call("ed", "GET", matter + "/report")["held"][0]["needs_permission"]) == 100
+
+        # Every client but one gives permission.
+        for n in range(499):
+            call("cora", "POST", matter + "/permissions", {"party": f"client {n + 1}", "covers": {"versions": versions}})
+        best = call("ed", "GET", matter + "/report")["advice"][0]
+        assert best["remedy"] == {"permission": "client 0"} and best["unblocks"] == names
+        call("cora", "POST", matter + "/permissions", {"party": "client 0", "covers": "everything"})
+        for listing in ("patches", "consultants", "permissions", "terms", "questions?answered=true&limit=1000"):
+            call("ed", "GET", f"{matter}/{listing}")
+
+        server.kill()
+        server.wait()
+        server = start()
+        assert [it["name"] for it in call("ed", "GET", matter + "/report")["releasable"]] == names
+        print_times()
+    finally:
+        server.kill()
+        server.wait()
+
+
+if __name__ == "__main__":
+    main()
