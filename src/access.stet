@@ -99,8 +99,19 @@ pub fn Viewer.names_where<T: Copy + Owned + store.Row>(
   rows: Rows<T>,
   passes: fn(T) -> Bool,
 ) -> List<Text> {
+  claim every name: Text {
+    result.has(name) == (@stored(rows, name) is some(row) and passes(row))
+  }
+
   var names = List<Text>()
   for row in rows.all().under(@matter()) {
+    invariant every name: Text {
+      names.has(name)
+        == (not _rest.rows_left().has((@reader.owner, name))
+          and @stored(rows, name) is some(done)
+          and passes(done))
+    }
+
     if passes(row.value().read(@reader) else panic("a row belongs to its key's matter")) {
       names.push(row.key().1)
     }

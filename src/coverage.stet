@@ -42,8 +42,11 @@ pub fn is_suitable(wording: Wording) -> Bool {
 
 // An answer with its gist, which may be compared for every line of the patch.
 type Word { answer: Answer, gist: Gist }
+  claim @gist == @answer.gist()
 
 fn word_for(said: Said) -> Word? {
+  claim result?.gist == said.gist()
+
   :answer(answer) = said else return none
   Word { answer, gist: answer.gist() }
 }
@@ -51,7 +54,24 @@ fn word_for(said: Said) -> Word? {
 // All that a question's lines take. It's divided if two of those answers disagree.
 pub type Tally { first: Word? = none, is_divided: Bool = false, has_ask: Bool = false }
 
+// Whether the tally accounts for a line that takes this, where none stands for "ask".
+spec fn Tally.has_heard(self, gist: Gist?) -> Bool {
+  if gist is none {
+    @has_ask
+  } else {
+    @first is some(first) and (@is_divided or gist == first.gist)
+  }
+}
+
+spec fn Tally.follows(self, earlier: Tally) -> Bool {
+  (@has_ask or not earlier.has_ask)
+    and (@is_divided or not earlier.is_divided)
+    and (earlier.first is none or @first == earlier.first)
+}
+
 fn Tally.add(edit self, word: Word?) {
+  claim @follows(old self) and @has_heard(word?.gist)
+
   match (word, @first) {
     (none, _) => @has_ask = true
     (some(_), none) => @first = word
@@ -69,10 +89,32 @@ pub fn Tally.disagrees_with(self, saved: Answer) -> Bool {
   @is_divided or (@first is some(first) and first.gist != saved.gist())
 }
 
+spec fn said_by(exception: Exception, kind: Kind) -> Said? {
+  if kind is :copying { exception.copying } else { exception.origin }
+}
+
+spec fn said_in_general(wording: Wording, kind: Kind) -> Said {
+  if kind is :copying { wording.copying } else { wording.origin }
+}
+
 // What a statement says about origin, or about copying, with the exceptions that speak of that.
 type Topic { own: Word?, exceptions: List<(Exception, Word?)> }
 
+spec fn Topic.is_of(self, wording: Wording, kind: Kind) -> Bool {
+  @own?.gist == said_in_general(wording, kind).gist()
+    and (every exception in wording.except {
+      if said_by(exception, kind) is some(said) {
+        any pair in @exceptions { pair.0 == exception and pair.1?.gist == said.gist() }
+      }
+    })
+    and every pair in @exceptions {
+      wording.except.has(pair.0) and said_by(pair.0, kind) is not none
+    }
+}
+
 fn Topic.new(wording: Wording, kind: Kind) -> Topic {
+  claim result.is_of(wording, kind)
+
   Topic {
     own: word_for(if kind is :copying { wording.copying } else { wording.origin }),
     exceptions: wording.except.filter_map(it => {
@@ -81,7 +123,15 @@ fn Topic.new(wording: Wording, kind: Kind) -> Topic {
   }
 }
 
+spec fn Topic.is_tallied(self, line: Line, tally: Tally) -> Bool {
+  (every pair in @exceptions {
+    if covers(pair.0, line) { tally.has_heard(pair.1?.gist) }
+  }) and (tally.has_heard(@own?.gist) or any pair in @exceptions { covers(pair.0, line) })
+}
+
 fn Topic.tally_line(self, line: Line, edit tally: Tally) {
+  claim tally.follows(old tally) and @is_tallied(line, tally)
+
   var is_excepted = false
   for (exception, word) in @exceptions {
     if covers(exception, line) {
@@ -99,7 +149,44 @@ fn lines_in(passage: Question, lines: [Line]) -> [Line] {
   lines[passage.line - 1..passage.line + passage.text.count("\n")]
 }
 
+// Whether the line is one of those from where the passage starts, for as many as its text has.
+spec fn is_in(at: Int, passage: Question) -> Bool {
+  passage.line <= at + 1 <= passage.line + passage.text.count("\n")
+}
+
+// Whether the statement says this for some line of the question.
+pub spec fn takes(question: Question, said: Said, wording: Wording, lines: [Line]) -> Bool {
+  kind = question.kind
+  match kind {
+    :term => said is :nothing(_)
+    :change => said == wording.origin or any it in wording.except { it.origin == said }
+    :origin | :copying => if lines.get(question.line - 1)?.kind != :added {
+      said is :nothing(_)
+    } else {
+      any at, line in lines {
+        is_in(at, question)
+          and if any it in wording.except { covers(it, line) and said_by(it, kind) is not none } {
+            any it in wording.except { covers(it, line) and said_by(it, kind) == said }
+          } else {
+            said == said_in_general(wording, kind)
+          }
+      }
+    }
+  }
+}
+
+spec fn Tally.accounts_for(self, question: Question, wording: Wording, lines: [Line]) -> Bool {
+  every said: Said {
+    if takes(question, said, wording, lines) { @has_heard(said.gist()) }
+  }
+}
+
 fn Topic.tally_question(self, question: Question, lines: [Line], edit tally: Tally) {
+  claim tally.follows(old tally)
+  claim every wording: Wording {
+    if @is_of(wording, question.kind) { tally.accounts_for(question, wording, lines) }
+  }
+
   if question.kind is :change {
     tally.add(@own)
     for (_, word) in @exceptions { tally.add(word) }
@@ -112,15 +199,62 @@ fn Topic.tally_question(self, question: Question, lines: [Line], edit tally: Tal
 
 // Returns a tally for the id of each question in `asked`, which are those that the lines raise.
 pub fn tally(wording: Wording, lines: [Line], asked: [Question]) -> Map<Text, Tally> {
+  claim every id, _ in result { questions.is_asked(asked, id) }
+  claim every question in asked {
+    result.get(question.id) is some(found) and found.accounts_for(question, wording, lines)
+  }
+
   (origin, copying) = (Topic(wording, :origin), Topic(wording, :copying))
   var tallies = Map<Text, Tally>()
-  for question in asked {
+  for at, question in asked {
+    invariant every done in asked[..at] {
+      tallies.get(done.id) is some(found) and found.accounts_for(done, wording, lines)
+    }
+
     topic = if question.kind is :copying { copying } else { origin }
     edit so_far = tallies.get_or_insert(question.id, Tally {})
     topic.tally_question(question, lines, edit so_far)
   }
 
   tallies
+}
+
+// An answer is given only if it's all that the question's lines take, and one that's already there
+// is reported if any line takes another.
+pub proof fn tally_is_safe(question: Question, tallied: Tally, wording: Wording, lines: [Line]) {
+  require tallied.accounts_for(question, wording, lines)
+
+  claim every said: Said {
+    if takes(question, said, wording, lines) and tallied.agreed() is some(given) {
+      said is :answer(answer) and answer.gist() == given.gist()
+    }
+  }
+
+  claim every answer: Answer {
+    every saved: Answer {
+      if takes(question, :answer(answer), wording, lines) and answer.gist() != saved.gist() {
+        tallied.disagrees_with(saved)
+      }
+    }
+  }
+
+  // The harms, put without `takes`: a term is answered for, or a line gets another answer than an
+  // exception for it gives.
+  claim if question.kind is :term { tallied.agreed() is none }
+  claim every exception in wording.except {
+    every at, line in lines {
+      if (question.kind is :change or (is_in(at, question) and covers(exception, line)))
+          and said_by(exception, question.kind) is some(said)
+          and tallied.agreed() is some(given) {
+        said.gist() == given.gist()
+      }
+    }
+  }
+
+  prove if question.kind is :term
+      or (lines.get(question.line - 1)?.kind != :added and question.kind is not :change) {
+    takes(question, :nothing(:ask), wording, lines)
+  }
 }
 
 fn Topic.sets_apart(self, line: Line) -> Bool {

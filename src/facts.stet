@@ -220,6 +220,10 @@ fn keys_of(authors: [Party]) -> List<Text> {
 
 pub fn Answered.gist(self) -> Gist { @answer.gist((@written, @earliest)) }
 
+pub fn Said.gist(self) -> Gist? {
+  if self is :answer(answer) { answer.gist() } else { none }
+}
+
 // Without dates, it's just the choice and the parties.
 pub fn Answer.gist(self, dates: (Period, Period?)? = none) -> Gist {
   match self {

@@ -199,24 +199,93 @@ spec fn is_backed(
 }
 
 // For each line, the ids of the statements that the answers of its sources rest on.
-type Credits = Map<Str, Set<Str>>
+type Credits = Map<Str, Set<Text>>
+
+spec fn is_credited(credits: Credits, line: Text, id: Text) -> Bool {
+  credits.get(line) is some(ids) and ids.has(id)
+}
+
+// Whether a source that holds the line has an answer that rests on the statement with this id.
+spec fn rests_on(line: Text, id: Text, sources: [Question], answers: Map<Text, Answered>) -> Bool {
+  any source in sources {
+    holds(source, line) and answers.get(source.id) is some(answered) and answered.statements.has(id)
+  }
+}
+
+// Whether the answer names just the statements that any of the passage's lines rests on.
+spec fn names_statements(
+  passage: Question,
+  answered: Answered,
+  sources: [Question],
+  answers: Map<Text, Answered>,
+) -> Bool {
+  opaque
+  every id: Text {
+    answered.statements.has(id) == any line: Text {
+      holds(passage, line) and rests_on(line, id, sources, answers)
+    }
+  }
+}
 
 fn credit_lines(sources: [Question], answers: Map<Text, Answered>) -> Credits {
+  claim every line: Text {
+    every id: Text {
+      is_credited(result, line, id) == rests_on(line, id, sources, answers)
+    }
+  }
+
   var credits = Credits()
-  for source in sources {
-    answered = answers.get(source.id) else continue
-    for id in answered.statements {
-      for line in source.text.split('\n').list() { credits.get_or_insert(line, Set()).add(id) }
+  for at, source in sources {
+    invariant every line: Text {
+      every id: Text {
+        is_credited(credits, line, id) == rests_on(line, id, sources[..at], answers)
+      }
+    }
+
+    if answers.get(source.id) is some(answered) and not answered.statements.is_empty() {
+      add_credits(edit credits, source, answered.statements)
     }
   }
 
   credits
 }
 
+fn add_credits(edit credits: Credits, source: Question, ids: [Text]) {
+  from source
+  claim every line: Text {
+    every id: Text {
+      is_credited(credits, line, id)
+        == (is_credited(old credits, line, id) or (holds(source, line) and ids.has(id)))
+    }
+  }
+
+  for n, line in source.text.split('\n').list() {
+    invariant every other: Text {
+      every id: Text {
+        is_credited(credits, other, id)
+          == (is_credited(old credits, other, id)
+            or (lines_in(source)[..n].has(other) and ids.has(id)))
+      }
+    }
+
+    credits.get_or_insert(line, Set()).extend(ids)
+  }
+}
+
 fn statements_behind(passage: Question, credits: Credits) -> List<Text> {
+  claim every id: Text {
+    result.has(id) == any line: Text { holds(passage, line) and is_credited(credits, line, id) }
+  }
+
   var ids = Set<Text>()
-  for line in passage.text.split('\n').list() {
-    for id in credits.get(line) else continue { ids.add(id) }
+  for n, line in passage.text.split('\n').list() {
+    invariant every id: Text {
+      ids.has(id) == any done: Text {
+        lines_in(passage)[..n].has(done) and is_credited(credits, done, id)
+      }
+    }
+
+    ids.add_all(credits.get(line) else continue)
   }
 
   ids.into_list()
@@ -300,6 +369,12 @@ fn regroup(gone: [Question], came: [Question], answers: Map<Text, Answered>) -> 
     }
   }
 
+  claim every (id, answered) in result.carried {
+    any passage in came {
+      passage.id == id and names_statements(passage, answered, moved, answers)
+    }
+  }
+
   claim every passage in came { is_carried_if_due(passage, result.carried, moved, answers) }
   claim every id in result.reopened {
     any passage in came {
@@ -324,6 +399,12 @@ fn regroup(gone: [Question], came: [Question], answers: Map<Text, Answered>) -> 
     invariant every (id, answered) in found.carried {
       not answers.has(id)
         and any done in came { done.id == id and inherits(done, answered, moved, answers) }
+    }
+
+    invariant every (id, answered) in found.carried {
+      any done in came {
+        done.id == id and names_statements(done, answered, moved, answers)
+      }
     }
 
     invariant every done in came[..at] { is_carried_if_due(done, found.carried, moved, answers) }
@@ -365,6 +446,7 @@ fn regroup(gone: [Question], came: [Question], answers: Map<Text, Answered>) -> 
         // The source may have other lines. `history.follow_moves` dates the passage's own.
         statements = statements_behind(passage, credits)
         carried = Answered { ..answers[source_id], line_dates: Map(), statements }
+        prove names_statements(passage, carried, moved, answers)
         found.carried.push((passage.id, carried))
       }
     }
@@ -434,6 +516,19 @@ pub fn changes(
     before,
     answers,
   )
+
+  // A copy names each statement that it was made from, so it's withdrawn with any of them.
+  claim every (id, answered) in result.carried {
+    any passage in after {
+      passage.id == id
+        and names_statements(
+          passage,
+          answered,
+          sources_in(only_in(before, after, kind), only_in(after, before, kind)),
+          answers,
+        )
+    }
+  }
 
   // The harms: an answer is overwritten, a new or changed line gets an answer that nobody gave for
   // it, or a question that's in both versions is asked again.

@@ -44,10 +44,7 @@ data Reservation { general: List<Gist>, lines: Set<u64> }
 type SetApart = Map<Text, Reservation>  // by the statement's id
 
 fn reservation(statement: Statement) -> Reservation {
-  general = [statement.wording.origin, statement.wording.copying].filter_map(said => {
-    if said is :answer(answer) { answer.gist() } else { none }
-  })
-
+  general = [statement.wording.origin, statement.wording.copying].filter_map(said => said.gist())
   Reservation { general, lines: statement.set_apart }
 }
 

@@ -94,6 +94,14 @@ fn disagreements(
   tallies: Map<Text, Tally>,
   keep: [Text],
 ) -> List<Text> {
+  claim every question: Text {
+    result.has(question)
+      == (not keep.has(question)
+        and viewer.stored(answers, question) is some(saved)
+        and tallies.get(question) is some(tally)
+        and tally.disagrees_with(saved.answer))
+  }
+
   kept = Set.of(keep)
   tallies.keys().filter(question => {
     not kept.has(question)
@@ -102,17 +110,47 @@ fn disagreements(
   })
 }
 
+// Whether the answer is the one that the question's lines agree on, under the statement's id and
+// dates.
+spec fn is_given_by(answered: Answered?, id: Text, statement: Statement, tally: Tally?) -> Bool {
+  match (answered, tally?.agreed()) {
+    (none, none) => true
+    (some(saved), some(agreed)) =>
+      saved.answer == agreed and saved.statements == [id] and saved.written == statement.written
+    else => false
+  }
+}
+
 // Answers each open question whose lines agree, and returns how many there were.
 fn give_answers(
   edit answers: Rows<Answered>,
   viewer: Viewer,
-  id: Str,
+  id: Text,
   statement: Statement,
   tallies: Map<Text, Tally>,
 ) -> Int {
+  claim viewer.owns_changes(answers, old answers)
+
+  // An answer that's already there is never changed.
+  claim every question: Text {
+    match viewer.stored(old answers, question) {
+      some(saved) => identical(viewer.stored(answers, question), some(saved))
+      none => (old answers).row(viewer.key(question)) is not none
+        or is_given_by(viewer.stored(answers, question), id, statement, tallies.get(question))
+    }
+  }
+
   Statement { wording, written, by, at, .. } = statement
   var count = 0
   for question, tally in tallies {
+    invariant every other: Text {
+      if _rest.has(other) or (old answers).row(viewer.key(other)) is not none {
+        identical(answers.row(viewer.key(other)), (old answers).row(viewer.key(other)))
+      } else {
+        is_given_by(viewer.stored(answers, other), id, statement, tallies.get(other))
+      }
+    }
+
     if answers.has(viewer.key(question)) { continue }
     answer = tally.agreed() else continue
     answered = Answered { answer, note: wording.note, written, by, at, statements: [id] }
@@ -184,7 +222,27 @@ fn withdraw(caller: SignedIn<Text>, request: Request, matter: Str, id: Str) -> R
 
 // This looks at all of the matter's answers, since one outlives the patch that raised its question.
 fn withdraw_answers(edit answers: Rows<Answered>, viewer: Viewer, id: Text) {
-  for question in viewer.names_where(answers, answered => answered.statements.has(id)) {
+  claim viewer.owns_changes(answers, old answers)
+  claim every question: Text {
+    identical(
+      viewer.stored(answers, question),
+      if viewer.stored(old answers, question) is some(was) and not was.statements.has(id) {
+        some(was)
+      } else {
+        none
+      },
+    )
+  }
+
+  given = viewer.names_where(answers, answered => answered.statements.has(id))
+  for at, question in given {
+    invariant every other: Text {
+      identical(
+        viewer.stored(answers, other),
+        if given[..at].has(other) { none } else { viewer.stored(old answers, other) },
+      )
+    }
+
     answers.remove(viewer.key(question))
   }
 }
