@@ -117,3 +117,93 @@ test "an exception names a file or lines, and says something" {
   )
   expect json.try_decode<Exception>(bad) is none
 }
+
+// A plain model, from the rules in README.md. Each row is one line of a file's only hunk.
+type Row = a | b | blank | removed
+type Hunk = List<Row> where 1 <= it.size <= 5
+type Who = ann | bo | ask
+type Place = net | vendor | lines(u8, u8)
+data Aside { place: Place, origin: Who?, copying: Who }
+type Asides = List<Aside> where it.size <= 3
+
+fn Who.said(self, kind: Kind) -> Said {
+  if self is :ask { ask } else if kind is :copying { copied(@name) } else { by(@name) }
+}
+
+fn range_of(start: u8, more: u8) -> LineRange { between(1 + start % 16, 1 + start % 16 + more % 6) }
+
+// `copying` is left out half of the time that there's an origin.
+fn Aside.gives(self, kind: Kind) -> Who? {
+  if kind is not :copying { return @origin }
+  if @origin is some(who) and who == @copying { none } else { @copying }
+}
+
+fn Aside.exception(self) -> Exception {
+  origin = @gives(:origin).map(who => who.said(:origin))
+  copying = @gives(:copying).map(who => who.said(:copying))
+  match @place {
+    :net => Exception { file: "net.c", origin, copying }
+    :vendor => Exception { file: "vendor/", origin, copying }
+    :lines(start, more) => Exception { lines: range_of(start, more), origin, copying }
+  }
+}
+
+fn Aside.has(self, file: Int, number: Int) -> Bool {
+  match @place {
+    :net => file == 0
+    :vendor => file == 1
+    :lines(start, more) => range_of(start, more).from <= number <= range_of(start, more).to
+  }
+}
+
+// Returns the patch, and what the lines of each of its questions take, by its kind and text.
+fn model(hunks: [Hunk], own: Who, asides: [Aside]) -> (Text, Map<(Kind, Text), Set<Who>>) {
+  var text = "", number = 0, taken = Map<(Kind, Text), Set<Who>>()
+  for file, rows in hunks {
+    (name, removed) = (["net.c", "vendor/z.c"][file], rows.count(row => row is :removed))
+    text.add("--- a/{name}\n+++ b/{name}\n@@ -1,{removed} +1,{rows.size - removed} @@\n")
+    number += 3
+    for run in rows.chunks_by(row => row is :a | :b) {
+      for row in run {
+        text.add(["+a\n", "+b\n", "+\n", "-x\n"][Int(row)])
+        number += 1
+        if row is :blank | :removed { continue }
+        for kind in [Kind.origin, Kind.copying] {
+          given = asides.filter(it => it.has(file, number)).filter_map(it => it.gives(kind))
+          edit all = taken.get_or_insert((kind, run.map(it => it.name).join("\n")), Set())
+          if given.is_empty() { all.add(own) } else { all.extend(given) }
+        }
+      }
+    }
+  }
+
+  taken[(:change, "")] = Set.of(asides.filter_map(it => it.origin) + [own])
+  (text, taken)
+}
+
+test "what's answered, and what's disagreed with, are as in a plain model" (
+  hunks: [Hunk; 2],
+  own: Who,
+  asides: Asides,
+) {
+  (text, taken) = model(hunks, own, asides)
+  wording = Wording {
+    version: "",
+    origin: own.said(:origin),
+    copying: own.said(:copying),
+    except: asides.map(it => it.exception()),
+  }
+
+  lines = patch_text.parse(text)
+  asked = questions.raised_by(lines, [])
+  tallies = tally(wording, lines, asked)
+  for question in asked {
+    all = taken[(question.kind, if question.kind is :change { "" } else { question.text })].keys()
+    found = tallies[question.id]
+    shown: Said = if found.agreed() is some(answer) { :answer(answer) } else { ask }
+    expect shown == if all.size == 1 { all[0].said(question.kind) } else { ask }
+
+    :answer(saved) = Who.ann.said(question.kind) else panic("Ann is an answer")
+    expect found.disagrees_with(saved) == all.has(:bo)
+  }
+}
