@@ -67,11 +67,13 @@
   patch that has it then, until it's given again. An answer with several kept dates shows the earliest.
 - Moved lines take their earliest dates to the passages that they form, and a joined passage is checked
   on those of each of its lines. Answering again drops them from that answer, and not from its copies.
-- An exception's `file` also matches a file's whole name if questions show only its end, and its plain name
-  if git has quoted it. Its `lines` start at 1, and may run past the patch's end.
+- An exception's `file` also matches a file's whole name if questions show only its end. A folder is
+  matched against whole names, without the quote and the `b/` that git may add. Its `lines` start at 1, and
+  may run past the patch's end.
 - A statement says nothing of text in another diff format, so it never disagrees with an answer about it.
   Ids in `keep` that it doesn't disagree with are ignored.
 - A statement's answers have its note. Withdrawn statements count toward the 2,000.
+- An answer's saved dates go when its statement is withdrawn, so a new statement is like answering again.
 - An answer that regrouping made from several statements' shows one of them, and is withdrawn with any.
   So is whatever is made from that answer later.
 - If a statement sets a line apart in one place and answers for the same text in another, a revision

@@ -28,14 +28,16 @@ call $ann POST $m/team "$(call $cora POST $m/invitations '{"role": "engineer"}')
 call $cora PUT $m/consultants/Ann '{"contracts": [{"client": "Acme", "from": "2026-01-01", "to": "2026-06-30"}]}'
 call $cora POST $m/terms '{"term": "Project Falcon"}'
 
-# The engineer submits a patch, and answers its three questions.
-call $ann PUT $m/patches/retry '{"text": "--- a/net.c\n+++ b/net.c\n@@ -1 +1 @@\n-once();\n+retry();\n",
-  "written": {"from": "2026-03-02", "to": "2026-03-04"}, "depends_on": []}'
-question() { call $ann GET $m/questions | get "['questions'][$1]['id']"; }
-call $ann POST $m/patches/retry/answers '{"answers": [
-  {"question": "'$(question 0)'", "answer": {"type": "own_time", "authors": ["Ann"]}},
-  {"question": "'$(question 1)'", "answer": {"type": "original"}},
-  {"question": "'$(question 2)'", "answer": {"type": "own_time", "authors": ["Ann"]}}]}'
+# The engineer submits a patch, and answers for all of it but the copying of line 5.
+version=$(call $ann PUT $m/patches/retry '{"text": "--- a/net.c\n+++ b/net.c\n@@ -1 +1 @@\n-once();\n+retry();\n",
+  "written": {"from": "2026-03-02", "to": "2026-03-04"}, "depends_on": []}' | get '["version"]')
+call $ann POST $m/patches/retry/statements '{"version": "'$version'",
+  "origin": {"type": "own_time", "authors": ["Ann"]}, "copying": {"type": "original"},
+  "except": [{"lines": {"from": 5, "to": 5}, "copying": "ask"}]}'
+
+# That leaves one of its three questions.
+question=$(call $ann GET $m/questions | get '["questions"][0]["id"]')
+call $ann POST $m/patches/retry/answers '{"answers": [{"question": "'$question'", "answer": {"type": "original"}}]}'
 
 call $ann GET $m/report    # It's held, and the advice is to get Acme's permission.
 call $cora POST $m/permissions '{"party": "Acme", "covers": "everything", "note": "Letter of 5 January"}'
@@ -60,6 +62,8 @@ ends. `POST /matters` takes `{project}` and makes you counsel, and `GET /matters
 | `GET /questions?patch=&answered=&from=&limit=` | | Lists the open questions, or with `answered=true` the others |
 | `POST /patches/:name/answers` | engineer | `{answers: [{question, answer, note?}]}`. It replaces earlier answers |
 | `DELETE /answers/:question` | either | |
+| `POST /patches/:name/statements` | engineer | `{version, origin, copying, except?, keep?, note?}`. Returns `{id, answered, open_questions}` |
+| `GET /statements?patch=`, `DELETE /statements/:id` | either | Lists them oldest first, with any that are `withdrawn` |
 | `GET /report` | | |
 
 A patch's `text` is a unified diff, and `written` has to span the writing of all of it. Its `version`
@@ -81,6 +85,20 @@ A patch raises one `change` question if it removes a line, renames a file or has
 removed lines and the renames. It's asked again when a revision alters what the patch removes, renames or
 adds, blank added lines aside, and not when lines only move. Patches share its answer only if they agree
 in all three.
+
+A *statement* answers for one version of a patch at once. Its `origin` and `copying` are each an answer, or
+`"ask"`, which says nothing. `except` has up to 100 of `{file}` or `{lines: {from, to}}`, each with an
+`origin`, a `copying` or both. A `file` is spelled as questions show it, and one that ends in `/` covers all
+that's beneath. An exception that covers no added or removed line is refused with 400.
+- For each kind of question, a line takes what the exceptions that cover it give, or if none gives any, the
+  statement's own. The `change` takes the statement's `origin` and every exception's.
+- An open question is answered if all that its lines take agrees, wherever its passage is in the patch, and
+  none is `"ask"`. Questions about terms, and about text in another diff format, always stay open.
+- It never replaces an answer. If it gives a line of an answered question another choice or other parties,
+  it's refused with 409 `disagrees`, whose `questions` has those ids. Correct them, or send them in `keep`.
+- It acts once. Its answers and their copies show its id as `statement`, until they're given again singly.
+- Withdrawing it withdraws those answers in every patch, with any that regrouping made from them, even in
+  part. It stays listed, as it does when its patch is revised or withdrawn.
 
 A passage is checked against contracts on its patch's dates, those that it was answered under, those of
 the earliest patch that has it, and the earliest under which any patch has had it since its origin was
@@ -105,8 +123,8 @@ everything, or the rewrite of one patch so that nothing holds it. It would clear
 `unblocks` by itself, and those in `unblocks_once_answered` if their open questions turn up nothing more.
 
 A patch may have 512 KiB, 10,000 lines and 100 dependencies. A matter may have 500 patches, of 4 MiB
-and 50,000 lines in all, and 500 each of consultants, permissions and terms. A report on a matter
-that's at those limits takes about 3 seconds.
+and 50,000 lines in all, 500 each of consultants, permissions and terms, and 2,000 statements. A report
+on a matter that's at those limits takes about 3 seconds.
 
 ## What's proved, and what's only tested
 The proofs take the store's word for its rows, and say nothing of a request that panics. A question's
@@ -120,10 +138,12 @@ id is a hash, and we assume that no two questions share one.
 | Loading | The decision is given each of the matter's patches, terms, consultants and permissions, and the answers to its questions, just as they're stored | That the routes store what they're sent, and refuse a missing or circular dependency |
 | Clearing | A cleared patch comes after all that it depends on. None of its questions is open, `unknown` or `confidential`. It has permission from everyone whom the table of answers names, on its own dates, its answers' dates, those of the earliest patch that has each passage, and any that were saved for a line and are earlier still. A patch that meets those conditions is cleared | Treating two spellings of a name as one party |
 | The report | It lists just the cleared patches as releasable, in order and with their stored versions. Every other patch is held, with its number of open questions, the parties that it needs (up to 100), whether it needs a rewrite, and the patches that it waits for | The line and the reason that are given for each hold, and that the route sends this report |
-| Revising | A question that's in both versions keeps its answer, and no answer is replaced, though one may gain `earliest` dates. An answer is carried to a new passage only if each of its lines had that answer. Lines that only moved keep an answer that they agree on, and a passage that they newly form loses an older answer that one of them contradicts. Answers that agree give the same parties a say | That the route applies this to both of a passage's questions, and to a patch that only renames, on every revision. Which `earliest` dates an answer gains, and that correcting or withdrawing one withdraws its copies |
+| Revising | In regrouping, a question that's in both versions keeps its answer, and no answer is replaced, though one may gain `earliest` dates. An answer is carried to a new passage only if each of its lines had that answer. Lines that only moved keep an answer that they agree on, and a passage that they newly form loses an older answer that one of them contradicts. Answers that agree give the same parties a say | That the route applies this to both of a passage's questions, and to a patch that only renames, on every revision. Which `earliest` dates an answer gains, and that correcting or withdrawing one withdraws its copies. The step after regrouping, which withdraws a statement's general answer from a line that it set apart (see NOTES.md) |
+| Statements | Saving a statement's answers changes none that's already there. It answers a question only if all that its lines take agrees with that answer, so never one about a term, and never against an exception that covers one of its lines. Each answered question that it disagrees with is found, unless it's in `keep` | Which lines an exception covers and a question has, when two answers agree, that every other question is answered, that no other is said to disagree, the refusals, the list, and that the route joins these steps |
+| Withdrawing a statement | Its answers name it. A regrouped answer names just the statements that were named by the passages that its lines came from. Withdrawing removes just the matter's answers that name it | That the routes do so, and what's shown as `statement` |
 | Earliest dates | Saving a line's dates never makes them later, and changes nothing else in any answer | That each withdrawal and revision saves its patch's dates, that they follow moved lines, what's shown as `earliest`, and that answering again drops them |
 | Advice | Recording a permission for everything clears just the patches in its `unblocks`. So does a rewrite, if it leaves the patch's dependencies and open questions, and what holds other patches, as they were. No such remedy clears more than the first | `unblocks_once_answered`, and the order of ties |
-| Access | A matter's patches, answers and counsel's records can be read only for someone on its team. Whatever the route, only counsel changes contracts, permissions, terms and the team, apart from those who join by invitation. Only engineers change patches and give answers | Signing in, who sees a matter's name and team, and that no reply to an outsider depends on what a matter holds |
+| Access | A matter's patches, answers and counsel's records can be read only for someone on its team. Whatever the route, only counsel changes contracts, permissions, terms and the team, apart from those who join by invitation. Only engineers change patches, give answers and make statements. Nobody alters a statement, or undoes its withdrawal | Signing in, who sees a matter's name and team, and that no reply to an outsider depends on what a matter holds |
 
 A rewrite that drops a passage or has new dates can make another patch the earliest that has it, and so
 change what holds the rest. The advice doesn't foresee that. Text outside a unified diff's hunks, such as
@@ -132,4 +152,4 @@ a commit message, is searched for terms, but nobody is asked who wrote it unless
 Checked on every write, and not proved: a matter keeps one counsel, and stays within its quotas.
 
 Also only tested: the list of questions, that acknowledged answers survive crashes, and that requests
-which race do no harm.
+which race do no harm. slow/statement_quotas.py, which isn't in the gate, fills a matter with statements.
