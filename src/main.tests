@@ -1418,6 +1418,124 @@ test "a statement that races a revision never answers for the new text" with sce
   })
 }
 
+const retry_and_falcon = """
+  --- a/f.c
+  +++ b/f.c
+  @@ -1,0 +1,3 @@
+  +retry();
+  +
+  +falcon();
+  """
+
+// A matter with the term Falcon, and the patch `p`, of August.
+fn matter_with_falcon(text: Str = retry_and_falcon) -> Team {
+  team = matter_with_ann_and_bo()
+  expect team.list_term("Falcon").status() == 201
+  expect team.submit("p", text, [], august_1()).status() == 201
+  team
+}
+
+fn Team.submit_and_withdraw_early(self, text: Str = diff(["retry();"], "f.c")) {
+  expect @submit("early", text, [], march_1()).status() == 201
+  @withdraw("early")
+}
+
+// Returns the kind of each question in a page of answers, and what it shows as `earliest`.
+fn shown_dates(page: Reply) -> List<(Text, Period?)> {
+  expect page.status() == 200
+  List.filled_by(page.int_at("total"), at => {
+    given = json.decode<ShownDates>(page.json_at("questions.{at}.given"))
+    (page.text_at("questions.{at}.kind"), given.earliest)
+  })
+}
+
+// What `shown_dates` returns for `retry_and_falcon`, if only the origin of `retry();` may be dated.
+fn five_answers(earliest: Period?) -> List<(Text, Period?)> {
+  [("origin", earliest), ("copying", none), ("origin", none), ("copying", none), ("term", none)]
+}
+
+const answers_to_p = "patch=p&answered=true"
+
+test "a patch's answers are listed after an earlier patch is withdrawn" with scenarios {
+  restarts = each(false, true)
+  with_server(() => {
+    team = matter_with_falcon()
+    team.answer_all("p")
+    team.submit_and_withdraw_early()
+    if restarts {
+      kill()
+      start([])
+    }
+
+    for reader in [team.counsel, team.engineer] {
+      page = reader.get("{team.path}/questions?{answers_to_p}")
+      expect shown_dates(page) == five_answers(march_1())
+      expect page.text_at("questions.0.text") == "retry();"
+    }
+
+    expect team.held_for_acme() == ["p"]
+  })
+}
+
+test "and after it's revised" with scenarios {
+  with_server(() => {
+    team = matter_with_falcon()
+    team.answer_all("p")
+    _ = team.submit("early", diff(["retry();"], "f.c"), [], march_1())
+    expect team.submit("early", diff(["retry();\n\nx();"], "f.c"), [], march_1()).status() == 200
+    expect shown_dates(team.questions(answers_to_p)) == five_answers(none)
+  })
+}
+
+test "and after the patch itself is redated and revised" with scenarios {
+  with_server(() => {
+    team = matter_with_falcon()
+    team.answer_all("p")
+    for text in [retry_and_falcon, diff(["retry();\n\nfalcon();\n\nx();"], "f.c")] {
+      expect team.submit("p", text, [], on("2026-07-20")).status() == 200
+    }
+
+    expect shown_dates(team.questions(answers_to_p)) == five_answers(none)
+    expect team.questions("patch=p").int_at("total") == 2
+  })
+}
+
+test "paging through a patch's answers gives each once" with scenarios {
+  with_server(() => {
+    team = matter_with_falcon()
+    team.answer_all("p")
+    team.submit_and_withdraw_early()
+    whole = team.questions("answered=true")
+    for from in 0..5 {
+      page = team.questions("{answers_to_p}&limit=1&from={from}")
+      expect page.status() == 200 and page.int_at("total") == 5
+      expect page.json_at("questions") == "[{whole.json_at("questions.{from}")}]"
+    }
+  })
+}
+
+test "a patch's list shows a statement's answers beside one about a term" with scenarios {
+  with_server(() => {
+    team = matter_with_falcon()
+    id = team.state("p").text_at("id")
+    team.answer_all("p", term: `{"type":"confidential"}`)
+    team.submit_and_withdraw_early()
+    expect team.stated_by("p") == [id, id, id, id, ""]
+    expect team.questions(answers_to_p).text_at("questions.4.given.answer.type") == "confidential"
+  })
+}
+
+test "a patch's list shows the earliest dates of a change that removes a term" with scenarios {
+  with_server(() => {
+    text = "--- a/f.c\n+++ b/f.c\n@@ -1 +1 @@\n-falcon();\n+retry();\n"
+    team = matter_with_falcon(text)
+    team.answer_all("p")
+    team.submit_and_withdraw_early(text)
+    expect shown_dates(team.questions(answers_to_p))
+      == [("origin", march_1()), ("copying", none), ("change", march_1()), ("term", none)]
+  })
+}
+
 // A plain model of a matter with two patches, where `fix` depends on `base`. Each passage is one
 // line, Ann wrote all of them, and she was under contract to Acme in March.
 type Name = base | fix
