@@ -247,6 +247,7 @@ pub spec fn Viewer.has_gathered(self, state: State, known: Dossier) -> Bool {
 // just that patch, which is much quicker.
 pub fn Viewer.dossier(self, state: State, only: Str? = none) -> Dossier {
   claim if only is none { succeeds and @has_gathered(state, result) }
+  claim if succeeds and only is not none { result.entries.size == 1 }
 
   patterns = @patterns(state)
   entries: List<Entry> = match only {

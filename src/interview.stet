@@ -1,4 +1,6 @@
 // The routes that ask questions and take answers.
+must only panic explicitly
+
 import error
 import json { Json }
 import server/http { Request, Response, SignedIn }

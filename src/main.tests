@@ -7,7 +7,10 @@ import server/request_search
 import server/scenarios { Reply, TestClient, anonymous, as_user, day, kill, start, wait }
 import server/two_worlds
 import ./facts { Period, Scope }
+import ./patch_text
+import ./questions
 import ./samples { diff, march, net_and_vendor, period, removal, rename }
+import ./terms { Pattern }
 
 fn with_server(scenario: fn()) { scenarios.run(main, scenario) }
 
@@ -1983,6 +1986,111 @@ test "removals and renames are asked about, and again just if the patch's effect
     expect team.submit("fix", laid_out(revised, seeds[1]), [], april()).status() == 200
     expect team.open_kinds().count(it => it == "change") == Int(is_due)
     expect team.releasable().is_empty() != team.open_kinds().is_empty()
+  })
+}
+
+// A patch's passage, whether it has a term in each of the other places, and how it's laid out.
+data Draft { letters: Letters, adds_term: Bool, removes_term: Bool, escapes_term: Bool, seed: u8 }
+
+fn Draft.text(self) -> Text {
+  var passages = scattered(@letters, @seed)
+  if @adds_term { passages.push("falcon();") }
+  subject = if @escapes_term { "Subject: =?UTF-8?q?=46alcon?=\n\n" } else { "" }
+  removed: Text = if @removes_term { removal(["old_falcon();"]) } else { "" }
+  "{subject}{diff(passages)}{removed}"
+}
+
+type Act =
+  | submit(Name, Draft, Month)
+  | redate(Name, Month)
+  | share(from: Name, to: Name, month: Month)
+  | withdraw(Name)
+  | answer(Name)
+  | state(Name)
+  | withdraw_answer(u8)
+  | withdraw_statement
+  | toggle_term
+
+type Acts = List<Act> where it.size <= 6
+
+// What has been entered in a matter, as far as that decides which questions are raised.
+data Entered { texts: Map<Name, Text> = Map(), term: Text? = none, statements: List<Text> = [] }
+
+fn Entered.submit(edit self, team: Team, name: Name, text: Text, month: Month) {
+  status = team.submit(name.name, text, [], month.written()).status()
+  expect status == if @texts.has(name) { 200 } else { 201 }
+  @texts[name] = text
+}
+
+fn Entered.act(edit self, team: Team, act: Act) {
+  match act {
+    :submit(name, draft, month) => @submit(team, name, draft.text(), month)
+    :redate(name, month) => @submit(team, name, @texts.get(name) else return, month)
+    :share(from, to, month) => @submit(team, to, @texts.get(from) else return, month)
+    :withdraw(name) => if @texts.swap_remove(name) is not none { team.withdraw(name.name) }
+    :answer(name) => if @texts.has(name) { team.answer_all(name.name) }
+    :state(name) => if @texts.has(name) { @statements.push(team.state(name.name).text_at("id")) }
+    :withdraw_answer(n) => {
+      ids = team.listed("answered=true").keys()
+      if ids.is_empty() { return }
+      expect team.counsel.delete("{team.path}/answers/{ids[n % ids.size]}").status() == 204
+    }
+    :withdraw_statement => if @statements.pop() is some(id) { team.strike_out(id) }
+    :toggle_term => match @term.take() {
+      some(id) => expect team.counsel.delete("{team.path}/terms/{id}").status() == 204
+      none => @term = team.list_term("Falcon").text_at("id")
+    }
+  }
+}
+
+// Returns the ids of the questions that the text raises, in order and once each.
+fn Entered.raised_by(self, text: Str) -> List<Text> {
+  patterns: List<Pattern> = if @term is none { [] } else { [Pattern("Falcon")] }
+  Set.of(questions.raised_by(patch_text.parse(text), patterns).map(it => it.id)).keys()
+}
+
+data ShownQuestion is json.Json { id: Text, given: json.RawJson? = none }
+
+// Returns the answer that's shown for each question in a list, by the question's id.
+fn Team.listed(self, query: Str) -> Map<Text, Text?> {
+  page = @questions("{query}&limit=100")
+  expect page.status() == 200
+  shown = json.decode<List<ShownQuestion>>(page.json_at("questions"))
+  by_id = Map.of(shown, it => (it.id, it.given.map(given => json.encode(given))))
+  expect by_id.size == shown.size and page.int_at("total") == shown.size
+  by_id
+}
+
+test "after any history, a patch lists just its questions, with the answers that the matter shows" (
+  draft: Draft,
+  months: [Month; 2],
+  acts: Acts,
+) with scenarios {
+  set_time_limit(2m)
+  with_server(() => {
+    team = matter_with_ann()
+    var entered = Entered {}
+    opening: List<Act> = [
+      :toggle_term,
+      :submit(:fix, draft, months[0]),
+      :answer(:fix),
+      :share(from: :fix, to: :base, month: months[1]),
+    ]
+    for act in opening { entered.act(team, act) }
+    for act in acts + [Act.withdraw(:base)] {
+      entered.act(team, act)
+      wholes = [false, true].map(is_answered => team.listed("answered={is_answered}"))
+      for name, text in entered.texts {
+        raised = entered.raised_by(text)
+        expect raised.all(id => wholes[0].has(id) != wholes[1].has(id))
+        for is_answered in [false, true] {
+          whole = wholes[Int(is_answered)]
+          own = team.listed("patch={name.name}&answered={is_answered}")
+          expect own.keys() == raised.filter(id => whole.has(id))
+          expect own.all((id, given) => given == whole[id] and (given is not none) == is_answered)
+        }
+      }
+    }
   })
 }
 
