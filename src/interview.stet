@@ -76,6 +76,8 @@ fn view_answer(answered: Answered, first: Period) -> AnswerView {
 }
 
 fn view(known: Dossier, firsts: FirstDates, entry: Entry, question: Question) -> QuestionView {
+  proved require firsts.has(question.id)
+
   Question { id, kind, text, file, line } = question
   QuestionView {
     id,
@@ -103,17 +105,23 @@ fn ask(caller: SignedIn<Text>, request: Request, matter: Str, wanted: Wanted) ->
       known.entries.map<read Entry>(it => it)
     }
 
-    // The other patches are read only if they could change what an answer shows.
+    // The other patches are read only if they could change what an answer shows. They needn't be
+    // searched for terms, which is slow, since an answer about a term keeps no dates.
     needs_all =
       wanted.patch is not none and known.answers.any((_, it) => not it.line_dates.is_empty())
     firsts = if needs_all {
-      clearance.first_dates(viewer.entries(state, []))
+      clearance.first_dates(viewer.entries(state, []) + known.entries)
     } else {
       clearance.first_dates(known.entries)
     }
 
+    prove every entry in known.entries {
+      every question in entry.questions { firsts.has(question.id) }
+    }
+
     var seen = Set<Text>(), page = List<QuestionView>()
     for entry in entries {
+      prove any it in known.entries { identical(it, entry) }
       for question in entry.questions {
         if known.answers.has(question.id) != wanted.answered or not seen.add(question.id) {
           continue
