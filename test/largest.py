@@ -68,21 +68,36 @@ def passages(name, count, width):
     return [line for text in calls for line in (text.ljust(width, "x"), "")]
 
 
+def list_all(path, query):
+    """Returns every page of a list of questions."""
+    asked, total = [], 1
+    while len(asked) < total:
+        page = call("ed", "GET", f"{path}/questions?{query}&limit=1000&from={len(asked)}")
+        asked, total = asked + page["questions"], page["total"]
+    return asked
+
+
 def answer_all(path, name):
     answers = {
         "origin": {"type": "own_time", "authors": [f"author{n}" for n in range(10)]},
         "copying": {"type": "original"},
         "term": {"type": "harmless"},
     }
-    asked, total = [], 1
-    while len(asked) < total:
-        page = call("ed", "GET", f"{path}/questions?patch={name}&limit=1000&from={len(asked)}")
-        asked, total = asked + page["questions"], page["total"]
+    asked = list_all(path, f"patch={name}")
+    total = len(asked)
     assert 3 * sum(it["kind"] == "term" for it in asked) == total
     given = [{"question": it["id"], "answer": answers[it["kind"]], "note": "n" * 1000} for it in asked]
     for at in range(0, total, 1000):
         progress = call("ed", "POST", f"{path}/patches/{name}/answers", {"answers": given[at:at + 1000]})
     assert progress["open_questions"] == 0
+
+
+def check_kept_dates(path, name, total):
+    """Reads all of a patch's answers, each of whose origins has kept dates that end in 2025."""
+    listed = list_all(path, f"patch={name}&answered=true")
+    assert len({it["id"] for it in listed}) == total
+    for it in listed:
+        assert it["given"].get("earliest", {}).get("to") == ("2025-12-31" if it["kind"] == "origin" else None)
 
 
 def check_largest_patch(path):
@@ -94,6 +109,7 @@ def check_largest_patch(path):
     # Every passage takes the dates of an earlier patch that's withdrawn.
     submit(path, "early", lines, to="2025-12-31")
     call("ed", "DELETE", path + "/patches/early")
+    check_kept_dates(path, "big", 3 * 4998)
 
     # Joining the passages in pairs only moves text.
     submit(path, "big", [lines[n + k] for n in range(0, 9996, 4) for k in (0, 2, 1)])
@@ -265,6 +281,11 @@ def main():
         server.wait()
         server = start()
         assert [it["name"] for it in call("ed", "GET", matter + "/report")["releasable"]] == names
+
+        # Listing a patch that has kept dates reads all of the others.
+        for to in ("2025-12-31", "2026-12-31"):
+            submit(matter, names[0], passages(names[0], 48, 165) + [""], to=to)
+        check_kept_dates(matter, names[0], 3 * 48)
         print_times()
     finally:
         server.kill()
