@@ -1,10 +1,7 @@
 # Notes
 
 ## Open questions about the spec
-- How far does rule 11 reach once a statement has acted? Today a revision that moves a set-apart line
-  under the general answer reopens the question (see below). But if the line leaves and a later submission
-  has it in a passage that's identical to one with the general answer, it shares that answer, as any
-  identical passage does. The alternative is to apply a statement's exceptions to every later version.
+None.
 
 ## Rules that must always hold
 1. A patch is never cleared while it depends on an uncleared one, and it's listed after all that it
@@ -24,7 +21,8 @@
 9. No patch is cleared until someone has said who made its removals and renames.
 10. A statement never changes an answer that's already there, and never calls a line with a confidential
     term harmless.
-11. No patch is cleared on a statement's general answer for a line that its exceptions set apart.
+11. No patch is cleared on a statement's general answer for a line that its exceptions set apart. The one
+    limit, for a line that leaves its patch and comes back, is under "It acts once" in README.md.
 12. Once a statement is withdrawn, nothing is cleared on its word.
 
 ## Other rules

@@ -97,6 +97,8 @@ that's beneath. An exception that covers no added or removed line is refused wit
 - It never replaces an answer. If it gives a line of an answered question another choice or other parties,
   it's refused with 409 `disagrees`, whose `questions` has those ids. Correct them, or send them in `keep`.
 - It acts once. Its answers and their copies show its id as `statement`, until they're given again singly.
+  Its exceptions aren't applied to later submissions, so if a line that they set apart leaves its patch,
+  and later comes back in a passage that's identical to an answered one, it shares that answer.
 - Withdrawing it withdraws those answers in every patch, with any that regrouping made from them, even in
   part. It stays listed, as it does when its patch is revised or withdrawn.
 

@@ -1351,6 +1351,18 @@ test "nor does splitting the same text in another patch" with scenarios {
   })
 }
 
+test "a set-apart line that leaves, and comes back in an answered passage, shares its answer"
+    with scenarios {
+  with_server(() => {
+    team = matter_with_ann_and_bo()
+    _ = team.submit("p", net_then_vendor(["x\ny"], ["y"]), [], august_1())
+    expect counts(team.state("p", ask_about_vendor)) == (3, 1)
+    _ = team.submit("p", diff(["x\ny"], "net.c"), [], august_1())
+    expect team.submit("p", net_then_vendor(["x\ny"], ["x\ny"]), [], august_1()).status() == 200
+    expect team.left_open("p").is_empty() and team.releasable() == ["p"]
+  })
+}
+
 test "a line in common with an exception doesn't disturb a split" with scenarios {
   vendor = each("z\nend", "Z\nend")
   with_server(() => {
