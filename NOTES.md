@@ -24,6 +24,9 @@ None.
 11. No patch is cleared on a statement's general answer for a line that its exceptions set apart. The one
     limit, for a line that leaves its patch and comes back, is under "It acts once" in README.md.
 12. Once a statement is withdrawn, nothing is cleared on its word.
+13. The team can always list a patch's questions, open or answered, whatever has been revised or withdrawn.
+14. A patch's list has just the questions that the patch raises, and shows each answer as the whole
+    matter's list does.
 
 ## Other rules
 - A contract claims work done in a consultant's own time if the work's dates touch it, even by a day.

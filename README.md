@@ -144,6 +144,7 @@ id is a hash, and we assume that no two questions share one.
 | Statements | Saving a statement's answers changes none that's already there. It answers a question only if all that its lines take agrees with that answer, so never one about a term, and never against an exception that covers one of its lines. Each answered question that it disagrees with is found, unless it's in `keep` | Which lines an exception covers and a question has, when two answers agree, that every other question is answered, that no other is said to disagree, the refusals, the list, and that the route joins these steps |
 | Withdrawing a statement | Its answers name it. A regrouped answer names just the statements that were named by the passages that its lines came from. Withdrawing removes just the matter's answers that name it | That the routes do so, and what's shown as `statement` |
 | Earliest dates | Saving a line's dates never makes them later, and changes nothing else in any answer | That each withdrawal and revision saves its patch's dates, that they follow moved lines, what's shown as `earliest`, and that answering again drops them |
+| Listing questions | Each listed question has the dates that are needed to show its answer, so looking them up can't fail | That a patch's list works after revisions and withdrawals, has just the questions that it raises, and shows each answer as the whole matter's list does. The order and the paging |
 | Advice | Recording a permission for everything clears just the patches in its `unblocks`. So does a rewrite, if it leaves the patch's dependencies and open questions, and what holds other patches, as they were. No such remedy clears more than the first | `unblocks_once_answered`, and the order of ties |
 | Access | A matter's patches, answers and counsel's records can be read only for someone on its team. Whatever the route, only counsel changes contracts, permissions, terms and the team, apart from those who join by invitation. Only engineers change patches, give answers and make statements. Nobody alters a statement, or undoes its withdrawal | Signing in, who sees a matter's name and team, and that no reply to an outsider depends on what a matter holds |
 
@@ -153,5 +154,5 @@ a commit message, is searched for terms, but nobody is asked who wrote it unless
 
 Checked on every write, and not proved: a matter keeps one counsel, and stays within its quotas.
 
-Also only tested: the list of questions, that acknowledged answers survive crashes, and that requests
-which race do no harm. slow/statement_quotas.py, which isn't in the gate, fills a matter with statements.
+Also only tested: that acknowledged answers survive crashes, and that requests which race do no harm.
+slow/statement_quotas.py, which isn't in the gate, fills a matter with statements.
