@@ -1,7 +1,12 @@
 # Notes
 
 ## Open questions about the spec
-None.
+- Should a permission for a period clear older text in a patch that's dated within it? The ticket goes by
+  the patch's `written` alone, but then redating March's work to May would clear it under a letter for April
+  and May, against rules 3 and 8. So today it doesn't cover text that's also checked on dates which begin
+  before the period, if the party has a say on those dates, whether by a contract, as the client or as an
+  unlisted author. By rule 15, a second letter for March doesn't help. A period that spans both does, as do
+  the other two forms, and answering again drops dates that were a mistake.
 
 ## Rules that must always hold
 1. A patch is never cleared while it depends on an uncleared one, and it's listed after all that it
@@ -27,9 +32,14 @@ None.
 13. The team can always list a patch's questions, open or answered, whatever has been revised or withdrawn.
 14. A patch's list has just the questions that the patch raises, and shows each answer as the whole
     matter's list does.
+15. A permission for a period does nothing for a patch whose dates run outside it, even by a day. So two
+    periods are never joined.
+16. A permission for a period never clears copied material, and never stands in for another party's.
 
 ## Other rules
 - A contract claims work done in a consultant's own time if the work's dates touch it, even by a day.
+- A permission for a period covers a patch within it even if its text was answered under dates that run
+  past the period, since the patch shows that the text was written by then.
 - Terms are asked about in the whole text of a patch, including removed lines, context, file names and
   the commit message. Git's escapes in a file name or a mail header are undone for that.
 - If text outside the hunks looks like a context diff, a normal diff, an ed script or an indented hunk,
