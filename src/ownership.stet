@@ -1,6 +1,6 @@
 // Who may own a piece of work, and whether they've let it go.
 import json { Json }
-import time
+import time { Date }
 import ./facts { Answer, Answered, Consultant, Contract, Party, Period, Permission }
 
 // Why a party has a say.
@@ -9,7 +9,9 @@ import ./facts { Answer, Answered, Consultant, Contract, Party, Period, Permissi
 pub type Basis = for_client | copied | contract | unlisted_author
 pub Basis is Json
 
-pub data Stake { party: read Party, basis: Basis }
+// `since` is the first day of the periods in which the party has a say. Copied material has none,
+// as a patch's dates don't tell when that was written.
+pub data Stake { party: read Party, basis: Basis, since: Date? }
 
 pub fn runs_during(contract: Contract, period: Period) -> Bool {
   // If they have a day in common, then one of them starts on such a day.
@@ -19,7 +21,7 @@ pub fn runs_during(contract: Contract, period: Period) -> Bool {
     and (contract.to is none or (contract.to is some(end) and period.from <= end))
 }
 
-spec fn covers(contract: Contract, day: time.Date) -> Bool {
+spec fn covers(contract: Contract, day: Date) -> Bool {
   contract.from <= day and match contract.to {
     some(end) => day <= end
     none => true
@@ -61,6 +63,16 @@ pub spec fn names(stakes: [Stake], key: Text) -> Bool {
   any stake in stakes { stake.party.key == key }
 }
 
+// Returns the first day of the periods that count, or none if none does.
+fn first_day(periods: [Period], counts: fn(Period) -> Bool) -> Date? {
+  var first: Date? = none
+  for period in periods {
+    if counts(period) { first = min(period.from, first else period.from) }
+  }
+
+  first
+}
+
 fn stakes_of_author(
   author: Party,
   periods: [Period],
@@ -70,12 +82,14 @@ fn stakes_of_author(
     names(result, key) == binds(key, author, periods, consultants)
   }
 
-  consultant =
-    consultants.get(author.key) else return [Stake { party: author, basis: :unlisted_author }]
+  consultant = consultants.get(author.key) else return [
+    Stake { party: author, basis: :unlisted_author, since: first_day(periods, _ => true) },
+  ]
+
   var stakes = List<Stake>()
   for contract in consultant.contracts {
-    if periods.any(period => runs_during(contract, period)) {
-      stakes.push(Stake { party: contract.client, basis: :contract })
+    if first_day(periods, period => runs_during(contract, period)) is some(since) {
+      stakes.push(Stake { party: contract.client, basis: :contract, since })
     }
   }
 
@@ -113,11 +127,12 @@ pub fn stakes(
   match answer {
     :own_time(work) => stakes_of_authors(work.authors, periods, consultants)
     :for_client(work) => {
-      var found: List<Stake> = [Stake { party: work.client, basis: :for_client }]
+      since = first_day(periods, _ => true)
+      var found: List<Stake> = [Stake { party: work.client, basis: :for_client, since }]
       found.append(stakes_of_authors(work.authors, periods, consultants))
       found
     }
-    :copied(source) => [Stake { party: source.owner, basis: :copied }]
+    :copied(source) => [Stake { party: source.owner, basis: :copied, since: none }]
     :original | :unknown | :harmless | :confidential => []
   }
 }

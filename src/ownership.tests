@@ -1,16 +1,19 @@
 import ./facts { ClientWork, OwnWork, Source }
 import ./samples { date, march, party, period }
 
-fn owners(answer: Answer, written: Period) -> List<(Text, Basis)> {
+fn ann_and_bo() -> Map<Text, Consultant> {
   contracts: List<Contract> = [
     Contract { client: party("Globex"), from: date("2026-06-01") },
     Contract { client: party("Acme"), from: date("2026-03-01"), to: date("2026-03-31") },
   ]
-  consultants = Map<Text, Consultant>.of_pairs([
+  Map<Text, Consultant>.of_pairs([
     ("ann", Consultant { name: party("Ann"), contracts }),
     ("bo", Consultant { name: party("Bo"), contracts: [] }),
   ])
-  stakes(answer, [written], consultants).map(stake => (stake.party.name, stake.basis))
+}
+
+fn owners(answer: Answer, written: Period) -> List<(Text, Basis)> {
+  stakes(answer, [written], ann_and_bo()).map(stake => (stake.party.name, stake.basis))
 }
 
 fn by(names: [Str]) -> Answer {
@@ -45,6 +48,18 @@ test "a named client or source has a say, beside any contract" {
   work = ClientWork { authors: [party("Ann")], client: party("Initech") }
   expect owners(:for_client(work), march()) == [("Initech", :for_client), ("Acme", :contract)]
   expect owners(:copied(Source { owner: party("Initech") }), march()) == [("Initech", :copied)]
+}
+
+test "a stake dates from the first of the periods that give its party a say" {
+  periods = [period("2026-06-10", "2026-06-11"), period("2026-01-05", "2026-01-06"), march()]
+  work = ClientWork { authors: [party("Ann"), party("Cy")], client: party("Initech") }
+  expect stakes(:for_client(work), periods, ann_and_bo()).map(it => (it.party.name, it.since)) == [
+    ("Initech", some(date("2026-01-05"))),
+    ("Globex", some(date("2026-06-10"))),
+    ("Acme", some(date("2026-03-01"))),
+    ("Cy", some(date("2026-01-05"))),
+  ]
+  expect stakes(:copied(Source { owner: party("Acme") }), periods, ann_and_bo())[0].since is none
 }
 
 test "a permission for some versions covers no other" {
