@@ -5,7 +5,7 @@ import json { Json }
 import ./dossier { Dossier, Entry }
 import ./facts { Answer, Answered, Party, Period, Permission }
 import ./ordering { Node }
-import ./ownership { Basis }
+import ./ownership { Basis, Permitting, Stake }
 import ./questions { Question, is_asked }
 
 // A patch lists only this many of each kind of hold. The rest appear as those are dealt with.
@@ -96,21 +96,26 @@ fn periods(entry: Entry, answered: Answered, first: Period?) -> List<Period> {
   current + answered.former_dates(first else entry.written)
 }
 
+// Whether the party with this key has a say in the work if it was written then, and hasn't let it
+// go in this patch.
+spec fn withholds(
+  key: Text,
+  known: Dossier,
+  answer: Answer,
+  written: Period,
+  entry: Entry,
+) -> Bool {
+  since = ownership.dates_from(answer, written)
+  ownership.has_say(key, answer, [written], known.consultants)
+    and not ownership.permits(key, since, entry.version, entry.written, known.permissions)
+}
+
 // Whether the question has an answer, which leaves nothing to rewrite and nobody to ask.
 spec fn is_settled(known: Dossier, firsts: FirstDates, entry: Entry, question: Question) -> Bool {
   known.answers.get(question.id) is some(answered)
     and dossier.suits(question.kind, answered.answer)
     and answered.answer is not :unknown | :confidential
-    and every key: Text {
-      if ownership.has_say(
-        key,
-        answered.answer,
-        periods(entry, answered, firsts.get(question.id)),
-        known.consultants,
-      ) {
-        ownership.permits(key, entry.version, known.permissions)
-      }
-    }
+    and every key: Text { not is_owed(key, known, firsts, entry, question) }
 }
 
 spec fn is_open(known: Dossier, question: Question) -> Bool {
@@ -123,7 +128,7 @@ spec fn is_flawed(known: Dossier, question: Question) -> Bool {
     and known.answers.get(question.id)?.answer is some(:unknown | :confidential)
 }
 
-// Whether the answer gives the party with this key a say, and they haven't permitted this version.
+// Whether the answer gives the party with this key a say that their permissions don't cover.
 spec fn is_owed(
   key: Text,
   known: Dossier,
@@ -133,13 +138,9 @@ spec fn is_owed(
 ) -> Bool {
   not is_open(known, question)
     and known.answers.get(question.id) is some(answered)
-    and ownership.has_say(
-      key,
-      answered.answer,
-      periods(entry, answered, firsts.get(question.id)),
-      known.consultants,
-    )
-    and not ownership.permits(key, entry.version, known.permissions)
+    and any dates in periods(entry, answered, firsts.get(question.id)) {
+      withholds(key, known, answered.answer, dates, entry)
+    }
 }
 
 // Whether these are just what holds the patch in these of its questions, as far as there's room.
@@ -174,26 +175,31 @@ fn Holds.add_rewrite(edit self, flaw: Flaw, question: Question) {
   }
 }
 
-fn Holds.add_unpermitted(edit self, stakes: [ownership.Stake], permitting: Set<Text>, line: Int) {
+fn Holds.add_unpermitted(edit self, stakes: [Stake], permitting: Permitting, line: Int) {
   claim @is_empty()
-    == ((old self).is_empty() and every stake in stakes { permitting.has(stake.party.key) })
+    == ((old self).is_empty()
+      and every stake in stakes { permitting.covers(stake.party.key, stake.since) })
   claim identical(self, Holds { ..old self, permissions: @permissions })
   claim @permissions.size >= (old @permissions).size
   claim every key, _ in old @permissions { @permissions.has(key) }
   claim every key, owed in @permissions {
     (old @permissions).get(key) == owed
-      or (owed.party.key == key and ownership.names(stakes, key) and not permitting.has(key))
+      or (owed.party.key == key and any stake in stakes {
+        stake.party.key == key and not permitting.covers(key, stake.since)
+      })
   }
 
   claim every stake in stakes {
-    permitting.has(stake.party.key)
+    permitting.covers(stake.party.key, stake.since)
       or @permissions.has(stake.party.key)
       or @permissions.size >= max_listed
   }
 
   for stake in stakes {
     key = stake.party.key
-    if not permitting.has(key) and @permissions.size < max_listed and not @permissions.has(key) {
+    if not permitting.covers(key, stake.since)
+        and @permissions.size < max_listed
+        and not @permissions.has(key) {
       @permissions[key] = Owed { party: stake.party, basis: stake.basis, line }
     }
   }
@@ -204,7 +210,7 @@ fn holds_on(known: Dossier, firsts: FirstDates, entry: Entry) -> Holds {
     == every question in entry.questions { is_settled(known, firsts, entry, question) }
   claim result.are_of(entry.questions, known, firsts, entry)
 
-  permitting = ownership.permitting(entry.version, known.permissions)
+  permitting = ownership.permitting(entry.version, entry.written, known.permissions)
   var holds = Holds {}
   for at, question in entry.questions {
     invariant holds.is_empty()
@@ -265,13 +271,9 @@ spec fn is_vouched_for(question: Question, answers: Map<Text, Answered>) -> Bool
   }
 }
 
-// Whether everyone who has a say in the work, if it was written then, has let this version go.
-spec fn is_permitted(known: Dossier, answer: Answer, written: Period, version: Text) -> Bool {
-  every key: Text {
-    if ownership.has_say(key, answer, [written], known.consultants) {
-      ownership.permits(key, version, known.permissions)
-    }
-  }
+// Whether everyone who has a say in the work, if it was written then, has let it go in this patch.
+spec fn is_permitted(known: Dossier, answer: Answer, written: Period, entry: Entry) -> Bool {
+  every key: Text { not withholds(key, known, answer, written, entry) }
 }
 
 spec fn is_earliest(entry: Entry, id: Text, entries: [Entry]) -> Bool {
@@ -293,19 +295,19 @@ spec fn came_first(dates: Period, id: Text, answered: Answered, entries: [Entry]
 // submitted again under other dates, or the patch that first had it is gone.
 spec fn is_let_go(known: Dossier, entry: Entry, question: Question) -> Bool {
   known.answers.get(question.id) is some(answered)
-    and is_permitted(known, answered.answer, entry.written, entry.version)
-    and is_permitted(known, answered.answer, answered.written, entry.version)
+    and is_permitted(known, answered.answer, entry.written, entry)
+    and is_permitted(known, answered.answer, answered.written, entry)
     and (if answered.earliest is some(earliest) {
-      is_permitted(known, answered.answer, earliest, entry.version)
+      is_permitted(known, answered.answer, earliest, entry)
     })
     and (every other in known.entries {
       if is_earliest(other, question.id, known.entries) {
-        is_permitted(known, answered.answer, other.written, entry.version)
+        is_permitted(known, answered.answer, other.written, entry)
       }
     })
     and every _, dates in answered.line_dates {
       if came_first(dates, question.id, answered, known.entries) {
-        is_permitted(known, answered.answer, dates, entry.version)
+        is_permitted(known, answered.answer, dates, entry)
       }
     }
 }

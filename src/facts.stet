@@ -11,6 +11,8 @@ pub Period is Json
 // Of two periods, the earlier is the one that ended first, or else began first.
 pub fn Period.is_before(self, other: Period) -> Bool { (@to, @from) < (other.to, other.from) }
 
+pub fn Period.contains(self, other: Period) -> Bool { @from <= other.from and other.to <= @to }
+
 pub fn Period.or_earlier(self, other: Period) -> Period {
   if other.is_before(self) { other } else { self }
 }
@@ -68,7 +70,8 @@ pub type Note = Text where it.size <= 1_000, "must be at most 1,000 bytes"
 pub type Versions = List<Text> where 1 <= it.size <= 500, "must have 1 to 500 versions"
 
 // A permission for some patches names their versions, so it can't cover text that's added later.
-pub type Scope = everything | versions(Versions)
+// One for a period is for any patch that's written wholly within it.
+pub type Scope = everything | versions(Versions) | written(Period)
 pub Scope is Json
 
 // `by` is the id of the member who recorded it.

@@ -59,6 +59,11 @@ pub spec fn has_say(
   }
 }
 
+// Returns the day that the answer's work dates from, if it was written in this period.
+pub spec fn dates_from(answer: Answer, period: Period) -> Date? {
+  if answer is :copied(_) { none } else { period.from }
+}
+
 pub spec fn names(stakes: [Stake], key: Text) -> Bool {
   any stake in stakes { stake.party.key == key }
 }
@@ -137,29 +142,56 @@ pub fn stakes(
   }
 }
 
-pub spec fn permits(key: Text, version: Text, permissions: [Permission]) -> Bool {
+// Whether the party with this key has let go of work that dates from `since`, in the patch that has
+// this version and these dates.
+pub spec fn permits(
+  key: Text,
+  since: Date?,
+  version: Text,
+  written: Period,
+  permissions: [Permission],
+) -> Bool {
   any permission in permissions {
-    permission.party.key == key
-      and (permission.covers is :everything
-        or (permission.covers is :versions(versions) and versions.has(version)))
+    permission.party.key == key and match permission.covers {
+      :everything => true
+      :versions(versions) => versions.has(version)
+      :written(period) => period.from <= written.from
+        and written.to <= period.to
+        and since is some(day)
+        and period.from <= day
+    }
   }
 }
 
-// Returns the keys of the parties who have permitted this version of a patch.
-pub fn permitting(version: Text, permissions: [Permission]) -> Set<Text> {
-  claim every key: Text { result.has(key) == permits(key, version, permissions) }
+// The parties who have permitted one patch, by their keys. `outright` has those who did so for
+// everything or for its version. `since` has the first day of each one's periods that it fits in.
+pub type Permitting { outright: Set<Text> = Set(), since: Map<Text, Date> = Map() }
 
-  var keys = Set<Text>()
-  for permission in permissions {
-    applies = match permission.covers {
-      :everything => true
-      :versions(versions) => versions.has(version)
+// A period doesn't cover text that's older than it, so later dates don't free a client's work.
+pub fn Permitting.covers(self, key: Text, since: Date?) -> Bool {
+  @outright.has(key) or (since is some(day) and @since.get(key) is some(first) and first <= day)
+}
+
+pub fn permitting(version: Text, written: Period, permissions: [Permission]) -> Permitting {
+  claim every key: Text {
+    every since: Date? {
+      result.covers(key, since) == permits(key, since, version, written, permissions)
     }
-
-    if applies { keys.add(permission.party.key) }
   }
 
-  keys
+  var found = Permitting {}
+  for permission in permissions {
+    key = permission.party.key
+    match permission.covers {
+      :everything => { found.outright.add(key) }
+      :versions(versions) => if versions.has(version) { found.outright.add(key) }
+      :written(period) => if period.contains(written) {
+        found.since[key] = min(period.from, found.since.get(key) else period.from)
+      }
+    }
+  }
+
+  found
 }
 
 // The harm in taking one answer for another is that someone who has a say is left out.

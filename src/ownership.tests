@@ -75,6 +75,6 @@ test "a permission for some versions covers no other" {
     some_versions,
     Permission { ..some_versions, party: party("Globex"), covers: :everything },
   ]
-  expect permitting("v1", permissions).keys() == ["acme", "globex"]
-  expect permitting("v2", permissions).keys() == ["globex"]
+  expect permitting("v1", march(), permissions).outright.keys() == ["acme", "globex"]
+  expect permitting("v2", march(), permissions).outright.keys() == ["globex"]
 }

@@ -1,6 +1,8 @@
 // Proves that a settled patch does no harm, and what a permission does to a patch's holds.
 part of clearance
 
+import time
+
 proof fn settled_is_let_go(known: Dossier, firsts: FirstDates, entry: Entry, question: Question) {
   require are_first_dates(firsts, known.entries), firsts.has(question.id)
   require is_settled(known, firsts, entry, question)
@@ -10,9 +12,9 @@ proof fn settled_is_let_go(known: Dossier, firsts: FirstDates, entry: Entry, que
   answered = known.answers[question.id]
   first = firsts[question.id]
   checked = periods(entry, answered, firsts.get(question.id))
-  prove every dates in checked { is_permitted(known, answered.answer, dates, entry.version) }
+  prove every dates in checked { is_permitted(known, answered.answer, dates, entry) }
   prove every dates in answered.former_dates(first) {
-    is_permitted(known, answered.answer, dates, entry.version)
+    is_permitted(known, answered.answer, dates, entry)
   }
 
   prove every other in known.entries {
@@ -54,8 +56,11 @@ proof fn holds_are_lifted(
   claim left.is_empty() == holds.wait_only_for(granted.party.key)
 
   prove every key: Text {
-    ownership.permits(key, entry.version, after.permissions)
-      == (ownership.permits(key, entry.version, known.permissions) or key == granted.party.key)
+    every since: time.Date? {
+      ownership.permits(key, since, entry.version, entry.written, after.permissions)
+        == (ownership.permits(key, since, entry.version, entry.written, known.permissions)
+          or key == granted.party.key)
+    }
   }
 
   prove every question in entry.questions {
