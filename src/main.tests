@@ -1784,6 +1784,7 @@ type Step =
   | list_term
   | permit_acme
   | revoke_acme
+  | permit_months(Month, Month)
   | crash
 
 type Steps = List<Step> where it.size <= 8
@@ -1795,6 +1796,7 @@ data Model {
   is_term_listed: Bool = false,
   is_term_answered: Bool = false,
   permission: Text? = none,
+  periods: List<List<Month>> = [],  // the months of each one that Acme has permitted
 }
 
 fn Month.written(self) -> Period {
@@ -1818,9 +1820,14 @@ fn Model.is_held(self, version: Version, is_permitted: Bool) -> Bool {
     (origin, answered_in) = @origins[passage]
     holders = @patches.values().filter(it => it.passages().has(passage))
     first = holders.min_by(it => Int(it.month))?.month else version.month
-    is_acmes =
-      origin is :for_acme or [version.month, answered_in, first, @earliest[passage]].has(:march)
-    origin is :unknown or (is_acmes and not is_permitted)
+    checked = [version.month, answered_in, first, @earliest[passage]]
+    acmes = checked.filter(month => origin is :for_acme or month is :march)
+    fits = @periods.any(months => {
+      months.has(version.month)
+        and acmes.all(month => months.has(month) or Int(month) > Int(version.month))
+    })
+
+    origin is :unknown or not (acmes.is_empty() or is_permitted or fits)
   })
 }
 
@@ -1854,6 +1861,13 @@ fn Model.take_step(edit self, team: Team, step: Step) {
     :permit_acme => if @permission is none { @permission = team.permit("acme").text_at("id") }
     :revoke_acme => if @permission.take() is some(id) {
       expect team.counsel.delete("{team.path}/permissions/{id}").status() == 204
+    }
+    :permit_months(one, other) => {
+      months =
+        Month.all.filter(it => min(Int(one), Int(other)) <= Int(it) <= max(Int(one), Int(other)))
+      covered = Period { from: months[0].written().from, to: months[months.size - 1].written().to }
+      expect team.permit("acme", :written(covered)).status() == 201
+      @periods.push(months)
     }
     :crash => {
       kill()
@@ -2403,6 +2417,7 @@ fn set_up_customer(name: Str) -> Customer {
   _ = team.list_term("{name} base")
   version = team.submit("{name}-base", diff(["{name} base"])).text_at("version")
   _ = team.permit("{name}'s client", :versions([version]))
+  _ = team.permit("{name}'s client", :written(march()))
   _ = team.submit("{name}-tests", diff(["{name} tests"]))
   _ = team.submit("{name}-fix", diff(["{name} base fix"]), ["{name}-base", "{name}-tests"])
   team.answer_all("{name}-base")
