@@ -254,6 +254,22 @@ def fill(path):
     return names, versions
 
 
+def check_most_periods(path, names):
+    """Replaces a full matter's permissions with five periods from each client, of which the last is long enough."""
+    def permit(client, day, **options):
+        covers = {"written": {"from": "1900-01-01", "to": f"2026-12-{day}"}}
+        call("cora", "POST", path + "/permissions", {"party": f"client {client}", "covers": covers}, **options)
+
+    for permission in call("cora", "GET", path + "/permissions")["permissions"]:
+        call("cora", "DELETE", f"{path}/permissions/{permission['id']}")
+    for day in range(27, 32):
+        for client in range(100):
+            permit(client, day)
+    permit(100, 31, status=[409])
+    assert len(call("ed", "GET", path + "/permissions")["permissions"]) == 500
+    assert [it["name"] for it in call("ed", "GET", path + "/report")["releasable"]] == names
+
+
 def main():
     server = start()
     try:
@@ -286,6 +302,7 @@ def main():
         for to in ("2025-12-31", "2026-12-31"):
             submit(matter, names[0], passages(names[0], 48, 165) + [""], to=to)
         check_kept_dates(matter, names[0], 3 * 48)
+        check_most_periods(matter, names)
         print_times()
     finally:
         server.kill()
