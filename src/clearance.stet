@@ -197,8 +197,8 @@ fn Holds.add_unpermitted(edit self, stakes: [Stake], permitting: Permitting, lin
 
   for stake in stakes {
     key = stake.party.key
-    if not permitting.covers(key, stake.since)
-        and @permissions.size < max_listed
+    if @permissions.size < max_listed
+        and not permitting.covers(key, stake.since)
         and not @permissions.has(key) {
       @permissions[key] = Owed { party: stake.party, basis: stake.basis, line }
     }

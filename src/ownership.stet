@@ -68,16 +68,6 @@ pub spec fn names(stakes: [Stake], key: Text) -> Bool {
   any stake in stakes { stake.party.key == key }
 }
 
-// Returns the first day of the periods that count, or none if none does.
-fn first_day(periods: [Period], counts: fn(Period) -> Bool) -> Date? {
-  var first: Date? = none
-  for period in periods {
-    if counts(period) { first = min(period.from, first else period.from) }
-  }
-
-  first
-}
-
 fn stakes_of_author(
   author: Party,
   periods: [Period],
@@ -87,14 +77,13 @@ fn stakes_of_author(
     names(result, key) == binds(key, author, periods, consultants)
   }
 
-  consultant = consultants.get(author.key) else return [
-    Stake { party: author, basis: :unlisted_author, since: first_day(periods, _ => true) },
-  ]
+  consultant = consultants.get(author.key)
+    else return [Stake { party: author, basis: :unlisted_author, since: periods.first()?.from }]
 
   var stakes = List<Stake>()
   for contract in consultant.contracts {
-    if first_day(periods, period => runs_during(contract, period)) is some(since) {
-      stakes.push(Stake { party: contract.client, basis: :contract, since })
+    if periods.first_where(period => runs_during(contract, period)) is some(first) {
+      stakes.push(Stake { party: contract.client, basis: :contract, since: first.from })
     }
   }
 
@@ -129,12 +118,13 @@ pub fn stakes(
     names(result, key) == has_say(key, answer, periods, consultants)
   }
 
+  in_order = periods.sorted_by(period => period.from)
   match answer {
-    :own_time(work) => stakes_of_authors(work.authors, periods, consultants)
+    :own_time(work) => stakes_of_authors(work.authors, in_order, consultants)
     :for_client(work) => {
-      since = first_day(periods, _ => true)
+      since = in_order.first()?.from
       var found: List<Stake> = [Stake { party: work.client, basis: :for_client, since }]
-      found.append(stakes_of_authors(work.authors, periods, consultants))
+      found.append(stakes_of_authors(work.authors, in_order, consultants))
       found
     }
     :copied(source) => [Stake { party: source.owner, basis: :copied, since: none }]
