@@ -184,9 +184,7 @@ fn Holds.add_unpermitted(edit self, stakes: [Stake], permitting: Permitting, lin
   claim every key, _ in old @permissions { @permissions.has(key) }
   claim every key, owed in @permissions {
     (old @permissions).get(key) == owed
-      or (owed.party.key == key and any stake in stakes {
-        stake.party.key == key and not permitting.covers(key, stake.since)
-      })
+      or (owed.party.key == key and permitting.misses(stakes, key))
   }
 
   claim every stake in stakes {
@@ -226,6 +224,10 @@ fn holds_on(known: Dossier, firsts: FirstDates, entry: Entry) -> Holds {
           periods(entry, answered, firsts.get(question.id)),
           known.consultants,
         )
+        prove every key: Text {
+          permitting.misses(stakes, key) == is_owed(key, known, firsts, entry, question)
+        }
+
         holds.add_unpermitted(stakes, permitting, question.line)
       }
       else => { holds.open_questions.add(question.id) }
@@ -376,8 +378,12 @@ pub fn decide(known: Dossier) -> Decision {
 
 // Whether all that's new in `after` is a permission for everything.
 pub spec fn grants(granted: Permission, known: Dossier, after: Dossier) -> Bool {
-  granted.covers is :everything
-    and identical(after, Dossier { ..known, permissions: after.permissions })
+  granted.covers is :everything and adds(granted, known, after)
+}
+
+// Whether all that's new in `after` is this permission.
+spec fn adds(granted: Permission, known: Dossier, after: Dossier) -> Bool {
+  identical(after, Dossier { ..known, permissions: after.permissions })
     and every permission: Permission {
       after.permissions.has(permission)
         == (known.permissions.has(permission) or permission == granted)

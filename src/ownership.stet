@@ -68,20 +68,48 @@ pub spec fn names(stakes: [Stake], key: Text) -> Bool {
   any stake in stakes { stake.party.key == key }
 }
 
+spec fn are_in_order(periods: [Period]) -> Bool {
+  every at, period in periods {
+    every earlier in periods[..at] { earlier.from <= period.from }
+  }
+}
+
 fn stakes_of_author(
   author: Party,
   periods: [Period],
   consultants: Map<Text, Consultant>,
 ) -> List<Stake> {
+  proved require are_in_order(periods)
+
   claim every key: Text {
     names(result, key) == binds(key, author, periods, consultants)
+  }
+
+  claim if not periods.is_empty() {
+    every permitting: Permitting {
+      every key: Text {
+        permitting.misses(result, key) == any period in periods {
+          binds(key, author, [period], consultants) and not permitting.covers(key, period.from)
+        }
+      }
+    }
   }
 
   consultant = consultants.get(author.key)
     else return [Stake { party: author, basis: :unlisted_author, since: periods.first()?.from }]
 
   var stakes = List<Stake>()
-  for contract in consultant.contracts {
+  for at, contract in consultant.contracts {
+    invariant every permitting: Permitting {
+      every key: Text {
+        permitting.misses(stakes, key) == any done in consultant.contracts[..at] {
+          done.client.key == key and any period in periods {
+            runs_during(done, period) and not permitting.covers(key, period.from)
+          }
+        }
+      }
+    }
+
     if periods.first_where(period => runs_during(contract, period)) is some(first) {
       stakes.push(Stake { party: contract.client, basis: :contract, since: first.from })
     }
@@ -95,8 +123,21 @@ fn stakes_of_authors(
   periods: [Period],
   consultants: Map<Text, Consultant>,
 ) -> List<Stake> {
+  proved require are_in_order(periods)
+
   claim every key: Text {
     names(result, key) == any author in authors { binds(key, author, periods, consultants) }
+  }
+
+  claim if not periods.is_empty() {
+    every permitting: Permitting {
+      every key: Text {
+        permitting.misses(result, key) == any period in periods {
+          (any author in authors { binds(key, author, [period], consultants) })
+            and not permitting.covers(key, period.from)
+        }
+      }
+    }
   }
 
   var stakes = List<Stake>()
@@ -116,6 +157,17 @@ pub fn stakes(
 ) -> List<Stake> {
   claim every key: Text {
     names(result, key) == has_say(key, answer, periods, consultants)
+  }
+
+  claim if not periods.is_empty() {
+    every permitting: Permitting {
+      every key: Text {
+        permitting.misses(result, key) == any period in periods {
+          has_say(key, answer, [period], consultants)
+            and not permitting.covers(key, dates_from(answer, period))
+        }
+      }
+    }
   }
 
   in_order = periods.sorted_by(period => period.from)
@@ -160,6 +212,11 @@ pub type Permitting { outright: Set<Text> = Set(), since: Map<Text, Date> = Map(
 // A period doesn't cover text that's older than it, so later dates don't free a client's work.
 pub fn Permitting.covers(self, key: Text, since: Date?) -> Bool {
   @outright.has(key) or (since is some(day) and @since.get(key) is some(first) and first <= day)
+}
+
+// Whether the party with this key has a stake that isn't covered.
+pub spec fn Permitting.misses(self, stakes: [Stake], key: Text) -> Bool {
+  any stake in stakes { stake.party.key == key and not @covers(key, stake.since) }
 }
 
 pub fn permitting(version: Text, written: Period, permissions: [Permission]) -> Permitting {

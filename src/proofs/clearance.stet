@@ -70,6 +70,7 @@ proof fn holds_are_lifted(
     }
   }
 
+  prove every id: Text { left.open_questions.has(id) == holds.open_questions.has(id) }
   prove left.open_questions.is_empty() == holds.open_questions.is_empty()
   prove left.rewrites.is_empty() == holds.rewrites.is_empty()
   prove if left.permissions.is_empty() {
@@ -92,5 +93,72 @@ pub proof fn permission_lifts_its_holds(known: Dossier, granted: Permission, aft
       decide(known).holds[at],
       decide(after).holds[at],
     )
+  }
+}
+
+proof fn period_leaves_owed(
+  known: Dossier,
+  granted: Permission,
+  covered: Period,
+  after: Dossier,
+  firsts: FirstDates,
+  entry: Entry,
+  key: Text,
+) {
+  require granted.covers == :written(covered), adds(granted, known, after)
+  require key != granted.party.key or not covered.contains(entry.written)
+
+  claim every question in entry.questions {
+    is_owed(key, after, firsts, entry, question) == is_owed(key, known, firsts, entry, question)
+  }
+
+  prove every since: time.Date? {
+    ownership.permits(key, since, entry.version, entry.written, after.permissions)
+      == ownership.permits(key, since, entry.version, entry.written, known.permissions)
+  }
+}
+
+// The harms in a permission for a period, put without the rule: it frees a patch that runs outside
+// it, or one that someone else has a say in.
+pub proof fn period_frees_no_more(
+  known: Dossier,
+  granted: Permission,
+  covered: Period,
+  after: Dossier,
+  at: Size,
+) {
+  require granted.covers == :written(covered), adds(granted, known, after)
+  require at < known.entries.size, decide(after).holds[at].is_empty()
+
+  spec entry = known.entries[at]
+  claim every key, _ in decide(known).holds[at].permissions {
+    key == granted.party.key
+      and covered.from <= entry.written.from
+      and entry.written.to <= covered.to
+  } by {
+    if key != granted.party.key or not covered.contains(entry.written) {
+      period_leaves_owed(known, granted, covered, after, first_dates(known.entries), entry, key)
+    }
+
+    prove decide(after).holds[at].are_of(entry.questions, after, first_dates(known.entries), entry)
+  }
+}
+
+// Whatever the dates, copied material goes out only under one of the other two forms. `decide`
+// claims `does_no_harm` of each patch that it clears.
+pub proof fn period_frees_no_copy(known: Dossier, entry: Entry) {
+  require does_no_harm(known, entry)
+
+  claim every question in entry.questions {
+    if known.answers.get(question.id)?.answer is some(:copied(source)) {
+      any permission in known.permissions {
+        permission.party.key == source.owner.key and permission.covers is not :written(_)
+      }
+    }
+  } by {
+    answer = known.answers[question.id].answer
+    if answer is :copied(source) {
+      prove not withholds(source.owner.key, known, answer, entry.written, entry)
+    }
   }
 }
