@@ -56,7 +56,7 @@ ends. `POST /matters` takes `{project}` and makes you counsel, and `GET /matters
 | `POST /team` | the invited | `{code}` |
 | `DELETE /team/:member` | counsel | |
 | `GET /consultants`, `PUT` `DELETE /consultants/:name` | counsel | `{contracts: [{client, from, to?}]}`, which may be empty |
-| `GET` `POST /permissions`, `DELETE /permissions/:id` | counsel | `{party, covers, note?}`. `covers` is `"everything"` or `{versions: […]}` |
+| `GET` `POST /permissions`, `DELETE /permissions/:id` | counsel | `{party, covers, note?}`. `covers` is `"everything"`, `{versions: […]}` or `{written: {from, to}}` |
 | `GET` `POST /terms`, `DELETE /terms/:id` | counsel | `{term}` |
 | `GET /patches`, `GET` `PUT` `DELETE /patches/:name` | engineer | `{text, written: {from, to}, depends_on}`. A second `PUT` revises it |
 | `GET /questions?patch=&answered=&from=&limit=` | | Lists the open questions, or with `answered=true` the others |
@@ -109,6 +109,19 @@ if that patch is withdrawn, rewritten or given later dates, and once no patch ha
 answer shows them as `earliest`, unless they're its `written`. **Answering again drops them.** So to put
 a mistaken submission right, withdraw or revise it, and then answer again. The same goes for a `change`.
 
+A permission for a *period* releases one phase of an engagement:
+
+    {"party": "Acme", "covers": {"written": {"from": "2026-04-01", "to": "2026-05-31"}}}
+
+- It covers each patch whose `written` lies wholly within those dates, both included, even one that's
+  submitted or revised later. Two periods aren't joined, so a patch has to fit within one.
+- It serves whether the party has a say by a contract, as the client or as an unlisted author. Material
+  that's `copied` from the party needs one of the other two forms.
+- **Later dates don't bring older work under it.** It doesn't cover a passage or a `change` that's also
+  checked, as above, on dates that begin before the period, if the party has a say on those dates. A client
+  in an answer, or an unlisted author, has a say on all of them.
+- A missing or impossible date, or a `from` that's after its `to`, is refused with 400.
+
 A term's words are divided at spaces, dashes and underscores, and where a capital directly follows a
 lowercase letter. A line has the term if it has those words in order, in any case, even inside longer
 words. Each join may be nothing, or any run of spaces, dashes and underscores. So `Blue Sky Labs` is in
@@ -139,6 +152,7 @@ id is a hash, and we assume that no two questions share one.
 | Terms | A line raises a question if it contains a term exactly as it's listed, or has the term's letters with no gap except between its words | Reading a term or a line as letters and gaps, which folds case and divides a term into its words, and undoing git's escapes |
 | Loading | The decision is given each of the matter's patches, terms, consultants and permissions, and the answers to its questions, just as they're stored | That the routes store what they're sent, and refuse a missing or circular dependency |
 | Clearing | A cleared patch comes after all that it depends on. None of its questions is open, `unknown` or `confidential`. It has permission from everyone whom the table of answers names, on its own dates, its answers' dates, those of the earliest patch that has each passage, and any that were saved for a line and are earlier still. A patch that meets those conditions is cleared | Treating two spellings of a name as one party |
+| Permissions for a period | One counts just if the patch lies within it, the material isn't copied, and the checked dates on which its party has a say don't begin before it. Recording one never frees a patch that's held for a permission and runs outside it, or that's held for another party. Copied material is cleared only under one of the other two forms | Recording, listing and revoking one, and the refusals |
 | The report | It lists just the cleared patches as releasable, in order and with their stored versions. Every other patch is held, with its number of open questions, the parties that it needs (up to 100), whether it needs a rewrite, and the patches that it waits for | The line and the reason that are given for each hold, and that the route sends this report |
 | Revising | In regrouping, a question that's in both versions keeps its answer, and no answer is replaced, though one may gain `earliest` dates. An answer is carried to a new passage only if each of its lines had that answer. Lines that only moved keep an answer that they agree on, and a passage that they newly form loses an older answer that one of them contradicts. Answers that agree give the same parties a say | That the route applies this to both of a passage's questions, and to a patch that only renames, on every revision. Which `earliest` dates an answer gains, and that correcting or withdrawing one withdraws its copies. The step after regrouping, which withdraws a statement's general answer from a line that it set apart (see NOTES.md) |
 | Statements | Saving a statement's answers changes none that's already there. It answers a question only if all that its lines take agrees with that answer, so never one about a term, and never against an exception that covers one of its lines. Each answered question that it disagrees with is found, unless it's in `keep` | Which lines an exception covers and a question has, when two answers agree, that every other question is answered, that no other is said to disagree, the refusals, the list, and that the route joins these steps |
