@@ -145,20 +145,29 @@ on a matter that's at those limits takes about 3 seconds.
 The proofs take the store's word for its rows, and say nothing of a request that panics. A question's
 id is a hash, and we assume that no two questions share one.
 
+A revision *regroups* passages when it splits, joins or reorders them, and their answers are then copied
+to the new passages. **The proofs about that cover one revision at a time, and take lines with the same text,
+such as `}`, for the same line.** So these rules are not proved in full, and REVIEWS.md has a case that breaks each:
+- A client's work is never cleared without permission. That's proved of the answers that are stored now. But
+  one revision can withdraw an answer that names a client, and a later one copy another into its place.
+- Changed text is asked about again. A new line that repeats another in the patch may get that one's answer.
+- Text that only moved keeps its answer. It may lose it by sharing a line with a passage that's answered differently.
+
 | Job | Proved | Only tested |
 |-|-|-|
 | Reading a diff | If a patch is accepted, each of its lines is read whole, apart from its mark or a hunk's ranges. Each hunk has just the lines that its header counts, and no `+` line in it passes for another kind | Reading those counts and the files' names, and that a good patch is accepted |
-| Passages | Each added line that isn't blank raises both questions about its whole passage. Every patch raises a question about who wrote it. One that removes a line, or in which a rename is found, isn't releasable until its `change` is answered with authors | Finding renames, what the `change` question shows and when it's asked again, noticing a change in another diff format, and that ids stay the same from one build to the next |
-| Terms | A line raises a question if it contains a term exactly as it's listed, or has the term's letters with no gap except between its words | Reading a term or a line as letters and gaps, which folds case and divides a term into its words, and undoing git's escapes |
-| Loading | The decision is given each of the matter's patches, terms, consultants and permissions, and the answers to its questions, just as they're stored | That the routes store what they're sent, and refuse a missing or circular dependency |
-| Clearing | A cleared patch comes after all that it depends on. None of its questions is open, `unknown` or `confidential`. It has permission from everyone whom the table of answers names, on its own dates, its answers' dates, those of the earliest patch that has each passage, and any that were saved for a line and are earlier still. A patch that meets those conditions is cleared | Treating two spellings of a name as one party |
-| Permissions for a period | One counts just if the patch lies within it, the material isn't copied, and the checked dates on which its party has a say don't begin before it. Recording one never frees a patch that's held for a permission and runs outside it, or that's held for another party. Copied material is cleared only under one of the other two forms | Recording, listing and revoking one, and the refusals |
+| Passages | Each added line that isn't blank raises both questions about its whole passage. Every patch raises a question about who wrote it. One that removes a line, or in which a rename is found, isn't releasable until its `change` is answered with authors. Deleting an empty file removes no line, so this doesn't cover it | Finding renames, what the `change` question shows and when it's asked again, noticing a change in another diff format, and that ids stay the same from one build to the next |
+| Terms | A line raises a question if it contains a term exactly as it's listed, or has the term's letters with no gap except between its words. That's one line at a time, so a term is missed where git has wrapped a long subject in the middle of it | Folding case, dividing a term into its words, telling letters from gaps, and undoing git's escapes |
+| Loading | Clearing works from all of the matter's patches, terms, consultants, permissions and answers, just as they're stored | That the routes store what they're sent, and refuse a missing or circular dependency |
+| Clearing | A patch is cleared if, and only if, three things hold. All that it depends on is cleared before it. None of its questions is open, `unknown` or `confidential`. And it has each permission that its answers need, on its own dates, those of the earliest patch that has each passage, and the `written` and earliest dates that are stored with each answer | Treating two spellings of a name as one party, and that the right dates are stored |
+| Permissions for a period | One counts if, and only if, the patch lies within it, the material isn't copied, and the party has no say on checked dates that begin before it. Recording one never lifts a hold on a patch that runs outside it, or a hold for another party. Copied material is cleared only under one of the other two forms | Recording, listing and revoking one, and the refusals |
 | The report | It lists just the cleared patches as releasable, in order and with their stored versions. Every other patch is held, with its number of open questions, the parties that it needs (up to 100), whether it needs a rewrite, and the patches that it waits for | The line and the reason that are given for each hold, and that the route sends this report |
-| Revising | In regrouping, a question that's in both versions keeps its answer, and no answer is replaced, though one may gain `earliest` dates. An answer is carried to a new passage only if each of its lines had that answer. Lines that only moved keep an answer that they agree on, and a passage that they newly form loses an older answer that one of them contradicts. Answers that agree give the same parties a say | That the route applies this to both of a passage's questions, and to a patch that only renames, on every revision. Which `earliest` dates an answer gains, and that correcting or withdrawing one withdraws its copies. The step after regrouping, which withdraws a statement's general answer from a line that it set apart (see NOTES.md) |
-| Statements | Saving a statement's answers changes none that's already there. It answers a question only if all that its lines take agrees with that answer, so never one about a term, and never against an exception that covers one of its lines. Each answered question that it disagrees with is found, unless it's in `keep` | Which lines an exception covers and a question has, when two answers agree, that every other question is answered, that no other is said to disagree, the refusals, the list, and that the route joins these steps |
-| Withdrawing a statement | Its answers name it. A regrouped answer names just the statements that were named by the passages that its lines came from. Withdrawing removes just the matter's answers that name it | That the routes do so, and what's shown as `statement` |
+| Revising | Regrouping keeps the answer to a question that's in both versions. It overwrites no answer, though one may gain `earliest` dates | That the route regroups on every revision, for both of a passage's questions and for a patch that only renames. Which `earliest` dates an answer gains. The step after regrouping, which withdraws a statement's general answer from a line that it set apart (see NOTES.md) |
+| Moved lines | A new passage gets a copied answer only if each of its lines had that answer. It does get one if its lines only moved, and all the regrouped passages that had them agree. If it has an older answer that one of those contradicts, that's withdrawn. Answers that agree give the same parties a say | That correcting or withdrawing an answer withdraws its copies |
+| Statements | A statement changes no answer that's already there. It answers a question only if it says the same for all of that question's lines. It never answers one about a term, or against an exception that covers one of the lines. Each answer that it disagrees with is found, unless it's in `keep` | Which lines an exception covers and a question has, and when two answers agree. That it answers all that it can, and reports no false disagreement. The refusals, the list, and that the route joins these steps |
+| Withdrawing a statement | Each answer that a statement gives records that statement. A copy records just the statements behind the regrouped passages that share a line with it. Withdrawing a statement removes just the answers that record it | That the routes do so, and what's shown as `statement` |
 | Earliest dates | Saving a line's dates never makes them later, and changes nothing else in any answer | That each withdrawal and revision saves its patch's dates, that they follow moved lines, what's shown as `earliest`, and that answering again drops them |
-| Listing questions | Each listed question has the dates that are needed to show its answer, so looking them up can't fail | That a patch's list works after revisions and withdrawals, has just the questions that it raises, and shows each answer as the whole matter's list does. The order and the paging |
+| Listing questions | A list can't fail for lack of the dates that it shows with an answer | That a patch's list works after revisions and withdrawals, has just the questions that it raises, and shows each answer as the whole matter's list does. The order and the paging |
 | Advice | Recording a permission for everything clears just the patches in its `unblocks`. So does a rewrite, if it leaves the patch's dependencies and open questions, and what holds other patches, as they were. No such remedy clears more than the first | `unblocks_once_answered`, and the order of ties |
 | Access | A matter's patches, answers and counsel's records can be read only for someone on its team. Whatever the route, only counsel changes contracts, permissions, terms and the team, apart from those who join by invitation. Only engineers change patches, give answers and make statements. Nobody alters a statement, or undoes its withdrawal | Signing in, who sees a matter's name and team, and that no reply to an outsider depends on what a matter holds |
 
