@@ -1,12 +1,7 @@
 # Notes
 
 ## Open questions about the spec
-- Should a permission for a period clear older text in a patch that's dated within it? The ticket goes by
-  the patch's `written` alone, but then redating March's work to May would clear it under a letter for April
-  and May, against rules 3 and 8. So today it doesn't cover text that's also checked on dates which begin
-  before the period, if the party has a say on those dates, whether by a contract, as the client or as an
-  unlisted author. By rule 15, a second letter for March doesn't help. A period that spans both does, as do
-  the other two forms, and answering again drops dates that were a mistake.
+None.
 
 ## Rules that must always hold
 1. A patch is never cleared while it depends on an uncleared one, and it's listed after all that it
@@ -38,6 +33,8 @@
 
 ## Other rules
 - A contract claims work done in a consultant's own time if the work's dates touch it, even by a day.
+- Text that's older than a permission's period needs one period that spans both its dates and its patch's,
+  or one of the other two forms. By rule 15, a second letter for the older dates doesn't help.
 - A permission for a period covers a patch within it even if its text was answered under dates that run
   past the period, since the patch shows that the text was written by then.
 - Terms are asked about in the whole text of a patch, including removed lines, context, file names and
