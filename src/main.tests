@@ -9,7 +9,7 @@ import server/two_worlds
 import ./facts { Period, Scope }
 import ./patch_text
 import ./questions
-import ./samples { diff, march, net_and_vendor, period, removal, rename }
+import ./samples { diff, mailed, march, net_and_vendor, period, removal, rename }
 import ./terms { Pattern }
 
 fn with_server(scenario: fn()) { scenarios.run(main, scenario) }
@@ -1766,6 +1766,104 @@ test "a period clears text whose other dates are within it, later or before the 
     team = matter_with_letter()
     team.add_work("p", written)
     _ = team.submit("p", diff(["p"]), [], may_1())
+    expect team.releasable() == ["p"]
+  })
+}
+
+// Returns the text of each open question of this kind.
+fn Team.open_texts(self, kind: Str) -> List<Text> {
+  page = @questions("limit=100")
+  List
+    .filled_by(page.int_at("total"), at => "questions.{at}")
+    .filter(question => page.text_at("{question}.kind") == kind)
+    .map(question => page.text_at("{question}.text"))
+}
+
+test "a term is asked about in a subject that git has folded or encoded" with scenarios {
+  (term, written, restored) = each(
+    (
+      "Project Falcon",
+      "Retry the connection when the gateway that we use for Project\n Falcon times out",
+      "Retry the connection when the gateway that we use for Project Falcon times out",
+    ),
+    (
+      "Project Falcon",
+      "=?utf-8?q?Fix=20for=20M=C3=BCller=20and=20Project=20Falco?=\n =?utf-8?q?n?=",
+      "Fix for Müller and Project Falcon",
+    ),
+    (
+      "猎鹰项目",
+      """
+        =?utf-8?q?=E4=BF=AE=E5=A4=8D=E8=BF=9E=E6=8E=A5=E7=8C=8E?=
+         =?utf-8?q?=E9=B9=B0=E9=A1=B9=E7=9B=AE=E7=BD=91=E5=85=B3=E6=97=B6=E7=9A=84?=
+         =?utf-8?q?=E8=B6=85=E6=97=B6?=
+        """,
+      "修复连接猎鹰项目网关时的超时",
+    ),
+    ("Müller", "=?ISO-8859-1?q?M=FCller=20fix?=", "Müller fix"),
+  )
+  with_server(() => {
+    team = matter_with_term(term)
+    expect team.submit("p", mailed("Subject: [PATCH] {written}")).status() == 201
+    expect counts(team.state("p")) == (2, 1) and team.releasable().is_empty()
+    expect team.open_texts("term") == ["Subject: [PATCH] {restored}"]
+    expect team.questions().json_at("questions.0.terms") == json.encode([term])
+    team.answer_all("p")
+    expect team.releasable() == ["p"]
+  })
+}
+
+test "a term is asked about in a file name that has an equals sign" with scenarios {
+  folder = each("data/", "data/client=")
+  with_server(() => {
+    team = matter_with_term("Café Noir")
+    _ = team.submit("p", mailed("Subject: Add", folder + `Caf\303\251 Noir/a.csv`))
+    asked = team.open_texts("term")
+    expect asked.size == 4 and asked.all(text => text.contains("{folder}Café Noir/a.csv"))
+  })
+}
+
+test "a subject is shown whole, and asked about again when any of it changes" with scenarios {
+  with_server(() => {
+    team = matter_with_term("Falcon")
+    opening = "Subject: [PATCH] =?UTF-8?q?Falcon:=20fix=20caf=C3=A9=20menu.=20The=20Falco?=\n"
+    for ending in ["team asked", "password is hunter2"] {
+      _ = team.submit("p", mailed("{opening} =?UTF-8?q?n=20{ending.replace(" ", "=20")}?="))
+      expect team.open_texts("term")
+        == ["Subject: [PATCH] Falcon: fix café menu. The Falcon {ending}"]
+      expect team.releasable().is_empty()
+      team.answer_all("p")
+      expect team.releasable() == ["p"]
+    }
+  })
+}
+
+// Answers are saved by id, and these are the ids that earlier builds gave.
+test "saved answers about a header or a message still clear a patch" with scenarios {
+  (headers, term, id) = each(
+    ("Subject: Falcon fix", "Falcon", "9551777020337c3c7283d07455bababd"),
+    ("Subject: =?UTF-8?q?Falcon=20caf=C3=A9?=", "Falcon", "d7668bd07ad4f69ad41d65645d92f5b2"),
+    (
+      "Subject: =?UTF-8?q?Caf=C3=A9=20Fal?=\n =?UTF-8?q?con?=",
+      "Falcon",
+      "ddc321994cc69637077f8fcf8f79d876",
+    ),
+    ("From: =?UTF-8?q?M=C3=BCller?= <m@example.com>", "Müller", "1457d86219427d143940086678003dd8"),
+    ("Subject: =?utf-8?q?M=C3=BCller?=", "Müller", "1e6b11f4cb4f2423c98dd40f39c57a96"),
+    (
+      "Subject: =?ISO-8859-1?q?Blue=20Sky=20caf=E9?=",
+      "Blue Sky",
+      "9ce0b6420f257ed4089df68db57e0c0a",
+    ),
+    ("Subject: Fix\n\nNote: Falcon\n  and more", "Falcon", "9ddd7cdec04678ffd5155b754e15e949"),
+    ("Subject: Fix\n\nFor M=C3=BCller", "Müller", "9efa389b30cd14ef61b8a5472ffe35c4"),
+    ("Subject: Fix\n\nSee \"x=Cat/M\\303\\274ller\"", "Müller", "adcd23a40d58829a3acdfa4a2db41b90"),
+  )
+  with_server(() => {
+    team = matter_with_term(term)
+    _ = team.submit("p", mailed(headers))
+    expect counts(team.state("p")) == (2, 1)
+    expect team.answer("p", id, `{"type":"harmless"}`).status() == 200
     expect team.releasable() == ["p"]
   })
 }

@@ -23,6 +23,32 @@ pub fn rename(from: Str, to: Str) -> Text {
   "diff --git a/{from} b/{to}\nsimilarity index 100%\nrename from {from}\nrename to {to}\n"
 }
 
+// What git format-patch writes for a commit that adds a file of one line. `quoted` is the file's
+// name as git escapes it, if it has to.
+pub fn mailed(headers: Str, quoted: Str? = none) -> Text {
+  [name, old_name, new_name] =
+    ["", "a/", "b/"].map(side => if quoted is some(it) { "\"{side}{it}\"" } else { "{side}f.c" })
+    else panic("there are three")
+  """
+    From ce2d04cc1525fa1fb19f50ba7d8278970a5ed714 Mon Sep 17 00:00:00 2001
+    Date: Sat, 1 Aug 2026 09:00:00 +0000
+    {headers}
+
+    ---
+     {name} | 1 +
+     1 file changed, 1 insertion(+)
+     create mode 100644 {name}
+
+    diff --git {old_name} {new_name}
+    new file mode 100644
+    index 0000000..a4c8098
+    --- /dev/null
+    +++ {new_name}
+    @@ -0,0 +1 @@
+    +x();
+    """
+}
+
 pub fn date(text: Str) -> Date { Date.parse(text) else panic("a test has a bad date") }
 
 pub fn period(from: Str, to: Str) -> Period { Period { from: date(from), to: date(to) } }
