@@ -1,4 +1,5 @@
-import ./samples { diff, removal, rename }
+import random
+import ./samples { diff, mailed, removal, rename }
 
 fn asked(text: Str, listed: [Str] = []) -> List<(Kind, Text)> {
   raised_by(patch_text.parse(text), listed.map(term => Pattern(term))).map(it => (it.kind, it.text))
@@ -26,6 +27,96 @@ test "a term is asked about wherever the patch would publish it" {
 
 test "escapes add no question about a term that's in plain sight" {
   expect asked(diff(["a"], `falcon/M\303\274ller.c`), ["falcon"]).count(it => it.0 is :term) == 2
+}
+
+// Some of these look like escapes, or need one.
+table Word | text: Str {
+  fix      | "fix"
+  falcon   | "Falcon"
+  cafe     | "café"
+  noir     | "Noir"
+  setting  | "client=Ca"
+  space    | "=20"
+  query    | "a_b?"
+  quoted   | `"Hi"`
+  path     | `C:\101`
+}
+
+type Words = List<Word> where 1 <= it.size <= 6
+type Encoding = plain | utf8 | lower_utf8 | latin1 | lower_latin1 | base64
+
+fn encoded_word(piece: Str, encoding: Encoding) -> Text {
+  if encoding is :base64 { return "=?UTF-8?B?{codec.base64(piece)}?=" }
+  is_latin1 = encoding is :latin1 | :lower_latin1
+  codes = if is_latin1 { piece.char_list().map(c => Int(c)) } else { piece.bytes.map(b => Int(b)) }
+  escaped = codes.map(code => match u8.of(code) {
+    some(byte) if byte > ' ' and byte < 127 and byte is not '=' | '?' | '_' => "{Char(byte)}"
+    else => "={code.hex(2).upper_ascii()}"
+  })
+
+  charset = if is_latin1 { "ISO-8859-1" } else { "UTF-8" }
+  is_lower = encoding is :lower_utf8 | :lower_latin1
+  "=?{if is_lower { charset.lower_ascii() } else { "{charset}" }}?q?{escaped.join("")}?="
+}
+
+// Folds a header's value anywhere that git might: at a space, or if it's encoded, at any letter.
+fn folded(value: Str, encoding: Encoding, seed: u8) -> Text {
+  var rng = random.new(u64(seed))
+  if encoding is :plain {
+    return value.split(' ').map(word => [" ", "\n "][rng.below(2)] + word).join("")
+  }
+
+  pieces = value.char_list().chunks(1 + rng.below(40)).map(it => it.map(c => "{c}").join(""))
+  " " + pieces.map(piece => encoded_word(piece, encoding)).join("\n ")
+}
+
+// Returns the questions about terms in a series of two mails, one of which has this header.
+fn asked_in_series(header: Str, is_second: Bool, term: Str) -> List<Question> {
+  var mails = [mailed(header), mailed("Subject: Other")]
+  if is_second { mails.reverse() }
+  raised_by(patch_text.parse(mails.join("")), [Pattern(term)]).filter(it => it.kind is :term)
+}
+
+test "however a header is folded and encoded, one question shows it whole, until it changes" (
+  before: Words,
+  after: Words,
+  added: Word,
+  encoding: Encoding,
+  seed: u8,
+  is_subject: Bool,
+  is_second: Bool,
+) {
+  name = if is_subject { "Subject:" } else { "Cc:" }
+  var ids = Set<Text>()
+  for ending in [copy after[..], after + [added]] {
+    value = (before + [Word.falcon, Word.cafe] + ending).map(word => word.text).join(" ")
+    found = asked_in_series(name + folded(value, encoding, seed), is_second, "Falcon Café")
+    expect found.map(it => it.text) == ["{name} {value}"]
+    expect ids.add(found[0].id)
+  }
+}
+
+// Escapes a file's name as git does, without the quotes around it.
+fn c_escaped(name: Str) -> Text {
+  escaped = name.bytes.map(byte => match byte {
+    '\t' => "\\t"
+    '"' | '\\' => "\\{Char(byte)}"
+    128..=255 => "\\{Int(byte).to_radix(8, 3)}"
+    else => "{Char(byte)}"
+  })
+
+  escaped.join("")
+}
+
+test "whatever else is in a file's name, a term in it is asked about wherever the name is" (
+  folder: Words,
+  term: Words,
+  has_tabs: Bool,
+) {
+  words = ([Word.cafe] + term).map(word => word.text)
+  name = folder.map(word => word.text).join("") + words.join(if has_tabs { "\t" } else { " " })
+  found = asked(mailed("Subject: Add", c_escaped(name)), [words.join(" ")])
+  expect found.count(it => it.0 is :term and it.1.contains(name)) == 4
 }
 
 test "a patch that adds no text is asked about as a whole" {
