@@ -8,6 +8,7 @@ None.
    depends on.
 2. No patch is cleared until every line with a listed confidential term has been answered as
    harmless, however late the term was listed, and in whichever of README.md's ways its words are joined.
+   The same goes for every mail header and file name, as git would restore it.
 3. Work that someone else may own is never cleared without their permission, and nor is work whose
    origin nobody has given.
 4. When I revise a patch, I'm asked again about text that changed, and not about text that only moved.
@@ -38,7 +39,12 @@ None.
 - A permission for a period covers a patch within it even if its text was answered under dates that run
   past the period, since the patch shows that the text was written by then.
 - Terms are asked about in the whole text of a patch, including removed lines, context, file names and
-  the commit message. Git's escapes in a file name or a mail header are undone for that.
+  the commit message. Outside the hunks, they're also looked for with all that looks like `=C3` or `\303` undone.
+- Mail headers are those at the start of each mail in a patch, and any later `From:` or `Subject:` outside
+  the hunks, with the headers that follow it. A byte in one, or in a file name, that isn't UTF-8 is read as ISO-8859-1.
+- A header's line is also asked about as it's written if it has a term that the restored header doesn't.
+- Two one-line headers in ISO-8859-1 that differ only in accented letters may share an answer, since that's
+  how stored answers keep working. A revision from one to the other withdraws it.
 - If text outside the hunks looks like a context diff, a normal diff, an ed script or an indented hunk,
   then all such text from there to the patch's end is asked about as one more passage.
 - A file counts as renamed if its `diff --git` has rename headers, or has two different names and isn't a

@@ -78,7 +78,7 @@ added lines with no blank one. A `line` in a reply counts the lines of the patch
 | `copying` | each passage | `original` | Nothing |
 | | | `copied`, with `owner` | The owner's permission. Counsel can record an open license as one |
 | | | `unknown` | A rewrite |
-| `term` | each line with a listed term | `harmless` | Nothing |
+| `term` | each line or mail header with a listed term | `harmless` | Nothing |
 | | | `confidential` | A rewrite |
 
 A patch raises one `change` question if it removes a line, renames a file or has no passage. It shows the
@@ -128,10 +128,16 @@ words. Each join may be nothing, or any run of spaces, dashes and underscores. S
 `BLUESKY_LABS_URL`, and `AcmeCorp` is in `ACME_CORP_KEY`. **Counsel has to list other spellings too,**
 since these aren't found:
 - Other joins, such as dots and slashes. To catch `acme.corp` or `acme/corp`, list it.
-- A term that's wrapped over two lines. To catch that, list a part of it, such as `Acme`.
+- A term that a person wrapped over two lines, in code or in a message's body. To catch that, list a part
+  of it, such as `Acme`.
 - Other punctuation or accents. `O'Brien` isn't in `O’Brien`, and nor is `Müller` in `Mueller`.
 - A gap inside a word. `Acme` isn't in `mac menu`, and nor is `ACMECORP` in `acme_corp`, so list a
   name with its words divided.
+
+File names and mail headers are searched as git restores them: unquoted, unfolded and decoded. A mail header
+raises one question, which shows it whole, and is asked again when any of it changes. **It has to be in UTF-8
+or ISO-8859-1,** in capitals or not, and a patch with one that's encoded in another character set is refused with
+400. If an earlier build stored such a patch, that header is read as ISO-8859-1, so only its ASCII can be trusted.
 
 The report has `releasable`, `held` and `advice`, best first. A remedy is a party's permission for
 everything, or the rewrite of one patch so that nothing holds it. It would clear the patches in
@@ -157,7 +163,7 @@ such as `}`, for the same line.** So these rules are not proved in full, and REV
 |-|-|-|
 | Reading a diff | If a patch is accepted, each of its lines is read whole, apart from its mark or a hunk's ranges. Each hunk has just the lines that its header counts, and no `+` line in it passes for another kind | Reading those counts and the files' names, and that a good patch is accepted |
 | Passages | Each added line that isn't blank raises both questions about its whole passage. Every patch raises a question about who wrote it. One that removes a line, or in which a rename is found, isn't releasable until its `change` is answered with authors. Deleting an empty file removes no line, so this doesn't cover it | Finding renames, what the `change` question shows and when it's asked again, noticing a change in another diff format, and that ids stay the same from one build to the next |
-| Terms | A line raises a question if it contains a term exactly as it's listed, or has the term's letters with no gap except between its words. That's one line at a time, so a term is missed where git has wrapped a long subject in the middle of it | Folding case, dividing a term into its words, telling letters from gaps, and undoing git's escapes |
+| Terms | A line has a term if it contains it exactly as it's listed, or has the term's letters with no gap except between its words. No patch is releasable until each such line is answered as harmless, by itself or as part of a mail header that shows all of its terms. The same goes for each mail header and file name that has a term once it's restored | Folding case, dividing a term into its words, and telling letters from gaps. Finding and restoring the headers and names, and that a header is asked about again when it changes |
 | Loading | Clearing works from all of the matter's patches, terms, consultants, permissions and answers, just as they're stored | That the routes store what they're sent, and refuse a missing or circular dependency |
 | Clearing | A patch is cleared if, and only if, three things hold. All that it depends on is cleared before it. None of its questions is open, `unknown` or `confidential`. And it has each permission that its answers need, on its own dates, those of the earliest patch that has each passage, and the `written` and earliest dates that are stored with each answer | Treating two spellings of a name as one party, and that the right dates are stored |
 | Permissions for a period | One counts if, and only if, the patch lies within it, the material isn't copied, and the party has no say on checked dates that begin before it. Recording one never lifts a hold on a patch that runs outside it, or a hold for another party. Copied material is cleared only under one of the other two forms | Recording, listing and revoking one, and the refusals |

@@ -160,7 +160,7 @@ spec fn Viewer.has_each_term(self, state: State, patterns: [Pattern]) -> Bool {
     }
 }
 
-fn Viewer.patterns(self, state: State) -> List<Pattern> {
+pub fn Viewer.patterns(self, state: State) -> List<Pattern> {
   claim @has_each_term(state, result)
 
   @all(state.terms).map((_, row) => Pattern(row.term))

@@ -1838,6 +1838,27 @@ test "a subject is shown whole, and asked about again when any of it changes" wi
   })
 }
 
+test "even if just an accented letter changes, in ISO-8859-1" with scenarios {
+  with_server(() => {
+    team = matter_with_term("Blue Sky")
+    for (code, letter) in [("E9", "é"), ("E8", "è")] {
+      _ = team.submit("p", mailed("Subject: =?ISO-8859-1?q?Blue=20Sky=20caf={code}?="))
+      expect team.open_texts("term") == ["Subject: Blue Sky caf{letter}"]
+      team.answer_all("p")
+    }
+
+    _ = team.submit("p", mailed("Subject: =?ISO-8859-1?q?Blue=20Sky=20caf=E8?=\n\nMore"))
+    expect team.releasable() == ["p"]
+  })
+}
+
+test "a mail header in another character set is refused" with scenarios {
+  with_server(() => {
+    reply = matter_with_term("Сокол").submit("p", mailed("Subject: =?KOI8-R?q?=F3=CF=CB=CF=CC?="))
+    expect reply.status() == 400 and reply.text_at("message").starts_with("line 3 of the patch")
+  })
+}
+
 // Answers are saved by id, and these are the ids that earlier builds gave.
 test "saved answers about a header or a message still clear a patch" with scenarios {
   (headers, term, id) = each(

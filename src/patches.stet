@@ -10,6 +10,7 @@ import server/verbs { Verbs }
 import ./access { Viewer }
 import ./clearance
 import ./copies { Carry }
+import ./escapes
 import ./facts { Answered, Patch, PatchName, Period }
 import ./history
 import ./ordering { Node }
@@ -89,6 +90,13 @@ fn Submission.to_patch(self) -> Patch {
     "a patch has at most {max_patch_lines} lines",
     code: "bad_patch",
   )
+  if escapes.unreadable_header(lines) is some(line) {
+    fail error.bad_request(
+      "line {line} of the patch: a mail header has to be in UTF-8 or ISO-8859-1",
+      code: "bad_patch",
+    )
+  }
+
   Patch {
     text: @text,
     version: codec.hex(sha256.sha256(@text)),
@@ -121,7 +129,11 @@ fn submit(
     check_quota(patches)
 
     if previous is some(revised) {
-      kind = questions.kind_to_carry(dossier.lines_of(revised), dossier.lines_of(patch))
+      (before, after) = (dossier.lines_of(revised), dossier.lines_of(patch))
+      reworded = questions.reworded(before, after, viewer.patterns(state))
+      save_changes(edit state.answers, viewer, Changes { reopened: reworded })
+
+      kind = questions.kind_to_carry(before, after)
       history.remember(edit state.answers, viewer, revised)
       keep_dates(edit state, viewer, name, revised, patch, kind)
       carries = keep_answers(edit state, viewer, revised, patch, kind)

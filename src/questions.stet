@@ -5,7 +5,7 @@
 import codec
 import json { Json }
 import sha256
-import ./escapes
+import ./escapes { Header }
 import ./patch_text { Line, Passage }
 import ./renames
 import ./terms { Pattern }
@@ -151,54 +151,188 @@ pub fn term_question_id(line: Str, found: [Text]) -> Text {
   question_id(:term, "{found.sorted().join("\n")}\n\n{line}")
 }
 
-fn about_terms(lines: [Line], patterns: [Pattern]) -> List<Question> {
-  claim asks_about_terms(result, lines, patterns)
+spec fn asks_about_line(questions: [Question], line: Line, patterns: [Pattern]) -> Bool {
+  any question in questions {
+    question.kind is :term
+      and question.text == line.text
+      and question.id == term_question_id(line.text, terms.found_in(line.text, patterns))
+  }
+}
+
+// The terms that a header has as it's restored, as it's written, and as it's read loosely.
+pub data Findings { restored: List<Text>, in_sight: List<Text>, loose: List<Text> }
+
+pub fn search(header: Header, patterns: [Pattern]) -> Findings {
+  claim result.restored == terms.found_in(header.text, patterns)
+  claim result.in_sight == terms.found_in(header.raw, patterns)
+
+  Header { raw, text, loose, .. } = header
+  restored = terms.found_in(text, patterns)
+  Findings {
+    restored,
+    in_sight: if raw == text { restored } else { terms.found_in(raw, patterns) },
+    loose: if loose == text { restored } else { terms.found_in(loose, patterns) },
+  }
+}
+
+fn includes(found: [Text], others: [Text]) -> Bool {
+  claim result == every term in others { found.has(term) }
+
+  known = Set.of(found)
+  others.all(term => known.has(term))
+}
+
+// If earlier builds asked about the whole header and all of its terms, it keeps the id that they
+// gave.
+pub fn header_question_id(header: Header, found: Findings) -> Text {
+  Findings { restored, in_sight, loose } = found
+  if header.was_read_whole and includes(loose, restored) and not includes(in_sight, loose) {
+    term_question_id(header.loose, loose)
+  } else if header.from == header.to and includes(in_sight, restored) {
+    term_question_id(header.raw, in_sight)
+  } else {
+    term_question_id(header.text, restored)
+  }
+}
+
+// A file name is only asked about as it's written, unless its escapes hide a term.
+pub spec fn needs_question(header: Header, found: Findings) -> Bool {
+  any term in found.restored { header.is_mail or not found.in_sight.has(term) }
+}
+
+spec fn asks_about_header(questions: [Question], header: Header, found: Findings) -> Bool {
+  if needs_question(header, found) {
+    any question in questions {
+      question.kind is :term
+        and question.text == header.text
+        and question.id == header_question_id(header, found)
+    }
+  }
+}
+
+fn about_header(header: Header, found: Findings) -> List<Question> {
+  claim asks_about_header(result, header, found)
 
   var questions = List<Question>()
-  for at, line in lines {
-    invariant asks_about_terms(questions, lines[..at], patterns)
+  if not found.restored.is_empty()
+      and (header.is_mail or not includes(found.in_sight, found.restored)) {
+    id = header_question_id(header, found)
+    questions.push(Question { id, kind: :term, text: header.text, file: "", line: header.from })
+  }
 
-    found = terms.found_in(line.text, patterns)
-    if not found.is_empty() {
-      id = term_question_id(line.text, found)
-      questions.push(Question {
-        id,
-        kind: :term,
-        text: line.text,
-        file: shown_name(line.file),
-        line: line.number,
-      })
-    }
+  if not includes(found.in_sight + found.restored, found.loose) {
+    id = term_question_id(header.loose, found.loose)
+    questions.push(Question { id, kind: :term, text: header.loose, file: "", line: header.from })
   }
 
   questions
 }
 
-// A header is asked about a second time only for a term that its escapes hide.
-fn about_escaped_terms(lines: [Line], patterns: [Pattern]) -> List<Question> {
-  hiding = escapes.unescaped_headers(lines).filter(header => {
-    in_sight = Set.of(terms.found_in(header.raw, patterns))
-    terms.found_in(header.text, patterns).any(term => not in_sight.has(term))
-  })
-
-  about_terms(
-    hiding.map(it => Line { kind: :header, text: it.text, file: "", number: it.line }),
-    patterns,
-  )
+spec fn asks_about_headers(questions: [Question], headers: [Header], patterns: [Pattern]) -> Bool {
+  every header in headers {
+    asks_about_header(questions, header, search(header, patterns))
+  }
 }
 
-pub spec fn asks_about_terms(questions: [Question], lines: [Line], patterns: [Pattern]) -> Bool {
+fn about_headers(headers: [Header], findings: [Findings]) -> List<Question> {
+  require findings.size == headers.size
+
+  claim every at, header in headers { asks_about_header(result, header, findings[at]) }
+
+  var questions = List<Question>()
+  for at, header in headers {
+    invariant every n in 0..at { asks_about_header(questions, headers[n], findings[n]) }
+
+    questions.append(about_header(header, findings[at]))
+  }
+
+  questions
+}
+
+// Whether the line is part of a mail header that has all of its terms once it's restored.
+pub spec fn is_shown_whole(line: Line, headers: [Header], patterns: [Pattern]) -> Bool {
+  any header in headers {
+    header.is_mail_with(line)
+      and includes(search(header, patterns).restored, terms.found_in(line.text, patterns))
+  }
+}
+
+spec fn asks_about_lines(
+  questions: [Question],
+  lines: [Line],
+  headers: [Header],
+  patterns: [Pattern],
+) -> Bool {
   every line in lines {
     every pattern in patterns {
       if pattern.is_in(line.text) {
-        any question in questions {
-          question.kind is :term
-            and question.text == line.text
-            and question.id == term_question_id(line.text, terms.found_in(line.text, patterns))
-        }
+        asks_about_line(questions, line, patterns) or is_shown_whole(line, headers, patterns)
       }
     }
   }
+}
+
+fn about_lines(
+  lines: [Line],
+  headers: [Header],
+  findings: [Findings],
+  patterns: [Pattern],
+) -> List<Question> {
+  proved require findings.size == headers.size,
+    every at, header in headers { findings[at] == search(header, patterns) }
+
+  claim asks_about_lines(result, lines, headers, patterns)
+
+  var questions = List<Question>()
+  for at, line in lines {
+    invariant asks_about_lines(questions, lines[..at], headers, patterns)
+
+    found = terms.found_in(line.text, patterns)
+    if found.is_empty() { continue }
+    if headers.find_where(header => header.is_mail_with(line)) is some(n)
+        and includes(findings[n].restored, found) {
+      prove is_shown_whole(line, headers, patterns)
+      continue
+    }
+
+    questions.push(Question {
+      id: term_question_id(line.text, found),
+      kind: :term,
+      text: line.text,
+      file: shown_name(line.file),
+      line: line.number,
+    })
+  }
+
+  questions
+}
+
+pub spec fn asks_about_terms(questions: [Question], lines: [Line], patterns: [Pattern]) -> Bool {
+  asks_about_lines(questions, lines, escapes.restored(lines), patterns)
+    and asks_about_headers(questions, escapes.restored(lines), patterns)
+}
+
+fn about_terms(lines: [Line], patterns: [Pattern]) -> List<Question> {
+  claim asks_about_terms(result, lines, patterns)
+
+  headers = escapes.restored(lines)
+  findings = headers.map(header => search(header, patterns))
+  about_lines(lines, headers, findings, patterns) + about_headers(headers, findings)
+}
+
+fn about_mail(lines: [Line], patterns: [Pattern]) -> List<Question> {
+  headers = escapes.restored(lines).filter(header => header.is_mail)
+  headers.flat_map(header => about_header(header, search(header, patterns)))
+}
+
+// Returns the ids that stay the same though a revision changes their mail headers. One that's kept
+// from earlier builds doesn't tell ISO-8859-1's accented letters apart.
+pub fn reworded(before: [Line], after: [Line], patterns: [Pattern]) -> List<Text> {
+  earlier = about_mail(before, patterns)
+  (ids, texts) = (Set.of(earlier.map(it => it.id)), Set.of(earlier.map(it => it.text)))
+  about_mail(after, patterns)
+    .filter(it => ids.has(it.id) and not texts.has(it.text))
+    .map(it => it.id)
 }
 
 // Text that's in the patch twice raises the same question twice.
@@ -212,5 +346,5 @@ pub fn raised_by(lines: [Line], patterns: [Pattern]) -> List<Question> {
   has_passages = questions.any(question => question.kind is :origin)
   if about_change(lines, has_passages) is some(question) { questions.push(question) }
   if patch_text.foreign_change(lines) is some(passage) { questions.append(about_passage(passage)) }
-  questions + about_terms(lines, patterns) + about_escaped_terms(lines, patterns)
+  questions + about_terms(lines, patterns)
 }

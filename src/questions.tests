@@ -29,6 +29,11 @@ test "escapes add no question about a term that's in plain sight" {
   expect asked(diff(["a"], `falcon/M\303\274ller.c`), ["falcon"]).count(it => it.0 is :term) == 2
 }
 
+test "a term that's only in a header's encoding is asked about as it's written" {
+  header = "Subject: =?UTF-8?q?caf=C3=A9?="
+  expect asked(mailed(header), ["utf"]).filter(it => it.0 is :term) == [(:term, header)]
+}
+
 // Some of these look like escapes, or need one.
 table Word | text: Str {
   fix      | "fix"

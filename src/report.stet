@@ -6,9 +6,10 @@ import ./access { Viewer }
 import ./advice { Advice }
 import ./clearance { Decision, Holds, Owed, Rewrite }
 import ./dossier { Dossier, Entry }
+import ./escapes
 import ./facts { Patch }
 import ./patch_text { Line }
-import ./questions
+import ./questions { Question }
 import ./state { database, State }
 import ./terms { Pattern }
 
@@ -110,7 +111,8 @@ fn report_on(known: Dossier) -> Report {
   Report { releasable, held: list_held(known, decision), advice: advice.advise(known, decision) }
 }
 
-// Whether each line of the patch that has one of the matter's terms was called harmless.
+// Whether each line of the patch that has one of the matter's terms was called harmless, unless
+// it's part of a mail header that has its terms.
 spec fn has_terms_answered(
   viewer: Viewer,
   state: State,
@@ -123,10 +125,49 @@ spec fn has_terms_answered(
         viewer.stored(
           state.answers,
           questions.term_question_id(line.text, terms.found_in(line.text, patterns)),
-        )?.answer == :harmless
+        )?.answer == :harmless or questions.is_shown_whole(line, escapes.restored(lines), patterns)
       }
     }
   }
+}
+
+// The same for each mail header and file name, as git restores it.
+spec fn has_headers_answered(
+  viewer: Viewer,
+  state: State,
+  lines: [Line],
+  patterns: [Pattern],
+) -> Bool {
+  every header in escapes.restored(lines) {
+    if questions.needs_question(header, questions.search(header, patterns)) {
+      viewer.stored(
+        state.answers,
+        questions.header_question_id(header, questions.search(header, patterns)),
+      )?.answer == :harmless
+    }
+  }
+}
+
+proof fn terms_are_answered(
+  viewer: Viewer,
+  state: State,
+  lines: [Line],
+  patterns: [Pattern],
+  asked: [Question],
+) {
+  require questions.asks_about_terms(asked, lines, patterns)
+  require every id: Text {
+    if viewer.stored(state.terms, id) is some(row) { patterns.has(Pattern(row.term)) }
+  }
+
+  require every question in asked {
+    if question.kind is :term {
+      viewer.stored(state.answers, question.id)?.answer == :harmless
+    }
+  }
+
+  claim has_terms_answered(viewer, state, lines, patterns)
+  claim has_headers_answered(viewer, state, lines, patterns)
 }
 
 // Whether someone has given the authors and the sources of each line that the patch adds.
@@ -171,12 +212,14 @@ pub proof fn releasable_is_answered_for(
   }
 
   claim has_terms_answered(viewer, state, dossier.lines_of(patch), known.patterns)
+  claim has_headers_answered(viewer, state, dossier.lines_of(patch), known.patterns)
   claim has_passages_answered(viewer, state, dossier.lines_of(patch))
   claim has_change_answered(viewer, state, dossier.lines_of(patch))
 
   if known.entries.first_where(it => may_go_out(known, it, releasable[at], releasable[..at]))
       is some(entry) {
     prove identical(entry, dossier.examine(entry.name, patch, known.patterns))
+    terms_are_answered(viewer, state, dossier.lines_of(patch), known.patterns, entry.questions)
   }
 }
 

@@ -26,9 +26,12 @@ pub fn rename(from: Str, to: Str) -> Text {
 // What git format-patch writes for a commit that adds a file of one line. `quoted` is the file's
 // name as git escapes it, if it has to.
 pub fn mailed(headers: Str, quoted: Str? = none) -> Text {
-  [name, old_name, new_name] =
-    ["", "a/", "b/"].map(side => if quoted is some(it) { "\"{side}{it}\"" } else { "{side}f.c" })
-    else panic("there are three")
+  [name, old_name, new_name] = ["", "a/", "b/"].map(side => if quoted is some(it) {
+    "\"{side}{it}\""
+  } else {
+    "{side}f.c"
+  }) else panic("there are three")
+
   """
     From ce2d04cc1525fa1fb19f50ba7d8278970a5ed714 Mon Sep 17 00:00:00 2001
     Date: Sat, 1 Aug 2026 09:00:00 +0000
@@ -46,6 +49,9 @@ pub fn mailed(headers: Str, quoted: Str? = none) -> Text {
     +++ {new_name}
     @@ -0,0 +1 @@
     +x();
+    --{" "}
+    2.39.5
+
     """
 }
 
