@@ -1889,6 +1889,51 @@ test "saved answers about a header or a message still clear a patch" with scenar
   })
 }
 
+const bo_for_acme = `{"type":"for_client","authors":["Bo"],"client":"Acme"}`
+
+// Submits or revises a patch. "a b|c" stands for the lines a and b, a blank line, and c.
+fn Team.put(self, name: Str, layout: Str, written: Period = august_1()) {
+  text = diff([layout.replace(" ", "\n").replace("|", "\n\n")])
+  expect @submit(name, text, [], written).status() is 200 | 201
+}
+
+// `q` is Acme's, and `p` has the same lines apart, as Bo's own.
+fn matter_with_clients_passage() -> Team {
+  team = matter_with_ann_and_bo()
+  team.put("q", "a b")
+  team.answer_all("q", bo_for_acme)
+  team.put("p", "a|b")
+  team.answer_all("p", by_bo)
+  team
+}
+
+test "a question that a disagreement reopened stays open when the join is made again"
+    with scenarios {
+  with_server(() => {
+    team = matter_with_clients_passage()
+    for layout in ["a b", "a|b"] { team.put("p", layout) }
+    expect team.releasable() == ["p"] and team.left_open("q") == ["origin 4"]
+
+    kill()
+    start([])
+    team.put("p", "a b")
+    expect team.releasable().is_empty()
+    for name in ["p", "q"] { expect team.left_open(name) == ["origin 4"] }
+    team.answer_all("p", bo_for_acme)
+    expect team.held_for_acme() == ["p", "q"]
+  })
+}
+
+test "and when a disagreement's join is made in another patch, even at the same time"
+    with scenarios {
+  with_server(() => {
+    team = matter_with_clients_passage()
+    team.put("back", "a|b")
+    _ = simulate(only: [], () => tasks.map_index(2, i => team.put(["p", "back"][i], "a b")))
+    for name in ["back", "p", "q"] { expect team.left_open(name) == ["origin 4"] }
+  })
+}
+
 // A plain model of a matter with two patches, where `fix` depends on `base`. Each passage is one
 // line, Ann wrote all of them, and she was under contract to Acme in March.
 type Name = base | fix
