@@ -2172,6 +2172,52 @@ test "only moving lines changes neither what's asked nor what's releasable" (
   })
 }
 
+type Owner = bo | acme | zed
+
+// Gives each of the patch's open passages an owner in turn.
+fn Team.answer_for(self, patch: Str, owners: [Owner]) {
+  page = @questions("patch={patch}")
+  for at in 0..page.int_at("total") {
+    answer = match (page.text_at("questions.{at}.kind") == "origin", owners[at / 2]) {
+      (true, :acme) => bo_for_acme
+      (true, _) => by_bo
+      (false, :zed) => `{"type":"copied","owner":"Zed"}`
+      (false, _) => original
+    }
+
+    expect @answer(patch, page.text_at("questions.{at}.id"), answer).status() == 200
+  }
+}
+
+// There are few layouts, so that a history comes back to them.
+fn any_layout(edit rng: random.Rng) -> Text {
+  ["a b c", "c b a", "a|b c", "a b|c", "a|b|c"][rng.below(5)]
+}
+
+// All is answered at first, so only a disagreement can open a question.
+test "however lines go on moving, what a disagreement opened stays open, and a client's patch held" (
+  seed: u64,
+) with scenarios {
+  set_time_limit(2m)
+  with_server(() => {
+    team = matter_with_ann_and_bo()
+    var rng = random.new(seed)
+    for name in ["untouched", "base", "fix"] {
+      team.put(name, any_layout(edit rng))
+      team.answer_for(name, List.filled_by(3, _ => Owner.all[max(rng.below(5) - 2, 0)]))
+    }
+
+    was_held = not team.releasable().has("untouched")
+    var opened = Set<Text>()
+    for _ in 0..12 {
+      team.put(Name.all[rng.below(2)].name, any_layout(edit rng))
+      opened.extend(team.listed("answered=false").keys())
+      expect not team.listed("answered=true").any((id, _) => opened.has(id))
+      if was_held { expect not team.releasable().has("untouched") }
+    }
+  })
+}
+
 // Each of the four lines is first answered by itself: singly, or by a statement of its own.
 test "however lines have moved, a statement's withdrawal reopens all that was made from its answers" (
   is_stated: [Bool; 4],
