@@ -31,6 +31,7 @@ None.
 15. A permission for a period does nothing for a patch whose dates run outside it, even by a day. So two
     periods are never joined.
 16. A permission for a period never clears copied material, and never stands in for another party's.
+17. A question that was reopened because answers disagree is closed only by a new answer or statement.
 
 ## Other rules
 - A contract claims work done in a consultant's own time if the work's dates touch it, even by a day.
@@ -71,6 +72,9 @@ None.
 - If moved lines form a passage that's new to the patch but was answered before, that answer stands
   unless one of the lines has an answer that disagrees. Then it's withdrawn, since either could name a client.
   Here rule 3 comes before rules 4 and 7.
+- Rule 17 covers an answer that's withdrawn in that way or for a line that was set apart, a new passage whose
+  lines' answers disagree, and any open passage that's regrouped from those. It lasts while no patch has the
+  passage, and comes before rule 4. A statement settles such a question only while its answer stands.
 - Two answers agree if they make the same choice and name the same parties, in any order. If they name
   authors, they also have to be for the same dates, including any that regrouping kept. Dates that a
   withdrawn or revised patch left behind make no difference.

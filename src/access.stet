@@ -60,8 +60,12 @@ pub spec fn Viewer.stored<T: Copy + Owned + store.Row>(self, rows: Rows<T>, name
   (try rows.row((@reader.owner, name))).read(@reader)
 }
 
-// Whether each answer that was saved or removed is the matter's own, which `State.rules` needs.
-pub spec fn Viewer.owns_changes(self, now: Rows<Answered>, earlier: Rows<Answered>) -> Bool {
+// Whether each row that was saved or removed is the matter's own, which `State.rules` needs.
+pub spec fn Viewer.owns_changes<T: Copy + Owned + store.Row>(
+  self,
+  now: Rows<T>,
+  earlier: Rows<T>,
+) -> Bool {
   every key: (Text, Text) {
     identical(now.row(key), earlier.row(key))
       or (key.0 == @matter() and (now.row(key) is none or now.row(key)?.owner == @matter()))

@@ -146,6 +146,9 @@ pub data Statement {
 pub data Withdrawal { by: Text, at: Moment }
 pub Withdrawal is Json
 
+// Marks a question that was left open because answers disagree, so that no copy of one closes it.
+pub data Dispute {}
+
 pub type LineDates = Map<u64, Period>  // by the line's hash
 
 // `written` is the dates of the patch in which the question was answered. They stay with the

@@ -191,6 +191,7 @@ fn answer(
       }
 
       state.answers.put(viewer.key(given.question), Private(matter, answered))
+      state.disputes.remove(viewer.key(given.question))
     }
 
     just_given = Set.of(batch.answers.map(given => given.question))

@@ -1934,6 +1934,35 @@ test "and when a disagreement's join is made in another patch, even at the same 
   })
 }
 
+test "a statement settles a disagreement until it's withdrawn, and an answer for good"
+    with scenarios {
+  is_stated = each(true, false)
+  with_server(() => {
+    team = matter_with_clients_passage()
+    for layout in ["a b", "a|b"] { team.put("p", layout) }
+    id = team.questions().text_at("questions.0.id")
+    if is_stated { _ = team.state("q", origin: by_bo) } else { team.answer_all("q", by_bo) }
+    expect team.releasable() == ["p", "q"]
+
+    expect team.counsel.delete("{team.path}/answers/{id}").status() == 204
+    team.put("p", "a b")
+    expect team.releasable().is_empty() == is_stated
+  })
+}
+
+test "a disagreement with a statement's exception stays open too" with scenarios {
+  with_server(() => {
+    team = matter_with_ann_and_bo()
+    _ = team.submit("p", net_then_vendor(["x\ny"], ["y\nz"]), [], august_1())
+    team.put("backport", "x y")
+    _ = team.state("p", vendor_is_zeds)
+    _ = team.submit("p", net_then_vendor(["x", "y"], ["y"]), [], august_1())
+    team.withdraw("p")
+    team.put("backport", "x|y")
+    expect team.left_open("backport") == ["copying 6"]
+  })
+}
+
 // A plain model of a matter with two patches, where `fix` depends on `base`. Each passage is one
 // line, Ann wrote all of them, and she was under contract to Acme in March.
 type Name = base | fix

@@ -11,7 +11,7 @@ import ./access { Viewer }
 import ./clearance
 import ./copies { Carry }
 import ./escapes
-import ./facts { Answered, Patch, PatchName, Period }
+import ./facts { Answered, Dispute, Patch, PatchName, Period }
 import ./history
 import ./ordering { Node }
 import ./patch_text
@@ -138,6 +138,7 @@ fn submit(
       keep_dates(edit state, viewer, name, revised, patch, kind)
       carries = keep_answers(edit state, viewer, revised, patch, kind)
       reopened = set_apart.overreaching(state, viewer, revised, patch, carries)
+      save_disputes(edit state.disputes, viewer, reopened)
       save_changes(edit state.answers, viewer, Changes { reopened })
       history.follow_moves(edit state.answers, viewer, revised, patch, kind)
       save_carries(edit state.carries, edit tx, viewer, carries)
@@ -232,6 +233,23 @@ fn save_changes(edit answers: Rows<Answered>, viewer: Viewer, changes: Changes) 
   }
 }
 
+fn save_disputes(edit disputes: Rows<Dispute>, viewer: Viewer, ids: [Text]) {
+  claim viewer.owns_changes(disputes, old disputes)
+  claim every id: Text {
+    (viewer.stored(disputes, id) is not none)
+      == (ids.has(id) or viewer.stored(old disputes, id) is not none)
+  }
+
+  for at, id in ids {
+    invariant every other: Text {
+      (viewer.stored(disputes, other) is not none)
+        == (ids[..at].has(other) or viewer.stored(old disputes, other) is not none)
+    }
+
+    disputes.put(viewer.key(id), Private(viewer.matter(), Dispute {}))
+  }
+}
+
 fn keep_answers(
   edit state: State,
   viewer: Viewer,
@@ -240,6 +258,23 @@ fn keep_answers(
   kind: Kind,
 ) -> List<Carry> {
   claim viewer.owns_changes(state.answers, (old state).answers)
+  claim viewer.owns_changes(state.disputes, (old state).disputes)
+
+  // An answer that's withdrawn leaves a dispute, and no revision ends one or answers its question.
+  claim every id: Text {
+    if viewer.stored((old state).answers, id) is not none
+        and viewer.stored(state.answers, id) is none {
+      viewer.stored(state.disputes, id) is not none
+    }
+  }
+
+  claim every id: Text {
+    if viewer.stored((old state).disputes, id) is not none {
+      viewer.stored(state.disputes, id) is not none
+        and (viewer.stored(state.answers, id) is none
+          or viewer.stored((old state).answers, id) is not none)
+    }
+  }
 
   // A saved answer is never replaced, and is withdrawn only if its question is new to the patch.
   claim every id: Text {
@@ -253,8 +288,12 @@ fn keep_answers(
   after = questions.raised_by(dossier.lines_of(patch), [])
   var answers = Map<Text, Answered>()
   viewer.gather_answers(state, before + after, edit answers)
-  authors = regrouping.changes(before, after, kind, answers)
-  copying = regrouping.changes(before, after, :copying, answers)
+  disputed = Set.of(viewer.names_where(state.disputes, _ => true))
+  authors = regrouping.changes(before, after, kind, answers, disputed)
+  copying = regrouping.changes(before, after, :copying, answers, disputed)
+  contested =
+    [kind, Kind.copying].flat_map(it => regrouping.contested(before, after, it, answers, disputed))
+  save_disputes(edit state.disputes, viewer, authors.reopened + copying.reopened + contested)
   save_changes(edit state.answers, viewer, authors)
   save_changes(edit state.answers, viewer, copying)
   [authors.carry, copying.carry].filter_map(carry => carry)

@@ -361,10 +361,16 @@ spec fn is_carried_if_due(
     or every answered: Answered { not inherits(passage, answered, sources, answers) }
 }
 
-fn regroup(gone: [Question], came: [Question], answers: Map<Text, Answered>) -> Changes {
+// The questions in `barred` get no copy.
+fn regroup(
+  gone: [Question],
+  came: [Question],
+  answers: Map<Text, Answered>,
+  barred: Set<Text>,
+) -> Changes {
   spec moved = sources_in(gone, came)
   claim every (id, answered) in result.carried {
-    not answers.has(id) and any passage in came {
+    not answers.has(id) and not barred.has(id) and any passage in came {
       passage.id == id and inherits(passage, answered, moved, answers)
     }
   }
@@ -375,7 +381,10 @@ fn regroup(gone: [Question], came: [Question], answers: Map<Text, Answered>) -> 
     }
   }
 
-  claim every passage in came { is_carried_if_due(passage, result.carried, moved, answers) }
+  claim every passage in came {
+    barred.has(passage.id) or is_carried_if_due(passage, result.carried, moved, answers)
+  }
+
   claim every id in result.reopened {
     any passage in came {
       passage.id == id and is_contradicted(passage, moved, answers)
@@ -398,6 +407,7 @@ fn regroup(gone: [Question], came: [Question], answers: Map<Text, Answered>) -> 
   for at, passage in came {
     invariant every (id, answered) in found.carried {
       not answers.has(id)
+        and not barred.has(id)
         and any done in came { done.id == id and inherits(done, answered, moved, answers) }
     }
 
@@ -407,7 +417,10 @@ fn regroup(gone: [Question], came: [Question], answers: Map<Text, Answered>) -> 
       }
     }
 
-    invariant every done in came[..at] { is_carried_if_due(done, found.carried, moved, answers) }
+    invariant every done in came[..at] {
+      barred.has(done.id) or is_carried_if_due(done, found.carried, moved, answers)
+    }
+
     invariant every id in found.reopened {
       any done in came { done.id == id and is_contradicted(done, moved, answers) }
     }
@@ -430,7 +443,7 @@ fn regroup(gone: [Question], came: [Question], answers: Map<Text, Answered>) -> 
       // Its lines may have been answered differently since. Either answer could be the one that
       // names a client, so neither replaces the other.
       if not of_answered.supports(passage, passage.id, answers) { found.reopened.push(passage.id) }
-    } else {
+    } else if not barred.has(passage.id) {
       first_line = passage.text.split('\n').list()[0]
       source_id = of_all.first_ids[first_line]
       proof testimony_is_enough(of_all, sources, passage, answers.get(source_id), answers)
@@ -490,10 +503,12 @@ spec fn follows_moves(
   came: [Question],
   before: [Question],
   answers: Map<Text, Answered>,
+  disputed: Set<Text>,
 ) -> Bool {
   opaque
   every passage in came {
-    is_carried_if_due(passage, found.carried, sources_in(gone, came), answers)
+    (disputed.has(passage.id)
+        or is_carried_if_due(passage, found.carried, sources_in(gone, came), answers))
       and if is_contradicted(passage, sources_in(gone, came), answers) {
         is_asked(before, passage.id) or found.reopened.has(passage.id)
       }
@@ -506,6 +521,7 @@ pub fn changes(
   after: [Question],
   kind: Kind,
   answers: Map<Text, Answered>,
+  disputed: Set<Text> = Set(),
 ) -> Changes {
   require kind is not :term
 
@@ -515,6 +531,7 @@ pub fn changes(
     only_in(after, before, kind),
     before,
     answers,
+    disputed,
   )
 
   // A copy names each statement that it was made from, so it's withdrawn with any of them.
@@ -530,16 +547,18 @@ pub fn changes(
     }
   }
 
-  // The harms: an answer is overwritten, a new or changed line gets an answer that nobody gave for
-  // it, or a question that's in both versions is asked again.
+  // The harms: an answer is overwritten, a dispute is closed, a new or changed line gets an answer
+  // that nobody gave for it, or a question that's in both versions is asked again.
   claim every (id, answered) in result.carried {
-    not answers.has(id) and only_moved(id, answered, before, after, kind, answers)
+    not answers.has(id)
+      and not disputed.has(id)
+      and only_moved(id, answered, before, after, kind, answers)
   }
 
   claim every id in result.reopened { is_asked(after, id) and not is_asked(before, id) }
 
   (gone, came) = (only_in(before, after, kind), only_in(after, before, kind))
-  Changes { carried, reopened, carry } = regroup(gone, came, answers)
+  Changes { carried, reopened, carry } = regroup(gone, came, answers, disputed)
   spec sources = sources_in(gone, came)
   prove every (id, answered) in carried {
     only_moved(id, answered, before, after, kind, answers)
@@ -554,4 +573,27 @@ pub fn changes(
   asked_before = Set.of(before.map(question => question.id))
   prove every id: Text { asked_before.has(id) == is_asked(before, id) }
   Changes { carried, reopened: reopened.filter(id => not asked_before.has(id)), carry }
+}
+
+// Returns the ids of the open questions that a revision forms from lines whose answers disagree, or
+// are already in dispute.
+pub fn contested(
+  before: [Question],
+  after: [Question],
+  kind: Kind,
+  answers: Map<Text, Answered>,
+  disputed: Set<Text>,
+) -> List<Text> {
+  sources = regrouped(before, after, kind)
+  testimony = Testimony(sources.filter(source => answers.has(source.id)), answers)
+  in_dispute = count_lines(sources.filter(it => disputed.has(it.id) and not answers.has(it.id)))
+  found = formed(before, after, kind).filter(passage => {
+    if answers.has(passage.id) { return false }
+    lines = passage.text.split('\n').list()
+    if lines.any(line => in_dispute.has(line)) { return true }
+    answered_line = lines.first_where(line => testimony.first_ids.has(line)) else return false
+    not testimony.supports(passage, testimony.first_ids[answered_line], answers)
+  })
+
+  found.map(passage => passage.id)
 }

@@ -5,7 +5,9 @@ import server/private_rows { Private }
 import server/saved_state { Tx }
 import server/store
 import ./copies { Carry }
-import ./facts { Answered, Consultant, ListedTerm, Patch, Permission, Statement, Withdrawal }
+import ./facts {
+  Answered, Consultant, Dispute, ListedTerm, Patch, Permission, Statement, Withdrawal,
+}
 
 pub type Title = Text where 1 <= it.size <= 200 and not unicode.trim(it).is_empty()
 
@@ -44,6 +46,7 @@ pub type State {
   // By question id. An answer outlives its patch, since the text may turn up in another.
   pub answers: Rows<Answered> = store.Table(),
   pub carries: Rows<Carry> = store.Table(),
+  pub disputes: Rows<Dispute> = store.Table(),        // by question id
   pub statements: Rows<Statement> = store.Table(),    // by id, so the oldest is first
   pub withdrawals: Rows<Withdrawal> = store.Table(),  // by the statement's id
 }
@@ -170,6 +173,7 @@ pub State is saved_state.Stored {
       terms,
       answers,
       carries,
+      disputes,
       statements,
       withdrawals,
     } = after
@@ -204,6 +208,7 @@ pub State is saved_state.Stored {
 
     by_engineer = is_changed_by(:engineer, patches, before.patches, before, tx.user_id)
       and is_changed_by(:engineer, carries, before.carries, before, tx.user_id)
+      and is_changed_by(:engineer, disputes, before.disputes, before, tx.user_id)
     kept_by_engineer = tx.keeps_rule("only a matter's engineers change its patches", by_engineer)
     proved require kept_by_engineer
 

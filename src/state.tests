@@ -93,6 +93,8 @@ test "or what's remembered of their revisions" {
   user = each("cora", "ed", "stranger")
   carry = Private("m", Carry([], []))
   expect is_allowed(user, state => state.carries.put(("m", "id"), carry)) == (user == "ed")
+  dispute = Private("m", Dispute {})
+  expect is_allowed(user, state => state.disputes.put(("m", "id"), dispute)) == (user == "ed")
 }
 
 type Record = consultant | permission | term
