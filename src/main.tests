@@ -1963,6 +1963,41 @@ test "a disagreement with a statement's exception stays open too" with scenarios
   })
 }
 
+test "March's dates hold a passage that was split before they were given" with scenarios {
+  is_corrected = each(true, false)
+  with_server(() => {
+    team = matter_with_ann_and_bo()
+    if is_corrected { team.put("p", "a b") }
+    team.put("q", "a b")
+    team.answer_all("q")
+    team.put("q", "a|b")
+    team.put("p", "a b", march_1())
+    expect team.held_for_acme() == ["p", "q"] and team.earliest("q") == march_1()
+  })
+}
+
+test "March's dates hold a joined passage when it's first answered" with scenarios {
+  (is_withdrawn, is_stated) = (each(true, false), each(true, false))
+  with_server(() => {
+    team = matter_with_ann_and_bo()
+    team.put("old", "a b", march_1())
+    team.put("p", "a b|c")
+    for name in ["old", "p"] { team.answer_all(name) }
+    if is_withdrawn { team.withdraw("old") }
+    team.put("p", "a b c")
+    expect team.left_open("p") == ["origin 4"]
+
+    kill()
+    start([])
+    if is_stated { _ = team.state("p") } else { team.answer_all("p") }
+    expect team.held_for_acme().has("p") and team.earliest("p") == march_1()
+    if is_withdrawn {
+      team.answer_again("p")
+      expect team.releasable() == ["p"]
+    }
+  })
+}
+
 // A plain model of a matter with two patches, where `fix` depends on `base`. Each passage is one
 // line, Ann wrote all of them, and she was under contract to Acme in March.
 type Name = base | fix
