@@ -2450,6 +2450,52 @@ test "each line takes a withdrawn patch's dates wherever it moves, and nothing i
   })
 }
 
+type Turn = date_in_march | regroup | answer | answer_alike
+
+// `base` and `fix` start with the same lines, and the turns come in any order. Had nothing been
+// regrouped, March's dates on either would hold both.
+test "however lines are regrouped, and whenever their dates and answers come, they're held" (
+  seed: u64,
+) with scenarios {
+  set_time_limit(2m)
+  with_server(() => {
+    team = matter_with_ann_and_bo()
+    var rng = random.new(seed)
+    first = any_layout(edit rng)
+    var layouts = [copy first, copy first], dates = [august_1(), august_1()]
+    for name in Name.all { team.put(name.name, first) }
+
+    var turns = Turn.all + List.filled(3, Turn.regroup)
+    rng.shuffle(edit turns)
+    for turn in turns {
+      at = rng.below(2)
+      match turn {
+        :date_in_march => dates[at] = march_1()
+        :regroup => layouts[at] = any_layout(edit rng)
+        :answer => team.answer_all(Name.all[at].name)
+        :answer_alike => {
+          team.put("other", any_layout(edit rng))
+          team.answer_all("other")
+          team.withdraw("other")
+        }
+      }
+
+      team.put(Name.all[at].name, layouts[at], dates[at])
+    }
+
+    for name in Name.all { team.answer_all(name.name) }
+    expect team.held_for_acme() == ["base", "fix"]
+
+    // Each line is held by itself too, wherever it has got to.
+    at = if dates[0] == august_1() { 0 } else { 1 }
+    for passage in layouts[at].split('|') {
+      team.put("part", passage)
+      expect team.held_for_acme().has("part")
+      team.withdraw("part")
+    }
+  })
+}
+
 type Letter = a | b | c
 type Effect = remove(Letter) | remove_blank | rename(Letter, Letter) | add(Letter)
 type Effects = List<Effect> where 1 <= it.size <= 4
