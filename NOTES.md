@@ -32,6 +32,7 @@ None.
     periods are never joined.
 16. A permission for a period never clears copied material, and never stands in for another party's.
 17. A question that was reopened because answers disagree is closed only by a new answer or statement.
+18. Splitting or joining text never frees it from its earlier dates, whichever came first.
 
 ## Other rules
 - A contract claims work done in a consultant's own time if the work's dates touch it, even by a day.
@@ -85,6 +86,12 @@ None.
   patch that has it then, until it's given again. An answer with several kept dates shows the earliest.
 - Moved lines take their earliest dates to the passages that they form, and a joined passage is checked
   on those of each of its lines. Answering again drops them from that answer, and not from its copies.
+- A submitted patch's dates also go to the passages that its own revisions regrouped, and on from those.
+  They don't go back to a passage that only another patch has had whole.
+- An open passage that's regrouped passes on its patch's dates, and those of the earliest patch that has it.
+  An answer that a revision withdraws leaves its dates for the next one.
+- If several regrouped passages have a line, such as `}`, its dates go to each new passage that has it. But
+  they stay among passages that plainly only traded lines with one another, as when two functions are each split.
 - An exception's `file` also matches a file's whole name if questions show only its end. A folder is
   matched against whole names, without the quote and the `b/` that git may add. Its `lines` start at 1, and
   may run past the patch's end.
@@ -107,4 +114,5 @@ None.
 - A matter always keeps one counsel. Matters and accounts can't be deleted.
 - Further quotas: 100 matters opened by one person, 200 people on a team, 100 contracts for a
   consultant, 10 authors for a passage, 1,000 answers in a request and 200,000 in a matter.
-  Revisions may regroup about 125,000 lines in a matter's life.
+  Revisions may regroup about 125,000 lines in a matter's life, and at least as many again
+  that have no answer to copy.

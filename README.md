@@ -109,6 +109,12 @@ if that patch is withdrawn, rewritten or given later dates, and once no patch ha
 answer shows them as `earliest`, unless they're its `written`. **Answering again drops them.** So to put
 a mistaken submission right, withdraw or revise it, and then answer again. The same goes for a `change`.
 
+Those dates follow lines that are split, joined or reordered, **whichever came first.** A passage that was regrouped
+from another takes the earlier dates that the other gets later. If its question is open, they wait for its first
+answer, statement or copy. It keeps only each line's earliest dates, and answering again drops them even while the
+patch that they came from is there. A passage that has a new line takes none. Earlier builds recorded a regrouping
+only if it copied an answer, and a patch that they stored passes its dates on when it's next submitted.
+
 A permission for a *period* releases one phase of an engagement:
 
     {"party": "Acme", "covers": {"written": {"from": "2026-04-01", "to": "2026-05-31"}}}

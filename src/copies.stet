@@ -6,8 +6,14 @@ import ./questions { Kind, Question }
 // A question about a passage. Its lines are hashed, since this outlasts the patch.
 pub data Footprint { id: Text, lines: List<u64> }
 
-// One revision's copying of answers, from the passages that lines left to those that they formed.
-pub data Carry { sources: List<Footprint>, targets: List<Footprint> }
+// One revision's regrouping, from the passages that lines left to those that they formed. It copied
+// answers to `targets`, and none to `others`. Earlier builds recorded neither those nor the patch.
+pub data Carry {
+  sources: List<Footprint>,
+  targets: List<Footprint>,
+  others: List<Footprint> = [],
+  patch: Text? = none,
+}
 
 pub fn line_hash(kind: Kind, line: Str) -> u64 {
   sha256.sha256("{kind.name}\n{line}").be64(0) else panic("a hash has 32 bytes")
@@ -18,7 +24,7 @@ pub fn footprint(passage: Question) -> Footprint {
   Footprint { id: passage.id, lines }
 }
 
-fn footprints(passages: [Question]) -> List<Footprint> {
+pub fn footprints(passages: [Question]) -> List<Footprint> {
   Map.of(passages, passage => (passage.id, footprint(passage))).values()
 }
 
@@ -26,8 +32,14 @@ pub fn Carry.new(sources: [Question], targets: [Question]) -> Carry {
   Carry { sources: footprints(sources), targets: footprints(targets) }
 }
 
-pub fn Carry.line_count(self) -> Int {
-  @sources.sum(source => source.lines.size) + @targets.sum(target => target.lines.size)
+pub fn Carry.formed(self) -> List<Footprint> { @targets + @others }
+
+fn line_count(passages: [Footprint]) -> Int { passages.sum(passage => passage.lines.size) }
+
+// Returns how many of its lines record the copying of answers, and how many only where text went.
+pub fn Carry.line_counts(self) -> (Int, Int) {
+  (sources, others) = (line_count(@sources), line_count(@others))
+  if @targets.is_empty() { (0, sources + others) } else { (sources + line_count(@targets), others) }
 }
 
 // A way across a carry, to the passages on its other side.
@@ -38,6 +50,7 @@ data Crossing { carry: Size, is_forward: Bool }
 pub fn reached_from(changed: Set<Text>, carries: [Carry]) -> Set<Text> {
   var lines = Set<u64>(), crossings = Map<Str, List<Crossing>>()
   for at, carry in carries {
+    if carry.targets.is_empty() { continue }
     for (side, is_forward) in [(carry.sources[..], true), (carry.targets[..], false)] {
       for passage in side {
         if changed.has(passage.id) { lines.extend(passage.lines) }

@@ -151,6 +151,9 @@ pub data Dispute {}
 
 pub type LineDates = Map<u64, Period>  // by the line's hash
 
+// The earliest dates of an open question's lines, for its next answer to keep.
+pub data WaitingDates { dates: LineDates }
+
 // `written` is the dates of the patch in which the question was answered. They stay with the
 // answer, so resubmitting the same text under later dates doesn't take it out of a contract.
 // `earliest` is the dates of the earliest patch that had these lines before they were regrouped.

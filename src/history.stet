@@ -1,14 +1,15 @@
 // Saves with an answer the dates under which patches have had its lines, so that a client's text
 // isn't freed when the earliest patch goes or changes. They're no part of what the answer says, so
-// they never make two answers disagree, and never raise a question.
+// they never make two answers disagree, and never raise a question. An open question's dates wait
+// for its answer.
 import server/private_rows { Private }
 import ./access { Viewer }
-import ./copies { Footprint }
+import ./copies { Carry, Footprint }
 import ./dossier
-import ./facts { Answered, LineDates, Patch }
-import ./questions { Kind }
-import ./regrouping
-import ./state { Rows }
+import ./facts { Answered, LineDates, Patch, Period, WaitingDates }
+import ./lineage { Dated }
+import ./questions { Question }
+import ./state { Rows, State }
 
 // Whether the same questions have answers, and each is as it was apart from lines that are dated
 // earlier.
@@ -64,38 +65,145 @@ fn backdate_all(
   }
 }
 
+// Returns the footprints of the questions whose answers are checked on dates.
+fn dated_texts(asked: [Question]) -> List<Footprint> {
+  copies.footprints(asked.filter(question => question.kind is :origin | :change))
+}
+
+fn dated_alike(lines: [u64], dates: Period) -> LineDates { Map.of(lines, line => (line, dates)) }
+
 // Saves the dates of a patch that's being withdrawn or revised.
 pub fn remember(edit answers: Rows<Answered>, viewer: Viewer, patch: Patch) {
   claim only_backdates(answers, old answers, viewer)
   claim viewer.owns_changes(answers, old answers)
 
-  asked = questions.raised_by(dossier.lines_of(patch), [])
-    .filter(question => question.kind is :origin | :change)
-    .map(question => copies.footprint(question))
+  asked = dated_texts(questions.raised_by(dossier.lines_of(patch), []))
   lines = asked.flat_map(text => text.lines)
-  backdate_all(edit answers, viewer, asked, Map.of(lines, line => (line, patch.written)))
+  backdate_all(edit answers, viewer, asked, dated_alike(lines, patch.written))
 }
 
-// Passes the saved dates of the lines that a revision regroups to the passages that they form.
-pub fn follow_moves(
-  edit answers: Rows<Answered>,
-  viewer: Viewer,
-  previous: Patch,
-  patch: Patch,
-  kind: Kind,
-) {
-  claim only_backdates(answers, old answers, viewer)
-  claim viewer.owns_changes(answers, old answers)
+fn add_waiting(edit waiting: Rows<WaitingDates>, viewer: Viewer, id: Text, dates: LineDates) {
+  claim viewer.owns_changes(waiting, old waiting)
 
-  before = questions.raised_by(dossier.lines_of(previous), [])
-  after = questions.raised_by(dossier.lines_of(patch), [])
-  var dates = LineDates()
-  for source in regrouping.regrouped(before, after, kind) {
-    answered = viewer.get(answers, source.id) else continue
-    for line, had in answered.line_dates { dates[line] = had.or_earlier(dates.get(line) else had) }
+  var kept = viewer.get(waiting, id)?.dates else Map(), is_changed = false
+  for line, had in dates {
+    if lineage.lower(edit kept, line, had) { is_changed = true }
   }
 
-  if dates.is_empty() { return }
-  formed = regrouping.formed(before, after, kind).map(question => copies.footprint(question))
-  backdate_all(edit answers, viewer, formed, dates)
+  if is_changed {
+    waiting.put(viewer.key(id), Private(viewer.matter(), WaitingDates { dates: kept }))
+  }
+}
+
+// Saves dates for an open passage that's being regrouped.
+pub fn date_open(
+  edit waiting: Rows<WaitingDates>,
+  viewer: Viewer,
+  passage: Question,
+  dates: Period,
+) {
+  claim viewer.owns_changes(waiting, old waiting)
+
+  add_waiting(edit waiting, viewer, passage.id, dated_alike(copies.footprint(passage).lines, dates))
+}
+
+// Returns the earliest dates that are stored for each of its lines.
+fn saved_dates(
+  answers: Rows<Answered>,
+  waiting: Rows<WaitingDates>,
+  viewer: Viewer,
+  text: Footprint,
+) -> LineDates {
+  answered = viewer.get(answers, text.id) else return viewer.get(waiting, text.id)?.dates else Map()
+  first = answered.earliest else answered.written
+  Map.of(text.lines, line => (line, answered.dates_of(line).or_earlier(first)))
+}
+
+// Keeps the dates of the answers with these ids, which a revision is about to withdraw.
+pub fn outlast(
+  answers: Rows<Answered>,
+  edit waiting: Rows<WaitingDates>,
+  viewer: Viewer,
+  asked: [Question],
+  ids: [Text],
+) {
+  claim viewer.owns_changes(waiting, old waiting)
+
+  withdrawn = Set.of(ids)
+  for text in dated_texts(asked.filter(question => withdrawn.has(question.id))) {
+    dates = saved_dates(answers, waiting, viewer, text)
+    add_waiting(edit waiting, viewer, text.id, dates)
+  }
+}
+
+// Gives each of these questions that has just been answered the dates that were waiting for it.
+pub fn hand_over(
+  edit answers: Rows<Answered>,
+  edit waiting: Rows<WaitingDates>,
+  viewer: Viewer,
+  ids: [Text],
+) {
+  claim only_backdates(answers, old answers, viewer)
+  claim viewer.owns_changes(answers, old answers) and viewer.owns_changes(waiting, old waiting)
+
+  for id in ids {
+    dates = viewer.get(waiting, id)?.dates else continue
+    if not answers.has(viewer.key(id)) { continue }
+    backdate(edit answers, viewer, Footprint { id, lines: dates.keys() }, dates)
+    waiting.remove(viewer.key(id))
+  }
+}
+
+fn save(
+  edit answers: Rows<Answered>,
+  edit waiting: Rows<WaitingDates>,
+  viewer: Viewer,
+  dated: Dated,
+) {
+  claim only_backdates(answers, old answers, viewer)
+  claim viewer.owns_changes(answers, old answers) and viewer.owns_changes(waiting, old waiting)
+
+  for id, dates in dated {
+    if answers.has(viewer.key(id)) {
+      backdate(edit answers, viewer, Footprint { id, lines: dates.keys() }, dates)
+    } else {
+      add_waiting(edit waiting, viewer, id, dates)
+    }
+  }
+}
+
+// Passes the saved dates of the lines that a revision regroups to the passages that they form, and
+// to any that were regrouped from those.
+pub fn follow_moves(edit state: State, viewer: Viewer, moved: Carry) {
+  claim only_backdates(state.answers, (old state).answers, viewer)
+  claim viewer.owns_changes(state.answers, (old state).answers)
+  claim viewer.owns_changes(state.waiting, (old state).waiting)
+
+  var dated = Map.of(
+    moved.sources,
+    source => (source.id, saved_dates(state.answers, state.waiting, viewer, source)),
+  )
+  lineage.spread(edit dated, [moved])
+  for source in moved.sources { _ = dated.swap_remove(source.id) }
+  lineage.spread(edit dated, viewer.all(state.carries).values())
+  hand_over(edit state.answers, edit state.waiting, viewer, moved.targets.map(target => target.id))
+  save(edit state.answers, edit state.waiting, viewer, dated)
+}
+
+// Passes a submitted patch's dates to the other passages that regrouping has put its lines in.
+pub fn share_dates(edit state: State, viewer: Viewer, name: Str, patch: Patch) {
+  claim only_backdates(state.answers, (old state).answers, viewer)
+  claim viewer.owns_changes(state.answers, (old state).answers)
+  claim viewer.owns_changes(state.waiting, (old state).waiting)
+
+  carries = viewer.all(state.carries).values()
+  if carries.is_empty() { return }
+  own = dated_texts(questions.raised_by(dossier.lines_of(patch), []))
+  var dated = Map.of(own, text => (text.id, dated_alike(text.lines, patch.written)))
+  lineage.spread_back(edit dated, carries, name)
+  lineage.spread(edit dated, carries)
+
+  // Its own passages are checked on its dates for as long as it has them.
+  for text in own { _ = dated.swap_remove(text.id) }
+  save(edit state.answers, edit state.waiting, viewer, dated)
 }

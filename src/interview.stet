@@ -11,6 +11,7 @@ import ./clearance { FirstDates }
 import ./copies
 import ./dossier { Dossier, Entry }
 import ./facts { Answer, Answered, Note, Period }
+import ./history
 import ./questions { Kind, Question }
 import ./state { database, State }
 import ./terms
@@ -195,6 +196,7 @@ fn answer(
     }
 
     just_given = Set.of(batch.answers.map(given => given.question))
+    history.hand_over(edit state.answers, edit state.waiting, viewer, just_given.keys())
     withdraw_copies(edit state, viewer, corrected, just_given)
 
     open_questions = kinds.count((id, _) => not state.answers.has(viewer.key(id)))

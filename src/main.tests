@@ -1998,6 +1998,77 @@ test "March's dates hold a joined passage when it's first answered" with scenari
   })
 }
 
+test "March's dates hold the passage that a patch had before it was split and redated"
+    with scenarios {
+  with_server(() => {
+    team = matter_with_ann_and_bo()
+    for name in ["p", "q"] { team.put(name, "a b") }
+    team.answer_all("q")
+    team.put("q", "a|b")
+
+    // A patch that never had the whole passage doesn't date it.
+    team.put("half", "a", march_1())
+    expect team.releasable() == ["p"]
+    team.put("q", "a|b", march_1())
+    expect team.held_for_acme() == ["half", "p", "q"]
+  })
+}
+
+test "March's dates outlast an answer that a join withdraws" with scenarios {
+  with_server(() => {
+    team = matter_with_ann_and_bo()
+    team.put("q", "a b", march_1())
+    team.answer_all("q")
+    for (name, layout) in [("q", "a b"), ("p", "a|b")] { team.put(name, layout) }
+    team.answer_all("p")
+    team.put("p", "a b")
+    team.answer_all("p")
+    expect team.held_for_acme() == ["p", "q"]
+  })
+}
+
+test "March's dates wait for a passage that's answered by a copy" with scenarios {
+  with_server(() => {
+    team = matter_with_ann_and_bo()
+    team.put("old", "a|b", march_1())
+    for layout in ["a|b", "a b"] { team.put("p", layout) }
+    team.put("q", "b a")
+    team.answer_all("q")
+    team.put("q", "a b")
+    expect team.held_for_acme() == ["p", "q"]
+  })
+}
+
+test "March's dates don't reach another function's halves by its closing brace" with scenarios {
+  comes_first = each(true, false)
+  with_server(() => {
+    team = matter_with_ann_and_bo()
+    if comes_first { team.put("old", "f1 f2 }", march_1()) }
+    for layout in ["f1 f2 }|g1 g2 }", "f1|f2 }|g1|g2 }"] {
+      team.put("p", layout)
+      team.answer_all("p")
+    }
+
+    team.put("old", "f1 f2 }", march_1())
+    team.put("f", "f2 }")
+    team.put("g", "g2 }")
+    expect team.held_for_acme() == ["f", "old", "p"] and team.releasable() == ["g"]
+  })
+}
+
+test "March's dates hold a passage whose split they race" with scenarios {
+  with_server(() => {
+    team = matter_with_ann_and_bo()
+    for name in ["p", "q"] { team.put(name, "a b") }
+    team.answer_all("q")
+    _ = simulate(only: [], () => tasks.map_index(2, i => {
+      if i == 0 { team.put("p", "a b", march_1()) } else { team.put("q", "a|b") }
+    }))
+
+    expect team.held_for_acme() == ["p", "q"]
+  })
+}
+
 // A plain model of a matter with two patches, where `fix` depends on `base`. Each passage is one
 // line, Ann wrote all of them, and she was under contract to Acme in March.
 type Name = base | fix

@@ -30,7 +30,7 @@ const max_matter_bytes = 4 << 20
 const max_matter_lines = 50_000
 
 // Correcting an answer reads every carry. A line that's regrouped counts four times: where it was
-// and where it went, for each of its two questions.
+// and where it went, for each of its two questions. As many again may move with no answer to copy.
 const max_carried_lines = 500_000
 
 pub fn add_routes(edit router: http.Router<Text>) {
@@ -128,25 +128,41 @@ fn submit(
     check_dependencies(patches, patch)
     check_quota(patches)
 
-    if previous is some(revised) {
-      (before, after) = (dossier.lines_of(revised), dossier.lines_of(patch))
-      reworded = questions.reworded(before, after, viewer.patterns(state))
-      save_changes(edit state.answers, viewer, Changes { reopened: reworded })
-
-      kind = questions.kind_to_carry(before, after)
-      history.remember(edit state.answers, viewer, revised)
-      keep_dates(edit state, viewer, name, revised, patch, kind)
-      carries = keep_answers(edit state, viewer, revised, patch, kind)
-      reopened = set_apart.overreaching(state, viewer, revised, patch, carries)
-      save_disputes(edit state.disputes, viewer, reopened)
-      save_changes(edit state.answers, viewer, Changes { reopened })
-      history.follow_moves(edit state.answers, viewer, revised, patch, kind)
-      save_carries(edit state.carries, edit tx, viewer, carries)
-    }
-
+    if previous is some(revised) { revise(edit state, edit tx, viewer, name, revised, patch) }
+    history.share_dates(edit state, viewer, name, patch)
     state.patches.put(viewer.key(name), Private(matter, patch))
     http.json_of(if previous is none { 201 } else { 200 }, summary(name, patch))
   })
+}
+
+// Brings the answers and their dates up to date. The patch that's stored is still `previous`.
+fn revise(
+  edit state: State,
+  edit tx: Tx,
+  viewer: Viewer,
+  name: Str,
+  previous: Patch,
+  patch: Patch,
+) {
+  (old_lines, new_lines) = (dossier.lines_of(previous), dossier.lines_of(patch))
+  reworded = questions.reworded(old_lines, new_lines, viewer.patterns(state))
+  save_changes(edit state.answers, viewer, Changes { reopened: reworded })
+
+  kind = questions.kind_to_carry(old_lines, new_lines)
+  (before, after) = (questions.raised_by(old_lines, []), questions.raised_by(new_lines, []))
+  history.remember(edit state.answers, viewer, previous)
+  keep_dates(edit state, viewer, name, previous, patch, kind)
+  (authors, copying) = keep_answers(edit state, viewer, previous, patch, kind)
+  moved = regrouping.moved(name, before, after, kind, authors)
+  carries = [moved, copying].filter_map(carry => carry)
+
+  reopened = set_apart.overreaching(state, viewer, previous, patch, carries)
+  history.outlast(state.answers, edit state.waiting, viewer, after, reopened)
+  save_disputes(edit state.disputes, viewer, reopened)
+  save_changes(edit state.answers, viewer, Changes { reopened })
+
+  if moved is some(carry) { history.follow_moves(edit state, viewer, carry) }
+  save_carries(edit state.carries, edit tx, viewer, carries)
 }
 
 // Whether the same questions have answers, and each is as it was apart from gaining `earliest` or a
@@ -163,7 +179,7 @@ spec fn only_adds_dates(now: Rows<Answered>, earlier: Rows<Answered>, viewer: Vi
 }
 
 // A passage that two patches have is checked on the earlier one's dates. Once it's regrouped they
-// no longer share it, so its answer has to keep those dates.
+// no longer share it, so its answer has to keep those dates, or wait with them if it's open.
 fn keep_dates(
   edit state: State,
   viewer: Viewer,
@@ -173,6 +189,7 @@ fn keep_dates(
   kind: Kind,
 ) {
   claim viewer.owns_changes(state.answers, (old state).answers)
+  claim viewer.owns_changes(state.waiting, (old state).waiting)
   claim only_adds_dates(state.answers, (old state).answers, viewer)
 
   (before, after) = (dossier.examine(name, previous, []), dossier.examine(name, patch, []))
@@ -180,13 +197,20 @@ fn keep_dates(
   if passages.is_empty() { return }
   entries = viewer.all(state.patches).map((other, stored) => dossier.examine(other, stored, []))
   elsewhere = clearance.first_dates(entries.filter(entry => entry.name != name))
+  forms_any = not regrouping.formed(before.questions, after.questions, kind).is_empty()
   for passage in passages {
     invariant only_adds_dates(state.answers, (old state).answers, viewer)
 
-    shared_since = elsewhere.get(passage.id) else continue
-    answered = viewer.get(state.answers, passage.id) else continue
-    first = shared_since.or_earlier(previous.written)
-    if first == answered.written { continue }
+    first = (elsewhere.get(passage.id) else previous.written).or_earlier(previous.written)
+    answered = viewer.get(state.answers, passage.id) else {
+      if forms_any {
+        history.date_open(edit state.waiting, viewer, passage, first)
+      }
+
+      continue
+    }
+
+    if not elsewhere.has(passage.id) or first == answered.written { continue }
     dated = Answered { ..answered, earliest: first.or_earlier(answered.earliest else first) }
     state.answers.put(viewer.key(passage.id), Private(viewer.matter(), dated))
   }
@@ -250,15 +274,17 @@ fn save_disputes(edit disputes: Rows<Dispute>, viewer: Viewer, ids: [Text]) {
   }
 }
 
+// Returns what was copied of the answers about authors, and of those about copying.
 fn keep_answers(
   edit state: State,
   viewer: Viewer,
   previous: Patch,
   patch: Patch,
   kind: Kind,
-) -> List<Carry> {
+) -> (Carry?, Carry?) {
   claim viewer.owns_changes(state.answers, (old state).answers)
   claim viewer.owns_changes(state.disputes, (old state).disputes)
+  claim viewer.owns_changes(state.waiting, (old state).waiting)
 
   // An answer that's withdrawn leaves a dispute, and no revision ends one or answers its question.
   claim every id: Text {
@@ -293,19 +319,25 @@ fn keep_answers(
   copying = regrouping.changes(before, after, :copying, answers, disputed)
   contested =
     [kind, Kind.copying].flat_map(it => regrouping.contested(before, after, it, answers, disputed))
+  history.outlast(state.answers, edit state.waiting, viewer, after, authors.reopened)
   save_disputes(edit state.disputes, viewer, authors.reopened + copying.reopened + contested)
   save_changes(edit state.answers, viewer, authors)
   save_changes(edit state.answers, viewer, copying)
-  [authors.carry, copying.carry].filter_map(carry => carry)
+  (authors.carry, copying.carry)
 }
 
 fn save_carries(edit saved: Rows<Carry>, edit tx: Tx, viewer: Viewer, carries: [Carry]) {
   if carries.is_empty() { return }
+  var all = viewer.all(saved).values()
   for carry in carries {
+    // Going back and forth between two layouts copies nothing, and needn't use up the quota.
+    if carry.targets.is_empty() and all.has(carry) { continue }
     saved.insert(viewer.key(tx.new_id()), Private(viewer.matter(), carry))
+    all.push(carry)
   }
 
-  if viewer.all(saved).map((_, carry) => carry.line_count()).sum() > max_carried_lines {
+  counts = all.map(carry => carry.line_counts())
+  if max(counts.sum(it => it.0), counts.sum(it => it.1)) > max_carried_lines {
     fail error.conflict("this matter has regrouped as many lines as it can", code: "over_quota")
   }
 }

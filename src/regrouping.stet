@@ -597,3 +597,18 @@ pub fn contested(
 
   found.map(passage => passage.id)
 }
+
+// Returns the record of where a revision of this patch moves lines, with any copying in it.
+pub fn moved(
+  patch: Str,
+  before: [Question],
+  after: [Question],
+  kind: Kind,
+  copied: Carry?,
+) -> Carry? {
+  passages = formed(before, after, kind)
+  if passages.is_empty() { return none }
+  carry = copied else Carry(regrouped(before, after, kind), [])
+  targets = Set.of(carry.targets.map(target => target.id))
+  Carry { ..carry, others: copies.footprints(passages.filter(it => not targets.has(it.id))), patch }
+}

@@ -6,7 +6,7 @@ import server/saved_state { Tx }
 import server/store
 import ./copies { Carry }
 import ./facts {
-  Answered, Consultant, Dispute, ListedTerm, Patch, Permission, Statement, Withdrawal,
+  Answered, Consultant, Dispute, ListedTerm, Patch, Permission, Statement, WaitingDates, Withdrawal,
 }
 
 pub type Title = Text where 1 <= it.size <= 200 and not unicode.trim(it).is_empty()
@@ -47,6 +47,7 @@ pub type State {
   pub answers: Rows<Answered> = store.Table(),
   pub carries: Rows<Carry> = store.Table(),
   pub disputes: Rows<Dispute> = store.Table(),        // by question id
+  pub waiting: Rows<WaitingDates> = store.Table(),    // by question id
   pub statements: Rows<Statement> = store.Table(),    // by id, so the oldest is first
   pub withdrawals: Rows<Withdrawal> = store.Table(),  // by the statement's id
 }
@@ -174,6 +175,7 @@ pub State is saved_state.Stored {
       answers,
       carries,
       disputes,
+      waiting,
       statements,
       withdrawals,
     } = after
@@ -209,6 +211,7 @@ pub State is saved_state.Stored {
     by_engineer = is_changed_by(:engineer, patches, before.patches, before, tx.user_id)
       and is_changed_by(:engineer, carries, before.carries, before, tx.user_id)
       and is_changed_by(:engineer, disputes, before.disputes, before, tx.user_id)
+      and is_changed_by(:engineer, waiting, before.waiting, before, tx.user_id)
     kept_by_engineer = tx.keeps_rule("only a matter's engineers change its patches", by_engineer)
     proved require kept_by_engineer
 

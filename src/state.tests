@@ -95,6 +95,8 @@ test "or what's remembered of their revisions" {
   expect is_allowed(user, state => state.carries.put(("m", "id"), carry)) == (user == "ed")
   dispute = Private("m", Dispute {})
   expect is_allowed(user, state => state.disputes.put(("m", "id"), dispute)) == (user == "ed")
+  dates = Private("m", WaitingDates { dates: Map() })
+  expect is_allowed(user, state => state.waiting.put(("m", "id"), dates)) == (user == "ed")
 }
 
 type Record = consultant | permission | term

@@ -10,6 +10,7 @@ import ./access { Viewer }
 import ./coverage { Tally }
 import ./dossier
 import ./facts { Answered, Period, Statement, Withdrawal, Wording }
+import ./history
 import ./state { database, Rows }
 
 pub fn add_routes(edit router: http.Router<Text>) {
@@ -81,6 +82,7 @@ fn make(
     }
 
     answered = give_answers(edit state.answers, viewer, id, statement, tallies)
+    history.hand_over(edit state.answers, edit state.waiting, viewer, tallies.keys())
     state.statements.insert(viewer.key(id), Private(matter, statement))
     open_questions = tallies.count((question, _) => not state.answers.has(viewer.key(question)))
     http.json_of(201, Made { id, answered, open_questions })
