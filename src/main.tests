@@ -2069,6 +2069,26 @@ test "March's dates hold a passage whose split they race" with scenarios {
   })
 }
 
+test "a further copy of a line is asked about, in each passage that might have it" with scenarios {
+  with_server(() => {
+    team = matter_with_ann_and_bo()
+    team.put("p", "lock send|recv unlock")
+    team.answer_all("p", by_bo)
+    team.put("p", "lock send unlock|lock recv unlock")
+    expect team.left_open("p") == ["origin 4", "copying 4", "origin 8", "copying 8"]
+  })
+}
+
+test "a further copy of a line in a new passage doesn't disturb a split" with scenarios {
+  with_server(() => {
+    team = matter_with_ann_and_bo()
+    team.put("p", "f1 f2 }")
+    team.answer_all("p", by_bo)
+    team.put("p", "f1|f2 }|h1 }")
+    expect team.left_open("p") == ["origin 9", "copying 9"]
+  })
+}
+
 // A plain model of a matter with two patches, where `fix` depends on `base`. Each passage is one
 // line, Ann wrote all of them, and she was under contract to Acme in March.
 type Name = base | fix
