@@ -168,3 +168,32 @@ test "any way of regrouping one author's lines keeps the answer" (draft: Draft, 
   authors = revise(before.map(it => it[..]), before.map(_ => "ann"), after.map(it => it[..]))
   expect authors.all(author => author == "ann")
 }
+
+fn copies_in(passages: [Text], line: Str) -> Int {
+  passages.sum(passage => passage.split('\n').list().count(it => it == line))
+}
+
+test "however lines are repeated and regrouped, copied answers cover no more of one than there were" (
+  draft: Draft,
+  repeated: List<u8>,
+  seed: u64,
+) {
+  before = texts(draft)
+  var lines = before.join("\n").split('\n').map(line => "{line}"), rng = random.new(seed)
+  lines.append(repeated.first_items(3).map(n => lines[n % lines.size]))
+  rng.shuffle(edit lines)
+  after = lines.chunks(1 + rng.below(3)).map(chunk => chunk.join("\n"))
+  authors = revise(before.map(it => it[..]), before.map(_ => "ann"), after.map(it => it[..]))
+
+  // Only a passage that has been answered whole may be repeated unasked.
+  var covered = List<Text>(), repeats = List<Text>()
+  for at, passage in after {
+    if authors[at] == "?" { continue }
+    if before.has(passage) { repeats.push(passage) } else { covered.push(passage) }
+  }
+
+  for line in lines {
+    stayed = Set.of(repeats).keys()
+    expect copies_in(covered + stayed, line) <= copies_in(before, line)
+  }
+}
