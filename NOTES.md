@@ -69,7 +69,7 @@ None.
   when its patch is withdrawn, and applies again if the text comes back.
 - Splitting, joining or reordering passages keeps their answers, if those agree and no line was lost.
   A passage that gains, loses or changes a line is reopened as a whole, unless its new text has been
-  answered before.
+  answered before. A line that moves out of a passage that lost another counts as a further copy.
 - If moved lines form a passage that's new to the patch but was answered before, that answer stands
   unless one of the lines has an answer that disagrees. Then it's withdrawn, since either could name a client.
   Here rule 3 comes before rules 4 and 7.

@@ -81,6 +81,12 @@ added lines with no blank one. A `line` in a reply counts the lines of the patch
 | `term` | each line or mail header with a listed term | `harmless` | Nothing |
 | | | `confidential` | A rewrite |
 
+A revision *regroups* passages when it splits, joins or reorders them, and their answers are then copied to the
+new passages. A further copy of a line is new text. If the new passages have more copies of a line than the old ones
+had, **each that has the line is asked about,** unless that whole passage has been answered before. There's one case in
+which the new copy can be told: the old passages are regrouped whole, and the further copies are all in passages that
+have other new lines. So `[f1 f2 }]` becoming `[f1] [f2 }] [h1 }]` asks only about `[h1 }]`.
+
 A patch raises one `change` question if it removes a line, renames a file or has no passage. It shows the
 removed lines and the renames. It's asked again when a revision alters what the patch removes, renames or
 adds, blank added lines aside, and not when lines only move. Patches share its answer only if they agree

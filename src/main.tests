@@ -1953,11 +1953,12 @@ test "a statement settles a disagreement until it's withdrawn, and an answer for
 test "a disagreement with a statement's exception stays open too" with scenarios {
   with_server(() => {
     team = matter_with_ann_and_bo()
-    _ = team.submit("p", net_then_vendor(["x\ny"], ["y\nz"]), [], august_1())
-    team.put("backport", "x y")
+    _ = team.submit("p", net_then_vendor(["y"], ["y\nz"]), [], august_1())
     _ = team.state("p", vendor_is_zeds)
-    _ = team.submit("p", net_then_vendor(["x", "y"], ["y"]), [], august_1())
+    _ = team.submit("p", net_then_vendor(["y"], ["y", "z"]), [], august_1())
     team.withdraw("p")
+    team.put("backport", "x y")
+    team.answer_all("backport")
     team.put("backport", "x|y")
     expect team.left_open("backport") == ["copying 6"]
   })
@@ -2076,6 +2077,17 @@ test "a further copy of a line is asked about, in each passage that might have i
     team.answer_all("p", by_bo)
     team.put("p", "lock send unlock|lock recv unlock")
     expect team.left_open("p") == ["origin 4", "copying 4", "origin 8", "copying 8"]
+  })
+}
+
+test "a further copy of a line doesn't free a join from its dates" with scenarios {
+  with_server(() => {
+    team = matter_with_ann_and_bo()
+    team.put("p", "a|b", march_1())
+    team.answer_all("p")
+    team.put("p", "a b|b a")
+    team.answer_all("p")
+    expect team.held_for_acme() == ["p"]
   })
 }
 

@@ -317,11 +317,95 @@ pub fn regrouped(before: [Question], after: [Question], kind: Kind) -> List<Ques
   find_sources(only_in(before, after, kind), only_in(after, before, kind))
 }
 
+spec fn formed_in(gone: [Question], came: [Question]) -> [Question] {
+  came.filter(passage => fits_in(passage, sources_in(gone, came)))
+}
+
+fn find_formed(gone: [Question], came: [Question]) -> List<Question> {
+  claim identical(result, formed_in(gone, came))
+
+  available = count_lines(find_sources(gone, came))
+  came.filter(passage => is_made_of(passage, available))
+}
+
 // Returns those about the passages that it forms from their lines.
 pub fn formed(before: [Question], after: [Question], kind: Kind) -> List<Question> {
-  sources = regrouped(before, after, kind)
-  available = count_lines(sources)
-  only_in(after, before, kind).filter(passage => is_made_of(passage, available))
+  find_formed(only_in(before, after, kind), only_in(after, before, kind))
+}
+
+// Whether the formed passages have more copies of the line than their sources had.
+spec fn is_outnumbered(line: Text, gone: [Question], came: [Question]) -> Bool {
+  copies_of(line, formed_in(gone, came)) > copies_of(line, sources_in(gone, came))
+}
+
+spec fn is_multiplied(line: Text, gone: [Question], came: [Question]) -> Bool {
+  is_outnumbered(line, gone, came) or copies_of(line, came) > copies_of(line, gone)
+}
+
+// Returns the lines of which a formed passage might have a further copy.
+fn further_lines(gone: [Question], came: [Question]) -> Set<Text> {
+  claim every line: Text {
+    if is_outnumbered(line, gone, came) { result.has(line) }
+  }
+
+  claim every line: Text {
+    if result.has(line) { is_multiplied(line, gone, came) }
+  }
+
+  (sources, passages) = (find_sources(gone, came), find_formed(gone, came))
+  (available, needed) = (count_lines(sources), count_lines(passages))
+  (before, after) = (count_lines(gone), count_lines(came))
+
+  // If a source also gave lines to new text, its copy of a repeated line may have gone with them.
+  accounted = count_lines(find_sources(sources, passages))
+  var further = Set<Text>()
+  for line, count in needed {
+    is_repeated = (after.get(line) else 0) > (before.get(line) else 0)
+    if count > (available.get(line) else 0)
+        or (is_repeated and count > (accounted.get(line) else 0)) {
+      further.add(line)
+    }
+  }
+
+  further
+}
+
+// Returns the ids of the passages that might have a further copy of a line, which is new text.
+fn with_further_lines(gone: [Question], came: [Question]) -> Set<Text> {
+  claim every id: Text {
+    if result.has(id) {
+      has_multiplied_line(id, gone, came)
+    } else {
+      has_no_further_line(id, gone, came)
+    }
+  }
+
+  further = further_lines(gone, came)
+  Set.of(came.filter(passage => has_any(passage, further)).map(passage => passage.id))
+}
+
+fn has_any(passage: Question, lines: Set<Text>) -> Bool {
+  claim result == any line: Text { holds(passage, line) and lines.has(line) }
+
+  passage.text.split('\n').list().any(line => lines.has(line))
+}
+
+spec fn has_multiplied_line(id: Text, gone: [Question], came: [Question]) -> Bool {
+  opaque
+  any passage in came {
+    passage.id == id and any line: Text { holds(passage, line) and is_multiplied(line, gone, came) }
+  }
+}
+
+// Whether the passage with this id has no line that the revision formed more copies of than it
+// moved.
+spec fn has_no_further_line(id: Text, gone: [Question], came: [Question]) -> Bool {
+  opaque
+  every passage in came {
+    every line: Text {
+      if passage.id == id and holds(passage, line) { not is_outnumbered(line, gone, came) }
+    }
+  }
 }
 
 // Whether the passage is only moved lines, which all had an answer like this one.
@@ -508,6 +592,7 @@ spec fn follows_moves(
   opaque
   every passage in came {
     (disputed.has(passage.id)
+        or has_multiplied_line(passage.id, gone, came)
         or is_carried_if_due(passage, found.carried, sources_in(gone, came), answers))
       and if is_contradicted(passage, sources_in(gone, came), answers) {
         is_asked(before, passage.id) or found.reopened.has(passage.id)
@@ -555,10 +640,15 @@ pub fn changes(
       and only_moved(id, answered, before, after, kind, answers)
   }
 
+  claim every (id, _) in result.carried {
+    has_no_further_line(id, only_in(before, after, kind), only_in(after, before, kind))
+  }
+
   claim every id in result.reopened { is_asked(after, id) and not is_asked(before, id) }
 
   (gone, came) = (only_in(before, after, kind), only_in(after, before, kind))
-  Changes { carried, reopened, carry } = regroup(gone, came, answers, disputed)
+  barred = with_further_lines(gone, came).union(disputed)
+  Changes { carried, reopened, carry } = regroup(gone, came, answers, barred)
   spec sources = sources_in(gone, came)
   prove every (id, answered) in carried {
     only_moved(id, answered, before, after, kind, answers)

@@ -50,6 +50,16 @@ test "a passage that gains, loses or changes a line is reopened" {
   expect revise(["a\nb"], ["ann"], [revised]) == ["?"]
 }
 
+test "a further copy of a line reopens each passage that might have it, and no other" {
+  expect revise(["a\nb\nc"], ["ann"], ["a\nb", "c", "b"]) == ["?", "ann", "?"]
+  expect revise(["a\nb", "c"], ["ann", "ann"], ["a\nb\nnew", "a\nc"]) == ["?", "?"]
+  expect revise(["a\nb"], ["ann"], ["a", "b", "b\nnew"]) == ["ann", "ann", "?"]
+}
+
+test "a passage that has been answered before isn't reopened for a further copy" {
+  expect revise(["a\nb\nc"], ["ann"], ["a\nb", "c", "b"], [("b", "ann")]) == ["?", "ann", "ann"]
+}
+
 test "joining passages whose answers differ reopens the question" {
   expect revise(["a", "b"], ["ann", each("bo", "?")], ["a\nb"]) == ["?"]
 }
