@@ -2101,6 +2101,20 @@ test "a further copy of a line in a new passage doesn't disturb a split" with sc
   })
 }
 
+test "a rename, and the removal of lines that spell it out, each have their own question"
+    with scenarios {
+  (first, second) = each(("rename", "drop"), ("drop", "rename"))
+  with_server(() => {
+    team = matter_with_ann_and_bo()
+    renaming = rename("old.c", "new.c")
+    texts = Map<Text, Text>.of_pairs([("rename", renaming), ("drop", removal(renaming.lines()))])
+    _ = team.submit(first, texts[first], [], august_1())
+    team.answer_all(first, by_bo)
+    _ = team.submit(second, texts[second], [], august_1())
+    expect team.releasable() == [first] and team.left_open(second) == ["change 1"]
+  })
+}
+
 // A plain model of a matter with two patches, where `fix` depends on `base`. Each passage is one
 // line, Ann wrote all of them, and she was under contract to Acme in March.
 type Name = base | fix
