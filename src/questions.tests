@@ -153,6 +153,44 @@ test "changes that only look alike don't share a question" {
   expect Set.of(texts.map(text => change_id(patch_text.parse(text)))).size == texts.size
 }
 
+table Part    | text: Str {
+  message     | "Subject: Tidy up\n\n"
+  renamed     | "diff --git a/x b/y\nsimilarity index 100%\nrename from x\nrename to y\n"
+  bare_rename | "diff --git a/v b/w\n"
+  mode        | "diff --git a/m b/m\nold mode 100644\nnew mode 100755\n"
+  blank       | "--- a/f\n+++ b/f\n@@ -1 +1,2 @@ main()\n x\n+\n"
+  in_a_patch  | "--- a/p\n+++ b/p\n@@ -1 +1,2 @@\n @@ -1 +1 @@\n+\n"
+  binary_note | "--- a/p\n+++ b/p\n@@ -1 +1,2 @@\n GIT binary patch\n+\n"
+  removes     | "--- a/f\n+++ b/f\n@@ -1 +0,0 @@\n-x\n"
+  replaces    | "--- a/f\n+++ b/f\n@@ -1 +1 @@\n-x\n+y\n"
+}
+
+type Parts = List<Part> where 1 <= it.size <= 3
+
+// All that a patch removes, renames and adds.
+fn effects_of(lines: [Line]) -> List<List<Text>> {
+  added = lines.filter(line => line.is_added_text()).map(line => "{line.text}")
+  [removed_lines(lines).sorted(), renames.found_in(lines).sorted(), added.sorted()]
+}
+
+test "patches share a change question only if they do the same, even if one spells out another" (
+  drafts: [Parts; 2],
+) {
+  var texts = List<Text>()
+  for parts in drafts {
+    text = parts.map(part => part.text).join("")
+      + if parts.all(it => it is :message) { rename("a", "b") } else { "" }
+    lines = patch_text.parse(text)
+    texts.append([text, removal(text.lines()), removal(lines.map(line => line.text))])
+  }
+
+  var effects = Map<Text, List<List<Text>>>()
+  for text in texts {
+    lines = patch_text.parse(text)
+    expect effects.get_or_insert(change_id(lines), effects_of(lines)) == effects_of(lines)
+  }
+}
+
 // The formats that GNU patch applies. It also skips any indent of spaces, tabs and X's.
 type Format = unified | context | normal | ed
 type Edit = append | replace | replace_several
@@ -234,4 +272,11 @@ test "each kind of question has the id that earlier builds gave it" {
   expect ids("diff --git a/x b/y").keys() == ["16a018fd989b3cf1a8ca027b4c47bc28"]
   expect ids(removal(["a"]) + diff(["b"]) + rename("x", "y"))
     .has("68df533490b6cbbea640ea8b18b87f1a")
+}
+
+test "so has a change that deletes a patch file with a hunk, or only adds a blank line" {
+  deleted = "diff --git a/x b/x\n--- a/x\n+++ b/x\n@@ -1 +1 @@\n-a\n+b"
+  expect ids(removal(deleted.lines())).keys() == ["33f421562f1f1683813aeaca3d156088"]
+  expect ids(Part.blank.text).keys() == ["d3e706e3c87f09a1ebc749d11e141750"]
+  expect ids(Part.mode.text).keys() == ["24144659095477bd2e762598ea84b1b2"]
 }
