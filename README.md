@@ -90,7 +90,9 @@ have other new lines. So `[f1 f2 }]` becoming `[f1] [f2 }] [h1 }]` asks only abo
 A patch raises one `change` question if it removes a line, renames a file or has no passage. It shows the
 removed lines and the renames. It's asked again when a revision alters what the patch removes, renames or
 adds, blank added lines aside, and not when lines only move. Patches share its answer only if they agree
-in all three.
+in all three. There are two limits, which keep stored answers working. Two patches that add and remove no text also
+share one if they have just the same lines in another order. And if an earlier build stored one answer for both a rename and
+the removal of lines that spell it out, the rename keeps it, so withdraw it if it was given for the removal.
 
 A *statement* answers for one version of a patch at once. Its `origin` and `copying` are each an answer, or
 `"ask"`, which says nothing. `except` has up to 100 of `{file}` or `{lines: {from, to}}`, each with an

@@ -84,7 +84,7 @@ fn read_file_name(previous: Str, raw: Str) -> Str? {
   if new_name == "/dev/null" { old_name.trim_prefix("a/") } else { new_name.trim_prefix("b/") }
 }
 
-fn is_binary(raw: Str) -> Bool {
+pub fn is_binary(raw: Str) -> Bool {
   raw == "GIT binary patch" or (raw.starts_with("Binary files ") and raw.ends_with(" differ"))
 }
 

@@ -85,13 +85,28 @@ fn removed_lines(lines: [Line]) -> List<Text> {
   lines.filter(line => line.kind is :removed).map(line => line.text)
 }
 
+fn any_starts(texts: [Text], start: Str) -> Bool { texts.any(text => text.starts_with(start)) }
+
+// Whether these look more like all the lines of a patch that adds and removes no text than like
+// lines that one removes. Reading a patch drops its hunks' ranges, which a deleted patch file still
+// has.
+fn look_like_headers(texts: [Text]) -> Bool {
+  (any_starts(texts, "diff --git ") or (any_starts(texts, "--- ") and any_starts(texts, "+++ ")))
+    and not any_starts(texts, "@@ -")
+    and not texts.any(text => patch_text.is_binary(text))
+}
+
 // The id covers all that the patch removes, renames and adds, in any order. Earlier builds saved
-// answers under the first two forms, so those can't change.
+// answers under plain lists of lines, both for a patch that only removes those and for one that's
+// only those. Each list still serves whichever it looks like. The other subjects start with two
+// lines that are out of order, so they can't equal one.
 pub fn change_id(lines: [Line]) -> Text {
   removed = removed_lines(lines)
   var added = lines.filter(line => line.is_added_text()).map(line => "+{line.text}")
   if removed.is_empty() and added.is_empty() {
-    return question_id(:change, lines.map(line => line.text).sorted().join("\n"))
+    all = lines.map(line => "{line.text}").sorted()
+    heading = if look_like_headers(all) { "" } else { "headers\n\n" }
+    return question_id(:change, heading + all.join("\n"))
   }
 
   if patch_text.foreign_change(lines) is some(passage) {
@@ -99,9 +114,10 @@ pub fn change_id(lines: [Line]) -> Text {
   }
 
   others = added + renames.found_in(lines)
-  if others.is_empty() { return question_id(:change, removed.sorted().join("\n")) }
+  if others.is_empty() and not look_like_headers(removed) {
+    return question_id(:change, removed.sorted().join("\n"))
+  }
 
-  // Its first two lines are out of order, so this subject can't equal one of those above.
   effects = removed.map(line => "-{line}") + others
   question_id(:change, "effects\n\n{effects.sorted().join("\n")}")
 }
