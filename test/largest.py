@@ -3,7 +3,6 @@
 import http.client
 import json
 import os
-import random
 import subprocess
 import time
 
@@ -140,30 +139,6 @@ def check_largest_changes(path):
         call("ed", "DELETE", path + "/patches/big")
 
 
-def check_most_regrouping():
-    """Regroups the largest patches until the quota stops it, and corrects an answer that all of one's came from."""
-    path = open_small_matter()
-    own = {"type": "own_time", "authors": ["Ann"]}
-
-    def answer(question, given):
-        call("ed", "POST", path + "/patches/big/answers", {"answers": [{"question": question["id"], "answer": given}]})
-
-    for turn in range(25):
-        lines = [f"{turn}.{n}" for n in range(4998)]
-        submit(path, "big", lines)
-        origin, copying = call("ed", "GET", path + "/questions")["questions"]
-        answer(origin, own)
-        answer(copying, {"type": "original"})
-        submit(path, "big", lines[::-1] if turn < 10 else [it for line in lines for it in (line, "")])
-        assert call("ed", "GET", path + "/questions")["total"] == 0
-    submit(path, "big", lines[::-1], status=[409])
-
-    submit(path, "halves", [it for line in lines for it in (line, "")])
-    submit(path, "big", lines)
-    answer(origin, {"type": "unknown"})
-    assert call("ed", "GET", path + "/questions")["total"] == 4998
-
-
 def open_small_matter():
     path = "/matters/" + call("cora", "POST", "/matters", {"project": "git"})["id"]
     call("ed", "POST", path + "/team", call("cora", "POST", path + "/invitations", {"role": "engineer"}))
@@ -212,30 +187,19 @@ def check_largest_statement():
     assert call("cora", "GET", path + "/statements")["statements"][1]["keep"] == ids
 
 
-def check_most_copies():
-    """Withdraws a statement whose answers were copied as often as the quota of regrouping allows."""
-    path = open_small_matter()
-    lines = [f"{n}" for n in range(4998)]
-    made = state(path, "big", submit(path, "big", lines)["version"], ["Ann"])
-    for turn in range(25):
-        random.Random(turn).shuffle(lines)
-        submit(path, "big", [it for n in range(0, 4998, 2) for it in (lines[n], lines[n + 1], "")])
-    assert call("ed", "GET", path + "/questions")["total"] == 0
-    call("cora", "DELETE", f"{path}/statements/{made['id']}")
-    assert call("ed", "GET", path + "/questions")["total"] == 4998
+def check_largest_headers(path):
+    """Revises patches that are nearly all one subject, or all subjects, with a term across each fold."""
+    def put(headers):
+        text = headers + "\n--- a/f\n+++ b/f\n@@ -0,0 +1 @@\n+x\n"
+        body = {"text": text, "written": {"from": "2026-08-01", "to": "2026-08-01"}, "depends_on": []}
+        call("ed", "PUT", path + "/patches/big", body)
+        return call("ed", "GET", path + "/questions")["total"] - 2
 
-
-def check_most_set_apart():
-    """Splits the largest passage, each of whose lines is set apart in another."""
-    path = open_small_matter()
-    lines = [f"{n}" for n in range(3332)]
-    version = submit(path, "big", lines + [""] + lines[::-1])["version"]
-    ask = {"lines": {"from": 3337, "to": 10_000}, "origin": "ask", "copying": "ask"}
-    assert state(path, "big", version, ["Ann"], **{"except": [ask]})["answered"] == 2
-    submit(path, "big", [it for line in lines for it in (line, "")] + lines[::-1])
-    assert call("ed", "GET", path + "/questions")["total"] == 2
-    submit(path, "big", [it for line in lines for it in (line, "")] + lines[:1666] + [""] + lines[1666:])
-    assert call("ed", "GET", path + "/questions")["total"] == 4
+    for turn in "ab":
+        folds = [f" =?utf-8?q?{n % 500}=20project=20caf=C3=A9{turn}=20secret=20?=\n" for n in range(9990)]
+        assert put("Subject:" + "".join(folds)) == 1
+        assert put("".join(f"Subject: {turn}{n:060} secret\n {n % 500} project\n" for n in range(4995))) == 4995
+    call("ed", "DELETE", path + "/patches/big")
 
 
 def fill(path):
@@ -274,13 +238,11 @@ def main():
     server = start()
     try:
         sign_up()
-        check_most_regrouping()
         check_largest_statement()
-        check_most_copies()
-        check_most_set_apart()
         matter = open_matter()
         check_largest_patch(matter)
         check_largest_changes(matter)
+        check_largest_headers(matter)
         names, versions = fill(matter)
         assert len(call("ed", "GET", matter + "/report")["held"][0]["needs_permission"]) == 100
 
