@@ -197,20 +197,20 @@ fn keep_dates(
   if passages.is_empty() { return }
   entries = viewer.all(state.patches).map((other, stored) => dossier.examine(other, stored, []))
   elsewhere = clearance.first_dates(entries.filter(entry => entry.name != name))
-  forms_any = not regrouping.formed(before.questions, after.questions, kind).is_empty()
+  if not regrouping.formed(before.questions, after.questions, kind).is_empty() {
+    for passage in passages.filter(it => not state.answers.has(viewer.key(it.id))) {
+      first = previous.written.or_earlier(elsewhere.get(passage.id) else previous.written)
+      history.date_open(edit state.waiting, viewer, passage, first)
+    }
+  }
+
   for passage in passages {
     invariant only_adds_dates(state.answers, (old state).answers, viewer)
 
-    first = (elsewhere.get(passage.id) else previous.written).or_earlier(previous.written)
-    answered = viewer.get(state.answers, passage.id) else {
-      if forms_any {
-        history.date_open(edit state.waiting, viewer, passage, first)
-      }
-
-      continue
-    }
-
-    if not elsewhere.has(passage.id) or first == answered.written { continue }
+    shared_since = elsewhere.get(passage.id) else continue
+    answered = viewer.get(state.answers, passage.id) else continue
+    first = shared_since.or_earlier(previous.written)
+    if first == answered.written { continue }
     dated = Answered { ..answered, earliest: first.or_earlier(answered.earliest else first) }
     state.answers.put(viewer.key(passage.id), Private(viewer.matter(), dated))
   }

@@ -1,4 +1,6 @@
 // The route that says what can be released, and what would unblock the rest.
+part proofs/report
+
 import json { Json }
 import server/http { Request, SignedIn }
 import server/verbs { Verbs }
@@ -146,28 +148,6 @@ spec fn has_headers_answered(
       )?.answer == :harmless
     }
   }
-}
-
-proof fn terms_are_answered(
-  viewer: Viewer,
-  state: State,
-  lines: [Line],
-  patterns: [Pattern],
-  asked: [Question],
-) {
-  require questions.asks_about_terms(asked, lines, patterns)
-  require every id: Text {
-    if viewer.stored(state.terms, id) is some(row) { patterns.has(Pattern(row.term)) }
-  }
-
-  require every question in asked {
-    if question.kind is :term {
-      viewer.stored(state.answers, question.id)?.answer == :harmless
-    }
-  }
-
-  claim has_terms_answered(viewer, state, lines, patterns)
-  claim has_headers_answered(viewer, state, lines, patterns)
 }
 
 // Whether someone has given the authors and the sources of each line that the patch adds.
