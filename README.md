@@ -87,6 +87,10 @@ had, **each that has the line is asked about,** unless that whole passage has be
 which the new copy can be told: the old passages are regrouped whole, and the further copies are all in passages that
 have other new lines. So `[f1 f2 }]` becoming `[f1] [f2 }] [h1 }]` asks only about `[h1 }]`.
 
+If regrouped lines have answers that disagree, with one another or with an older answer about the passage that they
+form, its question is opened, and **only a new answer or statement closes it.** Earlier builds didn't record that, so
+a copy can still close a question that they opened.
+
 A patch raises one `change` question if it removes a line, renames a file or has no passage. It shows the
 removed lines and the renames. It's asked again when a revision alters what the patch removes, renames or
 adds, blank added lines aside, and not when lines only move. Patches share its answer only if they agree
@@ -165,28 +169,27 @@ on a matter that's at those limits takes about 3 seconds.
 The proofs take the store's word for its rows, and say nothing of a request that panics. A question's
 id is a hash, and we assume that no two questions share one.
 
-A revision *regroups* passages when it splits, joins or reorders them, and their answers are then copied
-to the new passages. **The proofs about that cover one revision at a time, and take lines with the same text,
-such as `}`, for the same line.** So these rules are not proved in full, and REVIEWS.md has a case that breaks each:
+**The proofs about regrouping cover one revision at a time, and take lines with the same text, such as `}`, for
+the same line.** So these rules are not proved in full, and REVIEWS.md has a case that breaks each:
 - A client's work is never cleared without permission. That's proved of the answers that are stored now. But
-  one revision can withdraw an answer that names a client, and a later one copy another into its place.
-- Changed text is asked about again. A new line that repeats another in the patch may get that one's answer.
+  when a join withdraws an answer, its copies stay, even if the lines are then answered as a client's.
 - Text that only moved keeps its answer. It may lose it by sharing a line with a passage that's answered differently.
 
 | Job | Proved | Only tested |
 |-|-|-|
 | Reading a diff | If a patch is accepted, each of its lines is read whole, apart from its mark or a hunk's ranges. Each hunk has just the lines that its header counts, and no `+` line in it passes for another kind | Reading those counts and the files' names, and that a good patch is accepted |
-| Passages | Each added line that isn't blank raises both questions about its whole passage. Every patch raises a question about who wrote it. One that removes a line, or in which a rename is found, isn't releasable until its `change` is answered with authors. Deleting an empty file removes no line, so this doesn't cover it | Finding renames, what the `change` question shows and when it's asked again, noticing a change in another diff format, and that ids stay the same from one build to the next |
+| Passages | Each added line that isn't blank raises both questions about its whole passage. Every patch raises a question about who wrote it. One that removes a line, or in which a rename is found, isn't releasable until its `change` is answered with authors. Deleting an empty file removes no line, so this doesn't cover it | Finding renames, what the `change` question shows, when it's asked again and which patches share it, noticing a change in another diff format, and that ids stay the same from one build to the next |
 | Terms | A line has a term if it contains it exactly as it's listed, or has the term's letters with no gap except between its words. No patch is releasable until each such line is answered as harmless, by itself or as part of a mail header that shows all of its terms. The same goes for each mail header and file name that has a term once it's restored | Folding case, dividing a term into its words, and telling letters from gaps. Finding and restoring the headers and names, and that a header is asked about again when it changes |
 | Loading | Clearing works from all of the matter's patches, terms, consultants, permissions and answers, just as they're stored | That the routes store what they're sent, and refuse a missing or circular dependency |
 | Clearing | A patch is cleared if, and only if, three things hold. All that it depends on is cleared before it. None of its questions is open, `unknown` or `confidential`. And it has each permission that its answers need, on its own dates, those of the earliest patch that has each passage, and the `written` and earliest dates that are stored with each answer | Treating two spellings of a name as one party, and that the right dates are stored |
 | Permissions for a period | One counts if, and only if, the patch lies within it, the material isn't copied, and the party has no say on checked dates that begin before it. Recording one never lifts a hold on a patch that runs outside it, or a hold for another party. Copied material is cleared only under one of the other two forms | Recording, listing and revoking one, and the refusals |
 | The report | It lists just the cleared patches as releasable, in order and with their stored versions. Every other patch is held, with its number of open questions, the parties that it needs (up to 100), whether it needs a rewrite, and the patches that it waits for | The line and the reason that are given for each hold, and that the route sends this report |
 | Revising | Regrouping keeps the answer to a question that's in both versions. It overwrites no answer, though one may gain `earliest` dates | That the route regroups on every revision, for both of a passage's questions and for a patch that only renames. Which `earliest` dates an answer gains. The step after regrouping, which withdraws a statement's general answer from a line that it set apart (see NOTES.md) |
-| Moved lines | A new passage gets a copied answer only if each of its lines had that answer. It does get one if its lines only moved, and all the regrouped passages that had them agree. If it has an older answer that one of those contradicts, that's withdrawn. Answers that agree give the same parties a say | That correcting or withdrawing an answer withdraws its copies |
+| Moved lines | A new passage gets a copied answer only if each of its lines had that answer. It gets none if the new passages that are made only of regrouped lines have more copies of one of its lines than the regrouped ones had. It does get one if its lines only moved, none of them gained a copy, all the regrouped passages that had them agree, and its question isn't disputed. If it has an older answer that one of those contradicts, that's withdrawn. Answers that agree give the same parties a say | That correcting or withdrawing an answer withdraws its copies. Which passages are asked about when a further copy of a line is in one that has other new lines |
+| Disputes | When regrouping withdraws an answer, it records the question as disputed. It never ends a dispute, or answers a disputed question | That a join of answers that disagree records one too, as does withdrawing a statement's general answer. That only an answer ends one |
 | Statements | A statement changes no answer that's already there. It answers a question only if it says the same for all of that question's lines. It never answers one about a term, or against an exception that covers one of the lines. Each answer that it disagrees with is found, unless it's in `keep` | Which lines an exception covers and a question has, and when two answers agree. That it answers all that it can, and reports no false disagreement. The refusals, the list, and that the route joins these steps |
 | Withdrawing a statement | Each answer that a statement gives records that statement. A copy records just the statements behind the regrouped passages that share a line with it. Withdrawing a statement removes just the answers that record it | That the routes do so, and what's shown as `statement` |
-| Earliest dates | Saving a line's dates never makes them later, and changes nothing else in any answer | That each withdrawal and revision saves its patch's dates, that they follow moved lines, what's shown as `earliest`, and that answering again drops them |
+| Earliest dates | Saving a line's dates never makes them later, and changes nothing else in any answer | That each withdrawal and revision saves its patch's dates, that they follow moved lines whichever came first, that they wait for an open question's answer, what's shown as `earliest`, and that answering again drops them |
 | Listing questions | A list can't fail for lack of the dates that it shows with an answer | That a patch's list works after revisions and withdrawals, has just the questions that it raises, and shows each answer as the whole matter's list does. The order and the paging |
 | Advice | Recording a permission for everything clears just the patches in its `unblocks`. So does a rewrite, if it leaves the patch's dependencies and open questions, and what holds other patches, as they were. No such remedy clears more than the first | `unblocks_once_answered`, and the order of ties |
 | Access | A matter's patches, answers and counsel's records can be read only for someone on its team. Whatever the route, only counsel changes contracts, permissions, terms and the team, apart from those who join by invitation. Only engineers change patches, give answers and make statements. Nobody alters a statement, or undoes its withdrawal | Signing in, who sees a matter's name and team, and that no reply to an outsider depends on what a matter holds |
@@ -198,4 +201,4 @@ a commit message, is searched for terms, but nobody is asked who wrote it unless
 Checked on every write, and not proved: a matter keeps one counsel, and stays within its quotas.
 
 Also only tested: that acknowledged answers survive crashes, and that requests which race do no harm.
-slow/statement_quotas.py, which isn't in the gate, fills a matter with statements.
+The scripts in slow/, which aren't in the gate, fill a matter with statements, and with regroupings of open passages.
