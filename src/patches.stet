@@ -264,12 +264,7 @@ fn save_disputes(edit disputes: Rows<Dispute>, viewer: Viewer, ids: [Text]) {
       == (ids.has(id) or viewer.stored(old disputes, id) is not none)
   }
 
-  for at, id in ids {
-    invariant every other: Text {
-      (viewer.stored(disputes, other) is not none)
-        == (ids[..at].has(other) or viewer.stored(old disputes, other) is not none)
-    }
-
+  for id in ids {
     disputes.put(viewer.key(id), Private(viewer.matter(), Dispute {}))
   }
 }

@@ -256,11 +256,7 @@ fn about_headers(headers: [Header], findings: [Findings]) -> List<Question> {
   claim every at, header in headers { asks_about_header(result, header, findings[at]) }
 
   var questions = List<Question>()
-  for at, header in headers {
-    invariant every n in 0..at { asks_about_header(questions, headers[n], findings[n]) }
-
-    questions.append(about_header(header, findings[at]))
-  }
+  for at, header in headers { questions.append(about_header(header, findings[at])) }
 
   questions
 }
@@ -307,7 +303,6 @@ fn about_lines(
     if found.is_empty() { continue }
     if headers.find_where(header => header.is_mail_with(line)) is some(n)
         and includes(findings[n].restored, found) {
-      prove is_shown_whole(line, headers, patterns)
       continue
     }
 
