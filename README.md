@@ -165,12 +165,59 @@ A patch may have 512 KiB, 10,000 lines and 100 dependencies. A matter may have 5
 and 50,000 lines in all, 500 each of consultants, permissions and terms, and 2,000 statements. A report
 on a matter that's at those limits takes about 3 seconds.
 
+## Known limits
+Here `[a b] [c]` stands for two passages: the lines `a` and `b`, and then the line `c`.
+
+**These can release too much.**
+1. One engineer's answer replaces another's with no warning, even if the first named a client. No list shows the first.
+2. A copied answer can go on clearing a patch after its lines are called a client's. It stays when a join
+   withdraws the answer that it came from. A correction misses it if one revision regrouped the same passage in
+   two ways, such as `[a b] [c]` and `[a] [b c]`, or if the build that made it didn't yet record its copies.
+3. Lines that are answered as a client's are cleared by joining them, if their patch already has the joined
+   passage under another answer.
+4. A client's passage with one more line is new text. It can be answered as someone's own, with no hint of the overlap.
+5. An older patch's dates can stop holding its text in a later patch, with no warning. That happens if:
+   - The older patch is withdrawn before the question is first answered.
+   - It's withdrawn or redated, and the same answer is sent again, or a statement is withdrawn and made again.
+   - It's redated to before the contract, or is given such dates by a slip, put right and later withdrawn.
+   - It ends after the later patch does, and so isn't the earliest.
+6. A line that a statement set apart gets the general answer if it leaves its patch and comes back as a passage
+   that has that answer. One revision can do it too, by dropping that passage and leaving just the line in another file.
+7. Nobody is asked who wrote code that's quoted in a commit message, unless it looks like a diff. If a patch has
+   a passage, nobody is asked about a file that it copies (`git format-patch -C -C`), or deletes without
+   showing a line (an empty file, or `git format-patch -D`).
+8. A term isn't found in other spellings, such as `project.falcon`, `Project%20Falcon` or `M\u00fcller`, or if a
+   comment wraps it over two lines.
+9. Removing a term clears a line that's answered as `confidential`, if it was once `harmless` under the terms that remain.
+10. `Weiß` and `Weiss` are one name, so listing one replaces the other's contracts with no warning.
+
+**These ask, hold or refuse too much.**
+
+11. Text that only moved is asked about again if it shares a line, such as `}`, with a passage that's answered
+    differently or gains a line in the same revision. So is a join, if a patch with earlier dates has one of its
+    passages, even when no contract is involved.
+12. A correction or a withdrawal can withdraw unrelated answers: those about passages that were regrouped in the
+    same revision and share a line such as `}`, and those that began as copies but have since been given separately.
+13. A patch that only changes a mode or adds a blank line is asked about again when any of its other text changes,
+    as after `git commit --amend`.
+14. Text that's older than a permission's period needs one period that spans both its dates and its patch's, or one
+    of the other two forms. A second letter for the older dates doesn't help, and the report doesn't give those dates.
+15. A good patch is refused if its commit message has a line that starts with `@@`, or reads like
+    `Binary files a and b differ`. So is a series with a line that starts with `+` in a message after the first.
+
+**These are the rest.**
+
+16. The advice for a rewrite can be wrong. A rewrite that drops a passage or has new dates can make another patch
+    the earliest that has it, and so change what holds the rest.
+17. Once an engineer is dismissed, no list puts a name to the id that their answers and statements show as `by`.
+18. Anyone who can reach the server may sign up, and one account's quotas can exceed its memory.
+
 ## What's proved, and what's only tested
 The proofs take the store's word for its rows, and say nothing of a request that panics. A question's
 id is a hash, and we assume that no two questions share one.
 
 **The proofs about regrouping cover one revision at a time, and take lines with the same text, such as `}`, for
-the same line.** So these rules are not proved in full, and REVIEWS.md has a case that breaks each:
+the same line.** So these rules are not proved in full, and the known limits have a case that breaks each:
 - A client's work is never cleared without permission. That's proved of the answers that are stored now. But
   when a join withdraws an answer, its copies stay, even if the lines are then answered as a client's.
 - Text that only moved keeps its answer. It may lose it by sharing a line with a passage that's answered differently.
@@ -193,10 +240,6 @@ the same line.** So these rules are not proved in full, and REVIEWS.md has a cas
 | Listing questions | A list can't fail for lack of the dates that it shows with an answer | That a patch's list works after revisions and withdrawals, has just the questions that it raises, and shows each answer as the whole matter's list does. The order and the paging |
 | Advice | Recording a permission for everything clears just the patches in its `unblocks`. So does a rewrite, if it leaves the patch's dependencies and open questions, and what holds other patches, as they were. No such remedy clears more than the first | `unblocks_once_answered`, and the order of ties |
 | Access | A matter's patches, answers and counsel's records can be read only for someone on its team. Whatever the route, only counsel changes contracts, permissions, terms and the team, apart from those who join by invitation. Only engineers change patches, give answers and make statements. Nobody alters a statement, or undoes its withdrawal | Signing in, who sees a matter's name and team, and that no reply to an outsider depends on what a matter holds |
-
-A rewrite that drops a passage or has new dates can make another patch the earliest that has it, and so
-change what holds the rest. The advice doesn't foresee that. Text outside a unified diff's hunks, such as
-a commit message, is searched for terms, but nobody is asked who wrote it unless it looks like a diff.
 
 Checked on every write, and not proved: a matter keeps one counsel, and stays within its quotas.
 
