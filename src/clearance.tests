@@ -1,6 +1,6 @@
 import unicode
 import ./facts { Answer, Patch }
-import ./samples { diff, march, party, period }
+import ./samples { c_escaped, diff, encoded, march, party, period }
 import ./terms { Pattern }
 
 // Few, so that words repeat and overlap. Each is lowercase.
@@ -56,31 +56,9 @@ type Place =
   | heading
   | file_name
   | message
+  | escaped_file_name
   | quoted_file_name
   | encoded_subject
-
-// Git writes each byte of a file's name that isn't ASCII in octal.
-fn quoted(name: Str) -> Text {
-  name.bytes
-    .map(byte => if byte < 128 { "{Char(byte)}" } else { "\\{Int(byte).to_radix(8, 3)}" })
-    .join("")
-}
-
-// It folds an encoded subject without regard to words. These lines are shorter than its own.
-fn encoded(subject: Str) -> Text {
-  words = subject.char_list().chunks(7).map(chars => {
-    bytes = chars.map(c => "{c}").join("").into_bytes()
-    bytes
-      .map(byte => if byte.is_letter() {
-        "{Char(byte)}"
-      } else {
-        "={Int(byte).hex(2).upper_ascii()}"
-      })
-      .join("")
-  })
-
-  words.map(word => "=?UTF-8?q?{word}?=").join("\n ")
-}
 
 fn patch_with(line: Str, place: Place) -> Patch {
   text = match place {
@@ -90,8 +68,9 @@ fn patch_with(line: Str, place: Place) -> Patch {
     :heading => "--- a/x\n+++ b/x\n@@ -0,0 +1 @@ {line}\n+x\n"
     :file_name => diff(["x"], "src/{line}")
     :message => "Subject: {line}\n{diff(["x"])}"
-    :quoted_file_name => diff(["x"], "src/{quoted(line)}")
-    :encoded_subject => "Subject: [PATCH] {encoded(line)}\n{diff(["x"])}"
+    :escaped_file_name => diff(["x"], "src/" + c_escaped(line).replace(`\t`, "\t"))
+    :quoted_file_name => diff(["x"], "\"src/{c_escaped(line)}\"")
+    :encoded_subject => "Subject: [PATCH] {encoded(line, :strict_utf8, 7)}\n{diff(["x"])}"
   }
 
   Patch { text, version: "1", line_count: text.lines().size, written: march(), depends_on: [] }

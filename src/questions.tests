@@ -1,5 +1,5 @@
 import random
-import ./samples { diff, mailed, removal, rename }
+import ./samples { Encoding, c_escaped, diff, encoded, mailed, removal, rename }
 
 fn asked(text: Str, listed: [Str] = []) -> List<(Kind, Text)> {
   raised_by(patch_text.parse(text), listed.map(term => Pattern(term))).map(it => (it.kind, it.text))
@@ -48,21 +48,6 @@ table Word | text: Str {
 }
 
 type Words = List<Word> where 1 <= it.size <= 6
-type Encoding = plain | utf8 | lower_utf8 | latin1 | lower_latin1 | base64
-
-fn encoded_word(piece: Str, encoding: Encoding) -> Text {
-  if encoding is :base64 { return "=?UTF-8?B?{codec.base64(piece)}?=" }
-  is_latin1 = encoding is :latin1 | :lower_latin1
-  codes = if is_latin1 { piece.char_list().map(c => Int(c)) } else { piece.bytes.map(b => Int(b)) }
-  escaped = codes.map(code => match u8.of(code) {
-    some(byte) if byte > ' ' and byte < 127 and byte is not '=' | '?' | '_' => "{Char(byte)}"
-    else => "={code.hex(2).upper_ascii()}"
-  })
-
-  charset = if is_latin1 { "ISO-8859-1" } else { "UTF-8" }
-  is_lower = encoding is :lower_utf8 | :lower_latin1
-  "=?{if is_lower { charset.lower_ascii() } else { "{charset}" }}?q?{escaped.join("")}?="
-}
 
 // Folds a header's value anywhere that git might: at a space, or if it's encoded, at any letter.
 fn folded(value: Str, encoding: Encoding, seed: u8) -> Text {
@@ -71,8 +56,7 @@ fn folded(value: Str, encoding: Encoding, seed: u8) -> Text {
     return value.split(' ').map(word => [" ", "\n "][rng.below(2)] + word).join("")
   }
 
-  pieces = value.char_list().chunks(1 + rng.below(40)).map(it => it.map(c => "{c}").join(""))
-  " " + pieces.map(piece => encoded_word(piece, encoding)).join("\n ")
+  " " + encoded(value, encoding, 1 + rng.below(40))
 }
 
 // Returns the questions about terms in a series of two mails, one of which has this header.
@@ -99,18 +83,6 @@ test "however a header is folded and encoded, one question shows it whole, until
     expect found.map(it => it.text) == ["{name} {value}"]
     expect ids.add(found[0].id)
   }
-}
-
-// Escapes a file's name as git does, without the quotes around it.
-fn c_escaped(name: Str) -> Text {
-  escaped = name.bytes.map(byte => match byte {
-    '\t' => "\\t"
-    '"' | '\\' => "\\{Char(byte)}"
-    128..=255 => "\\{Int(byte).to_radix(8, 3)}"
-    else => "{Char(byte)}"
-  })
-
-  escaped.join("")
 }
 
 test "whatever else is in a file's name, a term in it is asked about wherever the name is" (

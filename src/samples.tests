@@ -1,4 +1,5 @@
 // Values that several test files use.
+import codec
 import time { Date }
 import ./facts { Party, Period }
 
@@ -53,6 +54,48 @@ pub fn mailed(headers: Str, quoted: Str? = none) -> Text {
     2.39.5
 
     """
+}
+
+// Escapes a file's name as git does, without the quotes around it.
+pub fn c_escaped(name: Str) -> Text {
+  escaped = name.bytes.map(byte => match byte {
+    '\t' => "\\t"
+    '"' | '\\' => "\\{Char(byte)}"
+    128..=255 => "\\{Int(byte).to_radix(8, 3)}"
+    else => "{Char(byte)}"
+  })
+
+  escaped.join("")
+}
+
+// `strict_utf8` escapes all but letters, and those that start with `lower` name their character set
+// in lower case.
+pub type Encoding = plain | utf8 | strict_utf8 | lower_utf8 | latin1 | lower_latin1 | base64
+
+fn Encoding.leaves(self, byte: u8) -> Bool {
+  if self is :strict_utf8 { return byte.is_letter() }
+  byte > ' ' and byte < 127 and byte is not '=' | '?' | '_'
+}
+
+fn encoded_word(piece: Str, encoding: Encoding) -> Text {
+  if encoding is :base64 { return "=?UTF-8?B?{codec.base64(piece)}?=" }
+  is_latin1 = encoding is :latin1 | :lower_latin1
+  codes = if is_latin1 { piece.char_list().map(c => Int(c)) } else { piece.bytes.map(b => Int(b)) }
+  escaped = codes.map(code => match u8.of(code) {
+    some(byte) if encoding.leaves(byte) => "{Char(byte)}"
+    else => "={code.hex(2).upper_ascii()}"
+  })
+
+  charset = if is_latin1 { "ISO-8859-1" } else { "UTF-8" }
+  is_lower = encoding is :lower_utf8 | :lower_latin1
+  "=?{if is_lower { charset.lower_ascii() } else { "{charset}" }}?q?{escaped.join("")}?="
+}
+
+// Encodes a mail header's value. Like git, it folds without regard to words, here after every
+// `width` characters.
+pub fn encoded(value: Str, encoding: Encoding, width: Int) -> Text {
+  pieces = value.char_list().chunks(width).map(it => it.map(c => "{c}").join(""))
+  pieces.map(piece => encoded_word(piece, encoding)).join("\n ")
 }
 
 pub fn date(text: Str) -> Date { Date.parse(text) else panic("a test has a bad date") }

@@ -282,7 +282,7 @@ fn Entered.act(edit self, team: Team, act: Act) {
     :answer(name) => if @texts.has(name) { team.answer_all(name.name) }
     :state(name) => if @texts.has(name) { @statements.push(team.state(name.name).text_at("id")) }
     :withdraw_answer(n) => {
-      ids = team.listed("answered=true").keys()
+      ids = team.answers_shown("answered=true").keys()
       if ids.is_empty() { return }
       expect team.counsel.delete("{team.path}/answers/{ids[n % ids.size]}").status() == 204
     }
@@ -298,6 +298,11 @@ fn Entered.act(edit self, team: Team, act: Act) {
 fn Entered.raised_by(self, text: Str) -> List<Text> {
   patterns: List<Pattern> = if @term is none { [] } else { [Pattern("Falcon")] }
   Set.of(questions.raised_by(patch_text.parse(text), patterns).map(it => it.id)).keys()
+}
+
+// Returns the answer that's shown for each question in a list, by the question's id.
+fn Team.answers_shown(self, query: Str) -> Map<Text, Text?> {
+  Map.of(@listed(query), it => (it.id, it.given.map(given => json.encode(given))))
 }
 
 test "after any history, a patch lists just its questions, with the answers that the matter shows" (
@@ -318,13 +323,13 @@ test "after any history, a patch lists just its questions, with the answers that
     for act in opening { entered.act(team, act) }
     for act in acts + [Act.withdraw(:base)] {
       entered.act(team, act)
-      wholes = [false, true].map(is_answered => team.listed("answered={is_answered}"))
+      wholes = [false, true].map(is_answered => team.answers_shown("answered={is_answered}"))
       for name, text in entered.texts {
         raised = entered.raised_by(text)
         expect raised.all(id => wholes[0].has(id) != wholes[1].has(id))
         for is_answered in [false, true] {
           whole = wholes[Int(is_answered)]
-          own = team.listed("patch={name.name}&answered={is_answered}")
+          own = team.answers_shown("patch={name.name}&answered={is_answered}")
           expect own.keys() == raised.filter(id => whole.has(id))
           expect own.all((id, given) => given == whole[id] and (given is not none) == is_answered)
         }

@@ -103,38 +103,28 @@ pub fn net_then_vendor(net: [Text], vendor: [Text]) -> Text {
 
 pub fn Team.questions(self, query: Str = "") -> Reply { @engineer.get("{@path}/questions?{query}") }
 
-pub data ShownQuestion is json.Json { id: Text, given: json.RawJson? = none }
+pub data ShownQuestion is json.Json {
+  id: Text,
+  kind: Text,
+  line: Int,
+  text: Text,
+  given: json.RawJson? = none,
+}
 
-// Returns the answer that's shown for each question in a list, by the question's id.
-pub fn Team.listed(self, query: Str) -> Map<Text, Text?> {
+// Returns a whole list of questions, which by default is the matter's open ones.
+pub fn Team.listed(self, query: Str = "answered=false") -> List<ShownQuestion> {
   page = @questions("{query}&limit=100")
   expect page.status() == 200
-  shown = json.decode<List<ShownQuestion>>(page.json_at("questions"))
-  by_id = Map.of(shown, it => (it.id, it.given.map(given => json.encode(given))))
-  expect by_id.size == shown.size and page.int_at("total") == shown.size
-  by_id
+  shown = json.decode<List<ShownQuestion>>(page.json_at("questions")) catch e { panic("{e}") }
+  expect Set.of(shown.map(it => it.id)).size == shown.size and page.int_at("total") == shown.size
+  shown
 }
 
-pub fn Team.open_kinds(self) -> List<Text> {
-  page = @questions()
-  List.filled_by(page.int_at("total"), at => page.text_at("questions.{at}.kind"))
-}
+pub fn Team.open_kinds(self) -> List<Text> { @listed().map(it => it.kind) }
 
 // Returns the patch's open questions, each as its kind and its line.
 pub fn Team.left_open(self, patch: Str) -> List<Text> {
-  page = @questions("patch={patch}")
-  List.filled_by(page.int_at("total"), at => {
-    "{page.text_at("questions.{at}.kind")} {page.int_at("questions.{at}.line")}"
-  })
-}
-
-// Returns the text of each open question of this kind.
-pub fn Team.open_texts(self, kind: Str) -> List<Text> {
-  page = @questions("limit=100")
-  List
-    .filled_by(page.int_at("total"), at => "questions.{at}")
-    .filter(question => page.text_at("{question}.kind") == kind)
-    .map(question => page.text_at("{question}.text"))
+  @listed("patch={patch}").map(it => "{it.kind} {it.line}")
 }
 
 pub data ShownDates is json.Json { earliest: Period? = none }
@@ -172,18 +162,19 @@ pub fn Team.answer(self, patch: Str, question: Str, answer: Str) -> Reply {
   @engineer.post("{@path}/patches/{patch}/answers", body)
 }
 
-// Answers each of the patch's open questions, by its kind.
-pub fn Team.answer_all(self, patch: Str, origin: Str = by_ann, term: Str = `{"type":"harmless"}`) {
-  page = @questions("patch={patch}")
-  for index in 0..page.int_at("questions.size") {
-    answer = match page.text_at("questions.{index}.kind") {
-      "copying" => `{"type":"original"}`
-      "term" => term
-      else => origin
-    }
-
-    expect @answer(patch, page.text_at("questions.{index}.id"), answer).status() == 200
+// Answers each of the patch's open questions, by its place in their list and its kind.
+pub fn Team.answer_each(self, patch: Str, choose: fn(Int, Str) -> Text) {
+  for at, question in @listed("patch={patch}") {
+    expect @answer(patch, question.id, choose(at, question.kind)).status() == 200
   }
+}
+
+pub fn Team.answer_all(self, patch: Str, origin: Str = by_ann, term: Str = `{"type":"harmless"}`) {
+  @answer_each(patch, (_, kind) => match kind {
+    "copying" => original
+    "term" => term
+    else => origin
+  })
 }
 
 // Answers the patch's first question again, as Ann's.
@@ -192,16 +183,7 @@ pub fn Team.answer_again(self, patch: Str) {
   expect @answer(patch, id, by_ann).status() == 200
 }
 
-// Submits a patch that adds one line, and answers that it's Ann's own and original.
-pub fn Team.add_own_line(self, name: Str, line: Str, depends_on: [Text] = []) {
-  expect @submit(name, diff([line]), depends_on).status() == 201
-  page = @questions("patch={name}")
-  for index, answer in [by_ann, `{"type":"original"}`] {
-    expect @answer(name, page.text_at("questions.{index}.id"), answer).status() == 200
-  }
-}
-
-// Submits a patch whose one line is its name, and answers both of its questions.
+// Submits a patch of one line, which by default is its name, and answers its origin and copying.
 pub fn Team.add_work(
   self,
   name: Str,
@@ -209,8 +191,9 @@ pub fn Team.add_work(
   origin: Str = by_ann,
   copying: Str = original,
   depends_on: [Text] = [],
+  line: Str? = none,
 ) {
-  expect @submit(name, diff([name]), depends_on, written).status() == 201
+  expect @submit(name, diff([line else name]), depends_on, written).status() == 201
   page = @questions("patch={name}")
   for index, answer in [origin, copying] {
     expect @answer(name, page.text_at("questions.{index}.id"), answer).status() == 200

@@ -165,11 +165,7 @@ test "however lines have moved, changing their answer reopens just the other pas
 
     for n, passages in groupings {
       _ = team.submit("again{n}", diff(passages), [], april())
-      page = team.questions("patch=again{n}")
-      asked = List.filled_by(page.int_at("total"), at => {
-        (page.text_at("questions.{at}.kind"), page.text_at("questions.{at}.text"))
-      })
-
+      asked = team.listed("patch=again{n}").map(it => (it.kind, it.text))
       in_doubt = passages.filter(passage => {
         passage.split('\n').any(line => text.contains(line))
           and (passage != text or correction.is_withdrawal)

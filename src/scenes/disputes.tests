@@ -106,18 +106,12 @@ test "a disagreement with a statement's exception stays open too" with scenarios
 
 type Owner = bo | acme | zed
 
-// Gives each of the patch's open passages an owner in turn.
-fn Team.answer_for(self, patch: Str, owners: [Owner]) {
-  page = @questions("patch={patch}")
-  for at in 0..page.int_at("total") {
-    answer = match (page.text_at("questions.{at}.kind") == "origin", owners[at / 2]) {
-      (true, :acme) => bo_for_acme
-      (true, _) => by_bo
-      (false, :zed) => `{"type":"copied","owner":"Zed"}`
-      (false, _) => original
-    }
-
-    expect @answer(patch, page.text_at("questions.{at}.id"), answer).status() == 200
+fn Owner.answer(self, kind: Str) -> Text {
+  match (kind == "origin", self) {
+    (true, :acme) => bo_for_acme
+    (true, _) => by_bo
+    (false, :zed) => `{"type":"copied","owner":"Zed"}`
+    (false, _) => original
   }
 }
 
@@ -131,15 +125,16 @@ test "however lines go on moving, what a disagreement opened stays open, and a c
     var rng = random.new(seed)
     for name in ["untouched", "base", "fix"] {
       team.put(name, any_layout(edit rng))
-      team.answer_for(name, List.filled_by(3, _ => Owner.all[max(rng.below(5) - 2, 0)]))
+      owners = List.filled_by(3, _ => Owner.all[max(rng.below(5) - 2, 0)])  // one for each passage
+      team.answer_each(name, (at, kind) => owners[at / 2].answer(kind))
     }
 
     was_held = not team.releasable().has("untouched")
     var opened = Set<Text>()
     for _ in 0..12 {
       team.put(Name.all[rng.below(2)].name, any_layout(edit rng))
-      opened.extend(team.listed("answered=false").keys())
-      expect not team.listed("answered=true").any((id, _) => opened.has(id))
+      opened.extend(team.listed().map(it => it.id))
+      expect not team.listed("answered=true").any(it => opened.has(it.id))
       if was_held { expect not team.releasable().has("untouched") }
     }
   })

@@ -2,7 +2,7 @@
 import json
 import server/scenarios
 import ../samples { diff, mailed }
-import ./client { april, counts, matter_with_ann, matter_with_term, with_server }
+import ./client { Team, april, counts, matter_with_ann, matter_with_term, with_server }
 
 // As written by git format-patch, for a file named Müller.c and a subject with accents.
 const escaped_by_git = """
@@ -21,6 +21,11 @@ const escaped_by_git = """
   @@ -0,0 +1 @@
   +x();
   """
+
+// Returns the text of each open question about a term.
+fn Team.asked_about_terms(self) -> List<Text> {
+  @listed().filter(it => it.kind == "term").map(it => it.text)
+}
 
 test "a term that's listed late takes back a patch's clearance" with scenarios {
   with_server(() => {
@@ -58,7 +63,7 @@ test "a line is held until it's answered, however a term's words are joined" wit
   )
   with_server(() => {
     team = matter_with_term(term)
-    team.add_own_line("a", line)
+    team.add_work("a", line: line)
     page = team.questions()
     expect page.int_at("total") == 1
     expect page.json_at("questions.0.terms") == json.encode([term])
@@ -82,7 +87,7 @@ test "a line isn't held for words that are missing, out of order or broken" with
   )
   with_server(() => {
     team = matter_with_term(term)
-    team.add_own_line("a", line)
+    team.add_work("a", line: line)
     expect team.questions().int_at("total") == 0
     expect team.releasable() == ["a"]
   })
@@ -91,8 +96,8 @@ test "a line isn't held for words that are missing, out of order or broken" with
 test "a confidential line holds what depends on it, until it's rewritten" with scenarios {
   with_server(() => {
     team = matter_with_term("Blue Sky Labs")
-    team.add_own_line("a", "BLUESKY_LABS")
-    team.add_own_line("b", "x();", ["a"])
+    team.add_work("a", line: "BLUESKY_LABS")
+    team.add_work("b", depends_on: ["a"], line: "x();")
     team.answer_all("a", term: `{"type":"confidential"}`)
     expect team.releasable().is_empty()
     expect team.report().json_at("advice.0")
@@ -140,7 +145,7 @@ test "a term is asked about in a subject that git has folded or encoded" with sc
     team = matter_with_term(term)
     expect team.submit("p", mailed("Subject: [PATCH] {written}")).status() == 201
     expect counts(team.state("p")) == (2, 1) and team.releasable().is_empty()
-    expect team.open_texts("term") == ["Subject: [PATCH] {restored}"]
+    expect team.asked_about_terms() == ["Subject: [PATCH] {restored}"]
     expect team.questions().json_at("questions.0.terms") == json.encode([term])
     team.answer_all("p")
     expect team.releasable() == ["p"]
@@ -152,7 +157,7 @@ test "a term is asked about in a file name that has an equals sign" with scenari
   with_server(() => {
     team = matter_with_term("Café Noir")
     _ = team.submit("p", mailed("Subject: Add", folder + `Caf\303\251 Noir/a.csv`))
-    asked = team.open_texts("term")
+    asked = team.asked_about_terms()
     expect asked.size == 4 and asked.all(text => text.contains("{folder}Café Noir/a.csv"))
   })
 }
@@ -163,7 +168,7 @@ test "a subject is shown whole, and asked about again when any of it changes" wi
     opening = "Subject: [PATCH] =?UTF-8?q?Falcon:=20fix=20caf=C3=A9=20menu.=20The=20Falco?=\n"
     for ending in ["team asked", "password is hunter2"] {
       _ = team.submit("p", mailed("{opening} =?UTF-8?q?n=20{ending.replace(" ", "=20")}?="))
-      expect team.open_texts("term")
+      expect team.asked_about_terms()
         == ["Subject: [PATCH] Falcon: fix café menu. The Falcon {ending}"]
       expect team.releasable().is_empty()
       team.answer_all("p")
@@ -177,7 +182,7 @@ test "even if just an accented letter changes, in ISO-8859-1" with scenarios {
     team = matter_with_term("Blue Sky")
     for (code, letter) in [("E9", "é"), ("E8", "è")] {
       _ = team.submit("p", mailed("Subject: =?ISO-8859-1?q?Blue=20Sky=20caf={code}?="))
-      expect team.open_texts("term") == ["Subject: Blue Sky caf{letter}"]
+      expect team.asked_about_terms() == ["Subject: Blue Sky caf{letter}"]
       team.answer_all("p")
     }
 

@@ -6,8 +6,8 @@ import ./client { august_1, by_ann, counts, matter_with_ann_and_bo, matter_with_
 test "saved answers keep their lines, and a saved line with no answer is held" with scenarios {
   with_server(() => {
     team = matter_with_term("Blue Sky Labs")
-    team.add_own_line("a", "Blue_Sky-Labs")
-    team.add_own_line("b", "BLUESKY_LABS")
+    team.add_work("a", line: "Blue_Sky-Labs")
+    team.add_work("b", line: "BLUESKY_LABS")
 
     // Answers are saved by id, so this has to stay the id that earlier builds gave a's line.
     expect team.answer("a", "7dbf0013a567404828f735ace782226f", `{"type":"harmless"}`).status()

@@ -285,8 +285,7 @@ test "however lines have moved, a statement's withdrawal reopens all that was ma
     id = ids[chosen % ids.size]
     team.strike_out(id)
     _ = team.submit("all", diff(behind.keys()), [], april())
-    page = team.questions("patch=all&limit=100")
-    expect List.filled_by(page.int_at("total"), at => page.text_at("questions.{at}.text"))
+    expect team.listed("patch=all").map(it => it.text)
       == behind.keys().filter(it => behind[it].has(id)).flat_map(it => List.filled(2, it))
     expect team.releasable().all(name => name == "one")
   })
