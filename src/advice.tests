@@ -99,7 +99,7 @@ test "each remedy clears just what the advice says, and none beats the first" (
   check_advice(build(sketches))
 }
 
-test "so it does for any three patches" {
+test "for any three patches, each remedy clears what the advice says, and none beats the first" {
   choices: List<List<Trouble>> = [
     [],
     [:acme],

@@ -246,7 +246,7 @@ test "each kind of question has the id that earlier builds gave it" {
     .has("68df533490b6cbbea640ea8b18b87f1a")
 }
 
-test "so has a change that deletes a patch file with a hunk, or only adds a blank line" {
+test "deleting a patch file, adding a blank line and changing a mode keep their earlier ids" {
   deleted = "diff --git a/x b/x\n--- a/x\n+++ b/x\n@@ -1 +1 @@\n-a\n+b"
   expect ids(removal(deleted.lines())).keys() == ["33f421562f1f1683813aeaca3d156088"]
   expect ids(Part.blank.text).keys() == ["d3e706e3c87f09a1ebc749d11e141750"]

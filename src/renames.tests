@@ -35,7 +35,7 @@ test "creating, deleting, copying or editing a file doesn't rename it" {
   for text in texts { expect renamed(text) == [] }
 }
 
-test "nor does a commit message or a hunk that speaks of a rename" {
+test "a commit message or a hunk that speaks of a rename doesn't rename a file" {
   expect renamed("rename from x\nrename to y\ndiff --git a/main.c b/main.c\n" + diff(["x"])) == []
   expect renamed(diff([rename("x", "y")]) + removal(rename("x", "y").lines())) == []
 }

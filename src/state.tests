@@ -89,7 +89,7 @@ test "only a matter's engineers change its patches" {
   expect not is_allowed(user, state => add_patch(edit state, "another matter"))
 }
 
-test "or what's remembered of their revisions" {
+test "only a matter's engineers change what's remembered of its revisions" {
   user = each("cora", "ed", "stranger")
   carry = Private("m", Carry([], []))
   expect is_allowed(user, state => state.carries.put(("m", "id"), carry)) == (user == "ed")

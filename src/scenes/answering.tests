@@ -181,7 +181,7 @@ test "a patch's answers are listed after an earlier patch is withdrawn" with sce
   })
 }
 
-test "and after it's revised" with scenarios {
+test "a patch's answers are listed after an earlier patch is revised" with scenarios {
   with_server(() => {
     team = matter_with_falcon()
     team.answer_all("p")
@@ -191,7 +191,7 @@ test "and after it's revised" with scenarios {
   })
 }
 
-test "and after the patch itself is redated and revised" with scenarios {
+test "a patch's answers are listed after it's redated and revised" with scenarios {
   with_server(() => {
     team = matter_with_falcon()
     team.answer_all("p")

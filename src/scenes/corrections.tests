@@ -30,7 +30,8 @@ test "joining passages again doesn't bring back an answer that was corrected sin
   })
 }
 
-test "nor does withdrawing the patch, and submitting its old text" with scenarios {
+test "submitting a withdrawn patch's old text doesn't bring back an answer that was corrected"
+    with scenarios {
   with_server(() => {
     team = matter_with_ann()
     expect team.answer("fix", team.answer_and_split(), for_acme).status() == 200
@@ -40,7 +41,7 @@ test "nor does withdrawing the patch, and submitting its old text" with scenario
   })
 }
 
-test "nor does reordering a passage bring back its old answer about copying" with scenarios {
+test "reordering a passage doesn't bring back its old answer about copying" with scenarios {
   with_server(() => {
     team = matter_with_ann()
     _ = team.submit("fix", diff(["a\nb"]), [], april())

@@ -64,7 +64,7 @@ test "a question that a disagreement reopened stays open when the join is made a
   })
 }
 
-test "and when a disagreement's join is made in another patch, even at the same time"
+test "a question that a disagreement reopened stays open when two patches make the join at once"
     with scenarios {
   with_server(() => {
     team = matter_with_clients_passage()
@@ -90,7 +90,7 @@ test "a statement settles a disagreement until it's withdrawn, and an answer for
   })
 }
 
-test "a disagreement with a statement's exception stays open too" with scenarios {
+test "a question that a statement's exception reopened isn't closed by a copy" with scenarios {
   with_server(() => {
     team = matter_with_ann_and_bo()
     _ = team.submit("p", net_then_vendor(["y"], ["y\nz"]), [], august_1())

@@ -153,7 +153,7 @@ test "the dates that a split keeps aren't displaced by those of a withdrawn patc
   })
 }
 
-test "a withdrawal that races a split with later dates clears nothing" with scenarios {
+test "a patch's withdrawal that races a split with later dates clears nothing" with scenarios {
   (split, withdrawn) = each(("early", "later"), ("later", "early"))
   with_server(() => {
     team = matter_with_ann_and_bo()
@@ -172,7 +172,7 @@ test "a withdrawal that races a split with later dates clears nothing" with scen
   })
 }
 
-test "March's dates hold a passage that was split before they were given" with scenarios {
+test "earlier dates hold a passage that was split before they were given" with scenarios {
   is_corrected = each(true, false)
   with_server(() => {
     team = matter_with_ann_and_bo()
@@ -185,7 +185,7 @@ test "March's dates hold a passage that was split before they were given" with s
   })
 }
 
-test "March's dates hold a joined passage when it's first answered" with scenarios {
+test "earlier dates hold a joined passage when it's first answered" with scenarios {
   (is_withdrawn, is_stated) = (each(true, false), each(true, false))
   with_server(() => {
     team = matter_with_ann_and_bo()
@@ -207,7 +207,7 @@ test "March's dates hold a joined passage when it's first answered" with scenari
   })
 }
 
-test "March's dates hold the passage that a patch had before it was split and redated"
+test "earlier dates hold the passage that a patch had before it was split and redated"
     with scenarios {
   with_server(() => {
     team = matter_with_ann_and_bo()
@@ -223,7 +223,7 @@ test "March's dates hold the passage that a patch had before it was split and re
   })
 }
 
-test "March's dates outlast an answer that a join withdraws" with scenarios {
+test "earlier dates outlast an answer that a join withdraws" with scenarios {
   with_server(() => {
     team = matter_with_ann_and_bo()
     team.put("q", "a b", march_1())
@@ -236,7 +236,7 @@ test "March's dates outlast an answer that a join withdraws" with scenarios {
   })
 }
 
-test "March's dates wait for a passage that's answered by a copy" with scenarios {
+test "earlier dates wait for a passage that's answered by a copy" with scenarios {
   with_server(() => {
     team = matter_with_ann_and_bo()
     team.put("old", "a|b", march_1())
@@ -248,7 +248,7 @@ test "March's dates wait for a passage that's answered by a copy" with scenarios
   })
 }
 
-test "March's dates don't reach another function's halves by its closing brace" with scenarios {
+test "earlier dates don't reach another function's halves by its closing brace" with scenarios {
   comes_first = each(true, false)
   with_server(() => {
     team = matter_with_ann_and_bo()
@@ -265,7 +265,7 @@ test "March's dates don't reach another function's halves by its closing brace" 
   })
 }
 
-test "March's dates hold a passage whose split they race" with scenarios {
+test "earlier dates hold a passage whose split they race" with scenarios {
   with_server(() => {
     team = matter_with_ann_and_bo()
     for name in ["p", "q"] { team.put(name, "a b") }

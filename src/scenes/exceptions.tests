@@ -20,7 +20,7 @@ test "an exception gives a folder another answer" with scenarios {
   })
 }
 
-test "or leaves it to be asked about" with scenarios {
+test "an exception leaves a folder to be asked about" with scenarios {
   with_server(() => {
     team = matter_with_p()
     expect counts(team.state("p", ask_about_vendor)) == (6, 1)
@@ -68,7 +68,8 @@ test "a revision doesn't bring a line that was set apart under the general answe
   })
 }
 
-test "nor does splitting the same text in another patch" with scenarios {
+test "a split in another patch doesn't bring a set-apart line under the general answer"
+    with scenarios {
   with_server(() => {
     team = matter_with_ann_and_bo()
     _ = team.submit("p", net_then_vendor(["x\ny"], ["y"]), [], august_1())

@@ -177,7 +177,8 @@ test "a subject is shown whole, and asked about again when any of it changes" wi
   })
 }
 
-test "even if just an accented letter changes, in ISO-8859-1" with scenarios {
+test "a subject in ISO-8859-1 is asked about again if just an accented letter changes"
+    with scenarios {
   with_server(() => {
     team = matter_with_term("Blue Sky")
     for (code, letter) in [("E9", "é"), ("E8", "è")] {

@@ -66,7 +66,7 @@ test "two periods aren't joined, even if they touch or overlap" with scenarios {
   })
 }
 
-test "a period serves a revision" with scenarios {
+test "a permission for a period covers a revision that's within it" with scenarios {
   with_server(() => {
     team = matter_with_letter()
     team.add_work("p")

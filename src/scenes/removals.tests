@@ -69,7 +69,7 @@ test "rewording a patch of renames keeps its answer and its earliest dates" with
   })
 }
 
-test "going back to its old wording doesn't bring back an answer that was corrected"
+test "going back to a rename's old wording doesn't bring back an answer that was corrected"
     with scenarios {
   with_server(() => {
     team = matter_with_ann_and_bo()

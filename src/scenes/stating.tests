@@ -209,7 +209,7 @@ test "a patch of renames is withdrawn with its statement, however it's been rewo
   })
 }
 
-test "a withdrawal that races a split leaves neither half answered" with scenarios {
+test "a statement's withdrawal that races a split leaves neither half answered" with scenarios {
   with_server(() => {
     team = matter_with_ann_and_bo()
     _ = team.submit("fix", diff(["a\nb"]), [], august_1())
