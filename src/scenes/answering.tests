@@ -8,7 +8,7 @@ import ../questions
 import ../samples { diff, removal }
 import ../terms { Pattern }
 import ./client {
-  ShownDates, Team, april, august_1, by_ann, for_acme, march_1, matter_with_ann,
+  ShownDates, Team, april, august_1, by_ann, by_bo, for_acme, march_1, matter_with_ann,
   matter_with_ann_and_bo, on, open_matter, with_server,
 }
 import ./drawn { Letters, Month, Name, scattered }
@@ -97,6 +97,17 @@ test "an answer has to suit a question that's asked now, and counsel can withdra
 
     _ = team.submit("fix", diff(["b"]))
     expect team.answer("fix", id, by_ann).text_at("error") == "stale_question"
+  })
+}
+
+test "a request with one wrong choice saves none of its answers" with scenarios {
+  with_server(() => {
+    team = matter_with_ann_and_bo()
+    team.put("p", "a")
+    ids = team.listed().map(it => it.id)
+    refusal = team.answer_together("p", [(ids[0], by_bo), (ids[1], `{"type":"harmless"}`)])
+    expect refusal.status() == 400 and refusal.text_at("error") == "wrong_choice"
+    expect team.left_open("p") == ["origin 4", "copying 4"]
   })
 }
 

@@ -127,6 +127,11 @@ pub fn Team.left_open(self, patch: Str) -> List<Text> {
   @listed("patch={patch}").map(it => "{it.kind} {it.line}")
 }
 
+// Returns the ids of the patch's answered questions about origin.
+pub fn Team.origins(self, patch: Str) -> List<Text> {
+  @listed("patch={patch}&answered=true").filter(it => it.kind == "origin").map(it => it.id)
+}
+
 pub data ShownDates is json.Json { earliest: Period? = none }
 
 // Returns what the answer to the patch's nth question shows as `earliest`.
@@ -157,9 +162,14 @@ pub const bo_for_acme = `{"type":"for_client","authors":["Bo"],"client":"Acme"}`
 
 pub const original = `{"type":"original"}`
 
+// Sends one request with these pairs of a question's id and its answer.
+pub fn Team.answer_together(self, patch: Str, answers: [(Text, Text)]) -> Reply {
+  given = answers.map(((question, answer)) => "\{\"question\":\"{question}\",\"answer\":{answer}}")
+  @engineer.post("{@path}/patches/{patch}/answers", "\{\"answers\":[{given.join(",")}]}")
+}
+
 pub fn Team.answer(self, patch: Str, question: Str, answer: Str) -> Reply {
-  body = "\{\"answers\":[\{\"question\":\"{question}\",\"answer\":{answer}}]}"
-  @engineer.post("{@path}/patches/{patch}/answers", body)
+  @answer_together(patch, [(question, answer)])
 }
 
 // Answers each of the patch's open questions, by its place in their list and its kind.

@@ -2,7 +2,10 @@
 import tasks
 import server/scenarios { kill, start }
 import ../samples { diff }
-import ./client { Team, april, by_ann, for_acme, matter_with_ann, with_server }
+import ./client {
+  Team, april, bo_for_acme, by_ann, by_bo, for_acme, matter_with_ann, matter_with_ann_and_bo,
+  with_server,
+}
 import ./drawn { Name, grouping }
 
 // Answers a passage as Ann's own and splits it. Returns the id of the first half's origin question.
@@ -85,6 +88,28 @@ test "a correction spares the other half of a split, even if they have a line in
     _ = team.submit("fix", diff(["a\nend", "b\nend"]), [], april())
     id = team.questions("answered=true").text_at("questions.0.id")
     expect team.answer("fix", id, for_acme).int_at("open_questions") == 0
+  })
+}
+
+test "a correction withdraws a copy, unless the same request corrects that too" with scenarios {
+  corrects_both = each(true, false)
+  with_server(() => {
+    team = matter_with_ann_and_bo()
+    team.put("p", "a b")
+    team.answer_all("p", by_bo)
+    team.put("p", "b a")
+    team.put("q", "a b|b a")
+    expect team.releasable() == ["p", "q"]
+
+    ids = team.origins("q")
+    var answers: List<(Text, Text)> = [(ids[0], bo_for_acme)]
+    if corrects_both { answers.push((ids[1], bo_for_acme)) }
+    expect team.answer_together("q", answers).status() == 200
+    if corrects_both {
+      expect team.held_for_acme() == ["p", "q"] and team.listed().is_empty()
+    } else {
+      expect team.left_open("p") == ["origin 4"] and team.left_open("q") == ["origin 7"]
+    }
   })
 }
 

@@ -74,6 +74,23 @@ test "a question that a disagreement reopened stays open when two patches make t
   })
 }
 
+test "a join of answers that disagreed stays open, even once they're corrected to agree"
+    with scenarios {
+  with_server(() => {
+    team = matter_with_ann_and_bo()
+    team.put("p", "a|b")
+    expect team.answer("p", team.listed()[2].id, bo_for_acme).status() == 200
+    team.answer_all("p", by_bo)
+    for layout in ["a b", "a|b"] { team.put("p", layout) }
+    expect team.held_for_acme() == ["p"]
+    expect team.answer("p", team.origins("p")[1], by_bo).status() == 200
+    expect team.releasable() == ["p"]
+
+    team.put("p", "a b")
+    expect team.left_open("p") == ["origin 4"]
+  })
+}
+
 test "a statement settles a disagreement until it's withdrawn, and an answer for good"
     with scenarios {
   is_stated = each(true, false)

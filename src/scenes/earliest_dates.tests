@@ -265,6 +265,40 @@ test "earlier dates don't reach another function's halves by its closing brace" 
   })
 }
 
+test "answering again drops a split's inherited dates, until their patch is submitted again"
+    with scenarios {
+  with_server(() => {
+    team = matter_with_ann_and_bo()
+    team.put("q", "a b")
+    team.answer_all("q")
+    team.put("q", "a|b")
+    team.put("p", "a b", march_1())
+    for id in team.origins("q") {
+      expect team.held_for_acme() == ["p", "q"]
+      expect team.answer("q", id, by_ann).status() == 200
+    }
+
+    expect team.releasable() == ["q"] and team.held_for_acme() == ["p"]
+    team.put("p", "a b", march_1())
+    expect team.held_for_acme() == ["p", "q"]
+  })
+}
+
+test "a function is released once the older one that was split beside it is dropped"
+    with scenarios {
+  with_server(() => {
+    team = matter_with_ann_and_bo()
+    team.put("p", "f1 f2 }|g1 g2 }")
+    team.answer_all("p")
+    team.put("old", "f1 f2 }", march_1())
+    team.withdraw("old")
+    team.put("p", "f1|f2 }|g1|g2 }")
+    expect team.held_for_acme() == ["p"]
+    team.put("p", "g1|g2 }")
+    expect team.releasable() == ["p"]
+  })
+}
+
 test "earlier dates hold a passage whose split they race" with scenarios {
   with_server(() => {
     team = matter_with_ann_and_bo()

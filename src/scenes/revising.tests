@@ -3,7 +3,7 @@ import server/scenarios
 import ../facts { Period }
 import ../samples { diff, march }
 import ./client {
-  april, by_ann, by_bo, matter_with_ann, matter_with_ann_and_bo, open_matter, with_server,
+  april, august_1, by_ann, by_bo, matter_with_ann, matter_with_ann_and_bo, open_matter, with_server,
 }
 import ./drawn { Month, Name, Regroupings, grouping }
 
@@ -30,6 +30,18 @@ test "a revision reopens changed text, and keeps answers about moved text" with 
     expect page.int_at("total") == 2
     expect page.text_at("questions.0.text") == "changed"
       and page.text_at("questions.1.text") == "changed"
+  })
+}
+
+test "new line endings keep a passage's answers, and a new indent reopens it" with scenarios {
+  with_server(() => {
+    team = matter_with_ann_and_bo()
+    team.put("p", "a b")
+    team.answer_all("p", by_bo)
+    expect team.submit("p", diff(["a\nb"]).replace("\n", "\r\n"), [], august_1()).status() == 200
+    expect team.releasable() == ["p"]
+    expect team.submit("p", diff(["a\n b"]), [], august_1()).status() == 200
+    expect team.left_open("p") == ["origin 4", "copying 4"]
   })
 }
 

@@ -23,6 +23,20 @@ test "one statement answers a whole patch, and outlasts a kill" with scenarios {
   })
 }
 
+test "the copies of a statement's answers show its note and its id" with scenarios {
+  with_server(() => {
+    team = matter_with_ann_and_bo()
+    team.put("p", "a b")
+    id = team.state("p", `"note":"Timesheet 12"`, by_bo).text_at("id")
+    team.put("p", "a|b")
+    expect team.stated_by("p") == List.filled(4, id)
+    page = team.questions("patch=p&answered=true")
+    for at in 0..4 {
+      expect page.text_at("questions.{at}.given.note") == "Timesheet 12"
+    }
+  })
+}
+
 test "a statement's answers are checked against contracts" with scenarios {
   with_server(() => {
     team = matter_with_p(march_1())

@@ -44,3 +44,18 @@ test "an invitation works for one person, within a week" with scenarios {
     expect sign_up("hal").post("{team.path}/team", second).status() == 404
   })
 }
+
+test "someone on the team can't use an invitation, and doesn't use it up" with scenarios {
+  with_server(() => {
+    team = open_matter("cora")
+    code = team.invite("counsel")
+    refusal = team.engineer.post("{team.path}/team", code)
+    expect refusal.status() == 409 and refusal.text_at("error") == "on_team"
+    expect Team { ..team, counsel: team.engineer }.list_term("Falcon").status() == 403
+
+    flo = sign_up("flo")
+    joined = flo.post("{team.path}/team", code)
+    expect joined.status() == 201 and joined.text_at("role") == "counsel"
+    expect Team { ..team, counsel: flo }.list_term("Falcon").status() == 201
+  })
+}
