@@ -9,7 +9,7 @@ import sys
 
 sys.dont_write_bytecode = True
 sys.path.insert(0, str(pathlib.Path(__file__).resolve().parent.parent / "test"))
-from largest import call, open_small_matter, print_times, sign_up, start, state, submit
+from harness import call, open_small_matter, running_server, state, submit
 
 
 def check_most_open_regrouping():
@@ -32,11 +32,5 @@ def check_most_open_regrouping():
     call("cora", "DELETE", f"{path}/answers/{first['id']}")
 
 
-server = start()
-try:
-    sign_up()
+with running_server():
     check_most_open_regrouping()
-    print_times()
-finally:
-    server.kill()
-    server.wait()

@@ -8,12 +8,10 @@ import sys
 
 sys.dont_write_bytecode = True
 sys.path.insert(0, str(pathlib.Path(__file__).resolve().parent.parent / "test"))
-from largest import call, largest_wording, long_names, open_small_matter, print_times, sign_up, start, state
-from largest import submit, submit_most_questions
+from harness import call, largest_wording, long_names, open_small_matter, running_server, state
+from harness import submit, submit_most_questions
 
-server = start()
-try:
-    sign_up()
+with running_server():
     path = open_small_matter()
     for turn in range(20):
         made = state(path, "big", submit_most_questions(path, turn), long_names, **largest_wording)
@@ -30,7 +28,3 @@ try:
     call("cora", "DELETE", f"{path}/statements/{made['id']}")
     assert len(call("cora", "GET", path + "/statements?patch=big")["statements"]) == 21
     assert len(call("cora", "GET", path + "/statements")["statements"]) == 2000
-    print_times()
-finally:
-    server.kill()
-    server.wait()

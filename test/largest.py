@@ -1,63 +1,20 @@
 #!/usr/bin/env python3
 """Fills one matter to its quotas on the built server, and checks the report before and after a kill."""
-import http.client
-import json
-import os
-import subprocess
-import time
+import sys
 
-slowest = {}
-tokens = {}
-
-
-def start():
-    server = subprocess.Popen([os.environ["PROGRAM"]], stdout=subprocess.PIPE, stderr=open("log", "a"))
-    assert server.stdout.readline(), "the server didn't start"
-    return server
-
-
-def call(who, method, path, body=None, status=(200, 201, 204)):
-    connection = http.client.HTTPConnection("127.0.0.1", int(os.environ["PORT"]), timeout=60)
-    headers = {"content-type": "application/json"}
-    if who:
-        headers["authorization"] = "Bearer " + tokens[who]
-    began = time.monotonic()
-    connection.request(method, path, None if body is None else json.dumps(body), headers)
-    response = connection.getresponse()
-    text = response.read()
-    connection.close()
-    route = " ".join([method] + path.split("?")[0].split("/")[3::2])
-    slowest[route] = max(slowest.get(route, 0), time.monotonic() - began)
-    assert response.status in status, (method, path, response.status, text[:300])
-    return json.loads(text) if text else None
-
-
-def sign_up():
-    for person in ("cora", "ed"):
-        tokens[person] = call(None, "POST", "/join", {"name": person, "password": "a long password"})["token"]
-
-
-def print_times():
-    for route, seconds in slowest.items():
-        print(f"{seconds:6.2f} s  {route}")
+sys.dont_write_bytecode = True
+from harness import call, largest_wording, long_names, open_small_matter, running_server, state, submit
+from harness import submit_most_questions
 
 
 def open_matter():
     """Returns the path of a matter with as many terms, consultants and contracts as it can have."""
-    path = "/matters/" + call("cora", "POST", "/matters", {"project": "curl"})["id"]
-    call("ed", "POST", path + "/team", call("cora", "POST", path + "/invitations", {"role": "engineer"}))
+    path = open_small_matter()
     contracts = [{"client": f"client {n}", "from": f"{1927 + n}-01-01", "to": f"{1927 + n}-12-31"} for n in range(100)]
     for n in range(500):
         call("cora", "POST", path + "/terms", {"term": f"secret {n} project"})
         call("cora", "PUT", f"{path}/consultants/author{n}", {"contracts": contracts})
     return path
-
-
-def submit(path, name, lines, depends_on=(), to="2026-12-31", **options):
-    text = f"--- a/f\n+++ b/f\n@@ -0,0 +1,{len(lines)} @@\n" + "".join(f"+{line}\n" for line in lines)
-    written = {"from": "1900-01-01", "to": to}
-    body = {"text": text, "written": written, "depends_on": list(depends_on)}
-    return call("ed", "PUT", f"{path}/patches/{name}", body, **options)
 
 
 def passages(name, count, width):
@@ -139,36 +96,6 @@ def check_largest_changes(path):
         call("ed", "DELETE", path + "/patches/big")
 
 
-def open_small_matter():
-    path = "/matters/" + call("cora", "POST", "/matters", {"project": "git"})["id"]
-    call("ed", "POST", path + "/team", call("cora", "POST", path + "/invitations", {"role": "engineer"}))
-    return path
-
-
-def state(path, name, version, authors, status=(201,), **more):
-    body = {"version": version, "origin": {"type": "own_time", "authors": authors}, "copying": {"type": "original"}}
-    return call("ed", "POST", f"{path}/patches/{name}/statements", body | more, status)
-
-
-def submit_most_questions(path, turn=0):
-    return submit(path, "big", [it for n in range(4998) for it in (f"{turn}.{n}", "")])["version"]
-
-
-# Each of the largest statement's exceptions covers every line, and has these in another order.
-long_names = [f"{n}".ljust(100, "a") for n in range(10)]
-largest_wording = {
-    "note": "n" * 1000,
-    "except": [
-        {
-            "lines": {"from": 1, "to": 10_000},
-            "origin": {"type": "own_time", "authors": long_names[n % 10:] + long_names[:n % 10]},
-            "copying": {"type": "original"},
-        }
-        for n in range(100)
-    ],
-}
-
-
 def check_largest_statement():
     path = open_small_matter()
     call("cora", "PUT", path + "/consultants/Ann", {"contracts": []})
@@ -234,42 +161,30 @@ def check_most_periods(path, names):
     assert [it["name"] for it in call("ed", "GET", path + "/report")["releasable"]] == names
 
 
-def main():
-    server = start()
-    try:
-        sign_up()
-        check_largest_statement()
-        matter = open_matter()
-        check_largest_patch(matter)
-        check_largest_changes(matter)
-        check_largest_headers(matter)
-        names, versions = fill(matter)
-        assert len(call("ed", "GET", matter + "/report")["held"][0]["needs_permission"]) == 100
+with running_server() as server:
+    check_largest_statement()
+    matter = open_matter()
+    check_largest_patch(matter)
+    check_largest_changes(matter)
+    check_largest_headers(matter)
+    names, versions = fill(matter)
+    assert len(call("ed", "GET", matter + "/report")["held"][0]["needs_permission"]) == 100
 
-        # Every client but one gives permission.
-        for n in range(499):
-            call("cora", "POST", matter + "/permissions", {"party": f"client {n + 1}", "covers": {"versions": versions}})
-        best = call("ed", "GET", matter + "/report")["advice"][0]
-        assert best["remedy"] == {"permission": "client 0"} and best["unblocks"] == names
-        call("cora", "POST", matter + "/permissions", {"party": "client 0", "covers": "everything"})
-        for listing in ("patches", "consultants", "permissions", "terms", "questions?answered=true&limit=1000"):
-            call("ed", "GET", f"{matter}/{listing}")
+    # Every client but one gives permission.
+    for n in range(499):
+        call("cora", "POST", matter + "/permissions", {"party": f"client {n + 1}", "covers": {"versions": versions}})
+    best = call("ed", "GET", matter + "/report")["advice"][0]
+    assert best["remedy"] == {"permission": "client 0"} and best["unblocks"] == names
+    call("cora", "POST", matter + "/permissions", {"party": "client 0", "covers": "everything"})
+    for listing in ("patches", "consultants", "permissions", "terms", "questions?answered=true&limit=1000"):
+        call("ed", "GET", f"{matter}/{listing}")
 
-        server.kill()
-        server.wait()
-        server = start()
-        assert [it["name"] for it in call("ed", "GET", matter + "/report")["releasable"]] == names
+    server.kill()
+    server.start()
+    assert [it["name"] for it in call("ed", "GET", matter + "/report")["releasable"]] == names
 
-        # Listing a patch that has kept dates reads all of the others.
-        for to in ("2025-12-31", "2026-12-31"):
-            submit(matter, names[0], passages(names[0], 48, 165) + [""], to=to)
-        check_kept_dates(matter, names[0], 3 * 48)
-        check_most_periods(matter, names)
-        print_times()
-    finally:
-        server.kill()
-        server.wait()
-
-
-if __name__ == "__main__":
-    main()
+    # Listing a patch that has kept dates reads all of the others.
+    for to in ("2025-12-31", "2026-12-31"):
+        submit(matter, names[0], passages(names[0], 48, 165) + [""], to=to)
+    check_kept_dates(matter, names[0], 3 * 48)
+    check_most_periods(matter, names)

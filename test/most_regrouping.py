@@ -4,7 +4,7 @@ import random
 import sys
 
 sys.dont_write_bytecode = True
-from largest import call, open_small_matter, print_times, sign_up, start, state, submit
+from harness import call, open_small_matter, running_server, state, submit
 
 
 def check_most_regrouping():
@@ -64,13 +64,7 @@ def check_most_set_apart():
     assert call("ed", "GET", path + "/questions")["total"] == 4
 
 
-server = start()
-try:
-    sign_up()
+with running_server():
     check_most_regrouping()
     check_most_copies()
     check_most_set_apart()
-    print_times()
-finally:
-    server.kill()
-    server.wait()
