@@ -73,13 +73,13 @@ fn dated_texts(asked: [Question]) -> List<Footprint> {
 fn dated_alike(lines: [u64], dates: Period) -> LineDates { Map.of(lines, line => (line, dates)) }
 
 // Saves the dates of a patch that's being withdrawn or revised.
-pub fn remember(edit answers: Rows<Answered>, viewer: Viewer, patch: Patch) {
+pub fn remember(edit answers: Rows<Answered>, viewer: Viewer, asked: [Question], written: Period) {
   claim only_backdates(answers, old answers, viewer)
   claim viewer.owns_changes(answers, old answers)
 
-  asked = dated_texts(questions.raised_by(dossier.lines_of(patch), []))
-  lines = asked.flat_map(text => text.lines)
-  backdate_all(edit answers, viewer, asked, dated_alike(lines, patch.written))
+  texts = dated_texts(asked)
+  lines = texts.flat_map(text => text.lines)
+  backdate_all(edit answers, viewer, texts, dated_alike(lines, written))
 }
 
 fn add_waiting(edit waiting: Rows<WaitingDates>, viewer: Viewer, id: Text, dates: LineDates) {

@@ -19,7 +19,7 @@ import ./set_apart
 import ./state { database, Rows, State }
 import ./questions { Kind, is_asked }
 import ./dossier
-import ./regrouping { Changes }
+import ./regrouping { Changes, Regrouping }
 
 const max_patch_bytes = 512 << 10
 const max_patch_lines = 10_000
@@ -150,13 +150,14 @@ fn revise(
 
   kind = questions.kind_to_carry(old_lines, new_lines)
   (before, after) = (questions.raised_by(old_lines, []), questions.raised_by(new_lines, []))
-  history.remember(edit state.answers, viewer, previous)
-  keep_dates(edit state, viewer, name, previous, patch, kind)
-  (authors, copying) = keep_answers(edit state, viewer, previous, patch, kind)
-  moved = regrouping.moved(name, before, after, kind, authors)
-  carries = [moved, copying].filter_map(carry => carry)
+  (authors, copying) = (Regrouping(before, after, kind), Regrouping(before, after, :copying))
+  history.remember(edit state.answers, viewer, before, previous.written)
+  keep_dates(edit state, viewer, name, previous.written, authors)
+  (of_authors, of_copying) = keep_answers(edit state, viewer, authors, copying)
+  moved = authors.moved(name, of_authors)
+  carries = [moved, of_copying].filter_map(carry => carry)
 
-  reopened = set_apart.overreaching(state, viewer, previous, patch, carries)
+  reopened = set_apart.overreaching(state, viewer, before, after, carries)
   history.outlast(state.answers, edit state.waiting, viewer, after, reopened)
   save_disputes(edit state.disputes, viewer, reopened)
   save_changes(edit state.answers, viewer, Changes { reopened })
@@ -180,26 +181,17 @@ spec fn only_adds_dates(now: Rows<Answered>, earlier: Rows<Answered>, viewer: Vi
 
 // A passage that two patches have is checked on the earlier one's dates. Once it's regrouped they
 // no longer share it, so its answer has to keep those dates, or wait with them if it's open.
-fn keep_dates(
-  edit state: State,
-  viewer: Viewer,
-  name: Str,
-  previous: Patch,
-  patch: Patch,
-  kind: Kind,
-) {
+fn keep_dates(edit state: State, viewer: Viewer, name: Str, written: Period, moves: Regrouping) {
   claim viewer.owns_changes(state.answers, (old state).answers)
   claim viewer.owns_changes(state.waiting, (old state).waiting)
   claim only_adds_dates(state.answers, (old state).answers, viewer)
 
-  (before, after) = (dossier.examine(name, previous, []), dossier.examine(name, patch, []))
-  passages = regrouping.regrouped(before.questions, after.questions, kind)
+  passages = moves.sources
   if passages.is_empty() { return }
-  entries = viewer.all(state.patches).map((other, stored) => dossier.examine(other, stored, []))
-  elsewhere = clearance.first_dates(entries.filter(entry => entry.name != name))
-  if not regrouping.formed(before.questions, after.questions, kind).is_empty() {
+  elsewhere = clearance.first_dates(viewer.entries(state, []).filter(entry => entry.name != name))
+  if not moves.formed.is_empty() {
     for passage in passages.filter(it => not state.answers.has(viewer.key(it.id))) {
-      first = previous.written.or_earlier(elsewhere.get(passage.id) else previous.written)
+      first = written.or_earlier(elsewhere.get(passage.id) else written)
       history.date_open(edit state.waiting, viewer, passage, first)
     }
   }
@@ -209,7 +201,7 @@ fn keep_dates(
 
     shared_since = elsewhere.get(passage.id) else continue
     answered = viewer.get(state.answers, passage.id) else continue
-    first = shared_since.or_earlier(previous.written)
+    first = shared_since.or_earlier(written)
     if first == answered.written { continue }
     dated = Answered { ..answered, earliest: first.or_earlier(answered.earliest else first) }
     state.answers.put(viewer.key(passage.id), Private(viewer.matter(), dated))
@@ -273,10 +265,11 @@ fn save_disputes(edit disputes: Rows<Dispute>, viewer: Viewer, ids: [Text]) {
 fn keep_answers(
   edit state: State,
   viewer: Viewer,
-  previous: Patch,
-  patch: Patch,
-  kind: Kind,
+  authors: Regrouping,
+  copying: Regrouping,
 ) -> (Carry?, Carry?) {
+  proved require identical(authors.before, copying.before), identical(authors.after, copying.after)
+
   claim viewer.owns_changes(state.answers, (old state).answers)
   claim viewer.owns_changes(state.disputes, (old state).disputes)
   claim viewer.owns_changes(state.waiting, (old state).waiting)
@@ -301,24 +294,21 @@ fn keep_answers(
   claim every id: Text {
     if viewer.stored((old state).answers, id) is some(saved) {
       identical(viewer.stored(state.answers, id), some(saved))
-        or (viewer.stored(state.answers, id) is none and is_new(id, previous, patch))
+        or (viewer.stored(state.answers, id) is none and is_new(id, authors))
     }
   }
 
-  before = questions.raised_by(dossier.lines_of(previous), [])
-  after = questions.raised_by(dossier.lines_of(patch), [])
   var answers = Map<Text, Answered>()
-  viewer.gather_answers(state, before + after, edit answers)
+  viewer.gather_answers(state, authors.before + authors.after, edit answers)
   disputed = Set.of(viewer.names_where(state.disputes, _ => true))
-  authors = regrouping.changes(before, after, kind, answers, disputed)
-  copying = regrouping.changes(before, after, :copying, answers, disputed)
-  contested =
-    [kind, Kind.copying].flat_map(it => regrouping.contested(before, after, it, answers, disputed))
-  history.outlast(state.answers, edit state.waiting, viewer, after, authors.reopened)
-  save_disputes(edit state.disputes, viewer, authors.reopened + copying.reopened + contested)
-  save_changes(edit state.answers, viewer, authors)
-  save_changes(edit state.answers, viewer, copying)
-  (authors.carry, copying.carry)
+  of_authors = authors.changes(answers, disputed)
+  of_copying = copying.changes(answers, disputed)
+  contested = authors.contested(answers, disputed) + copying.contested(answers, disputed)
+  history.outlast(state.answers, edit state.waiting, viewer, authors.after, of_authors.reopened)
+  save_disputes(edit state.disputes, viewer, of_authors.reopened + of_copying.reopened + contested)
+  save_changes(edit state.answers, viewer, of_authors)
+  save_changes(edit state.answers, viewer, of_copying)
+  (of_authors.carry, of_copying.carry)
 }
 
 fn save_carries(edit saved: Rows<Carry>, edit tx: Tx, viewer: Viewer, carries: [Carry]) {
@@ -337,9 +327,8 @@ fn save_carries(edit saved: Rows<Carry>, edit tx: Tx, viewer: Viewer, carries: [
   }
 }
 
-spec fn is_new(id: Text, previous: Patch, patch: Patch) -> Bool {
-  is_asked(questions.raised_by(dossier.lines_of(patch), []), id)
-    and not is_asked(questions.raised_by(dossier.lines_of(previous), []), id)
+spec fn is_new(id: Text, moves: Regrouping) -> Bool {
+  is_asked(moves.after, id) and not is_asked(moves.before, id)
 }
 
 fn check_dependencies(patches: Map<Text, Patch>, submitted: Patch) {
@@ -373,7 +362,8 @@ fn withdraw(caller: SignedIn<Text>, request: Request, matter: Str, name: Str) ->
       fail error.conflict("another patch depends on it", code: "depended_on")
     }
 
-    history.remember(edit state.answers, viewer, withdrawn)
+    asked = questions.raised_by(dossier.lines_of(withdrawn), [])
+    history.remember(edit state.answers, viewer, asked, withdrawn.written)
     state.patches.remove(viewer.key(name))
     http.empty(204)
   })

@@ -312,25 +312,38 @@ fn find_sources(gone: [Question], came: [Question]) -> List<Question> {
   gone.filter(passage => is_made_of(passage, arrived))
 }
 
-// Returns the questions of this kind about the passages that a revision regroups.
-pub fn regrouped(before: [Question], after: [Question], kind: Kind) -> List<Question> {
-  find_sources(only_in(before, after, kind), only_in(after, before, kind))
-}
-
 spec fn formed_in(gone: [Question], came: [Question]) -> [Question] {
   came.filter(passage => fits_in(passage, sources_in(gone, came)))
 }
 
-fn find_formed(gone: [Question], came: [Question]) -> List<Question> {
-  claim identical(result, formed_in(gone, came))
-
-  available = count_lines(find_sources(gone, came))
-  came.filter(passage => is_made_of(passage, available))
+// How a revision moves lines, as one kind of question sees it. `before` and `after` are all that
+// the two versions raise, and the other lists have only questions of that kind.
+pub type Regrouping {
+  pub readonly kind: Kind,
+  pub readonly before: [Question],
+  pub readonly after: [Question],
+  gone: List<Question>,
+  came: List<Question>,
+  pub readonly sources: List<Question>,  // those that went, but whose lines are all still there
+  pub readonly formed: List<Question>,   // those that came, and have only the sources' lines
 }
+  claim every passage in @gone { passage.kind == @kind and @before.has(passage) }
+  claim every passage in @came { passage.kind == @kind and @after.has(passage) }
+  claim identical(@sources, sources_in(@gone, @came))
+  claim identical(@formed, formed_in(@gone, @came))
 
-// Returns those about the passages that it forms from their lines.
-pub fn formed(before: [Question], after: [Question], kind: Kind) -> List<Question> {
-  find_formed(only_in(before, after, kind), only_in(after, before, kind))
+pub fn Regrouping.new(before: [Question], after: [Question], kind: Kind) -> Regrouping {
+  require kind is not :term
+
+  claim result.kind == kind and identical(result.before, before) and identical(result.after, after)
+  claim identical(result.gone, only_in(before, after, kind))
+  claim identical(result.came, only_in(after, before, kind))
+
+  (gone, came) = (only_in(before, after, kind), only_in(after, before, kind))
+  sources = find_sources(gone, came)
+  available = count_lines(sources)
+  formed = came.filter(passage => is_made_of(passage, available))
+  Regrouping { kind, before, after, gone, came, sources, formed }
 }
 
 // Whether the formed passages have more copies of the line than their sources had.
@@ -343,24 +356,23 @@ spec fn is_multiplied(line: Text, gone: [Question], came: [Question]) -> Bool {
 }
 
 // Returns the lines of which a formed passage might have a further copy.
-fn further_lines(gone: [Question], came: [Question]) -> Set<Text> {
+fn Regrouping.further_lines(self) -> Set<Text> {
   claim every line: Text {
-    if is_outnumbered(line, gone, came) { result.has(line) }
+    if is_outnumbered(line, @gone, @came) { result.has(line) }
   }
 
   claim every line: Text {
-    if result.has(line) { is_multiplied(line, gone, came) }
+    if result.has(line) { is_multiplied(line, @gone, @came) }
   }
 
-  (sources, passages) = (find_sources(gone, came), find_formed(gone, came))
-  (available, needed) = (count_lines(sources), count_lines(passages))
-  (before, after) = (count_lines(gone), count_lines(came))
+  (available, needed) = (count_lines(@sources), count_lines(@formed))
+  (left, arrived) = (count_lines(@gone), count_lines(@came))
 
   // If a source also gave lines to new text, its copy of a repeated line may have gone with them.
-  accounted = count_lines(find_sources(sources, passages))
+  accounted = count_lines(find_sources(@sources, @formed))
   var further = Set<Text>()
   for line, count in needed {
-    is_repeated = (after.get(line) else 0) > (before.get(line) else 0)
+    is_repeated = (arrived.get(line) else 0) > (left.get(line) else 0)
     if count > (available.get(line) else 0)
         or (is_repeated and count > (accounted.get(line) else 0)) {
       further.add(line)
@@ -371,17 +383,17 @@ fn further_lines(gone: [Question], came: [Question]) -> Set<Text> {
 }
 
 // Returns the ids of the passages that might have a further copy of a line, which is new text.
-fn with_further_lines(gone: [Question], came: [Question]) -> Set<Text> {
+fn Regrouping.with_further_lines(self) -> Set<Text> {
   claim every id: Text {
     if result.has(id) {
-      has_multiplied_line(id, gone, came)
+      has_multiplied_line(id, @gone, @came)
     } else {
-      has_no_further_line(id, gone, came)
+      has_no_further_line(id, @gone, @came)
     }
   }
 
-  further = further_lines(gone, came)
-  Set.of(came.filter(passage => has_any(passage, further)).map(passage => passage.id))
+  further = @further_lines()
+  Set.of(@came.filter(passage => has_any(passage, further)).map(passage => passage.id))
 }
 
 fn has_any(passage: Question, lines: Set<Text>) -> Bool {
@@ -447,40 +459,38 @@ spec fn is_carried_if_due(
 
 // The questions in `barred` get no copy.
 fn regroup(
-  gone: [Question],
-  came: [Question],
+  sources: [Question],
+  formed: [Question],
   answers: Map<Text, Answered>,
   barred: Set<Text>,
 ) -> Changes {
-  spec moved = sources_in(gone, came)
+  proved require every passage in formed { fits_in(passage, sources) }
+
   claim every (id, answered) in result.carried {
-    not answers.has(id) and not barred.has(id) and any passage in came {
-      passage.id == id and inherits(passage, answered, moved, answers)
+    not answers.has(id) and not barred.has(id) and any passage in formed {
+      passage.id == id and inherits(passage, answered, sources, answers)
     }
   }
 
   claim every (id, answered) in result.carried {
-    any passage in came {
-      passage.id == id and names_statements(passage, answered, moved, answers)
+    any passage in formed {
+      passage.id == id and names_statements(passage, answered, sources, answers)
     }
   }
 
-  claim every passage in came {
-    barred.has(passage.id) or is_carried_if_due(passage, result.carried, moved, answers)
+  claim every passage in formed {
+    barred.has(passage.id) or is_carried_if_due(passage, result.carried, sources, answers)
   }
 
   claim every id in result.reopened {
-    any passage in came {
-      passage.id == id and is_contradicted(passage, moved, answers)
+    any passage in formed {
+      passage.id == id and is_contradicted(passage, sources, answers)
     }
   }
 
-  claim every passage in came {
-    if is_contradicted(passage, moved, answers) { result.reopened.has(passage.id) }
+  claim every passage in formed {
+    if is_contradicted(passage, sources, answers) { result.reopened.has(passage.id) }
   }
-
-  sources = find_sources(gone, came)
-  available = count_lines(sources)
 
   // A source with no answer has none to pass on, but it doesn't contradict one either.
   answered_sources = sources.filter(source => answers.has(source.id))
@@ -488,33 +498,31 @@ fn regroup(
   credits = credit_lines(sources, answers)
 
   var found = Changes {}
-  for at, passage in came {
+  for at, passage in formed {
     invariant every (id, answered) in found.carried {
       not answers.has(id)
         and not barred.has(id)
-        and any done in came { done.id == id and inherits(done, answered, moved, answers) }
+        and any done in formed { done.id == id and inherits(done, answered, sources, answers) }
     }
 
     invariant every (id, answered) in found.carried {
-      any done in came {
-        done.id == id and names_statements(done, answered, moved, answers)
+      any done in formed {
+        done.id == id and names_statements(done, answered, sources, answers)
       }
     }
 
-    invariant every done in came[..at] {
-      barred.has(done.id) or is_carried_if_due(done, found.carried, moved, answers)
+    invariant every done in formed[..at] {
+      barred.has(done.id) or is_carried_if_due(done, found.carried, sources, answers)
     }
 
     invariant every id in found.reopened {
-      any done in came { done.id == id and is_contradicted(done, moved, answers) }
+      any done in formed { done.id == id and is_contradicted(done, sources, answers) }
     }
 
-    invariant every done in came[..at] {
-      if is_contradicted(done, moved, answers) { found.reopened.has(done.id) }
+    invariant every done in formed[..at] {
+      if is_contradicted(done, sources, answers) { found.reopened.has(done.id) }
     }
 
-    if not is_made_of(passage, available) { continue }
-    prove fits_in(passage, moved)
     if answers.has(passage.id) {
       proof testimony_is_enough(
         of_answered,
@@ -543,7 +551,7 @@ fn regroup(
         // The source may have other lines. `history.follow_moves` dates the passage's own.
         statements = statements_behind(passage, credits)
         carried = Answered { ..answers[source_id], line_dates: Map(), statements }
-        prove names_statements(passage, carried, moved, answers)
+        prove names_statements(passage, carried, sources, answers)
         found.carried.push((passage.id, carried))
       }
     }
@@ -551,7 +559,7 @@ fn regroup(
 
   if not found.carried.is_empty() {
     targets = Set.of(found.carried.map(((id, _)) => id))
-    found.carry = Carry(sources, came.filter(passage => targets.has(passage.id)))
+    found.carry = Carry(sources, formed.filter(passage => targets.has(passage.id)))
   }
 
   found
@@ -600,35 +608,18 @@ spec fn follows_moves(
   }
 }
 
-// Returns what a revision does to the saved answers to one kind of question about passages.
-pub fn changes(
-  before: [Question],
-  after: [Question],
-  kind: Kind,
+// Returns what the regrouping does to the saved answers.
+pub fn Regrouping.changes(
+  self,
   answers: Map<Text, Answered>,
   disputed: Set<Text> = Set(),
 ) -> Changes {
-  require kind is not :term
-
-  claim follows_moves(
-    result,
-    only_in(before, after, kind),
-    only_in(after, before, kind),
-    before,
-    answers,
-    disputed,
-  )
+  claim follows_moves(result, @gone, @came, @before, answers, disputed)
 
   // A copy names each statement that it was made from, so it's withdrawn with any of them.
   claim every (id, answered) in result.carried {
-    any passage in after {
-      passage.id == id
-        and names_statements(
-          passage,
-          answered,
-          sources_in(only_in(before, after, kind), only_in(after, before, kind)),
-          answers,
-        )
+    any passage in @after {
+      passage.id == id and names_statements(passage, answered, @sources, answers)
     }
   }
 
@@ -637,47 +628,36 @@ pub fn changes(
   claim every (id, answered) in result.carried {
     not answers.has(id)
       and not disputed.has(id)
-      and only_moved(id, answered, before, after, kind, answers)
+      and only_moved(id, answered, @before, @after, @kind, answers)
   }
 
-  claim every (id, _) in result.carried {
-    has_no_further_line(id, only_in(before, after, kind), only_in(after, before, kind))
-  }
+  claim every (id, _) in result.carried { has_no_further_line(id, @gone, @came) }
 
-  claim every id in result.reopened { is_asked(after, id) and not is_asked(before, id) }
+  claim every id in result.reopened { is_asked(@after, id) and not is_asked(@before, id) }
 
-  (gone, came) = (only_in(before, after, kind), only_in(after, before, kind))
-  barred = with_further_lines(gone, came).union(disputed)
-  Changes { carried, reopened, carry } = regroup(gone, came, answers, barred)
-  spec sources = sources_in(gone, came)
+  barred = @with_further_lines().union(disputed)
+  Changes { carried, reopened, carry } = regroup(@sources, @formed, answers, barred)
   prove every (id, answered) in carried {
-    only_moved(id, answered, before, after, kind, answers)
+    only_moved(id, answered, @before, @after, @kind, answers)
   } by {
-    if came.first_where(it => it.id == id and inherits(it, answered, sources, answers))
+    if @formed.first_where(it => it.id == id and inherits(it, answered, @sources, answers))
         is some(passage) {
-      inherited_only_moved(passage, answered, sources, before, after, answers)
+      inherited_only_moved(passage, answered, @sources, @before, @after, answers)
     }
   }
 
   // Another copy of a passage that was there all along is no reason to ask about it again.
-  asked_before = Set.of(before.map(question => question.id))
-  prove every id: Text { asked_before.has(id) == is_asked(before, id) }
+  asked_before = Set.of(@before.map(question => question.id))
+  prove every id: Text { asked_before.has(id) == is_asked(@before, id) }
   Changes { carried, reopened: reopened.filter(id => not asked_before.has(id)), carry }
 }
 
 // Returns the ids of the open questions that a revision forms from lines whose answers disagree, or
 // are already in dispute.
-pub fn contested(
-  before: [Question],
-  after: [Question],
-  kind: Kind,
-  answers: Map<Text, Answered>,
-  disputed: Set<Text>,
-) -> List<Text> {
-  sources = regrouped(before, after, kind)
-  testimony = Testimony(sources.filter(source => answers.has(source.id)), answers)
-  in_dispute = count_lines(sources.filter(it => disputed.has(it.id) and not answers.has(it.id)))
-  found = formed(before, after, kind).filter(passage => {
+pub fn Regrouping.contested(self, answers: Map<Text, Answered>, disputed: Set<Text>) -> List<Text> {
+  testimony = Testimony(@sources.filter(source => answers.has(source.id)), answers)
+  in_dispute = count_lines(@sources.filter(it => disputed.has(it.id) and not answers.has(it.id)))
+  found = @formed.filter(passage => {
     if answers.has(passage.id) { return false }
     lines = passage.text.split('\n').list()
     if lines.any(line => in_dispute.has(line)) { return true }
@@ -689,16 +669,9 @@ pub fn contested(
 }
 
 // Returns the record of where a revision of this patch moves lines, with any copying in it.
-pub fn moved(
-  patch: Str,
-  before: [Question],
-  after: [Question],
-  kind: Kind,
-  copied: Carry?,
-) -> Carry? {
-  passages = formed(before, after, kind)
-  if passages.is_empty() { return none }
-  carry = copied else Carry(regrouped(before, after, kind), [])
+pub fn Regrouping.moved(self, patch: Str, copied: Carry?) -> Carry? {
+  if @formed.is_empty() { return none }
+  carry = copied else Carry(@sources, [])
   targets = Set.of(carry.targets.map(target => target.id))
-  Carry { ..carry, others: copies.footprints(passages.filter(it => not targets.has(it.id))), patch }
+  Carry { ..carry, others: copies.footprints(@formed.filter(it => not targets.has(it.id))), patch }
 }

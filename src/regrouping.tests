@@ -23,7 +23,7 @@ fn revise(passages: [Str], authors: [Str], revised: [Str], older: [(Str, Str)] =
     if author != "?" { answers[before[at].id] = by(author) }
   }
 
-  Changes { carried, reopened, .. } = changes(before, after, :origin, answers)
+  Changes { carried, reopened, .. } = Regrouping(before, after, :origin).changes(answers)
   for id in reopened { _ = answers.swap_remove(id) }
   for (id, answered) in carried { answers[id] = answered }
   after.map(question => match answers.get(question.id)?.answer {
@@ -68,7 +68,7 @@ test "joining passages from different dates reopens the question" {
   before = origins(["a", "b"])
   earlier = Answered { ..by("ann"), written: samples.period("2020-01-01", "2020-01-01") }
   answers = Map.of_pairs([(before[0].id, by("ann")), (before[1].id, earlier)])
-  expect changes(before, origins(["a\nb"]), :origin, answers) == Changes {}
+  expect Regrouping(before, origins(["a\nb"]), :origin).changes(answers) == Changes {}
 }
 
 test "an older answer stands unless a line that moved was answered differently" {
@@ -81,7 +81,7 @@ test "an older answer for other dates doesn't stand" {
   (before, after) = (origins(["a\nb"]), origins(["b\na"]))
   later = Answered { ..by("ann"), written: samples.period("2027-01-01", "2027-01-01") }
   answers = Map.of_pairs([(before[0].id, by("ann")), (after[0].id, later)])
-  expect changes(before, after, :origin, answers) == Changes { reopened: [after[0].id] }
+  expect Regrouping(before, after, :origin).changes(answers) == Changes { reopened: [after[0].id] }
 }
 
 test "changed text that comes back has its older answer again" {
@@ -138,10 +138,11 @@ test "two answers agree just if they say the same, however they're put" {
   for (meaning, one) in given {
     for (other_meaning, other) in given {
       halves = Map.of_pairs([(before[0].id, one), (before[1].id, other)])
-      expect changes(before, after, kind, halves).carried.is_empty() == (meaning != other_meaning)
+      expect Regrouping(before, after, kind).changes(halves).carried.is_empty()
+        == (meaning != other_meaning)
 
       with_older = Map.of_pairs([(before[0].id, one), (after[0].id, other)])
-      expect changes(before, after, kind, with_older).reopened.is_empty()
+      expect Regrouping(before, after, kind).changes(with_older).reopened.is_empty()
         == (meaning == other_meaning)
     }
   }

@@ -2,10 +2,8 @@
 // line apart in one place and answers for the same text in another, a revision could bring the
 // first under the second's answer. This withdraws that answer instead.
 import ./access { Viewer }
-import ./clearance
 import ./copies { Carry, Footprint }
-import ./dossier
-import ./facts { Answered, Gist, Patch, Statement }
+import ./facts { Answered, Gist, Statement }
 import ./questions { Kind, Question }
 import ./regrouping { only_in }
 import ./state { Rows, State }
@@ -76,12 +74,12 @@ fn crossings(
 }
 
 // Returns the ids of the answers to withdraw. The revision has just made `carries`, and the patch
-// that's stored is still `previous`.
+// that's stored still raises `before`.
 pub fn overreaching(
   state: State,
   viewer: Viewer,
-  previous: Patch,
-  patch: Patch,
+  before: [Question],
+  after: [Question],
   carries: [Carry],
 ) -> List<Text> {
   var apart = SetApart()
@@ -90,8 +88,6 @@ pub fn overreaching(
   }
 
   if apart.is_empty() { return [] }
-  before = questions.raised_by(dossier.lines_of(previous), [])
-  after = questions.raised_by(dossier.lines_of(patch), [])
   var ids = crossings(before, after, state.answers, viewer, apart)
 
   // Over the whole patch, two files that trade groupings look like passages that only moved.
@@ -107,6 +103,6 @@ pub fn overreaching(
     .flat_map(carry => carry.targets)
     .filter(text => not place(text, state.answers, viewer, apart).set_apart.is_empty())
   if copied.is_empty() { return ids }
-  raised = clearance.first_dates(viewer.entries(state, []))
+  raised = Set.of(viewer.entries(state, []).flat_map(entry => entry.questions.map(it => it.id)))
   ids + copied.map(text => text.id).filter(id => raised.has(id))
 }
