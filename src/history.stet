@@ -4,11 +4,13 @@
 // for its answer.
 import server/private_rows { Private }
 import ./access { Viewer }
+import ./clearance
 import ./copies { Carry, Footprint }
 import ./dossier
 import ./facts { Answered, LineDates, Patch, Period, WaitingDates }
 import ./lineage { Dated }
 import ./questions { Question }
+import ./regrouping { Regrouping }
 import ./state { Rows, State }
 
 // Whether the same questions have answers, and each is as it was apart from lines that are dated
@@ -96,15 +98,58 @@ fn add_waiting(edit waiting: Rows<WaitingDates>, viewer: Viewer, id: Text, dates
 }
 
 // Saves dates for an open passage that's being regrouped.
-pub fn date_open(
-  edit waiting: Rows<WaitingDates>,
-  viewer: Viewer,
-  passage: Question,
-  dates: Period,
-) {
+fn date_open(edit waiting: Rows<WaitingDates>, viewer: Viewer, passage: Question, dates: Period) {
   claim viewer.owns_changes(waiting, old waiting)
 
   add_waiting(edit waiting, viewer, passage.id, dated_alike(copies.footprint(passage).lines, dates))
+}
+
+// Whether the same questions have answers, and each is as it was apart from gaining `earliest` or a
+// sooner one.
+spec fn only_adds_dates(now: Rows<Answered>, earlier: Rows<Answered>, viewer: Viewer) -> Bool {
+  every id: Text {
+    match (viewer.stored(earlier, id), viewer.stored(now, id)) {
+      (none, none) => true
+      (some(was), some(saved)) => identical(saved, Answered { ..was, earliest: saved.earliest })
+        and if was.earliest is some(first) { saved.earliest is some(kept) and kept.to <= first.to }
+      else => false
+    }
+  }
+}
+
+// A passage that two patches have is checked on the earlier one's dates. Once it's regrouped they
+// no longer share it, so its answer has to keep those dates, or wait with them if it's open.
+pub fn keep_dates(
+  edit state: State,
+  viewer: Viewer,
+  name: Str,
+  written: Period,
+  moves: Regrouping,
+) {
+  claim viewer.owns_changes(state.answers, (old state).answers)
+  claim viewer.owns_changes(state.waiting, (old state).waiting)
+  claim only_adds_dates(state.answers, (old state).answers, viewer)
+
+  passages = moves.sources
+  if passages.is_empty() { return }
+  elsewhere = clearance.first_dates(viewer.entries(state, []).filter(entry => entry.name != name))
+  if not moves.formed.is_empty() {
+    for passage in passages.filter(it => not state.answers.has(viewer.key(it.id))) {
+      first = written.or_earlier(elsewhere.get(passage.id) else written)
+      date_open(edit state.waiting, viewer, passage, first)
+    }
+  }
+
+  for passage in passages {
+    invariant only_adds_dates(state.answers, (old state).answers, viewer)
+
+    shared_since = elsewhere.get(passage.id) else continue
+    answered = viewer.get(state.answers, passage.id) else continue
+    first = shared_since.or_earlier(written)
+    if first == answered.written { continue }
+    dated = Answered { ..answered, earliest: first.or_earlier(answered.earliest else first) }
+    state.answers.put(viewer.key(passage.id), Private(viewer.matter(), dated))
+  }
 }
 
 // Returns the earliest dates that are stored for each of its lines.

@@ -1,0 +1,236 @@
+// What revising a patch does to the saved answers, their dates and the disputes. `apply` has the
+// steps, and says why they're in that order.
+import error
+import server/private_rows { Private }
+import server/saved_state { Tx }
+import ./access { Viewer }
+import ./copies { Carry }
+import ./dossier
+import ./facts { Answered, Dispute, Patch }
+import ./history
+import ./questions { Kind, Question, is_asked }
+import ./regrouping { Regrouping }
+import ./set_apart
+import ./state { Rows, State }
+import ./terms { Pattern }
+
+// Correcting an answer reads every carry. A line that's regrouped counts four times: where it was
+// and where it went, for each of its two questions. As many again may move with no answer to copy.
+const max_carried_lines = 500_000
+
+// What the two versions of a patch ask, apart from their questions about terms.
+data Revision {
+  before: List<Question>,
+  after: List<Question>,
+  about_authors: Kind,   // the kind of question whose answers follow moved lines, beside `copying`
+  reworded: List<Text>,  // the ids that now stand for other mail headers
+}
+
+fn Revision.new(previous: Patch, patch: Patch, patterns: [Pattern]) -> Revision {
+  claim identical(result.before, questions.raised_by(dossier.lines_of(previous), []))
+  claim identical(result.after, questions.raised_by(dossier.lines_of(patch), []))
+
+  (old_lines, new_lines) = (dossier.lines_of(previous), dossier.lines_of(patch))
+  Revision {
+    before: questions.raised_by(old_lines, []),
+    after: questions.raised_by(new_lines, []),
+    about_authors: questions.kind_to_carry(old_lines, new_lines),
+    reworded: questions.reworded(old_lines, new_lines, patterns),
+  }
+}
+
+// The caller stores `patch` afterward, since step 4 has to see what was asked before it.
+pub fn apply(
+  edit state: State,
+  edit tx: Tx,
+  viewer: Viewer,
+  name: Str,
+  previous: Patch,
+  patch: Patch,
+) {
+  Revision { before, after, about_authors, reworded } =
+    Revision(previous, patch, viewer.patterns(state))
+  authors = Regrouping(before, after, about_authors)
+  copying = Regrouping(before, after, :copying)
+
+  // 1. Ask again about reworded mail headers. No other step looks at an answer about a term.
+  withdraw_answers(edit state.answers, viewer, reworded)
+
+  // 2. Save the old version's dates. This comes before any copying, since a copy takes its source's
+  // dates, and answers agree only if those do.
+  history.remember(edit state.answers, viewer, before, previous.written)
+  history.keep_dates(edit state, viewer, name, previous.written, authors)
+
+  // 3. Copy answers to the passages that moved lines form, and reopen those that they contradict.
+  (of_authors, of_copying) = keep_answers(edit state, viewer, authors, copying)
+  moved = authors.moved(name, of_authors)
+  carries = [moved, of_copying].filter_map(carry => carry)
+
+  // 4. Take a statement's general answer off the lines that it set apart. This comes after the
+  // copying, since a copy may be what put it there.
+  overreaching = set_apart.overreaching(state, viewer, before, after, carries)
+  reopen(edit state, viewer, after, overreaching)
+
+  // 5. Pass the dates from step 2 along the moved lines. Only now is it settled which questions
+  // have an answer to keep them, and for which they have to wait.
+  if moved is some(carry) { history.follow_moves(edit state, viewer, carry) }
+
+  // 6. Record the regrouping. This comes last, since step 5 goes on through those that are stored,
+  // and mustn't go through this one twice.
+  save_carries(edit state.carries, edit tx, viewer, carries)
+}
+
+spec fn is_new(id: Text, moves: Regrouping) -> Bool {
+  is_asked(moves.after, id) and not is_asked(moves.before, id)
+}
+
+// Returns what was copied of the answers about authors, and of those about copying.
+fn keep_answers(
+  edit state: State,
+  viewer: Viewer,
+  authors: Regrouping,
+  copying: Regrouping,
+) -> (Carry?, Carry?) {
+  proved require identical(authors.before, copying.before), identical(authors.after, copying.after)
+
+  claim viewer.owns_changes(state.answers, (old state).answers)
+  claim viewer.owns_changes(state.disputes, (old state).disputes)
+  claim viewer.owns_changes(state.waiting, (old state).waiting)
+
+  // An answer that's withdrawn leaves a dispute, and no revision ends one or answers its question.
+  claim every id: Text {
+    if viewer.stored((old state).answers, id) is not none
+        and viewer.stored(state.answers, id) is none {
+      viewer.stored(state.disputes, id) is not none
+    }
+  }
+
+  claim every id: Text {
+    if viewer.stored((old state).disputes, id) is not none {
+      viewer.stored(state.disputes, id) is not none
+        and (viewer.stored(state.answers, id) is none
+          or viewer.stored((old state).answers, id) is not none)
+    }
+  }
+
+  // A saved answer is never replaced, and is withdrawn only if its question is new to the patch.
+  claim every id: Text {
+    if viewer.stored((old state).answers, id) is some(saved) {
+      identical(viewer.stored(state.answers, id), some(saved))
+        or (viewer.stored(state.answers, id) is none and is_new(id, authors))
+    }
+  }
+
+  var answers = Map<Text, Answered>()
+  viewer.gather_answers(state, authors.before + authors.after, edit answers)
+  disputed = Set.of(viewer.names_where(state.disputes, _ => true))
+  of_authors = authors.changes(answers, disputed)
+  of_copying = copying.changes(answers, disputed)
+  contested = authors.contested(answers, disputed) + copying.contested(answers, disputed)
+  reopen(edit state, viewer, authors.after, of_authors.reopened + of_copying.reopened)
+  save_disputes(edit state.disputes, viewer, contested)
+  save_copies(edit state.answers, viewer, of_authors.carried)
+  save_copies(edit state.answers, viewer, of_copying.carried)
+  (of_authors.carry, of_copying.carry)
+}
+
+// Withdraws the answers to these of the questions in `asked`. Their dates wait for the next
+// answers, and a dispute keeps a copy from giving those.
+fn reopen(edit state: State, viewer: Viewer, asked: [Question], ids: [Text]) {
+  claim viewer.owns_changes(state.answers, (old state).answers)
+  claim viewer.owns_changes(state.disputes, (old state).disputes)
+  claim viewer.owns_changes(state.waiting, (old state).waiting)
+  claim shows_changes(state.answers, (old state).answers, viewer, ids, [])
+  claim adds_disputes(state.disputes, (old state).disputes, viewer, ids)
+
+  history.outlast(state.answers, edit state.waiting, viewer, asked, ids)
+  save_disputes(edit state.disputes, viewer, ids)
+  withdraw_answers(edit state.answers, viewer, ids)
+}
+
+// Whether the saved answers are the earlier ones, with just these changes.
+spec fn shows_changes(
+  now: Rows<Answered>,
+  earlier: Rows<Answered>,
+  viewer: Viewer,
+  reopened: [Text],
+  carried: [(Text, Answered)],
+) -> Bool {
+  every id: Text {
+    if any pair in carried { pair.0 == id } {
+      any pair in carried {
+        pair.0 == id and identical(viewer.stored(now, id), some(pair.1))
+      }
+    } else {
+      identical(
+        viewer.stored(now, id),
+        if reopened.has(id) { none } else { viewer.stored(earlier, id) },
+      )
+    }
+  }
+}
+
+spec fn spares_other_matters(now: Rows<Answered>, earlier: Rows<Answered>, viewer: Viewer) -> Bool {
+  every key: (Text, Text) {
+    if key.0 != viewer.matter() { identical(now.row(key), earlier.row(key)) }
+  }
+}
+
+fn withdraw_answers(edit answers: Rows<Answered>, viewer: Viewer, ids: [Text]) {
+  claim shows_changes(answers, old answers, viewer, ids, [])
+  claim viewer.owns_changes(answers, old answers)
+  claim spares_other_matters(answers, old answers, viewer)
+
+  for at, id in ids {
+    invariant shows_changes(answers, old answers, viewer, ids[..at], [])
+
+    answers.remove(viewer.key(id))
+  }
+}
+
+fn save_copies(edit answers: Rows<Answered>, viewer: Viewer, carried: [(Text, Answered)]) {
+  claim shows_changes(answers, old answers, viewer, [], carried)
+  claim viewer.owns_changes(answers, old answers)
+  claim spares_other_matters(answers, old answers, viewer)
+
+  for (id, answered) in carried {
+    answers.put(viewer.key(id), Private(viewer.matter(), answered))
+    prove identical(viewer.stored(answers, id), some(answered))
+  }
+}
+
+spec fn adds_disputes(
+  now: Rows<Dispute>,
+  earlier: Rows<Dispute>,
+  viewer: Viewer,
+  ids: [Text],
+) -> Bool {
+  every id: Text {
+    (viewer.stored(now, id) is not none) == (ids.has(id) or viewer.stored(earlier, id) is not none)
+  }
+}
+
+fn save_disputes(edit disputes: Rows<Dispute>, viewer: Viewer, ids: [Text]) {
+  claim viewer.owns_changes(disputes, old disputes)
+  claim adds_disputes(disputes, old disputes, viewer, ids)
+
+  for id in ids {
+    disputes.put(viewer.key(id), Private(viewer.matter(), Dispute {}))
+  }
+}
+
+fn save_carries(edit saved: Rows<Carry>, edit tx: Tx, viewer: Viewer, carries: [Carry]) {
+  if carries.is_empty() { return }
+  var all = viewer.all(saved).values()
+  for carry in carries {
+    // Going back and forth between two layouts copies nothing, and needn't use up the quota.
+    if carry.targets.is_empty() and all.has(carry) { continue }
+    saved.insert(viewer.key(tx.new_id()), Private(viewer.matter(), carry))
+    all.push(carry)
+  }
+
+  counts = all.map(carry => carry.line_counts())
+  if max(counts.sum(it => it.0), counts.sum(it => it.1)) > max_carried_lines {
+    fail error.conflict("this matter has regrouped as many lines as it can", code: "over_quota")
+  }
+}
