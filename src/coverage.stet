@@ -1,9 +1,9 @@
 // Works out what a statement says to each of a patch's questions, from what their lines take.
 part proofs/coverage
 
-import ./copies
 import ./dossier
 import ./facts { Answer, Exception, Gist, Said, Wording }
+import ./footprints
 import ./patch_text { Line }
 import ./questions { Kind, Question }
 
@@ -234,7 +234,7 @@ pub fn set_apart(wording: Wording, lines: [Line]) -> Set<u64> {
     for line in lines {
       if not line.is_added_text() { continue }
       edit hashes = if topic.sets_apart(line) { apart } else { general }
-      hashes.add(copies.line_hash(kind, line.text))
+      hashes.add(footprints.line_hash(kind, line.text))
     }
   }
 

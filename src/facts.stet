@@ -1,5 +1,5 @@
-// What people tell the service. Everything else is worked out from these on each request, so
-// nothing can go stale.
+// What people tell the service, and the dates and disputes that it saves beside their answers.
+// Questions and reports aren't stored, but are worked out on each request.
 import json { Json }
 import time { Date }
 import unicode

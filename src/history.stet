@@ -4,11 +4,12 @@
 // for its answer.
 import server/private_rows { Private }
 import ./access { Viewer }
+import ./carries
 import ./clearance
-import ./copies { Carry, Footprint }
 import ./dossier
 import ./facts { Answered, LineDates, Patch, Period, WaitingDates }
-import ./lineage { Dated }
+import ./footprints { Footprint }
+import ./lineage { Dated, Move }
 import ./questions { Question }
 import ./regrouping { Regrouping }
 import ./state { Rows, State }
@@ -69,7 +70,7 @@ fn backdate_all(
 
 // Returns the footprints of the questions whose answers are checked on dates.
 fn dated_texts(asked: [Question]) -> List<Footprint> {
-  copies.footprints(asked.filter(question => question.kind is :origin | :change))
+  footprints.of_each(asked.filter(question => question.kind is :origin | :change))
 }
 
 fn dated_alike(lines: [u64], dates: Period) -> LineDates { Map.of(lines, line => (line, dates)) }
@@ -101,7 +102,7 @@ fn add_waiting(edit waiting: Rows<WaitingDates>, viewer: Viewer, id: Text, dates
 fn date_open(edit waiting: Rows<WaitingDates>, viewer: Viewer, passage: Question, dates: Period) {
   claim viewer.owns_changes(waiting, old waiting)
 
-  add_waiting(edit waiting, viewer, passage.id, dated_alike(copies.footprint(passage).lines, dates))
+  add_waiting(edit waiting, viewer, passage.id, dated_alike(Footprint(passage).lines, dates))
 }
 
 // Whether the same questions have answers, and each is as it was apart from gaining `earliest` or a
@@ -218,8 +219,8 @@ fn save(
 }
 
 // Passes the saved dates of the lines that a revision regroups to the passages that they form, and
-// to any that were regrouped from those.
-pub fn follow_moves(edit state: State, viewer: Viewer, moved: Carry) {
+// to any that were regrouped from those. The questions in `copied` have just been answered.
+pub fn follow_moves(edit state: State, viewer: Viewer, moved: Move, copied: Set<Text>) {
   claim only_backdates(state.answers, (old state).answers, viewer)
   claim viewer.owns_changes(state.answers, (old state).answers)
   claim viewer.owns_changes(state.waiting, (old state).waiting)
@@ -230,8 +231,8 @@ pub fn follow_moves(edit state: State, viewer: Viewer, moved: Carry) {
   )
   lineage.spread(edit dated, [moved])
   for source in moved.sources { _ = dated.swap_remove(source.id) }
-  lineage.spread(edit dated, viewer.all(state.carries).values())
-  hand_over(edit state.answers, edit state.waiting, viewer, moved.targets.map(target => target.id))
+  lineage.spread(edit dated, carries.moves(state.carries, viewer))
+  hand_over(edit state.answers, edit state.waiting, viewer, copied.keys())
   save(edit state.answers, edit state.waiting, viewer, dated)
 }
 
@@ -241,12 +242,12 @@ pub fn share_dates(edit state: State, viewer: Viewer, name: Str, patch: Patch) {
   claim viewer.owns_changes(state.answers, (old state).answers)
   claim viewer.owns_changes(state.waiting, (old state).waiting)
 
-  carries = viewer.all(state.carries).values()
-  if carries.is_empty() { return }
+  moves = carries.moves(state.carries, viewer)
+  if moves.is_empty() { return }
   own = dated_texts(questions.raised_by(dossier.lines_of(patch), []))
   var dated = Map.of(own, text => (text.id, dated_alike(text.lines, patch.written)))
-  lineage.spread_back(edit dated, carries, name)
-  lineage.spread(edit dated, carries)
+  lineage.spread_back(edit dated, moves, name)
+  lineage.spread(edit dated, moves)
 
   // Its own passages are checked on its dates for as long as it has them.
   for text in own { _ = dated.swap_remove(text.id) }

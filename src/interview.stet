@@ -7,6 +7,7 @@ import server/http { Request, Response, SignedIn }
 import server/private_rows { Private }
 import server/verbs { Verbs }
 import ./access { Viewer }
+import ./carries
 import ./clearance { FirstDates }
 import ./copies
 import ./dossier { Dossier, Entry }
@@ -221,7 +222,7 @@ fn withdraw_copies(
   spared: Set<Text> = Set(),
 ) {
   if changed.is_empty() { return }
-  for id in copies.reached_from(changed, viewer.all(state.carries).values()) {
+  for id in copies.reached_from(changed, carries.copyings(state.carries, viewer)) {
     if not spared.has(id) { state.answers.remove(viewer.key(id)) }
   }
 }

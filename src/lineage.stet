@@ -1,8 +1,12 @@
 // Follows lines through the revisions that regrouped them, to find the passages that their dates
 // hold.
 import graph { UnionFind }
-import ./copies { Carry, Footprint }
 import ./facts { LineDates, Period }
+import ./footprints { Footprint }
+
+// Where one revision of a patch moved lines: from the passages that it regrouped to those that it
+// formed. Earlier builds didn't record the patch.
+pub data Move { patch: Text?, sources: List<Footprint>, formed: List<Footprint> }
 
 pub type Dated = Map<Text, LineDates>  // by question id
 
@@ -14,7 +18,7 @@ pub fn lower(edit dates: LineDates, line: u64, had: Period) -> Bool {
 }
 
 // Some passages, and those that their lines may have gone to.
-data Move { sources: List<Footprint> = [], targets: List<Footprint> = [] }
+data Flow { sources: List<Footprint> = [], targets: List<Footprint> = [] }
 
 // Returns a number for each of the sources and then the targets. Two have the same if they're
 // linked by lines that only one source has.
@@ -36,25 +40,25 @@ fn link(sources: [Footprint], targets: [Footprint]) -> List<Size> {
   groups.labels(sources.size + targets.size)
 }
 
-// Linked passages that have just the same lines before and after are a move of their own, so that a
-// line such as `}` doesn't take their dates to others. The rest are one move.
-fn moves_in(carry: Carry) -> List<Move> {
-  passages = carry.sources + carry.formed()
-  groups = link(carry.sources, passages[carry.sources.size..])
+// Linked passages that have just the same lines before and after are a flow of their own, so that a
+// line such as `}` doesn't take their dates to others. The rest are one flow.
+fn flows_in(move: Move) -> List<Flow> {
+  passages = move.sources + move.formed
+  groups = link(move.sources, move.formed)
   var gained = Map<(Size, u64), Int>()
   for at, passage in passages {
-    step = if at < carry.sources.size { -1 } else { 1 }
+    step = if at < move.sources.size { -1 } else { 1 }
     for line in passage.lines { gained.get_or_insert((groups[at], line), 0) += step }
   }
 
   uneven = Set.of(gained.filter_map((key, count) => if count == 0 { none } else { key.0 }))
-  var moves = Map<Size?, Move>()
+  var flows = Map<Size?, Flow>()
   for at, passage in passages {
-    edit move = moves.get_or_insert(if uneven.has(groups[at]) { none } else { groups[at] }, Move {})
-    if at < carry.sources.size { move.sources.push(passage) } else { move.targets.push(passage) }
+    edit flow = flows.get_or_insert(if uneven.has(groups[at]) { none } else { groups[at] }, Flow {})
+    if at < move.sources.size { flow.sources.push(passage) } else { flow.targets.push(passage) }
   }
 
-  moves.values()
+  flows.values()
 }
 
 // Gives each line in `to` the earliest dates that it has in `from`, and returns whether any is
@@ -76,14 +80,14 @@ fn pass(edit dated: Dated, from: [Footprint], to: [Footprint]) -> Bool {
 }
 
 // Passes the dates on to the passages that were regrouped from these, at any remove.
-pub fn spread(edit dated: Dated, carries: [Carry]) {
+pub fn spread(edit dated: Dated, moves: [Move]) {
   var is_changed = true
   while is_changed {
     is_changed = false
-    for carry in carries {
-      if not carry.sources.any(source => dated.has(source.id)) { continue }
-      for move in moves_in(carry) {
-        if pass(edit dated, move.sources, move.targets) { is_changed = true }
+    for move in moves {
+      if not move.sources.any(source => dated.has(source.id)) { continue }
+      for flow in flows_in(move) {
+        if pass(edit dated, flow.sources, flow.targets) { is_changed = true }
       }
     }
   }
@@ -91,17 +95,17 @@ pub fn spread(edit dated: Dated, carries: [Carry]) {
 
 // Passes them back to the passages that this patch's own revisions regrouped, since it had those
 // too.
-pub fn spread_back(edit dated: Dated, carries: [Carry], patch: Str) {
+pub fn spread_back(edit dated: Dated, moves: [Move], patch: Str) {
   var is_changed = true
   while is_changed {
     is_changed = false
-    for carry in reverse carries {
-      if (carry.patch else patch) != patch or not carry.formed().any(it => dated.has(it.id)) {
+    for move in reverse moves {
+      if (move.patch else patch) != patch or not move.formed.any(it => dated.has(it.id)) {
         continue
       }
 
-      for move in moves_in(carry) {
-        if pass(edit dated, move.targets, move.sources) { is_changed = true }
+      for flow in flows_in(move) {
+        if pass(edit dated, flow.targets, flow.sources) { is_changed = true }
       }
     }
   }

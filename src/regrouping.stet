@@ -3,8 +3,10 @@
 // questions keep their ids. The renames of a patch that does nothing else count as a passage here.
 part proofs/regrouping
 
-import ./copies { Carry }
+import ./copies { Copying }
 import ./facts { Answered }
+import ./footprints
+import ./lineage { Move }
 import ./questions { Kind, Question, is_asked }
 
 spec fn times_asked(questions: [Question], id: Text) -> Int { questions.count(it => it.id == id) }
@@ -292,12 +294,9 @@ fn statements_behind(passage: Question, credits: Credits) -> List<Text> {
 }
 
 // `carried` has the answers to save, by question id, and `reopened` the ids of those to withdraw.
-// `carry` records the copying, if there was any.
-pub data Changes {
-  carried: List<(Text, Answered)> = [],
-  reopened: List<Text> = [],
-  carry: Carry? = none,
-}
+pub data Changes { carried: List<(Text, Answered)> = [], reopened: List<Text> = [] }
+
+pub fn Changes.copied_ids(self) -> Set<Text> { Set.of(@carried.map(((id, _)) => id)) }
 
 // The passages that went away, but whose lines are all still there.
 spec fn sources_in(gone: [Question], came: [Question]) -> [Question] {
@@ -557,11 +556,6 @@ fn regroup(
     }
   }
 
-  if not found.carried.is_empty() {
-    targets = Set.of(found.carried.map(((id, _)) => id))
-    found.carry = Carry(sources, formed.filter(passage => targets.has(passage.id)))
-  }
-
   found
 }
 
@@ -636,7 +630,7 @@ pub fn Regrouping.changes(
   claim every id in result.reopened { is_asked(@after, id) and not is_asked(@before, id) }
 
   barred = @with_further_lines().union(disputed)
-  Changes { carried, reopened, carry } = regroup(@sources, @formed, answers, barred)
+  Changes { carried, reopened } = regroup(@sources, @formed, answers, barred)
   prove every (id, answered) in carried {
     only_moved(id, answered, @before, @after, @kind, answers)
   } by {
@@ -649,7 +643,7 @@ pub fn Regrouping.changes(
   // Another copy of a passage that was there all along is no reason to ask about it again.
   asked_before = Set.of(@before.map(question => question.id))
   prove every id: Text { asked_before.has(id) == is_asked(@before, id) }
-  Changes { carried, reopened: reopened.filter(id => not asked_before.has(id)), carry }
+  Changes { carried, reopened: reopened.filter(id => not asked_before.has(id)) }
 }
 
 // Returns the ids of the open questions that a revision forms from lines whose answers disagree, or
@@ -668,10 +662,16 @@ pub fn Regrouping.contested(self, answers: Map<Text, Answered>, disputed: Set<Te
   found.map(passage => passage.id)
 }
 
-// Returns the record of where a revision of this patch moves lines, with any copying in it.
-pub fn Regrouping.moved(self, patch: Str, copied: Carry?) -> Carry? {
+// Returns where the lines of this patch went, if they formed any passage.
+pub fn Regrouping.move(self, patch: Str) -> Move? {
   if @formed.is_empty() { return none }
-  carry = copied else Carry(@sources, [])
-  targets = Set.of(carry.targets.map(target => target.id))
-  Carry { ..carry, others: copies.footprints(@formed.filter(it => not targets.has(it.id))), patch }
+  Move { patch, sources: footprints.of_each(@sources), formed: footprints.of_each(@formed) }
+}
+
+// Returns where these changes copy answers, if they copy any.
+pub fn Regrouping.copying(self, changes: Changes) -> Copying? {
+  copied = changes.copied_ids()
+  if copied.is_empty() { return none }
+  targets = @formed.filter(passage => copied.has(passage.id))
+  Copying { sources: footprints.of_each(@sources), targets: footprints.of_each(targets) }
 }

@@ -23,7 +23,7 @@ fn revise(passages: [Str], authors: [Str], revised: [Str], older: [(Str, Str)] =
     if author != "?" { answers[before[at].id] = by(author) }
   }
 
-  Changes { carried, reopened, .. } = Regrouping(before, after, :origin).changes(answers)
+  Changes { carried, reopened } = Regrouping(before, after, :origin).changes(answers)
   for id in reopened { _ = answers.swap_remove(id) }
   for (id, answered) in carried { answers[id] = answered }
   after.map(question => match answers.get(question.id)?.answer {

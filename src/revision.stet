@@ -1,22 +1,17 @@
 // What revising a patch does to the saved answers, their dates and the disputes. `apply` has the
 // steps, and says why they're in that order.
-import error
 import server/private_rows { Private }
 import server/saved_state { Tx }
 import ./access { Viewer }
-import ./copies { Carry }
+import ./carries { Carry }
 import ./dossier
 import ./facts { Answered, Dispute, Patch }
 import ./history
 import ./questions { Kind, Question, is_asked }
-import ./regrouping { Regrouping }
+import ./regrouping { Changes, Regrouping }
 import ./set_apart
 import ./state { Rows, State }
 import ./terms { Pattern }
-
-// Correcting an answer reads every carry. A line that's regrouped counts four times: where it was
-// and where it went, for each of its two questions. As many again may move with no answer to copy.
-const max_carried_lines = 500_000
 
 // What the two versions of a patch ask, apart from their questions about terms.
 data Revision {
@@ -51,7 +46,7 @@ pub fn apply(
   Revision { before, after, about_authors, reworded } =
     Revision(previous, patch, viewer.patterns(state))
   authors = Regrouping(before, after, about_authors)
-  copying = Regrouping(before, after, :copying)
+  material = Regrouping(before, after, :copying)
 
   // 1. Ask again about reworded mail headers. No other step looks at an answer about a term.
   withdraw_answers(edit state.answers, viewer, reworded)
@@ -62,36 +57,41 @@ pub fn apply(
   history.keep_dates(edit state, viewer, name, previous.written, authors)
 
   // 3. Copy answers to the passages that moved lines form, and reopen those that they contradict.
-  (of_authors, of_copying) = keep_answers(edit state, viewer, authors, copying)
-  moved = authors.moved(name, of_authors)
-  carries = [moved, of_copying].filter_map(carry => carry)
+  (of_authors, of_material) = keep_answers(edit state, viewer, authors, material)
+  copied = of_authors.copied_ids().union(of_material.copied_ids())
 
   // 4. Take a statement's general answer off the lines that it set apart. This comes after the
   // copying, since a copy may be what put it there.
-  overreaching = set_apart.overreaching(state, viewer, before, after, carries)
+  overreaching = set_apart.overreaching(state, viewer, before, after, copied)
   reopen(edit state, viewer, after, overreaching)
 
   // 5. Pass the dates from step 2 along the moved lines. Only now is it settled which questions
   // have an answer to keep them, and for which they have to wait.
-  if moved is some(carry) { history.follow_moves(edit state, viewer, carry) }
+  moved = authors.move(name)
+  if moved is some(move) { history.follow_moves(edit state, viewer, move, copied) }
 
-  // 6. Record the regrouping. This comes last, since step 5 goes on through those that are stored,
-  // and mustn't go through this one twice.
-  save_carries(edit state.carries, edit tx, viewer, carries)
+  // 6. Record the regrouping. This comes last, since step 5 takes all that are stored to be earlier
+  // ones.
+  made = [
+    moved.map(move => Carry.of_move(move, copied)),
+    material.copying(of_material).map(it => Carry.of_copying(it)),
+  ]
+  carries.save(edit state.carries, edit tx, viewer, made.filter_map(carry => carry))
 }
 
 spec fn is_new(id: Text, moves: Regrouping) -> Bool {
   is_asked(moves.after, id) and not is_asked(moves.before, id)
 }
 
-// Returns what was copied of the answers about authors, and of those about copying.
+// Returns what it did to the answers about authors, and to those about copied material.
 fn keep_answers(
   edit state: State,
   viewer: Viewer,
   authors: Regrouping,
-  copying: Regrouping,
-) -> (Carry?, Carry?) {
-  proved require identical(authors.before, copying.before), identical(authors.after, copying.after)
+  material: Regrouping,
+) -> (Changes, Changes) {
+  proved require identical(authors.before, material.before),
+    identical(authors.after, material.after)
 
   claim viewer.owns_changes(state.answers, (old state).answers)
   claim viewer.owns_changes(state.disputes, (old state).disputes)
@@ -125,13 +125,13 @@ fn keep_answers(
   viewer.gather_answers(state, authors.before + authors.after, edit answers)
   disputed = Set.of(viewer.names_where(state.disputes, _ => true))
   of_authors = authors.changes(answers, disputed)
-  of_copying = copying.changes(answers, disputed)
-  contested = authors.contested(answers, disputed) + copying.contested(answers, disputed)
-  reopen(edit state, viewer, authors.after, of_authors.reopened + of_copying.reopened)
+  of_material = material.changes(answers, disputed)
+  contested = authors.contested(answers, disputed) + material.contested(answers, disputed)
+  reopen(edit state, viewer, authors.after, of_authors.reopened + of_material.reopened)
   save_disputes(edit state.disputes, viewer, contested)
   save_copies(edit state.answers, viewer, of_authors.carried)
-  save_copies(edit state.answers, viewer, of_copying.carried)
-  (of_authors.carry, of_copying.carry)
+  save_copies(edit state.answers, viewer, of_material.carried)
+  (of_authors, of_material)
 }
 
 // Withdraws the answers to these of the questions in `asked`. Their dates wait for the next
@@ -216,21 +216,5 @@ fn save_disputes(edit disputes: Rows<Dispute>, viewer: Viewer, ids: [Text]) {
 
   for id in ids {
     disputes.put(viewer.key(id), Private(viewer.matter(), Dispute {}))
-  }
-}
-
-fn save_carries(edit saved: Rows<Carry>, edit tx: Tx, viewer: Viewer, carries: [Carry]) {
-  if carries.is_empty() { return }
-  var all = viewer.all(saved).values()
-  for carry in carries {
-    // Going back and forth between two layouts copies nothing, and needn't use up the quota.
-    if carry.targets.is_empty() and all.has(carry) { continue }
-    saved.insert(viewer.key(tx.new_id()), Private(viewer.matter(), carry))
-    all.push(carry)
-  }
-
-  counts = all.map(carry => carry.line_counts())
-  if max(counts.sum(it => it.0), counts.sum(it => it.1)) > max_carried_lines {
-    fail error.conflict("this matter has regrouped as many lines as it can", code: "over_quota")
   }
 }

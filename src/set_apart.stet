@@ -2,8 +2,8 @@
 // line apart in one place and answers for the same text in another, a revision could bring the
 // first under the second's answer. This withdraws that answer instead.
 import ./access { Viewer }
-import ./copies { Carry, Footprint }
 import ./facts { Answered, Gist, Statement }
+import ./footprints { Footprint }
 import ./questions { Kind, Question }
 import ./regrouping { only_in }
 import ./state { Rows, State }
@@ -67,20 +67,20 @@ fn crossings(
   [Kind.origin, Kind.copying].flat_map(kind => {
     (gone, came) = (only_in(before, after, kind), only_in(after, before, kind))
     crossed_into(
-      gone.map(passage => place(copies.footprint(passage), answers, viewer, apart)),
-      came.map(passage => place(copies.footprint(passage), answers, viewer, apart)),
+      gone.map(passage => place(Footprint(passage), answers, viewer, apart)),
+      came.map(passage => place(Footprint(passage), answers, viewer, apart)),
     )
   })
 }
 
-// Returns the ids of the answers to withdraw. The revision has just made `carries`, and the patch
-// that's stored still raises `before`.
+// Returns the ids of the answers to withdraw. The revision has just answered the questions in
+// `copied`, and the patch that's stored still raises `before`.
 pub fn overreaching(
   state: State,
   viewer: Viewer,
   before: [Question],
   after: [Question],
-  carries: [Carry],
+  copied: Set<Text>,
 ) -> List<Text> {
   var apart = SetApart()
   for id in viewer.names_where(state.statements, it => not it.set_apart.is_empty()) {
@@ -99,10 +99,9 @@ pub fn overreaching(
   }
 
   // Nor may a copy answer a question that a patch has open, since that may be the one set apart.
-  copied = carries
-    .flat_map(carry => carry.targets)
+  at_risk = footprints.of_each(after.filter(question => copied.has(question.id)))
     .filter(text => not place(text, state.answers, viewer, apart).set_apart.is_empty())
-  if copied.is_empty() { return ids }
+  if at_risk.is_empty() { return ids }
   raised = Set.of(viewer.entries(state, []).flat_map(entry => entry.questions.map(it => it.id)))
-  ids + copied.map(text => text.id).filter(id => raised.has(id))
+  ids + at_risk.map(text => text.id).filter(id => raised.has(id))
 }

@@ -4,7 +4,7 @@ import unicode
 import server/private_rows { Private }
 import server/saved_state { Tx }
 import server/store
-import ./copies { Carry }
+import ./carries { Carry }
 import ./facts {
   Answered, Consultant, Dispute, ListedTerm, Patch, Permission, Statement, WaitingDates, Withdrawal,
 }

@@ -91,7 +91,7 @@ test "only a matter's engineers change its patches" {
 
 test "only a matter's engineers change what's remembered of its revisions" {
   user = each("cora", "ed", "stranger")
-  carry = Private("m", Carry([], []))
+  carry = Private("m", Carry { sources: [], targets: [] })
   expect is_allowed(user, state => state.carries.put(("m", "id"), carry)) == (user == "ed")
   dispute = Private("m", Dispute {})
   expect is_allowed(user, state => state.disputes.put(("m", "id"), dispute)) == (user == "ed")
