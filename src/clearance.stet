@@ -84,16 +84,16 @@ fn periods(entry: Entry, answered: Answered, first: Period?) -> List<Period> {
   claim result.size >= 4
   claim result[0] == entry.written and result[1] == answered.written
   claim result[2] == (first else entry.written)
-  claim result[3] == (answered.earliest else entry.written)
-  claim result[4..] == answered.former_dates(first else entry.written)
+  claim result[3] == (answered.regrouped_under else entry.written)
+  claim result[4..] == answered.past_dates_before(first else entry.written)
 
   current: List<Period> = [
     entry.written,
     answered.written,
     first else entry.written,
-    answered.earliest else entry.written,
+    answered.regrouped_under else entry.written,
   ]
-  current + answered.former_dates(first else entry.written)
+  current + answered.past_dates_before(first else entry.written)
 }
 
 // Whether the party with this key has a say in the work if it was written then, and hasn't let it
@@ -287,7 +287,7 @@ spec fn is_earliest(entry: Entry, id: Text, entries: [Entry]) -> Bool {
 // Whether the dates are before those of each patch that has the text, or had it when it was
 // regrouped.
 spec fn came_first(dates: Period, id: Text, answered: Answered, entries: [Entry]) -> Bool {
-  (if answered.earliest is some(earliest) { not is_no_later(earliest, dates) })
+  (if answered.regrouped_under is some(kept) { not is_no_later(kept, dates) })
     and every other in entries {
       if is_asked(other.questions, id) { not is_no_later(other.written, dates) }
     }
@@ -299,15 +299,15 @@ spec fn is_let_go(known: Dossier, entry: Entry, question: Question) -> Bool {
   known.answers.get(question.id) is some(answered)
     and is_permitted(known, answered.answer, entry.written, entry)
     and is_permitted(known, answered.answer, answered.written, entry)
-    and (if answered.earliest is some(earliest) {
-      is_permitted(known, answered.answer, earliest, entry)
+    and (if answered.regrouped_under is some(kept) {
+      is_permitted(known, answered.answer, kept, entry)
     })
     and (every other in known.entries {
       if is_earliest(other, question.id, known.entries) {
         is_permitted(known, answered.answer, other.written, entry)
       }
     })
-    and every _, dates in answered.line_dates {
+    and every _, dates in answered.past_dates {
       if came_first(dates, question.id, answered, known.entries) {
         is_permitted(known, answered.answer, dates, entry)
       }

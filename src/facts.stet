@@ -3,6 +3,7 @@
 import json { Json }
 import time { Date }
 import unicode
+import server/store
 
 // Both days are included.
 pub data Period { from: Date, to: Date } where from <= to, "can't end before it starts"
@@ -156,26 +157,31 @@ pub data WaitingDates { dates: LineDates }
 
 // `written` is the dates of the patch in which the question was answered. They stay with the
 // answer, so resubmitting the same text under later dates doesn't take it out of a contract.
-// `earliest` is the dates of the earliest patch that had these lines before they were regrouped.
-// `line_dates` has each line's earliest dates in a patch that has since been revised or withdrawn,
-// if they're before `written`. `statements` has the id of the statement that gave the answer, or
-// of each that gave one that regrouping made it from.
+// `regrouped_under` is the dates of the earliest patch that had these lines when they were
+// regrouped. `past_dates` has the earliest that are saved for each line, if they're before
+// `written`. history.stet says when those two are written. `statements` has the id of the statement
+// that gave the answer, or of each that gave one that regrouping made it from.
 pub data Answered {
   answer: Answer,
   note: Note,
   written: Period,
   by: Text,
   at: Moment,
-  earliest: Period? = none,
-  line_dates: LineDates = Map(),
+  regrouped_under: Period? = none,
+  past_dates: LineDates = Map(),
   statements: List<Text> = [],
 }
 
-pub fn Answered.dates_of(self, line: u64) -> Period { @line_dates.get(line) else @written }
+pub Answered is store.Row {
+  regrouped_under as "earliest"
+  past_dates as "line_dates"
+}
+
+pub fn Answered.dates_of(self, line: u64) -> Period { @past_dates.get(line) else @written }
 
 // Returns the answer with any earlier dates that these of its lines are given.
 pub fn Answered.backdated(self, lines: [u64], dates: LineDates) -> Answered {
-  claim identical(result, Answered { ..self, line_dates: result.line_dates })
+  claim identical(result, Answered { ..self, past_dates: result.past_dates })
   claim every line: u64 {
     result.dates_of(line)
       == if lines.has(line) and dates.get(line) is some(had) {
@@ -188,7 +194,7 @@ pub fn Answered.backdated(self, lines: [u64], dates: LineDates) -> Answered {
   var dated = copy self
   for line in lines {
     if dates.get(line) is some(had) and had.is_before(dated.dates_of(line)) {
-      dated.line_dates[line] = had
+      dated.past_dates[line] = had
     }
   }
 
@@ -197,16 +203,16 @@ pub fn Answered.backdated(self, lines: [u64], dates: LineDates) -> Answered {
 
 // Returns the lines' dates that are still their earliest. `first` is the dates of the earliest
 // patch that has the text now.
-pub fn Answered.former_dates(self, first: Period) -> List<Period> {
+pub fn Answered.past_dates_before(self, first: Period) -> List<Period> {
   claim every dates: Period {
     result.has(dates)
       == (dates.is_before(first)
-        and dates.is_before(@earliest else first)
-        and any _, had in @line_dates { had == dates })
+        and dates.is_before(@regrouped_under else first)
+        and any _, had in @past_dates { had == dates })
   }
 
-  known = first.or_earlier(@earliest else first)
-  @line_dates.values().filter(dates => dates.is_before(known))
+  known = first.or_earlier(@regrouped_under else first)
+  @past_dates.values().filter(dates => dates.is_before(known))
 }
 
 // What an answer says, however its names were typed or ordered. Parties are given by their keys,
@@ -227,7 +233,7 @@ fn keys_of(authors: [Party]) -> List<Text> {
   Set.of(authors.map(author => author.key)).keys().sorted()
 }
 
-pub fn Answered.gist(self) -> Gist { @answer.gist((@written, @earliest)) }
+pub fn Answered.gist(self) -> Gist { @answer.gist((@written, @regrouped_under)) }
 
 pub fn Said.gist(self) -> Gist? {
   if self is :answer(answer) { answer.gist() } else { none }

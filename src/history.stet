@@ -1,7 +1,20 @@
-// Saves with an answer the dates under which patches have had its lines, so that a client's text
-// isn't freed when the earliest patch goes or changes. They're no part of what the answer says, so
-// they never make two answers disagree, and never raise a question. An open question's dates wait
-// for its answer.
+// Saves the dates under which patches have had a passage, so that a client's text isn't freed when
+// the earliest patch goes or changes. Beside an answer's own `written`, there are three places:
+//
+// - `Answered.regrouped_under` is one period for the whole passage. It's part of what the answer
+//   says, so copies keep it, and answers that differ in it disagree. `save_regrouped_under` sets it
+//   when a revision regroups a passage that another patch has.
+// - `Answered.past_dates` has a period for each line, and never makes answers disagree.
+//   `save_past_dates` adds a patch's dates when it's revised or withdrawn. They're passed along
+//   moved lines by `spread_saved_dates` on a revision, as a patch's own are by `spread_patch_dates`
+//   on any submission.
+// - `State.waiting_dates` has the `past_dates` of a question that's open. Those functions write
+//   there if they find no answer, apart from `save_past_dates`. `leave_dates_waiting` puts an
+//   answer's dates there before a revision withdraws it, and `take_waiting_dates` moves them to the
+//   next answer.
+//
+// Answering again drops the first two. What the API shows as `earliest` isn't stored:
+// `interview.earliest_shown` picks it from them.
 import server/private_rows { Private }
 import ./access { Viewer }
 import ./carries
@@ -20,7 +33,7 @@ spec fn only_backdates(now: Rows<Answered>, earlier: Rows<Answered>, viewer: Vie
   every id: Text {
     match (viewer.stored(earlier, id), viewer.stored(now, id)) {
       (none, none) => true
-      (some(was), some(saved)) => identical(saved, Answered { ..was, line_dates: saved.line_dates })
+      (some(was), some(saved)) => identical(saved, Answered { ..was, past_dates: saved.past_dates })
         and every line: u64 { not was.dates_of(line).is_before(saved.dates_of(line)) }
       else => false
     }
@@ -42,7 +55,7 @@ fn backdate(edit answers: Rows<Answered>, viewer: Viewer, text: Footprint, dates
 
   answered = viewer.get(answers, text.id) else return
   dated = answered.backdated(text.lines, dates)
-  if dated.line_dates != answered.line_dates {
+  if dated.past_dates != answered.past_dates {
     answers.put(viewer.key(text.id), Private(viewer.matter(), dated))
   }
 }
@@ -76,7 +89,12 @@ fn dated_texts(asked: [Question]) -> List<Footprint> {
 fn dated_alike(lines: [u64], dates: Period) -> LineDates { Map.of(lines, line => (line, dates)) }
 
 // Saves the dates of a patch that's being withdrawn or revised.
-pub fn remember(edit answers: Rows<Answered>, viewer: Viewer, asked: [Question], written: Period) {
+pub fn save_past_dates(
+  edit answers: Rows<Answered>,
+  viewer: Viewer,
+  asked: [Question],
+  written: Period,
+) {
   claim only_backdates(answers, old answers, viewer)
   claim viewer.owns_changes(answers, old answers)
 
@@ -98,21 +116,23 @@ fn add_waiting(edit waiting: Rows<WaitingDates>, viewer: Viewer, id: Text, dates
   }
 }
 
-// Saves dates for an open passage that's being regrouped.
-fn date_open(edit waiting: Rows<WaitingDates>, viewer: Viewer, passage: Question, dates: Period) {
-  claim viewer.owns_changes(waiting, old waiting)
-
-  add_waiting(edit waiting, viewer, passage.id, dated_alike(Footprint(passage).lines, dates))
-}
-
-// Whether the same questions have answers, and each is as it was apart from gaining `earliest` or a
-// sooner one.
-spec fn only_adds_dates(now: Rows<Answered>, earlier: Rows<Answered>, viewer: Viewer) -> Bool {
+// Whether the same questions have answers, and each is as it was apart from gaining
+// `regrouped_under` or a sooner one.
+spec fn only_dates_regrouping(
+  now: Rows<Answered>,
+  earlier: Rows<Answered>,
+  viewer: Viewer,
+) -> Bool {
   every id: Text {
     match (viewer.stored(earlier, id), viewer.stored(now, id)) {
       (none, none) => true
-      (some(was), some(saved)) => identical(saved, Answered { ..was, earliest: saved.earliest })
-        and if was.earliest is some(first) { saved.earliest is some(kept) and kept.to <= first.to }
+      (some(was), some(saved)) => identical(saved, Answered {
+        ..was,
+        regrouped_under: saved.regrouped_under,
+      })
+        and if was.regrouped_under is some(first) {
+          saved.regrouped_under is some(kept) and kept.to <= first.to
+        }
       else => false
     }
   }
@@ -120,7 +140,8 @@ spec fn only_adds_dates(now: Rows<Answered>, earlier: Rows<Answered>, viewer: Vi
 
 // A passage that two patches have is checked on the earlier one's dates. Once it's regrouped they
 // no longer share it, so its answer has to keep those dates, or wait with them if it's open.
-pub fn keep_dates(
+// `written` is the dates of the patch `name` before its revision.
+pub fn save_regrouped_under(
   edit state: State,
   viewer: Viewer,
   name: Str,
@@ -128,8 +149,8 @@ pub fn keep_dates(
   moves: Regrouping,
 ) {
   claim viewer.owns_changes(state.answers, (old state).answers)
-  claim viewer.owns_changes(state.waiting, (old state).waiting)
-  claim only_adds_dates(state.answers, (old state).answers, viewer)
+  claim viewer.owns_changes(state.waiting_dates, (old state).waiting_dates)
+  claim only_dates_regrouping(state.answers, (old state).answers, viewer)
 
   passages = moves.sources
   if passages.is_empty() { return }
@@ -137,18 +158,23 @@ pub fn keep_dates(
   if not moves.formed.is_empty() {
     for passage in passages.filter(it => not state.answers.has(viewer.key(it.id))) {
       first = written.or_earlier(elsewhere.get(passage.id) else written)
-      date_open(edit state.waiting, viewer, passage, first)
+      dates = dated_alike(Footprint(passage).lines, first)
+      add_waiting(edit state.waiting_dates, viewer, passage.id, dates)
     }
   }
 
   for passage in passages {
-    invariant only_adds_dates(state.answers, (old state).answers, viewer)
+    invariant only_dates_regrouping(state.answers, (old state).answers, viewer)
 
     shared_since = elsewhere.get(passage.id) else continue
     answered = viewer.get(state.answers, passage.id) else continue
     first = shared_since.or_earlier(written)
     if first == answered.written { continue }
-    dated = Answered { ..answered, earliest: first.or_earlier(answered.earliest else first) }
+    dated = Answered {
+      ..answered,
+      regrouped_under: first.or_earlier(answered.regrouped_under else first),
+    }
+
     state.answers.put(viewer.key(passage.id), Private(viewer.matter(), dated))
   }
 }
@@ -161,12 +187,12 @@ fn saved_dates(
   text: Footprint,
 ) -> LineDates {
   answered = viewer.get(answers, text.id) else return viewer.get(waiting, text.id)?.dates else Map()
-  first = answered.earliest else answered.written
+  first = answered.regrouped_under else answered.written
   Map.of(text.lines, line => (line, answered.dates_of(line).or_earlier(first)))
 }
 
 // Keeps the dates of the answers with these ids, which a revision is about to withdraw.
-pub fn outlast(
+pub fn leave_dates_waiting(
   answers: Rows<Answered>,
   edit waiting: Rows<WaitingDates>,
   viewer: Viewer,
@@ -183,7 +209,7 @@ pub fn outlast(
 }
 
 // Gives each of these questions that has just been answered the dates that were waiting for it.
-pub fn hand_over(
+pub fn take_waiting_dates(
   edit answers: Rows<Answered>,
   edit waiting: Rows<WaitingDates>,
   viewer: Viewer,
@@ -200,7 +226,7 @@ pub fn hand_over(
   }
 }
 
-fn save(
+fn backdate_or_leave_waiting(
   edit answers: Rows<Answered>,
   edit waiting: Rows<WaitingDates>,
   viewer: Viewer,
@@ -220,27 +246,27 @@ fn save(
 
 // Passes the saved dates of the lines that a revision regroups to the passages that they form, and
 // to any that were regrouped from those. The questions in `copied` have just been answered.
-pub fn follow_moves(edit state: State, viewer: Viewer, moved: Move, copied: Set<Text>) {
+pub fn spread_saved_dates(edit state: State, viewer: Viewer, moved: Move, copied: Set<Text>) {
   claim only_backdates(state.answers, (old state).answers, viewer)
   claim viewer.owns_changes(state.answers, (old state).answers)
-  claim viewer.owns_changes(state.waiting, (old state).waiting)
+  claim viewer.owns_changes(state.waiting_dates, (old state).waiting_dates)
 
   var dated = Map.of(
     moved.sources,
-    source => (source.id, saved_dates(state.answers, state.waiting, viewer, source)),
+    source => (source.id, saved_dates(state.answers, state.waiting_dates, viewer, source)),
   )
   lineage.spread(edit dated, [moved])
   for source in moved.sources { _ = dated.swap_remove(source.id) }
   lineage.spread(edit dated, carries.moves(state.carries, viewer))
-  hand_over(edit state.answers, edit state.waiting, viewer, copied.keys())
-  save(edit state.answers, edit state.waiting, viewer, dated)
+  take_waiting_dates(edit state.answers, edit state.waiting_dates, viewer, copied.keys())
+  backdate_or_leave_waiting(edit state.answers, edit state.waiting_dates, viewer, dated)
 }
 
 // Passes a submitted patch's dates to the other passages that regrouping has put its lines in.
-pub fn share_dates(edit state: State, viewer: Viewer, name: Str, patch: Patch) {
+pub fn spread_patch_dates(edit state: State, viewer: Viewer, name: Str, patch: Patch) {
   claim only_backdates(state.answers, (old state).answers, viewer)
   claim viewer.owns_changes(state.answers, (old state).answers)
-  claim viewer.owns_changes(state.waiting, (old state).waiting)
+  claim viewer.owns_changes(state.waiting_dates, (old state).waiting_dates)
 
   moves = carries.moves(state.carries, viewer)
   if moves.is_empty() { return }
@@ -251,5 +277,5 @@ pub fn share_dates(edit state: State, viewer: Viewer, name: Str, patch: Patch) {
 
   // Its own passages are checked on its dates for as long as it has them.
   for text in own { _ = dated.swap_remove(text.id) }
-  save(edit state.answers, edit state.waiting, viewer, dated)
+  backdate_or_leave_waiting(edit state.answers, edit state.waiting_dates, viewer, dated)
 }

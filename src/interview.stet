@@ -70,9 +70,17 @@ fn choices(kind: Kind) -> List<Text> {
 }
 
 // `first` is the dates of the earliest patch that has the text now.
+fn earliest_shown(answered: Answered, first: Period) -> Period? {
+  var earliest = answered.regrouped_under
+  for dates in answered.past_dates_before(first) {
+    earliest = dates.or_earlier(earliest else dates)
+  }
+
+  earliest
+}
+
 fn view_answer(answered: Answered, first: Period) -> AnswerView {
-  var earliest = answered.earliest
-  for dates in answered.former_dates(first) { earliest = dates.or_earlier(earliest else dates) }
+  earliest = earliest_shown(answered, first)
   Answered { answer, note, written, by, at, .. } = answered
   AnswerView { answer, note, written, earliest, by, at, statement: answered.statements.first() }
 }
@@ -110,7 +118,7 @@ fn ask(caller: SignedIn<Text>, request: Request, matter: Str, wanted: Wanted) ->
     // The other patches are read only if they could change what an answer shows. They needn't be
     // searched for terms, which is slow, since an answer about a term keeps no dates.
     needs_all =
-      wanted.patch is not none and known.answers.any((_, it) => not it.line_dates.is_empty())
+      wanted.patch is not none and known.answers.any((_, it) => not it.past_dates.is_empty())
     firsts = if needs_all {
       clearance.first_dates(viewer.entries(state, []) + known.entries)
     } else {
@@ -197,7 +205,12 @@ fn answer(
     }
 
     just_given = Set.of(batch.answers.map(given => given.question))
-    history.hand_over(edit state.answers, edit state.waiting, viewer, just_given.keys())
+    history.take_waiting_dates(
+      edit state.answers,
+      edit state.waiting_dates,
+      viewer,
+      just_given.keys(),
+    )
     withdraw_copies(edit state, viewer, corrected, just_given)
 
     open_questions = kinds.count((id, _) => not state.answers.has(viewer.key(id)))

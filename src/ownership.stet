@@ -250,7 +250,12 @@ pub proof fn same_gist_gives_same_say(
   require one.gist() == other.gist()
 
   claim every key: Text {
-    has_say(key, one.answer, [one.written, one.earliest else one.written], consultants)
-      == has_say(key, other.answer, [other.written, other.earliest else other.written], consultants)
+    has_say(key, one.answer, [one.written, one.regrouped_under else one.written], consultants)
+      == has_say(
+        key,
+        other.answer,
+        [other.written, other.regrouped_under else other.written],
+        consultants,
+      )
   }
 }

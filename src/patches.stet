@@ -124,7 +124,7 @@ fn submit(
       revision.apply(edit state, edit tx, viewer, name, revised, patch)
     }
 
-    history.share_dates(edit state, viewer, name, patch)
+    history.spread_patch_dates(edit state, viewer, name, patch)
     state.patches.put(viewer.key(name), Private(matter, patch))
     http.json_of(if previous is none { 201 } else { 200 }, summary(name, patch))
   })
@@ -162,7 +162,7 @@ fn withdraw(caller: SignedIn<Text>, request: Request, matter: Str, name: Str) ->
     }
 
     asked = questions.raised_by(dossier.lines_of(withdrawn), [])
-    history.remember(edit state.answers, viewer, asked, withdrawn.written)
+    history.save_past_dates(edit state.answers, viewer, asked, withdrawn.written)
     state.patches.remove(viewer.key(name))
     http.empty(204)
   })

@@ -547,9 +547,9 @@ fn regroup(
       }
 
       if of_all.supports(passage, source_id, answers) {
-        // The source may have other lines. `history.follow_moves` dates the passage's own.
+        // The source may have other lines. `history.spread_saved_dates` dates the passage's own.
         statements = statements_behind(passage, credits)
-        carried = Answered { ..answers[source_id], line_dates: Map(), statements }
+        carried = Answered { ..answers[source_id], past_dates: Map(), statements }
         prove names_statements(passage, carried, sources, answers)
         found.carried.push((passage.id, carried))
       }

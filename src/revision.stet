@@ -53,8 +53,8 @@ pub fn apply(
 
   // 2. Save the old version's dates. This comes before any copying, since a copy takes its source's
   // dates, and answers agree only if those do.
-  history.remember(edit state.answers, viewer, before, previous.written)
-  history.keep_dates(edit state, viewer, name, previous.written, authors)
+  history.save_past_dates(edit state.answers, viewer, before, previous.written)
+  history.save_regrouped_under(edit state, viewer, name, previous.written, authors)
 
   // 3. Copy answers to the passages that moved lines form, and reopen those that they contradict.
   (of_authors, of_material) = keep_answers(edit state, viewer, authors, material)
@@ -68,7 +68,7 @@ pub fn apply(
   // 5. Pass the dates from step 2 along the moved lines. Only now is it settled which questions
   // have an answer to keep them, and for which they have to wait.
   moved = authors.move(name)
-  if moved is some(move) { history.follow_moves(edit state, viewer, move, copied) }
+  if moved is some(move) { history.spread_saved_dates(edit state, viewer, move, copied) }
 
   // 6. Record the regrouping. This comes last, since step 5 takes all that are stored to be earlier
   // ones.
@@ -95,7 +95,7 @@ fn keep_answers(
 
   claim viewer.owns_changes(state.answers, (old state).answers)
   claim viewer.owns_changes(state.disputes, (old state).disputes)
-  claim viewer.owns_changes(state.waiting, (old state).waiting)
+  claim viewer.owns_changes(state.waiting_dates, (old state).waiting_dates)
 
   // An answer that's withdrawn leaves a dispute, and no revision ends one or answers its question.
   claim every id: Text {
@@ -139,11 +139,11 @@ fn keep_answers(
 fn reopen(edit state: State, viewer: Viewer, asked: [Question], ids: [Text]) {
   claim viewer.owns_changes(state.answers, (old state).answers)
   claim viewer.owns_changes(state.disputes, (old state).disputes)
-  claim viewer.owns_changes(state.waiting, (old state).waiting)
+  claim viewer.owns_changes(state.waiting_dates, (old state).waiting_dates)
   claim shows_changes(state.answers, (old state).answers, viewer, ids, [])
   claim adds_disputes(state.disputes, (old state).disputes, viewer, ids)
 
-  history.outlast(state.answers, edit state.waiting, viewer, asked, ids)
+  history.leave_dates_waiting(state.answers, edit state.waiting_dates, viewer, asked, ids)
   save_disputes(edit state.disputes, viewer, ids)
   withdraw_answers(edit state.answers, viewer, ids)
 }

@@ -46,13 +46,13 @@ pub type State {
   // By question id. An answer outlives its patch, since the text may turn up in another.
   pub answers: Rows<Answered> = store.Table(),
   pub carries: Rows<Carry> = store.Table(),
-  pub disputes: Rows<Dispute> = store.Table(),        // by question id
-  pub waiting: Rows<WaitingDates> = store.Table(),    // by question id
-  pub statements: Rows<Statement> = store.Table(),    // by id, so the oldest is first
-  pub withdrawals: Rows<Withdrawal> = store.Table(),  // by the statement's id
+  pub disputes: Rows<Dispute> = store.Table(),            // by question id
+  pub waiting_dates: Rows<WaitingDates> = store.Table(),  // by question id
+  pub statements: Rows<Statement> = store.Table(),        // by id, so the oldest is first
+  pub withdrawals: Rows<Withdrawal> = store.Table(),      // by the statement's id
 }
 
-pub State is store.Tables
+pub State is store.Tables { waiting_dates as "waiting" }
 
 pub const database = saved_state.Database<State>.new()
 
@@ -175,7 +175,7 @@ pub State is saved_state.Stored {
       answers,
       carries,
       disputes,
-      waiting,
+      waiting_dates,
       statements,
       withdrawals,
     } = after
@@ -211,7 +211,7 @@ pub State is saved_state.Stored {
     by_engineer = is_changed_by(:engineer, patches, before.patches, before, tx.user_id)
       and is_changed_by(:engineer, carries, before.carries, before, tx.user_id)
       and is_changed_by(:engineer, disputes, before.disputes, before, tx.user_id)
-      and is_changed_by(:engineer, waiting, before.waiting, before, tx.user_id)
+      and is_changed_by(:engineer, waiting_dates, before.waiting_dates, before, tx.user_id)
     kept_by_engineer = tx.keeps_rule("only a matter's engineers change its patches", by_engineer)
     proved require kept_by_engineer
 

@@ -96,7 +96,7 @@ test "only a matter's engineers change what's remembered of its revisions" {
   dispute = Private("m", Dispute {})
   expect is_allowed(user, state => state.disputes.put(("m", "id"), dispute)) == (user == "ed")
   dates = Private("m", WaitingDates { dates: Map() })
-  expect is_allowed(user, state => state.waiting.put(("m", "id"), dates)) == (user == "ed")
+  expect is_allowed(user, state => state.waiting_dates.put(("m", "id"), dates)) == (user == "ed")
 }
 
 type Record = consultant | permission | term

@@ -82,7 +82,7 @@ fn make(
     }
 
     answered = give_answers(edit state.answers, viewer, id, statement, tallies)
-    history.hand_over(edit state.answers, edit state.waiting, viewer, tallies.keys())
+    history.take_waiting_dates(edit state.answers, edit state.waiting_dates, viewer, tallies.keys())
     state.statements.insert(viewer.key(id), Private(matter, statement))
     open_questions = tallies.count((question, _) => not state.answers.has(viewer.key(question)))
     http.json_of(201, Made { id, answered, open_questions })

@@ -13,7 +13,7 @@ proof fn settled_is_let_go(known: Dossier, firsts: FirstDates, entry: Entry, que
   first = firsts[question.id]
   checked = periods(entry, answered, firsts.get(question.id))
   prove every dates in checked { is_permitted(known, answered.answer, dates, entry) }
-  prove every dates in answered.former_dates(first) {
+  prove every dates in answered.past_dates_before(first) {
     is_permitted(known, answered.answer, dates, entry)
   }
 
@@ -21,9 +21,9 @@ proof fn settled_is_let_go(known: Dossier, firsts: FirstDates, entry: Entry, que
     if is_earliest(other, question.id, known.entries) { other.written == first }
   }
 
-  prove every _, dates in answered.line_dates {
+  prove every _, dates in answered.past_dates {
     if came_first(dates, question.id, answered, known.entries) {
-      answered.former_dates(first).has(dates)
+      answered.past_dates_before(first).has(dates)
     }
   }
 }
