@@ -193,7 +193,7 @@ fn Topic.tally_question(self, question: Question, lines: [Line], edit tally: Tal
     tally.add(@own)
     for (_, word) in @exceptions { tally.add(word) }
   } else if question.kind is :term or lines[question.line - 1].kind is not :added {
-    tally.add(none)  // Text in another diff format is among the headers.
+    tally.add(none)  // Text in another diff format is outside the hunks.
   } else {
     for line in lines_in(question, lines) { @tally_line(line, edit tally) }
   }

@@ -3,10 +3,11 @@
 import codec
 import ./patch_text { Line }
 
-// Text outside the hunks, on the lines `from` to `to`. `raw` is those as the patch has them, and
-// `text` is what git restores. `loose` undoes all that looks like an escape, even where git
-// wouldn't.
-pub data Header {
+// Folded or escaped text outside the hunks, on the lines `from` to `to`. It's a mail header if
+// `is_mail`, and otherwise a line such as one that names a file. `raw` is the lines as the patch
+// has them, and `text` is what git restores. `loose` undoes all that looks like an escape, even
+// where git wouldn't.
+pub data Escaped {
   from: Int,
   to: Int,
   is_mail: Bool,
@@ -16,7 +17,7 @@ pub data Header {
   loose: Text,
 }
 
-pub fn Header.is_mail_with(self, line: Line) -> Bool { @is_mail and @from <= line.number <= @to }
+pub fn Escaped.is_mail_with(self, line: Line) -> Bool { @is_mail and @from <= line.number <= @to }
 
 // Reads a file name's "\303" or a mail header's "=C3", as the byte and the size of its escape.
 fn read_escape(bytes: [u8]) -> (u8, Int)? {
@@ -151,7 +152,7 @@ data Folded { line: Int, written: List<Text>, is_mail: Bool }
 fn folded(lines: [Line]) -> List<Folded> {
   var found = List<Folded>(), is_in_head = true
   for at, line in lines {
-    if line.kind is not :header { continue }
+    if line.kind is not :outside { continue }
     text = line.text
     if not found.is_empty() {
       edit last = found[found.size - 1]
@@ -161,7 +162,7 @@ fn folded(lines: [Line]) -> List<Folded> {
       }
     }
 
-    heads_hunk = lines.get(at + 1) is some(next) and next.kind is not :header
+    heads_hunk = lines.get(at + 1) is some(next) and next.kind is not :outside
     is_mail = not heads_hunk
       and field_name(text) is not none
       and (is_in_head or is_field(text, "from") or is_field(text, "subject"))
@@ -172,22 +173,22 @@ fn folded(lines: [Line]) -> List<Folded> {
   found
 }
 
-// Returns the headers that read differently once they're restored.
-pub fn restored(lines: [Line]) -> List<Header> {
+// Returns each text that reads differently once it's restored.
+pub fn restored(lines: [Line]) -> List<Escaped> {
   folded(lines).filter_map(it => {
     Folded { line, written, is_mail } = it
     raw = written.join("")
     (text, loose) = (if is_mail { decode(written) } else { unquote(raw) }, unescape_loosely(raw))
     if text == written[0] and loose == written[0] { return none }
     was_read_whole = written[1..].all(next => continues_loosely(next))
-    Header { from: line, to: line + written.size - 1, is_mail, was_read_whole, raw, text, loose }
+    Escaped { from: line, to: line + written.size - 1, is_mail, was_read_whole, raw, text, loose }
   })
 }
 
 // Returns the line of the first mail header in a character set that can't be searched for terms.
-pub fn unreadable_header(lines: [Line]) -> Int? {
-  headers = folded(lines)
-  headers.first_where(
+pub fn unreadable_mail_header(lines: [Line]) -> Int? {
+  groups = folded(lines)
+  groups.first_where(
     it => it.is_mail and pieces(it.written).any(piece => piece.charset is :other)
   )?.line
 }

@@ -2,8 +2,8 @@
 //
 // The reader is strict, since a line that it misread would be published without a question.
 
-// A header is any line outside a hunk's body, such as a file name or the commit message.
-pub type LineKind = added | removed | context | header
+// `outside` is any line that's outside a hunk's body, such as a file name or the commit message.
+pub type LineKind = added | removed | context | outside
 
 // `text` leaves out the mark that starts a hunk's line, and the ranges in a hunk's header. `number`
 // counts the patch's own lines, from 1.
@@ -42,7 +42,7 @@ fn Remaining.count_off(edit self, raw: Str) -> (LineKind, Str)? {
     return (:context, raw.trim_prefix(" "))
   }
 
-  if raw.starts_with("\\") { (:header, raw) } else { none }  // "\ No newline at end of file"
+  if raw.starts_with("\\") { (:outside, raw) } else { none }  // "\ No newline at end of file"
 }
 
 // Reads "12,3" as 3, and "12" as 1.
@@ -94,7 +94,7 @@ pub spec fn Line.is_read_from(self, raw: Str) -> Bool {
     :added => raw == "+" + @text
     :removed => raw == "-" + @text
     :context => raw == " " + @text or (raw.is_empty() and @text.is_empty())
-    :header => raw == @text or is_heading_of(raw, @text)
+    :outside => raw == @text or is_heading_of(raw, @text)
   }
 }
 
@@ -126,11 +126,11 @@ pub fn parse(text: Str) -> List<Line> {
       and every at, line in result { line.number == at + 1 and line.is_read_from(raws[at]) }
   }
 
-  // Each hunk has just the lines that its header counts, so none of them is taken for a header.
+  // Each hunk has just the lines that its header counts, so none is taken to be outside it.
   claim if succeeds { ends_outside_hunk(raws, result) }
   claim if succeeds {
     every at, line in result {
-      if line.kind is :header and not raws[at].starts_with("\\") {
+      if line.kind is :outside and not raws[at].starts_with("\\") {
         ends_outside_hunk(raws[..at], result[..at])
       }
     }
@@ -147,14 +147,14 @@ pub fn parse(text: Str) -> List<Line> {
   }
 
   var lines = List<Line>(), remaining = Remaining {}, has_changes = false
-  var file: Str = "", previous_header: Str = ""
+  var file: Str = "", previous_outside: Str = ""
   for index, raw in text.lines() {
     invariant lines.size == index
     invariant every at, line in lines { line.number == at + 1 and line.is_read_from(raws[at]) }
     invariant remaining.old_lines == old_lines_owed(raws[..index], lines)
     invariant remaining.new_lines == new_lines_owed(raws[..index], lines)
     invariant every at, line in lines {
-      if line.kind is :header and not raws[at].starts_with("\\") {
+      if line.kind is :outside and not raws[at].starts_with("\\") {
         ends_outside_hunk(raws[..at], lines[..at])
       }
     }
@@ -188,14 +188,14 @@ pub fn parse(text: Str) -> List<Line> {
     } else if raw.starts_with("diff --git ") {
       file = ""
       has_changes = true  // A rename or a change of mode has no hunk.
-    } else if read_file_name(previous_header, raw) is some(name) {
+    } else if read_file_name(previous_outside, raw) is some(name) {
       file = name
     } else if raw.starts_with("+") and (has_changes or not file.is_empty()) {
       fail Malformed { fault: :wrong_count, line: number }
     }
 
-    lines.push(Line { kind: :header, text: shown, file: "", number })
-    previous_header = raw
+    lines.push(Line { kind: :outside, text: shown, file: "", number })
+    previous_outside = raw
   }
 
   if not remaining.is_done() { fail Malformed { fault: :wrong_count, line: lines.size } }
@@ -281,10 +281,10 @@ pub fn passages(lines: [Line]) -> List<Passage> {
 const indent = ascii_set(" \tX>")
 const range_bytes = ascii_set("0123456789,")
 
-// Whether this header starts a hunk that `parse` doesn't read: an indented one, or one of a context
+// Whether this line starts a hunk that `parse` doesn't read: an indented one, or one of a context
 // diff ("*** 1,2 ****"), a normal diff ("1,2c3") or an ed script ("1a").
-fn starts_foreign_hunk(header: Str) -> Bool {
-  text = header.trim_chars(indent)
+fn starts_foreign_hunk(line: Str) -> Bool {
+  text = line.trim_chars(indent)
   if text.starts_with("@@ -") { return true }
   if text.strip_prefix("*** ") is some(range) { return range.get(0) is some('0'..='9') }
   text.get(0) is some('0'..='9') and text.trim_chars(range_bytes) is "a" | "c" | "d"
@@ -293,8 +293,8 @@ fn starts_foreign_hunk(header: Str) -> Bool {
 // Returns the text outside the hunks, from where it starts to look like another kind of diff. Git
 // ignores such a change, but patch applies it. Where it ends isn't worked out, to be safe.
 pub fn foreign_change(lines: [Line]) -> Passage? {
-  headers = lines.filter(line => line.kind is :header)
-  start = try headers.find_where(line => starts_foreign_hunk(line.text))
-  text = headers[start..].map(line => line.text).join("\n")
-  Passage { text, file: "", line: headers[start].number }
+  outside = lines.filter(line => line.kind is :outside)
+  start = try outside.find_where(line => starts_foreign_hunk(line.text))
+  text = outside[start..].map(line => line.text).join("\n")
+  Passage { text, file: "", line: outside[start].number }
 }

@@ -45,7 +45,7 @@ test "a blank line ends a passage" {
 
 const top = "--- a/f\n+++ b/f\n"
 
-test "a hunk's line that looks like a header is still a change" {
+test "a hunk's line that looks like a file's name is still a change" {
   text = "{top}@@ -1 +1,2 @@\n--- old\n+++ new\n+@@ -1 +1 @@\n"
   expect texts_of(text, :added) == ["++ new", "@@ -1 +1 @@"]
   expect texts_of(text, :removed) == ["-- old"]

@@ -82,7 +82,7 @@ fn Submission.to_patch(self) -> Patch {
     "a patch has at most {max_patch_lines} lines",
     code: "bad_patch",
   )
-  if escapes.unreadable_header(lines) is some(line) {
+  if escapes.unreadable_mail_header(lines) is some(line) {
     fail error.bad_request(
       "line {line} of the patch: a mail header has to be in UTF-8 or ISO-8859-1",
       code: "bad_patch",

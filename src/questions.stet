@@ -5,7 +5,7 @@
 import codec
 import json { Json }
 import sha256
-import ./escapes { Header }
+import ./escapes { Escaped }
 import ./patch_text { Line, Passage }
 import ./renames
 import ./terms { Pattern }
@@ -175,14 +175,14 @@ spec fn asks_about_line(questions: [Question], line: Line, patterns: [Pattern]) 
   }
 }
 
-// The terms that a header has as it's restored, as it's written, and as it's read loosely.
+// The terms that escaped text has as it's restored, as it's written, and as it's read loosely.
 pub data Findings { restored: List<Text>, in_sight: List<Text>, loose: List<Text> }
 
-pub fn search(header: Header, patterns: [Pattern]) -> Findings {
-  claim result.restored == terms.found_in(header.text, patterns)
-  claim result.in_sight == terms.found_in(header.raw, patterns)
+pub fn search(escaped: Escaped, patterns: [Pattern]) -> Findings {
+  claim result.restored == terms.found_in(escaped.text, patterns)
+  claim result.in_sight == terms.found_in(escaped.raw, patterns)
 
-  Header { raw, text, loose, .. } = header
+  Escaped { raw, text, loose, .. } = escaped
   restored = terms.found_in(text, patterns)
   Findings {
     restored,
@@ -200,85 +200,89 @@ fn includes(found: [Text], others: [Text]) -> Bool {
 
 // If earlier builds asked about the whole header and all of its terms, it keeps the id that they
 // gave.
-pub fn header_question_id(header: Header, found: Findings) -> Text {
+pub fn escaped_question_id(escaped: Escaped, found: Findings) -> Text {
   Findings { restored, in_sight, loose } = found
-  if header.was_read_whole and includes(loose, restored) and not includes(in_sight, loose) {
-    term_question_id(header.loose, loose)
-  } else if header.from == header.to and includes(in_sight, restored) {
-    term_question_id(header.raw, in_sight)
+  if escaped.was_read_whole and includes(loose, restored) and not includes(in_sight, loose) {
+    term_question_id(escaped.loose, loose)
+  } else if escaped.from == escaped.to and includes(in_sight, restored) {
+    term_question_id(escaped.raw, in_sight)
   } else {
-    term_question_id(header.text, restored)
+    term_question_id(escaped.text, restored)
   }
 }
 
 // A file name is only asked about as it's written, unless its escapes hide a term.
-pub spec fn needs_question(header: Header, found: Findings) -> Bool {
-  any term in found.restored { header.is_mail or not found.in_sight.has(term) }
+pub spec fn needs_question(escaped: Escaped, found: Findings) -> Bool {
+  any term in found.restored { escaped.is_mail or not found.in_sight.has(term) }
 }
 
-spec fn asks_about_header(questions: [Question], header: Header, found: Findings) -> Bool {
-  if needs_question(header, found) {
+spec fn asks_about_escaped(questions: [Question], escaped: Escaped, found: Findings) -> Bool {
+  if needs_question(escaped, found) {
     any question in questions {
       question.kind is :term
-        and question.text == header.text
-        and question.id == header_question_id(header, found)
+        and question.text == escaped.text
+        and question.id == escaped_question_id(escaped, found)
     }
   }
 }
 
-fn about_header(header: Header, found: Findings) -> List<Question> {
-  claim asks_about_header(result, header, found)
+fn about_escaped(escaped: Escaped, found: Findings) -> List<Question> {
+  claim asks_about_escaped(result, escaped, found)
 
   var questions = List<Question>()
   if not found.restored.is_empty()
-      and (header.is_mail or not includes(found.in_sight, found.restored)) {
-    id = header_question_id(header, found)
-    questions.push(Question { id, kind: :term, text: header.text, file: "", line: header.from })
+      and (escaped.is_mail or not includes(found.in_sight, found.restored)) {
+    id = escaped_question_id(escaped, found)
+    questions.push(Question { id, kind: :term, text: escaped.text, file: "", line: escaped.from })
   }
 
   if not includes(found.in_sight + found.restored, found.loose) {
-    id = term_question_id(header.loose, found.loose)
-    questions.push(Question { id, kind: :term, text: header.loose, file: "", line: header.from })
+    id = term_question_id(escaped.loose, found.loose)
+    questions.push(Question { id, kind: :term, text: escaped.loose, file: "", line: escaped.from })
   }
 
   questions
 }
 
-spec fn asks_about_headers(questions: [Question], headers: [Header], patterns: [Pattern]) -> Bool {
-  every header in headers {
-    asks_about_header(questions, header, search(header, patterns))
+spec fn asks_about_each_escaped(
+  questions: [Question],
+  all_escaped: [Escaped],
+  patterns: [Pattern],
+) -> Bool {
+  every escaped in all_escaped {
+    asks_about_escaped(questions, escaped, search(escaped, patterns))
   }
 }
 
-fn about_headers(headers: [Header], findings: [Findings]) -> List<Question> {
-  require findings.size == headers.size
+fn about_each_escaped(all_escaped: [Escaped], findings: [Findings]) -> List<Question> {
+  require findings.size == all_escaped.size
 
-  claim every at, header in headers { asks_about_header(result, header, findings[at]) }
+  claim every at, escaped in all_escaped { asks_about_escaped(result, escaped, findings[at]) }
 
   var questions = List<Question>()
-  for at, header in headers { questions.append(about_header(header, findings[at])) }
+  for at, escaped in all_escaped { questions.append(about_escaped(escaped, findings[at])) }
 
   questions
 }
 
 // Whether the line is part of a mail header that has all of its terms once it's restored.
-pub spec fn is_shown_whole(line: Line, headers: [Header], patterns: [Pattern]) -> Bool {
-  any header in headers {
-    header.is_mail_with(line)
-      and includes(search(header, patterns).restored, terms.found_in(line.text, patterns))
+pub spec fn is_shown_whole(line: Line, all_escaped: [Escaped], patterns: [Pattern]) -> Bool {
+  any escaped in all_escaped {
+    escaped.is_mail_with(line)
+      and includes(search(escaped, patterns).restored, terms.found_in(line.text, patterns))
   }
 }
 
 spec fn asks_about_lines(
   questions: [Question],
   lines: [Line],
-  headers: [Header],
+  all_escaped: [Escaped],
   patterns: [Pattern],
 ) -> Bool {
   every line in lines {
     every pattern in patterns {
       if pattern.is_in(line.text) {
-        asks_about_line(questions, line, patterns) or is_shown_whole(line, headers, patterns)
+        asks_about_line(questions, line, patterns) or is_shown_whole(line, all_escaped, patterns)
       }
     }
   }
@@ -286,22 +290,22 @@ spec fn asks_about_lines(
 
 fn about_lines(
   lines: [Line],
-  headers: [Header],
+  all_escaped: [Escaped],
   findings: [Findings],
   patterns: [Pattern],
 ) -> List<Question> {
-  proved require findings.size == headers.size,
-    every at, header in headers { findings[at] == search(header, patterns) }
+  proved require findings.size == all_escaped.size,
+    every at, escaped in all_escaped { findings[at] == search(escaped, patterns) }
 
-  claim asks_about_lines(result, lines, headers, patterns)
+  claim asks_about_lines(result, lines, all_escaped, patterns)
 
   var questions = List<Question>()
   for at, line in lines {
-    invariant asks_about_lines(questions, lines[..at], headers, patterns)
+    invariant asks_about_lines(questions, lines[..at], all_escaped, patterns)
 
     found = terms.found_in(line.text, patterns)
     if found.is_empty() { continue }
-    if headers.find_where(header => header.is_mail_with(line)) is some(n)
+    if all_escaped.find_where(escaped => escaped.is_mail_with(line)) is some(n)
         and includes(findings[n].restored, found) {
       continue
     }
@@ -320,20 +324,20 @@ fn about_lines(
 
 pub spec fn asks_about_terms(questions: [Question], lines: [Line], patterns: [Pattern]) -> Bool {
   asks_about_lines(questions, lines, escapes.restored(lines), patterns)
-    and asks_about_headers(questions, escapes.restored(lines), patterns)
+    and asks_about_each_escaped(questions, escapes.restored(lines), patterns)
 }
 
 fn about_terms(lines: [Line], patterns: [Pattern]) -> List<Question> {
   claim asks_about_terms(result, lines, patterns)
 
-  headers = escapes.restored(lines)
-  findings = headers.map(header => search(header, patterns))
-  about_lines(lines, headers, findings, patterns) + about_headers(headers, findings)
+  all_escaped = escapes.restored(lines)
+  findings = all_escaped.map(escaped => search(escaped, patterns))
+  about_lines(lines, all_escaped, findings, patterns) + about_each_escaped(all_escaped, findings)
 }
 
 fn about_mail(lines: [Line], patterns: [Pattern]) -> List<Question> {
-  headers = escapes.restored(lines).filter(header => header.is_mail)
-  headers.flat_map(header => about_header(header, search(header, patterns)))
+  all_escaped = escapes.restored(lines).filter(escaped => escaped.is_mail)
+  all_escaped.flat_map(escaped => about_escaped(escaped, search(escaped, patterns)))
 }
 
 // Returns the ids that stay the same though a revision changes their mail headers. One that's kept

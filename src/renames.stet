@@ -1,14 +1,14 @@
 // Finds the files that a patch renames. Only a `diff --git` can rename one, and git does so
-// whenever the old and new names differ, with or without its `rename` headers.
+// whenever the old and new names differ, with or without its `rename` lines.
 import ./patch_text { Line }
 
 const file_start = "diff --git "
 
-// Returns the rest of the first header that starts this way.
-fn value_of(headers: [Line], start: Str) -> Str? {
-  from headers
+// Returns the rest of the first line that starts this way.
+fn value_of(details: [Line], start: Str) -> Str? {
+  from details
 
-  (try headers.first_where(line => line.text.starts_with(start))).text.strip_prefix(start)
+  (try details.first_where(line => line.text.starts_with(start))).text.strip_prefix(start)
 }
 
 // Reads "a/x" as x, without any quotes around it or time after it.
@@ -18,8 +18,8 @@ fn unprefixed(name: Str) -> Str {
 }
 
 // Returns the names in a file's `---` and `+++` lines, or else the two halves of `both`.
-fn old_and_new_names(both: Str, headers: [Line]) -> (Text, Text) {
-  if value_of(headers, "--- ") is some(from) and value_of(headers, "+++ ") is some(to) {
+fn old_and_new_names(both: Str, details: [Line]) -> (Text, Text) {
+  if value_of(details, "--- ") is some(from) and value_of(details, "+++ ") is some(to) {
     return (unprefixed(from), unprefixed(to))
   }
 
@@ -28,14 +28,15 @@ fn old_and_new_names(both: Str, headers: [Line]) -> (Text, Text) {
   (unprefixed(words[..half].join(" ")), unprefixed(words[half..].join(" ")))
 }
 
-// `both` is the rest of a file's `diff --git` line, and `headers` are those that follow it.
-fn read_rename(both: Str, headers: [Line]) -> Text? {
-  from = value_of(headers, "rename from ") else value_of(headers, "rename old ")
-  to = value_of(headers, "rename to ") else value_of(headers, "rename new ")
-  (old_name, new_name) = old_and_new_names(both, headers)
+// `both` is the rest of a file's `diff --git` line, and `details` are the lines between it and a
+// hunk.
+fn read_rename(both: Str, details: [Line]) -> Text? {
+  from = value_of(details, "rename from ") else value_of(details, "rename old ")
+  to = value_of(details, "rename to ") else value_of(details, "rename new ")
+  (old_name, new_name) = old_and_new_names(both, details)
   if from is none and to is none {
     if old_name == new_name or old_name == "/dev/null" or new_name == "/dev/null" { return none }
-    if ["copy from ", "copy to "].all(start => value_of(headers, start) is not none) { return none }
+    if ["copy from ", "copy to "].all(start => value_of(details, start) is not none) { return none }
   }
 
   "rename from {from else old_name}\nrename to {to else new_name}"
@@ -45,10 +46,10 @@ fn read_rename(both: Str, headers: [Line]) -> Text? {
 pub fn found_in(lines: [Line]) -> List<Text> {
   var found = List<Text>()
   for at, line in lines {
-    if line.kind is not :header { continue }
+    if line.kind is not :outside { continue }
     both = line.text.strip_prefix(file_start) else continue
     rest = lines[at + 1..]
-    end = rest.find_where(next => next.kind is not :header or next.text.starts_with(file_start))
+    end = rest.find_where(next => next.kind is not :outside or next.text.starts_with(file_start))
     if read_rename(both, rest[..end else rest.size]) is some(rename) { found.push(rename) }
   }
 

@@ -4,7 +4,7 @@ const hunk = "@@ -0,0 +1 @@\n+x\n"
 
 fn renamed(text: Str) -> List<Text> { found_in(patch_text.parse(text)) }
 
-test "a rename is found however its headers give the two names" {
+test "a rename is found however its lines give the two names" {
   text = each(
     "diff --git a/old.c b/new.c\nrename from old.c\nrename to new.c\n",
     "diff --git a/old.c b/new.c\r\nrename from old.c\r\nrename to new.c\r\n",

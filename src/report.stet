@@ -134,17 +134,17 @@ spec fn has_terms_answered(
 }
 
 // The same for each mail header and file name, as git restores it.
-spec fn has_headers_answered(
+spec fn has_escaped_answered(
   viewer: Viewer,
   state: State,
   lines: [Line],
   patterns: [Pattern],
 ) -> Bool {
-  every header in escapes.restored(lines) {
-    if questions.needs_question(header, questions.search(header, patterns)) {
+  every escaped in escapes.restored(lines) {
+    if questions.needs_question(escaped, questions.search(escaped, patterns)) {
       viewer.stored(
         state.answers,
-        questions.header_question_id(header, questions.search(header, patterns)),
+        questions.escaped_question_id(escaped, questions.search(escaped, patterns)),
       )?.answer == :harmless
     }
   }
@@ -192,7 +192,7 @@ pub proof fn releasable_is_answered_for(
   }
 
   claim has_terms_answered(viewer, state, dossier.lines_of(patch), known.patterns)
-  claim has_headers_answered(viewer, state, dossier.lines_of(patch), known.patterns)
+  claim has_escaped_answered(viewer, state, dossier.lines_of(patch), known.patterns)
   claim has_passages_answered(viewer, state, dossier.lines_of(patch))
   claim has_change_answered(viewer, state, dossier.lines_of(patch))
 

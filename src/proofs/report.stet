@@ -20,5 +20,5 @@ proof fn terms_are_answered(
   }
 
   claim has_terms_answered(viewer, state, lines, patterns)
-  claim has_headers_answered(viewer, state, lines, patterns)
+  claim has_escaped_answered(viewer, state, lines, patterns)
 }
