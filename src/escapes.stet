@@ -11,7 +11,7 @@ pub data Escaped {
   from: Int,
   to: Int,
   is_mail: Bool,
-  was_read_whole: Bool,  // by earlier builds, which only unfolded UTF-8
+  continuations: List<Text>,  // its lines after the first
   raw: Text,
   text: Text,
   loose: Text,
@@ -133,7 +133,7 @@ fn unescape_loosely(raw: Str) -> Text {
   unescape(joined, bytes => read_escape(bytes)).utf8_lossy()
 }
 
-fn continues_loosely(line: Str) -> Bool { line.starts_with(" {word_start}") }
+pub fn continues_loosely(line: Str) -> Bool { line.starts_with(" {word_start}") }
 
 // Reads "Subject: Fix" as "Subject".
 fn field_name(line: Str) -> Str? {
@@ -180,8 +180,15 @@ pub fn restored(lines: [Line]) -> List<Escaped> {
     raw = written.join("")
     (text, loose) = (if is_mail { decode(written) } else { unquote(raw) }, unescape_loosely(raw))
     if text == written[0] and loose == written[0] { return none }
-    was_read_whole = written[1..].all(next => continues_loosely(next))
-    Escaped { from: line, to: line + written.size - 1, is_mail, was_read_whole, raw, text, loose }
+    Escaped {
+      from: line,
+      to: line + written.size - 1,
+      is_mail,
+      continuations: written[1..],
+      raw,
+      text,
+      loose,
+    }
   })
 }
 

@@ -1,11 +1,13 @@
 // The questions that a patch raises.
 //
 // A question's id is a hash of what it asks, and not of where the text is. So an answer serves
-// every identical passage, follows text that moves, and doesn't follow text that changes.
+// every identical passage, follows text that moves, and doesn't follow text that changes. Some
+// questions keep an id that earlier builds gave them, and old_ids.stet has those.
 import codec
 import json { Json }
 import sha256
 import ./escapes { Escaped }
+import ./old_ids
 import ./patch_text { Line, Passage }
 import ./renames
 import ./terms { Pattern }
@@ -85,39 +87,16 @@ fn removed_lines(lines: [Line]) -> List<Text> {
   lines.filter(line => line.kind is :removed).map(line => line.text)
 }
 
-fn any_starts(texts: [Text], start: Str) -> Bool { texts.any(text => text.starts_with(start)) }
-
-// Whether these look more like all the lines of a patch that adds and removes no text than like
-// lines that one removes. Reading a patch drops its hunks' ranges, which a deleted patch file still
-// has.
-fn look_like_headers(texts: [Text]) -> Bool {
-  (any_starts(texts, "diff --git ") or (any_starts(texts, "--- ") and any_starts(texts, "+++ ")))
-    and not any_starts(texts, "@@ -")
-    and not texts.any(text => patch_text.is_binary(text))
-}
-
-// The id covers all that the patch removes, renames and adds, in any order. Earlier builds saved
-// answers under plain lists of lines, both for a patch that only removes those and for one that's
-// only those. Each list still serves whichever it looks like. The other subjects start with two
-// lines that are out of order, so they can't equal one.
+// The id covers all that the patch removes, renames and adds, in any order.
 pub fn change_id(lines: [Line]) -> Text {
-  removed = removed_lines(lines)
+  if old_ids.of_change_without_text(lines) is some(id) { return id }
   var added = lines.filter(line => line.is_added_text()).map(line => "+{line.text}")
-  if removed.is_empty() and added.is_empty() {
-    all = lines.map(line => "{line.text}").sorted()
-    heading = if look_like_headers(all) { "" } else { "headers\n\n" }
-    return question_id(:change, heading + all.join("\n"))
-  }
-
   if patch_text.foreign_change(lines) is some(passage) {
     added.append(passage.text.split('\n').map(line => "+{line}"))
   }
 
-  others = added + renames.found_in(lines)
-  if others.is_empty() and not look_like_headers(removed) {
-    return question_id(:change, removed.sorted().join("\n"))
-  }
-
+  (removed, others) = (removed_lines(lines), added + renames.found_in(lines))
+  if others.is_empty() and old_ids.of_removal(removed) is some(id) { return id }
   effects = removed.map(line => "-{line}") + others
   question_id(:change, "effects\n\n{effects.sorted().join("\n")}")
 }
@@ -144,22 +123,6 @@ fn about_change(lines: [Line], has_passages: Bool) -> Question? {
   }
 
   Question { id: change_id(lines), kind: :change, text: shown.join("\n"), file: "", line: 1 }
-}
-
-// Returns the patch's renames in a fixed order, or none unless they're all that it does.
-fn only_renames(lines: [Line]) -> List<Text>? {
-  if lines.any(line => line.kind is :removed or line.is_added_text()) { return none }
-  found = renames.found_in(lines)
-  if found.is_empty() or patch_text.foreign_change(lines) is not none { return none }
-  found.sorted()
-}
-
-// Returns the kind of question about authors whose answers a revision may have to carry over.
-// That's `change` for a patch that only renames, and still renames the same, since its id covers
-// its headers.
-pub fn kind_to_carry(before: [Line], after: [Line]) -> Kind {
-  renamed = only_renames(before) else return :origin
-  if only_renames(after) == renamed { :change } else { :origin }
 }
 
 // The id covers the terms too, so a line is asked about again if it has a newly listed one.
@@ -191,24 +154,15 @@ pub fn search(escaped: Escaped, patterns: [Pattern]) -> Findings {
   }
 }
 
-fn includes(found: [Text], others: [Text]) -> Bool {
+pub fn includes(found: [Text], others: [Text]) -> Bool {
   claim result == every term in others { found.has(term) }
 
   known = Set.of(found)
   others.all(term => known.has(term))
 }
 
-// If earlier builds asked about the whole header and all of its terms, it keeps the id that they
-// gave.
 pub fn escaped_question_id(escaped: Escaped, found: Findings) -> Text {
-  Findings { restored, in_sight, loose } = found
-  if escaped.was_read_whole and includes(loose, restored) and not includes(in_sight, loose) {
-    term_question_id(escaped.loose, loose)
-  } else if escaped.from == escaped.to and includes(in_sight, restored) {
-    term_question_id(escaped.raw, in_sight)
-  } else {
-    term_question_id(escaped.text, restored)
-  }
+  old_ids.of_escaped(escaped, found) else term_question_id(escaped.text, found.restored)
 }
 
 // A file name is only asked about as it's written, unless its escapes hide a term.
@@ -335,19 +289,9 @@ fn about_terms(lines: [Line], patterns: [Pattern]) -> List<Question> {
   about_lines(lines, all_escaped, findings, patterns) + about_each_escaped(all_escaped, findings)
 }
 
-fn about_mail(lines: [Line], patterns: [Pattern]) -> List<Question> {
+pub fn about_mail_headers(lines: [Line], patterns: [Pattern]) -> List<Question> {
   all_escaped = escapes.restored(lines).filter(escaped => escaped.is_mail)
   all_escaped.flat_map(escaped => about_escaped(escaped, search(escaped, patterns)))
-}
-
-// Returns the ids that stay the same though a revision changes their mail headers. One that's kept
-// from earlier builds doesn't tell ISO-8859-1's accented letters apart.
-pub fn reworded(before: [Line], after: [Line], patterns: [Pattern]) -> List<Text> {
-  earlier = about_mail(before, patterns)
-  (ids, texts) = (Set.of(earlier.map(it => it.id)), Set.of(earlier.map(it => it.text)))
-  about_mail(after, patterns)
-    .filter(it => ids.has(it.id) and not texts.has(it.text))
-    .map(it => it.id)
 }
 
 // Text that's in the patch twice raises the same question twice.

@@ -7,6 +7,7 @@ import ./carries { Carry }
 import ./dossier
 import ./facts { Answered, Dispute, Patch }
 import ./history
+import ./old_ids
 import ./questions { Kind, Question, is_asked }
 import ./regrouping { Changes, Regrouping }
 import ./set_apart
@@ -29,8 +30,8 @@ fn Revision.new(previous: Patch, patch: Patch, patterns: [Pattern]) -> Revision 
   Revision {
     before: questions.raised_by(old_lines, []),
     after: questions.raised_by(new_lines, []),
-    about_authors: questions.kind_to_carry(old_lines, new_lines),
-    reworded: questions.reworded(old_lines, new_lines, patterns),
+    about_authors: old_ids.kind_to_carry(old_lines, new_lines),
+    reworded: old_ids.reworded(old_lines, new_lines, patterns),
   }
 }
 
