@@ -1,5 +1,5 @@
 // All that's known about a matter at one moment, as plain values for the rules to work on.
-import ./facts { Answer, Answered, Consultant, Patch, Period, Permission }
+import ./facts { Answer, Answered, Choice, Consultant, Patch, Period, Permission }
 import ./ordering { Node }
 import ./patch_text { Line }
 import ./questions { Kind, Question }
@@ -43,12 +43,17 @@ pub fn examine(name: Str, patch: Patch, patterns: [Pattern]) -> Entry {
   }
 }
 
-pub table suits(kind: Kind, answer: Answer) -> Bool {
-  :origin or :change | :own_time(_) or :for_client(_) or :unknown => true
-  :copying           | :original or :copied(_) or :unknown => true
-  :term              | :harmless or :confidential          => true
-  _                  | _                                   => false
+// Each kind of question's choices, both for showing them and for checking an answer.
+table offers(kind: Kind, choice: Choice) -> Bool {
+  :origin or :change | :own_time or :for_client or :unknown => true
+  :copying           | :original or :copied or :unknown     => true
+  :term              | :harmless or :confidential           => true
+  _                  | _                                    => false
 }
+
+pub fn choices(kind: Kind) -> List<Choice> { Choice.all.filter(choice => offers(kind, choice)) }
+
+pub fn suits(kind: Kind, answer: Answer) -> Bool { offers(kind, answer.choice()) }
 
 pub fn Dossier.entry(self, name: Str) -> read Entry {
   claim result.name == name and any entry in @entries { identical(entry, result) }

@@ -98,6 +98,22 @@ pub type Answer =
 
 pub Answer is Json { tag = :member("type") }
 
+// An answer's `type`, without the parties that it names.
+pub type Choice = own_time | for_client | original | copied | unknown | harmless | confidential
+pub Choice is Json
+
+pub fn Answer.choice(self) -> Choice {
+  match self {
+    :own_time(_) => :own_time
+    :for_client(_) => :for_client
+    :original => :original
+    :copied(_) => :copied
+    :unknown => :unknown
+    :harmless => :harmless
+    :confidential => :confidential
+  }
+}
+
 // What a statement says to one kind of question. In JSON it's an answer, or "ask" to say nothing.
 pub type Said = answer(Answer) | nothing(Ask)
 pub type Ask = ask

@@ -11,7 +11,7 @@ import ./carries
 import ./clearance { FirstDates }
 import ./copies
 import ./dossier { Dossier, Entry }
-import ./facts { Answer, Answered, Note, Period }
+import ./facts { Answer, Answered, Choice, Note, Period }
 import ./history
 import ./questions { Kind, Question }
 import ./state { database, State }
@@ -49,7 +49,7 @@ data QuestionView is Json {
   id: Text,
   kind: Kind,
   prompt: Text,
-  choices: List<Text>,
+  choices: List<Choice>,
   patch: Text,
   written: Period,
   file: Text,
@@ -60,14 +60,6 @@ data QuestionView is Json {
 }
 
 data QuestionPage is Json { total: Int, questions: List<QuestionView> }
-
-fn choices(kind: Kind) -> List<Text> {
-  match kind {
-    :origin | :change => ["own_time", "for_client", "unknown"]
-    :copying => ["original", "copied", "unknown"]
-    :term => ["harmless", "confidential"]
-  }
-}
 
 // `first` is the dates of the earliest patch that has the text now.
 fn earliest_shown(answered: Answered, first: Period) -> Period? {
@@ -93,7 +85,7 @@ fn view(known: Dossier, firsts: FirstDates, entry: Entry, question: Question) ->
     id,
     kind,
     prompt: "{kind.prompt}",
-    choices: choices(kind),
+    choices: dossier.choices(kind),
     patch: entry.name,
     written: entry.written,
     file,

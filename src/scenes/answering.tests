@@ -8,7 +8,7 @@ import ../questions
 import ../samples { diff, removal }
 import ../terms { Pattern }
 import ./client {
-  ShownDates, Team, april, august_1, by_ann, by_bo, for_acme, march_1, matter_with_ann,
+  ShownDates, Team, april, august_1, bo_for_acme, by_ann, by_bo, for_acme, march_1, matter_with_ann,
   matter_with_ann_and_bo, on, open_matter, with_server,
 }
 import ./drawn { Letters, Month, Name, scattered }
@@ -97,6 +97,37 @@ test "an answer has to suit a question that's asked now, and counsel can withdra
 
     _ = team.submit("fix", diff(["b"]))
     expect team.answer("fix", id, by_ann).text_at("error") == "stale_question"
+  })
+}
+
+test "each kind of question lists its choices, and takes just those" with scenarios {
+  with_server(() => {
+    team = matter_with_falcon(removal(["old();"]) + diff(["falcon();"]))
+    page = team.questions()
+    expect team.open_kinds() == ["origin", "copying", "change", "term"]
+    of_authors = `["own_time","for_client","unknown"]`
+    offered = [
+      of_authors,
+      `["original","copied","unknown"]`,
+      of_authors,
+      `["harmless","confidential"]`,
+    ]
+    answers = [
+      ("own_time", by_bo),
+      ("for_client", bo_for_acme),
+      ("original", `{"type":"original"}`),
+      ("copied", `{"type":"copied","owner":"Zed"}`),
+      ("unknown", `{"type":"unknown"}`),
+      ("harmless", `{"type":"harmless"}`),
+      ("confidential", `{"type":"confidential"}`),
+    ]
+    for at, choices in offered {
+      expect page.json_at("questions.{at}.choices") == choices
+      for (choice, answer) in answers {
+        status = team.answer("p", page.text_at("questions.{at}.id"), answer).status()
+        expect status == if choices.contains(choice) { 200 } else { 400 }
+      }
+    }
   })
 }
 
