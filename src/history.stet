@@ -8,8 +8,8 @@
 //   `save_past_dates` adds a patch's dates when it's revised or withdrawn. They're passed along
 //   moved lines by `spread_saved_dates` on a revision, as a patch's own are by `spread_patch_dates`
 //   on any submission.
-// - `State.waiting_dates` has the `past_dates` of a question that's open. Those functions write
-//   there if they find no answer, apart from `save_past_dates`. `leave_dates_waiting` puts an
+// - `State.waiting_dates` has the `past_dates` of a question that's open. All of those functions
+//   but `save_past_dates` write there if they find no answer. `leave_dates_waiting` puts an
 //   answer's dates there before a revision withdraws it, and `take_waiting_dates` moves them to the
 //   next answer.
 //

@@ -8,7 +8,7 @@ import ./escapes { Escaped }
 import ./patch_text { Line }
 import ./questions { Findings, Kind, includes, question_id, term_question_id }
 import ./renames
-import ./terms
+import ./terms { Pattern }
 
 fn changes_text(lines: [Line]) -> Bool {
   lines.any(line => line.kind is :removed or line.is_added_text())
@@ -74,7 +74,7 @@ pub fn of_escaped(escaped: Escaped, found: Findings) -> Text? {
 
 // Returns the ids that stay the same though a revision changes their mail headers. One that's kept
 // from earlier builds doesn't tell ISO-8859-1's accented letters apart.
-pub fn reworded(before: [Line], after: [Line], patterns: [terms.Pattern]) -> List<Text> {
+pub fn reworded(before: [Line], after: [Line], patterns: [Pattern]) -> List<Text> {
   earlier = questions.about_mail_headers(before, patterns)
   (ids, texts) = (Set.of(earlier.map(it => it.id)), Set.of(earlier.map(it => it.text)))
   questions.about_mail_headers(after, patterns)

@@ -583,21 +583,19 @@ pub spec fn only_moved(
 }
 
 // Whether moved lines keep an answer that they agree on, and never get one that they contradict.
-spec fn follows_moves(
+spec fn Regrouping.is_followed_by(
+  self,
   found: Changes,
-  gone: [Question],
-  came: [Question],
-  before: [Question],
   answers: Map<Text, Answered>,
   disputed: Set<Text>,
 ) -> Bool {
   opaque
-  every passage in came {
+  every passage in @came {
     (disputed.has(passage.id)
-        or has_multiplied_line(passage.id, gone, came)
-        or is_carried_if_due(passage, found.carried, sources_in(gone, came), answers))
-      and if is_contradicted(passage, sources_in(gone, came), answers) {
-        is_asked(before, passage.id) or found.reopened.has(passage.id)
+        or has_multiplied_line(passage.id, @gone, @came)
+        or is_carried_if_due(passage, found.carried, @sources, answers))
+      and if is_contradicted(passage, @sources, answers) {
+        is_asked(@before, passage.id) or found.reopened.has(passage.id)
       }
   }
 }
@@ -608,7 +606,7 @@ pub fn Regrouping.changes(
   answers: Map<Text, Answered>,
   disputed: Set<Text> = Set(),
 ) -> Changes {
-  claim follows_moves(result, @gone, @came, @before, answers, disputed)
+  claim @is_followed_by(result, answers, disputed)
 
   // A copy names each statement that it was made from, so it's withdrawn with any of them.
   claim every (id, answered) in result.carried {
@@ -629,8 +627,17 @@ pub fn Regrouping.changes(
 
   claim every id in result.reopened { is_asked(@after, id) and not is_asked(@before, id) }
 
+  prove every passage in @formed { passage.kind == @kind and @after.has(passage) }
+  prove every passage in @came {
+    if fits_in(passage, @sources) { @formed.has(passage) }
+  }
+
   barred = @with_further_lines().union(disputed)
   Changes { carried, reopened } = regroup(@sources, @formed, answers, barred)
+  prove every passage in @came {
+    if is_contradicted(passage, @sources, answers) { reopened.has(passage.id) }
+  }
+
   prove every (id, answered) in carried {
     only_moved(id, answered, @before, @after, @kind, answers)
   } by {
