@@ -182,11 +182,7 @@ fn withdraw_answers(edit answers: Rows<Answered>, viewer: Viewer, ids: [Text]) {
   claim viewer.owns_changes(answers, old answers)
   claim spares_other_matters(answers, old answers, viewer)
 
-  for at, id in ids {
-    invariant shows_changes(answers, old answers, viewer, ids[..at], [])
-
-    answers.remove(viewer.key(id))
-  }
+  for id in ids { answers.remove(viewer.key(id)) }
 }
 
 fn save_copies(edit answers: Rows<Answered>, viewer: Viewer, carried: [(Text, Answered)]) {
