@@ -89,7 +89,8 @@ added lines with no blank one. A `line` in a reply counts the lines of the patch
 
 A patch raises one `change` question if it removes a line, renames a file or has no passage. That question shows the
 removed lines and the renames. It's asked again when a revision alters what the patch removes, renames or
-adds, blank added lines aside, and not when lines only move. Patches share its answer only if they agree in all three.
+adds, blank added lines aside, and not when lines only move. Patches share its answer only if they agree in all three,
+apart from the cases under [Data from earlier builds](#data-from-earlier-builds).
 
 ### The report
 The report has `releasable`, `held` and `advice`, best first. A remedy is a party's permission for
@@ -151,8 +152,8 @@ the earliest patch that has it, and the earliest under which any patch has had i
 last answered. The *earliest* dates are those that end first, or else begin first. They go on counting
 if that patch is withdrawn, rewritten or given later dates, and once no patch has the passage under them, its
 answer shows them as `earliest`, unless they're its `written`. **Answering again drops them.** So to put
-a mistaken submission right, withdraw or revise it, and then answer again. Withdrawing a statement drops its
-answers' dates too. The same goes for a `change`.
+a mistaken submission right, withdraw or revise it, and then answer again. The same goes for a `change`.
+Withdrawing a statement drops its answers' dates too, so a new statement is like answering again.
 
 Those dates follow lines that are split, joined or reordered, **whichever came first.** A passage that was regrouped
 from another takes the earlier dates that the other gets later. If its question is open, they wait for its first
